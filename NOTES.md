@@ -1,0 +1,29 @@
+# Notes
+
+## Open questions
+The brief leaves these open. Each has the answer that the app gives today.
+
+- **When is a floor done?** When its last person is accounted for, by a sighting or by hearsay. The report also gives the time of the floor's last sighting, which hearsay can't affect. A floor with anyone unaccounted for has no time.
+- **Does "they're still inside" account for someone?** No. It's kept as hearsay, but the person stays unaccounted for until they're seen, even if other hearsay puts them at home.
+- **Should a tick count if it was made in time but arrives after the drill has ended?** It's refused, and the warden is told. Times are the server's, so a tick that a bad signal delays is timed when it arrives.
+- **How long should hearsay be kept?** It can say that someone was off sick. Today nothing deletes a drill or what was said in it.
+
+## Rules that always hold
+Who may see and do what:
+- Nobody gets an account without an invitation, and someone who isn't signed in sees nothing.
+- A **warden** sees the roll of the drill that's under way. They can tick off anyone on it, from any floor or department, record hearsay, add someone who isn't listed, and take back their own ticks and hearsay.
+- A **safety officer** can do all that, and take back anyone's ticks and hearsay. Only an officer starts or ends a drill, changes the building or the staff list, sees phone numbers, reads or follows up a finished drill, and invites wardens.
+- An **admin** is an officer who also gives out roles.
+
+The roll call:
+- Someone is seen only if a warden has ticked them off. Hearsay never makes anyone seen, and never changes whether or when they were seen.
+- Everyone on the roll counts exactly once: as seen, as reported or as unaccounted for.
+- If two wardens tick the same person, that person counts once, and both ticks are kept.
+- A tick or hearsay belongs to the drill that was on the screen. If that drill has ended it's refused, and never counts toward another.
+- Nobody can record anything in someone else's name, or at another time than now.
+- No tick or hearsay is ever erased or reworded. One that's taken back stays on record, and stops counting.
+- Only one drill is under way at a time.
+- Once a drill has ended, its roll, its ticks and its hearsay never change.
+
+## Other rules
+- A drill's roll is the staff list as it was when the drill started. Later changes to the building or the list only affect later drills.
