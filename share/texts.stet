@@ -1,0 +1,4 @@
+// The texts that people type. A form shows the message that follows each `where`.
+
+pub type PlaceName = Text
+  where not it.is_blank() and it.char_count() <= 60, "Enter a name of up to 60 characters."
