@@ -2,3 +2,10 @@
 
 pub type PlaceName = Text
   where not it.is_blank() and it.char_count() <= 60, "Enter a name of up to 60 characters."
+
+pub type PersonName = Text
+  where not it.is_blank() and it.char_count() <= 100, "Enter a name of up to 100 characters."
+
+pub type Department = Text where it.char_count() <= 60, "Keep this to 60 characters."
+
+pub type Phone = Text where it.char_count() <= 30, "Keep the phone number to 30 characters."

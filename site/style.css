@@ -9,6 +9,12 @@
 .logo { display: grid; place-items: center; width: 1.9rem; height: 1.9rem; border-radius: .4rem; background: #0b7a43 }
 .logo svg { color: white; width: 1.25rem; height: 1.25rem }
 
+/* A floor's level, drawn as a lift's button. */
+.level {
+  display: inline-grid; place-items: center; flex: none; width: 2rem; height: 2rem;
+  border: 2px solid currentColor; border-radius: 50%; font-size: .85rem; font-weight: 700;
+}
+
 .sign-in { width: 100%; max-width: 24rem; margin-inline: auto }
 .signed-out { visibility: hidden }
 .sign-in-again { width: 26rem; border: 0; background: none; box-shadow: none }

@@ -3,6 +3,8 @@ import server/backend
 import server/http
 import ./account
 import ./account_mail
+import ./employees
+import ./floors
 import ./people
 import ./points
 import ./reset
@@ -18,6 +20,8 @@ pub fn config() -> http.Config {
 // A file's add_routes serves its queries and mutations.
 pub fn add(edit router: backend.Router) {
   account.add_routes(edit router)
+  employees.add_routes(edit router)
+  floors.add_routes(edit router)
   people.add_routes(edit router)
   points.add_routes(edit router)
   reset.add_routes(edit router)

@@ -1,19 +1,38 @@
 // What the server saves, and the rules that it follows. Rows are held in memory, and each change is
 // synced to a log on disk before the reply is sent.
 import server/members
+import server/private_rows { Private }
 import server/saved_state
 import server/store
-import ../share/texts { PlaceName }
+import ../share/floor { Level }
+import ../share/texts { Department, PersonName, Phone, PlaceName }
 import ./roles { Role }
 
-// A form shows the message that follows each `where`.
-pub type UserName = Text
-  where not it.is_blank() and it.char_count() <= 100, "Enter a name of up to 100 characters."
+pub type UserName = PersonName
+
+pub data SavedFloor { name: PlaceName, level: Level }
+
+pub data Employee {
+  name: PersonName,
+  department: Department,
+  floor_id: Text,
+  phone: Private<Phone>,
+}
+
+pub data EmployeeIndexes { floor: store.Index<Text> }
+
+pub EmployeeIndexes is store.Indexes<Text, Employee> {
+  fn add_keys(edit self, _id: Text, employee: Employee) { @floor.add(employee.floor_id) }
+}
 
 pub type State {
   // By user id. Show these to others, and not email addresses.
   pub names: store.Table<Text, UserName> = store.Table(),
-  pub points: store.Table<Text, PlaceName> = store.Table(),  // by id
+
+  // The building and its staff as they are today, by id.
+  pub points: store.Table<Text, PlaceName> = store.Table(),
+  pub floors: store.Table<Text, SavedFloor> = store.Table(),
+  pub employees: store.Table<Text, Employee, store.InMemory, EmployeeIndexes> = store.Table(),
 }
 
 pub State is store.Tables
@@ -40,15 +59,27 @@ pub State is saved_state.Stored {
   // nothing is saved. Each `proved require` shows that no mutation breaks its rule.
   fn rules(before: State, after: State, edit tx: saved_state.Tx) {
     // A new table won't compile until it's listed here. Give it a rule, or write `name: _`.
-    State { names, points } = after
+    State { names, points, floors, employees } = after
     is_officer = roles.is_officer(tx.role)
 
     only_own_name = names.all_changes(before.names, (member_id, _, _) => member_id == tx.user_id)
     tx.guard_rule("only an officer can set someone else's name", only_own_name or is_officer)
 
     same_building = points.all_changes(before.points, (_, _, _) => false)
+      and floors.all_changes(before.floors, (_, _, _) => false)
+      and employees.all_changes(before.employees, (_, _, _) => false)
     kept_building =
       tx.keeps_rule("only an officer changes the building", is_officer or same_building)
     proved require kept_building
+  }
+
+  fn invariants(before: State, after: State, edit checks: saved_state.Checks) {
+    State { floors, employees, .. } = after
+    has_floor = employees.all_new_values(before.employees, it => it.floor_id, id => floors.has(id))
+      and floors.all_changes(before.floors, (id, _, _) => {
+        floors.has(id) or employees.count_by(it => it.floor, id) == 0
+      })
+
+    checks.guard_rule("everyone on the staff list has a floor", has_floor)
   }
 }

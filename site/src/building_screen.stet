@@ -1,9 +1,11 @@
 // Where an officer describes the building.
 import icons { Icon }
+import ../../src/floors { ListedFloor }
 import ../../src/points { Point }
 import ./layout { Field, Shell }
 
 view BuildingScreen() at "/building" in Shell {
+  live all_floors = await Server.floors.list()
   live all_points = await Server.points.list()
 
   <title>"Building"</title>
@@ -13,9 +15,48 @@ view BuildingScreen() at "/building" in Shell {
       <p>"Changes here apply from the next drill that starts."</p>
     </hgroup>
     <div class="columns">
+      <FloorList all_floors={@all_floors}/>
       <PointList all_points={@all_points}/>
     </div>
   </main>
+}
+
+view FloorList(all_floors: [ListedFloor]) {
+  <section class="card stack">
+    <h2>"Floors"</h2>
+    if all_floors.is_empty() {
+      <p class="empty">"Add each floor that people work on. The ground is level 0."</p>
+    }
+    <ul class="list floors" tabindex="-1">
+      for listed in all_floors { <FloorRow listed={listed}/> }
+    </ul>
+    <form
+      class="row"
+      on.submit={
+        _ = await Server.floors.add(form)
+        form.reset()
+      }
+    >
+      <Field label="New floor" name="name" required autocomplete="off"/>
+      <Field label="Level" name="level" type="number" required/>
+      <button>"Add floor"</button>
+    </form>
+  </section>
+}
+
+view FloorRow(listed: ListedFloor) {
+  <li>
+    <span class="level">"{listed.floor.level}"</span>
+    <p>{listed.floor.name}</p>
+    <small class="muted">{listed.headcount.with_noun("person", "people")}</small>
+    <button
+      class="ghost icon"
+      aria-label="Remove {listed.floor.name}"
+      on.click={await Server.floors.remove(listed.id)}
+    >
+      <Icon name={icons.trash}/>
+    </button>
+  </li>
 }
 
 view PointList(all_points: [Point]) {

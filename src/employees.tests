@@ -1,0 +1,70 @@
+import test_tabs { css }
+import server/scenarios { TestClient }
+import ../share/floor { Floor }
+import ./account { signed_in }
+import ./floors
+import ./main { play }
+
+pub fn add_floor(officer: TestClient, name: Str, level: Int) -> Text {
+  officer.send(Server.floors.add(Floor { name, level }))
+}
+
+pub fn hire(
+  officer: TestClient,
+  name: Str,
+  floor_id: Str,
+  department: Str = "Sales",
+  phone: Str = "",
+) -> Text {
+  officer.send(Server.employees.add(Details { name, department, floor_id, phone }))
+}
+
+test "floors are listed from the top, and only an empty one can be removed"
+    with scenarios, test_tabs {
+  play(() => {
+    officer = signed_in("admin")
+    ground = add_floor(officer, "Ground", 0)
+    _ = hire(officer, "Ada", ground)
+    tab = officer.open_tab("/building")
+    for (name, level) in [("Cellar", "-1"), ("Attic", "10"), ("attic", "2")] {
+      tab.type("New floor", name)
+      tab.type("Level", level)
+      tab.click("Add floor")
+    }
+
+    expect tab.is_visible("There's already a floor with that name.")
+    expect tab.texts(css(".floors li p")) == ["Attic", "Ground", "Cellar"]
+    expect tab.texts(css(".floors li small")) == ["0 people", "1 person", "0 people"]
+    tab.click("Remove Attic")
+    expect tab.texts(css(".floors li p")) == ["Ground", "Cellar"]
+    expect officer.send(Server.floors.remove(ground)) fails e and e.message.contains("still work")
+  })
+}
+
+test "an employee needs a floor, and a label that wardens can tell from the others" with scenarios {
+  play(() => {
+    officer = signed_in("admin")
+    ground = add_floor(officer, "Ground", 0)
+    _ = hire(officer, "Ada", ground)
+    expect hire(officer, "Bea", "nowhere") fails e and e.field == "floor_id"
+    expect hire(officer, "ada ", ground) fails e and e.message.contains("Add an initial")
+    _ = hire(officer, "Ada", ground, department: "Legal")
+  })
+}
+
+test "a screen that's behind can't undo a move, or remove someone who has changed" with scenarios {
+  play(() => {
+    officer = signed_in("admin")
+    (ground, first) = (add_floor(officer, "Ground", 0), add_floor(officer, "First", 1))
+    id = hire(officer, "Ada", ground)
+    shown = officer.send(Server.employees.list())
+    was = shown[0].details
+    _ = officer.send(Server.employees.update(id, Edit.of(was, Details { ..was, floor_id: first })))
+
+    late_edit = Server.employees.update(id, Edit.of(was, Details { ..was, phone: "555" }))
+    expect officer.send(late_edit) fails e and e.code == "changed_elsewhere"
+    expect officer.send(Server.employees.remove(Seen.of(shown))) fails e
+      and e.code == "changed_elsewhere"
+    expect officer.send(Server.employees.list())[0].details.floor_id == first
+  })
+}
