@@ -1,4 +1,4 @@
-import test_tabs { css }
+import test_tabs { BrowserTab, css }
 import server/scenarios { TestClient }
 import ../share/floor { Floor }
 import ./account { signed_in }
@@ -67,4 +67,47 @@ test "a screen that's behind can't undo a move, or remove someone who has change
       and e.code == "changed_elsewhere"
     expect officer.send(Server.employees.list())[0].details.floor_id == first
   })
+}
+
+test "an officer adds someone, moves them and removes another" with scenarios, test_tabs {
+  play(() => {
+    officer = signed_in("admin")
+    _ = add_floor(officer, "First", 1)
+    _ = hire(officer, "Zed", add_floor(officer, "Ground", 0))
+    tab = officer.open_tab("/staff")
+    tab.click("Add someone")
+    tab.type("Their name", "Ada")
+    tab.type("Their floor", "Ground")
+    tab.type("Their department", "Legal")
+    tab.type("Their phone, for officers only", "555 0100")
+    tab.click("Add")
+    expect tab.is_visible("2 people will be on the next drill's roll.")
+
+    tab.click("Edit Ada")
+    tab.type("Their floor", "First")
+    tab.click("Save")
+    tab.click("Select Zed")
+    tab.click("Remove 1 person")
+    tab.click("Remove")
+    expect cells(tab, "tbody td") == ["Ada", "Legal", "First", "555 0100"]
+  })
+}
+
+test "several people are removed at once" with scenarios, test_tabs {
+  play(() => {
+    officer = signed_in("admin")
+    ground = add_floor(officer, "Ground", 0)
+    for name in ["Ada", "Bea", "Cal"] { _ = hire(officer, name, ground) }
+    tab = officer.open_tab("/staff")
+    tab.click("Select Ada")
+    tab.click("Select Cal")
+    tab.click("Remove 2 people")
+    tab.click("Remove")
+    expect cells(tab, "tbody td") == ["Bea", "Sales", "Ground"]
+  })
+}
+
+// The texts of the cells that have any.
+pub fn cells(tab: BrowserTab, selector: Str) -> List<Text> {
+  tab.texts(css(selector)).filter(text => not text.is_empty())
 }
