@@ -15,6 +15,8 @@
   border: 2px solid currentColor; border-radius: 50%; font-size: .85rem; font-weight: 700;
 }
 
+.import-rows { min-height: 9rem; max-height: 40vh }
+
 .sign-in { width: 100%; max-width: 24rem; margin-inline: auto }
 .signed-out { visibility: hidden }
 .sign-in-again { width: 26rem; border: 0; background: none; box-shadow: none }

@@ -8,6 +8,7 @@ import ./floors
 import ./people
 import ./points
 import ./reset
+import ./staff_import
 import ./state { database }
 
 // To keep one user from filling the server, add `calls_per_tenant` (`stet doc OVERLOAD`).
@@ -25,6 +26,7 @@ pub fn add(edit router: backend.Router) {
   people.add_routes(edit router)
   points.add_routes(edit router)
   reset.add_routes(edit router)
+  staff_import.add_routes(edit router)
   backend.add_sign_out(edit router, database)
   router.background(() => account_mail.send_codes(database))
   router.background(() => account_mail.send_links(database))

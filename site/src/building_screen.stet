@@ -2,6 +2,7 @@
 import icons { Icon }
 import ../../src/floors { ListedFloor }
 import ../../src/points { Point }
+import ../../src/staff_import
 import ./layout { Field, Shell }
 
 view BuildingScreen() at "/building" in Shell {
@@ -10,10 +11,15 @@ view BuildingScreen() at "/building" in Shell {
 
   <title>"Building"</title>
   <main class="flow">
-    <hgroup>
-      <h1>"Building"</h1>
-      <p>"Changes here apply from the next drill that starts."</p>
-    </hgroup>
+    <header>
+      <hgroup>
+        <h1>"Building"</h1>
+        <p>"Changes here apply from the next drill that starts."</p>
+      </hgroup>
+      if @all_floors.is_empty() and @all_points.is_empty() {
+        <button on.click={await Server.staff_import.load_sample()}>"Load a sample building"</button>
+      }
+    </header>
     <div class="columns">
       <FloorList all_floors={@all_floors}/>
       <PointList all_points={@all_points}/>

@@ -7,6 +7,7 @@ import widgets/dialog
 import ../../src/employees { Employee }
 import ../../src/floors { ListedFloor }
 import ./employee_forms { EditEmployee, NewEmployee }
+import ./import_dialog { ImportDialog }
 import ./layout { Shell }
 
 pub data StaffRow { name: Text, department: Text, floor: Text, phone: Text, employee: Employee }
@@ -28,6 +29,7 @@ view StaffScreen() at "/staff" in Shell {
   live everyone = await Server.employees.list()
   live all_floors = await Server.floors.list()
   var is_adding = false
+  var is_importing = false
 
   <title>"Staff list"</title>
   <main class="flow">
@@ -37,6 +39,7 @@ view StaffScreen() at "/staff" in Shell {
         <p>"{@everyone.size.with_noun("person", "people")} will be on the next drill's roll."</p>
       </hgroup>
       if not @all_floors.is_empty() {
+        <button on.click={@is_importing = true}>"Import"</button>
         <button class="primary" on.click={@is_adding = true}>"Add someone"</button>
       }
     </header>
@@ -48,6 +51,7 @@ view StaffScreen() at "/staff" in Shell {
     if @is_adding {
       <NewEmployee all_floors={@all_floors} on.close={@is_adding = false}/>
     }
+    if @is_importing { <ImportDialog on.close={@is_importing = false}/> }
   </main>
 }
 

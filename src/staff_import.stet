@@ -1,0 +1,94 @@
+// Filling the staff list from a spreadsheet, or with a sample.
+import calls
+import csv
+import server/backend { Staff, Tx }
+import ../share/texts { Department, PersonName, Phone }
+import ./employees { Details, label_key }
+import ./floors
+import ./spelling { is_same_name }
+import ./state { SavedFloor, State }
+
+pub data Imported { added: Int, already_listed: Int }
+
+// Each row has a name and a floor, and then perhaps a department and a phone number. If any row is
+// wrong, nobody is added.
+export mutation add_rows(_: Staff, edit db: State, edit tx: Tx, rows: Text) -> Imported {
+  add_newcomers(edit db, edit tx, read_rows(db, rows))
+}
+
+const sample_staff: Str = embed "sample_staff.csv"
+
+export mutation load_sample(_: Staff, edit db: State, edit tx: Tx) {
+  if db.floors.size() > 0 or db.points.size() > 0 {
+    fail calls.invalid(
+      "The sample can only be loaded while there are no floors or assembly points."
+    )
+  }
+
+  db.floors.insert(tx.new_id(), SavedFloor { name: "Ground floor", level: 0 })
+  db.floors.insert(tx.new_id(), SavedFloor { name: "First floor", level: 1 })
+  db.floors.insert(tx.new_id(), SavedFloor { name: "Second floor", level: 2 })
+  db.floors.insert(tx.new_id(), SavedFloor { name: "Third floor", level: 3 })
+  db.points.insert(tx.new_id(), "North car park")
+  db.points.insert(tx.new_id(), "Canal towpath")
+  db.points.insert(tx.new_id(), "Library steps")
+  _ = add_newcomers(edit db, edit tx, read_rows(db, sample_staff))
+}
+
+fn add_newcomers(edit db: State, edit tx: Tx, everyone: [Details]) -> Imported {
+  listed = Set.of(db.employees.all().values().map(label_key))
+  newcomers = everyone.map(it => it.to_saved()).filter(it => not listed.has(label_key(it)))
+  for employee in newcomers { db.employees.insert(tx.new_id(), employee) }
+
+  Imported { added: newcomers.size, already_listed: everyone.size - newcomers.size }
+}
+
+fn read_rows(db: State, text: Str) -> List<Details> {
+  var reader = csv.reader(text, separator_of(text))
+  var everyone = List<Details>(), labels = Set<(Text, Text, Text)>()
+  while (reader.next() catch e { fail calls.invalid("Those rows can't be read: {e}") }) {
+    if reader.row.all(cell => cell.is_blank()) { continue }
+    if everyone.is_empty() and is_same_name(reader.row[0], "name") { continue }
+
+    details = read_row(db, reader.row, reader.line)
+
+    // These may be two people, so skipping the second could leave one off the roll.
+    if not labels.add(label_key(details.to_saved())) {
+      fail bad_line(
+        reader.line,
+        "{details.name} is there twice. If they're two people, add an initial.",
+      )
+    }
+
+    everyone.push(details)
+  }
+
+  if everyone.is_empty() { fail calls.invalid("Paste at least one person's row.") }
+  everyone
+}
+
+// Cells that are copied from a spreadsheet have tabs between them.
+fn separator_of(text: Str) -> csv.Separator {
+  first_line = text.trim().cut('\n').0
+  if first_line.has('\t') { '\t' } else if first_line.has(';') { ';' } else { ',' }
+}
+
+fn read_row(db: State, cells: [Text], line: Int) -> Details {
+  floor_name = cell(cells, 1)
+  Details {
+    name: PersonName.of(cell(cells, 0))
+      else fail bad_line(line, "enter a name of up to 100 characters."),
+    floor_id: floors.id_of(db, floor_name)
+      else fail bad_line(line, "the building has no floor called “{floor_name}”."),
+    department: Department.of(cell(cells, 2))
+      else fail bad_line(line, "keep the department to 60 characters."),
+    phone: Phone.of(cell(cells, 3))
+      else fail bad_line(line, "keep the phone number to 30 characters."),
+  }
+}
+
+fn cell(cells: [Text], column: Int) -> Text { cells.get(column)?.trim() else "" }
+
+fn bad_line(line: Int, problem: Str) -> calls.CallError {
+  calls.invalid("Line {line}: {problem} Nobody was added.")
+}

@@ -1,0 +1,49 @@
+import test_tabs
+import server/scenarios
+import ./account { signed_in }
+import ./employees { add_floor, cells, hire }
+import ./main { play }
+
+with scenarios
+
+test "pasted rows are added, but for those who are already listed" with test_tabs {
+  play(() => {
+    officer = signed_in("admin")
+    _ = hire(officer, "Ada", add_floor(officer, "Ground", 0))
+    tab = officer.open_tab("/staff")
+    tab.click("Import")
+    rows = "Name|Floor\nada|Ground|Sales\n\n\"Lee, Bea\"| ground |Legal|555\nCal|Ground\n"
+    tab.type("Rows", rows.replace("|", each("\t", ",", ";")))
+    tab.click("Add them")
+    expect tab.is_visible("Added 2 people. 1 was already listed.")
+    expect cells(tab, "tbody td")
+      == ["Ada", "Sales", "Ground", "Cal", "Ground", "Lee, Bea", "Legal", "Ground", "555"]
+  })
+}
+
+test "a wrong row is named, and nobody is added" {
+  play(() => {
+    officer = signed_in("admin")
+    _ = add_floor(officer, "Ground", 0)
+    for (row, problem) in [
+      ("Bea,Grund", "Line 2: the building has no floor called “Grund”."),
+      (",Ground", "Line 2: enter a name"),
+      ("ADA,Ground", "Line 2: ADA is there twice."),
+      ("\"Bea,Ground", "can't be read"),
+    ] {
+      expect officer.send(Server.staff_import.add_rows("Ada,Ground\n{row}")) fails e
+        and e.message.contains(problem)
+    }
+
+    expect officer.send(Server.employees.list()).is_empty()
+  })
+}
+
+test "the sample fills an empty building, and only an empty one" with test_tabs {
+  play(() => {
+    officer = signed_in("admin")
+    officer.open_tab("/building").click("Load a sample building")
+    expect officer.send(Server.floors.list()).map(it => it.headcount) == [6, 10, 9, 7]
+    expect officer.send(Server.staff_import.load_sample()) fails e and e.kind is :invalid
+  })
+}
