@@ -1,0 +1,75 @@
+// Someone on a drill's roll, and what follows from all that the wardens have recorded about them.
+// A status is never saved, so the order in which ticks and hearsay arrive can't affect it.
+import ./floor { Floor }
+import ./story { Story }
+
+// Who recorded something, how long after the alarm, and who has taken it back.
+pub data Stamp {
+  warden: Text,
+  after: Duration,
+  withdrawn_by: Text? = none,
+  is_mine: Bool = false,
+  may_withdraw: Bool = false,
+}
+
+pub data Sighting { key id: Text, stamp: Stamp, point: Text }
+pub data Hearsay { key id: Text, stamp: Stamp, story: Story }
+
+pub data Occupant {
+  key id: Text,
+  name: Text,
+  department: Text,
+  floor: Floor,
+  sightings: List<Sighting> = [],
+  hearsay: List<Hearsay> = [],
+}
+
+pub table Status | label: Str {
+  unaccounted    | "Unaccounted for"
+  reported       | "Reported"
+  seen           | "Seen"
+}
+
+pub fn Sighting.stands(self) -> Bool { @stamp.withdrawn_by is none }
+pub fn Hearsay.stands(self) -> Bool { @stamp.withdrawn_by is none }
+
+pub fn Occupant.is_said_to_be_inside(self) -> Bool {
+  @hearsay.any(it => it.stands() and it.story.whereabouts is :inside)
+}
+
+pub fn Occupant.status(self) -> Status {
+  spec is_ticked = any tick in @sightings { tick.stamp.withdrawn_by is none }
+  spec is_spoken_of = any said in @hearsay { said.stamp.withdrawn_by is none }
+  spec may_be_inside = any said in @hearsay {
+    said.stamp.withdrawn_by is none and said.story.whereabouts is :inside
+  }
+
+  claim (result is :seen) == is_ticked
+  claim (result is :reported) == (not is_ticked and is_spoken_of and not may_be_inside)
+
+  if @sightings.any(it => it.stands()) { return :seen }
+  if @hearsay.any(it => it.stands()) and not @is_said_to_be_inside() { return :reported }
+  :unaccounted
+}
+
+// When they were first seen.
+pub fn Occupant.seen_after(self) -> Duration? {
+  @sightings.filter(it => it.stands()).map(it => it.stamp.after).min()
+}
+
+// If someone who was said to be at home walks out later, it's the later time that counts.
+pub fn Occupant.accounted_after(self) -> Duration? {
+  match @status() {
+    :seen => @seen_after()
+    :reported => @hearsay.filter(it => it.stands()).map(it => it.stamp.after).min()
+    :unaccounted => none
+  }
+}
+
+// Whatever is said about someone, it makes no difference to whether or when they were seen.
+pub proof fn hearsay_never_changes_a_sighting(person: Occupant, talked_about: Occupant) {
+  require talked_about.sightings == person.sightings
+  claim (talked_about.status() is :seen) == (person.status() is :seen)
+  claim talked_about.seen_after() == person.seen_after()
+  claim if person.status() is :seen { talked_about.accounted_after() == person.seen_after() }
+}

@@ -1,0 +1,17 @@
+// What a warden has been told about someone whom they can't see.
+import ./texts { Note, PlaceName, Source }
+
+pub type Whereabouts = at_home | on_leave | off_sick | off_site | at_point(PlaceName) | inside
+
+pub data Story { whereabouts: Whereabouts, source: Source, note: Note = "" }
+
+pub fn Whereabouts.label(self) -> Text {
+  match self {
+    :at_home => "Working from home"
+    :on_leave => "On leave"
+    :off_sick => "Off sick"
+    :off_site => "Off site"
+    :at_point(point) => "At {point}"
+    :inside => "Still inside"
+  }
+}
