@@ -1,12 +1,13 @@
 // Someone on a drill's roll, and what follows from all that the wardens have recorded about them.
 // A status is never saved, so the order in which ticks and hearsay arrive can't affect it.
+import time
 import ./floor { Floor }
 import ./story { Story }
 
 // Who recorded something, how long after the alarm, and who has taken it back.
 pub data Stamp {
   warden: Text,
-  after: Duration,
+  after: time.Milliseconds,
   withdrawn_by: Text? = none,
   is_mine: Bool = false,
   may_withdraw: Bool = false,

@@ -15,3 +15,5 @@ pub type Source = Text
   where not it.is_blank() and it.char_count() <= 100, "Say who told you, in up to 100 characters."
 
 pub type Note = Text where it.char_count() <= 300, "Keep the note to 300 characters."
+
+pub type Scenario = Text where it.char_count() <= 100, "Keep the scenario to 100 characters."

@@ -1,13 +1,50 @@
 // Who may see and do what. An export that takes `Staff` is only for officers, and the rest ask
 // here.
+import calls
 import server/backend { User }
 import server/private_rows
 import ../share/texts { Phone }
-import ./roles
+import ./drill_rows { Drill }
 import ./roles { Role }
-import ./state { Employee }
+import ./state { Employee, State }
 
 pub fn is_officer(user: User) -> Bool { roles.is_officer(user.role) }
+
+// ## Drills
+
+pub data Viewer { id: Text, rank: Int }
+
+// A viewer's right to read one drill. Only `reading` can make one.
+pub check Reading {
+  pub readonly viewer: Viewer,
+  pub readonly number: Int,
+  pub readonly drill: Drill,
+}
+
+pub fn reading(db: State, viewer: Viewer, number: Int) -> Reading {
+  claim if succeeds {
+    result.number == number and (db.is_running(number) or viewer.rank > Role.warden.rank())
+  }
+
+  if not db.is_running(number) and not roles.is_officer(viewer.rank) {
+    fail calls.forbidden("Only a safety officer can look back at a drill.")
+  }
+
+  Reading { viewer, number, drill: db.drills.get(number) else fail no_such_drill() }
+}
+
+// Whatever changes a drill names the one that was on the screen, and never means "the current one".
+pub fn running_drill(db: State, number: Int) -> Drill {
+  drill = db.drills.get(number) else fail no_such_drill()
+  if drill.ending is none { return drill }
+
+  news = if db.running_drill() is some(next) { " Drill {next} is under way now." } else { "" }
+  fail calls.invalid("Drill {number} has ended, so that wasn't recorded.{news}")
+}
+
+fn no_such_drill() -> calls.CallError { calls.not_found("There's no such drill.") }
+
+// ## Private values
 
 // The owner of each private value.
 pub const officers = "officers"

@@ -6,7 +6,9 @@ import server/saved_state
 import server/store
 import ../share/floor { Level }
 import ../share/texts { Department, PersonName, Phone, PlaceName }
+import ./drill_rows { Drill, DrillIndexes, Listing, running }
 import ./roles { Role }
+import ./rules
 
 pub type UserName = PersonName
 
@@ -25,6 +27,7 @@ pub EmployeeIndexes is store.Indexes<Text, Employee> {
   fn add_keys(edit self, _id: Text, employee: Employee) { @floor.add(employee.floor_id) }
 }
 
+// access.stet says who may see which rows.
 pub type State {
   // By user id. Show these to others, and not email addresses.
   pub names: store.Table<Text, UserName> = store.Table(),
@@ -33,9 +36,21 @@ pub type State {
   pub points: store.Table<Text, PlaceName> = store.Table(),
   pub floors: store.Table<Text, SavedFloor> = store.Table(),
   pub employees: store.Table<Text, Employee, store.InMemory, EmployeeIndexes> = store.Table(),
+
+  // Drills are numbered from 1, and each key below begins with that number.
+  pub drills: store.Table<Int, Drill, store.InMemory, DrillIndexes> = store.Table(),
+  pub roll: store.Table<(Int, Text), Listing> = store.Table(),  // then the person's id
 }
 
 pub State is store.Tables
+
+pub fn State.is_running(self, number: Int) -> Bool {
+  @drills.get(number) is some(drill) and drill.ending is none
+}
+
+pub fn State.running_drill(self) -> Int? {
+  @drills.all_with_key(it => it.stage, running).keys().first()
+}
 
 pub const database = saved_state.Database<State>.new()
 
@@ -59,18 +74,41 @@ pub State is saved_state.Stored {
   // nothing is saved. Each `proved require` shows that no mutation breaks its rule.
   fn rules(before: State, after: State, edit tx: saved_state.Tx) {
     // A new table won't compile until it's listed here. Give it a rule, or write `name: _`.
-    State { names, points, floors, employees } = after
+    State { names, points: _, floors: _, employees: _, drills: _, roll: _ } = after
     is_officer = roles.is_officer(tx.role)
 
     only_own_name = names.all_changes(before.names, (member_id, _, _) => member_id == tx.user_id)
     tx.guard_rule("only an officer can set someone else's name", only_own_name or is_officer)
 
-    same_building = points.all_changes(before.points, (_, _, _) => false)
-      and floors.all_changes(before.floors, (_, _, _) => false)
-      and employees.all_changes(before.employees, (_, _, _) => false)
-    kept_building =
-      tx.keeps_rule("only an officer changes the building", is_officer or same_building)
+    kept_building = tx.keeps_rule(
+      "only an officer changes the building",
+      is_officer or rules.same_building(before, after),
+    )
     proved require kept_building
+
+    kept_in_charge = tx.keeps_rule(
+      "only an officer starts or ends a drill",
+      is_officer or rules.same_drills(before, after),
+    )
+    proved require kept_in_charge
+
+    kept_one_drill = tx.keeps_rule(
+      "only one drill is under way at a time",
+      rules.one_drill_at_a_time(before, after),
+    )
+    proved require kept_one_drill
+
+    kept_drills = tx.keeps_rule(
+      "a drill ends once, and is never edited or removed",
+      rules.drills_only_end(before, after),
+    )
+    proved require kept_drills
+
+    kept_rolls = tx.keeps_rule(
+      "nobody leaves a roll, or joins one after its drill",
+      rules.rolls_only_grow(before, after),
+    )
+    proved require kept_rolls
   }
 
   fn invariants(before: State, after: State, edit checks: saved_state.Checks) {

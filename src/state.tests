@@ -1,9 +1,44 @@
 // These tests break each rule in `State.rules` on purpose. The mutations never do, so nothing else
 // would notice if a rule were weakened or removed.
+import ../share/floor { Floor }
+import ../share/tally { Tally }
+import ./drill_rows { Ending }
+
+const officer = Role.officer.rank()
+const ada = Listing { name: "Ada", department: "", floor: Floor { name: "Ground", level: 0 } }
+
+const started = Drill {
+  scenario: "",
+  started_at: Moment.epoch(),
+  started_by: "olga",
+  floors: [],
+  points: [],
+}
+
+const ended = Drill {
+  ..started,
+  ending: Ending { at: Moment.epoch(), tally: Tally { seen: 1, reported: 0, unaccounted: 0 } },
+}
+
+// Drill 1 has ended and drill 2 is under way. Ada is on both rolls.
+fn sample_state() -> State {
+  var sample = State {}
+  sample.floors.insert("ground", SavedFloor { name: "Ground", level: 0 })
+  sample.employees.insert("ada", employee_on("ground"))
+  sample.drills.insert(1, ended)
+  sample.drills.insert(2, started)
+  for number in 1..=2 { sample.roll.insert((number, "ada"), ada) }
+
+  sample
+}
+
+fn employee_on(floor_id: Str) -> Employee {
+  Employee { name: "Ada", department: "", floor_id, phone: Private("officers", "") }
+}
 
 // Returns whether the rules let `user_id` make this edit.
 fn is_allowed(user_id: Str, role: Int = 0, make_edit: fn(edit State)) -> Bool {
-  before = State {}
+  before = sample_state()
   var after = copy before, tx = saved_state.fake_tx(user_id, Moment.epoch(), role)
   make_edit(edit after)
   saved_state.run_rules(before, after, edit tx)
@@ -13,10 +48,38 @@ fn is_allowed(user_id: Str, role: Int = 0, make_edit: fn(edit State)) -> Bool {
 test "only an officer can set someone else's name" {
   expect is_allowed("ann", current => current.names.put("ann", "Ann"))
   expect not is_allowed("bo", current => current.names.put("ann", "Ann"))
-  expect is_allowed("bo", Role.officer.rank(), current => current.names.put("ann", "Ann"))
+  expect is_allowed("bo", officer, current => current.names.put("ann", "Ann"))
 }
 
 test "only an officer changes the building" {
-  expect is_allowed("olga", Role.officer.rank(), current => current.points.put("1", "Green"))
+  expect is_allowed("olga", officer, current => current.points.put("1", "Green"))
   expect not is_allowed("ann", current => current.points.put("1", "Green"))
+}
+
+test "everyone on the staff list has a floor" {
+  expect not is_allowed("olga", officer, db => db.employees.put("ada", employee_on("roof")))
+  expect not is_allowed("olga", officer, db => db.floors.remove("ground"))
+}
+
+test "only an officer starts or ends a drill" {
+  expect is_allowed("olga", officer, db => db.drills.put(2, ended))
+  expect not is_allowed("ann", db => db.drills.put(2, ended))
+}
+
+test "only one drill is under way at a time" {
+  expect not is_allowed("olga", officer, db => db.drills.put(each(1, 3), started))
+}
+
+test "a drill ends once, and is never edited or removed" {
+  expect not is_allowed("olga", officer, db => db.drills.remove(each(1, 2)))
+  expect not is_allowed("olga", officer, db => db.drills.put(each(1, 2), Drill {
+    ..ended,
+    scenario: "Flood",
+  }))
+}
+
+test "nobody leaves a roll, or joins one after its drill" {
+  expect is_allowed("ann", db => db.roll.put((2, "twin"), ada))
+  expect not is_allowed("olga", officer, db => db.roll.put((1, "twin"), ada))
+  expect not is_allowed("olga", officer, db => db.roll.remove((each(1, 2), "ada")))
 }

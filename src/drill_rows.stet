@@ -1,0 +1,31 @@
+// What's saved about a drill. It has its own copy of the building and of each person's details, so
+// that it reads the same after they've changed.
+import server/store
+import ../share/floor { Floor }
+import ../share/tally { Tally }
+import ../share/texts { Department, PersonName, PlaceName, Scenario }
+
+pub data Drill {
+  scenario: Scenario,
+  started_at: Moment,
+  started_by: Text,
+  floors: List<Floor>,
+  points: List<PlaceName>,
+  ending: Ending? = none,
+}
+
+// The tally is kept so that listing past drills doesn't have to read all of their rolls.
+pub data Ending { at: Moment, tally: Tally }
+
+pub data DrillIndexes { stage: store.Index<Text> }
+
+pub const running = "running"
+
+pub DrillIndexes is store.Indexes<Int, Drill> {
+  fn add_keys(edit self, _number: Int, drill: Drill) {
+    if drill.ending is none { @stage.add(running) }
+  }
+}
+
+// Someone's place on a drill's roll.
+pub data Listing { name: PersonName, department: Department, floor: Floor }

@@ -1,0 +1,68 @@
+// Starting a drill, following it and ending it.
+import calls
+import server/backend { Staff, Tx, User }
+import ../share/tally { Tally }
+import ../share/texts { Scenario }
+import ./access { Viewer }
+import ./drill_rows { Drill, Ending, Listing, running }
+import ./floors
+import ./roll { Roll }
+import ./state { State }
+
+export query current(user: User, db: State) -> Roll? {
+  Roll(db, access.reading(db, Viewer { id: user.id, rank: user.role }, try db.running_drill()))
+}
+
+// Returns the new drill's number.
+export mutation start(_: Staff, edit db: State, edit tx: Tx, scenario: Scenario) -> Int {
+  check_ready(db)
+  number = db.drills.size() + 1
+  db.drills.insert(number, Drill {
+    scenario,
+    started_at: tx.now,
+    started_by: tx.user_id,
+    floors: db.floors.all().values().map(floors.shown).sorted_by(it => it.from_the_top()),
+    points: db.points.all().values(),
+  })
+
+  for (id, employee) in db.employees.all().to_list() {
+    floor = floors.shown(db.floors.get(employee.floor_id) else panic("everyone has a floor"))
+    db.roll.insert((number, id), Listing {
+      name: employee.name,
+      department: employee.department,
+      floor,
+    })
+  }
+
+  number
+}
+
+fn check_ready(db: State) {
+  if db.drills.count_by(it => it.stage, running) > 0 {
+    fail calls.invalid("A drill is already under way.")
+  }
+
+  if db.points.size() == 0 { fail calls.invalid("Add an assembly point first.") }
+  if db.employees.size() == 0 { fail calls.invalid("Add people to the staff list first.") }
+}
+
+// `known_missing` has the ids of the people whom the officer was warned about. A tick may have been
+// taken back since, and they mustn't end the drill believing that person to be safe.
+export mutation finish(
+  staff: Staff,
+  edit db: State,
+  edit tx: Tx,
+  number: Int,
+  known_missing: List<Text>,
+) {
+  var drill = access.running_drill(db, number)
+  people = roll.occupants(db, access.reading(db, Viewer { id: staff.id, rank: staff.role }, number))
+  known = Set.of(known_missing)
+  if people.first_where(it => it.status() is :unaccounted and not known.has(it.id))
+      is some(person) {
+    fail calls.invalid("{person.name} is now unaccounted for, so the drill hasn't been ended.")
+  }
+
+  drill.ending = Ending { at: tx.now, tally: Tally.of(people) }
+  db.drills.put(number, drill)
+}

@@ -1,0 +1,93 @@
+import tasks
+import server/scenarios { TestClient }
+import ../share/occupant { Occupant }
+import ./account { joined, signed_in }
+import ./employees { add_floor, hire }
+import ./main { play }
+import ./points
+
+with scenarios
+
+// Sets up two floors, five people and two assembly points, and returns the officer.
+pub fn open_office() -> TestClient {
+  officer = signed_in("admin")
+  (ground, first) = (add_floor(officer, "Ground", 0), add_floor(officer, "First", 1))
+  _ = hire(officer, "Eve", first, department: "Legal", phone: "555 0105")
+  _ = hire(officer, "Ada", ground)
+  _ = hire(officer, "Bea", ground)
+  _ = hire(officer, "Cal", first)
+  _ = hire(officer, "Dan", first, department: "Legal")
+  for name in ["Green", "Car park"] { officer.send(Server.points.add(name)) }
+  officer
+}
+
+pub fn current_roll(client: TestClient) -> Roll {
+  client.send(Server.drills.current()) else panic("no drill is under way")
+}
+
+pub fn occupant(client: TestClient, name: Str) -> Occupant {
+  current_roll(client).people.first_where(it => it.name == name) else panic("not on the roll")
+}
+
+pub fn start_drill(officer: TestClient) { _ = officer.send(Server.drills.start("")) }
+
+pub fn end_drill(officer: TestClient) {
+  shown = current_roll(officer)
+  officer.send(Server.drills.finish(shown.number, shown.people.map(it => it.id)))
+}
+
+test "a drill needs an assembly point and someone to look for" {
+  play(() => {
+    officer = signed_in("admin")
+    expect start_drill(officer) fails e and e.message == "Add an assembly point first."
+    officer.send(Server.points.add("Green"))
+    expect start_drill(officer) fails e and e.message == "Add people to the staff list first."
+  })
+}
+
+test "of three officers who start a drill at once, one succeeds" {
+  play(() => {
+    officers = [open_office(), signed_in("admin"), signed_in("admin")]
+    replies = tasks.map_index(3, i => officers[i].post_call(Server.drills.start("")))
+    expect replies.count(it => it.status() == 200) == 1
+    expect replies.count(it => it.contains("A drill is already under way.")) == 2
+  })
+}
+
+test "a warden can follow a drill, but can't start or end one" {
+  play(() => {
+    (officer, ann) = (open_office(), joined("ann"))
+    expect start_drill(ann) fails e and e.kind is :forbidden
+    start_drill(officer)
+    expect current_roll(ann).people.size == 5
+    expect end_drill(ann) fails e and e.kind is :forbidden
+    end_drill(officer)
+    expect ann.send(Server.drills.current()) is none
+  })
+}
+
+test "a change to the staff list waits for the next drill" {
+  play(() => {
+    officer = open_office()
+    start_drill(officer)
+    leavers = officer.send(Server.employees.list()).filter(it => it.details.department == "Legal")
+    officer.send(Server.employees.remove(calls.Seen.of(leavers)))
+    expect current_roll(officer).people.size == 5
+    end_drill(officer)
+    start_drill(officer)
+    expect current_roll(officer).people.map(it => it.name) == ["Ada", "Bea", "Cal"]
+  })
+}
+
+test "ending an earlier drill again doesn't end this one" {
+  play(() => {
+    officer = open_office()
+    start_drill(officer)
+    everyone = current_roll(officer).people.map(it => it.id)
+    end_drill(officer)
+    start_drill(officer)
+    expect officer.send(Server.drills.finish(1, everyone)) fails e
+      and e.message.contains("Drill 1 has ended")
+    expect current_roll(officer).number == 2
+  })
+}
