@@ -1,10 +1,10 @@
 // Who may see and do what. An export that takes `Staff` is only for officers, and the rest ask
 // here.
 import calls
-import server/backend { User }
+import server/backend { Tx, User }
 import server/private_rows
 import ../share/texts { Phone }
-import ./drill_rows { Drill }
+import ./drill_rows { Drill, Statement }
 import ./roles { Role }
 import ./state { Employee, State }
 
@@ -43,6 +43,33 @@ pub fn running_drill(db: State, number: Int) -> Drill {
 }
 
 fn no_such_drill() -> calls.CallError { calls.not_found("There's no such drill.") }
+
+// ## Statements
+
+// Any warden may speak for anyone on the roll, whatever their floor or department.
+pub fn check_on_roll(db: State, number: Int, person_id: Str) {
+  _ = running_drill(db, number)
+  if not db.roll.has((number, person_id)) {
+    fail calls.not_found("They aren't on this drill's roll.")
+  }
+}
+
+pub fn Viewer.may_withdraw(self, warden_id: Str) -> Bool {
+  @id == warden_id or roles.is_officer(@rank)
+}
+
+// Returns the statement as it is once the caller has taken it back, if they may.
+pub fn withdrawn<T: Owned>(tx: Tx, take statement: Statement<T>) -> Statement<T> {
+  caller = Viewer { id: tx.user_id, rank: tx.role }
+  if not caller.may_withdraw(statement.warden_id) {
+    fail calls.forbidden(
+      "Only the warden who recorded that, or a safety officer, can take it back."
+    )
+  }
+
+  if statement.withdrawn_by is none { statement.withdrawn_by = tx.user_id }
+  statement
+}
 
 // ## Private values
 

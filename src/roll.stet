@@ -1,10 +1,14 @@
 // Gathers a drill's rows into the one record that the screens draw from.
 import time
 import ../share/floor { Floor }
-import ../share/occupant { Occupant }
+import ../share/occupant { Occupant, Sighting, Stamp }
 import ./access { Reading }
 import ./account
+import ./drill_rows { Statement }
 import ./state { State }
+
+// An assembly point, and the names of the wardens who are there.
+pub data Station { key name: Text, wardens: List<Text> }
 
 // `lasted` is none while the drill is under way.
 pub data Roll {
@@ -14,6 +18,8 @@ pub data Roll {
   started_by: Text,
   lasted: time.Milliseconds?,
   floors: List<Floor>,
+  stations: List<Station>,
+  my_point: Text?,
   people: List<Occupant>,
 }
 
@@ -26,13 +32,44 @@ pub fn Roll.new(db: State, reading: Reading) -> Roll {
     started_by: account.name_of(db, drill.started_by),
     lasted: drill.ending.map(ending => ending.at - drill.started_at),
     floors: drill.floors,
+    stations: drill.points.map(point => station(db, reading.number, point)),
+    my_point: db.posts.get((reading.number, reading.viewer.id)),
     people: occupants(db, reading),
   }
+}
+
+fn station(db: State, number: Int, name: Str) -> Station {
+  posted = db.posts.all().under(number).to_list().filter(((_, point)) => point == name)
+  Station { name, wardens: posted.map(((key, _)) => account.name_of(db, key.1)) }
 }
 
 pub fn occupants(db: State, reading: Reading) -> List<Occupant> {
   db.roll.all().under(reading.number).map(row => {
     (id, listing) = (row.key().1, row.value())
-    Occupant { id, name: listing.name, department: listing.department, floor: listing.floor }
+    Occupant {
+      id,
+      name: listing.name,
+      department: listing.department,
+      floor: listing.floor,
+      sightings: sightings_of(db, reading, id),
+    }
   })
+}
+
+fn sightings_of(db: State, reading: Reading, person_id: Text) -> List<Sighting> {
+  db.sightings.all().under((reading.number, person_id)).map(row => {
+    saved = row.value()
+    Sighting { id: row.key().2, stamp: stamp(db, reading, saved), point: saved.content }
+  })
+}
+
+fn stamp<T: Owned>(db: State, reading: Reading, saved: Statement<T>) -> Stamp {
+  is_open = reading.drill.ending is none and saved.withdrawn_by is none
+  Stamp {
+    warden: account.name_of(db, saved.warden_id),
+    after: saved.at - reading.drill.started_at,
+    withdrawn_by: saved.withdrawn_by.map(id => account.name_of(db, id)),
+    is_mine: saved.warden_id == reading.viewer.id,
+    may_withdraw: is_open and reading.viewer.may_withdraw(saved.warden_id),
+  }
 }

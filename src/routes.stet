@@ -9,6 +9,7 @@ import ./floors
 import ./people
 import ./points
 import ./reset
+import ./sightings
 import ./staff_import
 import ./state { database }
 
@@ -28,6 +29,7 @@ pub fn add(edit router: backend.Router) {
   people.add_routes(edit router)
   points.add_routes(edit router)
   reset.add_routes(edit router)
+  sightings.add_routes(edit router)
   staff_import.add_routes(edit router)
   backend.add_sign_out(edit router, database)
   router.background(() => account_mail.send_codes(database))

@@ -1,5 +1,6 @@
 // The conditions of `State.rules`. Each compares the State before a change with the one after it.
-import ./drill_rows { Drill, running }
+import server/store
+import ./drill_rows { Drill, Statement, StatementKey, running }
 import ./state { State }
 
 pub fn same_building(before: State, after: State) -> Bool {
@@ -28,5 +29,46 @@ pub fn drills_only_end(before: State, after: State) -> Bool {
 pub fn rolls_only_grow(before: State, after: State) -> Bool {
   after.roll.all_changes(before.roll, (key, old_listing, _) => {
     old_listing is none and after.is_running(key.0)
+  })
+}
+
+pub fn own_posts(before: State, after: State, user_id: Str) -> Bool {
+  after.posts.all_changes(before.posts, (key, _, _) => key.1 == user_id and after.is_running(key.0))
+}
+
+// ## Statements
+
+pub type Statements<T: Copy + Owned> = store.Table<StatementKey, Statement<T>>
+
+pub fn in_running_drill<T: Copy + Owned + Equal>(
+  before: Statements<T>,
+  after: Statements<T>,
+  db: State,
+) -> Bool {
+  after.all_changes(before, (key, _, _) => db.is_running(key.0))
+}
+
+pub fn signed<T: Copy + Owned + Equal>(
+  before: Statements<T>,
+  after: Statements<T>,
+  user_id: Str,
+  now: Moment,
+) -> Bool {
+  after.all_changes(before, (_, old_row, new_row) => {
+    old_row is not none or (new_row is some(made) and made.warden_id == user_id and made.at == now)
+  })
+}
+
+pub fn only_withdrawn<T: Copy + Owned + Equal>(
+  before: Statements<T>,
+  after: Statements<T>,
+  user_id: Str,
+  is_officer: Bool,
+) -> Bool {
+  after.all_changes(before, (_, old_row, new_row) => {
+    previous = old_row else return true
+    previous.withdrawn_by is none
+      and (previous.warden_id == user_id or is_officer)
+      and new_row == Statement<T> { ..previous, withdrawn_by: user_id }
   })
 }

@@ -6,7 +6,7 @@ import server/saved_state
 import server/store
 import ../share/floor { Level }
 import ../share/texts { Department, PersonName, Phone, PlaceName }
-import ./drill_rows { Drill, DrillIndexes, Listing, running }
+import ./drill_rows { Drill, DrillIndexes, Listing, Statement, StatementKey, running }
 import ./roles { Role }
 import ./rules
 
@@ -39,7 +39,9 @@ pub type State {
 
   // Drills are numbered from 1, and each key below begins with that number.
   pub drills: store.Table<Int, Drill, store.InMemory, DrillIndexes> = store.Table(),
-  pub roll: store.Table<(Int, Text), Listing> = store.Table(),  // then the person's id
+  pub roll: store.Table<(Int, Text), Listing> = store.Table(),     // then the person's id
+  pub posts: store.Table<(Int, Text), PlaceName> = store.Table(),  // then the warden's id
+  pub sightings: store.Table<StatementKey, Statement<PlaceName>> = store.Table(),
 }
 
 pub State is store.Tables
@@ -74,7 +76,8 @@ pub State is saved_state.Stored {
   // nothing is saved. Each `proved require` shows that no mutation breaks its rule.
   fn rules(before: State, after: State, edit tx: saved_state.Tx) {
     // A new table won't compile until it's listed here. Give it a rule, or write `name: _`.
-    State { names, points: _, floors: _, employees: _, drills: _, roll: _ } = after
+    State { names, points: _, floors: _, employees: _, drills: _, roll: _, posts: _, sightings } =
+      after
     is_officer = roles.is_officer(tx.role)
 
     only_own_name = names.all_changes(before.names, (member_id, _, _) => member_id == tx.user_id)
@@ -109,6 +112,28 @@ pub State is saved_state.Stored {
       rules.rolls_only_grow(before, after),
     )
     proved require kept_rolls
+
+    kept_posts =
+      tx.keeps_rule("wardens choose their own posts", rules.own_posts(before, after, tx.user_id))
+    proved require kept_posts
+
+    kept_in_time = tx.keeps_rule(
+      "statements only change while their drill is under way",
+      rules.in_running_drill(before.sightings, sightings, after),
+    )
+    proved require kept_in_time
+
+    kept_signed = tx.keeps_rule(
+      "a new statement has its own warden's name and the present time",
+      rules.signed(before.sightings, sightings, tx.user_id, tx.now),
+    )
+    proved require kept_signed
+
+    kept_on_record = tx.keeps_rule(
+      "a statement can only be taken back, by its warden or an officer",
+      rules.only_withdrawn(before.sightings, sightings, tx.user_id, is_officer),
+    )
+    proved require kept_on_record
   }
 
   fn invariants(before: State, after: State, edit checks: saved_state.Checks) {

@@ -20,7 +20,9 @@ const ended = Drill {
   ending: Ending { at: Moment.epoch(), tally: Tally { seen: 1, reported: 0, unaccounted: 0 } },
 }
 
-// Drill 1 has ended and drill 2 is under way. Ada is on both rolls.
+const anns_tick = Statement<PlaceName> { warden_id: "ann", at: Moment.epoch(), content: "Green" }
+
+// Drill 1 has ended and drill 2 is under way. Ann has ticked Ada off in both.
 fn sample_state() -> State {
   var sample = State {}
   sample.floors.insert("ground", SavedFloor { name: "Ground", level: 0 })
@@ -29,6 +31,7 @@ fn sample_state() -> State {
   sample.drills.insert(2, started)
   for number in 1..=2 { sample.roll.insert((number, "ada"), ada) }
 
+  for number in 1..=2 { sample.sightings.insert((number, "ada", "a"), anns_tick) }
   sample
 }
 
@@ -82,4 +85,36 @@ test "nobody leaves a roll, or joins one after its drill" {
   expect is_allowed("ann", db => db.roll.put((2, "twin"), ada))
   expect not is_allowed("olga", officer, db => db.roll.put((1, "twin"), ada))
   expect not is_allowed("olga", officer, db => db.roll.remove((each(1, 2), "ada")))
+}
+
+test "wardens choose their own posts" {
+  expect is_allowed("ann", db => db.posts.put((2, "ann"), "Green"))
+  expect not is_allowed("bo", db => db.posts.put((2, "ann"), "Green"))
+}
+
+test "statements only change while their drill is under way" {
+  expect is_allowed("ann", db => db.sightings.put((2, "ada", "b"), anns_tick))
+  expect not is_allowed("ann", db => db.sightings.put((each(1, 3), "ada", "b"), anns_tick))
+}
+
+test "a new statement has its own warden's name and the present time" {
+  expect not is_allowed("olga", officer, db => db.sightings.put((2, "ada", "b"), anns_tick))
+  postdated = Statement<PlaceName> { ..anns_tick, at: Moment.epoch() + 1s }
+  expect not is_allowed("ann", db => db.sightings.put((2, "ada", "b"), postdated))
+}
+
+fn withdraw_as(edit db: State, user_id: Str, point: PlaceName = "Green") {
+  db.sightings.put((2, "ada", "a"), Statement<PlaceName> {
+    ..anns_tick,
+    content: point,
+    withdrawn_by: user_id,
+  })
+}
+
+test "a statement can only be taken back, by its warden or an officer" {
+  expect is_allowed("ann", db => withdraw_as(edit db, "ann"))
+  expect is_allowed("olga", officer, db => withdraw_as(edit db, "olga"))
+  expect not is_allowed("bo", db => withdraw_as(edit db, each("ann", "bo")))
+  expect not is_allowed("ann", db => withdraw_as(edit db, "ann", point: "Car park"))
+  expect not is_allowed("olga", officer, db => db.sightings.remove((2, "ada", "a")))
 }

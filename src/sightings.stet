@@ -1,0 +1,44 @@
+// A warden takes up a post at an assembly point, and ticks off the people who are in front of them.
+import calls
+import server/backend { Tx }
+import ../share/texts { PlaceName }
+import ./access
+import ./drill_rows { Statement, StatementKey }
+import ./state { State }
+
+export mutation take_post(edit db: State, edit tx: Tx, number: Int, point: PlaceName) {
+  if not access.running_drill(db, number).points.has(point) {
+    fail calls.invalid("That isn't one of this drill's assembly points.")
+  }
+
+  db.posts.put((number, tx.user_id), point)
+}
+
+export mutation tick(edit db: State, edit tx: Tx, number: Int, person_id: Text) {
+  // A tick from a screen that shows an earlier drill is refused.
+  claim if not (old db).is_running(number) { fails }
+
+  // A tick never lands on another drill, or on another person.
+  claim every key: StatementKey {
+    if key.0 != number or key.1 != person_id {
+      db.sightings.row(key) == (old db).sightings.row(key)
+    }
+  }
+
+  access.check_on_roll(db, number, person_id)
+  point =
+    db.posts.get((number, tx.user_id)) else fail calls.invalid("Choose your assembly point first.")
+  is_repeat = db.sightings.all().under((number, person_id)).values().any(earlier => {
+    earlier.warden_id == tx.user_id and earlier.content == point and earlier.withdrawn_by is none
+  })
+
+  if is_repeat { return }
+  sighting = Statement<PlaceName> { warden_id: tx.user_id, at: tx.now, content: point }
+  db.sightings.insert((number, person_id, tx.new_id()), sighting)
+}
+
+export mutation withdraw(edit db: State, edit tx: Tx, number: Int, person_id: Text, id: Text) {
+  _ = access.running_drill(db, number)
+  key = (number, person_id, id)
+  db.sightings.put(key, access.withdrawn(tx, db.sightings.get(key) else fail calls.not_found()))
+}

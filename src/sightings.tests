@@ -1,0 +1,106 @@
+import tasks
+import server/scenarios { TestClient, anonymous, kill, start }
+import ../share/tally { Tally }
+import ./account { joined }
+import ./drills { current_roll, end_drill, occupant, open_office, start_drill }
+import ./main { play }
+
+with scenarios
+
+// Starts drill 1, with Ann on the green and Bo in the car park. Returns the officer, Ann and Bo.
+pub fn sound_alarm() -> (TestClient, TestClient, TestClient) {
+  (officer, ann, bo) = (open_office(), joined("ann"), joined("bo"))
+  start_drill(officer)
+  ann.send(Server.sightings.take_post(1, "Green"))
+  bo.send(Server.sightings.take_post(1, "Car park"))
+  (officer, ann, bo)
+}
+
+pub fn see(warden: TestClient, name: Str) {
+  warden.send(Server.sightings.tick(current_roll(warden).number, occupant(warden, name).id))
+}
+
+pub fn take_back_first_tick(client: TestClient, name: Str) {
+  person = occupant(client, name)
+  client.send(Server.sightings.withdraw(1, person.id, person.sightings[0].id))
+}
+
+test "someone whom two wardens tick at once counts once, and both ticks are kept" {
+  play(() => {
+    (officer, ann, bo) = sound_alarm()
+    (wardens, ada) = ([ann, bo], occupant(officer, "Ada").id)
+    simulate(only: [], () => {
+      _ = tasks.map_index(2, i => wardens[i].post_call(Server.sightings.tick(1, ada)))
+    })
+
+    ticks = occupant(officer, "Ada").sightings.map(it => "{it.stamp.warden} at {it.point}")
+    expect ticks.sorted() == ["ann at Green", "bo at Car park"]
+    expect Tally.of(current_roll(officer).people) == Tally { seen: 1, reported: 0, unaccounted: 4 }
+  })
+}
+
+test "a tick for an earlier drill is refused, even from a warden who is posted in this one" {
+  play(() => {
+    (officer, ann, _) = sound_alarm()
+    stale_tick = Server.sightings.tick(1, occupant(ann, "Ada").id)
+    end_drill(officer)
+    start_drill(officer)
+    expect see(ann, "Ada") fails e and e.message == "Choose your assembly point first."
+    ann.send(Server.sightings.take_post(2, "Green"))
+    expect ann.send(stale_tick) fails e
+      and e.message == "Drill 1 has ended, so that wasn't recorded. Drill 2 is under way now."
+    expect occupant(officer, "Ada").sightings.is_empty()
+  })
+}
+
+test "a warden takes back only their own tick, and the other's still counts" {
+  play(() => {
+    (officer, ann, bo) = sound_alarm()
+    see(ann, "Ada")
+    see(ann, "Ada")
+    see(bo, "Ada")
+    expect not occupant(bo, "Ada").sightings[0].stamp.may_withdraw
+    expect take_back_first_tick(bo, "Ada") fails e and e.kind is :forbidden
+    take_back_first_tick(ann, "Ada")
+    take_back_first_tick(officer, "Ada")
+    ada = occupant(officer, "Ada")
+    expect ada.status() is :seen
+    expect ada.sightings.map(it => it.stamp.withdrawn_by else "nobody") == ["ann", "nobody"]
+  })
+}
+
+test "a drill isn't ended on the strength of a tick that has been taken back" {
+  play(() => {
+    (officer, ann, _) = sound_alarm()
+    for name in ["Ada", "Bea", "Cal", "Dan", "Eve"] { see(ann, name) }
+    take_back_first_tick(ann, "Cal")
+    expect officer.send(Server.drills.finish(1, [])) fails e
+      and e.message.contains("Cal is now unaccounted for")
+    see(ann, "Cal")
+    officer.send(Server.drills.finish(1, []))
+  })
+}
+
+test "a stranger, a made-up person and a made-up place are refused" {
+  play(() => {
+    (_, ann, _) = sound_alarm()
+    ada = occupant(ann, "Ada").id
+    expect anonymous().send(Server.sightings.tick(1, ada)) fails e and e.kind is :signed_out
+    expect ann.send(Server.sightings.tick(1, "nobody")) fails e and e.kind is :not_found
+    expect ann.send(Server.sightings.tick(2, ada)) fails e and e.kind is :not_found
+    expect ann.send(Server.sightings.take_post(1, "Pub")) fails e and e.kind is :invalid
+  })
+}
+
+test "a tick is saved once through crashes and lost replies, and outlasts a restart" {
+  play(() => {
+    (officer, ann, _) = sound_alarm()
+    ticking = Server.sightings.tick(1, occupant(ann, "Ada").id)
+    same_call = ann.with_header("idempotency-key", "first-tick")
+    _ = simulate(() => same_call.post_call(ticking))
+    same_call.send(ticking)
+    kill()
+    start([])
+    expect occupant(officer, "Ada").sightings.size == 1
+  })
+}
