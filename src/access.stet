@@ -2,7 +2,8 @@
 // here.
 import calls
 import server/backend { Tx, User }
-import server/private_rows
+import server/private_rows { Private }
+import ../share/story { Story }
 import ../share/texts { Phone }
 import ./drill_rows { Drill, Statement }
 import ./roles { Role }
@@ -54,6 +55,12 @@ pub fn check_on_roll(db: State, number: Int, person_id: Str) {
   }
 }
 
+pub fn check_point(db: State, number: Int, point: Str) {
+  if not running_drill(db, number).points.any(it => it == point) {
+    fail calls.invalid("That isn't one of this drill's assembly points.")
+  }
+}
+
 pub fn Viewer.may_withdraw(self, warden_id: Str) -> Bool {
   @id == warden_id or roles.is_officer(@rank)
 }
@@ -73,7 +80,7 @@ pub fn withdrawn<T: Owned>(tx: Tx, take statement: Statement<T>) -> Statement<T>
 
 // ## Private values
 
-// The owner of each private value.
+// The owner of each phone number.
 pub const officers = "officers"
 
 pub fn phone(rank: Int, employee: Employee) -> Phone? {
@@ -81,4 +88,14 @@ pub fn phone(rank: Int, employee: Employee) -> Phone? {
 
   if not roles.is_officer(rank) { return none }
   employee.phone.read(private_rows.read_as(officers))
+}
+
+// Hearsay can say that someone is ill. It belongs to its drill, so a warden can only read it while
+// that's under way.
+pub fn drill_owner(number: Int) -> Text { "drill {number}" }
+
+pub fn story(allowed: Reading, stored: Private<Story>) -> Story? {
+  claim (result is not none) == (stored.owner == drill_owner(allowed.number))
+
+  stored.read(private_rows.read_as(drill_owner(allowed.number)))
 }

@@ -30,7 +30,8 @@ pub DrillIndexes is store.Indexes<Int, Drill> {
 // Someone's place on a drill's roll.
 pub data Listing { name: PersonName, department: Department, floor: Floor }
 
-// One warden's word about one person. For a sighting, the content is the assembly point.
+// One warden's word about one person. The content is the assembly point for a sighting, and the
+// story for hearsay.
 pub data Statement<T: Owned> { warden_id: Text, at: Moment, content: T, withdrawn_by: Text? = none }
 
 // The drill's number, the person's id and the statement's own, so that none can replace another.

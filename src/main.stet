@@ -17,8 +17,8 @@ import ./people
 import ./routes
 import ./state { database }
 
-// Only this can look inside what's private.
-claim never uses private_rows.read_as except [access.phone]
+// Only these can look inside what's private.
+claim never uses private_rows.read_as except [access.phone, access.story]
 
 fn main() {
   system.private_file_modes()  // so that this machine's other users can't read what it saves

@@ -1,7 +1,7 @@
 // Gathers a drill's rows into the one record that the screens draw from.
 import time
 import ../share/floor { Floor }
-import ../share/occupant { Occupant, Sighting, Stamp }
+import ../share/occupant { Hearsay, Occupant, Sighting, Stamp }
 import ./access { Reading }
 import ./account
 import ./drill_rows { Statement }
@@ -52,6 +52,7 @@ pub fn occupants(db: State, reading: Reading) -> List<Occupant> {
       department: listing.department,
       floor: listing.floor,
       sightings: sightings_of(db, reading, id),
+      hearsay: hearsay_about(db, reading, id),
     }
   })
 }
@@ -60,6 +61,14 @@ fn sightings_of(db: State, reading: Reading, person_id: Text) -> List<Sighting> 
   db.sightings.all().under((reading.number, person_id)).map(row => {
     saved = row.value()
     Sighting { id: row.key().2, stamp: stamp(db, reading, saved), point: saved.content }
+  })
+}
+
+fn hearsay_about(db: State, reading: Reading, person_id: Text) -> List<Hearsay> {
+  db.hearsay.all().under((reading.number, person_id)).map(row => {
+    saved = row.value()
+    story = access.story(reading, saved.content) else panic("hearsay belongs to its drill")
+    Hearsay { id: row.key().2, stamp: stamp(db, reading, saved), story }
   })
 }
 

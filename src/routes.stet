@@ -6,6 +6,7 @@ import ./account_mail
 import ./drills
 import ./employees
 import ./floors
+import ./hearsay
 import ./people
 import ./points
 import ./reset
@@ -26,6 +27,7 @@ pub fn add(edit router: backend.Router) {
   drills.add_routes(edit router)
   employees.add_routes(edit router)
   floors.add_routes(edit router)
+  hearsay.add_routes(edit router)
   people.add_routes(edit router)
   points.add_routes(edit router)
   reset.add_routes(edit router)

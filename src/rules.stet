@@ -72,3 +72,8 @@ pub fn only_withdrawn<T: Copy + Owned + Equal>(
       and new_row == Statement<T> { ..previous, withdrawn_by: user_id }
   })
 }
+
+pub fn hearsay_stays_apart(before: State, after: State) -> Bool {
+  after.hearsay.all_changes(before.hearsay, (_, _, _) => false)
+    or after.sightings.all_changes(before.sightings, (_, _, _) => false)
+}

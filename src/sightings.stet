@@ -7,10 +7,7 @@ import ./drill_rows { Statement, StatementKey }
 import ./state { State }
 
 export mutation take_post(edit db: State, edit tx: Tx, number: Int, point: PlaceName) {
-  if not access.running_drill(db, number).points.has(point) {
-    fail calls.invalid("That isn't one of this drill's assembly points.")
-  }
-
+  access.check_point(db, number, point)
   db.posts.put((number, tx.user_id), point)
 }
 
@@ -38,7 +35,7 @@ export mutation tick(edit db: State, edit tx: Tx, number: Int, person_id: Text) 
 }
 
 export mutation withdraw(edit db: State, edit tx: Tx, number: Int, person_id: Text, id: Text) {
-  _ = access.running_drill(db, number)
+  access.check_on_roll(db, number, person_id)
   key = (number, person_id, id)
   db.sightings.put(key, access.withdrawn(tx, db.sightings.get(key) else fail calls.not_found()))
 }

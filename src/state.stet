@@ -5,6 +5,7 @@ import server/private_rows { Private }
 import server/saved_state
 import server/store
 import ../share/floor { Level }
+import ../share/story { Story }
 import ../share/texts { Department, PersonName, Phone, PlaceName }
 import ./drill_rows { Drill, DrillIndexes, Listing, Statement, StatementKey, running }
 import ./roles { Role }
@@ -42,6 +43,7 @@ pub type State {
   pub roll: store.Table<(Int, Text), Listing> = store.Table(),     // then the person's id
   pub posts: store.Table<(Int, Text), PlaceName> = store.Table(),  // then the warden's id
   pub sightings: store.Table<StatementKey, Statement<PlaceName>> = store.Table(),
+  pub hearsay: store.Table<StatementKey, Statement<Private<Story>>> = store.Table(),
 }
 
 pub State is store.Tables
@@ -76,8 +78,18 @@ pub State is saved_state.Stored {
   // nothing is saved. Each `proved require` shows that no mutation breaks its rule.
   fn rules(before: State, after: State, edit tx: saved_state.Tx) {
     // A new table won't compile until it's listed here. Give it a rule, or write `name: _`.
-    State { names, points: _, floors: _, employees: _, drills: _, roll: _, posts: _, sightings } =
-      after
+    State {
+      names,
+      points: _,
+      floors: _,
+      employees: _,
+      drills: _,
+      roll: _,
+      posts: _,
+      sightings,
+      hearsay,
+    } = after
+
     is_officer = roles.is_officer(tx.role)
 
     only_own_name = names.all_changes(before.names, (member_id, _, _) => member_id == tx.user_id)
@@ -119,21 +131,30 @@ pub State is saved_state.Stored {
 
     kept_in_time = tx.keeps_rule(
       "statements only change while their drill is under way",
-      rules.in_running_drill(before.sightings, sightings, after),
+      rules.in_running_drill(before.sightings, sightings, after)
+        and rules.in_running_drill(before.hearsay, hearsay, after),
     )
     proved require kept_in_time
 
     kept_signed = tx.keeps_rule(
       "a new statement has its own warden's name and the present time",
-      rules.signed(before.sightings, sightings, tx.user_id, tx.now),
+      rules.signed(before.sightings, sightings, tx.user_id, tx.now)
+        and rules.signed(before.hearsay, hearsay, tx.user_id, tx.now),
     )
     proved require kept_signed
 
     kept_on_record = tx.keeps_rule(
       "a statement can only be taken back, by its warden or an officer",
-      rules.only_withdrawn(before.sightings, sightings, tx.user_id, is_officer),
+      rules.only_withdrawn(before.sightings, sightings, tx.user_id, is_officer)
+        and rules.only_withdrawn(before.hearsay, hearsay, tx.user_id, is_officer),
     )
     proved require kept_on_record
+
+    kept_apart = tx.keeps_rule(
+      "hearsay never adds or removes a sighting",
+      rules.hearsay_stays_apart(before, after),
+    )
+    proved require kept_apart
   }
 
   fn invariants(before: State, after: State, edit checks: saved_state.Checks) {

@@ -118,3 +118,26 @@ test "a statement can only be taken back, by its warden or an officer" {
   expect not is_allowed("ann", db => withdraw_as(edit db, "ann", point: "Car park"))
   expect not is_allowed("olga", officer, db => db.sightings.remove((2, "ada", "a")))
 }
+
+fn add_hearsay(edit db: State, number: Int) {
+  content = Private("drill {number}", Story { whereabouts: :at_home, source: "Cal" })
+  said = Statement<Private<Story>> { warden_id: "ann", at: Moment.epoch(), content }
+  db.hearsay.put((number, "ada", "h"), said)
+}
+
+test "the rules for statements cover hearsay" {
+  expect is_allowed("ann", db => add_hearsay(edit db, 2))
+  expect not is_allowed("ann", db => add_hearsay(edit db, 1))
+  expect not is_allowed("bo", db => add_hearsay(edit db, 2))
+}
+
+test "hearsay never adds or removes a sighting" {
+  expect not is_allowed("ann", db => {
+    add_hearsay(edit db, 2)
+    if each(true, false) {
+      withdraw_as(edit db, "ann")
+    } else {
+      db.sightings.put((2, "ada", "b"), anns_tick)
+    }
+  })
+}

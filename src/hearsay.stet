@@ -1,0 +1,27 @@
+// What wardens are told about people whom they can't see.
+import calls
+import server/backend { Tx }
+import server/private_rows { Private }
+import ../share/story { Story }
+import ./access
+import ./drill_rows { Statement }
+import ./state { State }
+
+// This needs no post, so that an officer can record what a phone call turns up. It's kept even if
+// the person has been seen, since the report has to show that it was wrong.
+export mutation record(edit db: State, edit tx: Tx, number: Int, person_id: Text, story: Story) {
+  claim if not (old db).is_running(number) { fails }
+
+  access.check_on_roll(db, number, person_id)
+  if story.whereabouts is :at_point(point) { access.check_point(db, number, point) }
+
+  content = Private(access.drill_owner(number), story)
+  said = Statement<Private<Story>> { warden_id: tx.user_id, at: tx.now, content }
+  db.hearsay.insert((number, person_id, tx.new_id()), said)
+}
+
+export mutation withdraw(edit db: State, edit tx: Tx, number: Int, person_id: Text, id: Text) {
+  access.check_on_roll(db, number, person_id)
+  key = (number, person_id, id)
+  db.hearsay.put(key, access.withdrawn(tx, db.hearsay.get(key) else fail calls.not_found()))
+}
