@@ -15,6 +15,13 @@
   border: 2px solid currentColor; border-radius: 50%; font-size: .85rem; font-weight: 700;
 }
 
+.is-seen { --status-ink: var(--success); --status-soft: var(--success-soft); --status-fill: var(--success-mark) }
+.is-unaccounted { --status-ink: var(--destructive); --status-soft: var(--destructive-soft); --status-fill: var(--destructive-fill) }
+.is-reported {
+  --status-ink: var(--warning); --status-soft: var(--warning-soft);
+  --status-fill: repeating-linear-gradient(135deg, var(--warning-mark) 0 3px, var(--warning-soft) 3px 6px);
+}
+
 .import-rows { min-height: 9rem; max-height: 40vh }
 
 .sign-in { width: 100%; max-width: 24rem; margin-inline: auto }

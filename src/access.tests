@@ -34,7 +34,7 @@ test "only staff can tell what a member's email address is" with scenarios {
 // List what a lower role may use after `except`, so that a route that's added later is refused too.
 const only_for_officers = """
   /_calls/* except /_calls/account/* /_calls/reset/* /_calls/session /_calls/sign_out
-  /_calls/drills/current /_calls/sightings/* /_calls/hearsay/*
+  /_calls/drills/clock /_calls/drills/current /_calls/sightings/* /_calls/hearsay/*
   """
 
 const only_for_admins = """

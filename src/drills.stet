@@ -1,6 +1,6 @@
 // Starting a drill, following it and ending it.
 import calls
-import server/backend { Staff, Tx, User }
+import server/backend { Now, Staff, Tx, User }
 import ../share/tally { Tally }
 import ../share/texts { Scenario }
 import ./access { Viewer }
@@ -12,6 +12,8 @@ import ./state { State }
 export query current(user: User, db: State) -> Roll? {
   Roll(db, access.reading(db, Viewer { id: user.id, rank: user.role }, try db.running_drill()))
 }
+
+export query clock(_: User, now: Now) -> Moment { now }
 
 // Returns the new drill's number.
 export mutation start(_: Staff, edit db: State, edit tx: Tx, scenario: Scenario) -> Int {

@@ -2,13 +2,14 @@
 import time
 import ../share/floor { Floor }
 import ../share/occupant { Hearsay, Occupant, Sighting, Stamp }
+import ../share/texts { PlaceName }
 import ./access { Reading }
 import ./account
 import ./drill_rows { Statement }
 import ./state { State }
 
 // An assembly point, and the names of the wardens who are there.
-pub data Station { key name: Text, wardens: List<Text> }
+pub data Station { key name: PlaceName, wardens: List<Text> }
 
 // `lasted` is none while the drill is under way.
 pub data Roll {
@@ -38,7 +39,7 @@ pub fn Roll.new(db: State, reading: Reading) -> Roll {
   }
 }
 
-fn station(db: State, number: Int, name: Str) -> Station {
+fn station(db: State, number: Int, name: PlaceName) -> Station {
   posted = db.posts.all().under(number).to_list().filter(((_, point)) => point == name)
   Station { name, wardens: posted.map(((key, _)) => account.name_of(db, key.1)) }
 }

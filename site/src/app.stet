@@ -8,6 +8,7 @@ import ./building_screen
 import ./home_screen
 import ./people_screen
 import ./reset_screens
+import ./roll_call_screen
 import ./sign_in { SignInForm }
 import ./staff_screen
 

@@ -1,6 +1,10 @@
 // The first screen.
+import ../../src/drills
 import ./layout { Shell }
+import ./roll_call_screen { RollCall }
 
 view HomeScreen() at "/" in Shell {
-  <main class="flow"><h1>"No drill is under way"</h1></main>
+  live current = await Server.drills.current()
+
+  <RollCall current={@current}/>
 }

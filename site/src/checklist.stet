@@ -1,0 +1,103 @@
+// The list that a warden ticks. No row moves when another warden ticks someone, or a tap could land
+// on the wrong name.
+import icons { Icon }
+import locale
+import text_search
+import ../../share/occupant { Occupant }
+import ../../src/roll { Roll }
+import ../../src/sightings
+import ./drill_parts { department_and_floor, evidence }
+
+pub view Checklist(roll: Roll) {
+  var search = ""
+  var hidden_ids = Set<Text>()
+  live everyone = by_name(roll.people)
+
+  // A search finds hidden people too, and so does the taking back of their tick.
+  live shown = if @search.is_blank() {
+    @everyone.filter(it => not (@hidden_ids.has(it.id) and it.status() is :seen))
+  } else {
+    @everyone.filter(it => matches(it, @search))
+  }
+
+  live seen_ids = @shown.filter(it => it.status() is :seen).map(it => it.id)
+
+  <div class="finder">
+    <input
+      type="search"
+      aria-label="Find someone"
+      placeholder="Name, department or floor"
+      autocomplete="off"
+      data-never-store=""
+      value={edit @search}
+    />
+    if not @search.is_blank() {
+      <button on.click={@search = ""}>"Clear"</button>
+    } else if @seen_ids.is_empty() and not @hidden_ids.is_empty() {
+      <button on.click={@hidden_ids = Set<Text>()}>"Show all"</button>
+    } else {
+      <button
+        disabled={@seen_ids.is_empty()}
+        on.click={for id in copy @seen_ids { _ = @hidden_ids.add(id) }}
+      >
+        "Hide {@seen_ids.size} seen"
+      </button>
+    }
+  </div>
+  <ul class="checklist">
+    for person in @shown { <ChecklistRow number={roll.number} person={person}/> }
+  </ul>
+  if @shown.is_empty() {
+    <p class="empty">
+      if @search.is_blank() {
+        "Everyone has been seen."
+      } else {
+        "Nobody on the roll matches that."
+      }
+    </p>
+  }
+}
+
+pub fn by_name(take people: List<Occupant>) -> List<Occupant> {
+  locale.sort_by(edit people, it => it.name)
+  people
+}
+
+fn matches(person: Occupant, search: Str) -> Bool {
+  label = "{person.name} {person.department} {person.floor.name}"
+  search.words().list().all(word => text_search.contains(label, word))
+}
+
+view ChecklistRow(number: Int, person: Occupant) {
+  <li class="is-{person.status().name}">
+    <div class="who">
+      <strong>{person.name}</strong>
+      <small class="muted">{department_and_floor(person)}</small>
+      <small class="evidence">{evidence(person)}</small>
+    </div>
+    <TickButton number={number} person={person}/>
+  </li>
+}
+
+// A tick only shows once the server has it. The button stays after another warden's tick, since
+// this warden's is worth keeping too.
+view TickButton(number: Int, person: Occupant) {
+  live is_sending = Server.sightings.tick.pending.any(
+    call => call.args.number == number and call.args.person_id == person.id
+  )
+
+  if person.sightings.any(it => it.stands() and it.stamp.is_mine) {
+    <span class="tick ticked"><Icon name={icons.check}/>"Ticked"</span>
+  } else if @is_sending {
+    <span class="tick muted" role="status">"Sending…"</span>
+  } else {
+    <button
+      class="tick"
+      class.primary={person.status() is not :seen}
+      aria-label="I see {person.name}"
+      on.click={Server.sightings.tick(number, person.id)}
+    >
+      if person.status() is :seen { "Here too" } else { "Here" }
+    </button>
+  }
+}

@@ -1,0 +1,12 @@
+.banner {
+  display: flex; flex-wrap: wrap; align-items: center; gap: .5rem 1.25rem;
+  padding: 1.25rem 1.1rem .85rem; border-radius: var(--radius); color: white;
+  background: repeating-linear-gradient(135deg, #facc15 0 12px, #14213a 12px 24px) top / 100% 7px no-repeat, #14213a;
+}
+.banner hgroup { flex: 1 1 11rem; min-width: 0 }
+.banner h1 { font-size: clamp(1.15rem, 3vw, 1.6rem) }
+.banner p { color: #c5d0e3 }
+.banner :global(.clock) { min-height: 1lh; font-size: clamp(1.7rem, 5vw, 2.6rem); font-weight: 700; line-height: 1.1; font-variant-numeric: tabular-nums }
+
+.tally-bar { display: flex; height: .65rem; min-width: 6rem; overflow: hidden; border-radius: 1rem; print-color-adjust: exact }
+.tally-bar span { background: var(--status-fill); transition: flex-grow .3s }

@@ -1,0 +1,56 @@
+// The pieces that the screens about a drill share.
+import icons { Icon }
+import ../../share/occupant { Occupant, Status }
+import ../../share/tally { Tally }
+import ../../src/roll { Roll }
+import ./stopwatch { RunningClock }
+
+pub view DrillBanner(roll: Roll, children: view()) {
+  <div class="banner dark">
+    <hgroup>
+      <h1>"Drill {roll.number} is under way"</h1>
+      if not roll.scenario.is_blank() { <p>{roll.scenario}</p> }
+    </hgroup>
+    <RunningClock since={roll.started_at}/>
+    children()
+  </div>
+}
+
+// Hearsay is hatched, so that it can't be taken for a sighting even without its color.
+pub view TallyBar(tally: Tally) {
+  <div class="tally-bar" role="img" aria-label={describe(tally)}>
+    <span class="is-seen" style.flex-grow="{tally.seen}"></span>
+    <span class="is-reported" style.flex-grow="{tally.reported}"></span>
+    <span class="is-unaccounted" style.flex-grow="{tally.unaccounted}"></span>
+  </div>
+}
+
+pub fn describe(tally: Tally) -> Text {
+  "{tally.seen} seen · {tally.reported} reported · {tally.unaccounted} unaccounted for"
+}
+
+pub view StatusIcon(status: Status) {
+  match status {
+    :seen => <Icon name={icons.check}/>
+    :reported => <Icon name={icons.message_circle}/>
+    :unaccounted => <Icon name={icons.circle_alert}/>
+  }
+}
+
+// What their status rests on, in a few words.
+pub fn evidence(person: Occupant) -> Text {
+  ticks = person.sightings.filter(it => it.stands())
+  if ticks.first() is some(first) {
+    if ticks.size == 1 { return "Seen at {first.point}" }
+    return "Seen at {first.point} ({ticks.size} ticks)"
+  }
+
+  if person.is_said_to_be_inside() { return "Said to be still inside" }
+  latest = person.hearsay.last_where(it => it.stands()) else return ""
+  "{latest.story.whereabouts.label()}, says {latest.story.source}"
+}
+
+pub fn department_and_floor(person: Occupant) -> Text {
+  if person.department.is_blank() { return person.floor.name }
+  "{person.department} · {person.floor.name}"
+}

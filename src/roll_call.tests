@@ -1,0 +1,99 @@
+// A warden's screen, as they use it.
+import test_tabs { BrowserTab, css }
+import server/scenarios { becomes_true, wait }
+import ./account { joined }
+import ./drills { end_drill, occupant, open_office, start_drill }
+import ./main { play }
+import ./sightings { see, sound_alarm, take_back_first_tick }
+
+with scenarios, test_tabs
+
+fn listed(tab: BrowserTab) -> List<Text> { tab.texts(css(".checklist strong")) }
+
+test "a waiting warden is shown the drill, takes a post, ticks someone and moves" {
+  play(() => {
+    (officer, tab) = (open_office(), joined("ann").open_tab("/"))
+    expect tab.is_visible("No drill is under way")
+    start_drill(officer)
+    wait(65.5s)
+    expect tab.texts(css(".clock")) == ["1:05"]
+    tab.click("Green")
+    expect listed(tab) == ["Ada", "Bea", "Cal", "Dan", "Eve"]
+    tab.click("I see Eve")
+    tab.click("Your assembly point")
+    tab.click("Car park")
+    tab.click("I see Ada")
+    expect tab.texts(css(".is-seen .evidence")) == ["Seen at Car park", "Seen at Green"]
+    expect tab.is_visible("2 seen · 0 reported · 3 unaccounted for")
+  })
+}
+
+test "two wardens tick the same person from their phones" {
+  play(() => {
+    (_, ann, bo) = sound_alarm()
+    (anns, bos) = (ann.open_tab("/"), bo.open_tab("/"))
+    bos.set_network(:late_request(1s))
+    bos.click("I see Ada")
+    anns.click("I see Ada")
+    expect becomes_true(5s, () => anns.is_visible("Seen at Green (2 ticks)"))
+    expect anns.is_visible("1 seen · 0 reported · 4 unaccounted for")
+  })
+}
+
+test "rows stay put until the warden hides the seen, and a search finds anyone" {
+  play(() => {
+    (_, ann, bo) = sound_alarm()
+    tab = ann.open_tab("/")
+    see(bo, "Dan")
+    wait(2s)
+    tab.click("Hide 1 seen")
+    see(bo, "Ada")
+    wait(2s)
+    expect listed(tab) == ["Ada", "Bea", "Cal", "Eve"]
+    tab.type("Find someone", "first LEGAL")
+    expect listed(tab) == ["Dan", "Eve"]
+    tab.click("Clear")
+    take_back_first_tick(bo, "Dan")
+    expect becomes_true(2s, () => listed(tab).has("Dan"))
+  })
+}
+
+test "a tick from a screen that still shows the last drill is refused, and the warden is told" {
+  play(() => {
+    (officer, ann, _) = sound_alarm()
+    tab = ann.open_tab("/")
+    tab.set_network(:offline)
+    end_drill(officer)
+    start_drill(officer)
+    expect tab.is_visible("Drill 1 is under way")
+    tab.click("I see Ada")
+    tab.set_network(:ok)
+    wait(10s)
+    expect tab.has_text(css("body"), "Drill 1 has ended, so that wasn't recorded.")
+    expect tab.is_visible("Drill 2 is under way") and tab.is_visible("Where are you standing?")
+    expect occupant(officer, "Ada").status() is :unaccounted
+  })
+}
+
+test "a tick is saved once, whatever the network does" {
+  play(() => {
+    (officer, ann, _) = sound_alarm()
+    tab = ann.open_tab("/")
+    tab.set_network(each(:lost_request(1), :lost_reply(1), :repeat(5s)))
+    tab.click("I see Ada")
+    tab.click("I see Bea")
+    wait(45s)
+    expect tab.count(css(".ticked")) == 2 and occupant(officer, "Ada").sightings.size == 1
+  })
+}
+
+test "a tick that can't be sent never looks as if it had been" {
+  play(() => {
+    tab = sound_alarm().1.open_tab("/")
+    tab.set_network(:offline)
+    tab.click("I see Ada")
+    expect tab.is_visible("Sending…") and tab.count(css(".ticked")) == 0
+    wait(1m)
+    expect tab.is_enabled("I see Ada") and tab.has_text(css("body"), "The server can't be reached")
+  })
+}
