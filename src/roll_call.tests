@@ -97,3 +97,37 @@ test "a tick that can't be sent never looks as if it had been" {
     expect tab.is_enabled("I see Ada") and tab.has_text(css("body"), "The server can't be reached")
   })
 }
+
+test "a warden records hearsay, and has to say who it's from" {
+  play(() => {
+    tab = sound_alarm().1.open_tab("/")
+    tab.click("More about Bea")
+    whereabouts = each("Working from home", "At Car park")
+    tab.click(whereabouts)
+    tab.type("Who says so?", " ")
+    tab.click("Record as hearsay")
+    expect tab.is_visible("Say who told you, in up to 100 characters.")
+    tab.type("Who says so?", "Cal")
+    tab.click("Record as hearsay")
+    expect tab.texts(css(".is-reported .evidence")) == ["{whereabouts}, says Cal"]
+    expect tab.is_visible("0 seen · 1 reported · 4 unaccounted for")
+  })
+}
+
+test "a warden takes back their tick, which stays on record beside the other's" {
+  play(() => {
+    (_, ann, bo) = sound_alarm()
+    wait(30s)
+    see(ann, "Ada")
+    wait(40s)
+    see(bo, "Ada")
+    tab = ann.open_tab("/")
+    tab.click("More about Ada")
+    expect tab.count(css(".statements button")) == 1
+    tab.click("Take back: Seen at Green")
+    expect tab.texts(css(".statements small"))
+      == ["ann · 0:30 after the alarm · taken back by ann", "bo · 1:10 after the alarm"]
+    tab.click("Close")
+    expect tab.texts(css(".is-seen .evidence")) == ["Seen at Car park"]
+  })
+}

@@ -13,5 +13,6 @@
 .who strong { font-size: 1.05rem }
 .evidence { color: var(--status-ink); font-weight: 600 }
 
+.more { flex: none; flex-direction: column; gap: .1rem; width: 3.5rem; height: 3rem; padding: 0; font-size: .72rem }
 .tick { display: inline-flex; align-items: center; justify-content: center; gap: .3rem; flex: none; width: 5.5rem; height: 3rem; font-weight: 600 }
 .ticked { color: var(--success) }

@@ -7,10 +7,12 @@ import ../../share/occupant { Occupant }
 import ../../src/roll { Roll }
 import ../../src/sightings
 import ./drill_parts { department_and_floor, evidence }
+import ./person_dialog { PersonDialog }
 
 pub view Checklist(roll: Roll) {
   var search = ""
   var hidden_ids = Set<Text>()
+  var opened_id: Text? = none
   live everyone = by_name(roll.people)
 
   // A search finds hidden people too, and so does the taking back of their tick.
@@ -45,7 +47,9 @@ pub view Checklist(roll: Roll) {
     }
   </div>
   <ul class="checklist">
-    for person in @shown { <ChecklistRow number={roll.number} person={person}/> }
+    for person in @shown {
+      <ChecklistRow number={roll.number} person={person} on.open={@opened_id = person.id}/>
+    }
   </ul>
   if @shown.is_empty() {
     <p class="empty">
@@ -56,6 +60,7 @@ pub view Checklist(roll: Roll) {
       }
     </p>
   }
+  <PersonDialog roll={roll} id={edit @opened_id}/>
 }
 
 pub fn by_name(take people: List<Occupant>) -> List<Occupant> {
@@ -68,13 +73,20 @@ fn matches(person: Occupant, search: Str) -> Bool {
   search.words().list().all(word => text_search.contains(label, word))
 }
 
-view ChecklistRow(number: Int, person: Occupant) {
+view ChecklistRow(number: Int, person: Occupant, on.open) {
   <li class="is-{person.status().name}">
     <div class="who">
       <strong>{person.name}</strong>
       <small class="muted">{department_and_floor(person)}</small>
       <small class="evidence">{evidence(person)}</small>
     </div>
+    <button class="ghost more" aria-label="More about {person.name}" on.click={on.open()}>
+      if person.status() is :seen {
+        <Icon name={icons.ellipsis}/>"More"
+      } else {
+        <Icon name={icons.message_circle}/>"Hearsay"
+      }
+    </button>
     <TickButton number={number} person={person}/>
   </li>
 }

@@ -10,3 +10,5 @@
 
 .tally-bar { display: flex; height: .65rem; min-width: 6rem; overflow: hidden; border-radius: 1rem; print-color-adjust: exact }
 .tally-bar span { background: var(--status-fill); transition: flex-grow .3s }
+
+.badge { color: var(--status-ink); background: var(--status-soft) }

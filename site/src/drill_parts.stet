@@ -1,6 +1,7 @@
 // The pieces that the screens about a drill share.
 import icons { Icon }
 import ../../share/occupant { Occupant, Status }
+import ../../share/story { Story }
 import ../../share/tally { Tally }
 import ../../src/roll { Roll }
 import ./stopwatch { RunningClock }
@@ -37,6 +38,10 @@ pub view StatusIcon(status: Status) {
   }
 }
 
+pub view StatusBadge(status: Status) {
+  <span class="badge is-{status.name}">{status.label}</span>
+}
+
 // What their status rests on, in a few words.
 pub fn evidence(person: Occupant) -> Text {
   ticks = person.sightings.filter(it => it.stands())
@@ -47,8 +52,10 @@ pub fn evidence(person: Occupant) -> Text {
 
   if person.is_said_to_be_inside() { return "Said to be still inside" }
   latest = person.hearsay.last_where(it => it.stands()) else return ""
-  "{latest.story.whereabouts.label()}, says {latest.story.source}"
+  retell(latest.story)
 }
+
+pub fn retell(story: Story) -> Text { "{story.whereabouts.label()}, says {story.source}" }
 
 pub fn department_and_floor(person: Occupant) -> Text {
   if person.department.is_blank() { return person.floor.name }
