@@ -28,5 +28,6 @@ The roll call:
 ## Other rules
 - A drill's roll is the staff list as it was when the drill started. Later changes to the building or the list only affect later drills.
 - A warden chooses an assembly point afresh in each drill, and can move. Each tick keeps the point where it was made.
-- The same warden ticking the same person again at the same point adds nothing.
+- If someone who has been seen is then said to be inside, they stay seen, and the board warns of it until they're ticked again.
+- Someone who is ticked at two assembly points counts toward the first one's figure.
 - An officer can end a drill with people unaccounted for, but not with anyone whom they weren't warned about.

@@ -21,6 +21,7 @@ pub data Occupant {
   name: Text,
   department: Text,
   floor: Floor,
+  phone: Text = "",
   sightings: List<Sighting> = [],
   hearsay: List<Hearsay> = [],
 }
@@ -51,6 +52,18 @@ pub fn Occupant.status(self) -> Status {
   if @sightings.any(it => it.stands()) { return :seen }
   if @hearsay.any(it => it.stands()) and not @is_said_to_be_inside() { return :reported }
   :unaccounted
+}
+
+// They still count as seen, but someone should look for them again.
+pub fn Occupant.may_have_gone_back_in(self) -> Bool {
+  last_seen = @sightings.filter(it => it.stands()).map(it => it.stamp.after).max() else return false
+  @hearsay.any(
+    it => it.stands() and it.story.whereabouts is :inside and it.stamp.after >= last_seen
+  )
+}
+
+pub fn Occupant.first_seen_at(self) -> Text? {
+  @sightings.filter(it => it.stands()).min_by(it => it.stamp.after)?.point
 }
 
 // When they were first seen.

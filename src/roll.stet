@@ -52,10 +52,15 @@ pub fn occupants(db: State, reading: Reading) -> List<Occupant> {
       name: listing.name,
       department: listing.department,
       floor: listing.floor,
+      phone: phone_of(db, reading, id) else "",
       sightings: sightings_of(db, reading, id),
       hearsay: hearsay_about(db, reading, id),
     }
   })
+}
+
+fn phone_of(db: State, reading: Reading, person_id: Str) -> Text? {
+  access.phone(reading.viewer.rank, try db.employees.get(person_id))
 }
 
 fn sightings_of(db: State, reading: Reading, person_id: Text) -> List<Sighting> {

@@ -25,11 +25,6 @@ export mutation tick(edit db: State, edit tx: Tx, number: Int, person_id: Text) 
   access.check_on_roll(db, number, person_id)
   point =
     db.posts.get((number, tx.user_id)) else fail calls.invalid("Choose your assembly point first.")
-  is_repeat = db.sightings.all().under((number, person_id)).values().any(earlier => {
-    earlier.warden_id == tx.user_id and earlier.content == point and earlier.withdrawn_by is none
-  })
-
-  if is_repeat { return }
   sighting = Statement<PlaceName> { warden_id: tx.user_id, at: tx.now, content: point }
   db.sightings.insert((number, person_id, tx.new_id()), sighting)
 }

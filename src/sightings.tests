@@ -57,7 +57,6 @@ test "a warden takes back only their own tick, and the other's still counts" {
   play(() => {
     (officer, ann, bo) = sound_alarm()
     see(ann, "Ada")
-    see(ann, "Ada")
     see(bo, "Ada")
     expect not occupant(bo, "Ada").sightings[0].stamp.may_withdraw
     expect take_back_first_tick(bo, "Ada") fails e and e.kind is :forbidden

@@ -5,7 +5,7 @@
 .checklist { margin: 0; padding: 0; list-style: none }
 
 /* The height is fixed, so that news about one person doesn't move the rows below. */
-.checklist li { display: flex; align-items: center; gap: .5rem; height: 4.75rem; content-visibility: auto; padding-inline: .75rem; border-bottom: 1px solid var(--border) }
+.checklist li { display: flex; align-items: center; gap: .5rem; height: 4.75rem; padding-inline: .75rem; border-bottom: 1px solid var(--border) }
 .checklist li:is(.is-seen, .is-reported) { background: var(--status-soft) }
 
 .who { display: grid; flex: 1; min-width: 0; line-height: 1.3; text-align: start }

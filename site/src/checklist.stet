@@ -1,12 +1,11 @@
 // The list that a warden ticks. No row moves when another warden ticks someone, or a tap could land
 // on the wrong name.
 import icons { Icon }
-import locale
 import text_search
 import ../../share/occupant { Occupant }
 import ../../src/roll { Roll }
 import ../../src/sightings
-import ./drill_parts { department_and_floor, evidence }
+import ./drill_parts { by_name, department_and_floor, evidence }
 import ./person_dialog { PersonDialog }
 
 pub view Checklist(roll: Roll) {
@@ -63,11 +62,6 @@ pub view Checklist(roll: Roll) {
   <PersonDialog roll={roll} id={edit @opened_id}/>
 }
 
-pub fn by_name(take people: List<Occupant>) -> List<Occupant> {
-  locale.sort_by(edit people, it => it.name)
-  people
-}
-
 fn matches(person: Occupant, search: Str) -> Bool {
   label = "{person.name} {person.department} {person.floor.name}"
   search.words().list().all(word => text_search.contains(label, word))
@@ -94,22 +88,23 @@ view ChecklistRow(number: Int, person: Occupant, on.open) {
 // A tick only shows once the server has it. The button stays after another warden's tick, since
 // this warden's is worth keeping too.
 view TickButton(number: Int, person: Occupant) {
+  live needs_tick = person.status() is not :seen or person.may_have_gone_back_in()
   live is_sending = Server.sightings.tick.pending.any(
     call => call.args.number == number and call.args.person_id == person.id
   )
 
-  if person.sightings.any(it => it.stands() and it.stamp.is_mine) {
+  if person.sightings.any(it => it.stands() and it.stamp.is_mine) and not @needs_tick {
     <span class="tick ticked"><Icon name={icons.check}/>"Ticked"</span>
   } else if @is_sending {
     <span class="tick muted" role="status">"Sending…"</span>
   } else {
     <button
       class="tick"
-      class.primary={person.status() is not :seen}
+      class.primary={@needs_tick}
       aria-label="I see {person.name}"
       on.click={Server.sightings.tick(number, person.id)}
     >
-      if person.status() is :seen { "Here too" } else { "Here" }
+      if @needs_tick { "Here" } else { "Here too" }
     </button>
   }
 }

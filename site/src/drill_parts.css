@@ -12,3 +12,10 @@
 .tally-bar span { background: var(--status-fill); transition: flex-grow .3s }
 
 .badge { color: var(--status-ink); background: var(--status-soft) }
+
+.totals { display: grid; grid-template-columns: repeat(3, 1fr); gap: .6rem }
+.totals > div { display: flex; flex-wrap: wrap; align-items: baseline; align-content: space-between; gap: 0 .6rem; padding: .75rem clamp(.6rem, 2vw, 1.1rem); border-radius: var(--radius); color: var(--status-ink); background: var(--status-soft) }
+.totals > .nobody { color: var(--muted-foreground); background: var(--muted) }
+.totals dt { display: flex; align-items: center; gap: .35rem; width: 100%; color: inherit; font-weight: 600 }
+.totals dd { margin: 0 }
+.totals .figure { font-size: 2.6rem; font-weight: 700; line-height: 1.15; font-variant-numeric: tabular-nums }

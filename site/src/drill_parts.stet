@@ -1,5 +1,6 @@
 // The pieces that the screens about a drill share.
 import icons { Icon }
+import locale
 import ../../share/occupant { Occupant, Status }
 import ../../share/story { Story }
 import ../../share/tally { Tally }
@@ -14,6 +15,26 @@ pub view DrillBanner(roll: Roll, children: view()) {
     </hgroup>
     <RunningClock since={roll.started_at}/>
     children()
+  </div>
+}
+
+pub view Totals(tally: Tally) {
+  <dl class="totals">
+    <Total
+      status={:unaccounted}
+      count={tally.unaccounted}
+      caption="of {tally.total()} on the roll"
+    />
+    <Total status={:reported} count={tally.reported} caption="only said to be elsewhere"/>
+    <Total status={:seen} count={tally.seen} caption="by a warden, in person"/>
+  </dl>
+}
+
+view Total(status: Status, count: Int, caption: Str) {
+  <div class="is-{status.name}" class.nobody={count == 0}>
+    <dt><StatusIcon status={status}/>{status.label}</dt>
+    <dd class="figure">"{count}"</dd>
+    <dd class="wide-only">{caption}</dd>
   </div>
 }
 
@@ -44,6 +65,8 @@ pub view StatusBadge(status: Status) {
 
 // What their status rests on, in a few words.
 pub fn evidence(person: Occupant) -> Text {
+  if person.may_have_gone_back_in() { return "Seen, then said to be inside" }
+
   ticks = person.sightings.filter(it => it.stands())
   if ticks.first() is some(first) {
     if ticks.size == 1 { return "Seen at {first.point}" }
@@ -60,4 +83,9 @@ pub fn retell(story: Story) -> Text { "{story.whereabouts.label()}, says {story.
 pub fn department_and_floor(person: Occupant) -> Text {
   if person.department.is_blank() { return person.floor.name }
   "{person.department} · {person.floor.name}"
+}
+
+pub fn by_name(take people: List<Occupant>) -> List<Occupant> {
+  locale.sort_by(edit people, it => it.name)
+  people
 }

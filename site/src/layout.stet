@@ -60,6 +60,7 @@ pub view Brand() {
 view OfficerNav() {
   <nav>
     <NavLink section=""><Icon name={icons.siren}/>"Drill"</NavLink>
+    <NavLink section="roll-call"><Icon name={icons.list_checks}/>"Roll call"</NavLink>
     <NavLink section="staff"><Icon name={icons.users}/>"Staff"</NavLink>
     <NavLink section="building"><Icon name={icons.building}/>"Building"</NavLink>
     <NavLink section="people"><Icon name={icons.hard_hat}/>"Wardens"</NavLink>

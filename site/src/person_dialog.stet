@@ -23,6 +23,11 @@ pub view PersonDialog(roll: Roll, edit id: Text?) {
             <Icon name={icons.x}/>
           </button>
         </header>
+        if not person.phone.is_blank() {
+          <a class="button" href="tel:{person.phone.replace(" ", "")}">
+            <Icon name={icons.phone}/>"Call {person.phone}"
+          </a>
+        }
         <Statements number={roll.number} person={person}/>
         if roll.lasted is none {
           <HearsayForm roll={roll} person_id={person.id} key={person.id} on.done={@id = none}/>

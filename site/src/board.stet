@@ -1,0 +1,75 @@
+// The officer's view of the drill that's under way, with every assembly point merged into it.
+import icons { Icon }
+import locale
+import widgets/dialog
+import ../../share/occupant { Occupant }
+import ../../share/tally { Tally }
+import ../../src/drills
+import ../../src/roll { Roll }
+import ./drill_parts { DrillBanner, Totals }
+import ./floor_plan { FloorPlan }
+
+pub view Board(roll: Roll) {
+  live tally = Tally.of(roll.people)
+
+  <title>"Drill {roll.number}: {@tally.unaccounted} unaccounted for"</title>
+  <main class="flow">
+    <DrillBanner roll={roll}>
+      <button disabled={ask_to_end.running} on.click={ask_to_end(roll)}>"End the drill"</button>
+    </DrillBanner>
+    <Totals tally={@tally}/>
+    for person in roll.people if person.may_have_gone_back_in() {
+      <p class="alert danger" role="status">
+        "{person.name} was seen, but has since been said to be inside. Ask a warden to look again."
+      </p>
+    }
+    <Stations roll={roll}/>
+    <FloorPlan roll={roll}/>
+  </main>
+}
+
+// This keeps the roll as it was at the press, so the server learns just what the officer was told.
+action ask_to_end(roll: Roll) {
+  skip if running
+
+  missing = roll.people.filter(it => it.status() is :unaccounted)
+  is_sure = await dialog.confirm(
+    "End drill {roll.number}?",
+    detail: "{warning(missing, Tally.of(roll.people))} Nobody can be ticked off afterward.",
+    accept: "End it",
+    decline: "Keep going",
+    is_destructive: not missing.is_empty(),
+  )
+
+  if not is_sure { return }
+  await Server.drills.finish(roll.number, missing.map(it => it.id))
+}
+
+fn warning(missing: [Occupant], tally: Tally) -> Text {
+  match missing.size {
+    0 if tally.reported == 0 => "Everyone has been seen."
+    0 => "Everyone is accounted for, but {tally.reported} only by hearsay."
+    1..=5 => "Still unaccounted for: {locale.list(missing.map(it => it.name))}."
+    else => "{missing.size} people are still unaccounted for."
+  }
+}
+
+pub view Stations(roll: Roll) {
+  <ul class="stations" aria-label="Assembly points">
+    for station in roll.stations {
+      // Someone who was ticked at two points counts at the first, so that these add up.
+      seen = roll.people.count(it => it.first_seen_at() == station.name)
+      <li>
+        <Icon name={icons.map_pin}/>
+        <div>
+          <strong>"{station.name}: {seen} seen"</strong>
+          if station.wardens.is_empty() {
+            <small class="danger">"No warden"</small>
+          } else {
+            <small class="muted">{locale.list(station.wardens)}</small>
+          }
+        </div>
+      </li>
+    }
+  </ul>
+}

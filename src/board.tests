@@ -1,0 +1,113 @@
+// The officer's board, as they use it.
+import test_tabs { BrowserTab, css }
+import server/scenarios { wait }
+import ./account { joined }
+import ./drills { current_roll, end_drill, occupant, open_office, start_drill }
+import ./hearsay { hear }
+import ./main { play }
+import ./sightings { see, sound_alarm, take_back_first_tick }
+
+with scenarios, test_tabs
+
+fn names(tab: BrowserTab, floor: Str, status: Str) -> List<Text> {
+  tab.texts(css("[aria-label={floor}] .is-{status} .name"))
+}
+
+test "an officer checks that all is ready, and starts a drill" {
+  play(() => {
+    _ = joined("ann")
+    tab = open_office().open_tab("/")
+    expect tab.texts(css(".readiness p"))
+      == ["2 floors", "2 assembly points", "5 people on the staff list", "1 warden who can sign in"]
+    tab.type("Scenario (optional)", "Kitchen fire")
+    tab.click("Start a drill")
+    expect tab.is_visible("Drill 1 is under way") and tab.is_visible("Kitchen fire")
+    expect tab.texts(css(".totals .figure")) == ["5", "0", "0"]
+    expect tab.texts(css(".stations small")) == ["No warden", "No warden"]
+  })
+}
+
+test "the board merges both assembly points, floor by floor" {
+  play(() => {
+    (officer, ann, bo) = sound_alarm()
+    tab = officer.open_tab("/")
+    see(ann, "Ada")
+    wait(1s)
+    for name in ["Ada", "Bea"] { see(bo, name) }
+    hear(bo, "Bea", :on_leave)
+    hear(ann, "Dan", :at_home)
+    hear(ann, "Eve", :inside)
+    wait(2s)
+    expect tab.texts(css(".totals dt")) == ["Unaccounted for", "Reported", "Seen"]
+    expect tab.texts(css(".totals .figure")) == ["2", "1", "2"]
+    expect tab.texts(css(".stations strong")) == ["Green: 1 seen", "Car park: 1 seen"]
+    expect tab.texts(css(".stations small")) == ["ann", "bo"]
+    expect tab.texts(css(".storey header small")) == ["0 of 3 seen", "2 of 2 seen"]
+    expect names(tab, "First", "unaccounted") == ["Cal", "Eve"]
+    expect names(tab, "First", "reported") == ["Dan"]
+    expect names(tab, "Ground", "seen") == ["Ada", "Bea"]
+    expect tab.texts(css(".person b")) == ["×2"] and tab.texts(css(".urgent .name")) == ["Eve"]
+    for (status, share) in [("seen", 0), ("reported", 1), ("unaccounted", 2)] {
+      style = tab.attribute(css("[aria-label=First] .tally-bar .is-{status}"), "style") else ""
+      expect style.contains("flex-grow: {share}")
+    }
+  })
+}
+
+test "word that a seen person is inside raises a warning, until they're ticked again" {
+  play(() => {
+    (officer, ann, bo) = sound_alarm()
+    see(ann, "Ada")
+    wait(1m)
+    hear(bo, "Ada", :inside)
+    tab = officer.open_tab("/")
+    expect tab.has_text(css(".alert"), "Ada was seen, but has since been said to be inside.")
+    expect names(tab, "Ground", "seen") == ["Ada"]
+
+    wait(1m)
+    ann.open_tab("/").click("I see Ada")
+    wait(2s)
+    expect tab.count(css(".alert")) == 0
+  })
+}
+
+test "only an officer gets a missing person's phone number" {
+  play(() => {
+    (officer, ann, _) = sound_alarm()
+    tab = officer.open_tab("/")
+    tab.click("Eve")
+    expect tab.is_visible("Call 555 0105") and occupant(ann, "Eve").phone == ""
+  })
+}
+
+test "a tick that's taken back while the officer is confirming stops the drill from ending" {
+  play(() => {
+    (officer, ann, _) = sound_alarm()
+    for name in ["Ada", "Bea", "Cal", "Dan"] { see(ann, name) }
+    hear(ann, "Eve", :at_home)
+    tab = officer.open_tab("/")
+    tab.click("End the drill")
+    expect tab.has_text(css("dialog"), "Everyone is accounted for, but 1 only by hearsay.")
+    take_back_first_tick(ann, "Cal")
+    wait(2s)
+    tab.click("End it")
+    expect tab.has_text(css("body"), "Cal is now unaccounted for, so the drill hasn't been ended.")
+
+    tab.click("End the drill")
+    expect tab.has_text(css("dialog"), "Still unaccounted for: Cal.")
+    tab.click("End it")
+    expect officer.send(Server.drills.current()) is none
+  })
+}
+
+test "a question that was left open goes when the next drill starts" {
+  play(() => {
+    officer = sound_alarm().0
+    tab = officer.open_tab("/")
+    tab.click("End the drill")
+    end_drill(officer)
+    start_drill(officer)
+    wait(2s)
+    expect not tab.is_visible("End it") and current_roll(officer).number == 2
+  })
+}
