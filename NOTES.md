@@ -31,3 +31,4 @@ The roll call:
 - If someone who has been seen is then said to be inside, they stay seen, and the board warns of it until they're ticked again.
 - Someone who is ticked at two assembly points counts toward the first one's figure.
 - An officer can end a drill with people unaccounted for, but not with anyone whom they weren't warned about.
+- A visitor is on one drill's roll only, can't share a name with anyone on it, and can't be taken off it.

@@ -21,6 +21,7 @@ pub data Occupant {
   name: Text,
   department: Text,
   floor: Floor,
+  is_visitor: Bool = false,
   phone: Text = "",
   sightings: List<Sighting> = [],
   hearsay: List<Hearsay> = [],

@@ -12,7 +12,7 @@ test "each route keeps users apart" with scenarios {
   access_test.run(play, set_up_users, [
     :shared("/_calls/account/join"),
     :shared("/_calls/reset/*"),
-    :shared("/_calls/drills/current /_calls/sightings/* /_calls/hearsay/*"),
+    :shared("/_calls/drills/current /_calls/sightings/* /_calls/hearsay/* /_calls/visitors/add"),
   ])
 }
 
@@ -35,6 +35,7 @@ test "only staff can tell what a member's email address is" with scenarios {
 const only_for_officers = """
   /_calls/* except /_calls/account/* /_calls/reset/* /_calls/session /_calls/sign_out
   /_calls/drills/clock /_calls/drills/current /_calls/sightings/* /_calls/hearsay/*
+  /_calls/visitors/add
   """
 
 const only_for_admins = """

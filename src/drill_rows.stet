@@ -28,7 +28,12 @@ pub DrillIndexes is store.Indexes<Int, Drill> {
 }
 
 // Someone's place on a drill's roll.
-pub data Listing { name: PersonName, department: Department, floor: Floor }
+pub data Listing {
+  name: PersonName,
+  department: Department,
+  floor: Floor,
+  is_visitor: Bool = false,
+}
 
 // One warden's word about one person. The content is the assembly point for a sighting, and the
 // story for hearsay.

@@ -52,6 +52,7 @@ pub fn occupants(db: State, reading: Reading) -> List<Occupant> {
       name: listing.name,
       department: listing.department,
       floor: listing.floor,
+      is_visitor: listing.is_visitor,
       phone: phone_of(db, reading, id) else "",
       sightings: sightings_of(db, reading, id),
       hearsay: hearsay_about(db, reading, id),

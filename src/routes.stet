@@ -13,6 +13,7 @@ import ./reset
 import ./sightings
 import ./staff_import
 import ./state { database }
+import ./visitors
 
 // To keep one user from filling the server, add `calls_per_tenant` (`stet doc OVERLOAD`).
 pub fn config() -> http.Config {
@@ -33,6 +34,7 @@ pub fn add(edit router: backend.Router) {
   reset.add_routes(edit router)
   sightings.add_routes(edit router)
   staff_import.add_routes(edit router)
+  visitors.add_routes(edit router)
   backend.add_sign_out(edit router, database)
   router.background(() => account_mail.send_codes(database))
   router.background(() => account_mail.send_links(database))

@@ -7,12 +7,15 @@ import ../../src/roll { Roll }
 import ../../src/sightings
 import ./drill_parts { by_name, department_and_floor, evidence }
 import ./person_dialog { PersonDialog }
+import ./visitor_dialog { VisitorDialog }
 
 pub view Checklist(roll: Roll) {
   var search = ""
   var hidden_ids = Set<Text>()
   var opened_id: Text? = none
-  live everyone = by_name(roll.people)
+  var is_adding = false
+  live everyone =
+    by_name(roll.people.filter(it => not it.is_visitor)) + roll.people.filter(it => it.is_visitor)
 
   // A search finds hidden people too, and so does the taking back of their tick.
   live shown = if @search.is_blank() {
@@ -58,6 +61,15 @@ pub view Checklist(roll: Roll) {
         "Nobody on the roll matches that."
       }
     </p>
+  }
+  <button on.click={@is_adding = true}><Icon name={icons.user_plus}/>"Add a visitor"</button>
+  if @is_adding {
+    <VisitorDialog
+      roll={roll}
+      suggested_name={@search}
+      on.added={@search = value}
+      on.close={@is_adding = false}
+    />
   }
   <PersonDialog roll={roll} id={edit @opened_id}/>
 }

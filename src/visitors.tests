@@ -1,0 +1,38 @@
+import tasks
+import test_tabs { css }
+import server/scenarios
+import ./drills { current_roll, end_drill, start_drill }
+import ./main { play }
+import ./sightings { sound_alarm }
+
+with scenarios
+
+test "a warden adds a visitor, who goes last in the list, and ticks them off" with test_tabs {
+  play(() => {
+    tab = sound_alarm().1.open_tab("/")
+    tab.type("Find someone", "Abe")
+    tab.click("Add a visitor")
+    tab.type("Where were they?", "First")
+    tab.click("Add to the roll")
+    expect tab.is_visible("Visitor · First")
+      and tab.is_visible("0 seen · 0 reported · 6 unaccounted for")
+    tab.click("I see Abe")
+    tab.click("Clear")
+    expect tab.texts(css(".checklist strong")).last() == "Abe"
+    expect tab.is_visible("1 seen · 0 reported · 5 unaccounted for")
+  })
+}
+
+test "a visitor whom two wardens add at once is listed once, and only in that drill" {
+  play(() => {
+    (officer, ann, bo) = sound_alarm()
+    (wardens, floors) = ([ann, bo], ["Ground", "First"])
+    _ = tasks.map_index(2, i => wardens[i].post_call(Server.visitors.add(1, "Abe", floors[i])))
+    expect current_roll(officer).people.size == 6
+    end_drill(officer)
+    start_drill(officer)
+    expect officer.send(Server.visitors.add(1, "Val", "First")) fails e
+      and e.message.contains("has ended")
+    expect current_roll(officer).people.size == 5
+  })
+}
