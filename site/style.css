@@ -25,6 +25,8 @@
 button.start { width: 100%; height: 3.5rem; font-size: 1.15rem }
 .import-rows { min-height: 9rem; max-height: 40vh }
 
+@media print { .screen-only { display: none } }
+
 .sign-in { width: 100%; max-width: 24rem; margin-inline: auto }
 .signed-out { visibility: hidden }
 .sign-in-again { width: 26rem; border: 0; background: none; box-shadow: none }

@@ -9,6 +9,7 @@ import ./floors
 import ./hearsay
 import ./people
 import ./points
+import ./reports
 import ./reset
 import ./sightings
 import ./staff_import
@@ -31,6 +32,7 @@ pub fn add(edit router: backend.Router) {
   hearsay.add_routes(edit router)
   people.add_routes(edit router)
   points.add_routes(edit router)
+  reports.add_routes(edit router)
   reset.add_routes(edit router)
   sightings.add_routes(edit router)
   staff_import.add_routes(edit router)

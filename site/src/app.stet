@@ -7,6 +7,8 @@ import ./account_screen
 import ./building_screen
 import ./home_screen
 import ./people_screen
+import ./report_screen
+import ./reports_screen
 import ./reset_screens
 import ./roll_call_screen
 import ./sign_in { SignInForm }

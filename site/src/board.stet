@@ -1,6 +1,7 @@
 // The officer's view of the drill that's under way, with every assembly point merged into it.
 import icons { Icon }
 import locale
+import router
 import widgets/dialog
 import ../../share/occupant { Occupant }
 import ../../share/tally { Tally }
@@ -43,6 +44,7 @@ action ask_to_end(roll: Roll) {
 
   if not is_sure { return }
   await Server.drills.finish(roll.number, missing.map(it => it.id))
+  router.push("/reports/{roll.number}")
 }
 
 fn warning(missing: [Occupant], tally: Tally) -> Text {

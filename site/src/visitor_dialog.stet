@@ -13,6 +13,7 @@ pub view VisitorDialog(roll: Roll, suggested_name: Str, on.added: Text, on.close
   }
 
   <Dialog aria-label="New visitor" on.close={on.close()}>
+    // allow(unchecked-edit): the name is what the warden searched for, and isn't a saved value.
     <form data-never-store="" on.submit={await add(form)}>
       <h2>"Add a visitor to this drill"</h2>
       <Field label="Their name" name="name" value={suggested_name} required autocomplete="off"/>

@@ -1,0 +1,41 @@
+// One finished drill.
+import icons { Icon }
+import locale
+import ../../share/tally { Tally }
+import ../../src/reports
+import ./board { Stations }
+import ./drill_parts { Totals }
+import ./floor_plan { FloorPlan }
+import ./floor_times { FloorTimes }
+import ./layout { Shell }
+import ./stopwatch { stopwatch }
+
+view ReportScreen(number: Int) at "/reports/{number}" in Shell {
+  live roll = await Server.reports.one(number)
+
+  <title>"Drill {number}: report"</title>
+  <main class="flow">
+    <header>
+      <hgroup>
+        <h1>
+          "Drill {number}"
+          if not @roll.scenario.is_blank() { ": {@roll.scenario}" }
+        </h1>
+        <p>
+          "{locale.date_time(@roll.started_at)} · started by {@roll.started_by}"
+          if @roll.lasted is some(lasted) { " · ended after {stopwatch(lasted)}" }
+        </p>
+      </hgroup>
+      <button class="ghost screen-only" on.click={Window.print()}>
+        <Icon name={icons.printer}/>"Print"
+      </button>
+    </header>
+    <Totals tally={Tally.of(@roll.people)}/>
+    <FloorTimes people={@roll.people}/>
+    <section>
+      <h2>"The roll as it ended"</h2>
+      <Stations roll={@roll}/>
+      <FloorPlan roll={@roll}/>
+    </section>
+  </main>
+}
