@@ -34,3 +34,5 @@ The roll call:
 - A visitor is on one drill's roll only, can't share a name with anyone on it, and can't be taken off it.
 - A person's time is that of their first tick, or of the first hearsay if they were never seen.
 - Hearsay that someone is away proves wrong if they're ticked, before it or after. Hearsay that they're at an assembly point proves right if they're ticked there, and wrong if they're only ticked elsewhere. A tick doesn't settle "still inside".
+- After a drill, an officer can mark hearsay that no tick settled as right or wrong. That changes nobody's status or time.
+- Hearsay that was taken back isn't judged.

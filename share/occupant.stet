@@ -14,7 +14,10 @@ pub data Stamp {
 }
 
 pub data Sighting { key id: Text, stamp: Stamp, point: Text }
-pub data Hearsay { key id: Text, stamp: Stamp, story: Story }
+pub data Hearsay { key id: Text, stamp: Stamp, story: Story, finding: Finding? = none }
+
+// What an officer found out after the drill.
+pub data Finding { officer: Text, was_right: Bool }
 
 pub data Occupant {
   key id: Text,

@@ -1,9 +1,18 @@
 // Which hearsay proved wrong.
-import ./occupant { Sighting }
+import ./occupant { Hearsay, Sighting }
 import ./story { Whereabouts }
 
 pub type Verdict = wrong | unchecked | right
 
+// An officer's finding only decides what the ticks leave open.
+pub fn outcome(said: Hearsay, sightings: [Sighting]) -> Verdict {
+  by_ticks = judge(said.story.whereabouts, sightings)
+  if by_ticks is not :unchecked { return by_ticks }
+  finding = said.finding else return :unchecked
+  if finding.was_right { :right } else { :wrong }
+}
+
+// What the ticks alone show.
 pub fn judge(said: Whereabouts, sightings: [Sighting]) -> Verdict {
   spec is_seen = any tick in sightings { tick.stamp.withdrawn_by is none }
 

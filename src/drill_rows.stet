@@ -41,3 +41,6 @@ pub data Statement<T: Owned> { warden_id: Text, at: Moment, content: T, withdraw
 
 // The drill's number, the person's id and the statement's own, so that none can replace another.
 pub type StatementKey = (Int, Text, Text)
+
+// What an officer found out about a piece of hearsay, after its drill.
+pub data FollowUp { officer_id: Text, was_right: Bool }

@@ -1,9 +1,11 @@
 // Looking back at the drills that have ended.
-import calls
+import calls { Seen }
 import time
-import server/backend { Staff, User }
+import server/backend { Staff, Tx, User }
 import ../share/tally { Tally }
-import ./access { Viewer }
+import ../share/verdict { judge }
+import ./access { Reading, Viewer }
+import ./drill_rows { FollowUp }
 import ./roll { Roll }
 import ./state { State }
 
@@ -29,9 +31,40 @@ export query list(_: Staff, db: State) -> List<PastDrill> {
 }
 
 export query one(user: User, db: State, number: Int) -> Roll {
+  Roll(db, finished_drill(db, Viewer { id: user.id, rank: user.role }, number))
+}
+
+// The most dangerous hearsay is about someone who stayed at their desk, and no tick can disprove
+// that. So an officer records what they find out later. None takes a finding back.
+export mutation follow_up(
+  staff: Staff,
+  edit db: State,
+  edit tx: Tx,
+  number: Int,
+  person_id: Text,
+  id: Text,
+  seen: Seen<Bool?>,
+  was_right: Bool?,
+) {
+  reading = finished_drill(db, Viewer { id: staff.id, rank: staff.role }, number)
+  said = roll.hearsay_about(db, reading, person_id).first_where(it => it.id == id and it.stands())
+    else fail calls.not_found()
+  if judge(said.story.whereabouts, roll.sightings_of(db, reading, person_id)) is not :unchecked {
+    fail calls.invalid("A warden's sighting has already settled that.")
+  }
+
+  seen.check_unchanged(said.finding?.was_right)
+  key = (number, person_id, id)
+  match was_right {
+    some(found) => db.follow_ups.put(key, FollowUp { officer_id: tx.user_id, was_right: found })
+    none => db.follow_ups.remove(key)
+  }
+}
+
+fn finished_drill(db: State, viewer: Viewer, number: Int) -> Reading {
   if db.is_running(number) {
     fail calls.forbidden("That drill is still under way, so it has no report yet.")
   }
 
-  Roll(db, access.reading(db, Viewer { id: user.id, rank: user.role }, number))
+  access.reading(db, viewer, number)
 }

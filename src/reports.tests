@@ -1,6 +1,6 @@
 import test_tabs { css }
 import server/scenarios { TestClient, kill, start, wait }
-import ./drills { end_drill, open_office, start_drill }
+import ./drills { end_drill, occupant, open_office, start_drill }
 import ./employees { cells }
 import ./hearsay { hear }
 import ./main { play }
@@ -98,5 +98,56 @@ test "a warden can't look back at a drill" {
     expect warden.open_tab("/reports/1")
       .is_visible("Only a safety officer can look back at a drill.")
     expect warden.send(Server.reports.list()) fails e and e.kind is :forbidden
+  })
+}
+
+test "wrong hearsay comes first, and an officer follows up what no tick settled" {
+  play(() => {
+    tab = run_drill().0.open_tab("/reports/1")
+    expect tab.is_visible("1 wrong · 2 unchecked · 1 right")
+    expect tab.texts(css(".hearsay-review strong")) == ["Bea", "Dan", "Eve", "Cal"]
+    expect tab.texts(css(".hearsay-review .badge"))
+      == ["Proved wrong", "Unchecked", "Unchecked", "Proved right"]
+    expect tab.texts(css(".grounds p"))
+      == ["bo saw them at Car park at 3:30.", "bo saw them at Car park at 1:00."]
+
+    tab.click("It was wrong about Eve")
+    expect tab.is_visible("2 wrong · 1 unchecked · 1 right")
+    tab.click("It was right about Dan")
+    tab.click("Undo the finding about Eve")
+    expect tab.is_visible("1 wrong · 1 unchecked · 2 right")
+
+    // Hearsay that turned out to be right still isn't a sighting.
+    expect tab.texts(css(".totals .figure")) == ["0", "2", "3"]
+  })
+}
+
+fn find_right(client: TestClient, report: Roll, name: Str) {
+  person = report.people.first_where(it => it.name == name) else panic("not on the roll")
+  client.send(
+    Server.reports.follow_up(1, person.id, person.hearsay[0].id, Seen<Bool?>.of(none), true)
+  )
+}
+
+test "a finding can't come from a warden, overrule a tick, or replace another unseen" {
+  play(() => {
+    (officer, warden) = run_drill()
+    report = officer.send(Server.reports.one(1))
+    expect find_right(warden, report, "Dan") fails e and e.kind is :forbidden
+    expect find_right(officer, report, "Bea") fails e and e.message.contains("already settled")
+    find_right(officer, report, "Dan")
+    expect find_right(officer, report, "Dan") fails e and e.code == "changed_elsewhere"
+  })
+}
+
+test "hearsay that was taken back isn't held against anyone" {
+  play(() => {
+    (officer, ann, _) = sound_alarm()
+    hear(ann, "Ada", :at_home)
+    ada = occupant(ann, "Ada")
+    ann.send(Server.hearsay.withdraw(1, ada.id, ada.hearsay[0].id))
+    see(ann, "Ada")
+    end_drill(officer)
+    expect officer.open_tab("/reports/1").is_visible("There's no hearsay to check.")
   })
 }

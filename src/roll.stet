@@ -1,7 +1,7 @@
 // Gathers a drill's rows into the one record that the screens draw from.
 import time
 import ../share/floor { Floor }
-import ../share/occupant { Hearsay, Occupant, Sighting, Stamp }
+import ../share/occupant { Finding, Hearsay, Occupant, Sighting, Stamp }
 import ../share/texts { PlaceName }
 import ./access { Reading }
 import ./account
@@ -64,18 +64,20 @@ fn phone_of(db: State, reading: Reading, person_id: Str) -> Text? {
   access.phone(reading.viewer.rank, try db.employees.get(person_id))
 }
 
-fn sightings_of(db: State, reading: Reading, person_id: Text) -> List<Sighting> {
+pub fn sightings_of(db: State, reading: Reading, person_id: Text) -> List<Sighting> {
   db.sightings.all().under((reading.number, person_id)).map(row => {
     saved = row.value()
     Sighting { id: row.key().2, stamp: stamp(db, reading, saved), point: saved.content }
   })
 }
 
-fn hearsay_about(db: State, reading: Reading, person_id: Text) -> List<Hearsay> {
+pub fn hearsay_about(db: State, reading: Reading, person_id: Text) -> List<Hearsay> {
   db.hearsay.all().under((reading.number, person_id)).map(row => {
     saved = row.value()
     story = access.story(reading, saved.content) else panic("hearsay belongs to its drill")
-    Hearsay { id: row.key().2, stamp: stamp(db, reading, saved), story }
+    finding = db.follow_ups.get(row.key())
+      .map(it => Finding { officer: account.name_of(db, it.officer_id), was_right: it.was_right })
+    Hearsay { id: row.key().2, stamp: stamp(db, reading, saved), story, finding }
   })
 }
 

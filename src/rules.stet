@@ -13,6 +13,10 @@ pub fn same_drills(before: State, after: State) -> Bool {
   after.drills.all_changes(before.drills, (_, _, _) => false)
 }
 
+pub fn same_follow_ups(before: State, after: State) -> Bool {
+  after.follow_ups.all_changes(before.follow_ups, (_, _, _) => false)
+}
+
 pub fn one_drill_at_a_time(before: State, after: State) -> Bool {
   after.drills.all_changes(before.drills, (_, old_drill, _) => {
     old_drill is not none or after.drills.count_by(it => it.stage, running) <= 1

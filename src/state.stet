@@ -7,7 +7,7 @@ import server/store
 import ../share/floor { Level }
 import ../share/story { Story }
 import ../share/texts { Department, PersonName, Phone, PlaceName }
-import ./drill_rows { Drill, DrillIndexes, Listing, Statement, StatementKey, running }
+import ./drill_rows { Drill, DrillIndexes, FollowUp, Listing, Statement, StatementKey, running }
 import ./roles { Role }
 import ./rules
 
@@ -44,6 +44,7 @@ pub type State {
   pub posts: store.Table<(Int, Text), PlaceName> = store.Table(),  // then the warden's id
   pub sightings: store.Table<StatementKey, Statement<PlaceName>> = store.Table(),
   pub hearsay: store.Table<StatementKey, Statement<Private<Story>>> = store.Table(),
+  pub follow_ups: store.Table<StatementKey, FollowUp> = store.Table(),  // by the hearsay's key
 }
 
 pub State is store.Tables
@@ -88,6 +89,7 @@ pub State is saved_state.Stored {
       posts: _,
       sightings,
       hearsay,
+      follow_ups: _,
     } = after
 
     is_officer = roles.is_officer(tx.role)
@@ -155,6 +157,12 @@ pub State is saved_state.Stored {
       rules.hearsay_stays_apart(before, after),
     )
     proved require kept_apart
+
+    kept_follow_ups = tx.keeps_rule(
+      "only an officer follows up hearsay",
+      is_officer or rules.same_follow_ups(before, after),
+    )
+    proved require kept_follow_ups
   }
 
   fn invariants(before: State, after: State, edit checks: saved_state.Checks) {

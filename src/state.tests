@@ -141,3 +141,9 @@ test "hearsay never adds or removes a sighting" {
     }
   })
 }
+
+test "only an officer follows up hearsay" {
+  found = FollowUp { officer_id: "olga", was_right: true }
+  expect is_allowed("olga", officer, db => db.follow_ups.put((1, "ada", "h"), found))
+  expect not is_allowed("ann", db => db.follow_ups.put((1, "ada", "h"), found))
+}

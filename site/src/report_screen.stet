@@ -7,6 +7,7 @@ import ./board { Stations }
 import ./drill_parts { Totals }
 import ./floor_plan { FloorPlan }
 import ./floor_times { FloorTimes }
+import ./hearsay_review { HearsayReview }
 import ./layout { Shell }
 import ./stopwatch { stopwatch }
 
@@ -32,6 +33,7 @@ view ReportScreen(number: Int) at "/reports/{number}" in Shell {
     </header>
     <Totals tally={Tally.of(@roll.people)}/>
     <FloorTimes people={@roll.people}/>
+    <HearsayReview roll={@roll}/>
     <section>
       <h2>"The roll as it ended"</h2>
       <Stations roll={@roll}/>
