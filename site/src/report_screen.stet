@@ -1,4 +1,5 @@
 // One finished drill.
+import browser
 import icons { Icon }
 import locale
 import ../../share/tally { Tally }
@@ -9,6 +10,7 @@ import ./floor_plan { FloorPlan }
 import ./floor_times { FloorTimes }
 import ./hearsay_review { HearsayReview }
 import ./layout { Shell }
+import ./roll_sheet { roll_sheet }
 import ./stopwatch { stopwatch }
 
 view ReportScreen(number: Int) at "/reports/{number}" in Shell {
@@ -29,6 +31,12 @@ view ReportScreen(number: Int) at "/reports/{number}" in Shell {
       </hgroup>
       <button class="ghost screen-only" on.click={Window.print()}>
         <Icon name={icons.printer}/>"Print"
+      </button>
+      <button
+        class="ghost screen-only"
+        on.click={Files.download(File([roll_sheet(@roll.people)], "drill-{number}.csv"))}
+      >
+        <Icon name={icons.download}/>"Download CSV"
       </button>
     </header>
     <Totals tally={Tally.of(@roll.people)}/>
