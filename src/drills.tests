@@ -1,4 +1,5 @@
 import tasks
+import test_tabs
 import server/scenarios { TestClient }
 import ../share/occupant { Occupant }
 import ./account { joined, signed_in }
@@ -89,5 +90,23 @@ test "ending an earlier drill again doesn't end this one" {
     expect officer.send(Server.drills.finish(1, everyone)) fails e
       and e.message.contains("Drill 1 has ended")
     expect current_roll(officer).number == 2
+  })
+}
+
+test "a floor that's renamed keeps its old name in a drill that has started" with test_tabs {
+  play(() => {
+    officer = open_office()
+    start_drill(officer)
+    tab = officer.open_tab("/building")
+    tab.click("Edit First")
+    tab.type("Its name", "ground")
+    tab.click("Save")
+    expect tab.is_visible("There's already a floor with that name.")
+    tab.type("Its name", "Loft")
+    tab.click("Save")
+    expect occupant(officer, "Eve").floor.name == "First"
+    end_drill(officer)
+    start_drill(officer)
+    expect occupant(officer, "Eve").floor.name == "Loft"
   })
 }

@@ -1,5 +1,5 @@
 // The building's floors.
-import calls
+import calls { Edit }
 import server/backend { Staff, Tx }
 import ../share/floor { Floor }
 import ./spelling { is_same_name }
@@ -20,13 +20,24 @@ export query list(_: Staff, db: State) -> List<ListedFloor> {
 }
 
 export mutation add(_: Staff, edit db: State, edit tx: Tx, floor: Floor) -> Text {
-  if id_of(db, floor.name) is not none {
+  id = tx.new_id()
+  save(edit db, id, floor)
+  id
+}
+
+export mutation update(_: Staff, edit db: State, id: Text, change: Edit<Floor>) -> Floor {
+  saved = db.floors.get(id) else fail calls.not_found("That floor has been removed.")
+  floor = change.over(shown(saved))
+  save(edit db, id, floor)
+  floor
+}
+
+fn save(edit db: State, id: Str, floor: Floor) {
+  if id_of(db, floor.name) is some(other) and other != id {
     fail calls.invalid("There's already a floor with that name.", field: "name")
   }
 
-  id = tx.new_id()
-  db.floors.insert(id, SavedFloor { name: floor.name, level: floor.level })
-  id
+  db.floors.put(id, SavedFloor { name: floor.name, level: floor.level })
 }
 
 export mutation remove(_: Staff, edit db: State, id: Text) {

@@ -1,9 +1,11 @@
 // Where an officer describes the building.
+import editing { Draft }
 import icons { Icon }
+import widgets/dialog { Dialog }
 import ../../src/floors { ListedFloor }
 import ../../src/points { Point }
 import ../../src/staff_import
-import ./layout { Field, Shell }
+import ./layout { Field, FormButtons, Shell }
 
 view BuildingScreen() at "/building" in Shell {
   live all_floors = await Server.floors.list()
@@ -51,10 +53,15 @@ view FloorList(all_floors: [ListedFloor]) {
 }
 
 view FloorRow(listed: ListedFloor) {
+  var is_editing = false
+
   <li>
     <span class="level">"{listed.floor.level}"</span>
     <p>{listed.floor.name}</p>
     <small class="muted">{listed.headcount.with_noun("person", "people")}</small>
+    <button class="ghost icon" aria-label="Edit {listed.floor.name}" on.click={@is_editing = true}>
+      <Icon name={icons.pencil}/>
+    </button>
     <button
       class="ghost icon"
       aria-label="Remove {listed.floor.name}"
@@ -62,7 +69,30 @@ view FloorRow(listed: ListedFloor) {
     >
       <Icon name={icons.trash}/>
     </button>
+    if @is_editing {
+      <FloorEditor listed={listed} on.close={@is_editing = false}/>
+    }
   </li>
+}
+
+view FloorEditor(listed: ListedFloor, on.close) {
+  var draft = Draft.of(listed.floor)
+
+  <Dialog aria-label={listed.floor.name} on.close={on.close()}>
+    <form
+      edits={edit @draft}
+      key={listed.id}
+      on.submit={
+        await Server.floors.update(listed.id, form)
+        on.close()
+      }
+    >
+      <h2>{listed.floor.name}</h2>
+      <Field label="Its name" value={edit @draft.name} required autocomplete="off"/>
+      <Field label="Its level" type="number" value={edit @draft.level} required/>
+      <FormButtons label="Save" on.cancel={on.close()}/>
+    </form>
+  </Dialog>
 }
 
 view PointList(all_points: [Point]) {
