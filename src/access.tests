@@ -1,9 +1,16 @@
+import calls { Seen }
 import server/access_test { Customer }
-import server/scenarios { anonymous }
+import server/scenarios { TestClient, anonymous }
 import server/two_worlds
+import ../share/story { Story, Whereabouts }
 import ./account { joined, signed_in }
+import ./drills { end_drill, occupant, open_office, start_drill }
+import ./employees
 import ./main { play }
 import ./people { invited }
+import ./sightings { sound_alarm }
+import ./staff_import
+import ./hearsay
 
 // This fails if a warden can use what's only for officers, or a stranger can use anything. It finds
 // each export by itself.
@@ -18,7 +25,7 @@ test "each route keeps users apart" with scenarios {
 
 // The test above lets a `:shared` route send anything. This one plays a scene twice, changing only
 // a secret, and fails if any route then sends an outsider something different.
-test "only staff can tell what a member's email address is" with scenarios {
+test "only officers can tell what a warden's email address is" with scenarios {
   set_time_limit(5m)
   two_worlds.run(play, worlds => {
     (admin, (bo, _)) = (signed_in("admin"), invited("bo"))
@@ -28,7 +35,54 @@ test "only staff can tell what a member's email address is" with scenarios {
       () => admin.post_call(Server.people.invite("Ann", "ann@example.com", :warden)),
       () => admin.post_call(Server.people.invite("Ann", "amy@example.com", :warden)),
     )
+
+    try_officers_calls(bo)
   })
+}
+
+test "only officers can tell what a phone number is, even during a drill" with scenarios {
+  set_time_limit(5m)
+  two_worlds.run(play, worlds => {
+    (officer, bo) = (open_office(), joined("bo"))
+    _ = worlds.secretly_either(
+      owner: officer,
+      outsiders: [bo, anonymous()],
+      () => officer.post_call(Server.staff_import.add_rows("Flo,Ground,Sales,555 0111")),
+      () => officer.post_call(Server.staff_import.add_rows("Flo,Ground,Sales,555 0222")),
+    )
+
+    start_drill(officer)
+    try_officers_calls(bo)
+  })
+}
+
+test "a warden can't tell what was said in an earlier drill" with scenarios {
+  set_time_limit(5m)
+  two_worlds.run(play, worlds => {
+    (officer, _, bo) = sound_alarm()
+    ada = occupant(officer, "Ada").id
+    _ = worlds.secretly_either(
+      owner: officer,
+      outsiders: [bo, anonymous()],
+      () => officer.post_call(Server.hearsay.record(1, ada, from_cal(:off_sick))),
+      () => officer.post_call(Server.hearsay.record(1, ada, from_cal(:on_leave))),
+    )
+
+    end_drill(officer)
+    start_drill(officer)
+    try_officers_calls(bo)
+  })
+}
+
+fn from_cal(whereabouts: Whereabouts) -> Story { Story { whereabouts, source: "Cal" } }
+
+// Sends the calls that two_worlds can't make up by itself.
+fn try_officers_calls(warden: TestClient) {
+  for outsider in [copy warden, anonymous()] {
+    expect outsider.send(Server.drills.start("")) fails _
+    expect outsider.send(Server.staff_import.add_rows("Flo,Ground,Sales,555 0111")) fails _
+    expect outsider.send(Server.employees.remove(Seen.of(List<employees.Employee>()))) fails _
+  }
 }
 
 // List what a lower role may use after `except`, so that a route that's added later is refused too.
