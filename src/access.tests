@@ -70,6 +70,10 @@ test "a warden can't tell what was said in an earlier drill" with scenarios {
 
     end_drill(officer)
     start_drill(officer)
+    for outsider in [copy bo, anonymous()] {
+      expect outsider.send(Server.sightings.tick(1, ada)) fails _
+    }
+
     try_officers_calls(bo)
   })
 }
@@ -79,6 +83,7 @@ fn from_cal(whereabouts: Whereabouts) -> Story { Story { whereabouts, source: "C
 // Sends the calls that two_worlds can't make up by itself.
 fn try_officers_calls(warden: TestClient) {
   for outsider in [copy warden, anonymous()] {
+    expect outsider.send(Server.staff_import.load_sample()) fails _
     expect outsider.send(Server.drills.start("")) fails _
     expect outsider.send(Server.staff_import.add_rows("Flo,Ground,Sales,555 0111")) fails _
     expect outsider.send(Server.employees.remove(Seen.of(List<employees.Employee>()))) fails _
