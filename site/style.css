@@ -22,6 +22,7 @@
   --status-fill: repeating-linear-gradient(135deg, var(--warning-mark) 0 3px, var(--warning-soft) 3px 6px);
 }
 
+form:has(.start) { max-width: none }
 button.start { width: 100%; height: 3.5rem; font-size: 1.15rem }
 .import-rows { min-height: 9rem; max-height: 40vh }
 

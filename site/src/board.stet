@@ -16,7 +16,9 @@ pub view Board(roll: Roll) {
   <title>"Drill {roll.number}: {@tally.unaccounted} unaccounted for"</title>
   <main class="flow">
     <DrillBanner roll={roll}>
-      <button disabled={ask_to_end.running} on.click={ask_to_end(roll)}>"End the drill"</button>
+      <button class="finish" disabled={ask_to_end.running} on.click={ask_to_end(roll)}>
+        "End the drill"
+      </button>
     </DrillBanner>
     <Totals tally={@tally}/>
     for person in roll.people if person.may_have_gone_back_in() {

@@ -81,11 +81,9 @@ fn matches(person: Occupant, search: Str) -> Bool {
 
 view ChecklistRow(number: Int, person: Occupant, on.open) {
   <li class="is-{person.status().name}">
-    <div class="who">
-      <strong>{person.name}</strong>
-      <small class="muted">{department_and_floor(person)}</small>
-      <small class="evidence">{evidence(person)}</small>
-    </div>
+    <strong>{person.name}</strong>
+    <small class="muted">{department_and_floor(person)}</small>
+    <small class="evidence">{evidence(person)}</small>
     <button class="ghost more" aria-label="More about {person.name}" on.click={on.open()}>
       if person.status() is :seen {
         <Icon name={icons.ellipsis}/>"More"

@@ -1,4 +1,4 @@
-.roll-call { --gap: 1rem; gap: 1rem }
+.roll-call { gap: 1rem }
 
 .standby { display: grid; justify-items: center; gap: .75rem; padding-block: 18vh; text-align: center }
 .standby :global(svg) { width: 3rem; height: 3rem; color: var(--muted-foreground) }

@@ -1,0 +1,1 @@
+div > p { margin: 0 }

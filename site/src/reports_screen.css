@@ -1,0 +1,1 @@
+.row-link { color: var(--primary-text); font-weight: 600; text-decoration: underline }
