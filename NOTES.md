@@ -30,7 +30,7 @@ The roll call:
 - A warden chooses an assembly point afresh in each drill, and can move. Each tick keeps the point where it was made.
 - If someone who has been seen is then said to be inside, they stay seen, and the board warns of it until they're ticked again.
 - Someone who is ticked at two assembly points counts toward the first one's figure.
-- An officer can end a drill with people unaccounted for, but not with anyone whom they weren't warned about.
+- An officer can end a drill with people unaccounted for or said to be inside, but not with anyone whom they weren't warned about.
 - A visitor is on one drill's roll only, can't share a name with anyone on it, and can't be taken off it.
 - A person's time is that of their first tick, or of the first hearsay if they were never seen.
 - Hearsay that someone is away proves wrong if they're ticked, before it or after. Hearsay that they're at an assembly point proves right if they're ticked there, and wrong if they're only ticked elsewhere. A tick doesn't settle "still inside".

@@ -46,12 +46,12 @@ pub fn Occupant.is_said_to_be_inside(self) -> Bool {
 pub fn Occupant.status(self) -> Status {
   spec is_ticked = any tick in @sightings { tick.stamp.withdrawn_by is none }
   spec is_spoken_of = any said in @hearsay { said.stamp.withdrawn_by is none }
-  spec may_be_inside = any said in @hearsay {
+  spec is_said_inside = any said in @hearsay {
     said.stamp.withdrawn_by is none and said.story.whereabouts is :inside
   }
 
   claim (result is :seen) == is_ticked
-  claim (result is :reported) == (not is_ticked and is_spoken_of and not may_be_inside)
+  claim (result is :reported) == (not is_ticked and is_spoken_of and not is_said_inside)
 
   if @sightings.any(it => it.stands()) { return :seen }
   if @hearsay.any(it => it.stands()) and not @is_said_to_be_inside() { return :reported }
@@ -64,6 +64,13 @@ pub fn Occupant.may_have_gone_back_in(self) -> Bool {
   @hearsay.any(
     it => it.stands() and it.story.whereabouts is :inside and it.stamp.after >= last_seen
   )
+}
+
+pub fn Occupant.needs_tick(self) -> Bool { @status() is not :seen or @may_have_gone_back_in() }
+
+// An officer has to be warned about such a person before ending the drill.
+pub fn Occupant.may_be_inside(self) -> Bool {
+  @status() is :unaccounted or @may_have_gone_back_in()
 }
 
 pub fn Occupant.first_seen_at(self) -> Text? {

@@ -94,7 +94,7 @@ test "a tick that's taken back while the officer is confirming stops the drill f
     expect tab.has_text(css("body"), "Cal is now unaccounted for, so the drill hasn't been ended.")
 
     tab.click("End the drill")
-    expect tab.has_text(css("dialog"), "Still unaccounted for: Cal.")
+    expect tab.has_text(css("dialog"), "Cal may still be inside.")
     tab.click("End it")
     expect officer.send(Server.drills.current()) is none
   })
@@ -109,5 +109,23 @@ test "a question that was left open goes when the next drill starts" {
     start_drill(officer)
     wait(2s)
     expect not tab.is_visible("End it") and current_roll(officer).number == 2
+  })
+}
+
+test "someone who may have gone back in returns to the list, and holds up the end" {
+  play(() => {
+    (officer, ann, bo) = sound_alarm()
+    for name in ["Ada", "Bea", "Cal", "Dan", "Eve"] { see(ann, name) }
+    (board, phone) = (officer.open_tab("/"), ann.open_tab("/"))
+    phone.click("Hide 5 seen")
+    board.click("End the drill")
+    expect board.has_text(css("dialog"), "Everyone has been seen.")
+    hear(bo, "Cal", :inside)
+    wait(2s)
+    expect phone.texts(css(".checklist strong")) == ["Cal"]
+    board.click("End it")
+    expect board.has_text(css("body"), "Cal is now said to be inside")
+    board.click("End the drill")
+    expect board.has_text(css("dialog"), "Cal may still be inside.")
   })
 }

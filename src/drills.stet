@@ -60,9 +60,11 @@ export mutation finish(
   var drill = access.running_drill(db, number)
   people = roll.occupants(db, access.reading(db, Viewer { id: staff.id, rank: staff.role }, number))
   known = Set.of(known_missing)
-  if people.first_where(it => it.status() is :unaccounted and not known.has(it.id))
-      is some(person) {
-    fail calls.invalid("{person.name} is now unaccounted for, so the drill hasn't been ended.")
+  for person in people {
+    if person.may_be_inside() and not known.has(person.id) {
+      news = if person.status() is :seen { "said to be inside" } else { "unaccounted for" }
+      fail calls.invalid("{person.name} is now {news}, so the drill hasn't been ended.")
+    }
   }
 
   drill.ending = Ending { at: tx.now, tally: Tally.of(people) }

@@ -35,7 +35,7 @@ pub view Board(roll: Roll) {
 action ask_to_end(roll: Roll) {
   skip if running
 
-  missing = roll.people.filter(it => it.status() is :unaccounted)
+  missing = roll.people.filter(it => it.may_be_inside())
   is_sure = await dialog.confirm(
     "End drill {roll.number}?",
     detail: "{warning(missing, Tally.of(roll.people))} Nobody can be ticked off afterward.",
@@ -53,8 +53,8 @@ fn warning(missing: [Occupant], tally: Tally) -> Text {
   match missing.size {
     0 if tally.reported == 0 => "Everyone has been seen."
     0 => "Everyone is accounted for, but {tally.reported} only by hearsay."
-    1..=5 => "Still unaccounted for: {locale.list(missing.map(it => it.name))}."
-    else => "{missing.size} people are still unaccounted for."
+    1..=5 => "{locale.list(missing.map(it => it.name))} may still be inside."
+    else => "{missing.size} people may still be inside."
   }
 }
 

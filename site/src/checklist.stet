@@ -17,14 +17,14 @@ pub view Checklist(roll: Roll) {
   live everyone =
     by_name(roll.people.filter(it => not it.is_visitor)) + roll.people.filter(it => it.is_visitor)
 
-  // A search finds hidden people too, and so does the taking back of their tick.
+  // A search finds hidden people too, and they come back by themselves if they need another tick.
   live shown = if @search.is_blank() {
-    @everyone.filter(it => not (@hidden_ids.has(it.id) and it.status() is :seen))
+    @everyone.filter(it => it.needs_tick() or not @hidden_ids.has(it.id))
   } else {
     @everyone.filter(it => matches(it, @search))
   }
 
-  live seen_ids = @shown.filter(it => it.status() is :seen).map(it => it.id)
+  live seen_ids = @shown.filter(it => not it.needs_tick()).map(it => it.id)
 
   <div class="finder">
     <input
@@ -98,7 +98,7 @@ view ChecklistRow(number: Int, person: Occupant, on.open) {
 // A tick only shows once the server has it. The button stays after another warden's tick, since
 // this warden's is worth keeping too.
 view TickButton(number: Int, person: Occupant) {
-  live needs_tick = person.status() is not :seen or person.may_have_gone_back_in()
+  live needs_tick = person.needs_tick()
   live is_sending = Server.sightings.tick.pending.any(
     call => call.args.number == number and call.args.person_id == person.id
   )
