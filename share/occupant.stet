@@ -79,6 +79,16 @@ pub fn Occupant.first_seen_at(self) -> Text? {
 
 // When they were first seen.
 pub fn Occupant.seen_after(self) -> Duration? {
+  claim every tick in @sightings {
+    if tick.stamp.withdrawn_by is none { result is some(first) and first <= tick.stamp.after }
+  }
+
+  claim if result is some(first) {
+    any tick in @sightings {
+      tick.stamp.withdrawn_by is none and tick.stamp.after == first
+    }
+  }
+
   @sightings.filter(it => it.stands()).map(it => it.stamp.after).min()
 }
 

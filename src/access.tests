@@ -70,6 +70,8 @@ test "a warden can't tell what was said in an earlier drill" with scenarios {
 
     end_drill(officer)
     start_drill(officer)
+    bo.send(Server.sightings.take_post(2, "Green"))
+    bo.send(Server.sightings.tick(2, ada))
     for outsider in [copy bo, anonymous()] {
       expect outsider.send(Server.sightings.tick(1, ada)) fails _
     }

@@ -51,6 +51,8 @@ export mutation remove(_: Staff, edit db: State, id: Text) {
 }
 
 pub fn id_of(db: State, name: Str) -> Text? {
+  claim if result is some(id) { db.floors.row(id) is not none }
+
   for row in db.floors.all() {
     if is_same_name(row.value().name, name) { return row.key() }
   }

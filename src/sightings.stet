@@ -15,6 +15,20 @@ export mutation tick(edit db: State, edit tx: Tx, number: Int, person_id: Text) 
   // A tick from a screen that shows an earlier drill is refused.
   claim if not (old db).is_running(number) { fails }
 
+  // Nothing that anyone else has ticked or heard can stop a posted warden's tick from being kept.
+  claim succeeds
+    == ((old db).is_running(number)
+      and (old db).roll.row((number, person_id)) is not none
+      and (old db).posts.row((number, tx.user_id)) is not none)
+  claim if succeeds {
+    any id: Text {
+      (old db).sightings.row((number, person_id, id)) is none
+        and db.sightings.row((number, person_id, id)) is some(made)
+        and made.warden_id == tx.user_id
+        and made.withdrawn_by is none
+    }
+  }
+
   // A tick never lands on another drill, or on another person.
   claim every key: StatementKey {
     if key.0 != number or key.1 != person_id {

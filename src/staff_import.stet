@@ -44,6 +44,10 @@ fn add_newcomers(edit db: State, edit tx: Tx, everyone: [Details]) -> Imported {
 }
 
 fn read_rows(db: State, text: Str) -> List<Details> {
+  claim if succeeds {
+    every person in result { db.floors.row(person.floor_id) is not none }
+  }
+
   var reader = csv.reader(text, separator_of(text))
   var everyone = List<Details>(), labels = Set<(Text, Text, Text)>()
   while (reader.next() catch e { fail calls.invalid("Those rows can't be read: {e}") }) {

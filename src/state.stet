@@ -50,6 +50,9 @@ pub type State {
 pub State is store.Tables
 
 pub fn State.is_running(self, number: Int) -> Bool {
+  // The rules and the code both rest on this.
+  claim result == (@drills.row(number) is some(saved) and saved.ending is none)
+
   @drills.get(number) is some(drill) and drill.ending is none
 }
 
@@ -172,6 +175,7 @@ pub State is saved_state.Stored {
         floors.has(id) or employees.count_by(it => it.floor, id) == 0
       })
 
-    checks.guard_rule("everyone on the staff list has a floor", has_floor)
+    kept_floors = checks.keeps_rule("everyone on the staff list has a floor", has_floor)
+    proved require kept_floors
   }
 }
