@@ -129,3 +129,35 @@ test "someone who may have gone back in returns to the list, and holds up the en
     expect board.has_text(css("dialog"), "Cal may still be inside.")
   })
 }
+
+test "a tick that was taken back is in no figure on the board, nor in the spreadsheet" {
+  play(() => {
+    (officer, ann, bo) = sound_alarm()
+    see(ann, "Ada")
+    wait(20s)
+    see(bo, "Ada")
+    take_back_first_tick(ann, "Ada")
+    tab = officer.open_tab("/")
+    expect tab.texts(css(".stations strong")) == ["Green: 0 seen", "Car park: 1 seen"]
+    expect tab.count(css(".person b")) == 0
+
+    end_drill(officer)
+    tab.visit("/reports/1")
+    tab.click("Download CSV")
+    expect tab.downloads()[0].text().contains("Ground,Ada,Sales,Seen,20,Car park by bo at 0:20,")
+  })
+}
+
+test "the next drill's board has nothing from the last one" {
+  play(() => {
+    (officer, ann, bo) = sound_alarm()
+    see(ann, "Ada")
+    hear(ann, "Bea", :at_home)
+    end_drill(officer)
+    start_drill(officer)
+    bo.send(Server.sightings.take_post(2, "Green"))
+    tab = officer.open_tab("/")
+    expect tab.texts(css(".totals .figure")) == ["5", "0", "0"]
+    expect tab.texts(css(".stations small")) == ["bo", "No warden"]
+  })
+}

@@ -108,9 +108,12 @@ test "a warden records hearsay, and has to say who it's from" {
     tab.click("Record as hearsay")
     expect tab.is_visible("Say who told you, in up to 100 characters.")
     tab.type("Who says so?", "Cal")
+    tab.type("Note (optional)", "Texted at nine")
     tab.click("Record as hearsay")
     expect tab.texts(css(".is-reported .evidence")) == ["{whereabouts}, says Cal"]
     expect tab.is_visible("0 seen · 1 reported · 4 unaccounted for")
+    tab.click("More about Bea")
+    expect tab.has_text(css(".statements"), "Texted at nine")
   })
 }
 

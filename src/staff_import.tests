@@ -1,4 +1,4 @@
-import test_tabs
+import test_tabs { css }
 import server/scenarios
 import ./account { signed_in }
 import ./employees { add_floor, cells, hire }
@@ -45,5 +45,18 @@ test "the sample fills an empty building, and only an empty one" with test_tabs 
     officer.open_tab("/building").click("Load a sample building")
     expect officer.send(Server.floors.list()).map(it => it.headcount) == [6, 10, 9, 7]
     expect officer.send(Server.staff_import.load_sample()) fails e and e.kind is :invalid
+  })
+}
+
+test "a file that a spreadsheet saved is imported" with test_tabs {
+  play(() => {
+    officer = signed_in("admin")
+    _ = add_floor(officer, "Ground", 0)
+    tab = officer.open_tab("/staff")
+    tab.click("Import")
+    tab.add_file("staff.csv", "text/csv", "\u{feff}Name,Floor\r\nZoë,Ground\r\n")
+    tab.type(css("input[type=file]"), "staff.csv")
+    tab.click("Add them")
+    expect cells(tab, "tbody td") == ["Zoë", "Ground"]
   })
 }
