@@ -36,3 +36,6 @@ The roll call:
 - Hearsay that someone is away proves wrong if they're ticked, before it or after. Hearsay that they're at an assembly point proves right if they're ticked there, and wrong if they're only ticked elsewhere. A tick doesn't settle "still inside".
 - After a drill, an officer can mark hearsay that no tick settled as right or wrong. That changes nobody's status or time.
 - Hearsay that was taken back isn't judged.
+- Two people on the staff list can't have the same name, department and floor, since a warden couldn't tell them apart.
+- An import skips people who are already listed, and leaves their phone numbers alone. If any row is wrong, or names a floor that the building doesn't have, nobody is added.
+- A floor can't be removed while anyone works on it. A drill needs an assembly point, and someone on the staff list.

@@ -17,7 +17,7 @@ export query is_officer(user: User) -> Bool { access.is_officer(user) }
 export query is_admin(user: User) -> Bool { user.role >= Role.admin.rank() }
 
 // The page calls this twice: the first call mails a code, and the second brings it. Without that, a
-// stranger could take someone's address, and be given their records by staff who go by it. The
+// stranger could take someone's address, and be given their records by officers who go by it. The
 // function that's passed last runs in the transaction that adds the user. It can refuse them or
 // save rows.
 export mutation join(
