@@ -48,7 +48,7 @@ Start with share/occupant.stet, which says who counts as seen. src/ is the serve
 The page uses Stet's look, data tables, dialogs, menus, toasts and file button. It leaves these parts:
 - The data table and the combobox, for a warden's checklist. That needs large rows that stay still under a thumb, with each person's status in view.
 - The data table, for the board, which has three groups of names for each floor and no rows to sort. The short lists of floors, assembly points and accounts use the look's plain list.
-- Tooltips and shortcuts, since a drill is run from phones. Tabs, so that a report prints whole.
+- Tooltips and shortcuts, since a drill is run from phones. Tabs, so that each of a report's sections is printed.
 - Relative times, since a drill needs a stopwatch.
 
 ## Putting it online
