@@ -1,12 +1,7 @@
 # Notes
 
 ## Open questions
-The brief leaves these open. Each has the answer that the app gives today.
-
-- **When is a floor done?** When its last person is accounted for, by a sighting or by hearsay. The report also gives the time of the floor's last sighting, which hearsay can't affect. A floor with anyone unaccounted for has no time.
-- **Does "they're still inside" account for someone?** No. It's kept as hearsay, but the person stays unaccounted for until they're seen, even if other hearsay puts them at home.
-- **Should a tick count if it was made in time but arrives after the drill has ended?** It's refused, and the warden is told. Times are the server's, so a tick that a bad signal delays is timed when it arrives.
-- **How long should hearsay be kept?** It can say that someone was off sick. Today nothing deletes a drill or what was said in it.
+There are none.
 
 ## Rules that always hold
 Who may see and do what:
@@ -18,12 +13,16 @@ Who may see and do what:
 The roll call:
 - Someone is seen only if a warden has ticked them off. Hearsay never makes anyone seen, and never changes whether or when they were seen.
 - Everyone on the roll counts exactly once: as seen, as reported or as unaccounted for.
+- "Still inside" accounts for nobody. It's kept as hearsay, but the person stays unaccounted for until they're seen, even if other hearsay puts them at home.
+- A floor is done when its last person is seen or reported, so one with anyone unaccounted for has no time.
 - If two wardens tick the same person, that person counts once, and both ticks are kept.
 - A tick or hearsay belongs to the drill that was on the screen. If that drill has ended it's refused, and never counts toward another.
+- A tick that arrives after its drill has ended is refused, even if it was made in time, and the warden is told.
 - Nobody can record anything in someone else's name, or at another time than now.
 - No tick or hearsay is ever erased or reworded. One that's taken back stays on record, and stops counting.
 - Only one drill is under way at a time.
 - Once a drill has ended, its roll, its ticks and its hearsay never change.
+- Hearsay is kept with its drill, and nothing deletes a drill.
 
 ## Other rules
 - A drill's roll is the staff list as it was when the drill started. Later changes to the building or the list only affect later drills.
@@ -33,6 +32,8 @@ The roll call:
 - An officer can end a drill with people unaccounted for or said to be inside, but not with anyone whom they weren't warned about.
 - A visitor is on one drill's roll only, can't share a name with anyone on it, and can't be taken off it.
 - A person's time is that of their first tick, or of the first hearsay if they were never seen.
+- Times are the server's, so a tick that a bad signal delays is timed when it arrives.
+- A report also gives the time of each floor's last sighting, which hearsay can't affect.
 - Hearsay that someone is away proves wrong if they're ticked, before it or after. Hearsay that they're at an assembly point proves right if they're ticked there, and wrong if they're only ticked elsewhere. A tick doesn't settle "still inside".
 - After a drill, an officer can mark hearsay that no tick settled as right or wrong. That changes nobody's status or time.
 - Hearsay that was taken back isn't judged.

@@ -5,7 +5,7 @@ A roll call for evacuation drills. It merges several assembly points, and keeps 
 - **Wardens** pick their assembly point on a phone, tick off whoever is in front of them, record hearsay and add visitors.
 - **Safety officers** start a drill, and watch the seen, the reported and the unaccounted for, floor by floor. Afterward a report shows how long each floor took and which hearsay proved wrong.
 
-NOTES.md has the rules, and the questions that the brief leaves open.
+NOTES.md has the rules.
 
 ## Starting it
 
