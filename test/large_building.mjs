@@ -2,40 +2,12 @@
 // Runs a drill for 2,000 people on the built server. Everyone is ticked twice, by 20 callers at
 // once, who keep reading the roll meanwhile.
 import assert from "node:assert/strict";
-import { spawn } from "node:child_process";
 import { randomUUID } from "node:crypto";
-import { once } from "node:events";
-import { setTimeout as sleep } from "node:timers/promises";
+import { newCaller, withServer } from "./built_server.mjs";
 
 const [headcount, floorCount, callerCount] = [2000, 20, 20];
 const admin = { email: "admin@example.com", password: randomUUID() };
-let cookie = "";
-
-async function call(name, args = {}) {
-  const reply = await fetch(`${process.env.URL}/_calls/${name}`, {
-    method: "POST",
-    headers: {
-      "content-type": "application/json",
-      "idempotency-key": randomUUID(),
-      origin: process.env.URL,
-      cookie,
-    },
-    body: JSON.stringify(args),
-    signal: AbortSignal.timeout(30_000),
-  });
-  const body = await reply.text();
-  assert.ok(reply.ok, `${name}: ${reply.status} ${body}`);
-  cookie ||= reply.headers.getSetCookie().map((line) => line.split(";")[0]).join("; ");
-  return body && JSON.parse(body);
-}
-
-async function waitForServer() {
-  for (let tries = 0; tries < 200; tries++) {
-    if (await fetch(`${process.env.URL}/healthz`).then((reply) => reply.ok, () => false)) return;
-    await sleep(100);
-  }
-  assert.fail("the server didn't start");
-}
+const call = newCaller();
 
 async function fillBuilding() {
   await call("points/add", { name: "Green" });
@@ -71,18 +43,8 @@ async function runDrill() {
   assert.deepEqual(tally, { seen: headcount, reported: 0, unaccounted: 0 });
 }
 
-const server = spawn(process.env.PROGRAM, {
-  env: { ...process.env, ADMIN_EMAIL: admin.email, ADMIN_PASSWORD: admin.password },
-  stdio: "ignore",
-  timeout: 300_000,
-});
-const exited = once(server, "exit");
-try {
-  await waitForServer();
+await withServer({ ADMIN_EMAIL: admin.email, ADMIN_PASSWORD: admin.password }, async () => {
   await call("account/sign_in", admin);
   await fillBuilding();
   await runDrill();
-} finally {
-  server.kill();
-  await exited;
-}
+});

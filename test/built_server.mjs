@@ -1,0 +1,58 @@
+// What the scripts share: running the built server, and calling it as the page does.
+import assert from "node:assert/strict";
+import { spawn } from "node:child_process";
+import { randomUUID } from "node:crypto";
+import { once } from "node:events";
+import { setTimeout as sleep } from "node:timers/promises";
+
+// Returns a function that calls an export, and keeps one person's cookies.
+export function newCaller() {
+  let cookie = "";
+  return async (name, args = {}) => {
+    const reply = await fetch(`${process.env.URL}/_calls/${name}`, {
+      method: "POST",
+      headers: {
+        "content-type": "application/json",
+        "idempotency-key": randomUUID(),
+        origin: process.env.URL,
+        cookie,
+      },
+      body: JSON.stringify(args),
+      signal: AbortSignal.timeout(30_000),
+    });
+    const body = await reply.text();
+    assert.ok(reply.ok, `${name}: ${reply.status} ${body}`);
+    cookie ||= reply.headers.getSetCookie().map((line) => line.split(";")[0]).join("; ");
+    return body && JSON.parse(body);
+  };
+}
+
+// Calls `look` until it finds something, and returns that.
+export async function waitFor(what, look) {
+  for (let tries = 0; tries < 200; tries++) {
+    const found = await look();
+    if (found) return found;
+    await sleep(100);
+  }
+  assert.fail(`gave up waiting for ${what}`);
+}
+
+// Runs the server for as long as `steps` takes, and passes it a function that returns the log.
+export async function withServer(settings, steps) {
+  const server = spawn(process.env.PROGRAM, {
+    env: { PORT: process.env.PORT, ...settings },
+    stdio: ["ignore", "ignore", "pipe"],
+    timeout: 300_000,
+  });
+  const closed = once(server, "close");
+  let log = "";
+  server.stderr.setEncoding("utf8").on("data", (text) => (log += text));
+  try {
+    const isUp = () => fetch(`${process.env.URL}/healthz`).then((reply) => reply.ok, () => false);
+    await waitFor("the server to start", isUp);
+    await steps(() => log);
+  } finally {
+    server.kill();
+    await closed;
+  }
+}
