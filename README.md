@@ -10,7 +10,9 @@ NOTES.md has the rules.
 ## Starting it
 
     stet build
-    ADMIN_EMAIL=you@example.com ADMIN_PASSWORD=… tmp/main
+    ADMIN_EMAIL=you@example.com ADMIN_PASSWORD=choose-your-own tmp/main
+
+The first start saves that address and password as the admin's, in the folder data/. So unless you'll throw that folder away, put in your own, with a password of at least 8 characters.
 
 Open http://127.0.0.1:8080 and sign in. Under Building, add your floors and assembly points, or load the sample. Under Staff, paste the staff list from a spreadsheet. Under Wardens, invite people. With no mail settings, the server prints each invitation's link. Admins give roles, and can demote or disable each other.
 
