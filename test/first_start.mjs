@@ -1,0 +1,42 @@
+#!/usr/bin/env node
+// Follows "Starting it" in README.md on the built server, as far as a warden's first tick. A scene
+// can't stand in for this, since a test's build prints mail where the real one doesn't.
+import assert from "node:assert/strict";
+import { readFileSync } from "node:fs";
+import { newCaller, waitFor, withServer } from "./built_server.mjs";
+
+// The settings come from README.md itself, so that the two can't drift apart.
+function settingsInReadme() {
+  const readme = readFileSync(new URL("../README.md", import.meta.url), "utf8");
+  const commands = readme.match(/^## Starting it\n\n {4}stet build\n {4}(.+) tmp\/main\n\n/m);
+  assert.ok(commands, "README.md has other commands than this script follows");
+  return Object.fromEntries(commands[1].split(" ").map((setting) => setting.split("=")));
+}
+
+const settings = settingsInReadme();
+const adminLogin = { email: settings.ADMIN_EMAIL, password: settings.ADMIN_PASSWORD };
+const annLogin = { email: "ann@example.com", password: "a-password" };
+const invitation = { name: "Ann", email: annLogin.email, role: "warden" };
+
+await withServer(settings, async (log) => {
+  const [admin, ann] = [newCaller(), newCaller()];
+  await admin("account/sign_in", adminLogin);
+  await admin("people/invite", invitation);
+
+  const [link, code] = await waitFor("Ann's link", () => log().match(/http\S+\/reset#(\w+)/));
+  assert.equal(link, `${process.env.URL}/reset#${code}`);
+  await ann("reset/set_password", { code, password: annLogin.password });
+  await ann("account/sign_in", annLogin);
+  assert.equal(await ann("drills/current"), null);
+
+  await admin("staff_import/load_sample");
+  const number = await admin("drills/start", { scenario: "" });
+  await ann("sightings/take_post", { number, point: "North car park" });
+  const amara = (await ann("drills/current")).people.find(({ name }) => name == "Amara Okafor");
+  await ann("sightings/tick", { number, person_id: amara.id });
+
+  const { people } = await admin("drills/current");
+  const ticked = people.filter((person) => person.sightings.length > 0);
+  assert.equal(people.length, 32);
+  assert.deepEqual(ticked.map((person) => person.name), ["Amara Okafor"]);
+});
