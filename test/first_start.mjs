@@ -40,3 +40,17 @@ await withServer(settings, async (log) => {
   assert.equal(people.length, 32);
   assert.deepEqual(ticked.map((person) => person.name), ["Amara Okafor"]);
 });
+
+// Through a proxy, other machines can reach a server. It then prints no link, whether it has no
+// mail settings or the ones above were left in.
+const { ADMIN_EMAIL, ADMIN_PASSWORD } = settings;
+const online = { STET_BEHIND_PROXY: "http", HOSTS: "app.example", DATA: "online" };
+for (const given of [{ ADMIN_EMAIL, ADMIN_PASSWORD }, settings]) {
+  await withServer({ ...given, ...online }, async (log) => {
+    const admin = newCaller();
+    await admin("account/sign_in", adminLogin);
+    await assert.rejects(admin("people/invite", invitation), /403 .*mail settings.*README\.md/);
+    assert.deepEqual((await admin("people/list")).map((person) => person.name), ["Admin"]);
+    assert.doesNotMatch(log(), /reset#/);
+  });
+}
