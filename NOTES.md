@@ -24,6 +24,11 @@ The roll call:
 - Once a drill has ended, its roll, its ticks and its hearsay never change.
 - Hearsay is kept with its drill, and nothing deletes a drill.
 
+Starting the app:
+- README.md's steps work as written on the built app, as far as a warden's first tick.
+- An invitation that the mail settings don't allow to be sent is refused, and adds nobody. The officer is told that those settings need attention, and where to read about them.
+- A server that other machines can reach never prints a link for choosing a password.
+
 ## Other rules
 - A drill's roll is the staff list as it was when the drill started. Later changes to the building or the list only affect later drills.
 - A warden chooses an assembly point afresh in each drill, and can move. Each tick keeps the point where it was made.

@@ -10,11 +10,17 @@ NOTES.md has the rules.
 ## Starting it
 
     stet build
-    ADMIN_EMAIL=you@example.com ADMIN_PASSWORD=choose-your-own tmp/main
+    SMTP=log ADMIN_EMAIL=you@example.com ADMIN_PASSWORD=choose-your-own tmp/main
 
 The first start saves that address and password as the admin's, in the folder data/. So unless you'll throw that folder away, put in your own, with a password of at least 8 characters.
 
-Open http://127.0.0.1:8080 and sign in. Under Building, add your floors and assembly points, or load the sample. Under Staff, paste the staff list from a spreadsheet. Under Wardens, invite people. With no mail settings, the server prints each invitation's link. Admins give roles, and can demote or disable each other.
+1. Open http://127.0.0.1:8080 and sign in.
+2. Under Wardens, invite someone. With `SMTP=log` no mail is sent, and the server prints the invitation in its terminal.
+3. Copy the link from between its quotes, and open it in a private window, so that you stay signed in as the admin. Choose a password, and sign in there as the warden.
+4. As the admin, load the sample under Building. Or add your own floors and assembly points there, and under Staff, paste the staff list from a spreadsheet.
+5. Under Drill, start a drill. The warden can now choose an assembly point, and tick people off.
+
+Admins give roles, and can demote or disable each other.
 
 Wardens need a signal at the assembly point. A tick is retried for 30 seconds, and only shows as made once the server has it. The app sounds no alarm and sends no alerts.
 
@@ -61,4 +67,11 @@ For a hosting service, run `stet release --verify --target x86_64-linux-gnu` and
 - STET_BEHIND_PROXY=https says that a proxy in front of it handles TLS. With no proxy, as on a local network, set it to `none`. Passwords and cookies then travel unencrypted.
 - DATA is the folder that it saves in, which has to be on a disk that lasts. After the first start, set DATA_THERE=1, so that it won't start empty if that disk is missing. Back it up with `out/backup --from FOLDER --to NEW_FOLDER`, and never with cp.
 - ADMIN_EMAIL and ADMIN_PASSWORD add an admin. Use an address that's yours, since its mail can reset the password. If no admin can sign in, a new address adds another.
-- SMTP is the mail relay's HOST:PORT, and SMTP_LOGIN is user:password@HOST if it needs a login. MAIL_FROM is the sender's address, and SITE_URL is where a mail's links lead.
+- The settings for a relay, under "Mail" below.
+
+## Mail
+Invitations and password resets go by mail. Start the server with one of these:
+- **A relay.** SMTP is its HOST:PORT, and SMTP_LOGIN is user:password@HOST if it needs a login. Also set MAIL_FROM to the sender's address, and SITE_URL to where a mail's links lead, such as https://app.example.com.
+- **SMTP=log,** to try the app on your own machine. It prints each mail instead of sending it. Whoever reads a link can take that account, so this doesn't work on a server that other machines can reach, by HOST or by STET_BEHIND_PROXY.
+
+If a setting is missing or can't be used, the server still starts, and logs what's wrong after "mail can't be sent". It then refuses invitations and resets, until it's restarted with the right settings. If the relay is down, an invitation is accepted, and its mail is retried for three days. The log shows each failed try.

@@ -11,8 +11,8 @@ import server/password_reset
 import ./mail_settings { Mailer }
 
 // Keeps someone from waiting for a mail that can't come.
-pub fn check_can_send() {
-  _ = read_settings() catch _ { fail calls.forbidden("This site can't send email yet.") }
+pub fn check_can_send(refusal: Str = "This site can't send email yet.") {
+  _ = read_settings() catch _ { fail calls.forbidden(refusal) }
 }
 
 fn read_settings() -> (Mailer, Href) { (mail_settings.mailer(), mail_settings.site_url()) }

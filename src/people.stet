@@ -53,9 +53,12 @@ export query list(staff: Staff) -> List<Person> {
 // Checking the mail settings needs a port, which a transaction can't use. So this returns `After`,
 // and Invitation's `save` is the transaction.
 export mutation invite(_: Staff, name: UserName, email: Text, role: Role) -> After<Invitation, ()> {
-  account_mail.check_can_send()
+  account_mail.check_can_send(refusal: mail_advice)
   After(Invitation { name, email, role })
 }
+
+const mail_advice =
+  "Nobody was invited, because the server's mail settings need attention. See “Mail” in README.md, which comes with the app."
 
 data Invitation { name: UserName, email: Text, role: Role }
 
