@@ -1,5 +1,5 @@
 // What becomes of an invitation, however the server was started.
-import test_tabs { css }
+import test_tabs { css, open_tab }
 import server/scenarios { Checkpoint, anonymous, checkpoint, wait }
 import ./account { mailed_code, sign_in_by_form, signed_in }
 import ./main { play_with }
@@ -67,6 +67,33 @@ test "an invitation brings a link that works, or is refused with advice and adds
 
     expect (printed_code(since) is not none) == (outcome is :printed)
     expect since.outgoing_calls("MAIL").is_empty() == (outcome is not :mailed)
+  })
+}
+
+test "with no relay, a warden joins by the printed link and makes a first tick" with test_tabs {
+  play_with(Mail.printed.settings(), () => {
+    (office, since) = (signed_in("admin").open_tab("/"), checkpoint())
+    office.click("Wardens")
+    office.type("Their name", "Ann")
+    office.type("Their email", "ann@example.com")
+    office.click("Invite")
+
+    ann = open_tab("/reset#{printed_code(since) else panic("no link")}", browser: "private")
+    ann.type("Password", "a-password")
+    ann.click("Set password")
+    ann.click("Sign in with it")
+    sign_in_by_form(ann, "ann", "a-password")
+    expect ann.is_visible("No drill is under way")
+
+    for label in ["Building", "Load a sample building", "Drill", "Start a drill"] {
+      office.click(label)
+    }
+
+    wait(2s)
+    ann.click("North car park")
+    ann.click("I see Amara Okafor")
+    wait(2s)
+    expect office.texts(css(".totals .figure")) == ["31", "0", "1"]
   })
 }
 
