@@ -69,7 +69,9 @@ view OfficerNav() {
 }
 
 view NavLink(section: Str, children: view()) {
-  <a href="/{section}" aria-current={if (router.segments().first() else "") == section { "page" }}>
+  // A hole in a path can't be empty.
+  href: Href = if section.is_empty() { "/" } else { "/{section}" }
+  <a href={href} aria-current={if (router.segments().first() else "") == section { "page" }}>
     children()
   </a>
 }
