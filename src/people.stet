@@ -57,8 +57,7 @@ export mutation invite(_: Staff, name: UserName, email: Text, role: Role) -> Aft
   After(Invitation { name, email, role })
 }
 
-const mail_advice =
-  "Nobody was invited, because the server's mail settings need attention. See “Mail” in README.md, which comes with the app."
+const mail_advice = "Nobody was invited, because the server's mail settings need attention. See “Mail” in README.md, which comes with the app."
 
 data Invitation { name: UserName, email: Text, role: Role }
 

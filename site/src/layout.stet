@@ -71,6 +71,7 @@ view OfficerNav() {
 view NavLink(section: Str, children: view()) {
   // A hole in a path can't be empty.
   href: Href = if section.is_empty() { "/" } else { "/{section}" }
+
   <a href={href} aria-current={if (router.segments().first() else "") == section { "page" }}>
     children()
   </a>
