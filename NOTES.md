@@ -24,6 +24,10 @@ The roll call:
 - Once a drill has ended, its roll, its ticks and its hearsay never change.
 - Hearsay is kept with its drill, and nothing deletes a drill.
 
+A printed report:
+- It leaves out no floor, no person and no hearsay that the report has on the screen.
+- Each row is printed once, in the order chosen on the screen, whichever page of a table is showing, and with no paging controls. That holds for the Print button and for the browser's own command.
+
 Starting the app:
 - README.md's steps work as written on the built app, as far as a warden's first tick.
 - An invitation that the mail settings don't allow to be sent is refused, and adds nobody. The officer is told that those settings need attention, and where to read about them.
@@ -42,6 +46,7 @@ Starting the app:
 - Hearsay that someone is away proves wrong if they're ticked, before it or after. Hearsay that they're at an assembly point proves right if they're ticked there, and wrong if they're only ticked elsewhere. A tick doesn't settle "still inside".
 - After a drill, an officer can mark hearsay that no tick settled as right or wrong. That changes nobody's status or time.
 - Hearsay that was taken back isn't judged.
+- Printing a report while someone's record is open prints the report, and not the record.
 - Two people on the staff list can't have the same name, department and floor, since a warden couldn't tell them apart.
 - An import skips people who are already listed, and leaves their phone numbers alone. If any row is wrong, or names a floor that the building doesn't have, nobody is added.
 - A floor can't be removed while anyone works on it. A drill needs an assembly point, and someone on the staff list.

@@ -45,6 +45,8 @@ And these for the functions that decide (src/sightings.stet, src/hearsay.stet an
 - Everything on the page, including that it sends the number of the drill that it shows.
 - That a drill can't be ended without the officer being warned of everyone who may be inside.
 - That wardens never get phone numbers or an earlier drill's hearsay. Both are private values that only two functions can open, and tests compare a warden's replies with each secret changed.
+- That a printed report has every floor, person and piece of hearsay, in Chromium only.
+- The steps under "Starting it", and what becomes of an invitation under each mix of mail settings.
 - Wardens acting at once, lost replies, restarts, importing, and a drill of 2,000 people on the built server.
 
 `stet test --scripts` runs them all, and needs Node 22.15 or later and Chromium.

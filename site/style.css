@@ -26,7 +26,14 @@ form:has(.start) { max-width: none }
 button.start { width: 100%; height: 3.5rem; font-size: 1.15rem }
 .import-rows { min-height: 9rem; max-height: 40vh }
 
-@media print { .screen-only { display: none } }
+@media print {
+  .screen-only { display: none }
+
+  /* An open dialog would cover every sheet, and a long word would run off its edge. */
+  .report dialog { display: none }
+  .report :is(td p, td strong, .storey) { overflow-wrap: anywhere }
+  .report td:first-child { min-width: 7rem }
+}
 
 .sign-in { width: 100%; max-width: 24rem; margin-inline: auto }
 .signed-out { visibility: hidden }

@@ -14,7 +14,8 @@ import ./points
 with scenarios, test_tabs
 
 fn print_report(officer: TestClient) -> BrowserTab {
-  tab = officer.open_tab("/reports/1")
+  tab = officer.open_tab("/reports")
+  tab.click("Drill 1")
   tab.set_printing(true)
   tab
 }
@@ -55,6 +56,13 @@ test "a printout has all 32 rows of hearsay, and no paging controls" {
     expect names.size == 32 and names.count(it => it == "Sam Taylor") == 2
     expect names[..2] == ["Amara Okafor", "Anders Holm"] and names.last() == "Zoë Laurent"
     expect paper.texts(css("main nav, main select")).is_empty()
+
+    paper.set_printing(false)
+    paper.click("Next page")
+    expect hearsay_rows(paper) == names[25..]
+    expect paper.texts(css("main nav, main select")).size == 2
+    paper.set_printing(true)
+    expect hearsay_rows(paper) == names
   })
 }
 

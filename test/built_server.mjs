@@ -6,8 +6,7 @@ import { once } from "node:events";
 import { setTimeout as sleep } from "node:timers/promises";
 
 // Returns a function that calls an export, and keeps one person's cookies.
-export function newCaller() {
-  let cookie = "";
+export function newCaller(cookies = []) {
   return async (name, args = {}) => {
     const reply = await fetch(`${process.env.URL}/_calls/${name}`, {
       method: "POST",
@@ -15,14 +14,16 @@ export function newCaller() {
         "content-type": "application/json",
         "idempotency-key": randomUUID(),
         origin: process.env.URL,
-        cookie,
+        cookie: cookies.join("; "),
       },
       body: JSON.stringify(args),
       signal: AbortSignal.timeout(30_000),
     });
     const body = await reply.text();
     assert.ok(reply.ok, `${name}: ${reply.status} ${body}`);
-    cookie ||= reply.headers.getSetCookie().map((line) => line.split(";")[0]).join("; ");
+    if (cookies.length == 0) {
+      cookies.push(...reply.headers.getSetCookie().map((line) => line.split(";")[0]));
+    }
     return body && JSON.parse(body);
   };
 }

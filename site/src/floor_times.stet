@@ -4,6 +4,7 @@ import extra/data_table
 import ../../share/occupant { Occupant }
 import ../../share/tally { FloorRoll, Tally, by_floor }
 import ../../share/timing { all_accounted_after, last_arrival_after }
+import ./printing { screen_paging }
 import ./stopwatch { stopwatch }
 
 pub data FloorTime { floor: Text, last_arrival: Duration?, took: Duration?, unaccounted: Int }
@@ -33,7 +34,14 @@ pub view FloorTimes(people: [Occupant]) {
     data_table.column("took", "All accounted for", numeric: true),
   ]
   live rows = @groups.map(group => FloorTime(group))
-  live table = data_table.table(@rows, row => row.floor, @columns)
+  live paging = screen_paging()
+  live table = data_table.table(
+    @rows,
+    row => row.floor,
+    @columns,
+    @paging.query,
+    on.query: @paging.choose(value),
+  )
 
   <section class="floor-times">
     <hgroup>

@@ -7,6 +7,7 @@ import ../../share/verdict { Verdict, judge, outcome }
 import ../../src/reports
 import ../../src/roll { Roll }
 import ./drill_parts { by_name, retell }
+import ./printing { screen_paging }
 import ./stopwatch { stopwatch }
 
 pub data ReviewRow { name: Text, verdict: Verdict, person_id: Text, id: Text }
@@ -29,7 +30,15 @@ pub view HearsayReview(roll: Roll) {
     data_table.column("grounds", "How we know", cell_class: "wrap", has_data: false),
   ]
   live rows = by_name(roll.people).flat_map(review_rows)
-  live table = data_table.table(@rows, row => row.id, @columns, default_sort: "verdict")
+  live paging = screen_paging()
+  live table = data_table.table(
+    @rows,
+    row => row.id,
+    @columns,
+    @paging.query,
+    default_sort: "verdict",
+    on.query: @paging.choose(value),
+  )
 
   <section class="hearsay-review">
     <hgroup>

@@ -10,6 +10,7 @@ import ./floor_plan { FloorPlan }
 import ./floor_times { FloorTimes }
 import ./hearsay_review { HearsayReview }
 import ./layout { Shell }
+import ./printing { print_every_row }
 import ./roll_sheet { roll_sheet }
 import ./stopwatch { stopwatch }
 
@@ -17,7 +18,7 @@ view ReportScreen(number: Int) at "/reports/{number}" in Shell {
   live roll = await Server.reports.one(number)
 
   <title>"Drill {number}: report"</title>
-  <main class="flow">
+  <main class="flow report">
     <header>
       <hgroup>
         <h1>
@@ -29,7 +30,7 @@ view ReportScreen(number: Int) at "/reports/{number}" in Shell {
           if @roll.lasted is some(lasted) { " · ended after {stopwatch(lasted)}" }
         </p>
       </hgroup>
-      <button class="ghost screen-only" on.click={Window.print()}>
+      <button class="ghost screen-only" on.click={print_every_row()}>
         <Icon name={icons.printer}/>"Print"
       </button>
       <button

@@ -1,0 +1,82 @@
+#!/usr/bin/env node
+// Presses Print on the built page, and counts the rows at the moment that Chromium starts printing.
+// A scene can only look afterward, by when rows that came too late for the paper are there too.
+import assert from "node:assert/strict";
+import { spawn } from "node:child_process";
+import { once } from "node:events";
+import { newCaller, waitFor, withServer } from "./built_server.mjs";
+
+// Runs Chromium for as long as `steps` takes, and passes it a function that sends a tab a DevTools
+// command.
+async function withTab(steps) {
+  const flags = ["--headless", "--remote-debugging-pipe", "--user-data-dir=profile"];
+  if (process.env.STET_NO_BROWSER_SANDBOX) flags.push("--no-sandbox");
+  const chromium = spawn(process.env.CHROME_PATH ?? "chromium", flags, {
+    stdio: ["ignore", "ignore", "ignore", "pipe", "pipe"],
+    timeout: 120_000,
+  });
+  const exited = once(chromium, "exit");
+  const waiting = [];
+  let unread = "";
+  chromium.stdio[4].setEncoding("utf8").on("data", (text) => {
+    const messages = (unread + text).split("\0");
+    unread = messages.pop();
+    for (const { id, result } of messages.map((it) => JSON.parse(it))) waiting[id]?.(result);
+  });
+  const send = (method, params, sessionId) =>
+    new Promise((resolve, reject) => {
+      setTimeout(() => reject(new Error(`Chromium didn't answer ${method}`)), 30_000).unref();
+      const id = waiting.push(resolve) - 1;
+      chromium.stdio[3].write(`${JSON.stringify({ id, method, params, sessionId })}\0`);
+    });
+
+  try {
+    const { targetId } = await send("Target.createTarget", { url: "about:blank" });
+    const { sessionId } = await send("Target.attachToTarget", { targetId, flatten: true });
+    await steps((method, params) => send(method, params, sessionId));
+  } finally {
+    send("Browser.close");
+    await exited;
+  }
+}
+
+const admin = { email: "admin@example.com", password: "a-password" };
+const cookies = [];
+const call = newCaller(cookies);
+
+async function runDrillWithEveryoneAtHome() {
+  await call("staff_import/load_sample");
+  const number = await call("drills/start", { scenario: "" });
+  const story = { whereabouts: "at_home", source: "Cal", note: "" };
+  for (const person of (await call("drills/current")).people) {
+    await call("hearsay/record", { number, person_id: person.id, story });
+  }
+  await call("drills/finish", { number, known_missing: [] });
+}
+
+// This runs in the page. It returns false until the page's script has come and enabled the button.
+function pressPrint() {
+  const button = [...document.querySelectorAll("button")].find((it) => it.textContent == "Print");
+  if (document.readyState != "complete" || !button || button.disabled) return false;
+  addEventListener("beforeprint", () => {
+    window.printedRows = document.querySelectorAll(".hearsay-review tbody tr").length;
+  });
+  button.click();
+  return true;
+}
+
+await withServer({ ADMIN_EMAIL: admin.email, ADMIN_PASSWORD: admin.password }, async () => {
+  await call("account/sign_in", admin);
+  await runDrillWithEveryoneAtHome();
+  await withTab(async (send) => {
+    const evaluate = async (expression) =>
+      (await send("Runtime.evaluate", { expression }))?.result.value;
+    const url = `${process.env.URL}/reports/1`;
+    for (const [name, value] of cookies.map((cookie) => cookie.split("="))) {
+      await send("Network.setCookie", { name, value, url, path: "/" });
+    }
+    await send("Page.navigate", { url });
+    await waitFor("the Print button", () => evaluate(`(${pressPrint})()`));
+    assert.equal(await waitFor("printing to start", () => evaluate("window.printedRows")), 32);
+  });
+});
