@@ -13,6 +13,7 @@ pub data Stamp {
   may_withdraw: Bool = false,
 }
 
+// The ids of both kinds sort in the order that they were recorded, whatever the clock has done.
 pub data Sighting { key id: Text, stamp: Stamp, point: Text }
 pub data Hearsay { key id: Text, stamp: Stamp, story: Story, finding: Finding? = none }
 
@@ -60,10 +61,8 @@ pub fn Occupant.status(self) -> Status {
 
 // They still count as seen, but someone should look for them again.
 pub fn Occupant.may_have_gone_back_in(self) -> Bool {
-  last_seen = @sightings.filter(it => it.stands()).map(it => it.stamp.after).max() else return false
-  @hearsay.any(
-    it => it.stands() and it.story.whereabouts is :inside and it.stamp.after >= last_seen
-  )
+  last_tick_id = @sightings.filter(it => it.stands()).map(it => it.id).max() else return false
+  @hearsay.any(it => it.stands() and it.story.whereabouts is :inside and it.id > last_tick_id)
 }
 
 pub fn Occupant.needs_tick(self) -> Bool { @status() is not :seen or @may_have_gone_back_in() }

@@ -1,6 +1,6 @@
 // The officer's board, as they use it.
 import test_tabs { BrowserTab, css }
-import server/scenarios { wait }
+import server/scenarios { move_clock, wait }
 import ./account { joined }
 import ./drills { current_roll, end_drill, occupant, open_office, start_drill }
 import ./hearsay { hear }
@@ -159,5 +159,22 @@ test "the next drill's board has nothing from the last one" {
     tab = officer.open_tab("/")
     expect tab.texts(css(".totals .figure")) == ["5", "0", "0"]
     expect tab.texts(css(".stations small")) == ["bo", "No warden"]
+  })
+}
+
+test "the warning goes by which was recorded last, even if the server's clock is set back" {
+  play(() => {
+    (officer, ann, bo) = sound_alarm()
+    wait(5m)
+    for name in ["Ada", "Bea", "Cal", "Dan", "Eve"] { see(ann, name) }
+    move_clock(-2m)
+    hear(bo, "Ada", :inside)
+    expect officer.open_tab("/").count(css(".alert")) == 1
+    expect officer.send(Server.drills.finish(1, [])) fails e
+      and e.message.contains("Ada is now said to be inside")
+
+    move_clock(each(0s, -2m))
+    see(ann, "Ada")
+    expect officer.open_tab("/").count(css(".alert")) == 0
   })
 }
