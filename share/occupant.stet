@@ -59,16 +59,37 @@ pub fn Occupant.status(self) -> Status {
   :unaccounted
 }
 
+// Someone says that they're inside, and no warden has ticked them since.
+spec fn Occupant.is_said_inside_since_any_tick(self) -> Bool {
+  any said in @hearsay {
+    said.stamp.withdrawn_by is none
+      and said.story.whereabouts is :inside
+      and every tick in @sightings { tick.stamp.withdrawn_by is not none or tick.id < said.id }
+  }
+}
+
 // They still count as seen, but someone should look for them again.
 pub fn Occupant.may_have_gone_back_in(self) -> Bool {
+  spec is_ticked = any tick in @sightings { tick.stamp.withdrawn_by is none }
+  claim result == (is_ticked and @is_said_inside_since_any_tick())
+
   last_tick_id = @sightings.filter(it => it.stands()).map(it => it.id).max() else return false
   @hearsay.any(it => it.stands() and it.story.whereabouts is :inside and it.id > last_tick_id)
 }
 
-pub fn Occupant.needs_tick(self) -> Bool { @status() is not :seen or @may_have_gone_back_in() }
+pub fn Occupant.needs_tick(self) -> Bool {
+  // Wardens never stop looking for someone because of hearsay, or while they may be inside.
+  claim if @status() is :reported or @may_be_inside() { result }
+
+  @status() is not :seen or @may_have_gone_back_in()
+}
 
 // An officer has to be warned about such a person before ending the drill.
 pub fn Occupant.may_be_inside(self) -> Bool {
+  spec is_unheard_of = (every tick in @sightings { tick.stamp.withdrawn_by is not none })
+    and every said in @hearsay { said.stamp.withdrawn_by is not none }
+  claim result == (is_unheard_of or @is_said_inside_since_any_tick())
+
   @status() is :unaccounted or @may_have_gone_back_in()
 }
 
