@@ -94,6 +94,13 @@ pub fn Occupant.may_be_inside(self) -> Bool {
 }
 
 pub fn Occupant.first_seen_at(self) -> Text? {
+  claim (result is not none) == (@status() is :seen)
+  claim if result is some(point) {
+    any tick in @sightings {
+      tick.stamp.withdrawn_by is none and tick.point == point and @seen_after() == tick.stamp.after
+    }
+  }
+
   @sightings.filter(it => it.stands()).min_by(it => it.stamp.after)?.point
 }
 
@@ -114,6 +121,16 @@ pub fn Occupant.seen_after(self) -> Duration? {
 
 // If someone who was said to be at home walks out later, it's the later time that counts.
 pub fn Occupant.accounted_after(self) -> Duration? {
+  claim (result is none) == (@status() is :unaccounted)
+  claim if @status() is :reported and result is some(first) {
+    (any said in @hearsay {
+      said.stamp.withdrawn_by is none and said.stamp.after == first
+    })
+      and every said in @hearsay {
+        said.stamp.withdrawn_by is not none or first <= said.stamp.after
+      }
+  }
+
   match @status() {
     :seen => @seen_after()
     :reported => @hearsay.filter(it => it.stands()).map(it => it.stamp.after).min()
@@ -127,4 +144,16 @@ pub proof fn hearsay_never_changes_a_sighting(person: Occupant, talked_about: Oc
   claim (talked_about.status() is :seen) == (person.status() is :seen)
   claim talked_about.seen_after() == person.seen_after()
   claim if person.status() is :seen { talked_about.accounted_after() == person.seen_after() }
+}
+
+// Whatever an officer finds out afterward, it changes nobody's status or time.
+pub proof fn a_finding_changes_no_status_or_time(person: Occupant, followed_up: Occupant) {
+  require followed_up.sightings == person.sightings
+  require followed_up.hearsay.size == person.hearsay.size
+  require every i, said in person.hearsay {
+    followed_up.hearsay[i] == Hearsay { ..said, finding: followed_up.hearsay[i].finding }
+  }
+
+  claim followed_up.status() == person.status()
+  claim followed_up.accounted_after() == person.accounted_after()
 }

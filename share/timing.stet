@@ -22,5 +22,13 @@ pub fn all_accounted_after(people: [Occupant]) -> Duration? {
 
 // When the last of those who were seen turned up. Hearsay has no part in this.
 pub fn last_arrival_after(people: [Occupant]) -> Duration? {
+  claim if result is some(last) {
+    any person in people { person.seen_after() == last }
+  }
+
+  claim every person in people {
+    if person.seen_after() is some(after) { result is some(last) and after <= last }
+  }
+
   people.filter_map(it => it.seen_after()).max()
 }
