@@ -77,6 +77,13 @@ pub fn only_withdrawn<T: Copy + Owned + Equal>(
   })
 }
 
+pub fn ticked_at_post(before: State, after: State) -> Bool {
+  after.sightings.all_changes(before.sightings, (key, old_tick, new_tick) => {
+    old_tick is not none
+      or (new_tick is some(made) and before.posts.get((key.0, made.warden_id)) == made.content)
+  })
+}
+
 pub fn hearsay_stays_apart(before: State, after: State) -> Bool {
   after.hearsay.all_changes(before.hearsay, (_, _, _) => false)
     or after.sightings.all_changes(before.sightings, (_, _, _) => false)

@@ -7,6 +7,17 @@ import ./drill_rows { Statement, StatementKey }
 import ./state { State }
 
 export mutation take_post(edit db: State, edit tx: Tx, number: Int, point: PlaceName) {
+  claim succeeds
+    == ((old db).drills.row(number) is some(drill)
+      and drill.ending is none
+      and drill.points.has(point))
+  claim if succeeds { db.posts.row((number, tx.user_id)) == point }
+
+  // A post in one drill is never carried into another.
+  claim if succeeds {
+    db.posts.differs_only_at((old db).posts, (number, tx.user_id))
+  }
+
   access.check_point(db, number, point)
   db.posts.put((number, tx.user_id), point)
 }
@@ -25,7 +36,9 @@ export mutation tick(edit db: State, edit tx: Tx, number: Int, person_id: Text) 
       (old db).sightings.row((number, person_id, id)) is none
         and db.sightings.row((number, person_id, id)) is some(made)
         and made.warden_id == tx.user_id
+        and (old db).posts.row((number, tx.user_id)) == made.content
         and made.withdrawn_by is none
+        and db.sightings.differs_only_at((old db).sightings, (number, person_id, id))
     }
   }
 

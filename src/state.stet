@@ -148,6 +148,12 @@ pub State is saved_state.Stored {
     )
     proved require kept_signed
 
+    kept_at_post = tx.keeps_rule(
+      "a new tick has the assembly point that its warden chose in that drill",
+      rules.ticked_at_post(before, after),
+    )
+    proved require kept_at_post
+
     kept_on_record = tx.keeps_rule(
       "a statement can only be taken back, by its warden or an officer",
       rules.only_withdrawn(before.sightings, sightings, tx.user_id, is_officer)

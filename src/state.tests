@@ -22,16 +22,19 @@ const ended = Drill {
 
 const anns_tick = Statement<PlaceName> { warden_id: "ann", at: Moment.epoch(), content: "Green" }
 
-// Drill 1 has ended and drill 2 is under way. Ann has ticked Ada off in both.
+// Drill 1 has ended and drill 2 is under way. Ann has ticked Ada off on the green in both.
 fn sample_state() -> State {
   var sample = State {}
   sample.floors.insert("ground", SavedFloor { name: "Ground", level: 0 })
   sample.employees.insert("ada", employee_on("ground"))
   sample.drills.insert(1, ended)
   sample.drills.insert(2, started)
-  for number in 1..=2 { sample.roll.insert((number, "ada"), ada) }
+  for number in 1..=2 {
+    sample.roll.insert((number, "ada"), ada)
+    sample.posts.insert((number, "ann"), "Green")
+    sample.sightings.insert((number, "ada", "a"), anns_tick)
+  }
 
-  for number in 1..=2 { sample.sightings.insert((number, "ada", "a"), anns_tick) }
   sample
 }
 
@@ -88,8 +91,9 @@ test "nobody leaves a roll, or joins one after its drill" {
 }
 
 test "wardens choose their own posts" {
-  expect is_allowed("ann", db => db.posts.put((2, "ann"), "Green"))
-  expect not is_allowed("bo", db => db.posts.put((2, "ann"), "Green"))
+  expect is_allowed("ann", db => db.posts.put((2, "ann"), "Car park"))
+  expect not is_allowed("bo", db => db.posts.put((2, each("ann", "cy")), "Car park"))
+  expect not is_allowed("ann", db => db.posts.put((each(1, 3), "ann"), "Car park"))
 }
 
 test "statements only change while their drill is under way" {
@@ -101,6 +105,13 @@ test "a new statement has its own warden's name and the present time" {
   expect not is_allowed("olga", officer, db => db.sightings.put((2, "ada", "b"), anns_tick))
   postdated = Statement<PlaceName> { ..anns_tick, at: Moment.epoch() + 1s }
   expect not is_allowed("ann", db => db.sightings.put((2, "ada", "b"), postdated))
+}
+
+test "a new tick has the assembly point that its warden chose in that drill" {
+  elsewhere = Statement<PlaceName> { ..anns_tick, content: "Car park" }
+  expect not is_allowed("ann", db => db.sightings.put((2, "ada", "b"), elsewhere))
+  unposted = Statement<PlaceName> { ..anns_tick, warden_id: "bo" }
+  expect not is_allowed("bo", db => db.sightings.put((2, "ada", "b"), unposted))
 }
 
 fn withdraw_as(edit db: State, user_id: Str, point: PlaceName = "Green") {
