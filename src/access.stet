@@ -94,8 +94,16 @@ pub fn phone(rank: Int, employee: Employee) -> Phone? {
 // that's under way.
 pub fn drill_owner(number: Int) -> Text { "drill {number}" }
 
+// Whether this is that story, kept for those who may read that drill.
+pub spec fn holds_story(stored: Private<Story>, number: Int, told: Story) -> Bool {
+  stored == Private(drill_owner(number), told)
+}
+
 pub fn story(allowed: Reading, stored: Private<Story>) -> Story? {
   claim (result is not none) == (stored.owner == drill_owner(allowed.number))
+  claim every told: Story {
+    holds_story(stored, allowed.number, told) == (result == told)
+  }
 
   stored.read(private_rows.read_as(drill_owner(allowed.number)))
 }

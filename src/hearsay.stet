@@ -12,6 +12,29 @@ import ./state { State }
 export mutation record(edit db: State, edit tx: Tx, number: Int, person_id: Text, story: Story) {
   claim if not (old db).is_running(number) { fails }
 
+  // Nothing that anyone has ticked or heard can stop valid hearsay from being accepted.
+  spec is_real_place = if story.whereabouts is :at_point(point) {
+    (old db).drills.row(number) is some(drill) and drill.points.has(point)
+  } else {
+    true
+  }
+
+  claim succeeds
+    == ((old db).is_running(number)
+      and (old db).roll.row((number, person_id)) is not none
+      and is_real_place)
+
+  // It's kept as it was told, on that drill and that person, and no other hearsay changes.
+  claim if succeeds {
+    any id: Text {
+      (old db).hearsay.row((number, person_id, id)) is none
+        and db.hearsay.row((number, person_id, id)) is some(made)
+        and access.holds_story(made.content, number, story)
+        and made.withdrawn_by is none
+        and db.hearsay.differs_only_at((old db).hearsay, (number, person_id, id))
+    }
+  }
+
   access.check_on_roll(db, number, person_id)
   if story.whereabouts is :at_point(point) { access.check_point(db, number, point) }
 
