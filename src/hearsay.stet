@@ -5,6 +5,7 @@ import server/private_rows { Private }
 import ../share/story { Story }
 import ./access
 import ./drill_rows { Statement }
+import ./roles { Role }
 import ./state { State }
 
 // This needs no post, so that an officer can record what a phone call turns up. It's kept even if
@@ -44,6 +45,20 @@ export mutation record(edit db: State, edit tx: Tx, number: Int, person_id: Text
 }
 
 export mutation withdraw(edit db: State, edit tx: Tx, number: Int, person_id: Text, id: Text) {
+  spec named = (old db).hearsay.row((number, person_id, id))
+  claim succeeds
+    == ((old db).is_running(number)
+      and (old db).roll.row((number, person_id)) is not none
+      and named is some(saved)
+      and (saved.warden_id == tx.user_id or tx.role > Role.warden.rank()))
+
+  // It stops counting, and all the others stay as they were.
+  claim if succeeds {
+    db.hearsay.row((number, person_id, id)) is some(kept)
+      and kept.withdrawn_by is not none
+      and db.hearsay.differs_only_at((old db).hearsay, (number, person_id, id))
+  }
+
   access.check_on_roll(db, number, person_id)
   key = (number, person_id, id)
   db.hearsay.put(key, access.withdrawn(tx, db.hearsay.get(key) else fail calls.not_found()))

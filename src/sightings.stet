@@ -4,6 +4,7 @@ import server/backend { Tx }
 import ../share/texts { PlaceName }
 import ./access
 import ./drill_rows { Statement, StatementKey }
+import ./roles { Role }
 import ./state { State }
 
 export mutation take_post(edit db: State, edit tx: Tx, number: Int, point: PlaceName) {
@@ -57,6 +58,20 @@ export mutation tick(edit db: State, edit tx: Tx, number: Int, person_id: Text) 
 }
 
 export mutation withdraw(edit db: State, edit tx: Tx, number: Int, person_id: Text, id: Text) {
+  spec named = (old db).sightings.row((number, person_id, id))
+  claim succeeds
+    == ((old db).is_running(number)
+      and (old db).roll.row((number, person_id)) is not none
+      and named is some(saved)
+      and (saved.warden_id == tx.user_id or tx.role > Role.warden.rank()))
+
+  // It stops counting, and all the others stay as they were.
+  claim if succeeds {
+    db.sightings.row((number, person_id, id)) is some(kept)
+      and kept.withdrawn_by is not none
+      and db.sightings.differs_only_at((old db).sightings, (number, person_id, id))
+  }
+
   access.check_on_roll(db, number, person_id)
   key = (number, person_id, id)
   db.sightings.put(key, access.withdrawn(tx, db.sightings.get(key) else fail calls.not_found()))
