@@ -6,10 +6,21 @@ import ../share/texts { Scenario }
 import ./access { Viewer }
 import ./drill_rows { Drill, Ending, Listing, running }
 import ./floors
+import ./on_record
 import ./roll { Roll }
 import ./state { State }
 
 export query current(user: User, db: State) -> Roll? {
+  claim if succeeds and result is some(shown) {
+    db.is_running(shown.number)
+      and on_record.is_roll(shown.people, db, shown.number)
+      and shown.my_point == db.posts.row((shown.number, user.id))
+  }
+
+  claim every number: Int {
+    if db.is_running(number) { succeeds and result is not none }
+  }
+
   Roll(db, access.reading(db, Viewer { id: user.id, rank: user.role }, try db.running_drill()))
 }
 

@@ -6,6 +6,8 @@ import ../share/tally { Tally }
 import ../share/verdict { judge }
 import ./access { Reading, Viewer }
 import ./drill_rows { FollowUp }
+import ./on_record
+import ./roles { Role }
 import ./roll { Roll }
 import ./state { State }
 
@@ -31,6 +33,11 @@ export query list(_: Staff, db: State) -> List<PastDrill> {
 }
 
 export query one(user: User, db: State, number: Int) -> Roll {
+  claim succeeds == (user.role > Role.warden.rank() and db.drills.row(number)?.ending is not none)
+  claim if succeeds {
+    result.number == number and on_record.is_roll(result.people, db, number)
+  }
+
   Roll(db, finished_drill(db, Viewer { id: user.id, rank: user.role }, number))
 }
 

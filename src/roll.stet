@@ -6,6 +6,7 @@ import ../share/texts { PlaceName }
 import ./access { Reading }
 import ./account
 import ./drill_rows { Statement }
+import ./on_record
 import ./state { State }
 
 // An assembly point, and the names of the wardens who are there.
@@ -25,6 +26,10 @@ pub data Roll {
 }
 
 pub fn Roll.new(db: State, reading: Reading) -> Roll {
+  proved require db.drills.row(reading.number) == reading.drill
+  claim result.number == reading.number and on_record.is_roll(result.people, db, reading.number)
+  claim result.my_point == db.posts.row((reading.number, reading.viewer.id))
+
   drill = reading.drill
   Roll {
     number: reading.number,
@@ -45,18 +50,27 @@ fn station(db: State, number: Int, name: PlaceName) -> Station {
 }
 
 pub fn occupants(db: State, reading: Reading) -> List<Occupant> {
-  db.roll.all().under(reading.number).map(row => {
-    (id, listing) = (row.key().1, row.value())
-    Occupant {
-      id,
-      name: listing.name,
-      department: listing.department,
-      floor: listing.floor,
-      is_visitor: listing.is_visitor,
-      phone: phone_of(db, reading, id) else "",
-      sightings: sightings_of(db, reading, id),
-      hearsay: hearsay_about(db, reading, id),
+  proved require db.drills.row(reading.number) == reading.drill
+  claim on_record.is_roll(result, db, reading.number)
+
+  rows = db.roll.all().under(reading.number).to_list()
+  prove every (key, listing) in rows { db.roll.row(key) == listing and key.0 == reading.number }
+  prove rows.all_distinct(row => row.0)
+  prove every id: Text {
+    if db.roll.row((reading.number, id)) is not none {
+      any (key, _) in rows { key.1 == id }
     }
+  }
+
+  rows.map(((key, listing)) => Occupant {
+    id: key.1,
+    name: listing.name,
+    department: listing.department,
+    floor: listing.floor,
+    is_visitor: listing.is_visitor,
+    phone: phone_of(db, reading, key.1) else "",
+    sightings: sightings_of(db, reading, key.1),
+    hearsay: hearsay_about(db, reading, key.1),
   })
 }
 
@@ -65,19 +79,31 @@ fn phone_of(db: State, reading: Reading, person_id: Str) -> Text? {
 }
 
 pub fn sightings_of(db: State, reading: Reading, person_id: Text) -> List<Sighting> {
-  db.sightings.all().under((reading.number, person_id)).map(row => {
-    saved = row.value()
-    Sighting { id: row.key().2, stamp: stamp(db, reading, saved), point: saved.content }
+  proved require db.drills.row(reading.number) == reading.drill
+  claim on_record.are_ticks_of(result, db, reading.number, person_id)
+
+  rows = db.sightings.all().under((reading.number, person_id)).to_list()
+  prove every (key, _) in rows { key.0 == reading.number and key.1 == person_id }
+  prove rows.all_distinct(row => row.0)
+  rows.map(((key, saved)) => Sighting {
+    id: key.2,
+    stamp: stamp(db, reading, saved),
+    point: saved.content,
   })
 }
 
 pub fn hearsay_about(db: State, reading: Reading, person_id: Text) -> List<Hearsay> {
-  db.hearsay.all().under((reading.number, person_id)).map(row => {
-    saved = row.value()
+  proved require db.drills.row(reading.number) == reading.drill
+  claim on_record.is_hearsay_about(result, db, reading.number, person_id)
+
+  rows = db.hearsay.all().under((reading.number, person_id)).to_list()
+  prove every (key, _) in rows { key.0 == reading.number and key.1 == person_id }
+  prove rows.all_distinct(row => row.0)
+  rows.map(((key, saved)) => {
     story = access.story(reading, saved.content) else panic("hearsay belongs to its drill")
-    finding = db.follow_ups.get(row.key())
+    finding = db.follow_ups.get(key)
       .map(it => Finding { officer: account.name_of(db, it.officer_id), was_right: it.was_right })
-    Hearsay { id: row.key().2, stamp: stamp(db, reading, saved), story, finding }
+    Hearsay { id: key.2, stamp: stamp(db, reading, saved), story, finding }
   })
 }
 
