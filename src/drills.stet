@@ -28,6 +28,37 @@ export query clock(_: User, now: Now) -> Moment { now }
 
 // Returns the new drill's number.
 export mutation start(_: Staff, edit db: State, edit tx: Tx, scenario: Scenario) -> Int {
+  claim succeeds
+    == ((every earlier: Int { not (old db).is_running(earlier) })
+      and (old db).points.size() > 0
+      and (old db).employees.size() > 0)
+  claim if succeeds {
+    (old db).drills.row(result) is none
+      and db.drills.row(result) is some(drill)
+      and drill.ending is none
+      and drill.started_at == tx.now
+      and drill.points == (old db).points.entries().map(row => row.1)
+  }
+
+  // The roll is the whole staff list, with each person on their own floor.
+  claim if succeeds {
+    every id: Text {
+      if (old db).employees.row(id) is some(employee) {
+        db.roll.row((result, id)) is some(listing)
+          and on_record.is_listing_of(listing, employee, old db)
+      }
+    }
+  }
+
+  // Nobody else is put on it, and no other drill's roll changes.
+  claim if succeeds {
+    every key: (Int, Text) {
+      if key.0 != result or (old db).employees.row(key.1) is none {
+        db.roll.row(key) == (old db).roll.row(key)
+      }
+    }
+  }
+
   check_ready(db)
   number = db.drills.size() + 1
   db.drills.insert(number, Drill {

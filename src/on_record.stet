@@ -2,8 +2,17 @@
 // key, so it shares no walk of a table with the code that gathers a roll.
 import ../share/occupant { Hearsay, Occupant, Sighting, Stamp }
 import ./access
-import ./drill_rows { Statement }
-import ./state { State }
+import ./drill_rows { Listing, Statement }
+import ./state { Employee, State }
+
+pub spec fn is_listing_of(listing: Listing, employee: Employee, db: State) -> Bool {
+  db.floors.row(employee.floor_id) is some(floor)
+    and listing.floor.name == floor.name
+    and listing.floor.level == floor.level
+    and listing.name == employee.name
+    and listing.department == employee.department
+    and not listing.is_visitor
+}
 
 // These are the people on that drill's roll, once each, with all that it has recorded about them.
 pub spec fn is_roll(people: [Occupant], db: State, number: Int) -> Bool {
