@@ -99,8 +99,33 @@ export mutation finish(
   number: Int,
   known_missing: List<Text>,
 ) {
+  // It ends exactly when the officer was warned about everyone who may be inside.
+  spec is_warned = every id: Text {
+    if (old db).roll.row((number, id)) is not none and on_record.may_be_inside(old db, number, id) {
+      known_missing.has(id)
+    }
+  }
+
+  claim succeeds == ((old db).is_running(number) and is_warned)
+
+  // The totals that it saves are those of its roll.
+  claim if succeeds {
+    db.drills.row(number)?.ending is some(ending)
+      and ending.at == tx.now
+      and on_record.is_tally(ending.tally, old db, number)
+  }
+
+  claim identical(db, State { ..old db, drills: db.drills })
+
   var drill = access.running_drill(db, number)
   people = roll.occupants(db, access.reading(db, Viewer { id: staff.id, rank: staff.role }, number))
+  prove every person in people {
+    person.may_be_inside() == on_record.may_be_inside(db, number, person.id)
+  } by {
+    on_record.status_is_on_record(person, db, number)
+  }
+
+  proof on_record.tally_is_on_record(people, db, number)
   known = Set.of(known_missing)
   for person in people {
     if person.may_be_inside() and not known.has(person.id) {

@@ -1,6 +1,8 @@
 // What the store's rows say about a drill. Only claims use this. It looks each row up by its whole
 // key, so it shares no walk of a table with the code that gathers a roll.
-import ../share/occupant { Hearsay, Occupant, Sighting, Stamp }
+import ../share/occupant { Hearsay, Occupant, Sighting, Stamp, Status }
+import ../share/story { Story }
+import ../share/tally { Tally }
 import ./access
 import ./drill_rows { Listing, Statement }
 import ./state { Employee, State }
@@ -86,6 +88,51 @@ pub spec fn is_ticked(db: State, number: Int, person_id: Text) -> Bool {
   }
 }
 
+pub spec fn is_spoken_of(db: State, number: Int, person_id: Text) -> Bool {
+  any id: Text {
+    db.hearsay.row((number, person_id, id)) is some(said) and said.withdrawn_by is none
+  }
+}
+
+// Whether that piece of hearsay stands, and says that they're inside, with no tick since.
+pub spec fn puts_inside(db: State, number: Int, person_id: Text, id: Text) -> Bool {
+  db.hearsay.row((number, person_id, id)) is some(said)
+    and said.withdrawn_by is none
+    and (any story: Story {
+      access.holds_story(said.content, number, story) and story.whereabouts is :inside
+    })
+    and every tick_id: Text {
+      if db.sightings.row((number, person_id, tick_id)) is some(tick) {
+        tick.withdrawn_by is not none or tick_id < id
+      }
+    }
+}
+
+pub spec fn may_be_inside(db: State, number: Int, person_id: Text) -> Bool {
+  opaque
+  not (is_ticked(db, number, person_id) or is_spoken_of(db, number, person_id))
+    or any id: Text { puts_inside(db, number, person_id, id) }
+}
+
+pub spec fn status(db: State, number: Int, person_id: Text) -> Status {
+  opaque
+  if is_ticked(db, number, person_id) { return :seen }
+  if may_be_inside(db, number, person_id) { :unaccounted } else { :reported }
+}
+
+// It counts each person on that drill's roll once, under their status.
+pub spec fn is_tally(tally: Tally, db: State, number: Int) -> Bool {
+  any people: List<Occupant> {
+    is_roll(people, db, number) and counts(tally, people, db, number)
+  }
+}
+
+pub spec fn counts(tally: Tally, people: [Occupant], db: State, number: Int) -> Bool {
+  tally.seen == people.count(it => status(db, number, it.id) is :seen)
+    and tally.reported == people.count(it => status(db, number, it.id) is :reported)
+    and tally.unaccounted == people.count(it => status(db, number, it.id) is :unaccounted)
+}
+
 // Neither hearsay nor a tick in another drill makes anyone seen in this one.
 pub proof fn only_this_drills_ticks_count(person: Occupant, db: State, number: Int) {
   require is_on_roll(person, db, number)
@@ -109,4 +156,35 @@ pub proof fn ticked_twice_counts_once(
       and person.sightings.any(tick => tick.id == first_id)
       and person.sightings.any(tick => tick.id == second_id)
   }
+}
+
+pub proof fn status_is_on_record(person: Occupant, db: State, number: Int) {
+  require is_on_roll(person, db, number)
+  claim person.may_be_inside() == may_be_inside(db, number, person.id)
+  claim person.status() == status(db, number, person.id)
+
+  only_this_drills_ticks_count(person, db, number)
+  prove is_spoken_of(db, number, person.id)
+    == any said in person.hearsay { said.stamp.withdrawn_by is none }
+  prove every said in person.hearsay {
+    puts_inside(db, number, person.id, said.id)
+      == (said.stamp.withdrawn_by is none
+        and said.story.whereabouts is :inside
+        and every tick in person.sightings {
+          tick.stamp.withdrawn_by is not none or tick.id < said.id
+        })
+  }
+
+  prove person.may_be_inside() == may_be_inside(db, number, person.id)
+}
+
+pub proof fn tally_is_on_record(people: List<Occupant>, db: State, number: Int) {
+  require is_roll(people, db, number)
+  claim is_tally(Tally.of(people), db, number)
+
+  prove every person in people { person.status() == status(db, number, person.id) } by {
+    status_is_on_record(person, db, number)
+  }
+
+  prove counts(Tally.of(people), people, db, number)
 }

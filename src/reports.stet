@@ -20,6 +20,12 @@ pub data PastDrill {
 }
 
 export query list(_: Staff, db: State) -> List<PastDrill> {
+  claim succeeds
+    and every past in result { db.drills.row(past.number)?.ending?.tally == past.tally }
+  claim succeeds and every (number, drill) in db.drills.entries() {
+    drill.ending is none or any past in result { past.number == number }
+  }
+
   db.drills.all().to_list().filter_map(((number, drill)) => {
     ending = try drill.ending
     PastDrill {
