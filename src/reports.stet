@@ -59,6 +59,15 @@ export mutation follow_up(
   seen: Seen<Bool?>,
   was_right: Bool?,
 ) {
+  // It's saved as it was given, on hearsay that stands, and nothing else changes.
+  claim if succeeds {
+    (old db).hearsay.row((number, person_id, id)) is some(named)
+      and named.withdrawn_by is none
+      and db.follow_ups.row((number, person_id, id))?.was_right == was_right
+      and db.follow_ups.differs_only_at((old db).follow_ups, (number, person_id, id))
+      and identical(db, State { ..old db, follow_ups: db.follow_ups })
+  }
+
   reading = finished_drill(db, Viewer { id: staff.id, rank: staff.role }, number)
   said = roll.hearsay_about(db, reading, person_id).first_where(it => it.id == id and it.stands())
     else fail calls.not_found()

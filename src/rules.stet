@@ -17,6 +17,14 @@ pub fn same_follow_ups(before: State, after: State) -> Bool {
   after.follow_ups.all_changes(before.follow_ups, (_, _, _) => false)
 }
 
+pub fn followed_up_afterward(before: State, after: State, user_id: Str) -> Bool {
+  after.follow_ups.all_changes(before.follow_ups, (key, _, finding) => {
+    not after.is_running(key.0)
+      and after.hearsay.has(key)
+      and (finding is none or finding?.officer_id == user_id)
+  })
+}
+
 pub fn one_drill_at_a_time(before: State, after: State) -> Bool {
   after.drills.all_changes(before.drills, (_, old_drill, _) => {
     old_drill is not none or after.drills.count_by(it => it.stage, running) <= 1
@@ -52,6 +60,14 @@ pub fn in_running_drill<T: Copy + Owned + Equal>(
   after.all_changes(before, (key, _, _) => db.is_running(key.0))
 }
 
+pub fn about_someone_on_roll<T: Copy + Owned + Equal>(
+  before: Statements<T>,
+  after: Statements<T>,
+  db: State,
+) -> Bool {
+  after.all_changes(before, (key, _, _) => db.roll.has((key.0, key.1)))
+}
+
 pub fn signed<T: Copy + Owned + Equal>(
   before: Statements<T>,
   after: Statements<T>,
@@ -81,6 +97,13 @@ pub fn ticked_at_post(before: State, after: State) -> Bool {
   after.sightings.all_changes(before.sightings, (key, old_tick, new_tick) => {
     old_tick is not none
       or (new_tick is some(made) and before.posts.get((key.0, made.warden_id)) == made.content)
+  })
+}
+
+// Hearsay with any other owner couldn't be opened, so nobody could read that drill's roll.
+pub fn hearsay_owned_by_its_drill(before: State, after: State) -> Bool {
+  after.hearsay.all_changes(before.hearsay, (key, old_row, new_row) => {
+    old_row is not none or (new_row is some(said) and said.content.owner == "drill {key.0}")
   })
 }
 

@@ -141,6 +141,14 @@ pub State is saved_state.Stored {
     )
     proved require kept_in_time
 
+    kept_in_view = tx.keeps_rule(
+      "a statement is saved where its drill's roll will find it",
+      rules.about_someone_on_roll(before.sightings, sightings, after)
+        and rules.about_someone_on_roll(before.hearsay, hearsay, after)
+        and rules.hearsay_owned_by_its_drill(before, after),
+    )
+    proved require kept_in_view
+
     kept_signed = tx.keeps_rule(
       "a new statement has its own warden's name and the present time",
       rules.signed(before.sightings, sightings, tx.user_id, tx.now)
@@ -172,6 +180,12 @@ pub State is saved_state.Stored {
       is_officer or rules.same_follow_ups(before, after),
     )
     proved require kept_follow_ups
+
+    kept_findings = tx.keeps_rule(
+      "a finding is about a finished drill's hearsay, and has its own officer's name",
+      rules.followed_up_afterward(before, after, tx.user_id),
+    )
+    proved require kept_findings
   }
 
   fn invariants(before: State, after: State, edit checks: saved_state.Checks) {

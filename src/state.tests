@@ -22,7 +22,8 @@ const ended = Drill {
 
 const anns_tick = Statement<PlaceName> { warden_id: "ann", at: Moment.epoch(), content: "Green" }
 
-// Drill 1 has ended and drill 2 is under way. Ann has ticked Ada off on the green in both.
+// Drill 1 has ended and drill 2 is under way. Ann has ticked Ada off on the green in both, and
+// has heard about her in the first.
 fn sample_state() -> State {
   var sample = State {}
   sample.floors.insert("ground", SavedFloor { name: "Ground", level: 0 })
@@ -35,6 +36,7 @@ fn sample_state() -> State {
     sample.sightings.insert((number, "ada", "a"), anns_tick)
   }
 
+  add_hearsay(edit sample, 1, id: "g")
   sample
 }
 
@@ -130,16 +132,28 @@ test "a statement can only be taken back, by its warden or an officer" {
   expect not is_allowed("olga", officer, db => db.sightings.remove((2, "ada", "a")))
 }
 
-fn add_hearsay(edit db: State, number: Int) {
-  content = Private("drill {number}", Story { whereabouts: :at_home, source: "Cal" })
+fn add_hearsay(
+  edit db: State,
+  number: Int,
+  person_id: Str = "ada",
+  id: Str = "h",
+  owner: Text? = none,
+) {
+  content = Private(owner else "drill {number}", Story { whereabouts: :at_home, source: "Cal" })
   said = Statement<Private<Story>> { warden_id: "ann", at: Moment.epoch(), content }
-  db.hearsay.put((number, "ada", "h"), said)
+  db.hearsay.put((number, person_id, id), said)
 }
 
 test "the rules for statements cover hearsay" {
   expect is_allowed("ann", db => add_hearsay(edit db, 2))
   expect not is_allowed("ann", db => add_hearsay(edit db, 1))
   expect not is_allowed("bo", db => add_hearsay(edit db, 2))
+}
+
+test "a statement is saved where its drill's roll will find it" {
+  expect not is_allowed("ann", db => db.sightings.put((2, "nobody", "b"), anns_tick))
+  expect not is_allowed("ann", db => add_hearsay(edit db, 2, person_id: "nobody"))
+  expect not is_allowed("ann", db => add_hearsay(edit db, 2, owner: "drill 1"))
 }
 
 test "hearsay never adds or removes a sighting" {
@@ -155,6 +169,16 @@ test "hearsay never adds or removes a sighting" {
 
 test "only an officer follows up hearsay" {
   found = FollowUp { officer_id: "olga", was_right: true }
-  expect is_allowed("olga", officer, db => db.follow_ups.put((1, "ada", "h"), found))
-  expect not is_allowed("ann", db => db.follow_ups.put((1, "ada", "h"), found))
+  expect is_allowed("olga", officer, db => db.follow_ups.put((1, "ada", "g"), found))
+  expect not is_allowed("ann", db => db.follow_ups.put((1, "ada", "g"), found))
+}
+
+test "a finding is about a finished drill's hearsay, and has its own officer's name" {
+  found = FollowUp { officer_id: "ann", was_right: true }
+  expect not is_allowed("olga", officer, db => db.follow_ups.put((1, "ada", "g"), found))
+  expect not is_allowed("ann", officer, db => db.follow_ups.put((1, "ada", "h"), found))
+  expect not is_allowed("ann", officer, db => {
+    add_hearsay(edit db, 2)
+    db.follow_ups.put((2, "ada", "h"), found)
+  })
 }
