@@ -21,9 +21,10 @@ const ended = Drill {
 }
 
 const anns_tick = Statement<PlaceName> { warden_id: "ann", at: Moment.epoch(), content: "Green" }
+const anns_mistake = Statement<PlaceName> { ..anns_tick, withdrawn_by: "ann" }
 
 // Drill 1 has ended and drill 2 is under way. Ann has ticked Ada off on the green in both, and
-// has heard about her in the first.
+// has heard about her. She has also taken a tick back.
 fn sample_state() -> State {
   var sample = State {}
   sample.floors.insert("ground", SavedFloor { name: "Ground", level: 0 })
@@ -34,9 +35,10 @@ fn sample_state() -> State {
     sample.roll.insert((number, "ada"), ada)
     sample.posts.insert((number, "ann"), "Green")
     sample.sightings.insert((number, "ada", "a"), anns_tick)
+    add_hearsay(edit sample, number, id: "g")
   }
 
-  add_hearsay(edit sample, 1, id: "g")
+  sample.sightings.insert((2, "ada", "mistake"), anns_mistake)
   sample
 }
 
@@ -62,6 +64,8 @@ test "only an officer can set someone else's name" {
 test "only an officer changes the building" {
   expect is_allowed("olga", officer, current => current.points.put("1", "Green"))
   expect not is_allowed("ann", current => current.points.put("1", "Green"))
+  expect not is_allowed("ann", db => db.floors.put("roof", SavedFloor { name: "Roof", level: 9 }))
+  expect not is_allowed("ann", db => db.employees.remove("ada"))
 }
 
 test "everyone on the staff list has a floor" {
@@ -84,12 +88,16 @@ test "a drill ends once, and is never edited or removed" {
     ..ended,
     scenario: "Flood",
   }))
+
+  recount = Ending { at: Moment.epoch(), tally: Tally { seen: 0, reported: 1, unaccounted: 0 } }
+  expect not is_allowed("olga", officer, db => db.drills.put(1, Drill { ..ended, ending: recount }))
 }
 
 test "nobody leaves a roll, or joins one after its drill" {
   expect is_allowed("ann", db => db.roll.put((2, "twin"), ada))
   expect not is_allowed("olga", officer, db => db.roll.put((1, "twin"), ada))
   expect not is_allowed("olga", officer, db => db.roll.remove((each(1, 2), "ada")))
+  expect not is_allowed("ann", db => db.roll.put((2, "ada"), Listing { ..ada, name: "Bea" }))
 }
 
 test "wardens choose their own posts" {
@@ -101,6 +109,7 @@ test "wardens choose their own posts" {
 test "statements only change while their drill is under way" {
   expect is_allowed("ann", db => db.sightings.put((2, "ada", "b"), anns_tick))
   expect not is_allowed("ann", db => db.sightings.put((each(1, 3), "ada", "b"), anns_tick))
+  expect not is_allowed("ann", db => db.sightings.put((1, "ada", "a"), anns_mistake))
 }
 
 test "a new statement has its own warden's name and the present time" {
@@ -132,6 +141,12 @@ test "a statement can only be taken back, by its warden or an officer" {
   expect not is_allowed("olga", officer, db => db.sightings.remove((2, "ada", "a")))
 }
 
+test "what has been taken back stays so, in the same name" {
+  expect not is_allowed("ann", db => db.sightings.put((2, "ada", "mistake"), anns_tick))
+  by_olga = Statement<PlaceName> { ..anns_tick, withdrawn_by: "olga" }
+  expect not is_allowed("olga", officer, db => db.sightings.put((2, "ada", "mistake"), by_olga))
+}
+
 fn add_hearsay(
   edit db: State,
   number: Int,
@@ -148,6 +163,7 @@ test "the rules for statements cover hearsay" {
   expect is_allowed("ann", db => add_hearsay(edit db, 2))
   expect not is_allowed("ann", db => add_hearsay(edit db, 1))
   expect not is_allowed("bo", db => add_hearsay(edit db, 2))
+  expect not is_allowed("olga", officer, db => db.hearsay.remove((each(1, 2), "ada", "g")))
 }
 
 test "a statement is saved where its drill's roll will find it" {
@@ -177,8 +193,5 @@ test "a finding is about a finished drill's hearsay, and has its own officer's n
   found = FollowUp { officer_id: "ann", was_right: true }
   expect not is_allowed("olga", officer, db => db.follow_ups.put((1, "ada", "g"), found))
   expect not is_allowed("ann", officer, db => db.follow_ups.put((1, "ada", "h"), found))
-  expect not is_allowed("ann", officer, db => {
-    add_hearsay(edit db, 2)
-    db.follow_ups.put((2, "ada", "h"), found)
-  })
+  expect not is_allowed("ann", officer, db => db.follow_ups.put((2, "ada", "g"), found))
 }
