@@ -7,18 +7,21 @@ import ./access { Viewer }
 import ./drill_rows { Drill, Ending, Listing, running }
 import ./floors
 import ./on_record
+import ./roles { Role }
 import ./roll { Roll }
 import ./state { State }
 
 export query current(user: User, db: State) -> Roll? {
+  // It's never refused, so no refusal can give a secret away.
+  claim succeeds and (result is none) == every number: Int { not db.is_running(number) }
   claim if succeeds and result is some(shown) {
     db.is_running(shown.number)
       and on_record.is_roll(shown.people, db, shown.number)
       and shown.my_point == db.posts.row((shown.number, user.id))
   }
 
-  claim every number: Int {
-    if db.is_running(number) { succeeds and result is not none }
+  claim if succeeds and result is some(shown) and user.role <= Role.warden.rank() {
+    every person in shown.people { person.phone == "" }
   }
 
   Roll(db, access.reading(db, Viewer { id: user.id, rank: user.role }, try db.running_drill()))

@@ -7,6 +7,7 @@ import ./access { Reading }
 import ./account
 import ./drill_rows { Statement }
 import ./on_record
+import ./roles { Role }
 import ./state { State }
 
 // An assembly point, and the names of the wardens who are there.
@@ -52,6 +53,7 @@ fn station(db: State, number: Int, name: PlaceName) -> Station {
 pub fn occupants(db: State, reading: Reading) -> List<Occupant> {
   proved require db.drills.row(reading.number) == reading.drill
   claim on_record.is_roll(result, db, reading.number)
+  claim reading.viewer.rank > Role.warden.rank() or every person in result { person.phone == "" }
 
   rows = db.roll.all().under(reading.number).to_list()
   prove every (key, listing) in rows { db.roll.row(key) == listing and key.0 == reading.number }
