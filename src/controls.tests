@@ -1,0 +1,108 @@
+// Presses every link and button, each on a fresh server. It reads them off the screen, so a new one
+// is tried with no change here. A new screen, dialog or menu needs a Stage.
+import test_tabs { BrowserTab, Role, css, open_tab, role }
+import server/scenarios { wait }
+import ./account { joined, signed_in }
+import ./drills { open_office }
+import ./hearsay { hear }
+import ./main { play }
+import ./people { invited }
+import ./reports { run_drill }
+import ./sightings { see, sound_alarm }
+
+with scenarios, test_tabs
+
+// Who opens the page, and what has happened by then.
+type Setting = stranger | first_start | between_drills | in_drill | warden_in_drill | after_drill
+
+// The test opens the address, and presses `opener` if there is one.
+table Stage       | setting: Setting | address: Str       | opener: Str {
+  sign_in         | :stranger        | "/"                | ""
+  forgot_password | :stranger        | "/forgot-password" | ""
+  choose_password | :stranger        | "/reset"           | ""
+  nothing_ready   | :first_start     | "/"                | ""
+  no_floors       | :first_start     | "/staff"           | ""
+  empty_building  | :first_start     | "/building"        | ""
+  no_such_screen  | :first_start     | "/nowhere"         | ""
+  account_menu    | :first_start     | "/account"         | "Your account"
+  all_ready       | :between_drills  | "/"                | ""
+  building        | :between_drills  | "/building"        | ""
+  edit_floor      | :between_drills  | "/building"        | "Edit First"
+  staff           | :between_drills  | "/staff"           | "Select Ada"
+  new_employee    | :between_drills  | "/staff"           | "Add someone"
+  edit_employee   | :between_drills  | "/staff"           | "Edit Ada"
+  importing       | :between_drills  | "/staff"           | "Import"
+  accounts        | :between_drills  | "/people"          | ""
+  board           | :in_drill        | "/"                | ""
+  ending          | :in_drill        | "/"                | "End the drill"
+  choose_post     | :in_drill        | "/roll-call"       | ""
+  checklist       | :warden_in_drill | "/"                | ""
+  record          | :warden_in_drill | "/"                | "More about Ada"
+  visitor         | :warden_in_drill | "/"                | "Add a visitor"
+  reports         | :after_drill     | "/reports"         | ""
+  report          | :after_drill     | "/reports/1"       | "It was wrong about Eve"
+  past_record     | :after_drill     | "/reports/1"       | "Ada ×2"
+}
+
+fn open_in(setting: Setting, address: Str) -> BrowserTab {
+  match setting {
+    :stranger => open_tab(address)
+    :first_start => signed_in("admin").open_tab(address)
+    :between_drills => {
+      officer = open_office()
+      officer.send(Server.people.set_disabled(invited("ann").1, true))
+      officer.send(Server.people.invite("bo", "bo@example.com", :officer))
+      officer.open_tab(address)
+    }
+    :in_drill | :warden_in_drill => {
+      (officer, ann, bo) = sound_alarm()
+      see(ann, "Ada")
+      hear(ann, "Ada", :inside)
+      see(bo, "Bea")
+      hear(bo, "Cal", :off_site)
+      if setting is :in_drill { officer.open_tab(address) } else { ann.open_tab(address) }
+    }
+    :after_drill => run_drill().0.open_tab(address)
+  }
+}
+
+const kinds: List<Role> = [:button, :link, :menuitem, :checkbox, :radio]
+
+fn named(tab: BrowserTab, name: Str) -> List<Text> {
+  kinds.map(kind => role(kind, name)).filter(target => tab.count(target) > 0)
+}
+
+// `screen` writes a control as "[name]", "[name: its text]" or "[name, its state]".
+fn controls(tab: BrowserTab) -> List<Text> {
+  screen = tab.screen().replace(", on]", "]")
+  var targets = List<Text>()
+  for piece in screen.split('[').list()[1..] {
+    written = piece.cut(']').0
+    if written.contains(", disabled") { continue }
+    found = named(tab, written) + named(tab, written.cut_last(':').0)
+    if found.is_empty() { panic("there's no way to press {written}") }
+    for target in found {
+      if tab.is_enabled(target) and not targets.has(target) { targets.push(target) }
+    }
+  }
+
+  // The bar is the same on every screen, and navigation.tests follows its links.
+  in_bar = tab.texts(css(".shell > header nav a")).map(name => role(:link, name))
+  targets.filter(target => not in_bar.has(target))
+}
+
+// A panic on the page or in the server fails a scene by itself.
+test "no link or button crashes the page, or leads nowhere" {
+  stage = Stage.all[each(0..Stage.all.size)]
+  play(() => {
+    tab = open_in(stage.setting, stage.address)
+    if not stage.opener.is_empty() { tab.click(stage.opener) }
+    wait(1s)
+
+    targets = controls(tab)
+    expect not targets.is_empty()
+    tab.click(targets[each(0..targets.size)])
+    wait(1s)
+    expect tab.count(css("h1")) > 0 and not tab.is_visible("There's nothing at this address.")
+  })
+}
