@@ -3,6 +3,7 @@ import test_tabs { BrowserTab, css }
 import server/scenarios { move_clock, wait }
 import ./account { joined }
 import ./drills { current_roll, end_drill, occupant, open_office, start_drill }
+import ./employees { add_floor, hire }
 import ./hearsay { hear }
 import ./main { play }
 import ./sightings { see, sound_alarm, take_back_first_tick }
@@ -176,5 +177,32 @@ test "the warning goes by which was recorded last, even if the server's clock is
     move_clock(each(0s, -2m))
     see(ann, "Ada")
     expect officer.open_tab("/").count(css(".alert")) == 0
+  })
+}
+
+test "Keep going leaves the drill under way" {
+  play(() => {
+    officer = sound_alarm().0
+    tab = officer.open_tab("/")
+    tab.click("End the drill")
+    tab.click("Keep going")
+    expect current_roll(officer).number == 1 and tab.is_enabled("End the drill")
+  })
+}
+
+test "the Call link dials the number on the staff list" {
+  play(() => {
+    officer = open_office()
+    (phone, link) = each(
+      ("07700 900101", "tel:07700900101"),
+      ("+44 7700 900101", "tel:+447700900101"),
+      ("+", "tel:+"),
+      ("(555) 010-0199", "tel:555010-0199"),
+    )
+    _ = hire(officer, "Flo", add_floor(officer, "Loft", 2), phone: phone)
+    start_drill(officer)
+    tab = officer.open_tab("/")
+    tab.click("Flo")
+    expect tab.attribute("Call {phone}", "href") == link
   })
 }

@@ -106,3 +106,25 @@ test "no link or button crashes the page, or leads nowhere" {
     expect tab.count(css("h1")) > 0 and not tab.is_visible("There's nothing at this address.")
   })
 }
+
+test "Cancel closes each form's dialog, and saves nothing" {
+  stage: Stage = each(:edit_floor, :new_employee, :edit_employee, :importing, :visitor)
+  play(() => {
+    tab = open_in(stage.setting, stage.address)
+    before = tab.texts(css("main li, main tr"))
+    tab.click(stage.opener)
+    for (field, text) in [
+      ("Its name", "Loft"),
+      ("Their name", "Flo"),
+      ("Their floor", "First"),
+      ("Where were they?", "First"),
+      ("Rows", "Flo,First"),
+    ] {
+      if tab.count(role(:field, field)) > 0 { tab.type(field, text) }
+    }
+
+    tab.click("Cancel")
+    wait(2s)
+    expect not tab.is_visible("Cancel") and tab.texts(css("main li, main tr")) == before
+  })
+}

@@ -4,8 +4,9 @@ import server/scenarios
 import ./account { signed_in }
 import ./main { play }
 
-test "every link in the bar opens a screen of its own, and is then the current one"
-    with scenarios, test_tabs {
+with scenarios, test_tabs
+
+test "every link in the bar opens a screen of its own, and is then the current one" {
   play(() => {
     tab = signed_in("admin").open_tab("/account")
     var reached = List<Text>()
@@ -16,5 +17,26 @@ test "every link in the bar opens a screen of its own, and is then the current o
     }
 
     expect reached == ["/", "/roll-call", "/reports", "/staff", "/building", "/people"]
+  })
+}
+
+test "each link on a screen leads where it says" {
+  play(() => {
+    tab = signed_in("admin").open_tab("/")
+    for (start, link, destination) in [
+      ("/", "Add floors", "/building"),
+      ("/", "Add assembly points", "/building"),
+      ("/", "Add people on the staff list", "/staff"),
+      ("/", "Add wardens who can sign in", "/people"),
+      ("/staff", "Add the floors first", "/building"),
+      ("/staff", "Roll Call", "/"),
+      ("/reports/1", "Go to the first screen", "/"),
+      ("/reset", "Get a new link", "/forgot-password"),
+      ("/forgot-password", "Back", "/"),
+    ] {
+      tab.visit(start)
+      tab.click(link)
+      expect tab.address() == destination
+    }
   })
 }

@@ -58,3 +58,18 @@ test "an admin can disable another, even the first, but not themselves" with sce
     expect ann.send(Server.people.set_disabled(ann_id, true)) fails e and e.kind is :forbidden
   })
 }
+
+test "an admin enables someone again, and deletes an invitation, which ends its link"
+    with scenarios, test_tabs {
+  play(() => {
+    (admin, since) = (signed_in("admin"), checkpoint())
+    admin.send(Server.people.set_disabled(invited("ann", :officer).1, true))
+    admin.send(Server.people.invite("bo", "bo@example.com", :warden))
+    code = mailed_code("bo", since)
+    tab = admin.open_tab("/people")
+    tab.click("Enable ann@example.com")
+    tab.click("Delete bo@example.com")
+    expect signed_in("ann").send(Server.people.list()).map(it => it.name) == ["Admin", "ann"]
+    expect anonymous().send(Server.reset.set_password(code, "a-password")) fails _
+  })
+}

@@ -1,8 +1,9 @@
 // A warden's screen, as they use it.
 import test_tabs { BrowserTab, css }
 import server/scenarios { becomes_true, wait }
-import ./account { joined }
+import ./account { joined, sign_in_by_form }
 import ./drills { end_drill, occupant, open_office, start_drill }
+import ./hearsay { hear }
 import ./main { play }
 import ./sightings { see, sound_alarm, take_back_first_tick }
 
@@ -102,7 +103,8 @@ test "a warden records hearsay, and has to say who it's from" {
   play(() => {
     tab = sound_alarm().1.open_tab("/")
     tab.click("More about Bea")
-    whereabouts = each("Working from home", "At Car park")
+    whereabouts =
+      each("Working from home", "On leave", "Off sick", "Off site", "At Green", "At Car park")
     tab.click(whereabouts)
     tab.type("Who says so?", " ")
     tab.click("Record as hearsay")
@@ -132,5 +134,53 @@ test "a warden takes back their tick, which stays on record beside the other's" 
       == ["ann · 0:30 after the alarm · taken back by ann", "bo · 1:10 after the alarm"]
     tab.click("Close")
     expect tab.texts(css(".is-seen .evidence")) == ["Seen at Car park"]
+  })
+}
+
+test "a warden records that someone is still inside, and takes just that back" {
+  play(() => {
+    ann = sound_alarm().1
+    hear(ann, "Bea", :at_home)
+    tab = ann.open_tab("/")
+    tab.click("More about Bea")
+    tab.click("Still inside")
+    tab.type("Who says so?", "Dan")
+    tab.click("Record as hearsay")
+    expect tab.is_visible("Said to be still inside")
+    expect tab.is_visible("0 seen · 0 reported · 5 unaccounted for")
+
+    tab.click("More about Bea")
+    tab.click("Take back: Still inside, says Dan")
+    tab.click("Close")
+    expect tab.texts(css(".is-reported .evidence")) == ["Working from home, says Cal"]
+  })
+}
+
+test "Show all brings back the people who were hidden" {
+  play(() => {
+    ann = sound_alarm().1
+    see(ann, "Ada")
+    tab = ann.open_tab("/")
+    tab.click("Hide 1 seen")
+    expect listed(tab) == ["Bea", "Cal", "Dan", "Eve"]
+    tab.click("Show all")
+    expect listed(tab) == ["Ada", "Bea", "Cal", "Dan", "Eve"]
+  })
+}
+
+test "when a session ends the roll is hidden, until the warden signs in again" {
+  play(() => {
+    ann = sound_alarm().1
+    tab = ann.open_tab("/")
+    expect ann.post("/_calls/sign_out", "").status() == 204
+    expect becomes_true(2m, () => tab.is_visible("Your session has ended."))
+    expect listed(tab).is_empty()
+    if each(true, false) {
+      tab.click("Continue as a visitor")
+      expect listed(tab).is_empty() and not tab.is_visible("Your session has ended.")
+    }
+
+    sign_in_by_form(tab, "ann", "a-password")
+    expect listed(tab).size == 5
   })
 }

@@ -24,7 +24,7 @@ pub view PersonDialog(roll: Roll, edit id: Text?) {
           </button>
         </header>
         if not person.phone.is_blank() {
-          <a class="button" href="tel:{person.phone.replace(" ", "")}">
+          <a class="button" href={call_link(person.phone)}>
             <Icon name={icons.phone}/>"Call {person.phone}"
           </a>
         }
@@ -35,6 +35,12 @@ pub view PersonDialog(roll: Roll, edit id: Text?) {
       </div>
     </Dialog>
   }
+}
+
+// A hole would escape a plus or a bracket, as in %2B, and a tel: link's number has no escapes.
+fn call_link(phone: Str) -> Href {
+  number = phone.replace(" ", "").replace("(", "").replace(")", "")
+  if number.strip_prefix("+") is some(rest) { "tel:+{rest}" } else { "tel:{number}" }
 }
 
 view Statements(number: Int, person: Occupant) {
