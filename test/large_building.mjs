@@ -1,50 +1,86 @@
 #!/usr/bin/env node
-// Runs a drill for 2,000 people on the built server. Everyone is ticked twice, by 20 callers at
-// once, who keep reading the roll meanwhile.
+// Runs a drill for 2,000 people on the built server, with 20 wardens who each have an account. They
+// work in pairs, whose two wardens tick each person at once, from different assembly points.
+// Meanwhile the officer records hearsay about those same people, and everyone keeps reading the roll.
 import assert from "node:assert/strict";
 import { randomUUID } from "node:crypto";
-import { newCaller, withServer } from "./built_server.mjs";
+import { newCaller, waitFor, withServer } from "./built_server.mjs";
 
-const [headcount, floorCount, callerCount] = [2000, 20, 20];
+const [headcount, floorCount, pairCount] = [2000, 20, 10];
+const points = ["Green", "Car park"];
+const story = { whereabouts: "at_home", source: "Cal", note: "" };
 const admin = { email: "admin@example.com", password: randomUUID() };
-const call = newCaller();
+const officer = newCaller();
+
+const isTalkedAbout = (position) => position % 7 == 0;
 
 async function fillBuilding() {
-  await call("points/add", { name: "Green" });
+  for (const name of points) await officer("points/add", { name });
   for (let level = 0; level < floorCount; level++) {
-    await call("floors/add", { floor: { name: `Floor ${level}`, level } });
+    await officer("floors/add", { floor: { name: `Floor ${level}`, level } });
   }
   const rows = Array.from({ length: headcount }, (_, i) => `Person ${i},Floor ${i % floorCount}`);
-  await call("staff_import/add_rows", {
+  await officer("staff_import/add_rows", {
     rows: rows.map((row) => `${row},Customer support,07700 900000`).join("\n"),
   });
 }
 
-async function tickAll(number, people) {
-  for (const [i, person] of people.entries()) {
-    await call("sightings/tick", { number, person_id: person.id });
-    if (i % 50 == 0) await call("drills/current");
+async function inviteWarden(log, name, point) {
+  const [email, password, logged] = [`${name}@example.com`, randomUUID(), log().length];
+  await officer("people/invite", { name, email, role: "warden" });
+  const findLink = () => log().slice(logged).match(/reset#(\w+)\W/);
+  const [, code] = await waitFor(`${name}'s link`, findLink);
+  const call = newCaller();
+  await call("reset/set_password", { code, password });
+  await call("account/sign_in", { email, password });
+  return { name, point, call };
+}
+
+async function invitePairs(log) {
+  const pairs = [];
+  for (let i = 0; i < pairCount; i++) {
+    const ann = await inviteWarden(log, `ann${i}`, points[0]);
+    pairs.push([ann, await inviteWarden(log, `bo${i}`, points[1])]);
+  }
+  return pairs;
+}
+
+async function tickShare(number, people, pair, first) {
+  const both = (name, args) => pair.map(({ call }) => call(name, args));
+  await Promise.all(pair.map(({ call, point }) => call("sightings/take_post", { number, point })));
+  for (let position = first, done = 0; position < headcount; position += pairCount, done++) {
+    const about = { number, person_id: people[position].id };
+    const calls = both("sightings/tick", about);
+    if (isTalkedAbout(position)) calls.push(officer("hearsay/record", { ...about, story }));
+    await Promise.all(calls);
+    if (done % 50 == 0) await Promise.all(both("drills/current"));
   }
 }
 
-async function runDrill() {
-  const number = await call("drills/start", { scenario: "" });
-  await call("sightings/take_post", { number, point: "Green" });
-  const { people } = await call("drills/current");
-  const shareOf = (caller) => people.filter((_, i) => i % (callerCount / 2) == caller >> 1);
-  await Promise.all(Array.from({ length: callerCount }, (_, i) => tickAll(number, shareOf(i))));
-  await call("drills/finish", { number, known_missing: [] });
+async function runDrill(pairs) {
+  const number = await officer("drills/start", { scenario: "" });
+  const { people } = await officer("drills/current");
+  await Promise.all(pairs.map((pair, i) => tickShare(number, people, pair, i)));
+  await officer("drills/finish", { number, known_missing: [] });
 
   const began = performance.now();
-  const report = await call("reports/one", { number });
+  const report = await officer("reports/one", { number });
   console.log(`Reading the whole roll took ${Math.round(performance.now() - began)} ms.`);
-  assert.ok(report.people.every((person) => person.sightings.length == 2));
-  const [{ tally }] = await call("reports/list");
+  assert.equal(report.people.length, headcount);
+  for (const [position, { sightings, hearsay }] of report.people.entries()) {
+    assert.deepEqual(
+      sightings.map(({ stamp, point }) => `${stamp.warden} at ${point}`).sort(),
+      pairs[position % pairCount].map(({ name, point }) => `${name} at ${point}`),
+    );
+    assert.deepEqual(hearsay.map((said) => said.story), isTalkedAbout(position) ? [story] : []);
+  }
+  const [{ tally }] = await officer("reports/list");
   assert.deepEqual(tally, { seen: headcount, reported: 0, unaccounted: 0 });
 }
 
-await withServer({ ADMIN_EMAIL: admin.email, ADMIN_PASSWORD: admin.password }, async () => {
-  await call("account/sign_in", admin);
+const settings = { SMTP: "log", ADMIN_EMAIL: admin.email, ADMIN_PASSWORD: admin.password };
+await withServer(settings, async (log) => {
+  await officer("account/sign_in", admin);
   await fillBuilding();
-  await runDrill();
+  await runDrill(await invitePairs(log));
 });
