@@ -4,6 +4,7 @@ import ../share/tally { Tally }
 import ./account { joined }
 import ./drills { current_roll, end_drill, occupant, open_office, start_drill }
 import ./main { play }
+import ./reports
 
 with scenarios
 
@@ -77,6 +78,41 @@ test "a drill isn't ended on the strength of a tick that has been taken back" {
       and e.message.contains("Cal is now unaccounted for")
     see(ann, "Cal")
     officer.send(Server.drills.finish(1, []))
+  })
+}
+
+test "a tick that races the end of its drill is in the saved totals, or else is refused" {
+  play(() => {
+    (officer, ann, _) = sound_alarm()
+    everyone = current_roll(officer).people.map(it => it.id)
+    replies = simulate(only: [], () => tasks.map_index(2, i => {
+      if i == 0 { return ann.post_call(Server.sightings.tick(1, everyone[0])) }
+      officer.post_call(Server.drills.finish(1, everyone))
+    }))
+
+    seen = if replies[0].contains("Drill 1 has ended") { 0 } else { 1 }
+    expected = Tally { seen, reported: 0, unaccounted: 5 - seen }
+    expect officer.send(Server.reports.list())[0].tally == expected
+    expect Tally.of(officer.send(Server.reports.one(1)).people) == expected
+  })
+}
+
+test "of ending a drill and taking back someone's only tick at once, just one succeeds" {
+  play(() => {
+    (officer, ann, _) = sound_alarm()
+    see(ann, "Ada")
+    ada = occupant(ann, "Ada")
+    others = current_roll(officer).people.map(it => it.id).filter(id => id != ada.id)
+    replies = simulate(only: [], () => tasks.map_index(2, i => {
+      if i == 0 {
+        return ann.post_call(Server.sightings.withdraw(1, ada.id, ada.sightings[0].id))
+      }
+
+      officer.post_call(Server.drills.finish(1, others))
+    }))
+
+    expect replies[0].contains("Drill 1 has ended")
+      != replies[1].contains("Ada is now unaccounted for")
   })
 }
 
