@@ -7,6 +7,7 @@ import ./employees { add_floor, hire }
 import ./hearsay { hear }
 import ./main { play }
 import ./sightings { see, sound_alarm, take_back_first_tick }
+import ./visitors
 
 with scenarios, test_tabs
 
@@ -204,5 +205,21 @@ test "the Call link dials the number on the staff list" {
     tab = officer.open_tab("/")
     tab.click("Flo")
     expect tab.attribute("Call {phone}", "href") == link
+  })
+}
+
+test "the question names up to five people who may be inside, and counts any more" {
+  play(() => {
+    (officer, ann, _) = sound_alarm()
+    ann.send(Server.visitors.add(1, "Flo", "First"))
+    tab = officer.open_tab("/")
+    tab.click("End the drill")
+    expect tab.has_text(css("dialog"), "6 people may still be inside.")
+    tab.click("Keep going")
+
+    hear(ann, "Eve", :at_home)
+    wait(2s)
+    tab.click("End the drill")
+    expect tab.has_text(css("dialog"), "Ada, Bea, Cal, Dan, and Flo may still be inside.")
   })
 }

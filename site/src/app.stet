@@ -2,6 +2,8 @@
 // import that file here.
 import calls { CallError }
 import site
+import widgets/dialog
+import ../../src/drills
 import ./layout { Brand, Layout }
 import ./account_screen
 import ./building_screen
@@ -13,6 +15,9 @@ import ./reset_screens
 import ./roll_call_screen
 import ./sign_in { SignInForm }
 import ./staff_screen
+
+// Ending a drill can't be undone.
+claim before Server.drills.finish(_, _) { dialog.confirm returned true }
 
 // The page's settings, which an ordinary app leaves as they are.
 const config = site.Config {}
