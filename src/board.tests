@@ -1,6 +1,6 @@
 // The officer's board, as they use it.
 import test_tabs { BrowserTab, css }
-import server/scenarios { move_clock, wait }
+import server/scenarios { becomes_true, move_clock, wait }
 import ./account { joined }
 import ./drills { current_roll, end_drill, occupant, open_office, start_drill }
 import ./employees { add_floor, hire }
@@ -111,6 +111,23 @@ test "a question that was left open goes when the next drill starts" {
     start_drill(officer)
     wait(2s)
     expect not tab.is_visible("End it") and current_roll(officer).number == 2
+  })
+}
+
+test "hearsay that was being typed about one drill isn't offered for the next" {
+  play(() => {
+    officer = sound_alarm().0
+    tab = officer.open_tab("/")
+    tab.click("Ada")
+    tab.type("Who says so?", "Cal")
+    tab.set_network(:offline)
+    end_drill(officer)
+    start_drill(officer)
+    tab.set_network(:ok)
+    expect becomes_true(1m, () => tab.is_visible("Drill 2 is under way"))
+    expect not tab.is_visible("Record as hearsay")
+    tab.click("Ada")
+    expect tab.value("Who says so?") == ""
   })
 }
 

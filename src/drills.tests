@@ -5,7 +5,9 @@ import ../share/occupant { Occupant }
 import ./account { joined, signed_in }
 import ./employees { add_floor, hire }
 import ./main { play }
+import ./people { invited }
 import ./points
+import ./reports
 
 with scenarios
 
@@ -64,6 +66,19 @@ test "a warden can follow a drill, but can't start or end one" {
     expect end_drill(ann) fails e and e.kind is :forbidden
     end_drill(officer)
     expect ann.send(Server.drills.current()) is none
+  })
+}
+
+// The other tests' officer is the admin.
+test "an officer who isn't an admin invites a warden, runs a drill and reads its report" {
+  play(() => {
+    (_, (olga, _)) = (open_office(), invited("olga", :officer))
+    olga.send(Server.people.invite("ann", "ann@example.com", :warden))
+    olga.send(Server.points.add("Pub"))
+    start_drill(olga)
+    expect occupant(olga, "Eve").phone == "555 0105"
+    end_drill(olga)
+    expect olga.send(Server.reports.one(1)).started_by == "olga"
   })
 }
 

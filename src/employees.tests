@@ -52,6 +52,19 @@ test "an employee needs a floor, and a label that wardens can tell from the othe
   })
 }
 
+test "an edit can't make two people alike, but can leave someone's own label as it is"
+    with scenarios {
+  play(() => {
+    officer = signed_in("admin")
+    ground = add_floor(officer, "Ground", 0)
+    (id, _) = (hire(officer, "Ada", ground), hire(officer, "Bea", ground))
+    was = officer.send(Server.employees.list())[0].details
+    renaming = Server.employees.update(id, Edit.of(was, Details { ..was, name: "bea" }))
+    expect officer.send(renaming) fails e and e.message.contains("Add an initial")
+    _ = officer.send(Server.employees.update(id, Edit.of(was, Details { ..was, phone: "555" })))
+  })
+}
+
 test "a screen that's behind can't undo a move, or remove someone who has changed" with scenarios {
   play(() => {
     officer = signed_in("admin")

@@ -116,6 +116,8 @@ test "wrong hearsay comes first, and an officer follows up what no tick settled"
     tab.click("It was right about Dan")
     tab.click("Undo the finding about Eve")
     expect tab.is_visible("1 wrong · 1 unchecked · 2 right")
+    tab.click("Download CSV")
+    expect tab.downloads()[0].text().contains("Off sick, says Cal (right)")
 
     // Hearsay that turned out to be right still isn't a sighting.
     expect tab.texts(css(".totals .figure")) == ["0", "2", "3"]
@@ -148,7 +150,10 @@ test "hearsay that was taken back isn't held against anyone" {
     ann.send(Server.hearsay.withdraw(1, ada.id, ada.hearsay[0].id))
     see(ann, "Ada")
     end_drill(officer)
-    expect officer.open_tab("/reports/1").is_visible("There's no hearsay to check.")
+    tab = officer.open_tab("/reports/1")
+    expect tab.is_visible("There's no hearsay to check.")
+    tab.click("Download CSV")
+    expect not tab.downloads()[0].text().contains("says Cal")
   })
 }
 

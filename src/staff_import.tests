@@ -60,3 +60,12 @@ test "a file that a spreadsheet saved is imported" with test_tabs {
     expect cells(tab, "tbody td") == ["Zoë", "Ground"]
   })
 }
+
+test "an import leaves a listed person's phone number alone" {
+  play(() => {
+    officer = signed_in("admin")
+    _ = hire(officer, "Ada", add_floor(officer, "Ground", 0), phone: "555 0100")
+    _ = officer.send(Server.staff_import.add_rows("Ada,Ground,Sales,{each("", "555 0199")}"))
+    expect officer.send(Server.employees.list()).map(it => it.details.phone) == ["555 0100"]
+  })
+}

@@ -2,6 +2,7 @@ import tasks
 import test_tabs { css }
 import server/scenarios
 import ./drills { current_roll, end_drill, start_drill }
+import ./employees { add_floor }
 import ./main { play }
 import ./sightings { sound_alarm }
 
@@ -34,5 +35,19 @@ test "a visitor whom two wardens add at once is listed once, and only in that dr
     expect officer.send(Server.visitors.add(1, "Val", "First")) fails e
       and e.message.contains("has ended")
     expect current_roll(officer).people.size == 5
+  })
+}
+
+test "a visitor needs a name that nobody on the roll has, and one of the drill's floors" {
+  play(() => {
+    (officer, ann, _) = sound_alarm()
+    _ = add_floor(officer, "Loft", 2)
+    expect ann.send(Server.visitors.add(1, " ADA", "First")) fails e and e.field == "name"
+    expect ann.send(Server.visitors.add(1, "Abe", "Loft")) fails e and e.field == "floor_name"
+    ann.send(Server.visitors.add(1, "Abe", "First"))
+
+    end_drill(officer)
+    start_drill(officer)
+    ann.send(Server.visitors.add(2, "Abe", "Loft"))
   })
 }
