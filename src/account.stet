@@ -29,6 +29,10 @@ export mutation join(
 ) by anyone {
   safe to repeat
 
+  // Nobody gets an account without an invitation. The tests follow `anyone_may_join`, so they
+  // wouldn't notice if it were turned on.
+  claim fails
+
   if not anyone_may_join { fail calls.forbidden("You need an invitation to join.") }
   account_mail.check_can_send()
   backend.sign_up_with_code(edit session, email, password, code, database, (draft, user) => {
