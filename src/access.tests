@@ -11,6 +11,7 @@ import ./people { invited }
 import ./sightings { sound_alarm }
 import ./staff_import
 import ./hearsay
+import ./visitors
 
 // This fails if a warden can use what's only for officers, or a stranger can use anything. It finds
 // each export by itself.
@@ -52,6 +53,7 @@ test "only officers can tell what a phone number is, even during a drill" with s
     )
 
     start_drill(officer)
+    try_wardens_calls(bo, 1, "Flo")
     try_officers_calls(bo)
   })
 }
@@ -70,8 +72,7 @@ test "a warden can't tell what was said in an earlier drill" with scenarios {
 
     end_drill(officer)
     start_drill(officer)
-    bo.send(Server.sightings.take_post(2, "Green"))
-    bo.send(Server.sightings.tick(2, ada))
+    try_wardens_calls(bo, 2, "Ada")
     for outsider in [copy bo, anonymous()] {
       expect outsider.send(Server.sightings.tick(1, ada)) fails _
     }
@@ -81,6 +82,23 @@ test "a warden can't tell what was said in an earlier drill" with scenarios {
 }
 
 fn from_cal(whereabouts: Whereabouts) -> Story { Story { whereabouts, source: "Cal" } }
+
+// two_worlds can't make up a call whose drill and person have to agree, so it would miss a secret
+// in one of these replies or refusals.
+fn try_wardens_calls(warden: TestClient, number: Int, name: Str) {
+  id = occupant(warden, name).id
+  expect warden.send(Server.sightings.tick(number, id)) fails _
+  expect warden.send(Server.sightings.take_post(number, "Pub")) fails _
+  expect warden.send(Server.hearsay.record(number, id, from_cal(:at_point("Pub")))) fails _
+  expect warden.send(Server.visitors.add(number, name, "Ground")) fails _
+
+  warden.send(Server.sightings.take_post(number, "Green"))
+  warden.send(Server.sightings.tick(number, id))
+  warden.send(Server.hearsay.record(number, id, from_cal(:at_home)))
+  person = occupant(warden, name)
+  warden.send(Server.sightings.withdraw(number, id, person.sightings[0].id))
+  warden.send(Server.hearsay.withdraw(number, id, person.hearsay[0].id))
+}
 
 // Sends the calls that two_worlds can't make up by itself.
 fn try_officers_calls(warden: TestClient) {
