@@ -79,7 +79,7 @@ pub fn Occupant.may_have_gone_back_in(self) -> Bool {
 
 pub fn Occupant.needs_tick(self) -> Bool {
   // Wardens never stop looking for someone because of hearsay, or while they may be inside.
-  claim if @status() is :reported or @may_be_inside() { result }
+  claim result == (@status() is :reported or @may_be_inside())
 
   @status() is not :seen or @may_have_gone_back_in()
 }
