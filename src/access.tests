@@ -105,6 +105,7 @@ fn try_officers_calls(warden: TestClient) {
   for outsider in [copy warden, anonymous()] {
     expect outsider.send(Server.staff_import.load_sample()) fails _
     expect outsider.send(Server.drills.start("")) fails _
+    expect outsider.send(Server.drills.finish(1, [])) fails _
     expect outsider.send(Server.staff_import.add_rows("Flo,Ground,Sales,555 0111")) fails _
     expect outsider.send(Server.employees.remove(Seen.of(List<employees.Employee>()))) fails _
   }
