@@ -41,7 +41,7 @@ Starting the app:
 - An officer can end a drill with people unaccounted for or said to be inside, but not with anyone whom they weren't warned about.
 - A visitor is on one drill's roll only, can't share a name with anyone on it, and can't be taken off it.
 - A person's time is that of their first tick, or of the first hearsay if they were never seen.
-- Times are the server's, so a tick that a bad signal delays is timed when it arrives.
+- Times are the server's, so a tick that a bad signal delays is timed when it arrives. If its clock is set back during a drill, the times follow it, and someone's first tick is the one with the earliest time.
 - A report also gives the time of each floor's last sighting, which hearsay can't affect.
 - Hearsay that someone is away proves wrong if they're ticked, before it or after. Hearsay that they're at an assembly point proves right if they're ticked there, and wrong if they're only ticked elsewhere. A tick doesn't settle "still inside".
 - After a drill, an officer can mark hearsay that no tick settled as right or wrong. That changes nobody's status or time.

@@ -27,33 +27,62 @@ Wardens need a signal at the assembly point. A tick is retried for 30 seconds, a
 ## What's proved
 
 `stet prove` shows these for every change that the server can make (src/state.stet and src/rules.stet):
-- Only an officer changes the building or the staff list, starts or ends a drill, or follows up hearsay.
+- Only an officer changes the building or the staff list, starts or ends a drill, or follows up hearsay. Everyone on the staff list has a floor.
 - Only one drill is under way at a time. Once it has ended, its roll, ticks and hearsay never change.
-- A tick or hearsay has the name of whoever recorded it, and the time. It's never erased or reworded, and only that warden or an officer can take it back.
+- A tick or hearsay is about someone on its drill's roll, and has the name of whoever recorded it, and the time. It's never erased or reworded, and only that warden or an officer can take it back.
+- A tick has the assembly point that its warden last chose in that drill.
 - Recording hearsay, or taking it back, never adds or changes a tick.
 
-And these for the functions that decide (src/sightings.stet, src/hearsay.stet and share/):
-- A tick or hearsay for a drill that has ended is refused, and a tick never lands on another drill or person than the one it names.
-- A warden who has chosen an assembly point can tick anyone on the roll, and the tick is added whatever others have recorded.
-- Given someone's ticks and hearsay, they're seen exactly when a tick still stands, at the time of the first such tick. Hearsay changes neither. In a total, each person counts once.
-- A floor with anyone unaccounted for gets no time, and no floor's time is before one of its people was first seen.
-- Hearsay that someone is away is judged wrong if a tick of them stands.
+These for each call (src/drills.stet, sightings.stet, hearsay.stet, reports.stet, account.stet and people.stet):
+- A drill starts exactly when none is under way, and there's an assembly point and someone on the staff list. It puts that whole list on its roll, each person on their own floor, and nobody else.
+- A tick or hearsay for a drill that has ended is refused, and neither ever lands on another drill or person than the one it names.
+- A warden can choose any of the drill's assembly points, and can then tick anyone on the roll. The tick is added whatever others have recorded.
+- Hearsay about anyone on the roll is accepted, unless it names an assembly point that the drill hasn't got. It's kept as it was told.
+- Whoever may take back a tick or hearsay can, and that changes no other.
+- The roll that a screen or a report is sent has each person once, with all of their ticks and hearsay in that drill, and no others. So an earlier drill's tick never counts toward this one, and someone who is ticked twice counts once, with both ticks kept.
+- A drill ends exactly when the officer's request lists everyone who may be inside. The totals that it saves, and that the list of reports is sent, are those of its roll.
+- A warden's roll has no phone numbers, and a warden is refused a finished drill's report.
+- The call for joining without an invitation is always refused. So are the calls for giving a role or inviting an officer, unless they're an admin's.
+
+And these for what's worked out from a roll (share/):
+- Someone is seen exactly when a tick still stands, at the time and the assembly point of the earliest such tick. Hearsay changes neither whether nor when.
+- Someone who isn't seen is reported exactly when hearsay stands and none of it says "still inside", at the time of the earliest. In a total, each person counts once.
+- Grouping by floor has each person once, under their own floor, from the top floor down.
+- Someone who was seen is marked for the board's warning exactly when hearsay that they're inside stands, and no tick that stands came after it.
+- A floor with anyone unaccounted for gets no time. Otherwise its time is that of its last person, and its last arrival is that of the last one seen.
+- Hearsay that someone is away is judged wrong if a tick of them stands. An officer's follow-up decides only what no tick settled, and changes nobody's status or time.
+
+On the page, it's proved that a drill is only ended after a yes in a dialog.
+
+### Where the proofs stop
+- They end at the server's replies and at the functions in share/. That the page draws those answers, and sends the right arguments, is only tested.
+- They take Stet's word for its store, for who is calling, and that later ids sort after earlier ones, which is what "came after" means above.
+- They say nothing of a call that panics, or of rows that another release saved.
+- They cover the roll and the report, and don't show that no other reply or refusal depends on a secret.
+
+## What's checked at run time
+
+- Only an officer sets someone else's name. That's checked at every change, and isn't proved.
+- The proved rules about changes are checked again at each one. That everyone has a floor is also checked on the saved rows, when a release with other invariants starts.
 
 ## What's only tested
 
-- Gathering each person's ticks and hearsay from the store, grouping people by floor, the time given to someone who was only reported, and the effect of an officer's follow-up.
-- Everything on the page, including that it sends the number of the drill that it shows.
-- That a drill can't be ended without the officer being warned of everyone who may be inside.
-- That wardens never get phone numbers or an earlier drill's hearsay. Both are private values that only two functions can open, and tests compare a warden's replies with each secret changed.
+- The rest of the page. That includes drawing the board's warning, sending the number of the drill that it shows, sending just the people whom the officer was warned about, and leaving hearsay that was taken back out of a report's verdicts.
+- Each link and button is pressed, on the screens and dialogs that src/controls.tests lists. The Call link's address is read, and not followed.
+- That no reply tells a warden anything of a phone number or an earlier drill's hearsay. Both are private values that only two functions can open, and tests compare a warden's replies with each secret changed.
+- That someone who isn't signed in is refused, and a warden is refused the officers' other queries.
+- Adding visitors, refusing names that are alike, and importing.
+- That an officer's valid follow-up is accepted.
 - That a printed report has every floor, person and piece of hearsay, in Chromium only.
 - The steps under "Starting it", and what becomes of an invitation under each mix of mail settings.
-- Wardens acting at once, lost replies, restarts, importing, and a drill of 2,000 people on the built server.
+- Wardens acting at once or as the drill ends, lost replies, restarts, and a clock that's set back. src/roll.tests compares generated drills with a plain model.
+- On the built server, a drill of 2,000 people, with 20 wardens ticking at once from their own accounts.
 
 `stet test --scripts` runs them all, and needs Node 22.15 or later and Chromium.
 
 ## Reading the code
 
-Start with share/occupant.stet, which says who counts as seen. src/ is the server: state.stet has its data, and access.stet says who may see what. site/src/ is the page, which starts in app.stet.
+Start with share/occupant.stet, which says who counts as seen. src/ is the server: state.stet has its data, access.stet says who may see what, and on_record.stet says what the claims mean by a roll. site/src/ is the page, which starts in app.stet.
 
 The page uses Stet's look, data tables, dialogs, menus, toasts and file button. It leaves these parts:
 - The data table and the combobox, for a warden's checklist. That needs large rows that stay still under a thumb, with each person's status in view.
