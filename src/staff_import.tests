@@ -69,3 +69,14 @@ test "an import leaves a listed person's phone number alone" {
     expect officer.send(Server.employees.list()).map(it => it.details.phone) == ["555 0100"]
   })
 }
+
+test "a sheet with phone numbers and no departments is refused, since wardens would see them" {
+  play(() => {
+    officer = signed_in("admin")
+    _ = add_floor(officer, "Ground", 0)
+    rows: Text = "{each("Name,Floor,Phone\n", "")}Ada,Ground,07700 900101"
+    expect officer.send(Server.staff_import.add_rows(rows)) fails e
+      and e.message.contains("the third column is for the department, which wardens can see.")
+    expect officer.send(Server.employees.list()).is_empty()
+  })
+}
