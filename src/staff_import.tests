@@ -1,6 +1,7 @@
 import test_tabs { css }
 import server/scenarios
-import ./account { signed_in }
+import ./account { joined, signed_in }
+import ./drills { current_roll, occupant, open_office, start_drill }
 import ./employees { add_floor, cells, hire }
 import ./main { play }
 
@@ -78,5 +79,38 @@ test "a sheet with phone numbers and no departments is refused, since wardens wo
     expect officer.send(Server.staff_import.add_rows(rows)) fails e
       and e.message.contains("the third column is for the department, which wardens can see.")
     expect officer.send(Server.employees.list()).is_empty()
+  })
+}
+
+table Column  | heading: Str | cell: Str {
+  department  | "Department" | "Area 51"
+  cost_center | "DEPARTMENT" | "4100200"
+  phone       | "Phone"      | "07700 900199"
+  mobile      | "Mobile no." | "+1 (555) 010-0199 ext. 2"
+  extension   | "Ext"        | "0199"
+  unheaded    | ""           | "555 0199"
+}
+
+test "whatever columns a sheet has, it's imported or refused with no number sent to a warden" {
+  (third, fourth) = (Column.all[each(0..Column.all.size)], Column.all[each(0..Column.all.size)])
+
+  // With no heading, nothing shows whether bare digits are a phone's or a department's.
+  has_headings = third is :extension | :cost_center or each(true, false)
+  headings: Text = if has_headings { "Name,Floor,{third.heading},{fourth.heading}\n" } else { "" }
+  play(() => {
+    (officer, ann) = (open_office(), joined("ann"))
+    rows: Text = "{headings}Flo,Ground,{third.cell},{fourth.cell}"
+    reply = officer.post_call(Server.staff_import.add_rows(rows))
+    start_drill(officer)
+    for person in current_roll(ann).people {
+      expect not "{person.name} {person.department} {person.phone}".contains("0199")
+    }
+
+    if third is :department or (third is :cost_center and has_headings) {
+      expect occupant(ann, "Flo").department == third.cell
+      expect occupant(officer, "Flo").phone == fourth.cell
+    } else {
+      expect reply.contains("Nobody was added.")
+    }
   })
 }
