@@ -50,11 +50,18 @@ fn read_rows(db: State, text: Str) -> List<Details> {
 
   var reader = csv.reader(text, separator_of(text))
   var everyone = List<Details>(), labels = Set<(Text, Text, Text)>()
+  var third_heading = ""
   while (reader.next() catch e { fail calls.invalid("Those rows can't be read: {e}") }) {
     if reader.row.all(cell => cell.is_blank()) { continue }
-    if everyone.is_empty() and is_same_name(reader.row[0], "name") { continue }
+    if everyone.is_empty() and is_same_name(reader.row[0], "name") {
+      third_heading = cell(reader.row, 2)
+      continue
+    }
 
     details = read_row(db, reader.row, reader.line)
+    if not is_department(details.department, third_heading) {
+      fail bad_line(reader.line, column_advice)
+    }
 
     // These may be two people, so skipping the second could leave one off the roll.
     if not labels.add(label_key(details.to_saved())) {
@@ -70,6 +77,15 @@ fn read_rows(db: State, text: Str) -> List<Details> {
   if everyone.is_empty() { fail calls.invalid("Paste at least one person's row.") }
   everyone
 }
+
+// A sheet that has no departments may have its phone numbers in their place. Its heading says which
+// they are. With no heading, seven digits are taken for a phone number.
+fn is_department(text: Str, heading: Str) -> Bool {
+  if heading.is_blank() { return text.bytes.count(it => it.is_digit()) < 7 }
+  text.is_blank() or is_same_name(heading, "department")
+}
+
+const column_advice = "the third column is for the department, which wardens can see. Head it “Department”, or leave it empty, and put phone numbers in the fourth."
 
 // Cells that are copied from a spreadsheet have tabs between them.
 fn separator_of(text: Str) -> csv.Separator {

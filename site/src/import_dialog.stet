@@ -37,7 +37,7 @@ pub view ImportDialog(on.close) {
         ></textarea>
       </label>
       <p class="muted">
-        "Paste from a spreadsheet whose columns are name, floor, department and phone. The last two are optional."
+        "Paste from a spreadsheet whose columns are name, floor, department and phone, in that order. The last two can be left empty."
       </p>
       <div>
         <uploads.FileButton
