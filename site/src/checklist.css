@@ -4,16 +4,16 @@
 
 .checklist { margin: 0 0 1rem; padding: 0; list-style: none }
 
-/* Each line's height is fixed, so that news about one person doesn't move the rows below. */
+/* The evidence keeps to one line, so that news about one person doesn't move the rows below. */
 .checklist li {
-  display: grid; grid-template: "name more tick" 1.5rem "where more tick" 1.25rem "evidence evidence evidence" 1.25rem / minmax(0, 1fr) auto auto;
+  display: grid; grid-template: "name more tick" minmax(1.5rem, auto) "where more tick" minmax(1.25rem, auto) "evidence evidence evidence" 1.25rem / minmax(0, 1fr) auto auto;
   column-gap: .5rem; padding: .6rem .75rem .3rem; border-bottom: 1px solid var(--border);
 }
 .checklist li:is(.is-seen, .is-reported) { background: var(--status-soft) }
-.checklist :is(strong, small) { overflow: hidden; text-overflow: ellipsis; white-space: nowrap }
+.checklist :is(strong, small) { overflow-wrap: anywhere }
 .checklist strong { grid-area: name; font-size: 1.05rem }
 .checklist small.muted { grid-area: where }
-.evidence { grid-area: evidence; color: var(--status-ink); font-weight: 600 }
+.evidence { grid-area: evidence; overflow: hidden; text-overflow: ellipsis; white-space: nowrap; color: var(--status-ink); font-weight: 600 }
 
 .more { grid-area: more; flex-direction: column; gap: .1rem; width: 3.25rem; height: 100%; padding: 0; font-size: .72rem }
 .tick { grid-area: tick; display: inline-flex; align-items: center; justify-content: center; gap: .3rem; width: 5.25rem; height: 100%; padding: 0; font-weight: 600 }
