@@ -184,3 +184,11 @@ test "when a session ends the roll is hidden, until the warden signs in again" {
     expect listed(tab).size == 5
   })
 }
+
+test "a search's words can have any kind of space between them" {
+  play(() => {
+    tab = sound_alarm().1.open_tab("/")
+    tab.type("Find someone", each("Dan\u{a0}First", "Dan\u{3000}First"))
+    expect listed(tab) == ["Dan"]
+  })
+}

@@ -51,3 +51,12 @@ test "a visitor needs a name that nobody on the roll has, and one of the drill's
     ann.send(Server.visitors.add(2, "Abe", "Loft"))
   })
 }
+
+test "a visitor isn't listed again because their name was pasted with another kind of space" {
+  play(() => {
+    (_, ann, bo) = sound_alarm()
+    ann.send(Server.visitors.add(1, "Abe Lee", "First"))
+    pasted = each("Abe\u{a0}Lee", "Abe\u{3000}Lee", "Abe \u{202f}Lee")
+    expect bo.send(Server.visitors.add(1, pasted, "First")) fails e and e.field == "name"
+  })
+}
