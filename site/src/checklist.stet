@@ -2,6 +2,7 @@
 // on the wrong name.
 import icons { Icon }
 import text_search
+import unicode
 import ../../share/occupant { Occupant }
 import ../../src/roll { Roll }
 import ../../src/sightings
@@ -76,7 +77,7 @@ pub view Checklist(roll: Roll) {
 
 fn matches(person: Occupant, search: Str) -> Bool {
   label = "{person.name} {person.department} {person.floor.name}"
-  search.words().list().all(word => text_search.contains(label, word))
+  unicode.words(search).all(word => text_search.contains(label, word))
 }
 
 view ChecklistRow(number: Int, person: Occupant, on.open) {
