@@ -1,11 +1,13 @@
 // Telling apart people whose names are alike.
 import test_tabs { css }
 import server/scenarios { wait }
+import ./account { signed_in }
 import ./drills { open_office, start_drill }
 import ./employees { add_floor, hire }
 import ./hearsay { hear }
 import ./main { play }
 import ./sightings { see }
+import ./staff_import
 
 with scenarios, test_tabs
 
@@ -44,5 +46,18 @@ test "a phone shows the whole of any name, department and floor, and news moves 
     see(officer, "Ada")
     wait(2s)
     expect phone.bounding_boxes(css(".checklist li")) == rows
+  })
+}
+
+test "the board's warning says which of the sample's two Sam Taylors may be inside" {
+  play(() => {
+    officer = signed_in("admin")
+    officer.send(Server.staff_import.load_sample())
+    start_drill(officer)
+    officer.send(Server.sightings.take_post(1, "North car park"))
+    see(officer, "Sam Taylor")
+    hear(officer, "Sam Taylor", :inside)
+    expect officer.open_tab("/")
+      .has_text(css(".alert"), "Sam Taylor (Support · First floor) was seen")
   })
 }
