@@ -1,8 +1,9 @@
 // Telling apart people whose names are alike.
 import test_tabs { css }
 import server/scenarios { wait }
+import ../share/story { Story }
 import ./account { signed_in }
-import ./drills { open_office, start_drill }
+import ./drills { current_roll, open_office, start_drill }
 import ./employees { add_floor, hire }
 import ./hearsay { hear }
 import ./main { play }
@@ -59,5 +60,47 @@ test "the board's warning says which of the sample's two Sam Taylors may be insi
     hear(officer, "Sam Taylor", :inside)
     expect officer.open_tab("/")
       .has_text(css(".alert"), "Sam Taylor (Support · First floor) was seen")
+  })
+}
+
+// Returns the department and floor that follow each mention of Sam, or "" where neither does.
+fn sams_in(text: Str, places: [Text]) -> Set<Text> {
+  mentions = text.replace("SAM", "Sam").replace(" (", "").replace("\n", "").split_text("Sam").list()
+  Set.of(mentions[1..].map(rest => places.first_where(it => rest.starts_with(it)) else ""))
+}
+
+// It reads whole screens, so it also covers whatever is added to them later.
+test "wherever someone who has a namesake is named, it says which of them is meant" {
+  (department, floor) = each(("Legal", "Loft"), ("Sales", "Attic"))
+  places: List<Text> = ["Sales · Loft", "{department} · {floor}"]
+  meant = each(0, 1)
+  (both, just_one) = (Set.of(places), Set.of([copy places[meant]]))
+  play(() => {
+    officer = open_office()
+    for name in ["Loft", "Attic"] { _ = add_floor(officer, name, 2) }
+    rows: Text = "Sam,Loft,Sales\n{each("Sam", "SAM")},{floor},{department}"
+    _ = officer.send(Server.staff_import.add_rows(rows))
+    start_drill(officer)
+    officer.send(Server.sightings.take_post(1, "Green"))
+    expect sams_in(officer.open_tab("/roll-call").screen(), places) == both
+
+    people = current_roll(officer).people
+    for person in people { officer.send(Server.sightings.tick(1, person.id)) }
+    story = Story { whereabouts: :inside, source: "Cal" }
+    officer.send(Server.hearsay.record(1, people[people.size - 2 + meant].id, story))
+    expect officer.send(Server.drills.finish(1, [])) fails e
+      and sams_in(e.message, places) == just_one
+
+    tab = officer.open_tab("/")
+    expect sams_in(tab.screen(), places) == both
+    expect sams_in(tab.texts(css(".alert")).join(""), places) == just_one
+    tab.click("End the drill")
+    expect sams_in(tab.texts(css("dialog")).join(""), places) == just_one
+    tab.click("End it")
+    for _ in 0..2 {
+      expect sams_in(tab.screen(), places) == both
+      expect sams_in(tab.texts(css(".hearsay-review td")).join(""), places) == just_one
+      tab.click(css(".grounds button:first-of-type"))
+    }
   })
 }
