@@ -48,6 +48,7 @@ Starting the app:
 - Hearsay that was taken back isn't judged.
 - Printing a report while someone's record is open prints the report, and not the record.
 - Two people on the staff list can't have the same name, department and floor, since a warden couldn't tell them apart.
+- Someone who shares their name with another on the roll is always named with their department and floor. Names that differ only in capitals or spaces count as the same.
 - An import skips people who are already listed, and leaves their phone numbers alone. If any row is wrong, or names a floor that the building doesn't have, nobody is added.
 - An import's third column is the department, which wardens see. So that it can't be a phone number, a row is wrong if that column has text under any heading but "Department", or has seven digits or more under no heading.
 - A floor can't be removed while anyone works on it. A drill needs an assembly point, and someone on the staff list.

@@ -26,9 +26,20 @@ pub data Occupant {
   department: Text,
   floor: Floor,
   is_visitor: Bool = false,
+  has_namesake: Bool = false,
   phone: Text = "",
   sightings: List<Sighting> = [],
   hearsay: List<Hearsay> = [],
+}
+
+pub fn Occupant.department_and_floor(self) -> Text {
+  if @department.is_blank() { return @floor.name }
+  "{@department} · {@floor.name}"
+}
+
+// What to call them wherever their department and floor aren't shown.
+pub fn Occupant.label(self) -> Text {
+  if @has_namesake { "{@name} ({@department_and_floor()})" } else { @name }
 }
 
 pub table Status | label: Str {

@@ -133,7 +133,7 @@ export mutation finish(
   for person in people {
     if person.may_be_inside() and not known.has(person.id) {
       news = if person.status() is :seen { "said to be inside" } else { "unaccounted for" }
-      fail calls.invalid("{person.name} is now {news}, so the drill hasn't been ended.")
+      fail calls.invalid("{person.label()} is now {news}, so the drill hasn't been ended.")
     }
   }
 

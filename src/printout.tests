@@ -53,7 +53,9 @@ test "a printout has all 32 rows of hearsay, and no paging controls" {
     paper = print_report(officer)
     names = hearsay_rows(paper)
     expect paper.is_visible("2 wrong · 30 unchecked · 0 right")
-    expect names.size == 32 and names.count(it => it == "Sam Taylor") == 2
+    expect names.size == 32
+    expect names.filter(it => it.starts_with("Sam Taylor"))
+      == ["Sam Taylor (Support · First floor)", "Sam Taylor (Engineering · Second floor)"]
     expect names[..2] == ["Amara Okafor", "Anders Holm"] and names.last() == "Zoë Laurent"
     expect paper.texts(css("main nav, main select")).is_empty()
 

@@ -8,6 +8,7 @@ import ./account
 import ./drill_rows { Statement }
 import ./on_record
 import ./roles { Role }
+import ./spelling { shared_names }
 import ./state { State }
 
 // An assembly point, and the names of the wardens who are there.
@@ -64,12 +65,14 @@ pub fn occupants(db: State, reading: Reading) -> List<Occupant> {
     }
   }
 
+  shared = shared_names(rows.map(((_, listing)) => Text(listing.name)))
   rows.map(((key, listing)) => Occupant {
     id: key.1,
     name: listing.name,
     department: listing.department,
     floor: listing.floor,
     is_visitor: listing.is_visitor,
+    has_namesake: shared.has(listing.name),
     phone: phone_of(db, reading, key.1) else "",
     sightings: sightings_of(db, reading, key.1),
     hearsay: hearsay_about(db, reading, key.1),

@@ -23,7 +23,7 @@ pub view Board(roll: Roll) {
     <Totals tally={@tally}/>
     for person in roll.people if person.may_have_gone_back_in() {
       <p class="alert danger" role="status">
-        "{person.name} was seen, but has since been said to be inside. Ask a warden to look again."
+        "{person.label()} was seen, but has since been said to be inside. Ask a warden to look again."
       </p>
     }
     <Stations roll={roll}/>
@@ -53,7 +53,7 @@ fn warning(missing: [Occupant], tally: Tally) -> Text {
   match missing.size {
     0 if tally.reported == 0 => "Everyone has been seen."
     0 => "Everyone is accounted for, but {tally.reported} only by hearsay."
-    1..=5 => "{locale.list(missing.map(it => it.name))} may still be inside."
+    1..=5 => "{locale.list(missing.map(it => it.label()))} may still be inside."
     else => "{missing.size} people may still be inside."
   }
 }

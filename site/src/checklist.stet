@@ -6,7 +6,7 @@ import unicode
 import ../../share/occupant { Occupant }
 import ../../src/roll { Roll }
 import ../../src/sightings
-import ./drill_parts { by_name, department_and_floor, evidence }
+import ./drill_parts { by_name, evidence }
 import ./person_dialog { PersonDialog }
 import ./visitor_dialog { VisitorDialog }
 
@@ -83,9 +83,9 @@ fn matches(person: Occupant, search: Str) -> Bool {
 view ChecklistRow(number: Int, person: Occupant, on.open) {
   <li class="is-{person.status().name}">
     <strong>{person.name}</strong>
-    <small class="muted">{department_and_floor(person)}</small>
+    <small class="muted">{person.department_and_floor()}</small>
     <small class="evidence">{evidence(person)}</small>
-    <button class="ghost more" aria-label="More about {person.name}" on.click={on.open()}>
+    <button class="ghost more" aria-label="More about {person.label()}" on.click={on.open()}>
       if person.status() is :seen {
         <Icon name={icons.ellipsis}/>"More"
       } else {
@@ -112,7 +112,7 @@ view TickButton(number: Int, person: Occupant) {
     <button
       class="tick"
       class.primary={@needs_tick}
-      aria-label="I see {person.name}"
+      aria-label="I see {person.label()}"
       on.click={Server.sightings.tick(number, person.id)}
     >
       if @needs_tick { "Here" } else { "Here too" }

@@ -80,11 +80,6 @@ pub fn evidence(person: Occupant) -> Text {
 
 pub fn retell(story: Story) -> Text { "{story.whereabouts.label()}, says {story.source}" }
 
-pub fn department_and_floor(person: Occupant) -> Text {
-  if person.department.is_blank() { return person.floor.name }
-  "{person.department} · {person.floor.name}"
-}
-
 pub fn by_name(take people: List<Occupant>) -> List<Occupant> {
   locale.sort_by(edit people, it => it.name)
   people

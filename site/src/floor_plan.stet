@@ -53,7 +53,7 @@ view PersonChip(person: Occupant, on.open) {
       class.urgent={@ticks == 0 and person.is_said_to_be_inside()}
       on.click={on.open()}
     >
-      <span class="name">{person.name}</span>
+      <span class="name">{person.label()}</span>
       if @ticks > 1 { <b>"×{@ticks}"</b> }
       if @has_hearsay and @ticks > 0 {
         <Icon name={icons.message_circle}/>

@@ -94,7 +94,7 @@ view Timeline(people: [Occupant], span: Duration) {
     for person in people {
       after = person.accounted_after() else continue
       <circle class="is-{person.status().name}" cx="{percent(after, span)}%" cy="50%" r="5">
-        <title>"{person.name}, {stopwatch(after)}"</title>
+        <title>"{person.label()}, {stopwatch(after)}"</title>
       </circle>
     }
   </svg>

@@ -15,7 +15,7 @@ pub ReviewRow is fields.Fields
 
 fn review_rows(person: Occupant) -> List<ReviewRow> {
   person.hearsay.filter(it => it.stands()).map(said => ReviewRow {
-    name: person.name,
+    name: person.label(),
     verdict: outcome(said, person.sightings),
     person_id: person.id,
     id: said.id,
@@ -97,7 +97,7 @@ view Grounds(number: Int, person: Occupant, said: Hearsay) {
       <p>"{finding.officer} followed it up."</p>
       <button
         class="link screen-only"
-        aria-label="Undo the finding about {person.name}"
+        aria-label="Undo the finding about {person.label()}"
         on.click={await find(none)}
       >
         "Undo"
@@ -105,14 +105,14 @@ view Grounds(number: Int, person: Occupant, said: Hearsay) {
     } else {
       <button
         class="small screen-only"
-        aria-label="It was right about {person.name}"
+        aria-label="It was right about {person.label()}"
         on.click={await find(true)}
       >
         "It was right"
       </button>
       <button
         class="small screen-only"
-        aria-label="It was wrong about {person.name}"
+        aria-label="It was wrong about {person.label()}"
         on.click={await find(false)}
       >
         "It was wrong"

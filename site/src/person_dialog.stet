@@ -7,17 +7,17 @@ import ../../share/texts { Note, Source }
 import ../../src/hearsay
 import ../../src/roll { Roll }
 import ../../src/sightings
-import ./drill_parts { StatusBadge, StatusIcon, department_and_floor, retell }
+import ./drill_parts { StatusBadge, StatusIcon, retell }
 import ./layout { Field }
 import ./stopwatch { stopwatch }
 
 // This is open while `id` names someone on the roll.
 pub view PersonDialog(roll: Roll, edit id: Text?) {
   if roll.people.first_where(it => it.id == @id) is some(person) {
-    <Dialog aria-label={person.name} on.close={@id = none}>
+    <Dialog aria-label={person.label()} on.close={@id = none}>
       <div class="stack">
         <header>
-          <hgroup><h2>{person.name}</h2><p>{department_and_floor(person)}</p></hgroup>
+          <hgroup><h2>{person.name}</h2><p>{person.department_and_floor()}</p></hgroup>
           <StatusBadge status={person.status()}/>
           <button class="ghost icon" aria-label="Close" on.click={@id = none}>
             <Icon name={icons.x}/>
