@@ -192,3 +192,17 @@ test "a search's words can have any kind of space between them" {
     expect listed(tab) == ["Dan"]
   })
 }
+
+test "someone who has come back to the list stays there when they're ticked again" {
+  play(() => {
+    (_, ann, bo) = sound_alarm()
+    see(ann, "Ada")
+    tab = ann.open_tab("/")
+    tab.click("Hide 1 seen")
+    hear(bo, "Ada", :inside)
+    wait(2s)
+    see(bo, "Ada")
+    wait(2s)
+    expect listed(tab) == ["Ada", "Bea", "Cal", "Dan", "Eve"]
+  })
+}
