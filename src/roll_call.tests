@@ -206,3 +206,38 @@ test "someone who has come back to the list stays there when they're ticked agai
     expect listed(tab) == ["Ada", "Bea", "Cal", "Dan", "Eve"]
   })
 }
+
+type Event = hide_seen | tick | say_inside | say_at_home | take_ticks_back
+type Events = List<(Event, Bool)> where 15 <= it.size <= 30
+
+test "only its own warden takes a row off a list, and nobody who needs a tick is off it" (
+  events: Events,
+) {
+  play(() => {
+    (_, ann, bo) = sound_alarm()
+    for name in ["Ada", "Cal"] { see(bo, name) }
+    tab = ann.open_tab("/")
+    var expected = listed(tab)
+    for (event, is_ada) in events {
+      name = if is_ada { "Ada" } else { "Cal" }
+      match event {
+        :hide_seen => {
+          kept = expected.filter(it => occupant(bo, it).needs_tick())
+          if kept != expected { tab.click("Hide {expected.size - kept.size} seen") }
+          expected = kept
+        }
+        :tick => see(bo, name)
+        :say_inside => hear(bo, name, :inside)
+        :say_at_home => hear(bo, name, :at_home)
+        :take_ticks_back => {
+          person = occupant(bo, name)
+          for tick in person.sightings { bo.send(Server.sightings.withdraw(1, person.id, tick.id)) }
+        }
+      }
+
+      wait(2s)
+      if occupant(bo, name).needs_tick() and not expected.has(name) { expected.push(name) }
+      expect listed(tab) == expected.sorted()
+    }
+  })
+}
