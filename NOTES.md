@@ -37,6 +37,7 @@ Starting the app:
 - A drill's roll is the staff list as it was when the drill started. Later changes to the building or the list only affect later drills.
 - A warden chooses an assembly point afresh in each drill, and can move. Each tick keeps the point where it was made.
 - If someone who has been seen is then said to be inside, they stay seen, and the board warns of it until they're ticked again. That goes by the order in which the server recorded them, even if its clock was set back in between.
+- A tick never moves a row of a warden's list. Someone whom the warden has hidden comes back to their place if they need another tick, and stays until they're hidden again.
 - Someone who is ticked at two assembly points counts toward the first one's figure.
 - An officer can end a drill with people unaccounted for or said to be inside, but not with anyone whom they weren't warned about.
 - A visitor is on one drill's roll only, can't share a name with anyone on it, and can't be taken off it.

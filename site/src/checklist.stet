@@ -26,6 +26,15 @@ pub view Checklist(roll: Roll) {
   }
 
   live seen_ids = @shown.filter(it => not it.needs_tick()).map(it => it.id)
+  live returned_ids =
+    roll.people.filter(it => @hidden_ids.has(it.id) and it.needs_tick()).map(it => it.id)
+
+  // Otherwise their next tick would hide them again, and move the rows below.
+  task keep_returned_rows {
+    restart on @returned_ids
+
+    for id in copy @returned_ids { _ = @hidden_ids.swap_remove(id) }
+  }
 
   <div class="finder">
     <input
