@@ -241,3 +241,22 @@ test "only its own warden takes a row off a list, and nobody who needs a tick is
     }
   })
 }
+
+test "hearsay that's slow to be saved doesn't close the next person's record" {
+  play(() => {
+    tab = sound_alarm().1.open_tab("/")
+    tab.click("More about Bea")
+    tab.click("On leave")
+    tab.type("Who says so?", "Dan")
+    tab.set_network(:late_request(5s))
+    tab.click("Record as hearsay")
+    tab.click("Close")
+
+    tab.click("More about Cal")
+    tab.click("Still inside")
+    tab.type("Who says so?", "Dan")
+    wait(10s)
+    tab.click("Record as hearsay")
+    expect tab.is_visible("On leave, says Dan") and tab.is_visible("Said to be still inside")
+  })
+}
