@@ -1,5 +1,6 @@
 // Presses every link and button, each on a fresh server. It reads them off the screen, so a new one
 // is tried with no change here. A new screen, dialog or menu needs a Stage.
+import test_server
 import test_tabs { BrowserTab, Role, css, open_tab, role }
 import server/scenarios { wait }
 import ./account { joined, signed_in }
@@ -107,24 +108,53 @@ test "no link or button crashes the page, or leads nowhere" {
   })
 }
 
+fn fill_dialog(tab: BrowserTab, name: Str) {
+  row: Text = "{name},First"
+  for (field, text) in [
+    ("Its name", name),
+    ("Their name", name),
+    ("Their floor", "First"),
+    ("Where were they?", "First"),
+    ("Rows", row[..]),
+    ("Who says so?", name),
+  ] {
+    if tab.count(role(:field, field)) > 0 { tab.type(field, text) }
+  }
+
+  if tab.count(role(:radio, "On leave")) > 0 { tab.click("On leave") }
+}
+
 test "Cancel closes each form's dialog, and saves nothing" {
   stage: Stage = each(:edit_floor, :new_employee, :edit_employee, :importing, :visitor)
   play(() => {
     tab = open_in(stage.setting, stage.address)
     before = tab.texts(css("main li, main tr"))
     tab.click(stage.opener)
-    for (field, text) in [
-      ("Its name", "Loft"),
-      ("Their name", "Flo"),
-      ("Their floor", "First"),
-      ("Where were they?", "First"),
-      ("Rows", "Flo,First"),
-    ] {
-      if tab.count(role(:field, field)) > 0 { tab.type(field, text) }
-    }
-
+    fill_dialog(tab, "Flo")
     tab.click("Cancel")
     wait(2s)
     expect not tab.is_visible("Cancel") and tab.texts(css("main li, main tr")) == before
+  })
+}
+
+test "a slow save closes its own dialog, and never one that was opened afterward" {
+  stage: Stage = each(:edit_floor, :new_employee, :edit_employee, :importing, :visitor, :record)
+  is_reopened = each(false, true)
+  play(() => {
+    (tab, save) = (open_in(stage.setting, stage.address), css("dialog .primary"))
+    tab.click(stage.opener)
+    fill_dialog(tab, "Flo")
+    tab.set_network(:lost_reply(test_server.every_time), only: "/_calls/")
+    tab.click(save)
+    wait(35s)  // For the first 30 seconds, a form's own Cancel does nothing.
+    if is_reopened {
+      tab.click(if stage is :record { "Close" } else { "Cancel" })
+      tab.click(stage.opener)
+      fill_dialog(tab, "Gus")
+    }
+
+    tab.set_network(:ok)
+    wait(30s)
+    expect tab.is_visible(save) == is_reopened
   })
 }
