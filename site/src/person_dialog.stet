@@ -101,7 +101,7 @@ view HearsayForm(roll: Roll, person_id: Text, on.done) {
       note,
     })
 
-    await on.done()
+    on.done()  // Awaiting this would close a record that has been opened since.
   }
 
   <form key={(roll.number, person_id)} data-never-store="" on.submit={await record(form)}>

@@ -8,8 +8,8 @@ import ./layout { Field, FormButtons }
 pub view VisitorDialog(roll: Roll, suggested_name: Str, on.added: Text, on.close) {
   fn add(name: PersonName, floor_name: Text) {
     await Server.visitors.add(roll.number, name, floor_name)
-    await on.added(name)
-    await on.close()
+    on.added(name)
+    on.close()  // Awaiting this would close a dialog that has been opened since.
   }
 
   <Dialog aria-label="New visitor" on.close={on.close()}>
