@@ -171,3 +171,11 @@ test "the spreadsheet has each person once, with all of their ticks and hearsay"
     ]
   })
 }
+
+test "the spreadsheet starts with the mark by which Excel knows that it's UTF-8" {
+  play(() => {
+    tab = run_drill().0.open_tab("/reports/1")
+    tab.click("Download CSV")
+    expect tab.downloads()[0].body.starts_with("\u{feff}Floor,Name,")
+  })
+}
