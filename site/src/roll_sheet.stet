@@ -15,7 +15,8 @@ pub fn roll_sheet(people: [Occupant]) -> Text {
     for person in group.people { sheet.write_row(cells(person)) }
   }
 
-  sheet.take_text()
+  // Without this byte-order mark, Excel garbles any letter that has an accent.
+  "\u{feff}{sheet.take_text()}"
 }
 
 fn cells(person: Occupant) -> List<Text> {
