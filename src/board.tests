@@ -216,6 +216,8 @@ test "the Call link dials the number on the staff list" {
       ("+44 7700 900101", "tel:+447700900101"),
       ("+", "tel:+"),
       ("(555) 010-0199", "tel:555010-0199"),
+      ("+44 (0)7700 900101", "tel:+447700900101"),
+      ("555 0199 ext. 12", "tel:5550199"),
     )
     _ = hire(officer, "Flo", add_floor(officer, "Loft", 2), phone: phone)
     start_drill(officer)
