@@ -227,6 +227,27 @@ test "the Call link dials the number on the staff list" {
   })
 }
 
+test "however a number is written, the Call link has its digits and no others" {
+  (start, dialed) =
+    each(("07700", "0"), ("(07700)", "0"), ("(+44) 7700", "+44"), ("+44 (0) 7700", "+44"))
+  gap = each("", " ", "\u{a0}", ".", "-")
+  number = "{start} 900 101".replace(" ", gap)
+  phones: List<Text> = [number, "Mob: {number}", "{number} x12", "{number}, 5", "{number} (work)"]
+  play(() => {
+    officer = open_office()
+    loft = add_floor(officer, "Loft", 2)
+    for i, phone in phones { _ = hire(officer, "Flo {i}", loft, phone: phone) }
+    start_drill(officer)
+    tab = officer.open_tab("/")
+    for i in 0..phones.size {
+      tab.click("Flo {i}")
+      link = tab.attribute(css("dialog a"), "href") else ""
+      expect link.replace("-", "") == "tel:{dialed}7700900101"
+      tab.click("Close")
+    }
+  })
+}
+
 test "the question names up to five people who may be inside, and counts any more" {
   play(() => {
     (officer, ann, _) = sound_alarm()
