@@ -215,6 +215,7 @@ test "the Call link dials the number on the staff list" {
       ("07700 900101", "tel:07700900101"),
       ("+44 7700 900101", "tel:+447700900101"),
       ("+", "tel:+"),
+      ("none", "tel:"),
       ("(555) 010-0199", "tel:555010-0199"),
       ("+44 (0)7700 900101", "tel:+447700900101"),
       ("555 0199 ext. 12", "tel:5550199"),

@@ -1,5 +1,6 @@
 // All that's been recorded about one person, and the form that adds hearsay.
 import icons { Icon }
+import unicode
 import widgets/dialog { Dialog }
 import ../../share/occupant { Hearsay, Occupant, Stamp }
 import ../../share/story { Story, Whereabouts }
@@ -39,8 +40,16 @@ pub view PersonDialog(roll: Roll, edit id: Text?) {
 
 // A hole would escape a plus or a bracket, as in %2B, and a tel: link's number has no escapes.
 fn call_link(phone: Str) -> Href {
-  number = phone.replace(" ", "").replace("(", "").replace(")", "")
+  number = dialed_number(phone)
   if number.strip_prefix("+") is some(rest) { "tel:+{rest}" } else { "tel:{number}" }
+}
+
+// Leaves out a label before the number, an extension or a remark after it, and the 0 of +44 (0).
+fn dialed_number(phone: Str) -> Text {
+  rest = unicode.split_prefix_where(phone, c => not unicode.is_digit(c) and c != '+').1
+  written = unicode.split_prefix_where(rest, c => not unicode.is_letter(c) and c is not ',' | ';' | '#').0
+  number: Text = if written.starts_with("+") { written.replace("(0)", "") } else { written }
+  unicode.split_where(number, c => not unicode.is_digit(c) and c is not '+' | '-').join("")
 }
 
 view Statements(number: Int, person: Occupant) {
