@@ -86,7 +86,7 @@ pub fn only_withdrawn<T: Copy + Owned + Equal>(
   is_officer: Bool,
 ) -> Bool {
   after.all_changes(before, (_, old_row, new_row) => {
-    previous = old_row else return true
+    previous = old_row else return new_row?.withdrawn_by is none
     previous.withdrawn_by is none
       and (previous.warden_id == user_id or is_officer)
       and new_row == Statement<T> { ..previous, withdrawn_by: user_id }

@@ -195,3 +195,8 @@ test "a finding is about a finished drill's hearsay, and has its own officer's n
   expect not is_allowed("ann", officer, db => db.follow_ups.put((1, "ada", "h"), found))
   expect not is_allowed("ann", officer, db => db.follow_ups.put((2, "ada", "g"), found))
 }
+
+test "a new statement can't arrive already taken back, in someone else's name" {
+  by_olga = Statement<PlaceName> { ..anns_tick, withdrawn_by: "olga" }
+  expect not is_allowed("ann", db => db.sightings.put((2, "ada", "b"), by_olga))
+}
