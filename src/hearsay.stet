@@ -59,6 +59,8 @@ export mutation withdraw(edit db: State, edit tx: Tx, number: Int, person_id: Te
       and db.hearsay.differs_only_at((old db).hearsay, (number, person_id, id))
   }
 
+  claim identical(db, State { ..old db, hearsay: db.hearsay })
+
   access.check_on_roll(db, number, person_id)
   key = (number, person_id, id)
   db.hearsay.put(key, access.withdrawn(tx, db.hearsay.get(key) else fail calls.not_found()))

@@ -19,6 +19,8 @@ export mutation take_post(edit db: State, edit tx: Tx, number: Int, point: Place
     db.posts.differs_only_at((old db).posts, (number, tx.user_id))
   }
 
+  claim identical(db, State { ..old db, posts: db.posts })
+
   access.check_point(db, number, point)
   db.posts.put((number, tx.user_id), point)
 }

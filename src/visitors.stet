@@ -9,6 +9,20 @@ import ./state { State }
 
 // A visitor starts out unaccounted for, since their host may be the one who's asking after them.
 export mutation add(edit db: State, edit tx: Tx, number: Int, name: PersonName, floor_name: Text) {
+  // One new person joins that drill's roll, on that floor, and nobody is ticked or spoken for.
+  claim if succeeds {
+    any id: Text {
+      (old db).roll.row((number, id)) is none
+        and db.roll.row((number, id)) is some(added)
+        and added.name == name
+        and added.floor.name == floor_name
+        and added.is_visitor
+        and db.roll.differs_only_at((old db).roll, (number, id))
+    }
+  }
+
+  claim identical(db, State { ..old db, roll: db.roll })
+
   drill = access.running_drill(db, number)
   floor = drill.floors.first_where(it => it.name == floor_name)
     else fail calls.invalid("Choose one of the building's floors.", field: "floor_name")
