@@ -75,6 +75,15 @@ await withServer({ ADMIN_EMAIL: admin.email, ADMIN_PASSWORD: admin.password }, a
     for (const [name, value] of cookies.map((cookie) => cookie.split("="))) {
       await send("Network.setCookie", { name, value, url, path: "/" });
     }
+
+    // The browser's own command works before the page's script has come, and prints what's there.
+    await send("Network.enable");
+    await send("Network.setBlockedURLs", { urls: ["*.js"] });
+    await send("Page.navigate", { url });
+    await waitFor("the report", () => evaluate(`!!document.querySelector(".floor-plan")`));
+    assert.equal(await evaluate(`document.querySelectorAll(".hearsay-review tbody tr").length`), 32);
+
+    await send("Network.setBlockedURLs", { urls: [] });
     await send("Page.navigate", { url });
     await waitFor("the Print button", () => evaluate(`(${pressPrint})()`));
     assert.equal(await waitFor("printing to start", () => evaluate("window.printedRows")), 32);
