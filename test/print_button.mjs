@@ -43,9 +43,14 @@ async function withTab(steps) {
 const admin = { email: "admin@example.com", password: "a-password" };
 const cookies = [];
 const call = newCaller(cookies);
+const everyRow = [30, 58]; // floors, and pieces of hearsay
 
 async function runDrillWithEveryoneAtHome() {
   await call("staff_import/load_sample");
+  for (let level = 4; level < 30; level++) {
+    await call("floors/add", { floor: { name: `Floor ${level}`, level } });
+    await call("staff_import/add_rows", { rows: `Person ${level},Floor ${level}` });
+  }
   const number = await call("drills/start", { scenario: "" });
   const story = { whereabouts: "at_home", source: "Cal", note: "" };
   for (const person of (await call("drills/current")).people) {
@@ -54,12 +59,17 @@ async function runDrillWithEveryoneAtHome() {
   await call("drills/finish", { number, known_missing: [] });
 }
 
-// This runs in the page. It returns false until the page's script has come and enabled the button.
-function pressPrint() {
+// This runs in the page, and counts each table's rows.
+function countRows() {
+  return [...document.querySelectorAll("tbody")].map((table) => table.rows.length);
+}
+
+// So does this. It returns false until the page's script has come and enabled the button.
+function pressPrint(countRows) {
   const button = [...document.querySelectorAll("button")].find((it) => it.textContent == "Print");
   if (document.readyState != "complete" || !button || button.disabled) return false;
   addEventListener("beforeprint", () => {
-    window.printedRows = document.querySelectorAll(".hearsay-review tbody tr").length;
+    window.printedRows = countRows();
   });
   button.click();
   return true;
@@ -70,7 +80,7 @@ await withServer({ ADMIN_EMAIL: admin.email, ADMIN_PASSWORD: admin.password }, a
   await runDrillWithEveryoneAtHome();
   await withTab(async (send) => {
     const evaluate = async (expression) =>
-      (await send("Runtime.evaluate", { expression }))?.result.value;
+      (await send("Runtime.evaluate", { expression, returnByValue: true }))?.result.value;
     const url = `${process.env.URL}/reports/1`;
     for (const [name, value] of cookies.map((cookie) => cookie.split("="))) {
       await send("Network.setCookie", { name, value, url, path: "/" });
@@ -81,11 +91,12 @@ await withServer({ ADMIN_EMAIL: admin.email, ADMIN_PASSWORD: admin.password }, a
     await send("Network.setBlockedURLs", { urls: ["*.js"] });
     await send("Page.navigate", { url });
     await waitFor("the report", () => evaluate(`!!document.querySelector(".floor-plan")`));
-    assert.equal(await evaluate(`document.querySelectorAll(".hearsay-review tbody tr").length`), 32);
+    assert.deepEqual(await evaluate(`(${countRows})()`), everyRow);
 
     await send("Network.setBlockedURLs", { urls: [] });
     await send("Page.navigate", { url });
-    await waitFor("the Print button", () => evaluate(`(${pressPrint})()`));
-    assert.equal(await waitFor("printing to start", () => evaluate("window.printedRows")), 32);
+    await waitFor("the Print button", () => evaluate(`(${pressPrint})(${countRows})`));
+    const printed = await waitFor("printing to start", () => evaluate("window.printedRows"));
+    assert.deepEqual(printed, everyRow);
   });
 });
