@@ -3,24 +3,26 @@
 import browser
 import extra/data_table { PageSize, Query }
 
-var is_printing = false
+// What the server draws has no pages, since it can be printed before the script has come.
+var is_paged = false
 
 // This covers the browser's own print command.
 task watch_printing {
-  window.on_beforeprint(_ => @is_printing = true)
-  window.on_afterprint(_ => @is_printing = false)
+  @is_paged = true
+  window.on_beforeprint(_ => @is_paged = false)
+  window.on_afterprint(_ => @is_paged = true)
 }
 
 // When the page itself starts the printing, beforeprint comes too late to draw the rows.
 pub fn print_every_row() {
-  @is_printing = true
+  @is_paged = false
   Window.print()
 }
 
 // Keeps a table's query, so that it returns to the same page after printing.
 pub helper screen_paging() {
   var chosen = Query {}
-  pub live query = if @is_printing { on_one_page(@chosen) } else { @chosen }
+  pub live query = if @is_paged { @chosen } else { on_one_page(@chosen) }
 
   pub fn choose(next: Query) { @chosen = next }
 }
