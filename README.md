@@ -33,15 +33,16 @@ Wardens need a signal at the assembly point. A tick is retried for 30 seconds, a
 - A tick has the assembly point that its warden last chose in that drill.
 - Recording hearsay, or taking it back, never adds or changes a tick.
 
-These for each call (src/drills.stet, sightings.stet, hearsay.stet, reports.stet, account.stet and people.stet):
+These for each call (src/drills.stet, sightings.stet, hearsay.stet, visitors.stet, reports.stet, account.stet and people.stet):
 - A drill starts exactly when none is under way, and there's an assembly point and someone on the staff list. It puts that whole list on its roll, each person on their own floor, and nobody else.
 - A tick or hearsay for a drill that has ended is refused, and neither ever lands on another drill or person than the one it names.
 - A warden can choose any of the drill's assembly points, and can then tick anyone on the roll. The tick is added whatever others have recorded.
 - Hearsay about anyone on the roll is accepted, unless it names an assembly point that the drill hasn't got. It's kept as it was told.
 - Whoever may take back a tick or hearsay can, and that changes no other.
+- Adding a visitor puts one new person on that drill's roll, with the name and floor that were given. Neither that nor choosing an assembly point changes any tick or hearsay.
 - The roll that a screen or a report is sent has each person once, with all of their ticks and hearsay in that drill, and no others. So an earlier drill's tick never counts toward this one, and someone who is ticked twice counts once, with both ticks kept.
 - A drill ends exactly when the officer's request lists everyone who may be inside. The totals that it saves, and that the list of reports is sent, are those of its roll.
-- A warden's roll has no phone numbers, and a warden is refused a finished drill's report.
+- In a warden's roll, everyone's phone number is left empty, and a warden is refused a finished drill's report.
 - The call for joining without an invitation is always refused. So are the calls for giving a role or inviting an officer, unless they're an admin's.
 
 And these for what's worked out from a roll (share/):
@@ -58,6 +59,7 @@ On the page, it's proved that a drill is only ended after a yes in a dialog.
 - They end at the server's replies and at the functions in share/. That the page draws those answers, and sends the right arguments, is only tested.
 - They take Stet's word for its store, for who is calling, and that later ids sort after earlier ones, which is what "came after" means above.
 - They say nothing of a call that panics, or of rows that another release saved.
+- They can't tell that a name, a department or a note has a phone number typed in it.
 - They cover the roll and the report, and don't show that no other reply or refusal depends on a secret.
 
 ## What's checked at run time
@@ -71,7 +73,8 @@ On the page, it's proved that a drill is only ended after a yes in a dialog.
 - Each link and button is pressed, on the screens and dialogs that src/controls.tests lists. The Call link's address is read, and not followed.
 - That no reply tells a warden anything of a phone number or an earlier drill's hearsay. Both are private values that only two functions can open, and tests compare a warden's replies with each secret changed.
 - That someone who isn't signed in is refused, and a warden is refused the officers' other queries.
-- Adding visitors, refusing names that are alike, and importing.
+- That a valid visitor is accepted, refusing names that are alike, and importing, which includes refusing phone numbers in the place of departments.
+- That namesakes are told apart, that a phone shows each name, department and floor whole, and that a tick moves no row of a warden's list.
 - That an officer's valid follow-up is accepted.
 - That a printed report has every floor, person and piece of hearsay, in Chromium only.
 - The steps under "Starting it", and what becomes of an invitation under each mix of mail settings.
