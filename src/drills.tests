@@ -24,6 +24,15 @@ pub fn open_office() -> TestClient {
   officer
 }
 
+// Sets up just Ada on First and Ben on Ground, with Green and Quay, and returns the officer.
+pub fn open_small_office() -> TestClient {
+  officer = signed_in("admin")
+  _ = hire(officer, "Ada", add_floor(officer, "First", 1))
+  _ = hire(officer, "Ben", add_floor(officer, "Ground", 0), department: "Post")
+  for name in ["Green", "Quay"] { officer.send(Server.points.add(name)) }
+  officer
+}
+
 pub fn current_roll(client: TestClient) -> Roll {
   client.send(Server.drills.current()) else panic("no drill is under way")
 }

@@ -12,6 +12,11 @@ pub fn hear(warden: TestClient, name: Str, whereabouts: Whereabouts, source: Str
   warden.send(Server.hearsay.record(number, id, Story { whereabouts, source }))
 }
 
+pub fn take_back_hearsay(client: TestClient, name: Str, position: Int) {
+  person = occupant(client, name)
+  client.send(Server.hearsay.withdraw(1, person.id, person.hearsay[position].id))
+}
+
 test "hearsay neither counts as a sighting nor overrides one, and is kept beside it" {
   play(() => {
     (officer, ann, bo) = sound_alarm()

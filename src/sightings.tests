@@ -2,7 +2,7 @@ import tasks
 import server/scenarios { TestClient, anonymous, kill, start }
 import ../share/tally { Tally }
 import ./account { joined }
-import ./drills { current_roll, end_drill, occupant, open_office, start_drill }
+import ./drills { current_roll, end_drill, occupant, open_office, open_small_office, start_drill }
 import ./main { play }
 import ./reports
 
@@ -17,14 +17,24 @@ pub fn sound_alarm() -> (TestClient, TestClient, TestClient) {
   (officer, ann, bo)
 }
 
+// The same in the small office, where only Ann has a post.
+pub fn sound_small_alarm() -> (TestClient, TestClient, TestClient) {
+  (officer, ann, bo) = (open_small_office(), joined("ann"), joined("bo"))
+  start_drill(officer)
+  ann.send(Server.sightings.take_post(1, "Green"))
+  (officer, ann, bo)
+}
+
 pub fn see(warden: TestClient, name: Str) {
   warden.send(Server.sightings.tick(current_roll(warden).number, occupant(warden, name).id))
 }
 
-pub fn take_back_first_tick(client: TestClient, name: Str) {
+pub fn take_back_tick(client: TestClient, name: Str, position: Int) {
   person = occupant(client, name)
-  client.send(Server.sightings.withdraw(1, person.id, person.sightings[0].id))
+  client.send(Server.sightings.withdraw(1, person.id, person.sightings[position].id))
 }
+
+pub fn take_back_first_tick(client: TestClient, name: Str) { take_back_tick(client, name, 0) }
 
 test "someone whom two wardens tick at once counts once, and both ticks are kept" {
   play(() => {
