@@ -1,6 +1,7 @@
 // Ticks that reach the server some time after they were pressed.
+import test_server { NetworkMode }
 import test_tabs { css }
-import server/scenarios { becomes_true, wait }
+import server/scenarios { TestClient, becomes_true, wait }
 import ./drills { occupant }
 import ./hearsay { hear, take_back_hearsay }
 import ./main { play }
@@ -54,5 +55,89 @@ test "a delayed tick clears the hearsay that was on its screen, and not a second
     expect board.is_visible(warning)
     take_back_hearsay(bo, "Ada", 1)
     expect becomes_true(2s, () => not board.is_visible(warning))
+  })
+}
+
+type Trouble = no_signal | slow_request | lost_requests | lost_replies | repeated_request
+
+table network_with(trouble: Trouble) -> NetworkMode {
+  :no_signal        => :offline
+  :slow_request     => :late_request(5s)
+  :lost_requests    => :lost_request(3)
+  :lost_replies     => :lost_reply(3)
+  :repeated_request => :repeat(5s)
+}
+
+type Event = say_inside | say_at_home | take_back_hearsay(u8) | take_back_tick(u8)
+type Events = List<Event> where it.size <= 3
+
+// Ann's screen has caught up with `before` when she presses, and `meanwhile` follows the press.
+data Press { before: Events, trouble: Trouble, meanwhile: Events }
+type Presses = List<Press> where 2 <= it.size <= 4
+
+// What has been recorded about Ada. A tick lists the hearsay that was on its screen, by position.
+data Told { is_inside: Bool, stands: Bool = true }
+data Ticked { on_screen: List<Int>, stands: Bool = true }
+data Model { hearsay: List<Told> = [], ticks: List<Ticked> = [] }
+
+fn Model.warns(self) -> Bool {
+  standing = @ticks.filter(it => it.stands)
+  for position, told in @hearsay {
+    is_cleared = standing.any(it => it.on_screen.has(position))
+    if told.is_inside and told.stands and not is_cleared { return not standing.is_empty() }
+  }
+
+  false
+}
+
+fn Model.act(edit self, officer: TestClient, event: Event) {
+  match event {
+    :say_inside | :say_at_home => {
+      hear(officer, "Ada", if event is :say_inside { :inside } else { :at_home })
+      @hearsay.push(Told { is_inside: event is :say_inside })
+    }
+    :take_back_hearsay(choice) => if not @hearsay.is_empty() {
+      position = Int(choice) % @hearsay.size
+      take_back_hearsay(officer, "Ada", position)
+      @hearsay[position].stands = false
+    }
+    :take_back_tick(choice) => if not @ticks.is_empty() {
+      position = Int(choice) % @ticks.size
+      take_back_tick(officer, "Ada", position)
+      @ticks[position].stands = false
+    }
+  }
+}
+
+test "a tick goes by what its screen had at the press, however it's delayed or retried" (
+  presses: Presses,
+) {
+  play(() => {
+    (officer, ann, _) = sound_small_alarm()
+    (board, phone) = (officer.open_tab("/"), ann.open_tab("/"))
+    var model = Model {}
+    for press in presses {
+      for event in press.before { model.act(officer, event) }
+
+      // Once she has ticked Ada, she only gets the button again while there's a warning.
+      if model.ticks.any(it => it.stands) and not model.warns() { model.act(officer, :say_inside) }
+
+      wait(2s)
+      phone.set_network(network_with(press.trouble))
+      phone.click("I see Ada")
+      pressed = Ticked { on_screen: List.filled_by(model.hearsay.size, i => i) }
+      for event in press.meanwhile { model.act(officer, event) }
+      wait(15s)
+      phone.set_network(:ok)
+      wait(15s)
+      model.ticks.push(pressed)
+
+      expect occupant(officer, "Ada").sightings.size == model.ticks.size
+      expect board.is_visible(warning) == model.warns()
+      expect phone.is_visible("Seen, then said to be inside") == model.warns()
+    }
+
+    ending = officer.post_call(Server.drills.finish(1, [occupant(officer, "Ben").id]))
+    expect ending.contains("Ada is now said to be inside") == model.warns()
   })
 }
