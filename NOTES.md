@@ -1,12 +1,11 @@
 # Notes
 
 ## Open questions
-1. **Should a delayed tick clear a warning that its warden never saw?** Today it does. Ann ticks Ada with no signal, Bo records 20 seconds later that Ada is inside, and then Ann's tick arrives. The board doesn't warn, and nor does ending the drill. Instead, a tick could clear only the hearsay that was on its warden's screen.
-2. **Should a report repeat the board's warning?** If a drill ends with someone seen and then said to be inside, the report has them as seen, and says how long the whole building took. Only their row of hearsay shows it. A floor also keeps its time if an officer finds that the hearsay it rests on was wrong. Instead, the report could name such people beside the times.
-3. **Do wardens ever share an account?** An account has one assembly point. If it's moved on a second phone, the first phone's ticks get the new point, even those on their way. That can make hearsay about a point look right or wrong. Instead, each phone could have its own point.
-4. **Should there be a limit on what one warden records?** There's none, and nothing is ever deleted. With a script, one account adds 10,000 pieces of hearsay in 3 seconds, which makes the roll and its report 25 MB for good. A limit, such as 20 for each warden about each person, would mean that a tick or hearsay can be refused. Visitors would need one too.
-5. **What should a report say if the server's clock was changed during the drill?** Today its times follow the clock with no warning. After an hour's step back, a tick at 3:00 shows as 0:00, and as -3420 seconds in the spreadsheet. Instead, the report could say that its times can't be trusted when they run backward.
-6. **Should an import ask about a name that's already listed with another floor or department?** Today it adds a second person, so importing a newer sheet after someone has moved puts them on the roll twice. Asking would slow down a list that has real namesakes.
+1. **Should a report repeat the board's warning?** If a drill ends with someone seen and then said to be inside, the report has them as seen, and says how long the whole building took. Only their row of hearsay shows it. A floor also keeps its time if an officer finds that the hearsay it rests on was wrong. Instead, the report could name such people beside the times.
+2. **Do wardens ever share an account?** An account has one assembly point. If it's moved on a second phone, the first phone's ticks get the new point, even those on their way. That can make hearsay about a point look right or wrong. Instead, each phone could have its own point.
+3. **Should there be a limit on what one warden records?** There's none, and nothing is ever deleted. With a script, one account adds 10,000 pieces of hearsay in 3 seconds, which makes the roll and its report 25 MB for good. A limit, such as 20 for each warden about each person, would mean that a tick or hearsay can be refused. Visitors would need one too.
+4. **What should a report say if the server's clock was changed during the drill?** Today its times follow the clock with no warning. After an hour's step back, a tick at 3:00 shows as 0:00, and as -3420 seconds in the spreadsheet. Instead, the report could say that its times can't be trusted when they run backward.
+5. **Should an import ask about a name that's already listed with another floor or department?** Today it adds a second person, so importing a newer sheet after someone has moved puts them on the roll twice. Asking would slow down a list that has real namesakes.
 
 ## Rules that always hold
 Who may see and do what:
@@ -19,6 +18,7 @@ The roll call:
 - Someone is seen only if a warden has ticked them off. Hearsay never makes anyone seen, and never changes whether or when they were seen.
 - Everyone on the roll counts exactly once: as seen, as reported or as unaccounted for.
 - "Still inside" accounts for nobody. It's kept as hearsay, but the person stays unaccounted for until they're seen, even if other hearsay puts them at home.
+- A tick never clears hearsay that hadn't reached its warden's screen when they pressed it, however late it arrives or often it's retried.
 - A floor is done when its last person is seen or reported, so one with anyone unaccounted for has no time.
 - If two wardens tick the same person, that person counts once, and both ticks are kept.
 - A tick or hearsay belongs to the drill that was on the screen. If that drill has ended it's refused, and never counts toward another.
@@ -41,7 +41,8 @@ Starting the app:
 ## Other rules
 - A drill's roll is the staff list as it was when the drill started. Later changes to the building or the list only affect later drills.
 - A warden chooses an assembly point afresh in each drill, and can move. Each tick keeps the point that its account had chosen when it arrived.
-- If someone who has been seen is then said to be inside, they stay seen, and the board warns of it until they're ticked again. That goes by the order in which the server recorded them, even if its clock was set back in between.
+- A tick clears the "still inside" hearsay that had reached its screen. While any stands that no standing tick has cleared, someone who is seen stays seen, and has a warning on the board, on the wardens' lists and at the drill's end.
+- A tick that was saved before the app kept what its screen had clears whatever was recorded before it.
 - A tick never moves a row of a warden's list. Someone whom the warden has hidden comes back to their place if they need another tick, and stays until they're hidden again.
 - Someone who is ticked at two assembly points counts toward the first one's figure.
 - An officer can end a drill with people unaccounted for or said to be inside, but not with anyone whom they weren't warned about.

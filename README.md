@@ -31,12 +31,13 @@ Wardens need a signal at the assembly point. A tick is retried for 30 seconds, a
 - Only one drill is under way at a time. Once it has ended, its roll, ticks and hearsay never change.
 - A tick or hearsay is about someone on its drill's roll, and has the name of whoever recorded it, and the time. It's never erased or reworded, and only that warden or an officer can take it back.
 - A tick has the assembly point that its warden last chose in that drill.
+- A new tick can only clear hearsay about that person that's already on record.
 - Recording hearsay, or taking it back, never adds or changes a tick.
 
 These for each call (src/drills.stet, sightings.stet, hearsay.stet, visitors.stet, reports.stet, account.stet and people.stet):
 - A drill starts exactly when none is under way, and there's an assembly point and someone on the staff list. It puts that whole list on its roll, each person on their own floor, and nobody else.
 - A tick or hearsay for a drill that has ended is refused, and neither ever lands on another drill or person than the one it names.
-- A warden can choose any of the drill's assembly points, and can then tick anyone on the roll. The tick is added whatever others have recorded.
+- A warden can choose any of the drill's assembly points, and can then tick anyone on the roll. The tick is added whatever others have recorded, and keeps what it says its screen had heard, unless that's made up, when it's refused.
 - Hearsay about anyone on the roll is accepted, unless it names an assembly point that the drill hasn't got. It's kept as it was told.
 - Whoever may take back a tick or hearsay can, and that changes no other.
 - Adding a visitor puts one new person on that drill's roll, with the name and floor that were given. Neither that nor choosing an assembly point changes any tick or hearsay.
@@ -49,7 +50,8 @@ And these for what's worked out from a roll (share/):
 - Someone is seen exactly when a tick still stands, at the time and the assembly point of the earliest such tick. Hearsay changes neither whether nor when.
 - Someone who isn't seen is reported exactly when hearsay stands and none of it says "still inside", at the time of the earliest. In a total, each person counts once.
 - Grouping by floor has each person once, under their own floor, from the top floor down.
-- Someone who was seen is marked for the board's warning exactly when hearsay that they're inside stands, and no tick that stands came after it.
+- Someone who was seen is marked for the board's warning exactly when hearsay that they're inside stands, and hadn't reached the screen of any tick that stands.
+- What a screen says it has heard covers all the hearsay that it has about that person, and none that came after.
 - A floor with anyone unaccounted for gets no time. Otherwise its time is that of its last person, and its last arrival is that of the last one seen.
 - Hearsay that someone is away is judged wrong if a tick of them stands. An officer's follow-up decides only what no tick settled, and changes nobody's status or time.
 
@@ -69,7 +71,7 @@ On the page, it's proved that a drill is only ended after a yes in a dialog.
 
 ## What's only tested
 
-- The rest of the page. That includes drawing the board's warning, sending the number of the drill that it shows, sending just the people whom the officer was warned about, and leaving hearsay that was taken back out of a report's verdicts.
+- The rest of the page. That includes drawing the board's warning, sending the number of the drill that it shows and the hearsay that it had at the press, sending just the people whom the officer was warned about, and leaving hearsay that was taken back out of a report's verdicts.
 - Each link and button is pressed, on the screens and dialogs that src/controls.tests lists. The Call link's address is read, and not followed.
 - That no reply tells a warden anything of a phone number or an earlier drill's hearsay. Both are private values that only two functions can open, and tests compare a warden's replies with each secret changed.
 - That someone who isn't signed in is refused, and a warden is refused the officers' other queries.
@@ -78,7 +80,7 @@ On the page, it's proved that a drill is only ended after a yes in a dialog.
 - That an officer's valid follow-up is accepted.
 - That a printed report has every floor, person and piece of hearsay, in Chromium only.
 - The steps under "Starting it", and what becomes of an invitation under each mix of mail settings.
-- Wardens acting at once or as the drill ends, lost replies, restarts, and a clock that's set back. src/roll.tests compares generated drills with a plain model.
+- Wardens acting at once or as the drill ends, lost replies, restarts, and a clock that's set back. src/roll.tests compares generated drills with a plain model, and src/delayed_ticks.tests does so for ticks that are delayed or retried.
 - On the built server, a drill of 2,000 people, with 20 wardens ticking at once from their own accounts.
 
 `stet test --scripts` runs them all, and needs Node 22.15 or later and Chromium.
@@ -102,6 +104,8 @@ For a hosting service, run `stet release --verify --target x86_64-linux-gnu` and
 - DATA is the folder that it saves in, which has to be on a disk that lasts. After the first start, set DATA_THERE=1, so that it won't start empty if that disk is missing. Back it up with `out/backup --from FOLDER --to NEW_FOLDER`, and never with cp.
 - ADMIN_EMAIL and ADMIN_PASSWORD add an admin. Use an address that's yours, since its mail can reset the password. If no admin can sign in, a new address adds another.
 - The settings for a relay, under "Mail" below.
+
+Take a backup before you upgrade, since an earlier release may refuse the data afterward. Upgrade between drills, since a page that was already open may have to be reloaded before it can tick.
 
 ## Mail
 Invitations and password resets go by mail. Start the server with one of these:

@@ -14,8 +14,12 @@ pub data Stamp {
 }
 
 // The ids of both kinds sort in the order that they were recorded, whatever the clock has done.
-pub data Sighting { key id: Text, stamp: Stamp, point: Text }
+pub data Sighting { key id: Text, stamp: Stamp, point: Text, heard: Heard }
 pub data Hearsay { key id: Text, stamp: Stamp, story: Story, finding: Finding? = none }
+
+// How much of the hearsay about one person had reached a screen. A screen is sent all that has been
+// recorded so far, so the id of the last piece stands for the earlier ones too.
+pub data Heard { last_id: Text? }
 
 // What an officer found out after the drill.
 pub data Finding { officer: Text, was_right: Bool }
@@ -70,22 +74,47 @@ pub fn Occupant.status(self) -> Status {
   :unaccounted
 }
 
-// Someone says that they're inside, and no warden has ticked them since.
-spec fn Occupant.is_said_inside_since_any_tick(self) -> Bool {
-  any said in @hearsay {
-    said.stamp.withdrawn_by is none
-      and said.story.whereabouts is :inside
-      and every tick in @sightings { tick.stamp.withdrawn_by is not none or tick.id < said.id }
+pub spec fn Heard.includes(self, id: Text) -> Bool { @last_id is some(last) and id <= last }
+
+// What a screen that shows them sends with its tick.
+pub fn Occupant.heard(self) -> Heard {
+  claim every said in @hearsay { result.includes(said.id) }
+
+  // It covers nothing that's recorded later.
+  claim every id: Text {
+    if every said in @hearsay { said.id < id } { not result.includes(id) }
   }
+
+  Heard { last_id: @hearsay.map(it => it.id).max() }
+}
+
+// It says that they're inside, and hadn't reached the screen of any tick that stands.
+pub spec fn Occupant.is_put_inside_by(self, said: Hearsay) -> Bool {
+  said.stamp.withdrawn_by is none
+    and said.story.whereabouts is :inside
+    and every tick in @sightings {
+      tick.stamp.withdrawn_by is not none or not tick.heard.includes(said.id)
+    }
+}
+
+spec fn Occupant.is_put_inside(self) -> Bool {
+  any said in @hearsay { @is_put_inside_by(said) }
 }
 
 // They still count as seen, but someone should look for them again.
 pub fn Occupant.may_have_gone_back_in(self) -> Bool {
   spec is_ticked = any tick in @sightings { tick.stamp.withdrawn_by is none }
-  claim result == (is_ticked and @is_said_inside_since_any_tick())
+  claim result == (is_ticked and @is_put_inside())
 
-  last_tick_id = @sightings.filter(it => it.stands()).map(it => it.id).max() else return false
-  @hearsay.any(it => it.stands() and it.story.whereabouts is :inside and it.id > last_tick_id)
+  @status() is :seen and not @uncleared_hearsay().is_empty()
+}
+
+// Each "still inside" that no tick has cleared.
+fn Occupant.uncleared_hearsay(self) -> List<Hearsay> {
+  inside = @hearsay.filter(it => it.stands() and it.story.whereabouts is :inside)
+  last_heard_id =
+    @sightings.filter(it => it.stands()).filter_map(it => it.heard.last_id).max() else return inside
+  inside.filter(it => it.id > last_heard_id)
 }
 
 pub fn Occupant.needs_tick(self) -> Bool {
@@ -99,7 +128,7 @@ pub fn Occupant.needs_tick(self) -> Bool {
 pub fn Occupant.may_be_inside(self) -> Bool {
   spec is_unheard_of = (every tick in @sightings { tick.stamp.withdrawn_by is not none })
     and every said in @hearsay { said.stamp.withdrawn_by is not none }
-  claim result == (is_unheard_of or @is_said_inside_since_any_tick())
+  claim result == (is_unheard_of or @is_put_inside())
 
   @status() is :unaccounted or @may_have_gone_back_in()
 }

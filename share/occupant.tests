@@ -6,7 +6,8 @@ pub fn someone(sightings: List<Sighting>, hearsay: List<Hearsay>, level: Int = 0
 }
 
 pub fn seen(after: Duration, point: Str = "Green", withdrawn_by: Text? = none) -> Sighting {
-  Sighting { id: "{after}", stamp: Stamp { warden: "ann", after, withdrawn_by }, point }
+  stamp = Stamp { warden: "ann", after, withdrawn_by }
+  Sighting { id: "{after}", stamp, point, heard: Heard { last_id: none } }
 }
 
 pub fn said(after: Duration, whereabouts: Whereabouts, withdrawn_by: Text? = none) -> Hearsay {

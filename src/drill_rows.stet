@@ -2,6 +2,7 @@
 // that it reads the same after they've changed.
 import server/store
 import ../share/floor { Floor }
+import ../share/occupant { Heard }
 import ../share/tally { Tally }
 import ../share/texts { Department, PersonName, PlaceName, Scenario }
 
@@ -35,9 +36,18 @@ pub data Listing {
   is_visitor: Bool = false,
 }
 
-// One warden's word about one person. The content is the assembly point for a sighting, and the
-// story for hearsay.
+// One warden's word about one person. The content is a Tick for a sighting, and the story for
+// hearsay.
 pub data Statement<T: Owned> { warden_id: Text, at: Moment, content: T, withdrawn_by: Text? = none }
+
+// `heard` is what had reached the warden's screen when they pressed.
+pub data Tick { point: PlaceName, heard: Heard? }
+
+// At first only the point was saved, and those are the ticks that have no `heard`.
+pub Tick is store.Row {
+  version = 2
+  fn upgrade(take point: PlaceName) -> Tick { Tick { point, heard: none } }
+}
 
 // The drill's number, the person's id and the statement's own, so that none can replace another.
 pub type StatementKey = (Int, Text, Text)

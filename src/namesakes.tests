@@ -85,7 +85,10 @@ test "wherever someone who has a namesake is named, it says which of them is mea
     expect sams_in(officer.open_tab("/roll-call").screen(), places) == both
 
     people = current_roll(officer).people
-    for person in people { officer.send(Server.sightings.tick(1, person.id)) }
+    for person in people {
+      officer.send(Server.sightings.tick(1, person.id, person.heard()))
+    }
+
     story = Story { whereabouts: :inside, source: "Cal" }
     officer.send(Server.hearsay.record(1, people[people.size - 2 + meant].id, story))
     expect officer.send(Server.drills.finish(1, [])) fails e

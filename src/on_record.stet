@@ -1,10 +1,10 @@
 // What the store's rows say about a drill. Only claims use this. It looks each row up by its whole
 // key, so it shares no walk of a table with the code that gathers a roll.
-import ../share/occupant { Hearsay, Occupant, Sighting, Stamp, Status }
+import ../share/occupant { Heard, Hearsay, Occupant, Sighting, Stamp, Status }
 import ../share/story { Story }
 import ../share/tally { Tally }
 import ./access
-import ./drill_rows { Listing, Statement }
+import ./drill_rows { Listing, Statement, Tick }
 import ./state { Employee, State }
 
 pub spec fn is_listing_of(listing: Listing, employee: Employee, db: State) -> Bool {
@@ -42,7 +42,8 @@ pub spec fn are_ticks_of(ticks: [Sighting], db: State, number: Int, person_id: T
   ticks.all_distinct(tick => tick.id)
     and (every tick in ticks {
       db.sightings.row((number, person_id, tick.id)) is some(saved)
-        and tick.point == saved.content
+        and tick.point == saved.content.point
+        and tick.heard == (saved.content.heard else Heard { last_id: tick.id })
         and is_stamp_of(tick.stamp, saved, db, number)
     })
     and every id: Text {
@@ -94,7 +95,12 @@ pub spec fn is_spoken_of(db: State, number: Int, person_id: Text) -> Bool {
   }
 }
 
-// Whether that piece of hearsay stands, and says that they're inside, with no tick since.
+// A tick clears what had reached its screen. If that wasn't saved, it clears what came before it.
+spec fn clears(tick: Tick, tick_id: Text, hearsay_id: Text) -> Bool {
+  if tick.heard is some(heard) { heard.includes(hearsay_id) } else { hearsay_id <= tick_id }
+}
+
+// Whether that piece of hearsay stands, and says that they're inside, and no tick has cleared it.
 pub spec fn puts_inside(db: State, number: Int, person_id: Text, id: Text) -> Bool {
   db.hearsay.row((number, person_id, id)) is some(said)
     and said.withdrawn_by is none
@@ -103,7 +109,7 @@ pub spec fn puts_inside(db: State, number: Int, person_id: Text, id: Text) -> Bo
     })
     and every tick_id: Text {
       if db.sightings.row((number, person_id, tick_id)) is some(tick) {
-        tick.withdrawn_by is not none or tick_id < id
+        tick.withdrawn_by is not none or not clears(tick.content, tick_id, id)
       }
     }
 }
@@ -167,12 +173,7 @@ pub proof fn status_is_on_record(person: Occupant, db: State, number: Int) {
   prove is_spoken_of(db, number, person.id)
     == any said in person.hearsay { said.stamp.withdrawn_by is none }
   prove every said in person.hearsay {
-    puts_inside(db, number, person.id, said.id)
-      == (said.stamp.withdrawn_by is none
-        and said.story.whereabouts is :inside
-        and every tick in person.sightings {
-          tick.stamp.withdrawn_by is not none or tick.id < said.id
-        })
+    puts_inside(db, number, person.id, said.id) == person.is_put_inside_by(said)
   }
 
   prove person.may_be_inside() == may_be_inside(db, number, person.id)

@@ -1,7 +1,7 @@
 // Gathers a drill's rows into the one record that the screens draw from.
 import time
 import ../share/floor { Floor }
-import ../share/occupant { Finding, Hearsay, Occupant, Sighting, Stamp }
+import ../share/occupant { Finding, Heard, Hearsay, Occupant, Sighting, Stamp }
 import ../share/texts { PlaceName }
 import ./access { Reading }
 import ./account
@@ -93,7 +93,9 @@ pub fn sightings_of(db: State, reading: Reading, person_id: Text) -> List<Sighti
   rows.map(((key, saved)) => Sighting {
     id: key.2,
     stamp: stamp(db, reading, saved),
-    point: saved.content,
+    point: saved.content.point,
+    // A tick that doesn't say what its screen had goes by the order of recording.
+    heard: saved.content.heard else Heard { last_id: key.2 },
   })
 }
 

@@ -8,7 +8,7 @@ import ./drills { current_roll, start_drill }
 import ./hearsay
 import ./main { play }
 import ./reports
-import ./sightings { sound_alarm }
+import ./sightings { nothing_heard, sound_alarm }
 
 type Caller = officer | ann | bo
 type Person = ada | bea  // With only two, actions often meet. The other three are never found.
@@ -20,9 +20,12 @@ table Point | label: Str {
 
 type Word = seen_at(Point) | at_home | inside
 
+// How many of the latest pieces of hearsay haven't reached a screen.
+type Lag = Int where 0 <= it <= 2
+
 type Action =
   | take_post(Caller, Point)
-  | tick(Caller, Person)
+  | tick(Caller, Person, pieces_behind: Lag)
   | hear_at_home(Caller, Person)
   | hear_inside(Caller, Person)
   | take_back(Caller, u8)
@@ -39,10 +42,18 @@ data Model {
   number: Int = 1,
   posts: List<Point?> = [none, :green, :car_park],  // by caller
   entries: List<Entry> = [],
+  on_screen: List<(Int, Int)> = [],  // The entries of a tick, and of hearsay that its screen had.
 }
 
 fn Model.about(self, number: Int, person: Person) -> List<Entry> {
   @entries.filter(it => it.number == number and it.person == person)
+}
+
+fn Model.hearsay_indexes(self, number: Int, person: Person) -> List<Int> {
+  List.filled_by(@entries.size, i => i).filter(index => {
+    entry = @entries[index]
+    entry.number == number and entry.person == person and entry.word is not :seen_at(_)
+  })
 }
 
 fn Model.status(self, number: Int, person: Person) -> Status {
@@ -52,8 +63,10 @@ fn Model.status(self, number: Int, person: Person) -> Status {
 }
 
 fn Model.needs_warning(self, number: Int, person: Person) -> Bool {
-  latest = @about(number, person).last_where(it => it.stands and it.word is not :at_home)?.word
-  @status(number, person) is :unaccounted or latest == Word.inside
+  @status(number, person) is :unaccounted or @hearsay_indexes(number, person).any(index => {
+    is_cleared = @on_screen.any(((tick, said)) => said == index and @entries[tick].stands)
+    @entries[index].stands and @entries[index].word is :inside and not is_cleared
+  })
 }
 
 fn find(people: [Occupant], person: Person) -> Occupant {
@@ -83,9 +96,15 @@ fn act(edit model: Model, clients: [TestClient], action: Action) {
       clients[Int(caller)].send(Server.sightings.take_post(number, point.label))
       model.posts[Int(caller)] = point
     }
-    :tick(caller, person) => {
-      reply = clients[Int(caller)].post_call(Server.sightings.tick(number, find(people, person).id))
+    :tick(caller, person, pieces_behind) => {
+      var shown = find(people, person)
+      shown.hearsay.truncate(max(0, shown.hearsay.size - pieces_behind))
+      reply = clients[Int(caller)].post_call(Server.sightings.tick(number, shown.id, shown.heard()))
       if model.posts[Int(caller)] is some(point) {
+        for index in model.hearsay_indexes(number, person)[..shown.hearsay.size] {
+          model.on_screen.push((model.entries.size, index))
+        }
+
         model.entries.push(Entry { number, person, caller, word: :seen_at(point) })
       } else {
         expect reply.contains("Choose your assembly point first.")
@@ -120,7 +139,7 @@ fn act(edit model: Model, clients: [TestClient], action: Action) {
     :act_on_last_drill(caller, person) => {
       (client, id) = (clients[Int(caller)], find(people, person).id)
       expect client.send(Server.sightings.take_post(number - 1, "Green")) fails _
-      expect client.send(Server.sightings.tick(number - 1, id)) fails _
+      expect client.send(Server.sightings.tick(number - 1, id, nothing_heard)) fails _
       expect client.send(Server.hearsay.record(number - 1, id, story(:at_home))) fails _
     }
     :end_and_start(warned_of_ada, warned_of_bea) => {

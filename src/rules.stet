@@ -96,7 +96,17 @@ pub fn only_withdrawn<T: Copy + Owned + Equal>(
 pub fn ticked_at_post(before: State, after: State) -> Bool {
   after.sightings.all_changes(before.sightings, (key, old_tick, new_tick) => {
     old_tick is not none
-      or (new_tick is some(made) and before.posts.get((key.0, made.warden_id)) == made.content)
+      or (new_tick is some(made)
+        and before.posts.get((key.0, made.warden_id)) == made.content.point)
+  })
+}
+
+pub fn heard_before_ticking(before: State, after: State) -> Bool {
+  after.sightings.all_changes(before.sightings, (key, old_tick, new_tick) => {
+    if old_tick is not none { return true }
+    heard = new_tick?.content.heard else return false
+    last_id = heard.last_id else return true
+    before.hearsay.has((key.0, key.1, last_id))
   })
 }
 

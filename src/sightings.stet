@@ -1,9 +1,10 @@
 // A warden takes up a post at an assembly point, and ticks off the people who are in front of them.
 import calls
 import server/backend { Tx }
+import ../share/occupant { Heard }
 import ../share/texts { PlaceName }
 import ./access
-import ./drill_rows { Statement, StatementKey }
+import ./drill_rows { Statement, StatementKey, Tick }
 import ./roles { Role }
 import ./state { State }
 
@@ -25,21 +26,30 @@ export mutation take_post(edit db: State, edit tx: Tx, number: Int, point: Place
   db.posts.put((number, tx.user_id), point)
 }
 
-export mutation tick(edit db: State, edit tx: Tx, number: Int, person_id: Text) {
+// A tick can arrive long after it was pressed, so it brings what its screen had then.
+export mutation tick(edit db: State, edit tx: Tx, number: Int, person_id: Text, heard: Heard) {
   // A tick from a screen that shows an earlier drill is refused.
   claim if not (old db).is_running(number) { fails }
+
+  spec is_real_hearsay = if heard.last_id is some(id) {
+    (old db).hearsay.row((number, person_id, id)) is not none
+  } else {
+    true
+  }
 
   // Nothing that anyone else has ticked or heard can stop a posted warden's tick from being kept.
   claim succeeds
     == ((old db).is_running(number)
       and (old db).roll.row((number, person_id)) is not none
-      and (old db).posts.row((number, tx.user_id)) is not none)
+      and (old db).posts.row((number, tx.user_id)) is not none
+      and is_real_hearsay)
   claim if succeeds {
     any id: Text {
       (old db).sightings.row((number, person_id, id)) is none
         and db.sightings.row((number, person_id, id)) is some(made)
         and made.warden_id == tx.user_id
-        and (old db).posts.row((number, tx.user_id)) == made.content
+        and (old db).posts.row((number, tx.user_id)) == made.content.point
+        and made.content.heard == heard
         and made.withdrawn_by is none
         and db.sightings.differs_only_at((old db).sightings, (number, person_id, id))
     }
@@ -55,7 +65,13 @@ export mutation tick(edit db: State, edit tx: Tx, number: Int, person_id: Text) 
   access.check_on_roll(db, number, person_id)
   point =
     db.posts.get((number, tx.user_id)) else fail calls.invalid("Choose your assembly point first.")
-  sighting = Statement<PlaceName> { warden_id: tx.user_id, at: tx.now, content: point }
+
+  // A made-up id could clear hearsay that's yet to be recorded.
+  if heard.last_id is some(id) and not db.hearsay.has((number, person_id, id)) {
+    fail calls.not_found("There's no such hearsay about them.")
+  }
+
+  sighting = Statement<Tick> { warden_id: tx.user_id, at: tx.now, content: Tick { point, heard } }
   db.sightings.insert((number, person_id, tx.new_id()), sighting)
 }
 

@@ -1,8 +1,10 @@
 import tasks
 import server/scenarios { TestClient, anonymous, kill, start }
+import ../share/story { Story }
 import ../share/tally { Tally }
 import ./account { joined }
 import ./drills { current_roll, end_drill, occupant, open_office, open_small_office, start_drill }
+import ./hearsay { hear }
 import ./main { play }
 import ./reports
 
@@ -25,8 +27,12 @@ pub fn sound_small_alarm() -> (TestClient, TestClient, TestClient) {
   (officer, ann, bo)
 }
 
+pub const nothing_heard = Heard { last_id: none }
+
+// Ticks them from a screen that's up to date.
 pub fn see(warden: TestClient, name: Str) {
-  warden.send(Server.sightings.tick(current_roll(warden).number, occupant(warden, name).id))
+  person = occupant(warden, name)
+  warden.send(Server.sightings.tick(current_roll(warden).number, person.id, person.heard()))
 }
 
 pub fn take_back_tick(client: TestClient, name: Str, position: Int) {
@@ -41,7 +47,10 @@ test "someone whom two wardens tick at once counts once, and both ticks are kept
     (officer, ann, bo) = sound_alarm()
     (wardens, ada) = ([ann, bo], occupant(officer, "Ada").id)
     simulate(only: [], () => {
-      _ = tasks.map_index(2, i => wardens[i].post_call(Server.sightings.tick(1, ada)))
+      _ = tasks.map_index(
+        2,
+        i => wardens[i].post_call(Server.sightings.tick(1, ada, nothing_heard)),
+      )
     })
 
     ticks = occupant(officer, "Ada").sightings.map(it => "{it.stamp.warden} at {it.point}")
@@ -53,7 +62,7 @@ test "someone whom two wardens tick at once counts once, and both ticks are kept
 test "a tick for an earlier drill is refused, even from a warden who is posted in this one" {
   play(() => {
     (officer, ann, _) = sound_alarm()
-    stale_tick = Server.sightings.tick(1, occupant(ann, "Ada").id)
+    stale_tick = Server.sightings.tick(1, occupant(ann, "Ada").id, nothing_heard)
     end_drill(officer)
     start_drill(officer)
     expect see(ann, "Ada") fails e and e.message == "Choose your assembly point first."
@@ -96,7 +105,10 @@ test "a tick that races the end of its drill is in the saved totals, or else is 
     (officer, ann, _) = sound_alarm()
     everyone = current_roll(officer).people.map(it => it.id)
     replies = simulate(only: [], () => tasks.map_index(2, i => {
-      if i == 0 { return ann.post_call(Server.sightings.tick(1, everyone[0])) }
+      if i == 0 {
+        return ann.post_call(Server.sightings.tick(1, everyone[0], nothing_heard))
+      }
+
       officer.post_call(Server.drills.finish(1, everyone))
     }))
 
@@ -130,17 +142,50 @@ test "a stranger, a made-up person and a made-up place are refused" {
   play(() => {
     (_, ann, _) = sound_alarm()
     ada = occupant(ann, "Ada").id
-    expect anonymous().send(Server.sightings.tick(1, ada)) fails e and e.kind is :signed_out
-    expect ann.send(Server.sightings.tick(1, "nobody")) fails e and e.kind is :not_found
-    expect ann.send(Server.sightings.tick(2, ada)) fails e and e.kind is :not_found
+    expect anonymous().send(Server.sightings.tick(1, ada, nothing_heard)) fails e
+      and e.kind is :signed_out
+    expect ann.send(Server.sightings.tick(1, "nobody", nothing_heard)) fails e
+      and e.kind is :not_found
+    expect ann.send(Server.sightings.tick(2, ada, nothing_heard)) fails e and e.kind is :not_found
     expect ann.send(Server.sightings.take_post(1, "Pub")) fails e and e.kind is :invalid
+  })
+}
+
+test "a tick can't claim to have heard made-up hearsay, or someone else's" {
+  play(() => {
+    (_, ann, bo) = sound_alarm()
+    hear(bo, "Bea", :inside)
+    heard = each(Heard { last_id: "z" }, occupant(ann, "Bea").heard())
+    expect ann.send(Server.sightings.tick(1, occupant(ann, "Ada").id, heard)) fails e
+      and e.kind is :not_found
+  })
+}
+
+test "a tick that races word that they're inside never clears it" {
+  play(() => {
+    (officer, ann, bo) = sound_alarm()
+    ada = occupant(ann, "Ada")
+    simulate(only: [], () => {
+      _ = tasks.map_index(2, i => {
+        if i == 0 {
+          return ann.post_call(Server.sightings.tick(1, ada.id, ada.heard()))
+        }
+
+        bo.post_call(Server.hearsay.record(1, ada.id, Story {
+          whereabouts: :inside,
+          source: "Cal",
+        }))
+      })
+    })
+
+    expect occupant(officer, "Ada").may_have_gone_back_in()
   })
 }
 
 test "a tick is saved once through crashes and lost replies, and outlasts a restart" {
   play(() => {
     (officer, ann, _) = sound_alarm()
-    ticking = Server.sightings.tick(1, occupant(ann, "Ada").id)
+    ticking = Server.sightings.tick(1, occupant(ann, "Ada").id, nothing_heard)
     same_call = ann.with_header("idempotency-key", "first-tick")
     _ = simulate(() => same_call.post_call(ticking))
     same_call.send(ticking)

@@ -7,7 +7,9 @@ import server/store
 import ../share/floor { Level }
 import ../share/story { Story }
 import ../share/texts { Department, PersonName, Phone, PlaceName }
-import ./drill_rows { Drill, DrillIndexes, FollowUp, Listing, Statement, StatementKey, running }
+import ./drill_rows {
+  Drill, DrillIndexes, FollowUp, Listing, Statement, StatementKey, Tick, running,
+}
 import ./roles { Role }
 import ./rules
 
@@ -42,7 +44,7 @@ pub type State {
   pub drills: store.Table<Int, Drill, store.InMemory, DrillIndexes> = store.Table(),
   pub roll: store.Table<(Int, Text), Listing> = store.Table(),     // then the person's id
   pub posts: store.Table<(Int, Text), PlaceName> = store.Table(),  // then the warden's id
-  pub sightings: store.Table<StatementKey, Statement<PlaceName>> = store.Table(),
+  pub sightings: store.Table<StatementKey, Statement<Tick>> = store.Table(),
   pub hearsay: store.Table<StatementKey, Statement<Private<Story>>> = store.Table(),
   pub follow_ups: store.Table<StatementKey, FollowUp> = store.Table(),  // by the hearsay's key
 }
@@ -161,6 +163,12 @@ pub State is saved_state.Stored {
       rules.ticked_at_post(before, after),
     )
     proved require kept_at_post
+
+    kept_heard = tx.keeps_rule(
+      "a new tick only clears hearsay that's already on record",
+      rules.heard_before_ticking(before, after),
+    )
+    proved require kept_heard
 
     kept_on_record = tx.keeps_rule(
       "a statement can only be taken back, by its warden or an officer",

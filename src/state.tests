@@ -1,8 +1,12 @@
 // These tests break each rule in `State.rules` on purpose. The mutations never do, so nothing else
 // would notice if a rule were weakened or removed.
 import ../share/floor { Floor }
+import ../share/occupant { Heard }
+import ../share/story { Whereabouts }
 import ../share/tally { Tally }
+import ./access { Viewer }
 import ./drill_rows { Ending }
+import ./roll
 
 const officer = Role.officer.rank()
 const ada = Listing { name: "Ada", department: "", floor: Floor { name: "Ground", level: 0 } }
@@ -20,8 +24,9 @@ const ended = Drill {
   ending: Ending { at: Moment.epoch(), tally: Tally { seen: 1, reported: 0, unaccounted: 0 } },
 }
 
-const anns_tick = Statement<PlaceName> { warden_id: "ann", at: Moment.epoch(), content: "Green" }
-const anns_mistake = Statement<PlaceName> { ..anns_tick, withdrawn_by: "ann" }
+const on_green = Tick { point: "Green", heard: Heard { last_id: none } }
+const anns_tick = Statement<Tick> { warden_id: "ann", at: Moment.epoch(), content: on_green }
+const anns_mistake = Statement<Tick> { ..anns_tick, withdrawn_by: "ann" }
 
 // Drill 1 has ended and drill 2 is under way. Ann has ticked Ada off on the green in both, and
 // has heard about her. She has also taken a tick back.
@@ -114,21 +119,32 @@ test "statements only change while their drill is under way" {
 
 test "a new statement has its own warden's name and the present time" {
   expect not is_allowed("olga", officer, db => db.sightings.put((2, "ada", "b"), anns_tick))
-  postdated = Statement<PlaceName> { ..anns_tick, at: Moment.epoch() + 1s }
+  postdated = Statement<Tick> { ..anns_tick, at: Moment.epoch() + 1s }
   expect not is_allowed("ann", db => db.sightings.put((2, "ada", "b"), postdated))
 }
 
 test "a new tick has the assembly point that its warden chose in that drill" {
-  elsewhere = Statement<PlaceName> { ..anns_tick, content: "Car park" }
+  elsewhere = Statement<Tick> { ..anns_tick, content: Tick { ..on_green, point: "Car park" } }
   expect not is_allowed("ann", db => db.sightings.put((2, "ada", "b"), elsewhere))
-  unposted = Statement<PlaceName> { ..anns_tick, warden_id: "bo" }
+  unposted = Statement<Tick> { ..anns_tick, warden_id: "bo" }
   expect not is_allowed("bo", db => db.sightings.put((2, "ada", "b"), unposted))
 }
 
+fn tick_with(heard: Heard?) -> Statement<Tick> {
+  Statement<Tick> { ..anns_tick, content: Tick { ..on_green, heard } }
+}
+
+test "a new tick only clears hearsay that's already on record" {
+  key: StatementKey = (2, "ada", "b")
+  expect is_allowed("ann", db => db.sightings.put(key, tick_with(Heard { last_id: "g" })))
+  expect not is_allowed("ann", db => db.sightings.put(key, tick_with(Heard { last_id: "z" })))
+  expect not is_allowed("ann", db => db.sightings.put(key, tick_with(none)))
+}
+
 fn withdraw_as(edit db: State, user_id: Str, point: PlaceName = "Green") {
-  db.sightings.put((2, "ada", "a"), Statement<PlaceName> {
+  db.sightings.put((2, "ada", "a"), Statement<Tick> {
     ..anns_tick,
-    content: point,
+    content: Tick { ..on_green, point },
     withdrawn_by: user_id,
   })
 }
@@ -143,7 +159,7 @@ test "a statement can only be taken back, by its warden or an officer" {
 
 test "what has been taken back stays so, in the same name" {
   expect not is_allowed("ann", db => db.sightings.put((2, "ada", "mistake"), anns_tick))
-  by_olga = Statement<PlaceName> { ..anns_tick, withdrawn_by: "olga" }
+  by_olga = Statement<Tick> { ..anns_tick, withdrawn_by: "olga" }
   expect not is_allowed("olga", officer, db => db.sightings.put((2, "ada", "mistake"), by_olga))
 }
 
@@ -153,8 +169,9 @@ fn add_hearsay(
   person_id: Str = "ada",
   id: Str = "h",
   owner: Text? = none,
+  whereabouts: Whereabouts = :at_home,
 ) {
-  content = Private(owner else "drill {number}", Story { whereabouts: :at_home, source: "Cal" })
+  content = Private(owner else "drill {number}", Story { whereabouts, source: "Cal" })
   said = Statement<Private<Story>> { warden_id: "ann", at: Moment.epoch(), content }
   db.hearsay.put((number, person_id, id), said)
 }
@@ -197,6 +214,15 @@ test "a finding is about a finished drill's hearsay, and has its own officer's n
 }
 
 test "a new statement can't arrive already taken back, in someone else's name" {
-  by_olga = Statement<PlaceName> { ..anns_tick, withdrawn_by: "olga" }
+  by_olga = Statement<Tick> { ..anns_tick, withdrawn_by: "olga" }
   expect not is_allowed("ann", db => db.sightings.put((2, "ada", "b"), by_olga))
+}
+
+test "a tick that was saved with only its point goes by the order of recording" {
+  (hearsay_id, is_warned_of) = each(("1", false), ("3", true))
+  var db = sample_state()
+  db.sightings.put((2, "ada", "2"), Statement<Tick> { ..anns_tick, content: Tick.upgrade("Green") })
+  add_hearsay(edit db, 2, id: hearsay_id, whereabouts: :inside)
+  people = roll.occupants(db, access.reading(db, Viewer { id: "olga", rank: officer }, 2))
+  expect people[0].may_have_gone_back_in() == is_warned_of
 }

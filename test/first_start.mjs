@@ -33,7 +33,7 @@ await withServer(settings, async (log) => {
   const number = await admin("drills/start", { scenario: "" });
   await ann("sightings/take_post", { number, point: "North car park" });
   const amara = (await ann("drills/current")).people.find(({ name }) => name == "Amara Okafor");
-  await ann("sightings/tick", { number, person_id: amara.id });
+  await ann("sightings/tick", { number, person_id: amara.id, heard: { last_id: null } });
 
   const { people } = await admin("drills/current");
   const ticked = people.filter((person) => person.sightings.length > 0);

@@ -50,7 +50,7 @@ async function tickShare(number, people, pair, first) {
   await Promise.all(pair.map(({ call, point }) => call("sightings/take_post", { number, point })));
   for (let position = first, done = 0; position < headcount; position += pairCount, done++) {
     const about = { number, person_id: people[position].id };
-    const calls = both("sightings/tick", about);
+    const calls = both("sightings/tick", { ...about, heard: { last_id: null } });
     if (isTalkedAbout(position)) calls.push(officer("hearsay/record", { ...about, story }));
     await Promise.all(calls);
     if (done % 50 == 0) await Promise.all(both("drills/current"));

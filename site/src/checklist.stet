@@ -122,7 +122,7 @@ view TickButton(number: Int, person: Occupant) {
       class="tick"
       class.primary={@needs_tick}
       aria-label="I see {person.label()}"
-      on.click={Server.sightings.tick(number, person.id)}
+      on.click={Server.sightings.tick(number, person.id, person.heard())}
     >
       if @needs_tick { "Here" } else { "Here too" }
     </button>
