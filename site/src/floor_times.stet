@@ -1,13 +1,21 @@
 // How long each floor took, with a mark for the moment that each person was accounted for.
 import fields
 import extra/data_table
+import ../../share/doubt { is_in_doubt }
 import ../../share/occupant { Occupant }
 import ../../share/tally { FloorRoll, Tally, by_floor }
 import ../../share/timing { all_accounted_after, last_arrival_after }
 import ./printing { screen_paging }
 import ./stopwatch { stopwatch }
 
-pub data FloorTime { floor: Text, last_arrival: Duration?, took: Duration?, unaccounted: Int }
+pub data FloorTime {
+  floor: Text,
+  last_arrival: Duration?,
+  took: Duration?,
+  took_text: Text?,
+  unaccounted: Int,
+}
+
 pub FloorTime is fields.Fields
 
 fn FloorTime.new(group: FloorRoll) -> FloorTime {
@@ -15,6 +23,7 @@ fn FloorTime.new(group: FloorRoll) -> FloorTime {
     floor: group.floor.name,
     last_arrival: last_arrival_after(group.people),
     took: all_accounted_after(group.people),
+    took_text: all_accounted_text(group.people),
     unaccounted: Tally.of(group.people).unaccounted,
   }
 }
@@ -59,8 +68,8 @@ pub view FloorTimes(people: [Occupant]) {
           }
           "last_arrival" => "{row.last_arrival.map(stopwatch) else "Nobody seen"}"
           else => {
-            if row.took is some(took) {
-              <strong>{stopwatch(took)}</strong>
+            if row.took_text is some(took) {
+              <strong>{took}</strong>
             } else {
               <span class="badge danger">"Never: {row.unaccounted} missing"</span>
             }
@@ -73,8 +82,19 @@ pub view FloorTimes(people: [Occupant]) {
 }
 
 fn summary(people: [Occupant]) -> Text {
-  took = all_accounted_after(people) else return "The building was never fully accounted for."
-  "The whole building took {stopwatch(took)}."
+  took = all_accounted_text(people) else return "The building was never fully accounted for."
+  "The whole building took {took}."
+}
+
+// Each floor's time and the building's are written here, so that none can go out unmarked.
+fn all_accounted_text(people: [Occupant]) -> Text? {
+  spec has_doubt = any person in people { is_in_doubt(person) }
+  claim (result is none) == (all_accounted_after(people) is none)
+  claim if all_accounted_after(people) is some(after) {
+    if has_doubt { result == "{stopwatch(after)} (in doubt)" } else { result == stopwatch(after) }
+  }
+
+  stopwatch(try all_accounted_after(people))
 }
 
 // This ends at the whole minute after the last mark, however late the drill itself was ended.
