@@ -1,11 +1,10 @@
 # Notes
 
 ## Open questions
-1. **Should a report repeat the board's warning?** If a drill ends with someone seen and then said to be inside, the report has them as seen, and says how long the whole building took. Only their row of hearsay shows it. A floor also keeps its time if an officer finds that the hearsay it rests on was wrong. Instead, the report could name such people beside the times.
-2. **Do wardens ever share an account?** An account has one assembly point. If it's moved on a second phone, the first phone's ticks get the new point, even those on their way. That can make hearsay about a point look right or wrong. Instead, each phone could have its own point.
-3. **Should there be a limit on what one warden records?** There's none, and nothing is ever deleted. With a script, one account adds 10,000 pieces of hearsay in 3 seconds, which makes the roll and its report 25 MB for good. A limit, such as 20 for each warden about each person, would mean that a tick or hearsay can be refused. Visitors would need one too.
-4. **What should a report say if the server's clock was changed during the drill?** Today its times follow the clock with no warning. After an hour's step back, a tick at 3:00 shows as 0:00, and as -3420 seconds in the spreadsheet. Instead, the report could say that its times can't be trusted when they run backward.
-5. **Should an import ask about a name that's already listed with another floor or department?** Today it adds a second person, so importing a newer sheet after someone has moved puts them on the roll twice. Asking would slow down a list that has real namesakes.
+1. **Do wardens ever share an account?** An account has one assembly point. If it's moved on a second phone, the first phone's ticks get the new point, even those on their way. That can make hearsay about a point look right or wrong. Instead, each phone could have its own point.
+2. **Should there be a limit on what one warden records?** There's none, and nothing is ever deleted. With a script, one account adds 10,000 pieces of hearsay in 3 seconds, which makes the roll and its report 25 MB for good. A limit, such as 20 for each warden about each person, would mean that a tick or hearsay can be refused. Visitors would need one too.
+3. **What should a report say if the server's clock was changed during the drill?** Today its times follow the clock with no warning. After an hour's step back, a tick at 3:00 shows as 0:00, and as -3420 seconds in the spreadsheet. Instead, the report could say that its times can't be trusted when they run backward.
+4. **Should an import ask about a name that's already listed with another floor or department?** Today it adds a second person, so importing a newer sheet after someone has moved puts them on the roll twice. Asking would slow down a list that has real namesakes.
 
 ## Rules that always hold
 Who may see and do what:
@@ -15,11 +14,12 @@ Who may see and do what:
 - An **admin** is an officer who also gives out roles.
 
 The roll call:
-- Someone is seen only if a warden has ticked them off. Hearsay never makes anyone seen, and never changes whether or when they were seen.
+- Someone is seen only if a warden has ticked them off. Hearsay and follow-ups never make anyone seen, and never change whether or when they were seen.
 - Everyone on the roll counts exactly once: as seen, as reported or as unaccounted for.
 - "Still inside" accounts for nobody. It's kept as hearsay, but the person stays unaccounted for until they're seen, even if other hearsay puts them at home.
 - A tick never clears hearsay that hadn't reached its warden's screen when they pressed it, however late it arrives or often it's retried.
 - A floor is done when its last person is seen or reported, so one with anyone unaccounted for has no time.
+- A report never shows an unmarked "all accounted for" time for a floor, or a time for the building, with someone in doubt.
 - If two wardens tick the same person, that person counts once, and both ticks are kept.
 - A tick or hearsay belongs to the drill that was on the screen. If that drill has ended it's refused, and never counts toward another.
 - A tick that arrives after its drill has ended is refused, even if it was made in time, and the warden is told.
@@ -30,7 +30,7 @@ The roll call:
 - Hearsay is kept with its drill, and nothing deletes a drill.
 
 A printed report:
-- It leaves out no floor, no person and no hearsay that the report has on the screen.
+- It leaves out no floor, no person, no hearsay and no doubt that the report has on the screen.
 - Each row is printed once, in the order chosen on the screen, whichever page of a table is showing, and with no paging controls. That holds for the Print button and for the browser's own command, from the moment that the report shows.
 
 Starting the app:
@@ -53,6 +53,8 @@ Starting the app:
 - A report also gives the time of each floor's last sighting, which hearsay can't affect.
 - Hearsay that someone is away proves wrong if they're ticked, before it or after. Hearsay that they're at an assembly point proves right if they're ticked there, and wrong if they're only ticked elsewhere. A tick doesn't settle "still inside".
 - After a drill, an officer can mark hearsay that no tick settled as right or wrong. That changes nobody's status or time.
+- Someone is in doubt if their warning stood when the drill ended, unless an officer has marked wrong every piece of hearsay that kept it up. So is someone reported who has standing hearsay that an officer has marked wrong. Undoing a follow-up undoes its effect.
+- A report names everyone in doubt beside its times, and says why. Their floor's "all accounted for" time and the building's are kept, and marked "(in doubt)". The spreadsheet has the reason in its last column.
 - Hearsay that was taken back isn't judged.
 - Printing a report while someone's record is open prints the report, and not the record.
 - Two people on the staff list can't have the same name, department and floor, since a warden couldn't tell them apart.

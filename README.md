@@ -3,7 +3,7 @@
 A roll call for evacuation drills. It merges several assembly points, and keeps people who were seen apart from people who are only said to be elsewhere.
 
 - **Wardens** pick their assembly point on a phone, tick off whoever is in front of them, record hearsay and add visitors.
-- **Safety officers** start a drill, and watch the seen, the reported and the unaccounted for, floor by floor. Afterward a report shows how long each floor took and which hearsay proved wrong.
+- **Safety officers** start a drill, and watch the seen, the reported and the unaccounted for, floor by floor. Afterward a report shows how long each floor took, who is in doubt and which hearsay proved wrong.
 
 NOTES.md has the rules.
 
@@ -54,8 +54,9 @@ And these for what's worked out from a roll (share/):
 - What a screen says it has heard covers all the hearsay that it has about that person, and none that came after.
 - A floor with anyone unaccounted for gets no time. Otherwise its time is that of its last person, and its last arrival is that of the last one seen.
 - Hearsay that someone is away is judged wrong if a tick of them stands. An officer's follow-up decides only what no tick settled, and changes nobody's status or time.
+- Someone is in doubt exactly when they're seen and their warning rests on hearsay that isn't marked wrong, or they're reported and hearsay that stands is marked wrong. The reason says which.
 
-On the page, it's proved that a drill is only ended after a yes in a dialog.
+On the page, it's proved that a drill is only ended after a yes in a dialog, and that the words for a floor's or the building's time end in "(in doubt)" exactly when one of the people that it's given is.
 
 ### Where the proofs stop
 - They end at the server's replies and at the functions in share/. That the page draws those answers, and sends the right arguments, is only tested.
@@ -71,7 +72,7 @@ On the page, it's proved that a drill is only ended after a yes in a dialog.
 
 ## What's only tested
 
-- The rest of the page. That includes drawing the board's warning, sending the number of the drill that it shows and the hearsay that it had at the press, sending just the people whom the officer was warned about, and leaving hearsay that was taken back out of a report's verdicts.
+- The rest of the page. That includes drawing the board's warning, putting those words and the people in doubt in a report and the reasons in its spreadsheet, sending the number of the drill that it shows and the hearsay that it had at the press, sending just the people whom the officer was warned about, and leaving hearsay that was taken back out of a report's verdicts.
 - Each link and button is pressed, on the screens and dialogs that src/controls.tests lists. The Call link's address is read, and not followed.
 - That no reply tells a warden anything of a phone number or an earlier drill's hearsay. Both are private values that only two functions can open, and tests compare a warden's replies with each secret changed.
 - That someone who isn't signed in is refused, and a warden is refused the officers' other queries.

@@ -54,6 +54,7 @@ pub table Status | label: Str {
 
 pub fn Sighting.stands(self) -> Bool { @stamp.withdrawn_by is none }
 pub fn Hearsay.stands(self) -> Bool { @stamp.withdrawn_by is none }
+pub fn Hearsay.is_marked_wrong(self) -> Bool { @finding?.was_right == false }
 
 pub fn Occupant.is_said_to_be_inside(self) -> Bool {
   @hearsay.any(it => it.stands() and it.story.whereabouts is :inside)
@@ -110,7 +111,12 @@ pub fn Occupant.may_have_gone_back_in(self) -> Bool {
 }
 
 // Each "still inside" that no tick has cleared.
-fn Occupant.uncleared_hearsay(self) -> List<Hearsay> {
+pub fn Occupant.uncleared_hearsay(self) -> List<Hearsay> {
+  claim every said in result { @hearsay.has(said) and @is_put_inside_by(said) }
+  claim every said in @hearsay {
+    if @is_put_inside_by(said) { result.has(said) }
+  }
+
   inside = @hearsay.filter(it => it.stands() and it.story.whereabouts is :inside)
   last_heard_id =
     @sightings.filter(it => it.stands()).filter_map(it => it.heard.last_id).max() else return inside

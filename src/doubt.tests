@@ -6,7 +6,7 @@ import ./drills { end_drill }
 import ./employees { cells }
 import ./hearsay { hear }
 import ./main { play }
-import ./sightings { see, sound_small_alarm }
+import ./sightings { see, sound_alarm, sound_small_alarm }
 
 with scenarios, test_tabs
 
@@ -75,5 +75,18 @@ test "a report names who is in doubt and marks their times, until follow-ups set
 
       expect reasons_in_sheet(report) == [ada, ben]
     }
+  })
+}
+
+test "someone in doubt is named even if their floor and the building have no time" {
+  play(() => {
+    (officer, ann, bo) = sound_alarm()
+    see(ann, "Ada")
+    hear(bo, "Ada", :inside)
+    end_drill(officer)
+    report = officer.open_tab("/reports/1")
+    expect times(report)
+      == ["The building was never fully accounted for", "Never: 3 missing", "Never: 1 missing"]
+    expect doubts(report) == ["Ada: {said_inside}"]
   })
 }

@@ -8,7 +8,7 @@ import ./employees { add_floor, hire }
 import ./main { play }
 import ./sightings { see }
 import ./staff_import
-import ./hearsay
+import ./hearsay { hear }
 import ./points
 
 with scenarios, test_tabs
@@ -108,6 +108,21 @@ test "a printout has the times of all 30 floors" {
   })
 }
 
+test "a printout names all 30 people who are in doubt, and marks each floor" {
+  play(() => {
+    officer = tower(30)
+    for level in 0..30 {
+      see(officer, person_on(level))
+      hear(officer, person_on(level), :inside)
+    }
+
+    end_drill(officer)
+    paper = print_report(officer)
+    expect paper.texts(css(".doubts strong")) == List.filled_by(30, person_on)
+    expect paper.texts(css(".floor-times td")).count(it => it.ends_with("(in doubt)")) == 30
+  })
+}
+
 type FloorCount = Int where 1 <= it <= 60
 type StoryCount = Int where 0 <= it <= 3
 
@@ -190,10 +205,11 @@ test "the longest names and notes stay on the sheet, and in their own cells" {
     story = Story { whereabouts: :at_point(place), source: name, note: "w".repeat(300) }
     officer.send(Server.hearsay.record(1, occupant(officer, name).id, story))
     if each(false, true) { see(officer, name) }
+    if each(false, true) { hear(officer, name, :inside) }
     end_drill(officer)
 
     paper = print_report(officer)
     paper.resize(718, 1047)  // A4, inside its margins
-    expect not paper.overflows_horizontally(css("html, main, td, .group, .storey header"))
+    expect not paper.overflows_horizontally(css("html, main, td, .doubts, .group, .storey header"))
   })
 }

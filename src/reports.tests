@@ -163,11 +163,11 @@ test "the spreadsheet has each person once, with all of their ticks and hearsay"
     tab.click("Download CSV")
     sheet = tab.downloads()[0].text()
     expect sheet.lines()[1..] == [
-      `First,Cal,Sales,Seen,60,Car park by bo at 1:00,"At Car park, says Ada (right)"`,
-      `First,Dan,Legal,Reported,,,"Off sick, says Cal (unchecked)"`,
-      `First,Eve,Legal,Reported,,,"On leave, says Cal (unchecked)"`,
-      `"Ground","Ada","Sales","Seen","60","Green by ann at 1:00; Car park by bo at 4:30",""`,
-      `Ground,Bea,Sales,Seen,210,Car park by bo at 3:30,"Working from home, says Cal (wrong)"`,
+      `First,Cal,Sales,Seen,60,Car park by bo at 1:00,"At Car park, says Ada (right)",`,
+      `First,Dan,Legal,Reported,,,"Off sick, says Cal (unchecked)",`,
+      `First,Eve,Legal,Reported,,,"On leave, says Cal (unchecked)",`,
+      `"Ground","Ada","Sales","Seen","60","Green by ann at 1:00; Car park by bo at 4:30","",""`,
+      `Ground,Bea,Sales,Seen,210,Car park by bo at 3:30,"Working from home, says Cal (wrong)",`,
     ]
   })
 }

@@ -1,10 +1,11 @@
 // How long each floor took, with a mark for the moment that each person was accounted for.
 import fields
 import extra/data_table
-import ../../share/doubt { is_in_doubt }
+import ../../share/doubt { doubt_about, is_in_doubt }
 import ../../share/occupant { Occupant }
 import ../../share/tally { FloorRoll, Tally, by_floor }
 import ../../share/timing { all_accounted_after, last_arrival_after }
+import ./drill_parts { by_name }
 import ./printing { screen_paging }
 import ./stopwatch { stopwatch }
 
@@ -57,6 +58,7 @@ pub view FloorTimes(people: [Occupant]) {
       <h2>"How long each floor took"</h2>
       <p>{summary(people)} " A dot is someone seen, and a ring is someone only reported."</p>
     </hgroup>
+    if is_anyone_in_doubt(people) { <Doubts people={people}/> }
     <data_table.Table table={@table} label="Floor times">
       view cell(row, field) {
         match field {
@@ -94,7 +96,22 @@ fn all_accounted_text(people: [Occupant]) -> Text? {
     if has_doubt { result == "{stopwatch(after)} (in doubt)" } else { result == stopwatch(after) }
   }
 
-  stopwatch(try all_accounted_after(people))
+  took = stopwatch(try all_accounted_after(people))
+  if is_anyone_in_doubt(people) { "{took} (in doubt)" } else { took }
+}
+
+fn is_anyone_in_doubt(people: [Occupant]) -> Bool { people.any(it => doubt_about(it) is not none) }
+
+view Doubts(people: [Occupant]) {
+  <div class="alert warning doubts">
+    <h3>"In doubt"</h3>
+    <ul>
+      for person in by_name(people) {
+        doubt = doubt_about(person) else continue
+        <li><strong>{person.label()}</strong>": {doubt.reason}"</li>
+      }
+    </ul>
+  </div>
 }
 
 // This ends at the whole minute after the last mark, however late the drill itself was ended.
@@ -107,7 +124,13 @@ view Timeline(people: [Occupant], span: Duration) {
   <svg class="timeline" aria-hidden="true">
     <line x1="0" x2="100%" y1="50%" y2="50%"/>
     if all_accounted_after(people) is some(took) {
-      <rect class="is-seen" width="{percent(took, span)}%" height="100%" rx="4"/>
+      <rect
+        class="is-seen"
+        class.in-doubt={is_anyone_in_doubt(people)}
+        width="{percent(took, span)}%"
+        height="100%"
+        rx="4"
+      />
     } else {
       <rect class="is-unaccounted" width="100%" height="100%" rx="4"/>
     }

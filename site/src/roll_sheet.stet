@@ -1,5 +1,6 @@
 // A drill's roll as a spreadsheet, for the fire log book.
 import csv
+import ../../share/doubt { doubt_about }
 import ../../share/occupant { Occupant }
 import ../../share/tally { by_floor }
 import ../../share/verdict { outcome }
@@ -9,7 +10,7 @@ import ./stopwatch { stopwatch }
 pub fn roll_sheet(people: [Occupant]) -> Text {
   var sheet = csv.Writer.for_people(',')
   sheet.write_row([
-    "Floor", "Name", "Department", "Status", "Seconds until seen", "Ticks", "Hearsay",
+    "Floor", "Name", "Department", "Status", "Seconds until seen", "Ticks", "Hearsay", "In doubt",
   ])
   for group in by_floor(by_name(people)) {
     for person in group.people { sheet.write_row(cells(person)) }
@@ -36,5 +37,6 @@ fn cells(person: Occupant) -> List<Text> {
     seconds,
     ticks.join("; "),
     stories.join("; "),
+    doubt_about(person)?.reason else "",
   ]
 }
