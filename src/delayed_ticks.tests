@@ -58,6 +58,24 @@ test "a delayed tick clears the hearsay that was on its screen, and not a second
   })
 }
 
+test "a delayed tick keeps its screen's point, though its account has moved" {
+  play(() => {
+    (officer, ann, _) = sound_small_alarm()
+    (phone, second_phone) = (ann.open_tab("/"), ann.open_tab("/", browser: "second"))
+    phone.set_network(:offline)
+    phone.click("I see Ada")
+    second_phone.click("Your assembly point")
+    second_phone.click("Quay")
+    expect second_phone.is_visible("You're at Quay") and phone.is_visible("You're at Green")
+    phone.set_network(:ok)
+    wait(10s)
+    second_phone.click("I see Ben")
+    expect occupant(officer, "Ada").sightings.map(it => it.point) == ["Green"]
+    expect occupant(officer, "Ben").sightings.map(it => it.point) == ["Quay"]
+    expect phone.is_visible("You're at Quay")
+  })
+}
+
 type Trouble = no_signal | slow_request | lost_requests | lost_replies | repeated_request
 
 table network_with(trouble: Trouble) -> NetworkMode {
