@@ -86,7 +86,7 @@ table network_with(trouble: Trouble) -> NetworkMode {
   :repeated_request => :repeat(5s)
 }
 
-type Event = say_inside | say_at_home | take_back_hearsay(u8) | take_back_tick(u8)
+type Event = say_inside | say_at_home | take_back_hearsay(u8) | take_back_tick(u8) | move_post
 type Events = List<Event> where it.size <= 3
 
 // Ann's screen has caught up with `before` when she presses, and `meanwhile` follows the press.
@@ -95,8 +95,8 @@ type Presses = List<Press> where 2 <= it.size <= 4
 
 // What has been recorded about Ada. A tick lists the hearsay that was on its screen, by position.
 data Told { is_inside: Bool, stands: Bool = true }
-data Ticked { on_screen: List<Int>, stands: Bool = true }
-data Model { hearsay: List<Told> = [], ticks: List<Ticked> = [] }
+data Ticked { point: Text, on_screen: List<Int>, stands: Bool = true }
+data Model { post: Text = "Green", hearsay: List<Told> = [], ticks: List<Ticked> = [] }
 
 fn Model.warns(self) -> Bool {
   standing = @ticks.filter(it => it.stands)
@@ -108,7 +108,7 @@ fn Model.warns(self) -> Bool {
   false
 }
 
-fn Model.act(edit self, officer: TestClient, event: Event) {
+fn Model.act(edit self, officer: TestClient, ann: TestClient, event: Event) {
   match event {
     :say_inside | :say_at_home => {
       hear(officer, "Ada", if event is :say_inside { :inside } else { :at_home })
@@ -124,6 +124,10 @@ fn Model.act(edit self, officer: TestClient, event: Event) {
       take_back_tick(officer, "Ada", position)
       @ticks[position].stands = false
     }
+    :move_post => {
+      @post = if @post == "Green" { "Quay" } else { "Green" }
+      ann.send(Server.sightings.take_post(1, @post))
+    }
   }
 }
 
@@ -135,22 +139,26 @@ test "a tick goes by what its screen had at the press, however it's delayed or r
     (board, phone) = (officer.open_tab("/"), ann.open_tab("/"))
     var model = Model {}
     for press in presses {
-      for event in press.before { model.act(officer, event) }
+      for event in press.before { model.act(officer, ann, event) }
 
       // Once she has ticked Ada, she only gets the button again while there's a warning.
-      if model.ticks.any(it => it.stands) and not model.warns() { model.act(officer, :say_inside) }
+      if model.ticks.any(it => it.stands) and not model.warns() {
+        model.act(officer, ann, :say_inside)
+      }
 
       wait(2s)
       phone.set_network(network_with(press.trouble))
       phone.click("I see Ada")
-      pressed = Ticked { on_screen: List.filled_by(model.hearsay.size, i => i) }
-      for event in press.meanwhile { model.act(officer, event) }
+      pressed = Ticked { point: model.post, on_screen: List.filled_by(model.hearsay.size, i => i) }
+      for event in press.meanwhile { model.act(officer, ann, event) }
       wait(15s)
       phone.set_network(:ok)
       wait(15s)
       model.ticks.push(pressed)
 
-      expect occupant(officer, "Ada").sightings.size == model.ticks.size
+      expect occupant(officer, "Ada").sightings.map(it => it.point)
+        == model.ticks.map(it => it.point)
+      expect phone.is_visible("You're at {model.post}")
       expect board.is_visible(warning) == model.warns()
       expect phone.is_visible("Seen, then said to be inside") == model.warns()
     }
