@@ -1,10 +1,9 @@
 # Notes
 
 ## Open questions
-1. **Do wardens ever share an account?** An account has one assembly point. If it's moved on a second phone, the first phone's ticks get the new point, even those on their way. That can make hearsay about a point look right or wrong. Instead, each phone could have its own point.
-2. **Should there be a limit on what one warden records?** There's none, and nothing is ever deleted. With a script, one account adds 10,000 pieces of hearsay in 3 seconds, which makes the roll and its report 25 MB for good. A limit, such as 20 for each warden about each person, would mean that a tick or hearsay can be refused. Visitors would need one too.
-3. **What should a report say if the server's clock was changed during the drill?** Today its times follow the clock with no warning. After an hour's step back, a tick at 3:00 shows as 0:00, and as -3420 seconds in the spreadsheet. Instead, the report could say that its times can't be trusted when they run backward.
-4. **Should an import ask about a name that's already listed with another floor or department?** Today it adds a second person, so importing a newer sheet after someone has moved puts them on the roll twice. Asking would slow down a list that has real namesakes.
+1. **Should there be a limit on what one warden records?** There's none, and nothing is ever deleted. With a script, one account adds 10,000 pieces of hearsay in 3 seconds, which makes the roll and its report 25 MB for good. A limit, such as 20 for each warden about each person, would mean that a tick or hearsay can be refused. Visitors would need one too.
+2. **What should a report say if the server's clock was changed during the drill?** Today its times follow the clock with no warning. After an hour's step back, a tick at 3:00 shows as 0:00, and as -3420 seconds in the spreadsheet. Instead, the report could say that its times can't be trusted when they run backward.
+3. **Should an import ask about a name that's already listed with another floor or department?** Today it adds a second person, so importing a newer sheet after someone has moved puts them on the roll twice. Asking would slow down a list that has real namesakes.
 
 ## Rules that always hold
 Who may see and do what:
@@ -40,7 +39,8 @@ Starting the app:
 
 ## Other rules
 - A drill's roll is the staff list as it was when the drill started. Later changes to the building or the list only affect later drills.
-- A warden chooses an assembly point afresh in each drill, and can move. Each tick keeps the point that its account had chosen when it arrived.
+- An account has one post, which it chooses afresh in each drill before ticking, and can move. A screen shows the new point once the server has the move.
+- A tick keeps the point that its screen showed when it was pressed. A point that the drill hasn't got is refused.
 - A tick clears the "still inside" hearsay that had reached its screen. While any stands that no standing tick has cleared, someone who is seen stays seen, and has a warning on the board, on the wardens' lists and at the drill's end.
 - A tick that was saved before the app kept what its screen had clears whatever was recorded before it.
 - A tick never moves a row of a warden's list. Someone whom the warden has hidden comes back to their place if they need another tick, and stays until they're hidden again.

@@ -30,14 +30,14 @@ Wardens need a signal at the assembly point. A tick is retried for 30 seconds, a
 - Only an officer changes the building or the staff list, starts or ends a drill, or follows up hearsay. Everyone on the staff list has a floor.
 - Only one drill is under way at a time. Once it has ended, its roll, ticks and hearsay never change.
 - A tick or hearsay is about someone on its drill's roll, and has the name of whoever recorded it, and the time. It's never erased or reworded, and only that warden or an officer can take it back.
-- A tick has the assembly point that its warden last chose in that drill.
+- A tick has one of its drill's assembly points, and is from a warden who has chosen a post in that drill.
 - A new tick can only clear hearsay about that person that's already on record.
 - Recording hearsay, or taking it back, never adds or changes a tick.
 
 These for each call (src/drills.stet, sightings.stet, hearsay.stet, visitors.stet, reports.stet, account.stet and people.stet):
 - A drill starts exactly when none is under way, and there's an assembly point and someone on the staff list. It puts that whole list on its roll, each person on their own floor, and nobody else.
 - A tick or hearsay for a drill that has ended is refused, and neither ever lands on another drill or person than the one it names.
-- A warden can choose any of the drill's assembly points, and can then tick anyone on the roll. The tick is added whatever others have recorded, and keeps what it says its screen had heard, unless that's made up, when it's refused.
+- A warden can choose any of the drill's assembly points, and can then tick anyone on the roll. The tick is added whatever others have recorded, and moves nobody's post. It keeps the point and the last piece of hearsay that its screen sent, and is refused if either is made up.
 - Hearsay about anyone on the roll is accepted, unless it names an assembly point that the drill hasn't got. It's kept as it was told.
 - Whoever may take back a tick or hearsay can, and that changes no other.
 - Adding a visitor puts one new person on that drill's roll, with the name and floor that were given. Neither that nor choosing an assembly point changes any tick or hearsay.
@@ -72,7 +72,7 @@ On the page, it's proved that a drill is only ended after a yes in a dialog, and
 
 ## What's only tested
 
-- The rest of the page. That includes drawing the board's warning, putting those words and the people in doubt in a report and the reasons in its spreadsheet, sending the number of the drill that it shows and the hearsay that it had at the press, sending just the people whom the officer was warned about, and leaving hearsay that was taken back out of a report's verdicts.
+- The rest of the page. That includes drawing the board's warning, putting those words and the people in doubt in a report and the reasons in its spreadsheet, sending the number of the drill that it shows and the point and hearsay that it had at the press, sending just the people whom the officer was warned about, and leaving hearsay that was taken back out of a report's verdicts.
 - Each link and button is pressed, on the screens and dialogs that src/controls.tests lists. The Call link's address is read, and not followed.
 - That no reply tells a warden anything of a phone number or an earlier drill's hearsay. Both are private values that only two functions can open, and tests compare a warden's replies with each secret changed.
 - That someone who isn't signed in is refused, and a warden is refused the officers' other queries.

@@ -74,7 +74,7 @@ test "a warden can't tell what was said in an earlier drill" with scenarios {
     start_drill(officer)
     try_wardens_calls(bo, 2, "Ada")
     for outsider in [copy bo, anonymous()] {
-      expect outsider.send(Server.sightings.tick(1, ada, nothing_heard)) fails _
+      expect outsider.send(Server.sightings.tick(1, ada, "Green", nothing_heard)) fails _
     }
 
     try_officers_calls(bo)
@@ -87,13 +87,13 @@ fn from_cal(whereabouts: Whereabouts) -> Story { Story { whereabouts, source: "C
 // in one of these replies or refusals.
 fn try_wardens_calls(warden: TestClient, number: Int, name: Str) {
   id = occupant(warden, name).id
-  expect warden.send(Server.sightings.tick(number, id, nothing_heard)) fails _
+  expect warden.send(Server.sightings.tick(number, id, "Green", nothing_heard)) fails _
   expect warden.send(Server.sightings.take_post(number, "Pub")) fails _
   expect warden.send(Server.hearsay.record(number, id, from_cal(:at_point("Pub")))) fails _
   expect warden.send(Server.visitors.add(number, name, "Ground")) fails _
 
   warden.send(Server.sightings.take_post(number, "Green"))
-  warden.send(Server.sightings.tick(number, id, nothing_heard))
+  warden.send(Server.sightings.tick(number, id, "Green", nothing_heard))
   warden.send(Server.hearsay.record(number, id, from_cal(:at_home)))
   person = occupant(warden, name)
   warden.send(Server.sightings.withdraw(number, id, person.sightings[0].id))

@@ -86,7 +86,7 @@ test "wherever someone who has a namesake is named, it says which of them is mea
 
     people = current_roll(officer).people
     for person in people {
-      officer.send(Server.sightings.tick(1, person.id, person.heard()))
+      officer.send(Server.sightings.tick(1, person.id, "Green", person.heard()))
     }
 
     story = Story { whereabouts: :inside, source: "Cal" }

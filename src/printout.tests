@@ -155,7 +155,7 @@ fn check_printout(floor_count: FloorCount, stories_each: StoryCount, screen: Scr
     }
 
     wait(1s)
-    officer.send(Server.sightings.tick(1, person.id, person.heard()))
+    officer.send(Server.sightings.tick(1, person.id, "Green", person.heard()))
   }
 
   end_drill(officer)

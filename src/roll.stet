@@ -23,7 +23,7 @@ pub data Roll {
   lasted: time.Milliseconds?,
   floors: List<Floor>,
   stations: List<Station>,
-  my_point: Text?,
+  my_point: PlaceName?,
   people: List<Occupant>,
 }
 

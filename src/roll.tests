@@ -25,7 +25,7 @@ type Lag = Int where 0 <= it <= 2
 
 type Action =
   | take_post(Caller, Point)
-  | tick(Caller, Person, pieces_behind: Lag)
+  | tick(Caller, Person, Point, pieces_behind: Lag)
   | hear_at_home(Caller, Person)
   | hear_inside(Caller, Person)
   | take_back(Caller, u8)
@@ -96,11 +96,13 @@ fn act(edit model: Model, clients: [TestClient], action: Action) {
       clients[Int(caller)].send(Server.sightings.take_post(number, point.label))
       model.posts[Int(caller)] = point
     }
-    :tick(caller, person, pieces_behind) => {
+    :tick(caller, person, point, pieces_behind) => {
       var shown = find(people, person)
       shown.hearsay.truncate(max(0, shown.hearsay.size - pieces_behind))
-      reply = clients[Int(caller)].post_call(Server.sightings.tick(number, shown.id, shown.heard()))
-      if model.posts[Int(caller)] is some(point) {
+      reply = clients[Int(caller)].post_call(
+        Server.sightings.tick(number, shown.id, point.label, shown.heard())
+      )
+      if model.posts[Int(caller)] is not none {
         for index in model.hearsay_indexes(number, person)[..shown.hearsay.size] {
           model.on_screen.push((model.entries.size, index))
         }
@@ -139,7 +141,7 @@ fn act(edit model: Model, clients: [TestClient], action: Action) {
     :act_on_last_drill(caller, person) => {
       (client, id) = (clients[Int(caller)], find(people, person).id)
       expect client.send(Server.sightings.take_post(number - 1, "Green")) fails _
-      expect client.send(Server.sightings.tick(number - 1, id, nothing_heard)) fails _
+      expect client.send(Server.sightings.tick(number - 1, id, "Green", nothing_heard)) fails _
       expect client.send(Server.hearsay.record(number - 1, id, story(:at_home))) fails _
     }
     :end_and_start(warned_of_ada, warned_of_bea) => {
@@ -217,6 +219,10 @@ test "the server agrees with a plain list of what was recorded" (actions: Action
     for action in actions {
       act(edit model, clients, action)
       compare(model, clients[0])
+    }
+
+    for i, client in clients {
+      expect current_roll(client).my_point == model.posts[i]?.label
     }
   })
 }

@@ -93,11 +93,13 @@ pub fn only_withdrawn<T: Copy + Owned + Equal>(
   })
 }
 
-pub fn ticked_at_post(before: State, after: State) -> Bool {
+pub fn ticked_at_a_point(before: State, after: State) -> Bool {
   after.sightings.all_changes(before.sightings, (key, old_tick, new_tick) => {
     old_tick is not none
       or (new_tick is some(made)
-        and before.posts.get((key.0, made.warden_id)) == made.content.point)
+        and before.posts.has((key.0, made.warden_id))
+        and before.drills.get(key.0) is some(drill)
+        and drill.points.has(made.content.point))
   })
 }
 

@@ -27,7 +27,14 @@ export mutation take_post(edit db: State, edit tx: Tx, number: Int, point: Place
 }
 
 // A tick can arrive long after it was pressed, so it brings what its screen had then.
-export mutation tick(edit db: State, edit tx: Tx, number: Int, person_id: Text, heard: Heard) {
+export mutation tick(
+  edit db: State,
+  edit tx: Tx,
+  number: Int,
+  person_id: Text,
+  point: PlaceName,
+  heard: Heard,
+) {
   // A tick from a screen that shows an earlier drill is refused.
   claim if not (old db).is_running(number) { fails }
 
@@ -42,13 +49,15 @@ export mutation tick(edit db: State, edit tx: Tx, number: Int, person_id: Text, 
     == ((old db).is_running(number)
       and (old db).roll.row((number, person_id)) is not none
       and (old db).posts.row((number, tx.user_id)) is not none
+      and (old db).drills.row(number) is some(drill)
+      and drill.points.has(point)
       and is_real_hearsay)
   claim if succeeds {
     any id: Text {
       (old db).sightings.row((number, person_id, id)) is none
         and db.sightings.row((number, person_id, id)) is some(made)
         and made.warden_id == tx.user_id
-        and (old db).posts.row((number, tx.user_id)) == made.content.point
+        and made.content.point == point
         and made.content.heard == heard
         and made.withdrawn_by is none
         and db.sightings.differs_only_at((old db).sightings, (number, person_id, id))
@@ -62,9 +71,14 @@ export mutation tick(edit db: State, edit tx: Tx, number: Int, person_id: Text, 
     }
   }
 
+  // It never moves its warden's post.
+  claim identical(db, State { ..old db, sightings: db.sightings })
+
   access.check_on_roll(db, number, person_id)
-  point =
-    db.posts.get((number, tx.user_id)) else fail calls.invalid("Choose your assembly point first.")
+  access.check_point(db, number, point)
+  if not db.posts.has((number, tx.user_id)) {
+    fail calls.invalid("Choose your assembly point first.")
+  }
 
   // A made-up id could clear hearsay that's yet to be recorded.
   if heard.last_id is some(id) and not db.hearsay.has((number, person_id, id)) {

@@ -31,8 +31,9 @@ pub const nothing_heard = Heard { last_id: none }
 
 // Ticks them from a screen that's up to date.
 pub fn see(warden: TestClient, name: Str) {
-  person = occupant(warden, name)
-  warden.send(Server.sightings.tick(current_roll(warden).number, person.id, person.heard()))
+  (shown, person) = (current_roll(warden), occupant(warden, name))
+  point = shown.my_point else "Green"
+  warden.send(Server.sightings.tick(shown.number, person.id, point, person.heard()))
 }
 
 pub fn take_back_tick(client: TestClient, name: Str, position: Int) {
@@ -46,10 +47,11 @@ test "someone whom two wardens tick at once counts once, and both ticks are kept
   play(() => {
     (officer, ann, bo) = sound_alarm()
     (wardens, ada) = ([ann, bo], occupant(officer, "Ada").id)
+    points = ["Green", "Car park"]
     simulate(only: [], () => {
       _ = tasks.map_index(
         2,
-        i => wardens[i].post_call(Server.sightings.tick(1, ada, nothing_heard)),
+        i => wardens[i].post_call(Server.sightings.tick(1, ada, points[i], nothing_heard)),
       )
     })
 
@@ -62,7 +64,7 @@ test "someone whom two wardens tick at once counts once, and both ticks are kept
 test "a tick for an earlier drill is refused, even from a warden who is posted in this one" {
   play(() => {
     (officer, ann, _) = sound_alarm()
-    stale_tick = Server.sightings.tick(1, occupant(ann, "Ada").id, nothing_heard)
+    stale_tick = Server.sightings.tick(1, occupant(ann, "Ada").id, "Green", nothing_heard)
     end_drill(officer)
     start_drill(officer)
     expect see(ann, "Ada") fails e and e.message == "Choose your assembly point first."
@@ -106,7 +108,7 @@ test "a tick that races the end of its drill is in the saved totals, or else is 
     everyone = current_roll(officer).people.map(it => it.id)
     replies = simulate(only: [], () => tasks.map_index(2, i => {
       if i == 0 {
-        return ann.post_call(Server.sightings.tick(1, everyone[0], nothing_heard))
+        return ann.post_call(Server.sightings.tick(1, everyone[0], "Green", nothing_heard))
       }
 
       officer.post_call(Server.drills.finish(1, everyone))
@@ -142,11 +144,14 @@ test "a stranger, a made-up person and a made-up place are refused" {
   play(() => {
     (_, ann, _) = sound_alarm()
     ada = occupant(ann, "Ada").id
-    expect anonymous().send(Server.sightings.tick(1, ada, nothing_heard)) fails e
+    expect anonymous().send(Server.sightings.tick(1, ada, "Green", nothing_heard)) fails e
       and e.kind is :signed_out
-    expect ann.send(Server.sightings.tick(1, "nobody", nothing_heard)) fails e
+    expect ann.send(Server.sightings.tick(1, "nobody", "Green", nothing_heard)) fails e
       and e.kind is :not_found
-    expect ann.send(Server.sightings.tick(2, ada, nothing_heard)) fails e and e.kind is :not_found
+    expect ann.send(Server.sightings.tick(2, ada, "Green", nothing_heard)) fails e
+      and e.kind is :not_found
+    expect ann.send(Server.sightings.tick(1, ada, "Pub", nothing_heard)) fails e
+      and e.message == "That isn't one of this drill's assembly points."
     expect ann.send(Server.sightings.take_post(1, "Pub")) fails e and e.kind is :invalid
   })
 }
@@ -156,7 +161,7 @@ test "a tick can't claim to have heard made-up hearsay, or someone else's" {
     (_, ann, bo) = sound_alarm()
     hear(bo, "Bea", :inside)
     heard = each(Heard { last_id: "z" }, occupant(ann, "Bea").heard())
-    expect ann.send(Server.sightings.tick(1, occupant(ann, "Ada").id, heard)) fails e
+    expect ann.send(Server.sightings.tick(1, occupant(ann, "Ada").id, "Green", heard)) fails e
       and e.kind is :not_found
   })
 }
@@ -168,7 +173,7 @@ test "a tick that races word that they're inside never clears it" {
     simulate(only: [], () => {
       _ = tasks.map_index(2, i => {
         if i == 0 {
-          return ann.post_call(Server.sightings.tick(1, ada.id, ada.heard()))
+          return ann.post_call(Server.sightings.tick(1, ada.id, "Green", ada.heard()))
         }
 
         bo.post_call(Server.hearsay.record(1, ada.id, Story {
@@ -185,7 +190,7 @@ test "a tick that races word that they're inside never clears it" {
 test "a tick is saved once through crashes and lost replies, and outlasts a restart" {
   play(() => {
     (officer, ann, _) = sound_alarm()
-    ticking = Server.sightings.tick(1, occupant(ann, "Ada").id, nothing_heard)
+    ticking = Server.sightings.tick(1, occupant(ann, "Ada").id, "Green", nothing_heard)
     same_call = ann.with_header("idempotency-key", "first-tick")
     _ = simulate(() => same_call.post_call(ticking))
     same_call.send(ticking)

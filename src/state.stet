@@ -159,8 +159,8 @@ pub State is saved_state.Stored {
     proved require kept_signed
 
     kept_at_post = tx.keeps_rule(
-      "a new tick has the assembly point that its warden chose in that drill",
-      rules.ticked_at_post(before, after),
+      "a new tick has one of its drill's assembly points, and a warden who has a post",
+      rules.ticked_at_a_point(before, after),
     )
     proved require kept_at_post
 

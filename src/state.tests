@@ -16,7 +16,7 @@ const started = Drill {
   started_at: Moment.epoch(),
   started_by: "olga",
   floors: [],
-  points: [],
+  points: ["Green", "Car park"],
 }
 
 const ended = Drill {
@@ -123,9 +123,11 @@ test "a new statement has its own warden's name and the present time" {
   expect not is_allowed("ann", db => db.sightings.put((2, "ada", "b"), postdated))
 }
 
-test "a new tick has the assembly point that its warden chose in that drill" {
+test "a new tick has one of its drill's assembly points, and a warden who has a post" {
   elsewhere = Statement<Tick> { ..anns_tick, content: Tick { ..on_green, point: "Car park" } }
-  expect not is_allowed("ann", db => db.sightings.put((2, "ada", "b"), elsewhere))
+  expect is_allowed("ann", db => db.sightings.put((2, "ada", "b"), elsewhere))
+  nowhere = Statement<Tick> { ..anns_tick, content: Tick { ..on_green, point: "Pub" } }
+  expect not is_allowed("ann", db => db.sightings.put((2, "ada", "b"), nowhere))
   unposted = Statement<Tick> { ..anns_tick, warden_id: "bo" }
   expect not is_allowed("bo", db => db.sightings.put((2, "ada", "b"), unposted))
 }

@@ -31,9 +31,10 @@ await withServer(settings, async (log) => {
 
   await admin("staff_import/load_sample");
   const number = await admin("drills/start", { scenario: "" });
-  await ann("sightings/take_post", { number, point: "North car park" });
+  const point = "North car park";
+  await ann("sightings/take_post", { number, point });
   const amara = (await ann("drills/current")).people.find(({ name }) => name == "Amara Okafor");
-  await ann("sightings/tick", { number, person_id: amara.id, heard: { last_id: null } });
+  await ann("sightings/tick", { number, person_id: amara.id, point, heard: { last_id: null } });
 
   const { people } = await admin("drills/current");
   const ticked = people.filter((person) => person.sightings.length > 0);

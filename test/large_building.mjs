@@ -9,6 +9,7 @@ import { newCaller, waitFor, withServer } from "./built_server.mjs";
 const [headcount, floorCount, pairCount] = [2000, 20, 10];
 const points = ["Green", "Car park"];
 const story = { whereabouts: "at_home", source: "Cal", note: "" };
+const heard = { last_id: null };
 const admin = { email: "admin@example.com", password: randomUUID() };
 const officer = newCaller();
 
@@ -46,14 +47,13 @@ async function invitePairs(log) {
 }
 
 async function tickShare(number, people, pair, first) {
-  const both = (name, args) => pair.map(({ call }) => call(name, args));
   await Promise.all(pair.map(({ call, point }) => call("sightings/take_post", { number, point })));
   for (let position = first, done = 0; position < headcount; position += pairCount, done++) {
     const about = { number, person_id: people[position].id };
-    const calls = both("sightings/tick", { ...about, heard: { last_id: null } });
+    const calls = pair.map(({ call, point }) => call("sightings/tick", { ...about, point, heard }));
     if (isTalkedAbout(position)) calls.push(officer("hearsay/record", { ...about, story }));
     await Promise.all(calls);
-    if (done % 50 == 0) await Promise.all(both("drills/current"));
+    if (done % 50 == 0) await Promise.all(pair.map(({ call }) => call("drills/current")));
   }
 }
 

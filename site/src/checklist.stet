@@ -4,13 +4,14 @@ import icons { Icon }
 import text_search
 import unicode
 import ../../share/occupant { Occupant }
+import ../../share/texts { PlaceName }
 import ../../src/roll { Roll }
 import ../../src/sightings
 import ./drill_parts { by_name, evidence }
 import ./person_dialog { PersonDialog }
 import ./visitor_dialog { VisitorDialog }
 
-pub view Checklist(roll: Roll) {
+pub view Checklist(roll: Roll, point: PlaceName) {
   var search = ""
   var hidden_ids = Set<Text>()
   var opened_id: Text? = none
@@ -60,7 +61,12 @@ pub view Checklist(roll: Roll) {
   </div>
   <ul class="checklist">
     for person in @shown {
-      <ChecklistRow number={roll.number} person={person} on.open={@opened_id = person.id}/>
+      <ChecklistRow
+        number={roll.number}
+        point={point}
+        person={person}
+        on.open={@opened_id = person.id}
+      />
     }
   </ul>
   if @shown.is_empty() {
@@ -89,7 +95,7 @@ fn matches(person: Occupant, search: Str) -> Bool {
   unicode.words(search).all(word => text_search.contains(label, word))
 }
 
-view ChecklistRow(number: Int, person: Occupant, on.open) {
+view ChecklistRow(number: Int, point: PlaceName, person: Occupant, on.open) {
   <li class="is-{person.status().name}">
     <strong>{person.name}</strong>
     <small class="muted">{person.department_and_floor()}</small>
@@ -101,13 +107,13 @@ view ChecklistRow(number: Int, person: Occupant, on.open) {
         <Icon name={icons.message_circle}/>"Hearsay"
       }
     </button>
-    <TickButton number={number} person={person}/>
+    <TickButton number={number} point={point} person={person}/>
   </li>
 }
 
 // A tick only shows once the server has it. The button stays after another warden's tick, since
 // this warden's is worth keeping too.
-view TickButton(number: Int, person: Occupant) {
+view TickButton(number: Int, point: PlaceName, person: Occupant) {
   live needs_tick = person.needs_tick()
   live is_sending = Server.sightings.tick.pending.any(
     call => call.args.number == number and call.args.person_id == person.id
@@ -122,7 +128,7 @@ view TickButton(number: Int, person: Occupant) {
       class="tick"
       class.primary={@needs_tick}
       aria-label="I see {person.label()}"
-      on.click={Server.sightings.tick(number, person.id, person.heard())}
+      on.click={Server.sightings.tick(number, person.id, point, person.heard())}
     >
       if @needs_tick { "Here" } else { "Here too" }
     </button>

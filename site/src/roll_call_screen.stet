@@ -24,7 +24,7 @@ pub view RollCall(current: Roll?) {
       <DrillBanner roll={roll}/>
       if roll.my_point is some(point) {
         <Post roll={roll} point={point}/>
-        <Checklist roll={roll} key={roll.number}/>
+        <Checklist roll={roll} point={point} key={roll.number}/>
       } else {
         <PostChooser roll={roll}/>
       }
