@@ -1,7 +1,7 @@
 import test_tabs { css }
 import server/scenarios
 import ./account { joined, signed_in }
-import ./drills { current_roll, occupant, open_office, start_drill }
+import ./drills { current_roll, occupant, open_office, open_small_office, start_drill }
 import ./employees { add_floor, cells, hire }
 import ./main { play }
 
@@ -112,5 +112,34 @@ test "whatever columns a sheet has, it's imported or refused with no number sent
     } else {
       expect reply.contains("Nobody was added.")
     }
+  })
+}
+
+test "a sheet that has listed people on another floor or in another department is refused"
+    with test_tabs {
+  play(() => {
+    officer = open_small_office()
+    before = officer.send(Server.employees.list())
+    tab = officer.open_tab("/staff")
+    tab.click("Import")
+    tab.type("Rows", "ada, Ground, Sales\nBen, Ground, Accounts\nCy, First, Sales")
+    tab.click("Add them")
+    expect officer.send(Server.employees.list()) == before
+    expect tab.is_visible(
+      "Already listed with another floor or department: Ada (First, Sales), Ben (Ground, Post). If they've moved, edit them under Staff. If they're two people, include both rows. Nobody was added."
+    )
+  })
+}
+
+test "a namesake is added beside the listed person's row, and later sheets needn't have both" {
+  play(() => {
+    officer = open_small_office()
+    for rows in ["Ada, First, Sales\nAda, Ground, Sales", "Ada, Ground, Sales\nCy, First, Sales"] {
+      expect officer.send(Server.staff_import.add_rows(rows))
+        == Imported { added: 1, already_listed: 1 }
+    }
+
+    expect officer.send(Server.employees.list()).map(it => it.details.name)
+      == ["Ada", "Ben", "Ada", "Cy"]
   })
 }
