@@ -143,3 +143,51 @@ test "a namesake is added beside the listed person's row, and later sheets needn
       == ["Ada", "Ben", "Ada", "Cy"]
   })
 }
+
+// With so few choices, rows often share a name.
+data Row { is_ada: Bool, is_upstairs: Bool, is_in_sales: Bool }
+type Rows = List<Row> where 1 <= it.size <= 5
+
+fn Row.cells(self) -> List<Text> {
+  var written: List<Text> = [
+    if @is_ada { "Ada Li" } else { "Ben" },
+    if @is_upstairs { "First" } else { "Ground" },
+  ]
+  if @is_in_sales { written.push("Sales") }
+  written
+}
+
+fn Row.label(self) -> Text { "{@cells()[0]} ({@cells()[1..].join(", ")})" }
+
+fn once_each(rows: [Row]) -> List<Row> {
+  var kept = List<Row>()
+  for row in rows {
+    if not kept.has(row) { kept.push(row) }
+  }
+
+  kept
+}
+
+test "a listed person only gains a namesake from a sheet that has their own row too" (
+  older: Rows,
+  newer: Rows,
+) {
+  (listed, sheet) = (once_each(older), once_each(newer))
+  newcomers = sheet.filter(it => not listed.has(it))
+  unclear =
+    listed.filter(row => not sheet.has(row) and newcomers.any(it => it.is_ada == row.is_ada))
+  play(() => {
+    officer = signed_in("admin")
+    for level, name in ["Ground", "First"] { _ = add_floor(officer, name, level) }
+    _ = officer.send(
+      Server.staff_import.add_rows(listed.map(it => it.cells().join(",")).join("\n"))
+    )
+
+    respelled = sheet.map(it => it.cells().join(",")).join("\n").upper_ascii().replace(" ", "  ")
+    reply = officer.post_call(Server.staff_import.add_rows(respelled))
+    expect (reply.status() == 200) == unclear.is_empty()
+    expect listed.filter(it => reply.contains(it.label())) == unclear
+    added = if unclear.is_empty() { newcomers.size } else { 0 }
+    expect officer.send(Server.employees.list()).size == listed.size + added
+  })
+}
