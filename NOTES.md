@@ -3,7 +3,6 @@
 ## Open questions
 1. **Should there be a limit on what one warden records?** There's none, and nothing is ever deleted. With a script, one account adds 10,000 pieces of hearsay in 3 seconds, which makes the roll and its report 25 MB for good. A limit, such as 20 for each warden about each person, would mean that a tick or hearsay can be refused. Visitors would need one too.
 2. **What should a report say if the server's clock was changed during the drill?** Today its times follow the clock with no warning. After an hour's step back, a tick at 3:00 shows as 0:00, and as -3420 seconds in the spreadsheet. Instead, the report could say that its times can't be trusted when they run backward.
-3. **Should an import ask about a name that's already listed with another floor or department?** Today it adds a second person, so importing a newer sheet after someone has moved puts them on the roll twice. Asking would slow down a list that has real namesakes.
 
 ## Rules that always hold
 Who may see and do what:
@@ -60,5 +59,6 @@ Starting the app:
 - Two people on the staff list can't have the same name, department and floor, since a warden couldn't tell them apart.
 - Someone who shares their name with another on the roll is always named with their department and floor. Names that differ only in capitals or spaces count as the same.
 - An import skips people who are already listed, and leaves their phone numbers alone. If any row is wrong, or names a floor that the building doesn't have, nobody is added.
+- An import is refused if a row would add someone with the name of a listed person who has no matching row (name, floor and department) in that sheet. The message names each such person with their listed floor and department, and says what to do.
 - An import's third column is the department, which wardens see. So that it can't be a phone number, a row is wrong if that column has text under any heading but "Department", or has seven digits or more under no heading.
 - A floor can't be removed while anyone works on it. A drill needs an assembly point, and someone on the staff list.

@@ -24,6 +24,10 @@ Admins give roles, and can demote or disable each other.
 
 Wardens need a signal at the assembly point. A tick is retried for 30 seconds, and only shows as made once the server has it. The app sounds no alarm and sends no alerts.
 
+## Limits
+
+- A sheet can't say whether someone has moved or has a namesake. So an import is refused if it would add the name of a listed person whose own row isn't in the sheet. If they've moved, edit them under Staff first. If they're two people, include both rows.
+
 ## What's proved
 
 `stet prove` shows these for every change that the server can make (src/state.stet and src/rules.stet):
@@ -76,7 +80,7 @@ On the page, it's proved that a drill is only ended after a yes in a dialog, and
 - Each link and button is pressed, on the screens and dialogs that src/controls.tests lists. The Call link's address is read, and not followed.
 - That no reply tells a warden anything of a phone number or an earlier drill's hearsay. Both are private values that only two functions can open, and tests compare a warden's replies with each secret changed.
 - That someone who isn't signed in is refused, and a warden is refused the officers' other queries.
-- That a valid visitor is accepted, refusing names that are alike, and importing, which includes refusing phone numbers in the place of departments.
+- That a valid visitor is accepted, refusing names that are alike, and importing, which includes refusing phone numbers in the place of departments and a sheet in which someone may have moved.
 - That namesakes are told apart, that a phone shows each name, department and floor whole, and that a tick moves no row of a warden's list.
 - That an officer's valid follow-up is accepted.
 - That a printed report has every floor, person and piece of hearsay, in Chromium only.

@@ -5,8 +5,8 @@ import server/backend { Staff, Tx }
 import ../share/texts { Department, PersonName, Phone }
 import ./employees { Details, label_key }
 import ./floors
-import ./spelling { is_same_name }
-import ./state { SavedFloor, State }
+import ./spelling { is_same_name, name_key }
+import ./state { Employee, SavedFloor, State }
 
 pub data Imported { added: Int, already_listed: Int }
 
@@ -38,9 +38,31 @@ export mutation load_sample(_: Staff, edit db: State, edit tx: Tx) {
 fn add_newcomers(edit db: State, edit tx: Tx, everyone: [Details]) -> Imported {
   listed = Set.of(db.employees.all().values().map(label_key))
   newcomers = everyone.map(it => it.to_saved()).filter(it => not listed.has(label_key(it)))
+  check_nobody_moved(db, everyone, newcomers)
   for employee in newcomers { db.employees.insert(tx.new_id(), employee) }
 
   Imported { added: newcomers.size, already_listed: everyone.size - newcomers.size }
+}
+
+// A sheet can't say whether a listed person has moved or has a namesake, unless it has both rows.
+fn check_nobody_moved(db: State, everyone: [Details], newcomers: [Employee]) {
+  in_sheet = Set.of(everyone.map(it => label_key(it.to_saved())))
+  new_names = Set.of(newcomers.map(it => name_key(it.name)))
+  unclear = db.employees.all()
+    .values()
+    .filter(it => new_names.has(name_key(it.name)) and not in_sheet.has(label_key(it)))
+  if unclear.is_empty() { return }
+
+  names = unclear.map(it => as_listed(db, it)).join(", ")
+  fail calls.invalid("Already listed with another floor or department: {names}. {moving_advice}")
+}
+
+const moving_advice = "If they've moved, edit them under Staff. If they're two people, include both rows. Nobody was added."
+
+fn as_listed(db: State, employee: Employee) -> Text {
+  floor = db.floors.get(employee.floor_id) else panic("everyone has a floor")
+  if employee.department.is_blank() { return "{employee.name} ({floor.name})" }
+  "{employee.name} ({floor.name}, {employee.department})"
 }
 
 fn read_rows(db: State, text: Str) -> List<Details> {
