@@ -1,8 +1,7 @@
 # Notes
 
 ## Open questions
-1. **Should there be a limit on what one warden records?** There's none, and nothing is ever deleted. With a script, one account adds 10,000 pieces of hearsay in 3 seconds, which makes the roll and its report 25 MB for good. A limit, such as 20 for each warden about each person, would mean that a tick or hearsay can be refused. Visitors would need one too.
-2. **What should a report say if the server's clock was changed during the drill?** Today its times follow the clock with no warning. After an hour's step back, a tick at 3:00 shows as 0:00, and as -3420 seconds in the spreadsheet. Instead, the report could say that its times can't be trusted when they run backward.
+1. **Is someone in doubt who was said to be inside and never seen?** Today they aren't, since the board's warning is about people who were seen. They're unaccounted for, so neither their floor nor the building gets a time. Instead, the report could list them under "In doubt" too.
 
 ## Rules that always hold
 Who may see and do what:
@@ -42,7 +41,7 @@ Starting the app:
 - A tick keeps the point that its screen showed when it was pressed. A point that the drill hasn't got is refused.
 - A tick clears the "still inside" hearsay that had reached its screen. While any stands that no standing tick has cleared, someone who is seen stays seen, and has a warning on the board, on the wardens' lists and at the drill's end.
 - A tick that was saved before the app kept what its screen had clears whatever was recorded before it.
-- A tick never moves a row of a warden's list. Someone whom the warden has hidden comes back to their place if they need another tick, and stays until they're hidden again.
+- A tick never moves a row of a warden's list. Someone whom the warden has hidden comes back to their place if they need another tick, which may shift the rows below, and stays until they're hidden again.
 - Someone who is ticked at two assembly points counts toward the first one's figure.
 - An officer can end a drill with people unaccounted for or said to be inside, but not with anyone whom they weren't warned about.
 - A visitor is on one drill's roll only, can't share a name with anyone on it, and can't be taken off it.

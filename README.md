@@ -27,6 +27,9 @@ Wardens need a signal at the assembly point. A tick is retried for 30 seconds, a
 ## Limits
 
 - A sheet can't say whether someone has moved or has a namesake. So an import is refused if it would add the name of a listed person whose own row isn't in the sheet. If they've moved, edit them under Staff first. If they're two people, include both rows.
+- Wardens are trusted. There's no limit on what they record, and none of it is ever deleted.
+- Times follow the server's clock. If that's changed during a drill, the drill's times are wrong, with no warning.
+- A roll of over 10,000 people isn't supported.
 
 ## What's proved
 
