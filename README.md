@@ -57,13 +57,13 @@ And these for what's worked out from a roll (share/):
 - Someone is seen exactly when a tick still stands, at the time and the assembly point of the earliest such tick. Hearsay changes neither whether nor when.
 - Someone who isn't seen is reported exactly when hearsay stands and none of it says "still inside", at the time of the earliest. In a total, each person counts once.
 - Grouping by floor has each person once, under their own floor, from the top floor down.
-- Someone who was seen is marked for the board's warning exactly when hearsay that they're inside stands, and hadn't reached the screen of any tick that stands.
+- Someone who was seen is marked for the board's warning exactly when hearsay that they're inside stands, and no tick that stands says that its screen had heard it. A tick from a release that didn't save this counts as having heard all that came before it.
 - What a screen says it has heard covers all the hearsay that it has about that person, and none that came after.
 - A floor with anyone unaccounted for gets no time. Otherwise its time is that of its last person, and its last arrival is that of the last one seen.
 - Hearsay that someone is away is judged wrong if a tick of them stands. An officer's follow-up decides only what no tick settled, and changes nobody's status or time.
 - Someone is in doubt exactly when they're seen and their warning rests on hearsay that isn't marked wrong, or they're reported and hearsay that stands is marked wrong. The reason says which.
 
-On the page, it's proved that a drill is only ended after a yes in a dialog, and that the words for a floor's or the building's time end in "(in doubt)" exactly when one of the people that it's given is.
+On the page, it's proved that a drill is only ended after a yes in a dialog. It's also proved that the time for a group of people is worded with "(in doubt)" exactly when one of them is in doubt. That the report uses those words for each floor and for the building is only tested.
 
 ### Where the proofs stop
 - They end at the server's replies and at the functions in share/. That the page draws those answers, and sends the right arguments, is only tested.
@@ -79,14 +79,14 @@ On the page, it's proved that a drill is only ended after a yes in a dialog, and
 
 ## What's only tested
 
-- The rest of the page. That includes drawing the board's warning, putting those words and the people in doubt in a report and the reasons in its spreadsheet, sending the number of the drill that it shows and the point and hearsay that it had at the press, sending just the people whom the officer was warned about, and leaving hearsay that was taken back out of a report's verdicts.
+- The rest of the page. That includes drawing the board's warning, naming the people in doubt in a report and its spreadsheet, sending a tick with the drill, the point and the hearsay that its screen had at the press, sending just the people whom the officer was warned about, and leaving hearsay that was taken back out of a report's verdicts.
 - Each link and button is pressed, on the screens and dialogs that src/controls.tests lists. The Call link's address is read, and not followed.
 - That no reply tells a warden anything of a phone number or an earlier drill's hearsay. Both are private values that only two functions can open, and tests compare a warden's replies with each secret changed.
 - That someone who isn't signed in is refused, and a warden is refused the officers' other queries.
 - That a valid visitor is accepted, refusing names that are alike, and importing, which includes refusing phone numbers in the place of departments and a sheet in which someone may have moved.
 - That namesakes are told apart, that a phone shows each name, department and floor whole, and that a tick moves no row of a warden's list.
 - That an officer's valid follow-up is accepted.
-- That a printed report has every floor, person and piece of hearsay, in Chromium only.
+- That a printed report has every floor, person, doubt and piece of hearsay, in Chromium only.
 - The steps under "Starting it", and what becomes of an invitation under each mix of mail settings.
 - Wardens acting at once or as the drill ends, lost replies, restarts, and a clock that's set back. src/roll.tests compares generated drills with a plain model, and src/delayed_ticks.tests does so for ticks that are delayed or retried.
 - On the built server, a drill of 2,000 people, with 20 wardens ticking at once from their own accounts.
