@@ -1,13 +1,13 @@
 # Notes
 
 ## Open questions
-1. **Is someone in doubt who was said to be inside and never seen?** Today they aren't, since the board's warning is about people who were seen. They're unaccounted for, so neither their floor nor the building gets a time. Instead, the report could list them under "In doubt" too.
+None.
 
 ## Rules that always hold
 Who may see and do what:
 - Nobody gets an account without an invitation, and someone who isn't signed in sees nothing.
 - A **warden** sees the roll of the drill that's under way. They can tick off anyone on it, from any floor or department, record hearsay, add someone who isn't listed, and take back their own ticks and hearsay.
-- A **safety officer** can do all that, and take back anyone's ticks and hearsay. Only an officer starts or ends a drill, changes the building or the staff list, sees phone numbers, reads or follows up a finished drill, and invites wardens.
+- A **safety officer** can do all that, and take back anyone's ticks and hearsay. Only an officer starts or ends a drill, changes the building or the staff list, reads or changes the away list, sees phone numbers, reads or follows up a finished drill, and invites wardens.
 - An **admin** is an officer who also gives out roles.
 
 The roll call:
@@ -25,6 +25,12 @@ The roll call:
 - Only one drill is under way at a time.
 - Once a drill has ended, its roll, its ticks and its hearsay never change.
 - Hearsay is kept with its drill, and nothing deletes a drill.
+
+The away list:
+- It never makes anyone seen, and never accounts for someone on a day that none of their entries covers.
+- Once a drill has started, no change to the away list changes it. A drill has all of the list's hearsay from its first moment.
+- Nothing sent to a warden reveals an entry's reason or dates. They see only "Listed as away".
+- Hearsay that someone types never counts as the list's, whatever its source says.
 
 A printed report:
 - It leaves out no floor, no person, no hearsay and no doubt that the report has on the screen.
@@ -52,6 +58,7 @@ Starting the app:
 - Hearsay that someone is away proves wrong if they're ticked, before it or after. Hearsay that they're at an assembly point proves right if they're ticked there, and wrong if they're only ticked elsewhere. A tick doesn't settle "still inside".
 - After a drill, an officer can mark hearsay that no tick settled as right or wrong. That changes nobody's status or time.
 - Someone is in doubt if their warning stood when the drill ended, unless an officer has marked wrong every piece of hearsay that kept it up. So is someone reported who has standing hearsay that an officer has marked wrong. Undoing a follow-up undoes its effect.
+- Someone who was said to be inside and never seen is unaccounted for, and isn't listed as in doubt.
 - A report names everyone in doubt beside its times, and says why. Their floor's "all accounted for" time and the building's are kept, and marked "(in doubt)". The spreadsheet has the reason in its last column.
 - Hearsay that was taken back isn't judged.
 - Printing a report while someone's record is open prints the report, and not the record.
@@ -61,3 +68,12 @@ Starting the app:
 - An import is refused if a row would add someone with the name of a listed person who has no matching row (name, floor and department) in that sheet. The message names each such person with their listed floor and department, and says what to do.
 - An import's third column is the department, which wardens see. So that it can't be a phone number, a row is wrong if that column has text under any heading but "Department", or has seven digits or more under no heading.
 - A floor can't be removed while anyone works on it. A drill needs an assembly point, and someone on the staff list.
+- An away entry has a person, a reason, a first and a last day that are both included and at most 366 days apart, and perhaps weekdays. One that covers no day is refused. Entries may overlap, follow a person who is renamed or moved, and go when that person leaves the staff list.
+- An entry that's identical to another is never added twice. The order of its weekdays doesn't matter, and all seven are the same as none.
+- The Away screen lists the entries whose last day hasn't passed. One that's already over can be added, and isn't listed.
+- A paste is refused whole if any row is wrong, with that row's line and why. A name has to be the whole name of just one person, apart from capitals and spaces. The first row is a heading if it begins with "Name" or has "Reason" second, and has no digits where the days go.
+- Pasted weekdays are English names, whole or cut to three letters or more, with spaces or commas between them. Every column after the last day is read as weekdays, so anything else there is refused, and so is a range such as "Mon-Fri".
+- Today is the date by the server's clock, in the time zone of the officer's browser. A drill takes it at the alarm. If the server doesn't know that zone, it doesn't guess, and a drill only starts with "Use the away list" off.
+- With "Use the away list" on, each person whom an entry covers starts with one piece of hearsay, at 0:00, in the starting officer's name. Its reason is from the entry whose first and last days are closest together, and in a tie from the one added last. From then on it's hearsay like any other.
+- Officers read the list's hearsay as "Off sick, from the away list". What someone types always reads "…, says …".
+- Someone is reported by the away list alone if they're reported, and all their standing hearsay came from it. If the list gave a drill any hearsay, the board, the question before ending and the report say how many are, even if it's 0, and the report counts the list's verdicts apart from the wardens'.
