@@ -15,3 +15,15 @@ pub fn Whereabouts.label(self) -> Text {
     :inside => "Still inside"
   }
 }
+
+// Why someone is on the away list.
+pub type Reason = at_home | on_leave | off_sick | off_site
+
+pub fn Reason.label(self) -> Text {
+  match self {
+    :at_home => Whereabouts.at_home.label()
+    :on_leave => Whereabouts.on_leave.label()
+    :off_sick => Whereabouts.off_sick.label()
+    :off_site => Whereabouts.off_site.label()
+  }
+}
