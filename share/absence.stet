@@ -1,4 +1,5 @@
 // Why someone is on the away list and on which days, and which of their entries speaks for a day.
+import json { Json }
 import time
 import ./story { Reason }
 
@@ -13,6 +14,8 @@ pub data Absence {
   last_day: time.Date,
   weekdays: List<Weekday> = [],
 }
+
+pub Absence is Json
 
 pub fn Absence.covers(self, day: time.Date) -> Bool {
   claim result

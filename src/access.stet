@@ -80,14 +80,20 @@ pub fn withdrawn<T: Owned>(tx: Tx, take statement: Statement<T>) -> Statement<T>
 
 // ## Private values
 
-// The owner of each phone number.
+// The owner of each phone number, and of what the away list says.
 pub const officers = "officers"
 
 pub fn phone(rank: Int, employee: Employee) -> Phone? {
   claim if rank <= Role.warden.rank() { result is none }
 
+  for_officers(rank, employee.phone)
+}
+
+pub fn for_officers<T: Copy + Owned>(rank: Int, stored: Private<T>) -> T? {
+  claim if rank <= Role.warden.rank() { result is none }
+
   if not roles.is_officer(rank) { return none }
-  employee.phone.read(private_rows.read_as(officers))
+  stored.read(private_rows.read_as(officers))
 }
 
 // Hearsay can say that someone is ill. It belongs to its drill, so a warden can only read it while

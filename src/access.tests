@@ -2,10 +2,12 @@ import calls { Seen }
 import server/access_test { Customer }
 import server/scenarios { TestClient, anonymous }
 import server/two_worlds
+import ../share/absence { away }
 import ../share/story { Story, Whereabouts }
 import ./account { joined, signed_in }
+import ./away_list
 import ./drills { end_drill, occupant, open_office, start_drill }
-import ./employees
+import ./employees { add_floor, hire }
 import ./main { play }
 import ./people { invited }
 import ./sightings { nothing_heard, sound_alarm }
@@ -130,6 +132,9 @@ fn set_up_users(name: Str) -> Customer {
   expect signed_out.post("/_calls/sign_out", "").status() == 204
   ((clerk, _), (leaver, leaver_id)) =
     (invited("clerk-{name}", :officer), invited("left-{name}", :officer))
+  employee_id = hire(clerk, name, add_floor(clerk, name, 0))
+  fridays = away(:at_home, "2027-01-04", "2027-06-30", [:friday])
+  _ = clerk.send(Server.away_list.add(employee_id, fridays))
   Customer {
     people: [user],
     staff: [copy admin, copy clerk],  // They may see every user's data.

@@ -51,7 +51,10 @@ export mutation remove(staff: Staff, edit db: State, seen: Seen<List<Employee>>)
   })
 
   seen.check_unchanged(current)
-  for employee in current { db.employees.remove(employee.id) }
+  for employee in current {
+    _ = db.away.remove_range(:under(employee.id))
+    db.employees.remove(employee.id)
+  }
 }
 
 fn save(edit db: State, id: Str, details: Details) {

@@ -18,7 +18,7 @@ import ./routes
 import ./state { database }
 
 // Only these can look inside what's private.
-claim never uses private_rows.read_as except [access.phone, access.story]
+claim never uses private_rows.read_as except [access.for_officers, access.story]
 
 fn main() {
   system.private_file_modes()  // so that this machine's other users can't read what it saves

@@ -17,6 +17,20 @@ pub fn same_follow_ups(before: State, after: State) -> Bool {
   after.follow_ups.all_changes(before.follow_ups, (_, _, _) => false)
 }
 
+pub fn same_away_list(before: State, after: State) -> Bool {
+  after.away.all_changes(before.away, (_, _, _) => false)
+}
+
+// Nothing that's saved about any drill has changed.
+pub fn same_records(before: State, after: State) -> Bool {
+  same_drills(before, after)
+    and same_follow_ups(before, after)
+    and after.roll.all_changes(before.roll, (_, _, _) => false)
+    and after.posts.all_changes(before.posts, (_, _, _) => false)
+    and after.sightings.all_changes(before.sightings, (_, _, _) => false)
+    and after.hearsay.all_changes(before.hearsay, (_, _, _) => false)
+}
+
 pub fn followed_up_afterward(before: State, after: State, user_id: Str) -> Bool {
   after.follow_ups.all_changes(before.follow_ups, (key, _, finding) => {
     not after.is_running(key.0)

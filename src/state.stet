@@ -4,6 +4,7 @@ import server/members
 import server/private_rows { Private }
 import server/saved_state
 import server/store
+import ../share/absence { Absence }
 import ../share/floor { Level }
 import ../share/story { Story }
 import ../share/texts { Department, PersonName, Phone, PlaceName }
@@ -39,6 +40,9 @@ pub type State {
   pub points: store.Table<Text, PlaceName> = store.Table(),
   pub floors: store.Table<Text, SavedFloor> = store.Table(),
   pub employees: store.Table<Text, Employee, store.InMemory, EmployeeIndexes> = store.Table(),
+
+  // The away list, by the employee's id and then the entry's, which is the order of adding.
+  pub away: store.Table<(Text, Text), Private<Absence>> = store.Table(),
 
   // Drills are numbered from 1, and each key below begins with that number.
   pub drills: store.Table<Int, Drill, store.InMemory, DrillIndexes> = store.Table(),
@@ -89,6 +93,7 @@ pub State is saved_state.Stored {
       points: _,
       floors: _,
       employees: _,
+      away: _,
       drills: _,
       roll: _,
       posts: _,
@@ -107,6 +112,18 @@ pub State is saved_state.Stored {
       is_officer or rules.same_building(before, after),
     )
     proved require kept_building
+
+    kept_away = tx.keeps_rule(
+      "only an officer changes the away list",
+      is_officer or rules.same_away_list(before, after),
+    )
+    proved require kept_away
+
+    kept_out_of_drills = tx.keeps_rule(
+      "a change to the away list changes no drill",
+      rules.same_away_list(before, after) or rules.same_records(before, after),
+    )
+    proved require kept_out_of_drills
 
     kept_in_charge = tx.keeps_rule(
       "only an officer starts or ends a drill",
@@ -197,7 +214,7 @@ pub State is saved_state.Stored {
   }
 
   fn invariants(before: State, after: State, edit checks: saved_state.Checks) {
-    State { floors, employees, .. } = after
+    State { floors, employees, away, .. } = after
     has_floor = employees.all_new_values(before.employees, it => it.floor_id, id => floors.has(id))
       and floors.all_changes(before.floors, (id, _, _) => {
         floors.has(id) or employees.count_by(it => it.floor, id) == 0
@@ -205,5 +222,15 @@ pub State is saved_state.Stored {
 
     kept_floors = checks.keeps_rule("everyone on the staff list has a floor", has_floor)
     proved require kept_floors
+
+    has_person = away.all_changes(before.away, (key, _, entry) => {
+      entry is none or employees.has(key.0)
+    })
+      and employees.all_changes(before.employees, (id, _, _) => {
+        employees.has(id) or away.count_under(id) == 0
+      })
+
+    kept_people = checks.keeps_rule("an away entry is about someone on the staff list", has_person)
+    proved require kept_people
   }
 }

@@ -1,5 +1,6 @@
 // These tests break each rule in `State.rules` on purpose. The mutations never do, so nothing else
 // would notice if a rule were weakened or removed.
+import ../share/absence { away }
 import ../share/floor { Floor }
 import ../share/occupant { Heard }
 import ../share/story { Whereabouts }
@@ -29,11 +30,13 @@ const anns_tick = Statement<Tick> { warden_id: "ann", at: Moment.epoch(), conten
 const anns_mistake = Statement<Tick> { ..anns_tick, withdrawn_by: "ann" }
 
 // Drill 1 has ended and drill 2 is under way. Ann has ticked Ada off on the green in both, and
-// has heard about her. She has also taken a tick back.
+// has heard about her. She has also taken a tick back. Ben is on the away list.
 fn sample_state() -> State {
   var sample = State {}
   sample.floors.insert("ground", SavedFloor { name: "Ground", level: 0 })
   sample.employees.insert("ada", employee_on("ground"))
+  sample.employees.insert("ben", employee_on("ground"))
+  list_as_away(edit sample, "ben")
   sample.drills.insert(1, ended)
   sample.drills.insert(2, started)
   for number in 1..=2 {
@@ -49,6 +52,10 @@ fn sample_state() -> State {
 
 fn employee_on(floor_id: Str) -> Employee {
   Employee { name: "Ada", department: "", floor_id, phone: Private("officers", "") }
+}
+
+fn list_as_away(edit db: State, person_id: Str) {
+  db.away.put((person_id, "e"), Private("officers", away(:on_leave, "2027-01-04", "2027-01-08")))
 }
 
 // Returns whether the rules let `user_id` make this edit.
@@ -76,6 +83,34 @@ test "only an officer changes the building" {
 test "everyone on the staff list has a floor" {
   expect not is_allowed("olga", officer, db => db.employees.put("ada", employee_on("roof")))
   expect not is_allowed("olga", officer, db => db.floors.remove("ground"))
+}
+
+test "only an officer changes the away list" {
+  expect is_allowed("olga", officer, db => list_as_away(edit db, "ada"))
+  expect not is_allowed("ann", db => list_as_away(edit db, "ada"))
+  expect not is_allowed("ann", db => db.away.remove(("ben", "e")))
+}
+
+test "an away entry is about someone on the staff list" {
+  expect not is_allowed("olga", officer, db => list_as_away(edit db, "zed"))
+  expect not is_allowed("olga", officer, db => db.employees.remove("ben"))
+}
+
+test "a change to the away list changes no drill" {
+  (part, changes_list) = (each(0..6), each(false, true))
+  is_saved = is_allowed("ann", officer, db => {
+    if changes_list { list_as_away(edit db, "ada") }
+    match part {
+      0 => db.drills.put(2, ended)
+      1 => db.roll.put((2, "twin"), ada)
+      2 => db.posts.put((2, "ann"), "Car park")
+      3 => withdraw_as(edit db, "ann")
+      4 => add_hearsay(edit db, 2)
+      else => db.follow_ups.put((1, "ada", "g"), FollowUp { officer_id: "ann", was_right: true })
+    }
+  })
+
+  expect is_saved == not changes_list
 }
 
 test "only an officer starts or ends a drill" {

@@ -1,0 +1,114 @@
+// The people who are known beforehand to be away. Only officers can read or change it.
+import calls
+import time
+import tzdata
+import server/backend { Now, Staff, Tx }
+import server/private_rows { Private }
+import ../share/absence { Absence }
+import ../share/occupant { Occupant }
+import ./access
+import ./floors
+import ./spelling { shared_names }
+import ./state { State }
+
+pub data Candidate { key id: Text, label: Text }
+pub data Entry { key id: Text, person: Candidate, absence: Absence }
+pub data Added { added: Int, already_listed: Int }
+
+// This is a query of its own because a page repeats one that takes `now` every two seconds.
+export query today(_: Staff, now: Now, time_zone: Text) -> time.Date {
+  date_in(time_zone, now) else fail unknown_zone()
+}
+
+pub fn date_in(time_zone: Str, now: Moment) -> time.Date? {
+  tzdata.load(time_zone)?.to_local(now).date
+}
+
+// A guess could account for someone on the wrong day.
+pub fn unknown_zone() -> calls.CallError {
+  calls.invalid(
+    "The away list can't be used from this browser, since the server doesn't know its time zone."
+  )
+}
+
+// Everyone on the staff list, named as they would be in a drill.
+export query candidates(_: Staff, db: State) -> List<Candidate> { everyone(db) }
+
+fn everyone(db: State) -> List<Candidate> {
+  rows = db.employees.all().to_list()
+  shared = shared_names(rows.map(((_, employee)) => Text(employee.name)))
+  rows.map(((id, employee)) => {
+    person = Occupant {
+      id,
+      name: employee.name,
+      department: employee.department,
+      floor: floors.shown(db.floors.get(employee.floor_id) else panic("everyone has a floor")),
+      has_namesake: shared.has(employee.name),
+    }
+
+    Candidate { id, label: person.label() }
+  })
+}
+
+// The entries whose last day hasn't passed.
+export query list(staff: Staff, db: State, day: time.Date) -> List<Entry> {
+  everyone(db).flat_map(person => {
+    db.away.all()
+      .under(person.id)
+      .map(row => Entry { id: row.key().1, person, absence: opened(staff.role, row.value()) })
+      .filter(it => it.absence.last_day >= day)
+  })
+}
+
+// How many people are away on that day.
+export query count(staff: Staff, db: State, day: time.Date) -> Int {
+  db.employees.all().keys().count(id => absences_of(db, staff.role, id).any(it => it.covers(day)))
+}
+
+// In the order that they were added.
+pub fn absences_of(db: State, rank: Int, person_id: Text) -> List<Absence> {
+  db.away.all().under(person_id).to_list().map(((_, stored)) => opened(rank, stored))
+}
+
+fn opened(rank: Int, stored: Private<Absence>) -> Absence {
+  access.for_officers(rank, stored) else panic("only officers read the away list")
+}
+
+// allow(mass-assignment): an officer chooses every field of an absence.
+export mutation add(
+  _: Staff,
+  edit db: State,
+  edit tx: Tx,
+  person_id: Text,
+  absence: Absence,
+) -> Added {
+  add_new(edit db, edit tx, [(person_id, absence)])
+}
+
+// Adds those that aren't listed yet. Each has its person's id.
+pub fn add_new(edit db: State, edit tx: Tx, entries: [(Text, Absence)]) -> Added {
+  var listed = Map<Text, Set<Absence>>(), added = 0
+  for (person_id, given) in entries {
+    if not db.employees.has(person_id) {
+      fail calls.invalid("They're no longer on the staff list.", field: "person_id")
+    }
+
+    if given.flaw() is some(flaw) { fail calls.invalid(flaw.message) }
+    if not listed.has(person_id) {
+      listed[person_id] = Set.of(absences_of(db, tx.role, person_id))
+    }
+
+    absence = given.tidied()
+    if listed.get_or_insert(person_id, Set()).add(absence) {
+      db.away.insert((person_id, tx.new_id()), Private(access.officers, absence))
+      added += 1
+    }
+  }
+
+  Added { added, already_listed: entries.size - added }
+}
+
+// An entry is never edited, so its id says just what the officer was shown.
+export mutation remove(_: Staff, edit db: State, person_id: Text, id: Text) {
+  db.away.remove((person_id, id))
+}

@@ -1,0 +1,139 @@
+import calls { Edit, Seen }
+import tasks
+import server/scenarios { TestClient, kill, move_clock, start }
+import ../share/absence { away, on }
+import ./account { joined, signed_in }
+import ./drills
+import ./employees { Details, Employee, add_floor, hire }
+import ./main { play }
+import ./people { invited }
+import ./points
+
+with scenarios
+
+// Sets up Ada and Cy on First, and Ben and Dee on Ground, at noon on Friday 2027-01-08. Returns
+// Olga, who is an officer.
+pub fn open_on_friday() -> TestClient {
+  set_clock(signed_in("admin"), "2027-01-08T12:00:00Z")
+  admin = signed_in("admin")  // Setting the clock back has ended the first session.
+  (first, ground) = (add_floor(admin, "First", 1), add_floor(admin, "Ground", 0))
+  for name in ["Ada", "Cy"] { _ = hire(admin, name, first) }
+  for name in ["Ben", "Dee"] { _ = hire(admin, name, ground) }
+  admin.send(Server.points.add("Green"))
+  invited("olga", :officer).0
+}
+
+pub fn set_clock(client: TestClient, to: Str) {
+  move_clock((time.parse(to) else panic("that's no time")) - client.send(Server.drills.clock()))
+}
+
+pub fn employee(officer: TestClient, name: Str) -> Employee {
+  officer.send(Server.employees.list()).first_where(it => it.details.name == name)
+    else panic("not on the staff list")
+}
+
+pub fn list_away(officer: TestClient, name: Str, absence: Absence) {
+  _ = officer.send(Server.away_list.add(employee(officer, name).id, absence))
+}
+
+// What's listed on the Friday.
+pub fn entries(officer: TestClient) -> List<Entry> {
+  officer.send(Server.away_list.list(on("2027-01-08")))
+}
+
+pub fn listed_names(officer: TestClient) -> List<Text> {
+  entries(officer).map(it => it.person.label)
+}
+
+pub fn hire_second_ada(officer: TestClient) {
+  _ = hire(officer, "Ada", employee(officer, "Ben").details.floor_id)
+}
+
+test "the list has the entries that aren't over, and counts each person once, after a restart too" {
+  play(() => {
+    olga = open_on_friday()
+    list_away(olga, "Ada", away(:on_leave, "2027-01-04", "2027-01-08"))
+    list_away(olga, "Ada", away(:at_home, "2027-01-01", "2027-12-31"))
+    list_away(olga, "Ben", away(:off_sick, "2027-01-04", "2027-01-07"))
+    list_away(olga, "Cy", away(:on_leave, "2027-01-09", "2027-01-15"))
+    kill()
+    start([])
+    expect listed_names(olga) == ["Ada", "Ada", "Cy"]
+    expect olga.send(Server.away_list.count(on("2027-01-08"))) == 1
+    expect olga.send(Server.away_list.count(on("2027-01-09"))) == 2
+
+    leave = entries(olga)[0]
+    olga.send(Server.away_list.remove(leave.person.id, leave.id))
+    expect entries(olga).map(it => it.absence.reason.name) == ["at_home", "on_leave"]
+  })
+}
+
+test "an entry that covers no day, or is about nobody, is refused" {
+  play(() => {
+    olga = open_on_friday()
+    expect list_away(olga, "Cy", away(:on_leave, "2027-01-11", "2027-01-14", [:friday])) fails e
+      and e.message == "None of those weekdays falls between the first and last days."
+    expect olga.send(
+      Server.away_list.add("zed", away(:on_leave, "2027-01-11", "2027-01-14"))
+    ) fails e and e.field == "person_id"
+    expect entries(olga).is_empty()
+  })
+}
+
+test "of two officers who add the same entry at once, one is told that it's already listed" {
+  play(() => {
+    officers = [open_on_friday(), signed_in("admin")]
+    ada = employee(officers[0], "Ada").id
+    absences = [
+      away(:at_home, "2027-01-04", "2027-06-30", [:monday, :friday]),
+      away(:at_home, "2027-01-04", "2027-06-30", [:friday, :monday]),
+    ]
+
+    replies = tasks.map_index(2, i => officers[i].send(Server.away_list.add(ada, absences[i])))
+    expect replies.map(it => (it.added, it.already_listed)).sorted() == [(0, 1), (1, 0)]
+    expect listed_names(officers[0]) == ["Ada"]
+  })
+}
+
+test "entries follow someone who is renamed or moved, and go when they leave" {
+  play(() => {
+    olga = open_on_friday()
+    for name in ["Cy", "Ben"] {
+      list_away(olga, name, away(:on_leave, "2027-01-08", "2027-01-15"))
+    }
+
+    (cy, ben) = (employee(olga, "Cy"), employee(olga, "Ben"))
+    moved = Details { ..cy.details, name: "Ada", floor_id: ben.details.floor_id }
+    _ = olga.send(Server.employees.update(cy.id, Edit.of(cy.details, moved)))
+    expect listed_names(olga) == ["Ada (Sales · Ground)", "Ben"]
+
+    olga.send(Server.employees.remove(Seen<List<Employee>>.of([ben])))
+    _ = hire(olga, "Ben", ben.details.floor_id)
+    expect listed_names(olga) == ["Ada (Sales · Ground)"]
+  })
+}
+
+test "today is the server's date in the zone that's given, and is never a guess" {
+  play(() => {
+    olga = open_on_friday()
+    set_clock(olga, "2027-01-08T23:30:00Z")
+    expect olga.send(Server.away_list.today("Europe/London")) == on("2027-01-08")
+    expect olga.send(Server.away_list.today("Europe/Berlin")) == on("2027-01-09")
+    expect olga.send(Server.away_list.today(each("", "Mars/Olympus"))) fails e
+      and e.message.contains("time zone")
+  })
+}
+
+test "a warden can't read or change the list" {
+  play(() => {
+    (olga, ann) = (open_on_friday(), joined("ann"))
+    list_away(olga, "Ada", away(:off_sick, "2027-01-08", "2027-01-08"))
+    entry = entries(olga)[0]
+    expect entries(ann) fails e and e.kind is :forbidden
+    expect ann.send(Server.away_list.count(on("2027-01-08"))) fails e and e.kind is :forbidden
+    expect ann.send(Server.away_list.add(entry.person.id, entry.absence)) fails e
+      and e.kind is :forbidden
+    expect ann.send(Server.away_list.remove(entry.person.id, entry.id)) fails e
+      and e.kind is :forbidden
+  })
+}
