@@ -3,7 +3,9 @@
 import test_server
 import test_tabs { BrowserTab, Role, css, open_tab, role }
 import server/scenarios { wait }
+import ../share/absence { away }
 import ./account { joined, signed_in }
+import ./away_list { list_away, open_on_friday }
 import ./drills { open_office }
 import ./hearsay { hear }
 import ./main { play }
@@ -14,7 +16,14 @@ import ./sightings { see, sound_alarm }
 with scenarios, test_tabs
 
 // Who opens the page, and what has happened by then.
-type Setting = stranger | first_start | between_drills | in_drill | warden_in_drill | after_drill
+type Setting =
+  | stranger
+  | first_start
+  | between_drills
+  | with_away_list
+  | in_drill
+  | warden_in_drill
+  | after_drill
 
 // The test opens the address, and presses `opener` if there is one.
 table Stage       | setting: Setting | address: Str       | opener: Str {
@@ -33,6 +42,8 @@ table Stage       | setting: Setting | address: Str       | opener: Str {
   new_employee    | :between_drills  | "/staff"           | "Add someone"
   edit_employee   | :between_drills  | "/staff"           | "Edit Ada"
   importing       | :between_drills  | "/staff"           | "Import"
+  away            | :with_away_list  | "/away"            | ""
+  new_entry       | :with_away_list  | "/away"            | "Add an entry"
   accounts        | :between_drills  | "/people"          | ""
   board           | :in_drill        | "/"                | ""
   ending          | :in_drill        | "/"                | "End the drill"
@@ -53,6 +64,11 @@ fn open_in(setting: Setting, address: Str) -> BrowserTab {
       officer = open_office()
       officer.send(Server.people.set_disabled(invited("ann").1, true))
       officer.send(Server.people.invite("bo", "bo@example.com", :officer))
+      officer.open_tab(address)
+    }
+    :with_away_list => {
+      officer = open_on_friday()
+      list_away(officer, "Ada", away(:on_leave, "2027-01-08", "2027-01-15"))
       officer.open_tab(address)
     }
     :in_drill | :warden_in_drill => {
@@ -117,6 +133,10 @@ fn fill_dialog(tab: BrowserTab, name: Str) {
     ("Where were they?", "First"),
     ("Rows", row[..]),
     ("Who says so?", name),
+    ("Who is away?", "Ben"),
+    ("Why?", "On leave"),
+    ("From (first day)", "2027-01-08"),
+    ("To (last day)", "2027-01-15"),
   ] {
     if tab.count(role(:field, field)) > 0 { tab.type(field, text) }
   }
@@ -125,7 +145,7 @@ fn fill_dialog(tab: BrowserTab, name: Str) {
 }
 
 test "Cancel closes each form's dialog, and saves nothing" {
-  stage: Stage = each(:edit_floor, :new_employee, :edit_employee, :importing, :visitor)
+  stage: Stage = each(:edit_floor, :new_employee, :edit_employee, :importing, :new_entry, :visitor)
   play(() => {
     tab = open_in(stage.setting, stage.address)
     before = tab.texts(css("main li, main tr"))
@@ -138,7 +158,8 @@ test "Cancel closes each form's dialog, and saves nothing" {
 }
 
 test "a slow save closes its own dialog, and never one that was opened afterward" {
-  stage: Stage = each(:edit_floor, :new_employee, :edit_employee, :importing, :visitor, :record)
+  stage: Stage =
+    each(:edit_floor, :new_employee, :edit_employee, :importing, :new_entry, :visitor, :record)
   is_reopened = each(false, true)
   play(() => {
     (tab, save) = (open_in(stage.setting, stage.address), css("dialog .primary"))

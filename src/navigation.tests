@@ -16,7 +16,7 @@ test "every link in the bar opens a screen of its own, and is then the current o
       reached.push(tab.address())
     }
 
-    expect reached == ["/", "/roll-call", "/reports", "/staff", "/building", "/people"]
+    expect reached == ["/", "/roll-call", "/reports", "/staff", "/away", "/building", "/people"]
   })
 }
 

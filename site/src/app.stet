@@ -6,6 +6,7 @@ import widgets/dialog
 import ../../src/drills
 import ./layout { Brand, Layout }
 import ./account_screen
+import ./away_screen
 import ./building_screen
 import ./home_screen
 import ./people_screen

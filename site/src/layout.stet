@@ -63,6 +63,7 @@ view OfficerNav() {
     <NavLink section="roll-call"><Icon name={icons.list_checks}/>"Roll call"</NavLink>
     <NavLink section="reports"><Icon name={icons.file_text}/>"Reports"</NavLink>
     <NavLink section="staff"><Icon name={icons.users}/>"Staff"</NavLink>
+    <NavLink section="away"><Icon name={icons.calendar_off}/>"Away"</NavLink>
     <NavLink section="building"><Icon name={icons.building}/>"Building"</NavLink>
     <NavLink section="people"><Icon name={icons.hard_hat}/>"Wardens"</NavLink>
   </nav>
