@@ -5,6 +5,7 @@ import server/two_worlds
 import ../share/absence { away }
 import ../share/story { Story, Whereabouts }
 import ./account { joined, signed_in }
+import ./away_import
 import ./away_list
 import ./drills { end_drill, occupant, open_office, start_drill }
 import ./employees { add_floor, hire }
@@ -109,6 +110,7 @@ fn try_officers_calls(warden: TestClient) {
     expect outsider.send(Server.drills.start("")) fails _
     expect outsider.send(Server.drills.finish(1, [])) fails _
     expect outsider.send(Server.staff_import.add_rows("Flo,Ground,Sales,555 0111")) fails _
+    expect outsider.send(Server.away_import.add_rows("Ada,On leave,2027-01-04,2027-01-08")) fails _
     expect outsider.send(Server.employees.remove(Seen.of(List<employees.Employee>()))) fails _
   }
 }
@@ -135,6 +137,7 @@ fn set_up_users(name: Str) -> Customer {
   employee_id = hire(clerk, name, add_floor(clerk, name, 0))
   fridays = away(:at_home, "2027-01-04", "2027-06-30", [:friday])
   _ = clerk.send(Server.away_list.add(employee_id, fridays))
+  _ = clerk.send(Server.away_import.add_rows("{name},On leave,2027-01-04,2027-01-08"))
   Customer {
     people: [user],
     staff: [copy admin, copy clerk],  // They may see every user's data.

@@ -44,6 +44,7 @@ table Stage       | setting: Setting | address: Str       | opener: Str {
   importing       | :between_drills  | "/staff"           | "Import"
   away            | :with_away_list  | "/away"            | ""
   new_entry       | :with_away_list  | "/away"            | "Add an entry"
+  pasting         | :with_away_list  | "/away"            | "Paste rows"
   accounts        | :between_drills  | "/people"          | ""
   board           | :in_drill        | "/"                | ""
   ending          | :in_drill        | "/"                | "End the drill"
@@ -125,7 +126,8 @@ test "no link or button crashes the page, or leads nowhere" {
 }
 
 fn fill_dialog(tab: BrowserTab, name: Str) {
-  row: Text = "{name},First"
+  is_away_list = tab.address() == "/away"
+  row: Text = if is_away_list { "Ben,On leave,2027-01-08,2027-01-15" } else { "{name},First" }
   for (field, text) in [
     ("Its name", name),
     ("Their name", name),
@@ -145,7 +147,8 @@ fn fill_dialog(tab: BrowserTab, name: Str) {
 }
 
 test "Cancel closes each form's dialog, and saves nothing" {
-  stage: Stage = each(:edit_floor, :new_employee, :edit_employee, :importing, :new_entry, :visitor)
+  stage: Stage =
+    each(:edit_floor, :new_employee, :edit_employee, :importing, :new_entry, :pasting, :visitor)
   play(() => {
     tab = open_in(stage.setting, stage.address)
     before = tab.texts(css("main li, main tr"))
@@ -158,8 +161,9 @@ test "Cancel closes each form's dialog, and saves nothing" {
 }
 
 test "a slow save closes its own dialog, and never one that was opened afterward" {
-  stage: Stage =
-    each(:edit_floor, :new_employee, :edit_employee, :importing, :new_entry, :visitor, :record)
+  stage: Stage = each(
+    :edit_floor, :new_employee, :edit_employee, :importing, :new_entry, :pasting, :visitor, :record,
+  )
   is_reopened = each(false, true)
   play(() => {
     (tab, save) = (open_in(stage.setting, stage.address), css("dialog .primary"))

@@ -3,6 +3,7 @@ import server/backend
 import server/http
 import ./account
 import ./account_mail
+import ./away_import
 import ./away_list
 import ./drills
 import ./employees
@@ -27,6 +28,7 @@ pub fn config() -> http.Config {
 // A file's add_routes serves its queries and mutations.
 pub fn add(edit router: backend.Router) {
   account.add_routes(edit router)
+  away_import.add_routes(edit router)
   away_list.add_routes(edit router)
   drills.add_routes(edit router)
   employees.add_routes(edit router)

@@ -110,7 +110,7 @@ fn is_department(text: Str, heading: Str) -> Bool {
 const column_advice = "the third column is for the department, which wardens can see. Head it “Department”, or leave it empty, and put phone numbers in the fourth."
 
 // Cells that are copied from a spreadsheet have tabs between them.
-fn separator_of(text: Str) -> csv.Separator {
+pub fn separator_of(text: Str) -> csv.Separator {
   first_line = text.trim().cut('\n').0
   if first_line.has('\t') { '\t' } else if first_line.has(';') { ';' } else { ',' }
 }
@@ -129,7 +129,7 @@ fn read_row(db: State, cells: [Text], line: Int) -> Details {
   }
 }
 
-fn cell(cells: [Text], column: Int) -> Text { cells.get(column)?.trim() else "" }
+pub fn cell(cells: [Text], column: Int) -> Text { cells.get(column)?.trim() else "" }
 
 fn bad_line(line: Int, problem: Str) -> calls.CallError {
   calls.invalid("Line {line}: {problem} Nobody was added.")

@@ -5,13 +5,14 @@ import time
 import extra/data_table { DataTable }
 import widgets/dialog
 import ../../src/away_list { Entry }
-import ./away_forms { NewEntry }
+import ./away_forms { NewEntry, PasteDialog }
 import ./away_today { AwayCount, Today }
 import ./layout { Shell }
 
 view AwayScreen() at "/away" in Shell {
   live candidates = await Server.away_list.candidates()
   var is_adding = false
+  var is_pasting = false
 
   <title>"Away list"</title>
   <main class="flow">
@@ -20,10 +21,12 @@ view AwayScreen() at "/away" in Shell {
         <h1>"Away list"</h1>
         <p><Today>view children(today) { <AwayCount today={today}/> }</Today></p>
       </hgroup>
+      <button on.click={@is_pasting = true}>"Paste rows"</button>
       <button class="primary" on.click={@is_adding = true}>"Add an entry"</button>
     </header>
     <Today>view children(today) { <AwayTable today={today}/> }</Today>
     if @is_adding { <NewEntry candidates={@candidates} on.close={@is_adding = false}/> }
+    if @is_pasting { <PasteDialog on.close={@is_pasting = false}/> }
   </main>
 }
 
