@@ -2,7 +2,7 @@
 // A status is never saved, so the order in which ticks and hearsay arrive can't affect it.
 import time
 import ./floor { Floor }
-import ./story { Story }
+import ./story { Reason, Story }
 
 // Who recorded something, how long after the alarm, and who has taken it back.
 pub data Stamp {
@@ -15,7 +15,13 @@ pub data Stamp {
 
 // The ids of both kinds sort in the order that they were recorded, whatever the clock has done.
 pub data Sighting { key id: Text, stamp: Stamp, point: Text, heard: Heard }
-pub data Hearsay { key id: Text, stamp: Stamp, story: Story, finding: Finding? = none }
+pub data Hearsay {
+  key id: Text,
+  stamp: Stamp,
+  story: Story,
+  finding: Finding? = none,
+  reason: Reason? = none,  // The away list's, which only officers are sent.
+}
 
 // How much of the hearsay about one person had reached a screen. A screen is sent all that has been
 // recorded so far, so the id of the last piece stands for the earlier ones too.

@@ -1,9 +1,18 @@
 // What a warden has been told about someone whom they can't see.
 import ./texts { Note, PlaceName, Source }
 
-pub type Whereabouts = at_home | on_leave | off_sick | off_site | at_point(PlaceName) | inside
+pub type Whereabouts =
+  | at_home
+  | on_leave
+  | off_sick
+  | off_site
+  | at_point(PlaceName)
+  | inside
+  | listed_away  // Only the away list says this. Wardens read it, so the reason is kept elsewhere.
 
 pub data Story { whereabouts: Whereabouts, source: Source, note: Note = "" }
+
+pub const listed_story = Story { whereabouts: :listed_away, source: "the away list" }
 
 pub fn Whereabouts.label(self) -> Text {
   match self {
@@ -13,6 +22,7 @@ pub fn Whereabouts.label(self) -> Text {
     :off_site => "Off site"
     :at_point(point) => "At {point}"
     :inside => "Still inside"
+    :listed_away => "Listed as away"
   }
 }
 

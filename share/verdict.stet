@@ -14,7 +14,7 @@ pub fn outcome(said: Hearsay, sightings: [Sighting]) -> Verdict {
   }
 
   // No finding can clear the story that someone was away, once a warden has seen them.
-  claim if said.story.whereabouts is :at_home | :on_leave | :off_sick | :off_site {
+  claim if said.story.whereabouts is :at_home | :on_leave | :off_sick | :off_site | :listed_away {
     every tick in sightings { tick.stamp.withdrawn_by is not none or result is :wrong }
   }
 
@@ -30,7 +30,10 @@ pub fn judge(said: Whereabouts, sightings: [Sighting]) -> Verdict {
 
   // Nobody is called wrong, or right, unless a tick shows it.
   claim if not is_seen or said is :inside { result is :unchecked }
-  claim if is_seen and said is :at_home | :on_leave | :off_sick | :off_site { result is :wrong }
+  claim if is_seen and said is :at_home | :on_leave | :off_sick | :off_site | :listed_away {
+    result is :wrong
+  }
+
   claim if said is :at_point(point) and is_seen {
     if any tick in sightings { tick.stamp.withdrawn_by is none and tick.point == point } {
       result is :right
@@ -42,7 +45,7 @@ pub fn judge(said: Whereabouts, sightings: [Sighting]) -> Verdict {
   if not sightings.any(it => it.stands()) { return :unchecked }
 
   match said {
-    :at_home | :on_leave | :off_sick | :off_site => :wrong
+    :at_home | :on_leave | :off_sick | :off_site | :listed_away => :wrong
     :at_point(point) => if sightings.any(it => it.stands() and it.point == point) {
       :right
     } else {

@@ -1,7 +1,7 @@
 import ./occupant { seen }
 
 test "hearsay that someone is away is wrong once they're seen, unless that tick is taken back" {
-  away: Whereabouts = each(:at_home, :on_leave, :off_sick, :off_site)
+  away: Whereabouts = each(:at_home, :on_leave, :off_sick, :off_site, :listed_away)
   expect judge(away, [seen(1m)]) is :wrong
   expect judge(away, [seen(1m, withdrawn_by: "ann")]) is :unchecked
 }

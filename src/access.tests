@@ -84,6 +84,27 @@ test "a warden can't tell what was said in an earlier drill" with scenarios {
   })
 }
 
+test "a warden can't tell an away entry's reason or dates, even during a drill" with scenarios {
+  set_time_limit(5m)
+  two_worlds.run(play, worlds => {
+    (officer, bo) = (open_office(), joined("bo"))
+    (sick, at_home) =
+      ("Ada,Off sick,2027-03-01,2027-03-01", "Ada,Working from home,2027-01-04,2027-06-30,Mon")
+    _ = worlds.secretly_either(
+      owner: officer,
+      outsiders: [bo, anonymous()],
+      () => officer.post_call(Server.away_import.add_rows(sick)),
+      () => officer.post_call(Server.away_import.add_rows(at_home)),
+    )
+
+    _ = officer.send(Server.drills.start("", "UTC"))
+    ada = occupant(bo, "Ada")
+    expect bo.send(Server.hearsay.withdraw(1, ada.id, ada.hearsay[0].id)) fails _
+    try_wardens_calls(bo, 1, "Ada")
+    try_officers_calls(bo)
+  })
+}
+
 fn from_cal(whereabouts: Whereabouts) -> Story { Story { whereabouts, source: "Cal" } }
 
 // two_worlds can't make up a call whose drill and person have to agree, so it would miss a secret
@@ -100,7 +121,7 @@ fn try_wardens_calls(warden: TestClient, number: Int, name: Str) {
   warden.send(Server.hearsay.record(number, id, from_cal(:at_home)))
   person = occupant(warden, name)
   warden.send(Server.sightings.withdraw(number, id, person.sightings[0].id))
-  warden.send(Server.hearsay.withdraw(number, id, person.hearsay[0].id))
+  warden.send(Server.hearsay.withdraw(number, id, person.hearsay[person.hearsay.size - 1].id))
 }
 
 // Sends the calls that two_worlds can't make up by itself.

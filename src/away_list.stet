@@ -4,8 +4,9 @@ import time
 import tzdata
 import server/backend { Now, Staff, Tx }
 import server/private_rows { Private }
-import ../share/absence { Absence }
+import ../share/absence { Absence, reason_on }
 import ../share/occupant { Occupant }
+import ../share/story { Reason }
 import ./access
 import ./floors
 import ./spelling { shared_names }
@@ -62,11 +63,16 @@ export query list(staff: Staff, db: State, day: time.Date) -> List<Entry> {
 
 // How many people are away on that day.
 export query count(staff: Staff, db: State, day: time.Date) -> Int {
-  db.employees.all().keys().count(id => absences_of(db, staff.role, id).any(it => it.covers(day)))
+  db.employees.all().keys().count(id => reason_for(db, staff.role, id, day) is not none)
+}
+
+// Why they're away on that day, if they are.
+pub fn reason_for(db: State, rank: Int, person_id: Text, day: time.Date) -> Reason? {
+  reason_on(day, absences_of(db, rank, person_id))
 }
 
 // In the order that they were added.
-pub fn absences_of(db: State, rank: Int, person_id: Text) -> List<Absence> {
+fn absences_of(db: State, rank: Int, person_id: Text) -> List<Absence> {
   db.away.all().under(person_id).to_list().map(((_, stored)) => opened(rank, stored))
 }
 

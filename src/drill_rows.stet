@@ -1,8 +1,10 @@
 // What's saved about a drill. It has its own copy of the building and of each person's details, so
 // that it reads the same after they've changed.
+import server/private_rows { Private }
 import server/store
 import ../share/floor { Floor }
 import ../share/occupant { Heard }
+import ../share/story { Reason }
 import ../share/tally { Tally }
 import ../share/texts { Department, PersonName, PlaceName, Scenario }
 
@@ -34,6 +36,7 @@ pub data Listing {
   department: Department,
   floor: Floor,
   is_visitor: Bool = false,
+  away_reason: Private<Reason>? = none,  // What the away list said at the alarm.
 }
 
 // One warden's word about one person. The content is a Tick for a sighting, and the story for

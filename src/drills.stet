@@ -1,10 +1,14 @@
 // Starting a drill, following it and ending it.
 import calls
+import time
 import server/backend { Now, Staff, Tx, User }
+import server/private_rows { Private }
+import ../share/story { Story, listed_story }
 import ../share/tally { Tally }
 import ../share/texts { Scenario }
 import ./access { Viewer }
-import ./drill_rows { Drill, Ending, Listing, running }
+import ./away_list
+import ./drill_rows { Drill, Ending, Listing, Statement, running }
 import ./floors
 import ./on_record
 import ./roles { Role }
@@ -21,7 +25,9 @@ export query current(user: User, db: State) -> Roll? {
   }
 
   claim if succeeds and result is some(shown) and user.role <= Role.warden.rank() {
-    every person in shown.people { person.phone == "" }
+    every person in shown.people {
+      person.phone == "" and every said in person.hearsay { said.reason is none }
+    }
   }
 
   Roll(db, access.reading(db, Viewer { id: user.id, rank: user.role }, try db.running_drill()))
@@ -29,12 +35,20 @@ export query current(user: User, db: State) -> Roll? {
 
 export query clock(_: User, now: Now) -> Moment { now }
 
-// Returns the new drill's number.
-export mutation start(_: Staff, edit db: State, edit tx: Tx, scenario: Scenario) -> Int {
+// Returns the new drill's number. To use the away list, give the time zone that says what day it
+// is.
+export mutation start(
+  _: Staff,
+  edit db: State,
+  edit tx: Tx,
+  scenario: Scenario,
+  away_list_zone: Text? = none,
+) -> Int {
   claim succeeds
     == ((every earlier: Int { not (old db).is_running(earlier) })
       and (old db).points.size() > 0
-      and (old db).employees.size() > 0)
+      and (old db).employees.size() > 0
+      and if away_list_zone is some(zone) { away_list.date_in(zone, tx.now) is not none })
   claim if succeeds {
     (old db).drills.row(result) is none
       and db.drills.row(result) is some(drill)
@@ -63,6 +77,12 @@ export mutation start(_: Staff, edit db: State, edit tx: Tx, scenario: Scenario)
   }
 
   check_ready(db)
+  today: time.Date? = if away_list_zone is some(zone) {
+    away_list.date_in(zone, tx.now) else fail away_list.unknown_zone()
+  } else {
+    none
+  }
+
   number = db.drills.size() + 1
   db.drills.insert(number, Drill {
     scenario,
@@ -74,11 +94,19 @@ export mutation start(_: Staff, edit db: State, edit tx: Tx, scenario: Scenario)
 
   for (id, employee) in db.employees.all().to_list() {
     floor = floors.shown(db.floors.get(employee.floor_id) else panic("everyone has a floor"))
+    reason = if today is some(day) { away_list.reason_for(db, tx.role, id, day) } else { none }
     db.roll.insert((number, id), Listing {
       name: employee.name,
       department: employee.department,
       floor,
+      away_reason: reason.map(it => Private(access.officers, it)),
     })
+
+    if reason is not none {
+      content = Private(access.drill_owner(number), listed_story)
+      said = Statement<Private<Story>> { warden_id: tx.user_id, at: tx.now, content }
+      db.hearsay.insert((number, id, tx.new_id()), said)
+    }
   }
 
   number

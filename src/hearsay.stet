@@ -23,7 +23,8 @@ export mutation record(edit db: State, edit tx: Tx, number: Int, person_id: Text
   claim succeeds
     == ((old db).is_running(number)
       and (old db).roll.row((number, person_id)) is not none
-      and is_real_place)
+      and is_real_place
+      and story.whereabouts is not :listed_away)
 
   // It's kept as it was told, on that drill and that person, and no other hearsay changes.
   claim if succeeds {
@@ -38,6 +39,7 @@ export mutation record(edit db: State, edit tx: Tx, number: Int, person_id: Text
 
   access.check_on_roll(db, number, person_id)
   if story.whereabouts is :at_point(point) { access.check_point(db, number, point) }
+  if story.whereabouts is :listed_away { fail calls.invalid("Only the away list can say that.") }
 
   content = Private(access.drill_owner(number), story)
   said = Statement<Private<Story>> { warden_id: tx.user_id, at: tx.now, content }

@@ -2,6 +2,7 @@
 import time
 import ../share/floor { Floor }
 import ../share/occupant { Finding, Heard, Hearsay, Occupant, Sighting, Stamp }
+import ../share/story { Reason }
 import ../share/texts { PlaceName }
 import ./access { Reading }
 import ./account
@@ -55,6 +56,9 @@ pub fn occupants(db: State, reading: Reading) -> List<Occupant> {
   proved require db.drills.row(reading.number) == reading.drill
   claim on_record.is_roll(result, db, reading.number)
   claim reading.viewer.rank > Role.warden.rank() or every person in result { person.phone == "" }
+  claim reading.viewer.rank > Role.warden.rank() or every person in result {
+    every said in person.hearsay { said.reason is none }
+  }
 
   rows = db.roll.all().under(reading.number).to_list()
   prove every (key, listing) in rows { db.roll.row(key) == listing and key.0 == reading.number }
@@ -102,6 +106,7 @@ pub fn sightings_of(db: State, reading: Reading, person_id: Text) -> List<Sighti
 pub fn hearsay_about(db: State, reading: Reading, person_id: Text) -> List<Hearsay> {
   proved require db.drills.row(reading.number) == reading.drill
   claim on_record.is_hearsay_about(result, db, reading.number, person_id)
+  claim reading.viewer.rank > Role.warden.rank() or every said in result { said.reason is none }
 
   rows = db.hearsay.all().under((reading.number, person_id)).to_list()
   prove every (key, _) in rows { key.0 == reading.number and key.1 == person_id }
@@ -110,8 +115,13 @@ pub fn hearsay_about(db: State, reading: Reading, person_id: Text) -> List<Hears
     story = access.story(reading, saved.content) else panic("hearsay belongs to its drill")
     finding = db.follow_ups.get(key)
       .map(it => Finding { officer: account.name_of(db, it.officer_id), was_right: it.was_right })
-    Hearsay { id: key.2, stamp: stamp(db, reading, saved), story, finding }
+    reason = if story.whereabouts is :listed_away { away_reason(db, reading, person_id) } else { none }
+    Hearsay { id: key.2, stamp: stamp(db, reading, saved), story, finding, reason }
   })
+}
+
+fn away_reason(db: State, reading: Reading, person_id: Text) -> Reason? {
+  access.for_officers(reading.viewer.rank, try db.roll.get((reading.number, person_id))?.away_reason)
 }
 
 fn stamp<T: Owned>(db: State, reading: Reading, saved: Statement<T>) -> Stamp {
