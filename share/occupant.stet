@@ -60,6 +60,7 @@ pub table Status | label: Str {
 
 pub fn Sighting.stands(self) -> Bool { @stamp.withdrawn_by is none }
 pub fn Hearsay.stands(self) -> Bool { @stamp.withdrawn_by is none }
+pub fn Hearsay.is_from_list(self) -> Bool { @story.whereabouts is :listed_away }
 pub fn Hearsay.is_marked_wrong(self) -> Bool { @finding?.was_right == false }
 
 pub fn Occupant.is_said_to_be_inside(self) -> Bool {

@@ -24,6 +24,7 @@
 
 form:has(.start) { max-width: none }
 button.start { width: 100%; height: 3.5rem; font-size: 1.15rem }
+.away-count { min-height: 1lh; margin: .35rem 0 0 }  /* so that its arrival doesn't move the button */
 .import-rows { min-height: 9rem; max-height: 40vh }
 
 @media print {

@@ -1,8 +1,7 @@
 // The pieces that the screens about a drill share.
 import icons { Icon }
 import locale
-import ../../share/occupant { Occupant, Status }
-import ../../share/story { Story }
+import ../../share/occupant { Hearsay, Occupant, Status }
 import ../../share/tally { Tally }
 import ../../src/roll { Roll }
 import ./stopwatch { RunningClock }
@@ -75,10 +74,16 @@ pub fn evidence(person: Occupant) -> Text {
 
   if person.is_said_to_be_inside() { return "Said to be still inside" }
   latest = person.hearsay.last_where(it => it.stands()) else return ""
-  retell(latest.story)
+  retell(latest)
 }
 
-pub fn retell(story: Story) -> Text { "{story.whereabouts.label()}, says {story.source}" }
+// The list's hearsay is worded apart, since anyone can type "the away list" as their source.
+pub fn retell(said: Hearsay) -> Text {
+  story = said.story
+  if not said.is_from_list() { return "{story.whereabouts.label()}, says {story.source}" }
+  reason = said.reason else return story.whereabouts.label()
+  "{reason.label()}, from {story.source}"
+}
 
 pub fn by_name(take people: List<Occupant>) -> List<Occupant> {
   locale.sort_by(edit people, it => it.name)

@@ -67,7 +67,7 @@ fn summary(rows: [ReviewRow]) -> Text {
 
 view Retelling(said: Hearsay) {
   <div>
-    <p>{retell(said.story)}</p>
+    <p>{retell(said)}</p>
     if not said.story.note.is_blank() { <p><q>{said.story.note}</q></p> }
     <small class="muted">"Recorded by {said.stamp.warden} at {stopwatch(said.stamp.after)}"</small>
   </div>

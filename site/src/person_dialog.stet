@@ -68,7 +68,7 @@ view Statements(number: Int, person: Occupant) {
     for said in person.hearsay {
       <StatementRow
         class="is-reported"
-        text={retell(said.story)}
+        text={retell(said)}
         note={said.story.note}
         stamp={said.stamp}
         on.withdraw={await Server.hearsay.withdraw(number, person.id, said.id)}

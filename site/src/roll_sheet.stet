@@ -26,7 +26,7 @@ fn cells(person: Occupant) -> List<Text> {
     .map(tick => "{tick.point} by {tick.stamp.warden} at {stopwatch(tick.stamp.after)}")
   stories = person.hearsay
     .filter(it => it.stands())
-    .map(said => "{retell(said.story)} ({outcome(said, person.sightings).name})")
+    .map(said => "{retell(said)} ({outcome(said, person.sightings).name})")
   seconds: Text = if person.seen_after() is some(after) { "{after.seconds()}" } else { "" }
 
   [

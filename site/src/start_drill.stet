@@ -1,12 +1,19 @@
 // What an officer sees between drills.
 import icons { Icon }
+import ../../share/texts { Scenario }
 import ../../src/drills
 import ../../src/floors
 import ../../src/people
 import ../../src/points
+import ./away_today { AwayCount, Today, time_zone }
 import ./layout { Field }
 
 pub view StartDrill() {
+  // The server works out the day at the alarm, since this screen may have been open all night.
+  fn start(scenario: Scenario, uses_away_list: Bool) {
+    _ = await Server.drills.start(scenario, if uses_away_list { time_zone() } else { none })
+  }
+
   <main class="flow narrow">
     <hgroup>
       <h1>"No drill is under way"</h1>
@@ -14,13 +21,22 @@ pub view StartDrill() {
         "Start one as the alarm sounds. The clock starts, and every warden's screen gets the roll."
       </p>
     </hgroup>
-    <form class="card" data-never-store="" on.submit={_ = await Server.drills.start(form)}>
+    <form class="card" data-never-store="" on.submit={await start(form)}>
       <Field
         label="Scenario (optional)"
         name="scenario"
         placeholder="East stairs blocked"
         autocomplete="off"
       />
+      <div>
+        <label>
+          <input type="checkbox" role="switch" name="uses_away_list" checked/>
+          "Use the away list"
+        </label>
+        <p class="muted away-count">
+          <Today>view children(today) { <AwayCount today={today}/> }</Today>
+        </p>
+      </div>
       <button class="primary start"><Icon name={icons.siren}/>"Start a drill"</button>
     </form>
     <Readiness/>
