@@ -82,6 +82,15 @@ pub fn Occupant.status(self) -> Status {
   :unaccounted
 }
 
+// Nothing else accounts for them, and a list can be stale.
+pub fn Occupant.is_reported_by_list_alone(self) -> Bool {
+  claim result == (@status() is :reported and every said in @hearsay {
+    said.stamp.withdrawn_by is not none or said.story.whereabouts is :listed_away
+  })
+
+  @status() is :reported and @hearsay.filter(it => it.stands()).all(it => it.is_from_list())
+}
+
 pub spec fn Heard.includes(self, id: Text) -> Bool { @last_id is some(last) and id <= last }
 
 // What a screen that shows them sends with its tick.

@@ -1,14 +1,17 @@
 // What the screens about a drill show of the away list.
-import test_tabs { css }
+import test_tabs { BrowserTab, css }
 import server/scenarios { wait }
 import ../share/absence { away }
-import ./away_drill { reported, sound_friday_alarm }
+import ./account { joined }
+import ./away_drill { reported, sound_friday_alarm, start_with_list }
 import ./away_import { fridays_rows, paste }
 import ./away_list { list_away, open_on_friday, set_clock }
 import ./away_screen { open_in_zone }
 import ./drills { end_drill }
 import ./employees { cells }
+import ./hearsay { hear, take_back_hearsay }
 import ./main { play }
+import ./sightings { see }
 
 with scenarios, test_tabs
 
@@ -81,5 +84,90 @@ test "an officer reads the reason, and a warden only that they're listed" {
     expect board.is_visible("olga · 0:00 after the alarm")
     board.click("Take back: Off sick, from the away list")
     expect reported(ann) == ["Ben"]
+  })
+}
+
+// How many are reported, and what's said about the away list.
+fn standing(tab: BrowserTab) -> List<Text> {
+  tab.texts(css(".totals .is-reported .figure, .list-alone"))
+}
+
+fn verdicts(report: BrowserTab) -> List<Text> { report.texts(css(".hearsay-review hgroup p")) }
+
+test "the board, the question and the report count who rests on the list, which can be wrong" {
+  play(() => {
+    (olga, ann) = sound_friday_alarm()
+    tab = olga.open_tab("/")
+    expect standing(tab) == ["2", "2 are reported by the away list alone."]
+    wait(40s)
+    see(ann, "Cy")
+    see(ann, "Dee")
+    wait(20s)
+    see(ann, "Ada")
+    wait(2s)
+    tab.click("End the drill")
+    expect tab.has_text(css("dialog"), "1 only by hearsay. 1 is reported by the away list alone.")
+    tab.click("End it")
+
+    for is_on_paper in [true, false] {
+      tab.set_printing(is_on_paper)
+      expect tab.texts(css(".totals .figure")) == ["0", "1", "3"]
+      expect standing(tab) == ["1", "1 is reported by the away list alone."]
+      expect verdicts(tab)
+        == ["The away list: 1 wrong · 1 unchecked · 0 right", "Wardens' hearsay: none"]
+      expect cells(tab, ".floor-times td:last-child") == ["1:00", "0:40"]
+      expect tab.texts(css(".hearsay-review td > div:not(.grounds) p"))
+        == ["Off sick, from the away list", "Working from home, from the away list"]
+    }
+
+    tab.click("It was wrong about Ben")
+    expect tab.texts(css(".doubts li")) == ["Ben: Reported, but hearsay about them proved wrong"]
+    expect cells(tab, ".floor-times td:last-child") == ["1:00", "0:40 (in doubt)"]
+    expect tab.has_text(css(".floor-times"), "The whole building took 1:00 (in doubt).")
+    tab.click("Download CSV")
+    expect tab.downloads()[0].text().contains("Off sick, from the away list (wrong)")
+  })
+}
+
+test "typed hearsay is never the list's, and takes its person out of the count while it stands" {
+  play(() => {
+    (olga, ann) = (open_on_friday(), joined("ann"))
+    list_away(olga, "Ada", away(:off_sick, "2027-01-08", "2027-01-08"))
+    start_with_list(olga)
+    hear(ann, "Ben", :on_leave, source: "the away list")
+    tab = olga.open_tab("/")
+    expect standing(tab) == ["2", "1 is reported by the away list alone."]
+    hear(ann, "Ada", :at_home, source: "Tom")
+    wait(2s)
+    expect standing(tab) == ["2", "0 are reported by the away list alone."]
+    take_back_hearsay(ann, "Ada", 1)
+    wait(2s)
+    expect standing(tab) == ["2", "1 is reported by the away list alone."]
+
+    ann.send(Server.sightings.take_post(1, "Green"))
+    see(ann, "Ben")
+    wait(2s)
+    tab.click("End the drill")
+    expect tab.has_text(css("dialog"), "may still be inside. 1 is reported by the away list alone.")
+    tab.click("End it")
+    expect verdicts(tab) == [
+      "The away list: 0 wrong · 1 unchecked · 0 right",
+      "Wardens' hearsay: 1 wrong · 0 unchecked · 0 right",
+    ]
+  })
+}
+
+test "a floor whose people are all listed is accounted for at 0:00, with nobody seen" {
+  play(() => {
+    olga = open_on_friday()
+    for name in ["Ada", "Cy"] {
+      list_away(olga, name, away(:off_site, "2027-01-08", "2027-01-08"))
+    }
+
+    start_with_list(olga)
+    wait(1m)
+    end_drill(olga)
+    expect cells(olga.open_tab("/reports/1"), ".floor-times td:not(.timeline-cell)")
+      == ["First", "Nobody seen", "0:00", "Ground", "Nobody seen", "Never: 2 missing"]
   })
 }

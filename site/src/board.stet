@@ -7,7 +7,7 @@ import ../../share/occupant { Occupant }
 import ../../share/tally { Tally }
 import ../../src/drills
 import ../../src/roll { Roll }
-import ./drill_parts { DrillBanner, Totals }
+import ./drill_parts { DrillBanner, ListAlone, Totals, list_alone_text }
 import ./floor_plan { FloorPlan }
 
 pub view Board(roll: Roll) {
@@ -21,6 +21,7 @@ pub view Board(roll: Roll) {
       </button>
     </DrillBanner>
     <Totals tally={@tally}/>
+    <ListAlone people={roll.people}/>
     for person in roll.people if person.may_have_gone_back_in() {
       <p class="alert danger" role="status">
         "{person.label()} was seen, but has since been said to be inside. Ask a warden to look again."
@@ -36,9 +37,10 @@ action ask_to_end(roll: Roll) {
   skip if running
 
   missing = roll.people.filter(it => it.may_be_inside())
+  list_alone = list_alone_text(roll.people).map(it => " {it}") else ""
   is_sure = await dialog.confirm(
     "End drill {roll.number}?",
-    detail: "{warning(missing, Tally.of(roll.people))} Nobody can be ticked off afterward.",
+    detail: "{warning(missing, Tally.of(roll.people))}{list_alone} Nobody can be ticked off afterward.",
     accept: "End it",
     decline: "Keep going",
     is_destructive: not missing.is_empty(),

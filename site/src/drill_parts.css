@@ -19,3 +19,5 @@
 .totals dt { display: flex; align-items: center; gap: .35rem; width: 100%; color: inherit; font-weight: 600 }
 .totals dd { margin: 0 }
 .totals .figure { font-size: 2.6rem; font-weight: 700; line-height: 1.15; font-variant-numeric: tabular-nums }
+
+.list-alone { display: flex; align-items: center; gap: .5rem; color: var(--warning); font-weight: 600 }

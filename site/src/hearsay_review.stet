@@ -6,17 +6,18 @@ import ../../share/occupant { Hearsay, Occupant }
 import ../../share/verdict { Verdict, judge, outcome }
 import ../../src/reports
 import ../../src/roll { Roll }
-import ./drill_parts { by_name, retell }
+import ./drill_parts { by_name, has_list_hearsay, retell }
 import ./printing { screen_paging }
 import ./stopwatch { stopwatch }
 
-pub data ReviewRow { name: Text, verdict: Verdict, person_id: Text, id: Text }
+pub data ReviewRow { name: Text, verdict: Verdict, is_from_list: Bool, person_id: Text, id: Text }
 pub ReviewRow is fields.Fields
 
 fn review_rows(person: Occupant) -> List<ReviewRow> {
   person.hearsay.filter(it => it.stands()).map(said => ReviewRow {
     name: person.label(),
     verdict: outcome(said, person.sightings),
+    is_from_list: said.is_from_list(),
     person_id: person.id,
     id: said.id,
   })
@@ -43,7 +44,12 @@ pub view HearsayReview(roll: Roll) {
   <section class="hearsay-review">
     <hgroup>
       <h2>"Which hearsay proved wrong"</h2>
-      if not @rows.is_empty() { <p>{summary(@rows)}</p> }
+      if has_list_hearsay(roll.people) {
+        <p>"The away list: {summary(@rows.filter(it => it.is_from_list))}"</p>
+        <p>"Wardens' hearsay: {summary(@rows.filter(it => not it.is_from_list))}"</p>
+      } else if not @rows.is_empty() {
+        <p>{summary(@rows)}</p>
+      }
     </hgroup>
     <data_table.Table table={@table} label="Hearsay" empty="There's no hearsay to check.">
       view cell(row, field) {
@@ -62,6 +68,7 @@ pub view HearsayReview(roll: Roll) {
 }
 
 fn summary(rows: [ReviewRow]) -> Text {
+  if rows.is_empty() { return "none" }
   Verdict.all.map(verdict => "{rows.count(it => it.verdict == verdict)} {verdict.name}").join(" · ")
 }
 

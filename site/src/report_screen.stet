@@ -5,7 +5,7 @@ import locale
 import ../../share/tally { Tally }
 import ../../src/reports
 import ./board { Stations }
-import ./drill_parts { Totals }
+import ./drill_parts { ListAlone, Totals }
 import ./floor_plan { FloorPlan }
 import ./floor_times { FloorTimes }
 import ./hearsay_review { HearsayReview }
@@ -41,6 +41,7 @@ view ReportScreen(number: Int) at "/reports/{number}" in Shell {
       </button>
     </header>
     <Totals tally={Tally.of(@roll.people)}/>
+    <ListAlone people={@roll.people}/>
     <FloorTimes people={@roll.people}/>
     <HearsayReview roll={@roll}/>
     <section>
