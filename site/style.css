@@ -5,6 +5,9 @@
 
 .brand { display: inline-flex; align-items: center; gap: .6rem; font-weight: 700; color: inherit; text-decoration: none }
 
+/* A tablet has the bar on top, where seven links only fit without their icons. */
+@media (48rem <= width <= 62rem) { .shell > header nav svg { display: none } }
+
 /* The sign that marks an assembly point. */
 .logo { display: grid; place-items: center; width: 1.9rem; height: 1.9rem; border-radius: .4rem; background: #0b7a43 }
 .logo svg { color: white; width: 1.25rem; height: 1.25rem }

@@ -20,6 +20,16 @@ test "every link in the bar opens a screen of its own, and is then the current o
   })
 }
 
+test "the bar fits a phone, a tablet and a laptop" {
+  play(() => {
+    tab = signed_in("admin").open_tab("/account")
+    for width in [320, 700, 767, 768, 769, 820, 992, 993] {
+      tab.resize(width, 800)
+      expect not tab.overflows_horizontally(css("html, .shell > header, nav"))
+    }
+  })
+}
+
 test "each link on a screen leads where it says" {
   play(() => {
     tab = signed_in("admin").open_tab("/")
