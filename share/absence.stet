@@ -67,5 +67,21 @@ pub fn reason_on(day: time.Date, absences: [Absence]) -> Reason? {
     }
   }
 
-  absences.reversed().filter(it => it.covers(day)).min_by(it => it.days_apart())?.reason
+  var best: Size? = none
+  for done, absence in absences {
+    invariant if best is some(i) {
+      i < done and absences[i].covers(day) and every j in 0..done {
+        not absences[j].covers(day)
+          or absences[i].days_apart() < absences[j].days_apart()
+          or (absences[i].days_apart() == absences[j].days_apart() and j <= i)
+      }
+    } else {
+      every j in 0..done { not absences[j].covers(day) }
+    }
+
+    is_beaten = best is some(i) and absences[i].days_apart() < absence.days_apart()
+    if absence.covers(day) and not is_beaten { best = done }
+  }
+
+  absences[try best].reason
 }

@@ -15,6 +15,7 @@ pub data Stamp {
 
 // The ids of both kinds sort in the order that they were recorded, whatever the clock has done.
 pub data Sighting { key id: Text, stamp: Stamp, point: Text, heard: Heard }
+
 pub data Hearsay {
   key id: Text,
   stamp: Stamp,
@@ -84,9 +85,10 @@ pub fn Occupant.status(self) -> Status {
 
 // Nothing else accounts for them, and a list can be stale.
 pub fn Occupant.is_reported_by_list_alone(self) -> Bool {
-  claim result == (@status() is :reported and every said in @hearsay {
-    said.stamp.withdrawn_by is not none or said.story.whereabouts is :listed_away
-  })
+  claim result
+    == (@status() is :reported and every said in @hearsay {
+      said.stamp.withdrawn_by is not none or said.story.whereabouts is :listed_away
+    })
 
   @status() is :reported and @hearsay.filter(it => it.stands()).all(it => it.is_from_list())
 }

@@ -89,8 +89,9 @@ pub fn phone(rank: Int, employee: Employee) -> Phone? {
   for_officers(rank, employee.phone)
 }
 
-pub fn for_officers<T: Copy + Owned>(rank: Int, stored: Private<T>) -> T? {
+pub fn for_officers<T: Copy + Owned + Equal>(rank: Int, stored: Private<T>) -> T? {
   claim if rank <= Role.warden.rank() { result is none }
+  claim if result is some(value) { stored == Private(officers, value) }
 
   if not roles.is_officer(rank) { return none }
   stored.read(private_rows.read_as(officers))

@@ -9,6 +9,8 @@ import ../share/occupant { Occupant }
 import ../share/story { Reason }
 import ./access
 import ./floors
+import ./on_record
+import ./roles { Role }
 import ./spelling { shared_names }
 import ./state { State }
 
@@ -63,12 +65,38 @@ export query list(staff: Staff, db: State, day: time.Date) -> List<Entry> {
 
 // How many people are away on that day.
 export query count(staff: Staff, db: State, day: time.Date) -> Int {
-  db.employees.all().keys().count(id => reason_for(db, staff.role, id, day) is not none)
+  away_on(db, staff.role, day).size
 }
 
-// Why they're away on that day, if they are.
-pub fn reason_for(db: State, rank: Int, person_id: Text, day: time.Date) -> Reason? {
-  reason_on(day, absences_of(db, rank, person_id))
+// Everyone who is away on that day, by id, and why.
+pub fn away_on(db: State, rank: Int, day: time.Date) -> Map<Text, Reason> {
+  claim every id: Text {
+    result.has(id) == (db.employees.row(id) is not none and on_record.is_away(db, id, day))
+  }
+
+  var reasons = Map<Text, Reason>()
+  for id in db.employees.all().keys() {
+    if reason_for(db, rank, id, day) is some(reason) { reasons[id] = reason }
+  }
+
+  reasons
+}
+
+fn reason_for(db: State, rank: Int, person_id: Text, day: time.Date) -> Reason? {
+  claim (result is not none) == on_record.is_away(db, person_id, day)
+
+  spec rows = db.away.all().under(person_id).to_list()
+  absences = absences_of(db, rank, person_id)
+  prove every i, absence in absences {
+    db.away.row((person_id, rows[i].0.1)) is some(stored)
+      and access.for_officers(Role.officer.rank(), stored) == absence
+  }
+
+  prove every absence in absences {
+    if absence.covers(day) { on_record.is_away(db, person_id, day) }
+  }
+
+  reason_on(day, absences)
 }
 
 // In the order that they were added.

@@ -1,15 +1,15 @@
 // Starting a drill, following it and ending it.
 import calls
-import time
 import server/backend { Now, Staff, Tx, User }
 import server/private_rows { Private }
-import ../share/story { Story, listed_story }
+import ../share/story { Reason }
 import ../share/tally { Tally }
 import ../share/texts { Scenario }
 import ./access { Viewer }
 import ./away_list
-import ./drill_rows { Drill, Ending, Listing, Statement, running }
+import ./drill_rows { Drill, Ending, Listing, StatementKey, running }
 import ./floors
+import ./hearsay
 import ./on_record
 import ./roles { Role }
 import ./roll { Roll }
@@ -76,11 +76,40 @@ export mutation start(
     }
   }
 
+  // The away list never makes anyone seen.
+  claim identical(db, State { ..old db, drills: db.drills, roll: db.roll, hearsay: db.hearsay })
+
+  // It accounts for nobody on a day that none of their entries covers, or when it's switched off.
+  claim every key: StatementKey {
+    if succeeds and db.hearsay.row(key) != (old db).hearsay.row(key) {
+      key.0 == result
+        and away_list_zone is some(zone)
+        and away_list.date_in(zone, tx.now) is some(day)
+        and on_record.is_away(old db, key.1, day)
+    }
+  }
+
+  // Everyone whom it covers starts with its hearsay, at the alarm and in the officer's name.
+  claim if succeeds
+      and away_list_zone is some(zone)
+      and away_list.date_in(zone, tx.now) is some(day) {
+    every person_id: Text {
+      if (old db).employees.row(person_id) is not none
+          and on_record.is_away(old db, person_id, day) {
+        on_record.is_listed_away(db, result, person_id, tx.user_id, tx.now)
+      }
+    }
+  }
+
   check_ready(db)
-  today: time.Date? = if away_list_zone is some(zone) {
-    away_list.date_in(zone, tx.now) else fail away_list.unknown_zone()
+  away = if away_list_zone is some(zone) {
+    away_list.away_on(
+      db,
+      tx.role,
+      away_list.date_in(zone, tx.now) else fail away_list.unknown_zone(),
+    )
   } else {
-    none
+    Map<Text, Reason>()
   }
 
   number = db.drills.size() + 1
@@ -92,24 +121,36 @@ export mutation start(
     points: db.points.all().values(),
   })
 
-  for (id, employee) in db.employees.all().to_list() {
+  fill_roll(edit db, number, away)
+  hearsay.record_listed(edit db, edit tx, number, away.keys())
+  number
+}
+
+fn fill_roll(edit db: State, number: Int, away: Map<Text, Reason>) {
+  claim identical(db, State { ..old db, roll: db.roll })
+  claim every id: Text {
+    if (old db).employees.row(id) is some(employee) {
+      db.roll.row((number, id)) is some(listing)
+        and on_record.is_listing_of(listing, employee, old db)
+    }
+  }
+
+  spec before = db
+  staff = db.employees.all().to_list()
+  for done, (id, employee) in staff {
+    invariant every i in 0..done {
+      db.roll.row((number, staff[i].0)) is some(listing)
+        and on_record.is_listing_of(listing, staff[i].1, before)
+    }
+
     floor = floors.shown(db.floors.get(employee.floor_id) else panic("everyone has a floor"))
-    reason = if today is some(day) { away_list.reason_for(db, tx.role, id, day) } else { none }
     db.roll.insert((number, id), Listing {
       name: employee.name,
       department: employee.department,
       floor,
-      away_reason: reason.map(it => Private(access.officers, it)),
+      away_reason: away.get(id).map(it => Private(access.officers, it)),
     })
-
-    if reason is not none {
-      content = Private(access.drill_owner(number), listed_story)
-      said = Statement<Private<Story>> { warden_id: tx.user_id, at: tx.now, content }
-      db.hearsay.insert((number, id, tx.new_id()), said)
-    }
   }
-
-  number
 }
 
 fn check_ready(db: State) {

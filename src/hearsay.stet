@@ -2,9 +2,10 @@
 import calls
 import server/backend { Tx }
 import server/private_rows { Private }
-import ../share/story { Story }
+import ../share/story { Story, listed_story }
 import ./access
-import ./drill_rows { Statement }
+import ./drill_rows { Statement, StatementKey }
+import ./on_record
 import ./roles { Role }
 import ./state { State }
 
@@ -44,6 +45,33 @@ export mutation record(edit db: State, edit tx: Tx, number: Int, person_id: Text
   content = Private(access.drill_owner(number), story)
   said = Statement<Private<Story>> { warden_id: tx.user_id, at: tx.now, content }
   db.hearsay.insert((number, person_id, tx.new_id()), said)
+}
+
+// Gives each of them the away list's hearsay, as their drill starts.
+pub fn record_listed(edit db: State, edit tx: Tx, number: Int, person_ids: [Text]) {
+  claim identical(db, State { ..old db, hearsay: db.hearsay })
+  claim every person_id in person_ids {
+    on_record.is_listed_away(db, number, person_id, tx.user_id, tx.now)
+  }
+
+  content = Private(access.drill_owner(number), listed_story)
+  said = Statement<Private<Story>> { warden_id: tx.user_id, at: tx.now, content }
+  spec before = db.hearsay
+  for done, person_id in person_ids {
+    invariant every key: StatementKey {
+      db.hearsay.row(key) == before.row(key)
+        or (before.row(key) is none
+          and db.hearsay.row(key) == said
+          and key.0 == number
+          and person_ids.has(key.1))
+    }
+
+    invariant every i in 0..done {
+      any id: Text { db.hearsay.row((number, person_ids[i], id)) == said }
+    }
+
+    db.hearsay.insert((number, person_id, tx.new_id()), said)
+  }
 }
 
 export mutation withdraw(edit db: State, edit tx: Tx, number: Int, person_id: Text, id: Text) {

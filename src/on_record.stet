@@ -1,10 +1,12 @@
 // What the store's rows say about a drill. Only claims use this. It looks each row up by its whole
 // key, so it shares no walk of a table with the code that gathers a roll.
+import time
 import ../share/occupant { Heard, Hearsay, Occupant, Sighting, Stamp, Status }
-import ../share/story { Story }
+import ../share/story { Story, listed_story }
 import ../share/tally { Tally }
 import ./access
 import ./drill_rows { Listing, Statement, Tick }
+import ./roles { Role }
 import ./state { Employee, State }
 
 pub spec fn is_listing_of(listing: Listing, employee: Employee, db: State) -> Bool {
@@ -14,6 +16,32 @@ pub spec fn is_listing_of(listing: Listing, employee: Employee, db: State) -> Bo
     and listing.name == employee.name
     and listing.department == employee.department
     and not listing.is_visitor
+}
+
+// Whether one of their entries on the away list covers that day.
+pub spec fn is_away(db: State, person_id: Text, day: time.Date) -> Bool {
+  any id: Text {
+    db.away.row((person_id, id)) is some(stored)
+      and access.for_officers(Role.officer.rank(), stored) is some(absence)
+      and absence.covers(day)
+  }
+}
+
+// Whether they have the away list's hearsay in that drill, standing, in that name and at that time.
+pub spec fn is_listed_away(
+  db: State,
+  number: Int,
+  person_id: Text,
+  officer_id: Text,
+  at: Moment,
+) -> Bool {
+  any id: Text {
+    db.hearsay.row((number, person_id, id)) is some(said)
+      and access.holds_story(said.content, number, listed_story)
+      and said.warden_id == officer_id
+      and said.at == at
+      and said.withdrawn_by is none
+  }
 }
 
 // These are the people on that drill's roll, once each, with all that it has recorded about them.

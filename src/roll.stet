@@ -115,13 +115,21 @@ pub fn hearsay_about(db: State, reading: Reading, person_id: Text) -> List<Hears
     story = access.story(reading, saved.content) else panic("hearsay belongs to its drill")
     finding = db.follow_ups.get(key)
       .map(it => Finding { officer: account.name_of(db, it.officer_id), was_right: it.was_right })
-    reason = if story.whereabouts is :listed_away { away_reason(db, reading, person_id) } else { none }
+    reason = if story.whereabouts is :listed_away {
+      away_reason(db, reading, person_id)
+    } else {
+      none
+    }
+
     Hearsay { id: key.2, stamp: stamp(db, reading, saved), story, finding, reason }
   })
 }
 
 fn away_reason(db: State, reading: Reading, person_id: Text) -> Reason? {
-  access.for_officers(reading.viewer.rank, try db.roll.get((reading.number, person_id))?.away_reason)
+  access.for_officers(
+    reading.viewer.rank,
+    try db.roll.get((reading.number, person_id))?.away_reason,
+  )
 }
 
 fn stamp<T: Owned>(db: State, reading: Reading, saved: Statement<T>) -> Stamp {

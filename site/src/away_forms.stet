@@ -16,6 +16,7 @@ pub view NewEntry(candidates: [Candidate], on.close) {
 
   <Dialog aria-label="New entry" on.close={on.close()}>
     // A reason is private, so it isn't kept on the device.
+    // allow(unchecked-edit): this only adds an entry, and no field starts from a saved value.
     <form
       data-never-store=""
       on.submit={
@@ -51,7 +52,9 @@ pub view NewEntry(candidates: [Candidate], on.close) {
         <legend>"Only on these weekdays"</legend>
         <div class="weekdays">
           for weekday in Weekday.all {
-            <label><input type="checkbox" name="weekdays" value={weekday.name}/>{weekday.label()}</label>
+            <label>
+              <input type="checkbox" name="weekdays" value={weekday.name}/>{weekday.label()}
+            </label>
           }
         </div>
         <small class="muted">"With none ticked, it applies to every day."</small>
@@ -102,5 +105,8 @@ pub view PasteDialog(on.close) {
 
 fn announce(outcome: Added) {
   added = "Added {outcome.added.with_noun("entry", "entries")}."
-  toasts.show("{added} {outcome.already_listed.with_noun("was", "were")} already listed.", kind: :success)
+  toasts.show(
+    "{added} {outcome.already_listed.with_noun("was", "were")} already listed.",
+    kind: :success,
+  )
 }

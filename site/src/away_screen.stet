@@ -19,13 +19,21 @@ view AwayScreen() at "/away" in Shell {
     <header>
       <hgroup>
         <h1>"Away list"</h1>
-        <p><Today>view children(today) { <AwayCount today={today}/> }</Today></p>
+        <p>
+          <Today>
+            view children(today) { <AwayCount today={today}/> }
+          </Today>
+        </p>
       </hgroup>
       <button on.click={@is_pasting = true}>"Paste rows"</button>
       <button class="primary" on.click={@is_adding = true}>"Add an entry"</button>
     </header>
-    <Today>view children(today) { <AwayTable today={today}/> }</Today>
-    if @is_adding { <NewEntry candidates={@candidates} on.close={@is_adding = false}/> }
+    <Today>
+      view children(today) { <AwayTable today={today}/> }
+    </Today>
+    if @is_adding {
+      <NewEntry candidates={@candidates} on.close={@is_adding = false}/>
+    }
     if @is_pasting { <PasteDialog on.close={@is_pasting = false}/> }
   </main>
 }

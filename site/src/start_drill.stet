@@ -34,7 +34,9 @@ pub view StartDrill() {
           "Use the away list"
         </label>
         <p class="muted away-count">
-          <Today>view children(today) { <AwayCount today={today}/> }</Today>
+          <Today>
+            view children(today) { <AwayCount today={today}/> }
+          </Today>
         </p>
       </div>
       <button class="primary start"><Icon name={icons.siren}/>"Start a drill"</button>
