@@ -3,7 +3,7 @@
 A roll call for evacuation drills. It merges several assembly points, and keeps people who were seen apart from people who are only said to be elsewhere.
 
 - **Wardens** pick their assembly point on a phone, tick off whoever is in front of them, record hearsay and add visitors.
-- **Safety officers** start a drill, and watch the seen, the reported and the unaccounted for, floor by floor. Afterward a report shows how long each floor took, who is in doubt and which hearsay proved wrong.
+- **Safety officers** start a drill, and watch the seen, the reported and the unaccounted for, floor by floor. Afterward a report shows how long each floor took, who is in doubt and which hearsay proved wrong. They can list beforehand who will be away.
 
 NOTES.md has the rules.
 
@@ -24,6 +24,26 @@ Admins give roles, and can demote or disable each other.
 
 Wardens need a signal at the assembly point. A tick is retried for 30 seconds, and only shows as made once the server has it. The app sounds no alarm and sends no alerts.
 
+## The away list
+
+Under Away, an officer lists the people who are known to be away, so that no warden has to type it during a drill. An entry has a person, a reason, a first and a last day, and perhaps the weekdays that it applies to. Add one at a time, or paste rows from a spreadsheet, with or without a heading:
+
+    Ada, Working from home, 2027-01-04, 2027-06-30, Mon Fri
+    Ben, On leave, 2027-01-11, 2027-01-15
+
+The reasons are Working from home, On leave, Off sick and Off site. If any row is wrong, nothing is added. An entry that's already listed is skipped, so a sheet can be pasted again.
+
+With "Use the away list" on, a drill starts with one piece of hearsay for each person who is away that day. They're reported and not seen, so they stay on the wardens' lists, and a tick proves the list wrong. Officers see the reason, and wardens see only "Listed as away". A list can be stale, so the board, the question before ending and the report say how many people are reported by it alone.
+
+Its limits:
+- An entry covers whole days, and its first and last are at most 366 days apart. It can't be edited, so remove it and add another. Pasting only adds, so a row that has changed in the sheet leaves its old entry in place.
+- A pasted day has to be written as 2027-01-31, and weekdays are named one by one, in English. A name that several people share can't be pasted, so use "Add an entry" for them. A paste can be up to 2 MB, which is some 30,000 rows.
+- Today is the server's date in the time zone of the officer's browser, so an officer who is abroad may get another day than the building's. If the server doesn't know that zone, the Away screen lists nothing, and a drill only starts with the list off.
+- A change to the list waits for the next drill. To correct one that's under way, take the hearsay back.
+- An entry whose last day has passed isn't shown, even if it has just been added, and stays saved until its person leaves the staff list. A drill keeps its reasons for good, and they're in its printed report and its spreadsheet.
+- Wardens can tell who is listed on the day of a drill. They can also read any reason that someone types as hearsay.
+- Each listed person is a row of the report. With 10,000 of them, it takes over ten seconds to lay out for printing.
+
 ## Limits
 
 - A sheet can't say whether someone has moved or has a namesake. So an import is refused if it would add the name of a listed person whose own row isn't in the sheet. If they've moved, edit them under Staff first. If they're two people, include both rows.
@@ -34,7 +54,8 @@ Wardens need a signal at the assembly point. A tick is retried for 30 seconds, a
 ## What's proved
 
 `stet prove` shows these for every change that the server can make (src/state.stet and src/rules.stet):
-- Only an officer changes the building or the staff list, starts or ends a drill, or follows up hearsay. Everyone on the staff list has a floor.
+- Only an officer changes the building, the staff list or the away list, starts or ends a drill, or follows up hearsay. Everyone on the staff list has a floor.
+- A change to the away list changes nothing that's saved about any drill. Each entry is about someone who is on the staff list.
 - Only one drill is under way at a time. Once it has ended, its roll, ticks and hearsay never change.
 - A tick or hearsay is about someone on its drill's roll, and has the name of whoever recorded it, and the time. It's never erased or reworded, and only that warden or an officer can take it back.
 - A tick has one of its drill's assembly points, and is from a warden who has chosen a post in that drill.
@@ -42,15 +63,16 @@ Wardens need a signal at the assembly point. A tick is retried for 30 seconds, a
 - Recording hearsay, or taking it back, never adds or changes a tick.
 
 These for each call (src/drills.stet, sightings.stet, hearsay.stet, visitors.stet, reports.stet, account.stet and people.stet):
-- A drill starts exactly when none is under way, and there's an assembly point and someone on the staff list. It puts that whole list on its roll, each person on their own floor, and nobody else.
+- A drill starts exactly when none is under way, and there's an assembly point and someone on the staff list, and if it's to use the away list, the time zone is known. It puts that whole staff list on its roll, each person on their own floor, and nobody else.
+- Starting a drill ticks nobody. With the away list on, everyone whom an entry covers that day gets its hearsay, at the alarm and in the officer's name. Nobody else gets any, and with it off nobody does. Working out the day from the time zone is only tested, and so is that each gets just one piece, with the right reason.
 - A tick or hearsay for a drill that has ended is refused, and neither ever lands on another drill or person than the one it names.
 - A warden can choose any of the drill's assembly points, and can then tick anyone on the roll. The tick is added whatever others have recorded, and moves nobody's post. It keeps the point and the last piece of hearsay that its screen sent, and is refused if either is made up.
-- Hearsay about anyone on the roll is accepted, unless it names an assembly point that the drill hasn't got. It's kept as it was told.
+- Hearsay about anyone on the roll is accepted, unless it names an assembly point that the drill hasn't got, or poses as the away list's. It's kept as it was told.
 - Whoever may take back a tick or hearsay can, and that changes no other.
 - Adding a visitor puts one new person on that drill's roll, with the name and floor that were given. Neither that nor choosing an assembly point changes any tick or hearsay.
 - The roll that a screen or a report is sent has each person once, with all of their ticks and hearsay in that drill, and no others. So an earlier drill's tick never counts toward this one, and someone who is ticked twice counts once, with both ticks kept.
 - A drill ends exactly when the officer's request lists everyone who may be inside. The totals that it saves, and that the list of reports is sent, are those of its roll.
-- In a warden's roll, everyone's phone number is left empty, and a warden is refused a finished drill's report.
+- In a warden's roll, everyone's phone number and the away list's reasons are left empty, and a warden is refused a finished drill's report.
 - The call for joining without an invitation is always refused. So are the calls for giving a role or inviting an officer, unless they're an admin's.
 
 And these for what's worked out from a roll (share/):
@@ -61,6 +83,8 @@ And these for what's worked out from a roll (share/):
 - What a screen says it has heard covers all the hearsay that it has about that person, and none that came after.
 - A floor with anyone unaccounted for gets no time. Otherwise its time is that of its last person, and its last arrival is that of the last one seen.
 - Hearsay that someone is away is judged wrong if a tick of them stands. An officer's follow-up decides only what no tick settled, and changes nobody's status or time.
+- An entry covers a day exactly when that's from its first day to its last, and is one of its weekdays if it has any. Of a list of entries that cover a day, the reason is the shortest one's, and in a tie the last one's.
+- Someone is reported by the away list alone exactly when they're reported, and all their hearsay that stands is the list's.
 - Someone is in doubt exactly when they're seen and their warning rests on hearsay that isn't marked wrong, or they're reported and hearsay that stands is marked wrong. The reason says which.
 
 On the page, it's proved that a drill is only ended after a yes in a dialog. It's also proved that the time for a group of people is worded with "(in doubt)" exactly when one of them is in doubt. That the report uses those words for each floor and for the building is only tested.
@@ -75,29 +99,30 @@ On the page, it's proved that a drill is only ended after a yes in a dialog. It'
 ## What's checked at run time
 
 - Only an officer sets someone else's name. That's checked at every change, and isn't proved.
-- The proved rules about changes are checked again at each one. That everyone has a floor is also checked on the saved rows, when a release with other invariants starts.
+- The proved rules about changes are checked again at each one. That everyone has a floor, and each away entry a person, is also checked on the saved rows, when a release with other invariants starts.
 
 ## What's only tested
 
 - The rest of the page. That includes drawing the board's warning, naming the people in doubt in a report and its spreadsheet, sending a tick with the drill, the point and the hearsay that its screen had at the press, sending just the people whom the officer was warned about, and leaving hearsay that was taken back out of a report's verdicts.
 - Each link and button is pressed, on the screens and dialogs that src/controls.tests lists. The Call link's address is read, and not followed.
-- That no reply tells a warden anything of a phone number or an earlier drill's hearsay. Both are private values that only two functions can open, and tests compare a warden's replies with each secret changed.
+- That no reply tells a warden anything of a phone number, an away entry's reason or dates, or an earlier drill's hearsay. All are private values that only two functions can open, and tests compare a warden's replies with each secret changed.
 - That someone who isn't signed in is refused, and a warden is refused the officers' other queries.
 - That a valid visitor is accepted, refusing names that are alike, and importing, which includes refusing phone numbers in the place of departments and a sheet in which someone may have moved.
+- Adding, pasting and removing away entries, refusing those that are wrong and skipping those that are already listed. Also the counts that the screens give of the away list. src/away_model.tests compares generated lists and drills with a plain model.
 - That namesakes are told apart, that a phone shows each name, department and floor whole, and that a tick moves no row of a warden's list.
 - That an officer's valid follow-up is accepted.
 - That a printed report has every floor, person, doubt and piece of hearsay, in Chromium only.
 - The steps under "Starting it", and what becomes of an invitation under each mix of mail settings.
 - Wardens acting at once or as the drill ends, lost replies, restarts, and a clock that's set back. src/roll.tests compares generated drills with a plain model, and src/delayed_ticks.tests does so for ticks that are delayed or retried.
-- On the built server, a drill of 2,000 people, with 20 wardens ticking at once from their own accounts.
+- On the built server, a drill of 2,000 people, with 20 wardens ticking at once from their own accounts. Also drills that start with 1,000 of 3,000 people away, and with all of 10,000, while screens keep reading the roll.
 
 `stet test --scripts` runs them all, and needs Node 22.15 or later and Chromium.
 
 ## Reading the code
 
-Start with share/occupant.stet, which says who counts as seen. src/ is the server: state.stet has its data, access.stet says who may see what, and on_record.stet says what the claims mean by a roll. site/src/ is the page, which starts in app.stet.
+Start with share/occupant.stet, which says who counts as seen. src/ is the server: state.stet has its data, away_list.stet keeps the away list, access.stet says who may see what, and on_record.stet says what the claims mean by a roll. site/src/ is the page, which starts in app.stet.
 
-The page uses Stet's look, data tables, dialogs, menus, toasts and file button. It leaves these parts:
+The page uses Stet's look, data tables, combobox, dialogs, menus, toasts and file button. It leaves these parts:
 - The data table and the combobox, for a warden's checklist. That needs large rows that stay still under a thumb, with each person's status in view.
 - The data table, for the board, which has three groups of names for each floor and no rows to sort. The short lists of floors, assembly points and accounts use the look's plain list.
 - Tooltips and shortcuts, since a drill is run from phones. Tabs, so that each of a report's sections is printed.
