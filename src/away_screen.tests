@@ -117,13 +117,11 @@ test "the screen, its form and the bar fit a phone" {
     phone = olga.open_tab("/away")
     width = each(320, 390)
     phone.resize(width, 800)
-    phone.screenshot("away-{width}")
     expect not phone.overflows_horizontally(css("html, header nav, tbody td:not(:last-child)"))
 
     // The table lets a row's button reach into the margin.
     expect phone.bounding_boxes(css("tbody button")).all(it => it.x + it.width <= F64(width))
     phone.click("Add an entry")
-    phone.screenshot("away-form-{width}")
     expect not phone.overflows_horizontally(css("html, dialog"))
   })
 }

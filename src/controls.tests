@@ -84,7 +84,7 @@ fn open_in(setting: Setting, address: Str) -> BrowserTab {
   }
 }
 
-const kinds: List<Role> = [:button, :link, :menuitem, :checkbox, :radio]
+const kinds: List<Role> = [:button, :link, :menuitem, :checkbox, :switch, :radio]
 
 fn named(tab: BrowserTab, name: Str) -> List<Text> {
   kinds.map(kind => role(kind, name)).filter(target => tab.count(target) > 0)
