@@ -26,6 +26,11 @@ The roll call:
 - Once a drill has ended, its roll, its ticks and its hearsay never change.
 - Hearsay is kept with its drill, and nothing deletes a drill.
 
+Unsent ticks:
+- An unsent tick never shows or counts as made.
+- One press of "Here" never saves two ticks, however often it's sent, and even if its tick has been taken back.
+- While the page is open, a failed tick is never dropped without the warden knowing.
+
 The away list:
 - It never makes anyone seen, and never accounts for someone on a day that none of their entries covers.
 - Once a drill has started, no change to the away list changes it. A drill has all of the list's hearsay from its first moment.
@@ -48,6 +53,11 @@ Starting the app:
 - A tick clears the "still inside" hearsay that had reached its screen. While any stands that no standing tick has cleared, someone who is seen stays seen, and has a warning on the board, on the wardens' lists and at the drill's end.
 - A tick that was saved before the app kept what its screen had clears whatever was recorded before it.
 - A tick never moves a row of a warden's list. Someone whom the warden has hidden comes back to their place if they need another tick, which may shift the rows below, and stays until they're hidden again.
+- A tick that gets no answer for 30 seconds is kept as unsent, and is only sent again when the warden asks. Those seconds start again whenever the server answers another tick, so a slow signal fails none.
+- A tick that's sent again has the drill, the point and the hearsay that its screen had when "Here" was pressed. A new press of the row's button is a new tick, so if the one that it replaces had arrived after all, both are kept.
+- An unsent tick that had arrived after all leaves the bar once the warden's list shows it.
+- The bar is on every screen, and outlasts its drill. Ticks that are refused when they're sent again leave it, and one message for each reason says which, until it's dismissed. If the session has ended they stay unsent.
+- "Discard" forgets the ticks that it asked about, and not one that gives up while it's asking.
 - Someone who is ticked at two assembly points counts toward the first one's figure.
 - An officer can end a drill with people unaccounted for or said to be inside, but not with anyone whom they weren't warned about.
 - A visitor is on one drill's roll only, can't share a name with anyone on it, and can't be taken off it.
@@ -70,7 +80,7 @@ Starting the app:
 - A floor can't be removed while anyone works on it. A drill needs an assembly point, and someone on the staff list.
 - An away entry has a person, a reason, a first and a last day that are both included and at most 366 days apart, and perhaps weekdays. One that covers no day is refused. Entries may overlap, follow a person who is renamed or moved, and go when that person leaves the staff list.
 - An entry that's identical to another is never added twice. The order of its weekdays doesn't matter, and all seven are the same as none.
-- The Away screen lists the entries whose last day hasn't passed. One that's already over can be added, and isn't listed.
+- The Away screen lists the entries whose last day hasn't passed. One that's already over can be added, and isn't listed. None is deleted for being over.
 - A paste is refused whole if any row is wrong, with that row's line and why. A name has to be the whole name of just one person, apart from capitals and spaces. The first row is a heading if it begins with "Name" or has "Reason" second, and has no digits where the days go.
 - Pasted weekdays are English names, whole or cut to three letters or more, with spaces or commas between them. Every column after the last day is read as weekdays, so anything else there is refused, and so is a range such as "Mon-Fri".
 - Today is the date by the server's clock, in the time zone of the officer's browser. A drill takes it at the alarm. If the server doesn't know that zone, it doesn't guess, and a drill only starts with "Use the away list" off.
