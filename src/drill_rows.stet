@@ -1,5 +1,6 @@
 // What's saved about a drill. It has its own copy of the building and of each person's details, so
 // that it reads the same after they've changed.
+import uuid { Uuid }
 import server/private_rows { Private }
 import server/store
 import ../share/floor { Floor }
@@ -43,8 +44,9 @@ pub data Listing {
 // hearsay.
 pub data Statement<T: Owned> { warden_id: Text, at: Moment, content: T, withdrawn_by: Text? = none }
 
-// `heard` is what had reached the warden's screen when they pressed.
-pub data Tick { point: PlaceName, heard: Heard? }
+// `heard` is what had reached the warden's screen when they pressed, and `press_id` is what
+// that screen called the press.
+pub data Tick { point: PlaceName, heard: Heard?, press_id: Uuid? = none }
 
 // At first only the point was saved, and those are the ticks that have no `heard`.
 pub Tick is store.Row {

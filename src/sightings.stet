@@ -1,5 +1,6 @@
 // A warden takes up a post at an assembly point, and ticks off the people who are in front of them.
 import calls
+import uuid { Uuid }
 import server/backend { Tx }
 import ../share/occupant { Heard }
 import ../share/texts { PlaceName }
@@ -26,7 +27,8 @@ export mutation take_post(edit db: State, edit tx: Tx, number: Int, point: Place
   db.posts.put((number, tx.user_id), point)
 }
 
-// A tick can arrive long after it was pressed, so it brings what its screen had then.
+// A tick can arrive long after it was pressed, so it brings what its screen had then. It can also
+// arrive again, and is then known by its `press_id`.
 export mutation tick(
   edit db: State,
   edit tx: Tx,
@@ -34,6 +36,7 @@ export mutation tick(
   person_id: Text,
   point: PlaceName,
   heard: Heard,
+  press_id: Uuid? = none,
 ) {
   // A tick from a screen that shows an earlier drill is refused.
   claim if not (old db).is_running(number) { fails }
@@ -52,13 +55,23 @@ export mutation tick(
       and (old db).drills.row(number) is some(drill)
       and drill.points.has(point)
       and is_real_hearsay)
-  claim if succeeds {
+
+  // One press never saves two ticks, even if its first has been taken back.
+  spec is_repeat = press_id is not none and any id: Text {
+    (old db).sightings.row((number, person_id, id)) is some(earlier)
+      and earlier.warden_id == (old tx).user_id
+      and earlier.content.press_id == press_id
+  }
+
+  claim if is_repeat { identical(db, old db) }
+  claim if succeeds and not is_repeat {
     any id: Text {
       (old db).sightings.row((number, person_id, id)) is none
         and db.sightings.row((number, person_id, id)) is some(made)
         and made.warden_id == tx.user_id
         and made.content.point == point
         and made.content.heard == heard
+        and made.content.press_id == press_id
         and made.withdrawn_by is none
         and db.sightings.differs_only_at((old db).sightings, (number, person_id, id))
     }
@@ -74,6 +87,17 @@ export mutation tick(
   // It never moves its warden's post.
   claim identical(db, State { ..old db, sightings: db.sightings })
 
+  is_saved = press_id is not none
+    and db.sightings.all()
+      .under((number, person_id))
+      .to_list()
+      .any(((_, saved)) => saved.warden_id == tx.user_id and saved.content.press_id == press_id)
+
+  // The usual refusal would say that it wasn't recorded.
+  if is_saved and not db.is_running(number) {
+    fail calls.invalid("Drill {number} has ended, but that had already been recorded.")
+  }
+
   access.check_on_roll(db, number, person_id)
   access.check_point(db, number, point)
   if not db.posts.has((number, tx.user_id)) {
@@ -85,7 +109,9 @@ export mutation tick(
     fail calls.not_found("There's no such hearsay about them.")
   }
 
-  sighting = Statement<Tick> { warden_id: tx.user_id, at: tx.now, content: Tick { point, heard } }
+  if is_saved { return }
+  content = Tick { point, heard, press_id }
+  sighting = Statement<Tick> { warden_id: tx.user_id, at: tx.now, content }
   db.sightings.insert((number, person_id, tx.new_id()), sighting)
 }
 

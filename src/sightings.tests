@@ -1,5 +1,5 @@
 import tasks
-import server/scenarios { TestClient, anonymous, kill, start }
+import server/scenarios { TestClient, anonymous, kill, start, wait }
 import ../share/story { Story }
 import ../share/tally { Tally }
 import ./account { joined }
@@ -197,5 +197,55 @@ test "a tick is saved once through crashes and lost replies, and outlasts a rest
     kill()
     start([])
     expect occupant(officer, "Ada").sightings.size == 1
+  })
+}
+
+fn press_ada(warden: TestClient, press_number: u64) {
+  press_id = Uuid { high: 0, low: press_number }
+  warden.send(
+    Server.sightings.tick(1, occupant(warden, "Ada").id, "Green", nothing_heard, press_id)
+  )
+}
+
+test "a press that comes again changes nothing, even after a restart or once it's taken back" {
+  play(() => {
+    (officer, ann, _) = sound_alarm()
+    press_ada(ann, 1)
+    if each(false, true) { take_back_first_tick(officer, "Ada") }
+    before = occupant(officer, "Ada").sightings
+    wait(1m)
+    kill()
+    start([])
+    press_ada(ann, 1)
+    expect before.size == 1 and occupant(officer, "Ada").sightings == before
+  })
+}
+
+test "copies of one press that arrive at once save one tick" {
+  play(() => {
+    (officer, ann, _) = sound_alarm()
+    simulate(only: [], () => { _ = tasks.map_index(3, _ => press_ada(ann, 1)) })
+    expect occupant(officer, "Ada").sightings.size == 1
+  })
+}
+
+test "another press is another tick, and so is another warden's with the same id" {
+  play(() => {
+    (officer, ann, bo) = sound_alarm()
+    press_ada(ann, 1)
+    press_ada(ann, 2)
+    press_ada(bo, 1)
+    expect occupant(officer, "Ada").sightings.map(it => it.stamp.warden) == ["ann", "ann", "bo"]
+  })
+}
+
+test "a press that comes again after its drill is refused, but isn't said to be unrecorded" {
+  play(() => {
+    (officer, ann, _) = sound_alarm()
+    ticking = Server.sightings.tick(1, occupant(ann, "Ada").id, "Green", nothing_heard, uuid.nil)
+    ann.send(ticking)
+    end_drill(officer)
+    expect ann.send(ticking) fails e
+      and e.message == "Drill 1 has ended, but that had already been recorded."
   })
 }
