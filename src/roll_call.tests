@@ -95,7 +95,7 @@ test "a tick that can't be sent never looks as if it had been" {
     tab.click("I see Ada")
     expect tab.is_visible("Sending…") and tab.count(css(".ticked")) == 0
     wait(1m)
-    expect tab.is_enabled("I see Ada") and tab.has_text(css("body"), "The server can't be reached")
+    expect tab.is_enabled("I see Ada") and tab.is_visible("1 tick wasn't sent")
   })
 }
 

@@ -6,9 +6,9 @@ import unicode
 import ../../share/occupant { Occupant }
 import ../../share/texts { PlaceName }
 import ../../src/roll { Roll }
-import ../../src/sightings
 import ./drill_parts { by_name, evidence }
 import ./person_dialog { PersonDialog }
+import ./ticking
 import ./visitor_dialog { VisitorDialog }
 
 pub view Checklist(roll: Roll, point: PlaceName) {
@@ -96,10 +96,13 @@ fn matches(person: Occupant, search: Str) -> Bool {
 }
 
 view ChecklistRow(number: Int, point: PlaceName, person: Occupant, on.open) {
+  live stage = ticking.held.by_row.get((number, person.id))?.stage
+
   <li class="is-{person.status().name}">
     <strong>{person.name}</strong>
     <small class="muted">{person.department_and_floor()}</small>
     <small class="evidence">{evidence(person)}</small>
+    if @stage == :unsent { <small class="not-sent">"Not sent"</small> }
     <button class="ghost more" aria-label="More about {person.label()}" on.click={on.open()}>
       if person.status() is :seen {
         <Icon name={icons.ellipsis}/>"More"
@@ -107,28 +110,30 @@ view ChecklistRow(number: Int, point: PlaceName, person: Occupant, on.open) {
         <Icon name={icons.message_circle}/>"Hearsay"
       }
     </button>
-    <TickButton number={number} point={point} person={person}/>
+    <TickButton
+      number={number}
+      point={point}
+      person={person}
+      is_sending={@stage is some(:sending | :sending_again)}
+    />
   </li>
 }
 
 // A tick only shows once the server has it. The button stays after another warden's tick, since
 // this warden's is worth keeping too.
-view TickButton(number: Int, point: PlaceName, person: Occupant) {
+view TickButton(number: Int, point: PlaceName, person: Occupant, is_sending: Bool) {
   live needs_tick = person.needs_tick()
-  live is_sending = Server.sightings.tick.pending.any(
-    call => call.args.number == number and call.args.person_id == person.id
-  )
 
   if person.sightings.any(it => it.stands() and it.stamp.is_mine) and not @needs_tick {
     <span class="tick ticked"><Icon name={icons.check}/>"Ticked"</span>
-  } else if @is_sending {
+  } else if is_sending {
     <span class="tick muted" role="status">"Sending…"</span>
   } else {
     <button
       class="tick"
       class.primary={@needs_tick}
       aria-label="I see {person.label()}"
-      on.click={Server.sightings.tick(number, person.id, point, person.heard())}
+      on.click={ticking.tick(number, person, point)}
     >
       if @needs_tick { "Here" } else { "Here too" }
     </button>

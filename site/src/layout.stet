@@ -7,6 +7,7 @@ import widgets/menus
 import widgets/toasts
 import ../../src/account
 import ./sign_in { SignInAgain }
+import ./unsent_bar { UnsentBar }
 
 // Goes around every screen.
 pub view Layout(children: view()) {
@@ -50,6 +51,7 @@ pub view Shell(children: view()) in Layout {
       </menus.Menu>
     </header>
     children()
+    <UnsentBar/>
   </div>
 }
 

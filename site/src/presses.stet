@@ -1,0 +1,39 @@
+// The presses of "Here" that a page holds, because it hasn't heard that they were saved.
+import uuid { Uuid }
+import ../../share/occupant { Heard }
+import ../../share/texts { PlaceName }
+
+// What the screen had at the press. It's sent just like this every time.
+pub data Press { id: Uuid, number: Int, person_id: Text, point: PlaceName, heard: Heard }
+
+pub type Stage = sending | unsent | sending_again
+pub data Held { press: Press, stage: Stage }
+
+// The drill's number and the person's id.
+pub type Row = (Int, Text)
+
+pub fn Press.row(self) -> Row { (@number, @person_id) }
+
+pub type Presses { pub readonly by_row: Map<Row, Held> = Map() }
+
+pub fn Presses.new() -> Presses { Presses {} }
+
+pub fn Presses.holds(self, press: Press) -> Bool { @by_row.get(press.row())?.press.id == press.id }
+
+pub fn Presses.at(self, stage: Stage) -> List<Press> {
+  @by_row.values().filter(it => it.stage == stage).map(it => it.press)
+}
+
+// This replaces any earlier press for that person in that drill.
+pub fn Presses.add(edit self, press: Press) {
+  @by_row[press.row()] = Held { press, stage: :sending }
+}
+
+// A press that has been replaced or forgotten stays gone.
+pub fn Presses.move(edit self, press: Press, stage: Stage) {
+  if @holds(press) { @by_row[press.row()] = Held { press, stage } }
+}
+
+pub fn Presses.forget(edit self, press: Press) {
+  if @holds(press) { _ = @by_row.swap_remove(press.row()) }
+}

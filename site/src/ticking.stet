@@ -1,0 +1,59 @@
+// Sends a warden's ticks, and keeps those that give up, whichever screen is showing.
+import calls
+import uuid
+import ../../share/occupant { Occupant }
+import ../../share/texts { PlaceName }
+import ../../src/sightings
+import ./presses { Press, Presses }
+
+const patience = 30s
+
+pub var held = Presses()
+var last_answer = Clock.monotonic()
+
+pub action tick(number: Int, person: Occupant, point: PlaceName) {
+  overlap if running
+
+  id = uuid.v4(Random.bytes(16))
+  press = Press { id, number, person_id: person.id, point, heard: person.heard() }
+  @held.add(press)
+  await send(press) catch error {
+    @held.forget(press)
+    fail error  // The page shows it.
+  }
+}
+
+pub action send_again() {
+  overlap if running
+
+  unsent = @held.at(:unsent)
+  for press in unsent { @held.move(press, :sending_again) }
+  _ = await all_of(unsent, press => await send(press))
+}
+
+// Leaves the press as unsent if the server can't be reached, and fails if it's refused.
+fn send(press: Press) {
+  on_exit(() => @held.move(press, :unsent))
+  began = Clock.monotonic()
+  loop {
+    // With no timeout, a tick that may have arrived would wait for the signal to come back, and
+    // hold up the rest. The margin leaves time for a try at the last moment.
+    await calls.with_timeout(max(time_left(began), 0s) + 2s, () => {
+      await Server.sightings.tick(press.number, press.person_id, press.point, press.heard, press.id)
+    }) catch error {
+      if error.kind is not :unreachable | :uncertain { fail error }
+      if time_left(began) <= 0s { return }
+      await sleep(1s)
+      continue
+    }
+
+    @last_answer = Clock.monotonic()
+    @held.forget(press)
+    return
+  }
+}
+
+// Ticks go one at a time, so on a slow signal one may wait long for its turn.
+fn time_left(began: MonotonicTime) -> Duration {
+  patience - (Clock.monotonic() - max(began, @last_answer))
+}

@@ -1,0 +1,260 @@
+// Ticks that give up for lack of signal, and the bar that sends them again.
+import test_server
+import test_tabs { BrowserTab, css, role }
+import server/scenarios { TestClient, wait }
+import ../share/tally { Tally }
+import ./account { joined, signed_in }
+import ./drills { current_roll, occupant, start_drill }
+import ./employees { add_floor, hire }
+import ./hearsay { hear }
+import ./main { play }
+import ./sightings { see }
+import ./staff_import
+import ./points
+
+with scenarios, test_tabs
+
+// Starts a drill with Ann at Green and Bo at Quay. Returns the officer, Ann and Bo.
+pub fn alarm_for(names: [Text]) -> (TestClient, TestClient, TestClient) {
+  (olga, ann, bo) = (signed_in("admin"), joined("ann"), joined("bo"))
+  _ = add_floor(olga, "Ground", 0)
+  _ = olga.send(Server.staff_import.add_rows(names.map(name => "{name},Ground").join("\n")))
+  for name in ["Green", "Quay"] { olga.send(Server.points.add(name)) }
+  start_drill(olga)
+  ann.send(Server.sightings.take_post(1, "Green"))
+  bo.send(Server.sightings.take_post(1, "Quay"))
+  (olga, ann, bo)
+}
+
+pub const four: List<Text> = ["Ada", "Ben", "Cy", "Dee"]
+
+// Ann loses her signal, and her ticks of Ada, Ben and Cy give up. Returns her phone in her place.
+pub fn three_give_up() -> (TestClient, BrowserTab, TestClient) {
+  (olga, ann, bo) = alarm_for(four)
+  phone = ann.open_tab("/")
+  phone.set_network(:offline)
+  for name in four[..3] { phone.click("I see {name}") }
+  wait(35s)
+  (olga, phone, bo)
+}
+
+// A phone can know that it has no signal, or just hear nothing back.
+pub type Outage = offline | requests_lost | replies_lost
+
+pub fn lose_signal(phone: BrowserTab, outage: Outage) {
+  match outage {
+    :offline => phone.set_network(:offline)
+    :requests_lost => phone.set_network(:lost_request(test_server.every_time), only: "/_calls/")
+    :replies_lost => phone.set_network(:lost_reply(test_server.every_time), only: "/_calls/")
+  }
+}
+
+pub fn bar(tab: BrowserTab) -> Text { tab.texts(css(".unsent-bar p")).join("") }
+pub fn not_sent(tab: BrowserTab) -> List<Text> { tab.texts(css("li:has(.not-sent) strong")) }
+
+pub fn tick_counts(officer: TestClient) -> List<Int> {
+  four.map(name => Int(occupant(officer, name).sightings.size))
+}
+
+test "ticks that give up are marked and share one bar, and none counts" {
+  play(() => {
+    (olga, phone, _) = three_give_up()
+    expect not_sent(phone) == ["Ada", "Ben", "Cy"]
+      and phone.count(css("small", text: "Not sent")) == 3
+    expect bar(phone) == "3 ticks weren't sent" and phone.count(role(:alert)) == 0
+    expect phone.is_visible("0 seen · 0 reported · 4 unaccounted for")
+    expect phone.count(css(".ticked, li.is-seen")) == 0
+    expect olga.open_tab("/").texts(css(".totals .figure")) == ["4", "0", "0"]
+  })
+}
+
+test "nothing is sent until the warden asks, and then all are, whatever the search shows" {
+  play(() => {
+    (olga, phone, _) = three_give_up()
+    phone.set_network(:ok)
+    wait(1m)
+    expect tick_counts(olga) == [0, 0, 0, 0]
+    phone.type("Find someone", "Dee")
+    wait(current_roll(olga).started_at + 3m - Clock.now())
+    phone.click("Send again")
+    wait(1s)
+    for name in four[..3] {
+      ticks = occupant(olga, name).sightings
+      expect ticks.map(it => "{it.stamp.warden} {it.point} {it.stamp.after.ms() / 1000}")
+        == ["ann Green 180"]
+    }
+
+    expect bar(phone) == "" and occupant(olga, "Dee").status() is :unaccounted
+  })
+}
+
+test "ticks that fail again stay unsent, and a double press sends each once" {
+  play(() => {
+    (olga, phone, _) = three_give_up()
+    phone.click("Send again")
+    expect bar(phone) == "Sending 3 ticks again…" and not_sent(phone).is_empty()
+    phone.click("I see Dee")
+    wait(35s)
+    expect bar(phone) == "4 ticks weren't sent" and not_sent(phone) == four
+    phone.set_network(:ok)
+    phone.double_click("Send again")
+    wait(1m)
+    expect tick_counts(olga) == [1, 1, 1, 1] and bar(phone) == ""
+  })
+}
+
+test "a tick that's sent again is kept beside another warden's, which came first" {
+  play(() => {
+    (olga, phone, bo) = three_give_up()
+    see(bo, "Ada")
+    phone.set_network(:ok)
+    wait(10s)
+    expect not_sent(phone) == ["Ada", "Ben", "Cy"]
+    phone.click("Send again")
+    wait(1s)
+    expect tick_counts(olga) == [2, 1, 1, 0]
+    expect olga.open_tab("/").texts(css(".stations strong")) == ["Green: 2 seen", "Quay: 1 seen"]
+  })
+}
+
+test "a tick that was saved with no reply is still one tick, with its first time" {
+  play(() => {
+    (olga, ann, _) = alarm_for(four)
+    phone = ann.open_tab("/")
+    lose_signal(phone, :replies_lost)
+    phone.click("I see Ada")
+    first = occupant(olga, "Ada").sightings
+    if each(false, true) { lose_signal(phone, :offline) }
+    wait(35s)
+    expect first.size == 1 and bar(phone) == "1 tick wasn't sent"
+    phone.set_network(:ok)
+    phone.click("Send again")
+    wait(10s)
+    expect occupant(olga, "Ada").sightings == first and bar(phone) == ""
+  })
+}
+
+test "an officer's unsent tick outlasts a look at the board" {
+  play(() => {
+    olga = alarm_for(four).0
+    phone = olga.open_tab("/roll-call")
+    phone.click("Green")
+    phone.set_network(:offline)
+    phone.click("I see Ada")
+    wait(35s)
+    expect bar(phone) == "1 tick wasn't sent"
+    phone.set_network(:ok)
+    phone.click("Drill")
+    expect phone.texts(css(".totals .figure")) == ["4", "0", "0"]
+    expect bar(phone) == "1 tick wasn't sent"
+    phone.click("Roll call")
+    expect bar(phone) == "1 tick wasn't sent" and not_sent(phone) == ["Ada"]
+    phone.click("Send again")
+    expect tick_counts(olga) == [1, 0, 0, 0]
+  })
+}
+
+test "a tick is retried for 30 seconds before it gives up" {
+  play(() => {
+    (olga, ann, _) = alarm_for(four)
+    phone = ann.open_tab("/")
+    lose_signal(phone, each(:offline, :requests_lost))
+    phone.click("I see Ada")
+    wait(28s)
+    if each(true, false) {
+      phone.set_network(:ok)
+      wait(10s)
+      expect tick_counts(olga) == [1, 0, 0, 0] and bar(phone) == ""
+    } else {
+      wait(1.9s)
+      expect phone.is_visible("Sending…") and bar(phone) == ""
+      wait(3s)
+      expect bar(phone) == "1 tick wasn't sent"
+    }
+  })
+}
+
+test "a tick whose row a search has hidden joins the bar, with no notice" {
+  play(() => {
+    phone = alarm_for(four).1.open_tab("/")
+    phone.set_network(:offline)
+    for name in four {
+      phone.type("Find someone", name)
+      phone.click("I see {name}")
+    }
+
+    wait(35s)
+    expect bar(phone) == "4 ticks weren't sent" and phone.count(role(:alert)) == 0
+  })
+}
+
+test "after any kind of outage, one press sends them all" {
+  outage: Outage = each(:offline, :requests_lost, :replies_lost)
+  play(() => {
+    (olga, ann, _) = alarm_for(four)
+    phone = ann.open_tab("/")
+    lose_signal(phone, outage)
+    for name in four {
+      phone.click("I see {name}")
+      wait(20s)
+    }
+
+    wait(15s)
+    for _ in 0..each(0, 2) {
+      phone.click("Send again")
+      wait(35s)
+    }
+
+    expect bar(phone) == "4 ticks weren't sent" and phone.count(role(:alert)) <= 1
+    phone.set_network(:ok)
+    phone.click("Send again")
+    wait(10s)
+    expect tick_counts(olga) == [1, 1, 1, 1] and bar(phone) == ""
+  })
+}
+
+test "a tick that's sent again has the point and the hearsay of its press" {
+  play(() => {
+    (olga, phone, bo) = three_give_up()
+    hear(bo, "Ada", :inside)
+    phone.set_network(:ok)
+    phone.click("Your assembly point")
+    phone.click("Quay")
+    wait(10s)
+    expect phone.is_visible("Said to be still inside") and phone.is_visible("You're at Quay")
+    phone.click("Send again")
+    ada = occupant(olga, "Ada")
+    expect ada.first_seen_at() == "Green" and ada.may_have_gone_back_in()
+  })
+}
+
+pub fn crowd(size: Int) -> List<Text> { List.filled_by(size, i => "Person {i.zero_pad(3)}") }
+
+test "on a slow signal, ticks that wait over 30 seconds for their turn are still sent" {
+  names = crowd(40)
+  play(() => {
+    (olga, ann, _) = alarm_for(names)
+    phone = ann.open_tab("/")
+    phone.set_network(:offline)
+    for name in names { phone.click("I see {name}") }
+    for _ in 0..80 {
+      phone.set_network(:late_request(1.5s), optional: true)
+      wait(0.5s)
+    }
+
+    expect 0 < Tally.of(current_roll(olga).people).seen < 40
+    phone.set_network(:ok)
+    wait(10s)
+    expect bar(phone) == "" and current_roll(olga).people.all(it => it.sightings.size == 1)
+  })
+}
+
+test "a row goes from Sending to Ticked, and never offers its button in between" {
+  play(() => {
+    phone = alarm_for(four).1.open_tab("/")
+    phone.set_network(each(:late_request(1s), :late_reply(1s), :lost_reply(2)))
+    phone.click("I see Ada")
+    always(() => phone.count(role(:button, "I see Ada")) == 0, () => wait(10s))
+    expect phone.count(css(".ticked")) == 1
+  })
+}
