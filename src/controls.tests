@@ -12,6 +12,7 @@ import ./main { play }
 import ./people { invited }
 import ./reports { run_drill }
 import ./sightings { see, sound_alarm }
+import ./unsent_ticks { three_give_up }
 
 with scenarios, test_tabs
 
@@ -23,6 +24,7 @@ type Setting =
   | with_away_list
   | in_drill
   | warden_in_drill
+  | with_unsent_ticks
   | after_drill
 
 // The test opens the address, and presses `opener` if there is one.
@@ -52,6 +54,8 @@ table Stage       | setting: Setting | address: Str       | opener: Str {
   checklist       | :warden_in_drill | "/"                | ""
   record          | :warden_in_drill | "/"                | "More about Ada"
   visitor         | :warden_in_drill | "/"                | "Add a visitor"
+  unsent | :with_unsent_ticks | "/" | ""
+  discarding | :with_unsent_ticks | "/" | "Discard"
   reports         | :after_drill     | "/reports"         | ""
   report          | :after_drill     | "/reports/1"       | "It was wrong about Eve"
   past_record     | :after_drill     | "/reports/1"       | "Ada ×2"
@@ -79,6 +83,12 @@ fn open_in(setting: Setting, address: Str) -> BrowserTab {
       see(bo, "Bea")
       hear(bo, "Cal", :off_site)
       if setting is :in_drill { officer.open_tab(address) } else { ann.open_tab(address) }
+    }
+    :with_unsent_ticks => {
+      phone = three_give_up().1
+      phone.set_network(:ok)
+      wait(10s)
+      phone
     }
     :after_drill => run_drill().0.open_tab(address)
   }

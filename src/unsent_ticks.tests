@@ -258,3 +258,52 @@ test "a row goes from Sending to Ticked, and never offers its button in between"
     expect phone.count(css(".ticked")) == 1
   })
 }
+
+test "a row's own button replaces its unsent tick, and Discard forgets the rest after a yes" {
+  play(() => {
+    (olga, phone, _) = three_give_up()
+    phone.set_network(:ok)
+    phone.click("I see Ada")
+    wait(10s)
+    expect occupant(olga, "Ada").status() is :seen and bar(phone) == "2 ticks weren't sent"
+    phone.click("Discard")
+    expect phone.is_visible("Discard 2 unsent ticks?")
+    phone.click("No, keep")
+    expect bar(phone) == "2 ticks weren't sent" and not_sent(phone) == ["Ben", "Cy"]
+    phone.click("Discard")
+    phone.click("Yes, discard")
+    wait(1m)
+    expect bar(phone) == "" and not_sent(phone).is_empty() and tick_counts(olga) == [1, 0, 0, 0]
+  })
+}
+
+test "a row's second tick that gives up too is one unsent tick" {
+  outage: Outage = each(:offline, :requests_lost)
+  play(() => {
+    (olga, ann, _) = alarm_for(four)
+    phone = ann.open_tab("/")
+    lose_signal(phone, outage)
+    for _ in 0..2 {
+      phone.click("I see Ada")
+      wait(35s)
+      expect bar(phone) == "1 tick wasn't sent"
+    }
+
+    phone.set_network(:ok)
+    phone.click(each("Send again", "I see Ada"))
+    wait(10s)
+    expect tick_counts(olga) == [1, 0, 0, 0] and bar(phone) == ""
+  })
+}
+
+test "a tick that gives up while Discard is asking is kept" {
+  play(() => {
+    phone = three_give_up().1
+    phone.click("I see Dee")
+    phone.click("Discard")
+    wait(35s)
+    expect phone.is_visible("Discard 3 unsent ticks?")
+    phone.click("Yes, discard")
+    expect bar(phone) == "1 tick wasn't sent" and not_sent(phone) == ["Dee"]
+  })
+}

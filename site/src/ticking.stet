@@ -1,6 +1,7 @@
 // Sends a warden's ticks, and keeps those that give up, whichever screen is showing.
 import calls
 import uuid
+import widgets/dialog
 import ../../share/occupant { Occupant }
 import ../../share/texts { PlaceName }
 import ../../src/sightings
@@ -29,6 +30,23 @@ pub action send_again() {
   unsent = @held.at(:unsent)
   for press in unsent { @held.move(press, :sending_again) }
   _ = await all_of(unsent, press => await send(press))
+}
+
+// A tick that gives up while the question is open wasn't asked about, so it's kept.
+pub action discard() {
+  skip if running
+
+  unsent = @held.at(:unsent)
+  is_sure = await dialog.confirm(
+    "Discard {unsent.size.with_noun("unsent tick", "unsent ticks")}?",
+    detail: "You'd have to find each person and tick them again.",
+    accept: "Yes, discard",
+    decline: "No, keep",
+    is_destructive: true,
+  )
+
+  if not is_sure { return }
+  for press in unsent { @held.forget(press) }
 }
 
 // Leaves the press as unsent if the server can't be reached, and fails if it's refused.

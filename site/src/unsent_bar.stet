@@ -18,6 +18,7 @@ pub view UnsentBar() {
       <button class="primary" disabled={@unsent == 0} on.click={ticking.send_again()}>
         "Send again"
       </button>
+      <button disabled={@unsent == 0} on.click={ticking.discard()}>"Discard"</button>
     </aside>
   }
 }
