@@ -3,8 +3,8 @@ import test_server
 import test_tabs { BrowserTab, css, role }
 import server/scenarios { TestClient, wait }
 import ../share/tally { Tally }
-import ./account { joined, signed_in }
-import ./drills { current_roll, occupant, start_drill }
+import ./account { joined, sign_in_by_form, signed_in }
+import ./drills { current_roll, end_drill, occupant, start_drill }
 import ./employees { add_floor, hire }
 import ./hearsay { hear }
 import ./main { play }
@@ -305,5 +305,49 @@ test "a tick that gives up while Discard is asking is kept" {
     expect phone.is_visible("Discard 3 unsent ticks?")
     phone.click("Yes, discard")
     expect bar(phone) == "1 tick wasn't sent" and not_sent(phone) == ["Dee"]
+  })
+}
+
+test "unsent ticks outlast their drill, never count toward the next, and get one refusal" {
+  has_next = each(false, true)
+  play(() => {
+    (olga, phone, _) = three_give_up()
+    end_drill(olga)
+    if has_next { start_drill(olga) }
+    phone.set_network(:ok)
+    wait(10s)
+    if has_next {
+      phone.click("Green")
+      expect not_sent(phone).is_empty()
+      phone.click("I see Ada")
+    }
+
+    expect bar(phone) == "3 ticks weren't sent"
+    phone.click("Send again")
+    wait(10m)
+    expect bar(phone) == "" and phone.count(css(".toast")) == 1
+    expect phone.has_text(
+      css(".toast"),
+      "Ada, Ben, and Cy: Drill 1 has ended, so that wasn't recorded.",
+    )
+    if has_next { expect tick_counts(olga) == [1, 0, 0, 0] }
+  })
+}
+
+test "unsent ticks outlast a session that ends, and can be sent after signing in again" {
+  play(() => {
+    (olga, ann, _) = alarm_for(four)
+    phone = ann.open_tab("/")
+    phone.set_network(:offline)
+    phone.click("I see Ada")
+    wait(35s)
+    phone.click("Send again")
+    expect ann.post("/_calls/sign_out", "").status() == 204
+    phone.set_network(:ok)
+    wait(1m)
+    sign_in_by_form(phone, "ann", "a-password")
+    expect bar(phone) == "1 tick wasn't sent" and tick_counts(olga) == [0, 0, 0, 0]
+    phone.click("Send again")
+    expect bar(phone) == "" and tick_counts(olga) == [1, 0, 0, 0]
   })
 }

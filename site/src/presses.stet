@@ -4,7 +4,7 @@ import ../../share/occupant { Heard }
 import ../../share/texts { PlaceName }
 
 // What the screen had at the press. It's sent just like this every time.
-pub data Press { id: Uuid, number: Int, person_id: Text, point: PlaceName, heard: Heard }
+pub data Press { id: Uuid, number: Int, person_id: Text, name: Text, point: PlaceName, heard: Heard }
 
 pub type Stage = sending | unsent | sending_again
 pub data Held { press: Press, stage: Stage }

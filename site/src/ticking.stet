@@ -1,7 +1,9 @@
 // Sends a warden's ticks, and keeps those that give up, whichever screen is showing.
 import calls
+import locale
 import uuid
 import widgets/dialog
+import widgets/toasts
 import ../../share/occupant { Occupant }
 import ../../share/texts { PlaceName }
 import ../../src/sightings
@@ -16,7 +18,7 @@ pub action tick(number: Int, person: Occupant, point: PlaceName) {
   overlap if running
 
   id = uuid.v4(Random.bytes(16))
-  press = Press { id, number, person_id: person.id, point, heard: person.heard() }
+  press = Press { id, number, person_id: person.id, name: person.label(), point, heard: person.heard() }
   @held.add(press)
   await send(press) catch error {
     @held.forget(press)
@@ -29,7 +31,31 @@ pub action send_again() {
 
   unsent = @held.at(:unsent)
   for press in unsent { @held.move(press, :sending_again) }
-  _ = await all_of(unsent, press => await send(press))
+  reasons = await all_of(unsent, press => await refusal_of(press))
+
+  var refused = Map<Text, List<Press>>()
+  for i, reason in reasons {
+    if reason is some(why) { refused.get_or_insert(why, []).push(unsent[i]) }
+  }
+
+  for why, group in refused {
+    toasts.show("{describe(group)}: {why}", kind: :error, duration: 0s)
+    for press in group { @held.forget(press) }
+  }
+}
+
+fn refusal_of(press: Press) -> Text? {
+  await send(press) catch error {
+    // The page asks them to sign in, and they can then send it again.
+    if error.kind is not :signed_out { return error.message }
+  }
+
+  none
+}
+
+fn describe(group: [Press]) -> Text {
+  if group.size > 5 { return "{group.size} ticks" }
+  locale.list(group.map(it => it.name))
 }
 
 // A tick that gives up while the question is open wasn't asked about, so it's kept.
@@ -59,7 +85,11 @@ fn send(press: Press) {
     await calls.with_timeout(max(time_left(began), 0s) + 2s, () => {
       await Server.sightings.tick(press.number, press.person_id, press.point, press.heard, press.id)
     }) catch error {
-      if error.kind is not :unreachable | :uncertain { fail error }
+      if error.kind is not :unreachable | :uncertain {
+        @last_answer = Clock.monotonic()
+        fail error
+      }
+
       if time_left(began) <= 0s { return }
       await sleep(1s)
       continue
