@@ -1,6 +1,7 @@
 // Someone on a drill's roll, and what follows from all that the wardens have recorded about them.
 // A status is never saved, so the order in which ticks and hearsay arrive can't affect it.
 import time
+import uuid { Uuid }
 import ./floor { Floor }
 import ./story { Reason, Story }
 
@@ -14,7 +15,13 @@ pub data Stamp {
 }
 
 // The ids of both kinds sort in the order that they were recorded, whatever the clock has done.
-pub data Sighting { key id: Text, stamp: Stamp, point: Text, heard: Heard }
+pub data Sighting {
+  key id: Text,
+  stamp: Stamp,
+  point: Text,
+  heard: Heard,
+  press_id: Uuid? = none,  // Only its own warden is sent this.
+}
 
 pub data Hearsay {
   key id: Text,

@@ -72,6 +72,7 @@ pub spec fn are_ticks_of(ticks: [Sighting], db: State, number: Int, person_id: T
       db.sightings.row((number, person_id, tick.id)) is some(saved)
         and tick.point == saved.content.point
         and tick.heard == (saved.content.heard else Heard { last_id: tick.id })
+        and (tick.press_id is none or tick.press_id == saved.content.press_id)
         and is_stamp_of(tick.stamp, saved, db, number)
     })
     and every id: Text {

@@ -100,6 +100,7 @@ pub fn sightings_of(db: State, reading: Reading, person_id: Text) -> List<Sighti
     point: saved.content.point,
     // A tick that doesn't say what its screen had goes by the order of recording.
     heard: saved.content.heard else Heard { last_id: key.2 },
+    press_id: if saved.warden_id == reading.viewer.id { saved.content.press_id } else { none },
   })
 }
 

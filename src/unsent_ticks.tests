@@ -8,7 +8,7 @@ import ./drills { current_roll, end_drill, occupant, start_drill }
 import ./employees { add_floor, hire }
 import ./hearsay { hear }
 import ./main { play }
-import ./sightings { see }
+import ./sightings { see, take_back_first_tick }
 import ./staff_import
 import ./points
 
@@ -124,11 +124,15 @@ test "a tick that was saved with no reply is still one tick, with its first time
     lose_signal(phone, :replies_lost)
     phone.click("I see Ada")
     first = occupant(olga, "Ada").sightings
-    if each(false, true) { lose_signal(phone, :offline) }
+    is_offline = each(false, true)
+    if is_offline { lose_signal(phone, :offline) }
     wait(35s)
     expect first.size == 1 and bar(phone) == "1 tick wasn't sent"
-    phone.set_network(:ok)
+
+    // A phone that comes back online reads the roll at once, so there her press has to come first.
+    if not is_offline { phone.set_network(:ok) }
     phone.click("Send again")
+    phone.set_network(:ok)
     wait(10s)
     expect occupant(olga, "Ada").sightings == first and bar(phone) == ""
   })
@@ -349,5 +353,63 @@ test "unsent ticks outlast a session that ends, and can be sent after signing in
     expect bar(phone) == "1 tick wasn't sent" and tick_counts(olga) == [0, 0, 0, 0]
     phone.click("Send again")
     expect bar(phone) == "" and tick_counts(olga) == [1, 0, 0, 0]
+  })
+}
+
+// Ann's tick of Ada is saved, but she hears nothing, and it gives up.
+fn saved_with_no_reply() -> (TestClient, BrowserTab) {
+  (olga, ann, _) = alarm_for(four)
+  phone = ann.open_tab("/")
+  lose_signal(phone, :replies_lost)
+  phone.click("I see Ada")
+  wait(35s)
+  expect tick_counts(olga) == [1, 0, 0, 0] and bar(phone) == "1 tick wasn't sent"
+  (olga, phone)
+}
+
+test "a tick that had arrived leaves the bar once the list shows it, even as taken back" {
+  is_taken_back = each(false, true)
+  play(() => {
+    (olga, phone) = saved_with_no_reply()
+    if is_taken_back { take_back_first_tick(olga, "Ada") }
+    always(
+      () => phone.count(css("li:has(.ticked):has(.not-sent)")) == 0,
+      () => {
+        phone.set_network(:ok)
+        wait(30s)
+      },
+    )
+
+    expect bar(phone) == "" and not_sent(phone).is_empty()
+    expect phone.is_visible("Ticked") != is_taken_back and tick_counts(olga) == [1, 0, 0, 0]
+  })
+}
+
+test "a tick from the same account's other phone doesn't stand in for an unsent one" {
+  play(() => {
+    ann = alarm_for(four).1
+    (phone, second_phone) = (ann.open_tab("/"), ann.open_tab("/", browser: "second"))
+    phone.set_network(:offline)
+    phone.click("I see Ada")
+    wait(35s)
+    second_phone.click("I see Ada")
+    phone.set_network(:ok)
+    wait(30s)
+    expect phone.is_visible("Seen at Green") and bar(phone) == "1 tick wasn't sent"
+    expect bar(second_phone) == ""
+  })
+}
+
+test "a tick whose requests were lost isn't sent by itself when the signal comes back" {
+  play(() => {
+    (olga, ann, _) = alarm_for(four)
+    phone = ann.open_tab("/")
+    lose_signal(phone, :requests_lost)
+    for name in ["Ada", "Ben"] { phone.click("I see {name}") }
+    wait(35s)
+    phone.set_network(:ok)
+    phone.click("I see Cy")
+    wait(1m)
+    expect tick_counts(olga) == [0, 0, 1, 0] and not_sent(phone) == ["Ada", "Ben"]
   })
 }

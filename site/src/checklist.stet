@@ -37,6 +37,13 @@ pub view Checklist(roll: Roll, point: PlaceName) {
     for id in copy @returned_ids { _ = @hidden_ids.swap_remove(id) }
   }
 
+  // Otherwise a row whose reply was lost would say both "Ticked" and "Not sent".
+  task notice_saved_ticks {
+    restart on roll
+
+    ticking.forget_saved(roll.number, roll.people)
+  }
+
   <div class="finder">
     <input
       type="search"

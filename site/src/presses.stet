@@ -1,6 +1,6 @@
 // The presses of "Here" that a page holds, because it hasn't heard that they were saved.
 import uuid { Uuid }
-import ../../share/occupant { Heard }
+import ../../share/occupant { Heard, Occupant }
 import ../../share/texts { PlaceName }
 
 // What the screen had at the press. It's sent just like this every time.
@@ -22,6 +22,14 @@ pub fn Presses.holds(self, press: Press) -> Bool { @by_row.get(press.row())?.pre
 
 pub fn Presses.at(self, stage: Stage) -> List<Press> {
   @by_row.values().filter(it => it.stage == stage).map(it => it.press)
+}
+
+// Those that this roll shows were saved, though no reply may have come.
+pub fn Presses.saved_in(self, number: Int, people: [Occupant]) -> List<Press> {
+  people.filter_map(person => {
+    press = (try @by_row.get((number, person.id))).press
+    if person.sightings.any(it => it.press_id == press.id) { press } else { none }
+  })
 }
 
 // This replaces any earlier press for that person in that drill.

@@ -75,6 +75,10 @@ pub action discard() {
   for press in unsent { @held.forget(press) }
 }
 
+pub fn forget_saved(number: Int, people: [Occupant]) {
+  for press in @held.saved_in(number, people) { @held.forget(press) }
+}
+
 // Leaves the press as unsent if the server can't be reached, and fails if it's refused.
 fn send(press: Press) {
   on_exit(() => @held.move(press, :unsent))
