@@ -54,7 +54,8 @@ Starting the app:
 - A tick that was saved before the app kept what its screen had clears whatever was recorded before it.
 - A tick never moves a row of a warden's list. Someone whom the warden has hidden comes back to their place if they need another tick, which may shift the rows below, and stays until they're hidden again.
 - A tick that gets no answer for 30 seconds is kept as unsent, and is only sent again when the warden asks. Those seconds start again whenever the server answers another tick, so a slow signal fails none.
-- A tick that's sent again has the drill, the point and the hearsay that its screen had when "Here" was pressed. A new press of the row's button is a new tick, so if the one that it replaces had arrived after all, both are kept.
+- A tick that's sent again has the drill, the point and the hearsay that its screen had when "Here" was pressed.
+- If an unsent tick had arrived after all, the press that replaces it adds no second one, unless that tick has been taken back, or the screen's point or hearsay has changed.
 - An unsent tick that had arrived after all leaves the bar once the warden's list shows it.
 - The bar is on every screen, and outlasts its drill. Ticks that are refused when they're sent again leave it, and one message for each reason says which, until it's dismissed. If the session has ended they stay unsent.
 - "Discard" forgets the ticks that it asked about, and not one that gives up while it's asking.

@@ -28,7 +28,8 @@ export mutation take_post(edit db: State, edit tx: Tx, number: Int, point: Place
 }
 
 // A tick can arrive long after it was pressed, so it brings what its screen had then. It can also
-// arrive again, and is then known by its `press_id`.
+// arrive again, and is then known by its `press_id`. A replacement takes the place of a tick that
+// its screen holds as unsent, but that may have arrived after all.
 export mutation tick(
   edit db: State,
   edit tx: Tx,
@@ -37,6 +38,7 @@ export mutation tick(
   point: PlaceName,
   heard: Heard,
   press_id: Uuid? = none,
+  is_replacement: Bool = false,
 ) {
   // A tick from a screen that shows an earlier drill is refused.
   claim if not (old db).is_running(number) { fails }
@@ -63,8 +65,17 @@ export mutation tick(
       and earlier.content.press_id == press_id
   }
 
-  claim if is_repeat { identical(db, old db) }
-  claim if succeeds and not is_repeat {
+  // A replacement isn't added beside a tick that stands, and says just the same.
+  spec is_replaced_already = is_replacement and any id: Text {
+    (old db).sightings.row((number, person_id, id)) is some(earlier)
+      and earlier.warden_id == (old tx).user_id
+      and earlier.withdrawn_by is none
+      and earlier.content.point == point
+      and earlier.content.heard == heard
+  }
+
+  claim if is_repeat or is_replaced_already { identical(db, old db) }
+  claim if succeeds and not is_repeat and not is_replaced_already {
     any id: Text {
       (old db).sightings.row((number, person_id, id)) is none
         and db.sightings.row((number, person_id, id)) is some(made)
@@ -87,11 +98,12 @@ export mutation tick(
   // It never moves its warden's post.
   claim identical(db, State { ..old db, sightings: db.sightings })
 
-  is_saved = press_id is not none
-    and db.sightings.all()
-      .under((number, person_id))
-      .to_list()
-      .any(((_, saved)) => saved.warden_id == tx.user_id and saved.content.press_id == press_id)
+  is_saved = db.sightings.all().under((number, person_id)).to_list().any(((_, saved)) => {
+    is_same_press = press_id is not none and saved.content.press_id == press_id
+    says_the_same =
+      saved.withdrawn_by is none and saved.content.point == point and saved.content.heard == heard
+    saved.warden_id == tx.user_id and (is_same_press or (is_replacement and says_the_same))
+  })
 
   // The usual refusal would say that it wasn't recorded.
   if is_saved and not db.is_running(number) {

@@ -249,3 +249,17 @@ test "a press that comes again after its drill is refused, but isn't said to be 
       and e.message == "Drill 1 has ended, but that had already been recorded."
   })
 }
+
+test "a replacement is added unless its own warden's tick already says the same" {
+  (is_by_ann, point, has_heard) = (each(true, false), each("Green", "Car park"), each(false, true))
+  play(() => {
+    (officer, ann, bo) = sound_alarm()
+    press_ada(if is_by_ann { ann } else { bo }, 1)
+    hear(bo, "Ada", :inside)
+    ada = occupant(ann, "Ada")
+    heard = if has_heard { ada.heard() } else { nothing_heard }
+    ann.send(Server.sightings.tick(1, ada.id, point, heard, uuid.nil, true))
+    is_the_same = is_by_ann and point == "Green" and not has_heard
+    expect occupant(officer, "Ada").sightings.size == if is_the_same { 1 } else { 2 }
+  })
+}

@@ -413,3 +413,19 @@ test "a tick whose requests were lost isn't sent by itself when the signal comes
     expect tick_counts(olga) == [0, 0, 1, 0] and not_sent(phone) == ["Ada", "Ben"]
   })
 }
+
+test "replacing a tick that had arrived adds another only if the first was taken back" {
+  (is_taken_back, gives_up_too) = (each(false, true), each(false, true))
+  play(() => {
+    (olga, phone) = saved_with_no_reply()
+    if is_taken_back { take_back_first_tick(olga, "Ada") }
+    phone.click("I see Ada")
+    if gives_up_too { wait(35s) }
+    phone.set_network(:ok)
+    wait(30s)
+    if is_taken_back and gives_up_too { phone.click("Send again") }
+    standing = occupant(olga, "Ada").sightings.map(it => it.stands())
+    expect if is_taken_back { standing == [false, true] } else { standing == [true] }
+    expect bar(phone) == "" and phone.is_visible("Ticked")
+  })
+}

@@ -1,10 +1,10 @@
 // The presses of "Here" that a page holds, because it hasn't heard that they were saved.
 import uuid { Uuid }
-import ../../share/occupant { Heard, Occupant }
+import ../../share/occupant { Heard, Occupant, Sighting }
 import ../../share/texts { PlaceName }
 
 // What the screen had at the press. It's sent just like this every time.
-pub data Press { id: Uuid, number: Int, person_id: Text, name: Text, point: PlaceName, heard: Heard }
+pub data Press { id: Uuid, number: Int, person_id: Text, name: Text, point: PlaceName, heard: Heard, is_replacement: Bool }
 
 pub type Stage = sending | unsent | sending_again
 pub data Held { press: Press, stage: Stage }
@@ -13,6 +13,12 @@ pub data Held { press: Press, stage: Stage }
 pub type Row = (Int, Text)
 
 pub fn Press.row(self) -> Row { (@number, @person_id) }
+
+// The server goes by the same rule when the press is sent.
+fn Press.is_saved_as(self, tick: Sighting) -> Bool {
+  says_the_same = tick.stamp.is_mine and tick.stands() and tick.point == @point and tick.heard == @heard
+  tick.press_id == @id or (@is_replacement and says_the_same)
+}
 
 pub type Presses { pub readonly by_row: Map<Row, Held> = Map() }
 
@@ -28,7 +34,7 @@ pub fn Presses.at(self, stage: Stage) -> List<Press> {
 pub fn Presses.saved_in(self, number: Int, people: [Occupant]) -> List<Press> {
   people.filter_map(person => {
     press = (try @by_row.get((number, person.id))).press
-    if person.sightings.any(it => it.press_id == press.id) { press } else { none }
+    if person.sightings.any(it => press.is_saved_as(it)) { press } else { none }
   })
 }
 

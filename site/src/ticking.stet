@@ -18,7 +18,7 @@ pub action tick(number: Int, person: Occupant, point: PlaceName) {
   overlap if running
 
   id = uuid.v4(Random.bytes(16))
-  press = Press { id, number, person_id: person.id, name: person.label(), point, heard: person.heard() }
+  press = Press { id, number, person_id: person.id, name: person.label(), point, heard: person.heard(), is_replacement: @held.by_row.has((number, person.id)) }
   @held.add(press)
   await send(press) catch error {
     @held.forget(press)
@@ -87,7 +87,7 @@ fn send(press: Press) {
     // With no timeout, a tick that may have arrived would wait for the signal to come back, and
     // hold up the rest. The margin leaves time for a try at the last moment.
     await calls.with_timeout(max(time_left(began), 0s) + 2s, () => {
-      await Server.sightings.tick(press.number, press.person_id, press.point, press.heard, press.id)
+      await Server.sightings.tick(press.number, press.person_id, press.point, press.heard, press.id, press.is_replacement)
     }) catch error {
       if error.kind is not :unreachable | :uncertain {
         @last_answer = Clock.monotonic()
