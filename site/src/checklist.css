@@ -15,6 +15,10 @@
 .checklist small.muted { grid-area: where }
 .evidence { grid-area: evidence; overflow: hidden; text-overflow: ellipsis; white-space: nowrap; color: var(--status-ink); font-weight: 600 }
 
+/* This goes under the row's button, on the evidence's line. */
+.not-sent { grid-area: 3 / 3; text-align: center; color: var(--destructive); font-weight: 700 }
+.checklist li:has(.not-sent) .evidence { grid-column: 1 / 3 }
+
 .more { grid-area: more; flex-direction: column; gap: .1rem; width: 3.25rem; height: 100%; padding: 0; font-size: .72rem }
 .tick { grid-area: tick; display: inline-flex; align-items: center; justify-content: center; gap: .3rem; width: 5.25rem; height: 100%; padding: 0; font-weight: 600 }
 .ticked { color: var(--success) }
