@@ -28,37 +28,37 @@ type Setting =
   | after_drill
 
 // The test opens the address, and presses `opener` if there is one.
-table Stage       | setting: Setting | address: Str       | opener: Str {
-  sign_in         | :stranger        | "/"                | ""
-  forgot_password | :stranger        | "/forgot-password" | ""
-  choose_password | :stranger        | "/reset"           | ""
-  nothing_ready   | :first_start     | "/"                | ""
-  no_floors       | :first_start     | "/staff"           | ""
-  empty_building  | :first_start     | "/building"        | ""
-  no_such_screen  | :first_start     | "/nowhere"         | ""
-  account_menu    | :first_start     | "/account"         | "Your account"
-  all_ready       | :between_drills  | "/"                | ""
-  building        | :between_drills  | "/building"        | ""
-  edit_floor      | :between_drills  | "/building"        | "Edit First"
-  staff           | :between_drills  | "/staff"           | "Select Ada"
-  new_employee    | :between_drills  | "/staff"           | "Add someone"
-  edit_employee   | :between_drills  | "/staff"           | "Edit Ada"
-  importing       | :between_drills  | "/staff"           | "Import"
-  away            | :with_away_list  | "/away"            | ""
-  new_entry       | :with_away_list  | "/away"            | "Add an entry"
-  pasting         | :with_away_list  | "/away"            | "Paste rows"
-  accounts        | :between_drills  | "/people"          | ""
-  board           | :in_drill        | "/"                | ""
-  ending          | :in_drill        | "/"                | "End the drill"
-  choose_post     | :in_drill        | "/roll-call"       | ""
-  checklist       | :warden_in_drill | "/"                | ""
-  record          | :warden_in_drill | "/"                | "More about Ada"
-  visitor         | :warden_in_drill | "/"                | "Add a visitor"
-  unsent | :with_unsent_ticks | "/" | ""
-  discarding | :with_unsent_ticks | "/" | "Discard"
-  reports         | :after_drill     | "/reports"         | ""
-  report          | :after_drill     | "/reports/1"       | "It was wrong about Eve"
-  past_record     | :after_drill     | "/reports/1"       | "Ada ×2"
+table Stage       | setting: Setting   | address: Str       | opener: Str {
+  sign_in         | :stranger          | "/"                | ""
+  forgot_password | :stranger          | "/forgot-password" | ""
+  choose_password | :stranger          | "/reset"           | ""
+  nothing_ready   | :first_start       | "/"                | ""
+  no_floors       | :first_start       | "/staff"           | ""
+  empty_building  | :first_start       | "/building"        | ""
+  no_such_screen  | :first_start       | "/nowhere"         | ""
+  account_menu    | :first_start       | "/account"         | "Your account"
+  all_ready       | :between_drills    | "/"                | ""
+  building        | :between_drills    | "/building"        | ""
+  edit_floor      | :between_drills    | "/building"        | "Edit First"
+  staff           | :between_drills    | "/staff"           | "Select Ada"
+  new_employee    | :between_drills    | "/staff"           | "Add someone"
+  edit_employee   | :between_drills    | "/staff"           | "Edit Ada"
+  importing       | :between_drills    | "/staff"           | "Import"
+  away            | :with_away_list    | "/away"            | ""
+  new_entry       | :with_away_list    | "/away"            | "Add an entry"
+  pasting         | :with_away_list    | "/away"            | "Paste rows"
+  accounts        | :between_drills    | "/people"          | ""
+  board           | :in_drill          | "/"                | ""
+  ending          | :in_drill          | "/"                | "End the drill"
+  choose_post     | :in_drill          | "/roll-call"       | ""
+  checklist       | :warden_in_drill   | "/"                | ""
+  record          | :warden_in_drill   | "/"                | "More about Ada"
+  visitor         | :warden_in_drill   | "/"                | "Add a visitor"
+  unsent          | :with_unsent_ticks | "/"                | ""
+  discarding      | :with_unsent_ticks | "/"                | "Discard"
+  reports         | :after_drill       | "/reports"         | ""
+  report          | :after_drill       | "/reports/1"       | "It was wrong about Eve"
+  past_record     | :after_drill       | "/reports/1"       | "Ada ×2"
 }
 
 fn open_in(setting: Setting, address: Str) -> BrowserTab {

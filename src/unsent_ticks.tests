@@ -429,3 +429,21 @@ test "replacing a tick that had arrived adds another only if the first was taken
     expect bar(phone) == "" and phone.is_visible("Ticked")
   })
 }
+
+test "a tick that had arrived doesn't stop Send again from sending someone else's" {
+  play(() => {
+    (olga, phone) = saved_with_no_reply()
+    lose_signal(phone, :requests_lost)
+    phone.click("I see Ben")
+    wait(35s)
+    phone.click("Send again")
+    wait(35s)
+    phone.set_network(:ok)
+    wait(35s)
+    expect not_sent(phone) == ["Ben"]
+    phone.click("Send again")
+    wait(10s)
+    expect tick_counts(olga) == [1, 1, 0, 0] and bar(phone) == ""
+    expect phone.count(css(".toast")) == 0
+  })
+}

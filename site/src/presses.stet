@@ -4,7 +4,15 @@ import ../../share/occupant { Heard, Occupant, Sighting }
 import ../../share/texts { PlaceName }
 
 // What the screen had at the press. It's sent just like this every time.
-pub data Press { id: Uuid, number: Int, person_id: Text, name: Text, point: PlaceName, heard: Heard, is_replacement: Bool }
+pub data Press {
+  id: Uuid,
+  number: Int,
+  person_id: Text,
+  name: Text,
+  point: PlaceName,
+  heard: Heard,
+  is_replacement: Bool,
+}
 
 pub type Stage = sending | unsent | sending_again
 pub data Held { press: Press, stage: Stage }
@@ -16,7 +24,8 @@ pub fn Press.row(self) -> Row { (@number, @person_id) }
 
 // The server goes by the same rule when the press is sent.
 fn Press.is_saved_as(self, tick: Sighting) -> Bool {
-  says_the_same = tick.stamp.is_mine and tick.stands() and tick.point == @point and tick.heard == @heard
+  says_the_same =
+    tick.stamp.is_mine and tick.stands() and tick.point == @point and tick.heard == @heard
   tick.press_id == @id or (@is_replacement and says_the_same)
 }
 

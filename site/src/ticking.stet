@@ -1,5 +1,5 @@
 // Sends a warden's ticks, and keeps those that give up, whichever screen is showing.
-import calls
+import calls { CallError }
 import locale
 import uuid
 import widgets/dialog
@@ -18,7 +18,16 @@ pub action tick(number: Int, person: Occupant, point: PlaceName) {
   overlap if running
 
   id = uuid.v4(Random.bytes(16))
-  press = Press { id, number, person_id: person.id, name: person.label(), point, heard: person.heard(), is_replacement: @held.by_row.has((number, person.id)) }
+  press = Press {
+    id,
+    number,
+    person_id: person.id,
+    name: person.label(),
+    point,
+    heard: person.heard(),
+    is_replacement: @held.by_row.has((number, person.id)),
+  }
+
   @held.add(press)
   await send(press) catch error {
     @held.forget(press)
@@ -87,9 +96,11 @@ fn send(press: Press) {
     // With no timeout, a tick that may have arrived would wait for the signal to come back, and
     // hold up the rest. The margin leaves time for a try at the last moment.
     await calls.with_timeout(max(time_left(began), 0s) + 2s, () => {
-      await Server.sightings.tick(press.number, press.person_id, press.point, press.heard, press.id, press.is_replacement)
+      await Server.sightings.tick(
+        press.number, press.person_id, press.point, press.heard, press.id, press.is_replacement,
+      )
     }) catch error {
-      if error.kind is not :unreachable | :uncertain {
+      if is_refusal(error) {
         @last_answer = Clock.monotonic()
         fail error
       }
@@ -102,6 +113,16 @@ fn send(press: Press) {
     @last_answer = Clock.monotonic()
     @held.forget(press)
     return
+  }
+}
+
+// After a call that got no reply, Stet fails that button's next one by itself, in case it's a
+// duplicate. That has no status. It may be someone else's tick, so it has to be tried again.
+fn is_refusal(error: CallError) -> Bool {
+  match error.kind {
+    :unreachable | :uncertain => false
+    :signed_out => true
+    else => error.status is not none
   }
 }
 
