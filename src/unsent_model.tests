@@ -1,0 +1,80 @@
+// A warden who ticks, sends again and discards at random, while her signal comes and goes.
+import test_server
+import test_tabs { BrowserTab, css, role }
+import server/scenarios { wait }
+import ./main { play }
+import ./unsent_ticks { alarm_for, bar, four, not_sent, tick_counts }
+
+with scenarios, test_tabs
+
+type Signal = good | offline | requests_lost | replies_lost
+type Person = Int where 0 <= it < 4
+type Deed = tick(Person) | send_again | discard
+data Step { signal: Signal, deed: Deed, waits_long: Bool }
+type Steps = List<Step> where 6 <= it.size <= 12
+
+fn set_signal(phone: BrowserTab, signal: Signal) {
+  always_lost = test_server.every_time
+  match signal {
+    :good => phone.set_network(:ok)
+    :offline => phone.set_network(:offline)
+    :requests_lost =>
+      phone.set_network(:lost_request(always_lost), only: "/_calls/", optional: true)
+    :replies_lost => phone.set_network(:lost_reply(always_lost), only: "/_calls/", optional: true)
+  }
+}
+
+fn click_if_offered(phone: BrowserTab, label: Str) -> Bool {
+  if phone.count(role(:button, label)) == 0 or phone.is_disabled(label) { return false }
+  phone.click(label)
+  true
+}
+
+test "no tick is lost unawares, shown before it's saved, or saved twice" (steps: Steps) {
+  set_time_limit(3m)
+  play(() => {
+    (olga, ann, _) = alarm_for(four)
+    phone = ann.open_tab("/")
+
+    // Whom she has ticked and not discarded. A discarded tick may have been saved, so each fresh
+    // start allows one more.
+    var is_owed = List.filled(4, false), allowed = List.filled(4, 0)
+    for step in steps {
+      set_signal(phone, step.signal)
+      wait(1s)
+      match step.deed {
+        :tick(i) => if click_if_offered(phone, "I see {four[i]}") and not is_owed[i] {
+          is_owed[i] = true
+          allowed[i] += 1
+        }
+        :send_again => _ = click_if_offered(phone, "Send again")
+        :discard => {
+          marked = not_sent(phone)
+          if click_if_offered(phone, "Discard") {
+            phone.click("Yes, discard")
+            for i, name in four {
+              if marked.has(name) { is_owed[i] = false }
+            }
+          }
+        }
+      }
+
+      wait(if step.waits_long { 35s } else { 3s })
+      (shown, saved, marked) = (phone.texts(css(".tick")), tick_counts(olga), not_sent(phone))
+      expect marked.is_empty() or bar(phone).starts_with("{marked.size} tick")
+      for i, name in four {
+        expect saved[i] <= allowed[i] and (saved[i] > 0 or shown[i] != "Ticked")
+        expect not is_owed[i] or saved[i] > 0 or marked.has(name) or shown[i] == "Sending…"
+      }
+    }
+
+    phone.set_network(:ok)
+    wait(35s)
+    _ = click_if_offered(phone, "Send again")
+    wait(10s)
+    expect bar(phone) == ""
+    for i, count in tick_counts(olga) {
+      expect count <= allowed[i] and (count > 0 or not is_owed[i])
+    }
+  })
+}
