@@ -58,24 +58,17 @@ export mutation tick(
       and drill.points.has(point)
       and is_real_hearsay)
 
-  // One press never saves two ticks, even if its first has been taken back.
-  spec is_repeat = press_id is not none and any id: Text {
-    (old db).sightings.row((number, person_id, id)) is some(earlier)
-      and earlier.warden_id == (old tx).user_id
-      and earlier.content.press_id == press_id
-  }
-
-  // A replacement isn't added beside a tick that stands, and says just the same.
-  spec is_replaced_already = is_replacement and any id: Text {
-    (old db).sightings.row((number, person_id, id)) is some(earlier)
-      and earlier.warden_id == (old tx).user_id
-      and earlier.withdrawn_by is none
-      and earlier.content.point == point
-      and earlier.content.heard == heard
-  }
-
-  claim if is_repeat or is_replaced_already { identical(db, old db) }
-  claim if succeeds and not is_repeat and not is_replaced_already {
+  // One press never saves two ticks.
+  spec is_on_record = is_recorded(
+    old db,
+    number,
+    person_id,
+    (old tx).user_id,
+    Tick { point, heard, press_id },
+    is_replacement,
+  )
+  claim if is_on_record { identical(db, old db) }
+  claim if succeeds and not is_on_record {
     any id: Text {
       (old db).sightings.row((number, person_id, id)) is none
         and db.sightings.row((number, person_id, id)) is some(made)
@@ -98,12 +91,8 @@ export mutation tick(
   // It never moves its warden's post.
   claim identical(db, State { ..old db, sightings: db.sightings })
 
-  is_saved = db.sightings.all().under((number, person_id)).to_list().any(((_, saved)) => {
-    is_same_press = press_id is not none and saved.content.press_id == press_id
-    says_the_same =
-      saved.withdrawn_by is none and saved.content.point == point and saved.content.heard == heard
-    saved.warden_id == tx.user_id and (is_same_press or (is_replacement and says_the_same))
-  })
+  content = Tick { point, heard, press_id }
+  is_saved = is_recorded(db, number, person_id, tx.user_id, content, is_replacement)
 
   // The usual refusal would say that it wasn't recorded.
   if is_saved and not db.is_running(number) {
@@ -122,9 +111,45 @@ export mutation tick(
   }
 
   if is_saved { return }
-  content = Tick { point, heard, press_id }
   sighting = Statement<Tick> { warden_id: tx.user_id, at: tx.now, content }
   db.sightings.insert((number, person_id, tx.new_id()), sighting)
+}
+
+// Whether this warden has a tick from the same press, even one that's been taken back. For a
+// replacement, one that stands and says just the same will do.
+fn is_recorded(
+  db: State,
+  number: Int,
+  person_id: Text,
+  warden_id: Text,
+  new_tick: Tick,
+  is_replacement: Bool,
+) -> Bool {
+  claim result == any id: Text {
+    db.sightings.row((number, person_id, id)) is some(earlier)
+      and earlier.warden_id == warden_id
+      and ((new_tick.press_id is not none and earlier.content.press_id == new_tick.press_id)
+        or (is_replacement
+          and earlier.withdrawn_by is none
+          and earlier.content.point == new_tick.point
+          and earlier.content.heard == new_tick.heard))
+  }
+
+  rows = db.sightings.all().under((number, person_id)).to_list()
+  prove every (key, saved) in rows { db.sightings.row((number, person_id, key.2)) == saved }
+  prove every id: Text {
+    if db.sightings.row((number, person_id, id)) is some(earlier) {
+      any (_, saved) in rows { saved == earlier }
+    }
+  }
+
+  rows.any(((_, saved)) => {
+    is_same_press = new_tick.press_id is not none and saved.content.press_id == new_tick.press_id
+    says_the_same = saved.withdrawn_by is none
+      and saved.content.point == new_tick.point
+      and saved.content.heard == new_tick.heard
+    saved.warden_id == warden_id and (is_same_press or (is_replacement and says_the_same))
+  })
 }
 
 export mutation withdraw(edit db: State, edit tx: Tx, number: Int, person_id: Text, id: Text) {

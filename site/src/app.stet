@@ -3,22 +3,35 @@
 import calls { CallError }
 import site
 import widgets/dialog
+import widgets/toasts
 import ../../src/drills
+import ../../src/sightings
 import ./layout { Brand, Layout }
 import ./account_screen
 import ./away_screen
 import ./building_screen
 import ./home_screen
 import ./people_screen
+import ./presses { Presses }
 import ./report_screen
 import ./reports_screen
 import ./reset_screens
 import ./roll_call_screen
 import ./sign_in { SignInForm }
 import ./staff_screen
+import ./ticking
 
 // Ending a drill can't be undone.
 claim before Server.drills.finish(_, _) { dialog.confirm returned true }
+
+// A tick is only let go once it's saved or refused, or after a message or a yes.
+claim before Presses.forget(_, press) {
+  Server.sightings.tick(press_id: press.id) returned _
+    or Presses.saved_in called
+    or ticking.is_refusal returned true
+    or toasts.show called
+    or dialog.confirm returned true
+}
 
 // The page's settings, which an ordinary app leaves as they are.
 const config = site.Config {}

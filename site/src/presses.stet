@@ -30,12 +30,16 @@ fn Press.is_saved_as(self, tick: Sighting) -> Bool {
 }
 
 pub type Presses { pub readonly by_row: Map<Row, Held> = Map() }
+  claim every row, held in @by_row { row == (held.press.number, held.press.person_id) }
 
 pub fn Presses.new() -> Presses { Presses {} }
 
 pub fn Presses.holds(self, press: Press) -> Bool { @by_row.get(press.row())?.press.id == press.id }
 
 pub fn Presses.at(self, stage: Stage) -> List<Press> {
+  claim every _, held in @by_row { held.stage != stage or result.has(held.press) }
+  claim result.size == @by_row.values().count(it => it.stage == stage)
+
   @by_row.values().filter(it => it.stage == stage).map(it => it.press)
 }
 
@@ -49,14 +53,27 @@ pub fn Presses.saved_in(self, number: Int, people: [Occupant]) -> List<Press> {
 
 // This replaces any earlier press for that person in that drill.
 pub fn Presses.add(edit self, press: Press) {
+  claim @by_row.get((press.number, press.person_id)) == Held { press, stage: :sending }
+  claim every row, held in old @by_row {
+    row == (press.number, press.person_id) or @by_row.get(row) == held
+  }
+
   @by_row[press.row()] = Held { press, stage: :sending }
 }
 
 // A press that has been replaced or forgotten stays gone.
 pub fn Presses.move(edit self, press: Press, stage: Stage) {
-  if @holds(press) { @by_row[press.row()] = Held { press, stage } }
+  claim @by_row.size == old @by_row.size
+  claim every row, held in old @by_row { @by_row.get(row)?.press == held.press }
+
+  if edit @by_row.get(press.row()) is some(held) and held.press.id == press.id {
+    held.stage = stage
+  }
 }
 
 pub fn Presses.forget(edit self, press: Press) {
+  claim not @holds(press)
+  claim every row, held in old @by_row { held.press.id == press.id or @by_row.get(row) == held }
+
   if @holds(press) { _ = @by_row.swap_remove(press.row()) }
 }
