@@ -47,14 +47,14 @@ button.start { width: 100%; height: 3.5rem; font-size: 1.15rem }
 .sign-in-again::backdrop { background: var(--background) }
 fieldset[name=code] { display: contents }
 
-/* The bar of unsent ticks floats, so that it moves no row. What else is at the foot goes above it. */
+/* The bar of unsent ticks floats, so that it moves no row. What else is at the foot goes above it.
+   These use classes, since with :has() every tick restyles the whole list. */
 :root { --unsent-bar: min(4.5rem, 20dvh); --bottom-nav: 0px }
 @media (width <= 48rem) { :root:has(.shell > header nav) { --bottom-nav: calc(3.5rem + env(safe-area-inset-bottom)) } }
 @media screen {
-  :root:has(.unsent-bar) { --covered: calc(var(--unsent-bar) + var(--bottom-nav)); scroll-padding-bottom: var(--covered) }
-  :root:has(.unsent-bar) #notices { bottom: calc(var(--covered) + .5rem) }
-  :root:has(.unsent-bar) .toasts { --toasts-inset: auto 1rem calc(var(--covered) + .5rem) auto }
+  .has-unsent-bar ~ #notices { bottom: calc(var(--unsent-bar) + var(--bottom-nav) + .5rem) }
+  .has-unsent-bar .toasts { --toasts-inset: auto 1rem calc(var(--unsent-bar) + var(--bottom-nav) + .5rem) auto }
 
   /* The roll call always leaves room, or its last rows would move when the bar went. */
-  main.roll-call, .shell:has(.unsent-bar) > main { padding-bottom: calc(var(--unsent-bar) + 1.5rem) }
+  main.roll-call, .has-unsent-bar .shell > main { padding-bottom: calc(var(--unsent-bar) + 1.5rem) }
 }

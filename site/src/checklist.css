@@ -17,8 +17,9 @@
 
 /* This goes under the row's button, on the evidence's line. */
 .not-sent { grid-area: 3 / 3; text-align: center; color: var(--destructive); font-weight: 700 }
-.checklist li:has(.not-sent) .evidence { grid-column: 1 / 3 }
+.evidence.beside-mark { grid-column: 1 / 3 }
 
 .more { grid-area: more; flex-direction: column; gap: .1rem; width: 3.25rem; height: 100%; padding: 0; font-size: .72rem }
 .tick { grid-area: tick; display: inline-flex; align-items: center; justify-content: center; gap: .3rem; width: 5.25rem; height: 100%; padding: 0; font-weight: 600 }
+.checklist button { scroll-margin-bottom: calc(var(--unsent-bar) + var(--bottom-nav)) }
 .ticked { color: var(--success) }

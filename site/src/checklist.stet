@@ -108,7 +108,7 @@ view ChecklistRow(number: Int, point: PlaceName, person: Occupant, on.open) {
   <li class="is-{person.status().name}">
     <strong>{person.name}</strong>
     <small class="muted">{person.department_and_floor()}</small>
-    <small class="evidence">{evidence(person)}</small>
+    <small class="evidence" class.beside-mark={@stage == :unsent}>{evidence(person)}</small>
     if @stage == :unsent { <small class="not-sent">"Not sent"</small> }
     <button class="ghost more" aria-label="More about {person.label()}" on.click={on.open()}>
       if person.status() is :seen {

@@ -15,7 +15,7 @@ pub view Layout(children: view()) {
   if Server.session_ended { <SignInAgain/> }
 
   // An invisible screen keeps its typing and its scroll position.
-  <div class.signed-out={Server.session_ended}>
+  <div class.signed-out={Server.session_ended} class.has-unsent-bar={unsent_bar.is_shown}>
     children()
     <dialog.ConfirmDialog/>
     <toasts.ToastList/>

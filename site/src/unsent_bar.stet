@@ -1,12 +1,14 @@
 // One bar for all the ticks that weren't sent.
 import ./ticking
 
-pub view UnsentBar() {
-  live unsent = ticking.held.at(:unsent).size
-  live on_their_way = ticking.held.at(:sending_again).size
+live unsent = ticking.held.at(:unsent).size
+live on_their_way = ticking.held.at(:sending_again).size
 
-  // It stays while they're sent again, so that a second tap doesn't land on the row behind it.
-  if @unsent + @on_their_way > 0 {
+// It stays while they're sent again, so that a second tap doesn't land on the row behind it.
+pub live is_shown = @unsent + @on_their_way > 0
+
+pub view UnsentBar() {
+  if @is_shown {
     <aside class="unsent-bar screen-only" aria-label="Unsent ticks">
       <p role="status">
         if @unsent > 0 {
