@@ -447,3 +447,22 @@ test "a tick that had arrived doesn't stop Send again from sending someone else'
     expect phone.count(css(".toast")) == 0
   })
 }
+
+test "an unsent tick outlasts following a link while there's still no signal" {
+  play(() => {
+    olga = alarm_for(four).0
+    phone = olga.open_tab("/roll-call")
+    phone.click("Green")
+    lose_signal(phone, each(:offline, :requests_lost))
+    phone.click("I see Ada")
+    wait(each(1s, 35s))
+    phone.click(each("Drill", "Staff"))
+    wait(1m)
+    expect bar(phone) == "1 tick wasn't sent"
+    phone.set_network(:ok)
+    wait(30s)
+    phone.click("Send again")
+    wait(5s)
+    expect tick_counts(olga) == [1, 0, 0, 0]
+  })
+}

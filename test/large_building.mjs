@@ -1,6 +1,7 @@
 #!/usr/bin/env node
 // Runs a drill for 2,000 people on the built server, with 20 wardens who each have an account. They
 // work in pairs, whose two wardens tick each person at once, from different assembly points.
+// Each press is sent twice, and has to save one tick.
 // Meanwhile the officer records hearsay about those same people, and everyone keeps reading the roll.
 import assert from "node:assert/strict";
 import { randomUUID } from "node:crypto";
@@ -50,7 +51,10 @@ async function tickShare(number, people, pair, first) {
   await Promise.all(pair.map(({ call, point }) => call("sightings/take_post", { number, point })));
   for (let position = first, done = 0; position < headcount; position += pairCount, done++) {
     const about = { number, person_id: people[position].id };
-    const calls = pair.map(({ call, point }) => call("sightings/tick", { ...about, point, heard }));
+    const calls = pair.flatMap(({ call, point }) => {
+      const press = { ...about, point, heard, press_id: randomUUID() };
+      return [call("sightings/tick", press), call("sightings/tick", press)];
+    });
     if (isTalkedAbout(position)) calls.push(officer("hearsay/record", { ...about, story }));
     await Promise.all(calls);
     if (done % 50 == 0) await Promise.all(pair.map(({ call }) => call("drills/current")));
