@@ -24,6 +24,20 @@ Admins give roles, and can demote or disable each other.
 
 Wardens need a signal at the assembly point. A tick is retried for 30 seconds, and only shows as made once the server has it. The app sounds no alarm and sends no alerts.
 
+## Ticks that weren't sent
+
+A tick that can't reach the server in those 30 seconds is kept on that phone. It doesn't count, its row says "Not sent", and one bar at the foot of the screen says how many there are.
+
+- **Send again** sends them all, whatever the search shows. Any that fails again for lack of signal stays unsent, and nothing is sent until the warden asks. Each is timed when it arrives, and one that had got through already isn't saved twice.
+- **Discard** asks first, and then forgets them.
+- A row's own button still works, and its tick replaces that person's unsent one.
+
+Its limits:
+- **Unsent ticks last only until the page is reloaded or closed.** They survive a look at another screen. Signing out reloads the page, and a phone may reload a tab that's in the background.
+- Only that phone knows of them, so an officer can end the drill meanwhile. They're then refused when they're sent again, and the warden is told.
+- Hearsay and visitors aren't kept in this way. While one of those is waiting for an answer, the ticks behind it still say "Sending…".
+- If the phone can't tell whether a tick arrived, the page also has one notice that a change may not have been saved. Discarding such a tick doesn't take it back.
+
 ## The away list
 
 Under Away, an officer lists the people who are known to be away, so that no warden has to type it during a drill. An entry has a person, a reason, a first and a last day, and perhaps the weekdays that it applies to. Add one at a time, or paste rows from a spreadsheet, with or without a heading:
@@ -66,7 +80,8 @@ These for each call (src/drills.stet, sightings.stet, hearsay.stet, visitors.ste
 - A drill starts exactly when none is under way, and there's an assembly point and someone on the staff list, and if it's to use the away list, the time zone is known. It puts that whole staff list on its roll, each person on their own floor, and nobody else.
 - Starting a drill ticks nobody. With the away list on, everyone whom an entry covers that day gets its hearsay, at the alarm and in the officer's name. Nobody else gets any, and with it off nobody does. Working out the day from the time zone is only tested, and so is that each gets just one piece, with the right reason.
 - A tick or hearsay for a drill that has ended is refused, and neither ever lands on another drill or person than the one it names.
-- A warden can choose any of the drill's assembly points, and can then tick anyone on the roll. The tick is added whatever others have recorded, and moves nobody's post. It keeps the point and the last piece of hearsay that its screen sent, and is refused if either is made up.
+- A warden can choose any of the drill's assembly points, and can then tick anyone on the roll. The tick is added whatever others have recorded, and moves nobody's post. It keeps the point, the last piece of hearsay and the id for the press that its screen sent, and is refused if the point or the hearsay is made up.
+- A tick changes nothing if that warden's press is already saved for that person, even if it has been taken back. Nor does one that replaces an unsent tick, if that warden has a tick standing with the same point and hearsay. Every other tick that's accepted is added. That the page gives each press one id, and sends it every time, is only tested.
 - Hearsay about anyone on the roll is accepted, unless it names an assembly point that the drill hasn't got, or poses as the away list's. It's kept as it was told.
 - Whoever may take back a tick or hearsay can, and that changes no other.
 - Adding a visitor puts one new person on that drill's roll, with the name and floor that were given. Neither that nor choosing an assembly point changes any tick or hearsay.
@@ -88,6 +103,8 @@ And these for what's worked out from a roll (share/):
 - Someone is in doubt exactly when they're seen and their warning rests on hearsay that isn't marked wrong, or they're reported and hearsay that stands is marked wrong. The reason says which.
 
 On the page, it's proved that a drill is only ended after a yes in a dialog. It's also proved that the time for a group of people is worded with "(in doubt)" exactly when one of them is in doubt. That the report uses those words for each floor and for the building is only tested.
+
+Of the ticks that a page holds, it's proved that a new press replaces only that person's in that drill, that forgetting one leaves the others, and that marking one as unsent or as on its way loses none. When the page marks or forgets them is only tested, apart from this: it forgets one only after a reply to it, a look at the roll, a refusal, a message or a yes in a dialog.
 
 ### Where the proofs stop
 - They end at the server's replies and at the functions in share/. That the page draws those answers, and sends the right arguments, is only tested.
@@ -114,18 +131,20 @@ On the page, it's proved that a drill is only ended after a yes in a dialog. It'
 - That a printed report has every floor, person, doubt and piece of hearsay, in Chromium only.
 - The steps under "Starting it", and what becomes of an invitation under each mix of mail settings.
 - Wardens acting at once or as the drill ends, lost replies, restarts, and a clock that's set back. src/roll.tests compares generated drills with a plain model, and src/delayed_ticks.tests does so for ticks that are delayed or retried.
-- On the built server, a drill of 2,000 people, with 20 wardens ticking at once from their own accounts. Also drills that start with 1,000 of 3,000 people away, and with all of 10,000, while screens keep reading the roll.
+- Unsent ticks: that none shows as made or is dropped unawares, sending them again, discarding them, and the bar's size and place. src/unsent_model.tests does that on a signal that changes at random.
+- On the built server, a drill of 2,000 people, with 20 wardens ticking at once from their own accounts, and sending each press twice. Also drills that start with 1,000 of 3,000 people away, and with all of 10,000, while screens keep reading the roll.
 
 `stet test --scripts` runs them all, and needs Node 22.15 or later and Chromium.
 
 ## Reading the code
 
-Start with share/occupant.stet, which says who counts as seen. src/ is the server: state.stet has its data, away_list.stet keeps the away list, access.stet says who may see what, and on_record.stet says what the claims mean by a roll. site/src/ is the page, which starts in app.stet.
+Start with share/occupant.stet, which says who counts as seen. src/ is the server: state.stet has its data, away_list.stet keeps the away list, access.stet says who may see what, and on_record.stet says what the claims mean by a roll. site/src/ is the page, which starts in app.stet, and whose ticking.stet sends ticks and keeps those that give up.
 
 The page uses Stet's look, data tables, combobox, dialogs, menus, toasts and file button. It leaves these parts:
 - The data table and the combobox, for a warden's checklist. That needs large rows that stay still under a thumb, with each person's status in view.
 - The data table, for the board, which has three groups of names for each floor and no rows to sort. The short lists of floors, assembly points and accounts use the look's plain list.
 - Tooltips and shortcuts, since a drill is run from phones. Tabs, so that each of a report's sections is printed.
+- Toasts, for the bar of unsent ticks, which has two buttons and a count that changes. Autosaved drafts too, since those are for forms.
 - Relative times, since a drill needs a stopwatch.
 
 ## Putting it online
