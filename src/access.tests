@@ -1,4 +1,5 @@
 import calls { Seen }
+import uuid
 import server/access_test { Customer }
 import server/scenarios { TestClient, anonymous }
 import server/two_worlds
@@ -39,6 +40,12 @@ test "only officers can tell what a warden's email address is" with scenarios {
       () => admin.post_call(Server.people.invite("Ann", "ann@example.com", :warden)),
       () => admin.post_call(Server.people.invite("Ann", "amy@example.com", :warden)),
     )
+
+    for outsider in [copy bo, anonymous()] {
+      expect outsider.send(
+        Server.sightings.tick(1, "ada", "Green", nothing_heard, uuid.nil)
+      ) fails _
+    }
 
     try_officers_calls(bo)
   })
