@@ -80,8 +80,8 @@ These for each call (src/drills.stet, sightings.stet, hearsay.stet, visitors.ste
 - A drill starts exactly when none is under way, and there's an assembly point and someone on the staff list, and if it's to use the away list, the time zone is known. It puts that whole staff list on its roll, each person on their own floor, and nobody else.
 - Starting a drill ticks nobody. With the away list on, everyone whom an entry covers that day gets its hearsay, at the alarm and in the officer's name. Nobody else gets any, and with it off nobody does. Working out the day from the time zone is only tested, and so is that each gets just one piece, with the right reason.
 - A tick or hearsay for a drill that has ended is refused, and neither ever lands on another drill or person than the one it names.
-- A warden can choose any of the drill's assembly points, and can then tick anyone on the roll. The tick is added whatever others have recorded, and moves nobody's post. It keeps the point, the last piece of hearsay and the id for the press that its screen sent, and is refused if the point or the hearsay is made up.
-- A tick changes nothing if that warden's press is already saved for that person, even if it has been taken back. Nor does one that replaces an unsent tick, if that warden has a tick standing with the same point and hearsay. Every other tick that's accepted is added. That the page gives each press one id, and sends it every time, is only tested.
+- A warden can choose any of the drill's assembly points, and can then tick anyone on the roll, whatever others have recorded. A tick keeps the assembly point that its screen sent, and how much hearsay that screen had. It's refused if either is made up, and it moves nobody's post.
+- The server saves one tick at most for a press of "Here", even if that tick has been taken back. A press that replaces an unsent tick adds none if that warden's tick already stands, with the same point and hearsay. Every other tick that's accepted is added. The server knows a press by its id, and it's only tested that the page sends the same id each time.
 - Hearsay about anyone on the roll is accepted, unless it names an assembly point that the drill hasn't got, or poses as the away list's. It's kept as it was told.
 - Whoever may take back a tick or hearsay can, and that changes no other.
 - Adding a visitor puts one new person on that drill's roll, with the name and floor that were given. Neither that nor choosing an assembly point changes any tick or hearsay.
@@ -94,7 +94,7 @@ And these for what's worked out from a roll (share/):
 - Someone is seen exactly when a tick still stands, at the time and the assembly point of the earliest such tick. Hearsay changes neither whether nor when.
 - Someone who isn't seen is reported exactly when hearsay stands and none of it says "still inside", at the time of the earliest. In a total, each person counts once.
 - Grouping by floor has each person once, under their own floor, from the top floor down.
-- Someone who was seen is marked for the board's warning exactly when hearsay that they're inside stands, and no tick that stands says that its screen had heard it. A tick from a release that didn't save this counts as having heard all that came before it.
+- The board's warning is for someone who was seen and is said to be inside. They get it exactly when that hearsay stands, and no standing tick says that its screen had it. A tick that was saved before the app kept what its screen had clears all the hearsay before it.
 - What a screen says it has heard covers all the hearsay that it has about that person, and none that came after.
 - A floor with anyone unaccounted for gets no time. Otherwise its time is that of its last person, and its last arrival is that of the last one seen.
 - Hearsay that someone is away is judged wrong if a tick of them stands. An officer's follow-up decides only what no tick settled, and changes nobody's status or time.
@@ -102,12 +102,13 @@ And these for what's worked out from a roll (share/):
 - Someone is reported by the away list alone exactly when they're reported, and all their hearsay that stands is the list's.
 - Someone is in doubt exactly when they're seen and their warning rests on hearsay that isn't marked wrong, or they're reported and hearsay that stands is marked wrong. The reason says which.
 
-On the page, it's proved that a drill is only ended after a yes in a dialog. It's also proved that the time for a group of people is worded with "(in doubt)" exactly when one of them is in doubt. That the report uses those words for each floor and for the building is only tested.
-
-Of the ticks that a page holds, it's proved that a new press replaces only that person's in that drill, that forgetting one leaves the others, and that marking one as unsent or as on its way loses none. When the page marks or forgets them is only tested, apart from this: it forgets one only after a reply to it, a look at the roll, a refusal, a message or a yes in a dialog.
+And these for the page (site/src/):
+- A drill is only ended after a yes in a dialog.
+- The time for a group of people is worded with "(in doubt)" exactly when one of them is in doubt. That the report uses those words for each floor and for the building is only tested.
+- Adding, marking or forgetting one tick on a phone leaves everyone else's there. That a failed tick is never dropped without the warden knowing is only tested, since nothing proves that the page is right about which ticks were saved or refused.
 
 ### Where the proofs stop
-- They end at the server's replies and at the functions in share/. That the page draws those answers, and sends the right arguments, is only tested.
+- Apart from those three rules for the page, they end at the server's replies and at the functions in share/. That the page draws those answers, and sends the right arguments, is only tested.
 - They take Stet's word for its store, for who is calling, and that later ids sort after earlier ones, which is what "came after" means above.
 - They say nothing of a call that panics, or of rows that another release saved.
 - They can't tell that a name, a department or a note has a phone number typed in it.
