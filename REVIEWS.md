@@ -61,3 +61,47 @@ Each of these was tried. They follow README.md or NOTES.md, but could hurt someo
 6. **Should someone who went back in keep their first time?** Eve was ticked at 0:00, said to be inside, and ticked again at 0:12. Her time is 0:00, and she isn't in doubt.
 7. **Should a paste warn when it overlaps a listed entry?** Ada's leave to January 15 was pasted again as ending on the 6th. A drill on the 8th still had her reported as away.
 8. **Should a report say when the server's clock was set back?** After it went back an hour, a drill of five minutes read "The whole building took 0:00."
+
+## 2027-01-08, at 083486d
+
+A second look at the same code, where the review above didn't go. Its six bugs still stand. Tried on the built server, with the page in Chromium:
+- A report of 301 people printed to an A4 PDF, with long names and notes. The pages that I looked at were whole.
+- Mail through a stand-in relay that accepts, refuses, defers or stalls, and a restart with mail waiting. Invitations repeated, used twice or aimed above one's rank, and people demoted or disabled with their screens open.
+- Second taps in the dialogs and on the choice of a point, rows that move under a tap, and taps before the page's script has come, when the buttons are gray.
+- Two officers editing one person, following up the same hearsay or ending the same drill. A record left open into the next drill.
+- Imported files in other encodings, with other line ends, or cut short. Far-off away dates, searches for accented names, and 15 ways of writing a phone number.
+- The officers' screens and a warden's list with 10,000 people and 30,000 away entries. The slowest took six seconds to show.
+- An upgrade from b81b208 during a drill, two servers on one data folder, and data that's cut short, missing or behind a link.
+
+`stet deploy docker` and out/backup weren't tried, since this toolchain lacks their tools. Nor were a relay with TLS or a login, real phones or other browsers.
+
+### Bugs, worst first
+
+**1. A second tap on "Record as hearsay", or on an assembly point, ticks someone whom nobody has seen.** This is like bug 1 above, but needs no outage.
+- Input: 40 people, P0000 to P0039, on a touch screen of 390 by 800, scrolled to the top, with each reply taking a second. Ann opens P0000's "Hearsay", chooses "Working from home", types a source, and taps the right end of "Record as hearsay". The dialog stays, so she taps there again, and her tap lands from 0 to 0.5 seconds after it has closed.
+- Right: the hearsay is saved, and nobody is ticked. She never pressed "Here", and a false sighting stops the search for that person.
+- Did: P0004, whose "Here" was under that button, was saved as seen, with no notice, in six tries of six. When the hearsay was "Still inside" about P0004, the stray tick also cleared it, so the board had them as seen with no warning.
+- Under "Where are you standing?", with the points Green and Quay, a second tap at the lower right of "Quay" ticked P0000, also in six tries of six.
+- On a fast signal both happen if the taps are 0.55 seconds apart or more, and so does a second tap on a record's Close button, at 0.6. Taps up to 0.3 seconds apart did no harm.
+
+**2. The Call link dials a wrong number for some ordinary entries.**
+- Input: give someone each phone below, start a drill, and open their record on the board.
+- Right: the link dials one of that person's numbers, or there's no link. NOTES.md says that it leaves out a label and an extension.
+- Did: each link showed the phone as it was typed, and led here.
+
+  | Phone | Link |
+  |-|-|
+  | `07700 900101 / 07700 900102` | `tel:0770090010107700900102` |
+  | `07700 900101` and `020 7946 0000`, on two lines of a cell | `tel:0770090010102079460000` |
+  | `Ext 204, 07700 900101` | `tel:204` |
+  | `0044 (0)7700 900101` | `tel:004407700900101` |
+  | `＋81 90 1234 5678`, with a full-width plus | `tel:819012345678` |
+
+### For the owner to decide
+
+Each of these was tried, and none breaks a rule in README.md or NOTES.md.
+1. **Should ' and ’ count as the same in a name?** The search takes them as the same, but nothing else does. With Pat O'Brien listed, a sheet with Pat O’Brien, on the same floor and in the same department, added a second person. A visitor could be added in the same way, and ticking the visitor left the listed person unaccounted for.
+2. **Should removing people say that their away entries go too?** The question mentions only drills. After the staff list was cleared and Ada was imported again, her leave was gone.
+3. **Should an import say when it ignores a phone number?** A sheet with Ada's new number counted her as already listed, and kept the old one. One headed "Name, Floor, Department, Staff number, Phone" saved her staff number as her phone.
+4. **Should an officer be told when the relay refuses an invitation for good?** After a 550, only the server's log said so. The person stayed listed as invited, just like those whose mail went.
+5. **Should a hidden person come back somewhere that moves no row?** When one came back, a tap meant for P0003 ticked P0002, with no notice, 0.9 seconds later. Taps within half a second were dropped, with one.
