@@ -20,6 +20,7 @@ The roll call:
 - If two wardens tick the same person, that person counts once, and both ticks are kept.
 - A tick or hearsay belongs to the drill that was on the screen. If that drill has ended it's refused, and never counts toward another.
 - A tick that arrives after its drill has ended is refused, even if it was made in time, and the warden is told.
+- Within a second of the screen changing under a warden's thumb, a tap meant for what was there ticks nobody.
 - Nobody can record anything in someone else's name, or at another time than now.
 - No tick or hearsay is ever erased or reworded. One that's taken back stays on record, and stops counting.
 - Only one drill is under way at a time.
@@ -52,7 +53,8 @@ Starting the app:
 - A tick keeps the point that its screen showed when it was pressed. A point that the drill hasn't got is refused.
 - A tick clears the "still inside" hearsay that had reached its screen. While any stands that no standing tick has cleared, someone who is seen stays seen, and has a warning on the board, on the wardens' lists and at the drill's end.
 - A tick that was saved before the app kept what its screen had clears whatever was recorded before it.
-- A tick never moves a row of a warden's list. Someone whom the warden has hidden comes back to their place if they need another tick, which may shift the rows below, and stays until they're hidden again.
+- For one second after a "Here" or "Here too" appears, is uncovered or moves, it's dimmed, and a tap that lands on it ticks nobody, even if the finger lifts later. A warden's own scrolling, searching and ticking cause no such wait, and nor does "Here" turning into "Here too" or back. But if a tick wraps the totals or takes the unsent bar away, the buttons that this moves or uncovers do wait.
+- A tick never moves a row of a warden's list, except that on a narrow phone the totals can wrap and shift the rows. Someone whom the warden has hidden comes back to their place if they need another tick, which may shift the rows below, and stays until they're hidden again.
 - A tick that gets no answer for 30 seconds is kept as unsent, and is only sent again when the warden asks. Those seconds start again whenever the server answers another tick, so a slow signal fails none.
 - A tick that's sent again has the drill, the point and the hearsay that its screen had when "Here" was pressed.
 - If an unsent tick had arrived after all, the press that replaces it adds no second one, unless that tick has been taken back, or the screen's point or hearsay has changed.

@@ -60,6 +60,8 @@ Its limits:
 
 ## Limits
 
+- For one second after a "Here" or "Here too" appears, is uncovered or moves, it's dimmed, and a tap on it ticks nobody. So a warden who is that quick has to tap again, and a stray tap that comes later still ticks whoever is there. Their own scrolling, searching and ticking cause no wait.
+- On a narrow phone, a tick can make the totals wrap, which shifts the rows. Their buttons then wait, whoever's tick it was.
 - A sheet can't say whether someone has moved or has a namesake. So an import is refused if it would add the name of a listed person whose own row isn't in the sheet. If they've moved, edit them under Staff first. If they're two people, include both rows.
 - Wardens are trusted. There's no limit on what they record, and none of it is ever deleted.
 - Times follow the server's clock. If that's changed during a drill, the drill's times are wrong, with no warning.
@@ -104,11 +106,12 @@ And these for what's worked out from a roll (share/):
 
 And these for the page (site/src/):
 - A drill is only ended after a yes in a dialog.
+- A tick is only made after the page has found that its button isn't waiting. Which buttons wait, and for how long, is only tested.
 - The time for a group of people is worded with "(in doubt)" exactly when one of them is in doubt. That the report uses those words for each floor and for the building is only tested.
 - Adding, marking or forgetting one tick on a phone leaves everyone else's there. That a failed tick is never dropped without the warden knowing is only tested, since nothing proves that the page is right about which ticks were saved or refused.
 
 ### Where the proofs stop
-- Apart from those three rules for the page, they end at the server's replies and at the functions in share/. That the page draws those answers, and sends the right arguments, is only tested.
+- Apart from those four rules for the page, they end at the server's replies and at the functions in share/. That the page draws those answers, and sends the right arguments, is only tested.
 - They take Stet's word for its store, for who is calling, and that later ids sort after earlier ones, which is what "came after" means above.
 - They say nothing of a call that panics, or of rows that another release saved.
 - They can't tell that a name, a department or a note has a phone number typed in it.
@@ -127,7 +130,8 @@ And these for the page (site/src/):
 - That someone who isn't signed in is refused, and a warden is refused the officers' other queries.
 - That a valid visitor is accepted, refusing names that are alike, and importing, which includes refusing phone numbers in the place of departments and a sheet in which someone may have moved.
 - Adding, pasting and removing away entries, refusing those that are wrong and skipping those that are already listed. Also the counts that the screens give of the away list. src/away_model.tests compares generated lists and drills with a plain model.
-- That namesakes are told apart, that a phone shows each name, department and floor whole, and that a tick moves no row of a warden's list.
+- That namesakes are told apart, that a phone shows each name, department and floor whole, and that a tick moves no row of a warden's list unless the totals wrap.
+- That a "Here" waits for a second, after each of the changes that src/screen_changes.tests lists, in Chromium only. A phone's keyboard counts as covering the list too, and that isn't tested.
 - That an officer's valid follow-up is accepted.
 - That a printed report has every floor, person, doubt and piece of hearsay, in Chromium only.
 - The steps under "Starting it", and what becomes of an invitation under each mix of mail settings.
@@ -139,7 +143,7 @@ And these for the page (site/src/):
 
 ## Reading the code
 
-Start with share/occupant.stet, which says who counts as seen. src/ is the server: state.stet has its data, away_list.stet keeps the away list, access.stet says who may see what, and on_record.stet says what the claims mean by a roll. site/src/ is the page, which starts in app.stet, and whose ticking.stet sends ticks and keeps those that give up.
+Start with share/occupant.stet, which says who counts as seen. src/ is the server: state.stet has its data, away_list.stet keeps the away list, access.stet says who may see what, and on_record.stet says what the claims mean by a roll. site/src/ is the page, which starts in app.stet, and whose ticking.stet sends ticks and keeps those that give up. Its waits.stet makes a "Here" wait.
 
 The page uses Stet's look, data tables, combobox, dialogs, menus, toasts and file button. It leaves these parts:
 - The data table and the combobox, for a warden's checklist. That needs large rows that stay still under a thumb, with each person's status in view.

@@ -4,17 +4,18 @@ import test_server
 import test_tabs { BrowserTab, Role, css, open_tab, role }
 import server/scenarios { wait }
 import ../share/absence { away }
+import ../site/src/screen { Screen }
 import ./account { joined, signed_in }
 import ./away_list { list_away, open_on_friday }
 import ./drills { open_office }
 import ./hearsay { hear }
-import ./main { play }
+import ./main { Unmeasured, play }
 import ./people { invited }
 import ./reports { run_drill }
 import ./sightings { see, sound_alarm }
 import ./unsent_ticks { three_give_up }
 
-with scenarios, test_tabs
+with scenarios, test_tabs, Screen = Unmeasured {}
 
 // Who opens the page, and what has happened by then.
 type Setting =

@@ -2,12 +2,13 @@
 import test_server { NetworkMode }
 import test_tabs { css }
 import server/scenarios { TestClient, becomes_true, wait }
+import ../site/src/screen { Screen }
 import ./drills { occupant }
 import ./hearsay { hear, take_back_hearsay }
-import ./main { play }
+import ./main { Unmeasured, play }
 import ./sightings { see, sound_small_alarm, take_back_tick }
 
-with scenarios, test_tabs
+with scenarios, test_tabs, Screen = Unmeasured {}
 
 const warning = "Ada was seen, but has since been said to be inside. Ask a warden to look again."
 

@@ -1,13 +1,14 @@
 // A warden's screen, as they use it.
 import test_tabs { BrowserTab, css }
 import server/scenarios { becomes_true, wait }
+import ../site/src/screen { Screen }
 import ./account { joined, sign_in_by_form }
 import ./drills { end_drill, occupant, open_office, start_drill }
 import ./hearsay { hear }
-import ./main { play }
+import ./main { Unmeasured, play }
 import ./sightings { see, sound_alarm, take_back_first_tick }
 
-with scenarios, test_tabs
+with scenarios, test_tabs, Screen = Unmeasured {}
 
 fn listed(tab: BrowserTab) -> List<Text> { tab.texts(css(".checklist strong")) }
 

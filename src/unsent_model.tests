@@ -2,10 +2,11 @@
 import test_server
 import test_tabs { BrowserTab, css, role }
 import server/scenarios { wait }
-import ./main { play }
+import ../site/src/screen { Screen }
+import ./main { Unmeasured, play }
 import ./unsent_ticks { alarm_for, bar, four, not_sent, tick_counts }
 
-with scenarios, test_tabs
+with scenarios, test_tabs, Screen = Unmeasured {}
 
 type Signal = good | offline | requests_lost | replies_lost
 type Person = Int where 0 <= it < 4

@@ -3,16 +3,17 @@ import test_server
 import test_tabs { BrowserTab, css, role }
 import server/scenarios { TestClient, wait }
 import ../share/tally { Tally }
+import ../site/src/screen { Screen }
 import ./account { joined, sign_in_by_form, signed_in }
 import ./drills { current_roll, end_drill, occupant, start_drill }
 import ./employees { add_floor, hire }
 import ./hearsay { hear }
-import ./main { play }
+import ./main { Unmeasured, play }
 import ./sightings { see, take_back_first_tick }
 import ./staff_import
 import ./points
 
-with scenarios, test_tabs
+with scenarios, test_tabs, Screen = Unmeasured {}
 
 // Starts a drill with Ann at Green and Bo at Quay. Returns the officer, Ann and Bo.
 pub fn alarm_for(names: [Text]) -> (TestClient, TestClient, TestClient) {

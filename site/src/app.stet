@@ -17,12 +17,19 @@ import ./report_screen
 import ./reports_screen
 import ./reset_screens
 import ./roll_call_screen
+import ./screen { Screen }
 import ./sign_in { SignInForm }
 import ./staff_screen
 import ./ticking
+import ./waits
+
+with Screen = waits.BrowserScreen {}
 
 // Ending a drill can't be undone.
 claim before Server.drills.finish(_, _) { dialog.confirm returned true }
+
+// No tap ticks anyone without asking whether their button is still waiting.
+claim before ticking.tick(_, person, _) { waits.is_meant_for(person_id: person.id) returned true }
 
 // A tick is only let go once it's saved or refused, or after a message or a yes.
 claim before Presses.forget(_, press) {

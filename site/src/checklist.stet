@@ -1,5 +1,5 @@
-// The list that a warden ticks. No row moves when another warden ticks someone, or a tap could land
-// on the wrong name.
+// The list that a warden ticks. Its rows keep their order when someone is ticked, so that each name
+// stays where the warden last saw it.
 import icons { Icon }
 import text_search
 import unicode
@@ -10,6 +10,7 @@ import ./drill_parts { by_name, evidence }
 import ./person_dialog { PersonDialog }
 import ./ticking
 import ./visitor_dialog { VisitorDialog }
+import ./waits
 
 pub view Checklist(roll: Roll, point: PlaceName) {
   var search = ""
@@ -66,7 +67,8 @@ pub view Checklist(roll: Roll, point: PlaceName) {
       </button>
     }
   </div>
-  <ul class="checklist">
+  <waits.Watcher/>
+  <ul class="checklist" data-search={@search}>
     for person in @shown {
       <ChecklistRow
         number={roll.number}
@@ -130,6 +132,7 @@ view ChecklistRow(number: Int, point: PlaceName, person: Occupant, on.open) {
 // this warden's is worth keeping too.
 view TickButton(number: Int, point: PlaceName, person: Occupant, is_sending: Bool) {
   live needs_tick = person.needs_tick()
+  live is_waiting = waits.is_waiting(person.id)
 
   if person.sightings.any(it => it.stands() and it.stamp.is_mine) and not @needs_tick {
     <span class="tick ticked"><Icon name={icons.check}/>"Ticked"</span>
@@ -140,7 +143,11 @@ view TickButton(number: Int, point: PlaceName, person: Occupant, is_sending: Boo
       class="tick"
       class.primary={@needs_tick}
       aria-label="I see {person.label()}"
-      on.click={ticking.tick(number, person, point)}
+      data-person={person.id}
+      disabled={@is_waiting}
+      on.click={
+        if waits.is_meant_for(person.id, event.click_count) { ticking.tick(number, person, point) }
+      }
     >
       if @needs_tick { "Here" } else { "Here too" }
     </button>
