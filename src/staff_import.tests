@@ -191,3 +191,29 @@ test "a listed person only gains a namesake from a sheet that has their own row 
     expect officer.send(Server.employees.list()).size == listed.size + added
   })
 }
+
+test "a sheet with ditto marks is refused at the first one's line, even in a column that isn't read"
+    with test_tabs {
+  play(() => {
+    officer = signed_in("admin")
+    _ = add_floor(officer, "Ground", 0)
+    tab = officer.open_tab("/staff")
+    tab.click("Import")
+    ditto = each(`"`, `Sales||"`)
+    rows: Text = """
+      Name|Floor|Department
+      Ada|Ground|Sales
+      Ben|Ground|{ditto}
+      Cy|Ground|{ditto}
+      Dee|Ground|Legal
+      """
+    tab.type("Rows", rows.replace("|", "\t"))
+    tab.click("Add them")
+    expect officer.send(Server.employees.list()).is_empty()
+    expect tab.has_text(css("dialog"), "Line 3: ") and tab.has_text(css("dialog"), "quote marks")
+
+    tab.type("Rows", `"Okafor, Ben",Ground,"Sales, North"`)
+    tab.click("Add them")
+    expect cells(tab, "tbody td") == ["Okafor, Ben", "Sales, North", "Ground"]
+  })
+}
