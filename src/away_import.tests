@@ -112,3 +112,16 @@ test "a first row with dates isn't taken for a heading, and a heading alone is r
     expect paste(olga, "Name, Reason") fails e and e.message == "Paste at least one person's row."
   })
 }
+
+test "wherever two quote marks take in a row, the paste is refused" {
+  play(() => {
+    olga = open_on_friday()
+    entry = "On leave,2027-01-11,2027-01-15"
+    for first in ["Name,Reason,First day,Last day", "Ada,{entry}"] {
+      expect paste(olga, "{first},\"\nBen,{entry},\"\nCy,{entry}") fails e
+        and e.message.starts_with("Line 1: ")
+    }
+
+    expect paste(olga, "Name,Reason,\"First\nday\",\"Last\nday\"\nCy,{entry}") == (1, 0)
+  })
+}

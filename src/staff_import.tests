@@ -217,3 +217,53 @@ test "a sheet with ditto marks is refused at the first one's line, even in a col
     expect cells(tab, "tbody td") == ["Okafor, Ben", "Sales, North", "Ground"]
   })
 }
+
+// What's typed in a cell, and whether that leaves it open at the end of its line.
+table Typed     | text: Str          | runs_on: Bool {
+  nothing       | ""                 | false
+  word          | "Sales"            | false
+  quoted_comma  | `"Sales, North"`   | false
+  quoted_quote  | `"5"" disks"`      | false
+  ditto         | `"`                | true
+  two_lines     | "\"Sales\nNorth\"" | true
+  old_mac_lines | "\"Sales\rNorth\"" | true
+}
+
+// A line has these in one of the columns after the floor. A heading can only be the first line.
+type Start = person | person_called_name | blank
+data Line { start: Start, column: Int where 2 <= it <= 5, typed: Typed }
+type Sheet = List<Line> where 1 <= it.size <= 5
+
+test "a sheet gives everyone who is in it, or is refused where a cell first runs on" (
+  sheet: Sheet,
+  heading: Typed?,
+) {
+  var db = State {}
+  db.floors.insert("ground", SavedFloor { name: "Ground", level: 0 })
+  var lines = List<Text>(), names = List<Text>(), first_run_on: Int? = none
+  if heading is some(typed) {
+    lines.push("Name|Floor|Department|{typed.text}")
+    if typed.runs_on { first_run_on = 1 }
+  }
+
+  for i, line in sheet {
+    if line.start is :blank {
+      lines.push(if line.typed.runs_on { line.typed.text } else { "" })
+    } else {
+      name: Text = if line.start is :person or names.has("Name") { "Person {i}" } else { "Name" }
+      names.push(name)
+      lines.push("{name}|Ground{"|".repeat(line.column - 1)}{line.typed.text}")
+    }
+
+    if line.typed.runs_on and first_run_on is none { first_run_on = lines.size }
+  }
+
+  text = lines.join(each("\n", "\r\n")).replace("|", each("\t", ";"))
+  if first_run_on is some(number) {
+    expect read_rows(db, text) fails e
+      and e.message.starts_with("Line {number}: ")
+      and e.message.contains("quote marks")
+  } else if not names.is_empty() {
+    expect read_rows(db, text).map(it => Text(it.name)) == names
+  }
+}
