@@ -32,6 +32,9 @@ Unsent ticks:
 - One press of "Here" never saves two ticks, however often it's sent, and even if its tick has been taken back.
 - While the page is open, a failed tick is never dropped without the warden knowing.
 
+The staff list:
+- An import that's accepted leaves nobody in the sheet off the staff list.
+
 The away list:
 - It never makes anyone seen, and never accounts for someone on a day that none of their entries covers.
 - Once a drill has started, no change to the away list changes it. A drill has all of the list's hearsay from its first moment.
@@ -78,13 +81,14 @@ Starting the app:
 - Two people on the staff list can't have the same name, department and floor, since a warden couldn't tell them apart.
 - Someone who shares their name with another on the roll is always named with their department and floor. Names that differ only in capitals or spaces count as the same.
 - An import skips people who are already listed, and leaves their phone numbers alone. If any row is wrong, or names a floor that the building doesn't have, nobody is added.
+- A row at the top of an import is its heading if it begins with "Name", unless its second cell is one of the building's floors, other than one called "Floor".
 - An import is refused if a row would add someone with the name of a listed person who has no matching row (name, floor and department) in that sheet. The message names each such person with their listed floor and department, and says what to do.
 - An import's third column is the department, which wardens see. So that it can't be a phone number, a row is wrong if that column has text under any heading but "Department", or has seven digits or more under no heading.
 - A floor can't be removed while anyone works on it. A drill needs an assembly point, and someone on the staff list.
 - An away entry has a person, a reason, a first and a last day that are both included and at most 366 days apart, and perhaps weekdays. One that covers no day is refused. Entries may overlap, follow a person who is renamed or moved, and go when that person leaves the staff list.
 - An entry that's identical to another is never added twice. The order of its weekdays doesn't matter, and all seven are the same as none.
 - The Away screen lists the entries whose last day hasn't passed. One that's already over can be added, and isn't listed. None is deleted for being over.
-- A paste is refused whole if any row is wrong, with that row's line and why. A name has to be the whole name of just one person, apart from capitals and spaces. The first row is a heading if it begins with "Name" or has "Reason" second, and has no digits where the days go.
+- A paste is refused whole if any row is wrong, with that row's line and why. A name has to be the whole name of just one person, apart from capitals and spaces. The first row is a heading if it begins with "Name" or has "Reason" second, and has no digits where the days go. It's refused if a cell of that heading runs over several lines and has digits, since that may hide an entry.
 - Pasted weekdays are English names, whole or cut to three letters or more, with spaces or commas between them. Every column after the last day is read as weekdays, so anything else there is refused, and so is a range such as "Mon-Fri".
 - Today is the date by the server's clock, in the time zone of the officer's browser. A drill takes it at the alarm. If the server doesn't know that zone, it doesn't guess, and a drill only starts with "Use the away list" off.
 - With "Use the away list" on, each person whom an entry covers starts with one piece of hearsay, at 0:00, in the starting officer's name. Its reason is from the entry whose first and last days are closest together, and in a tie from the one added last. From then on it's hearsay like any other.

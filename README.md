@@ -62,6 +62,7 @@ Its limits:
 
 - For one second after a "Here" or "Here too" appears, is uncovered or moves, it's dimmed, and a tap on it ticks nobody. So a warden who is that quick has to tap again, and a stray tap that comes later still ticks whoever is there. Their own scrolling, searching and ticking cause no wait.
 - On a narrow phone, a tick can make the totals wrap, which shifts the rows. Their buttons then wait, whoever's tick it was.
+- An import is refused if any cell runs over more than one line, even in the heading or in a column that isn't read, and the message gives the line where that cell begins. A " at the start of a cell opens a quotation, so ditto marks have to be written out.
 - A sheet can't say whether someone has moved or has a namesake. So an import is refused if it would add the name of a listed person whose own row isn't in the sheet. If they've moved, edit them under Staff first. If they're two people, include both rows.
 - Wardens are trusted. There's no limit on what they record, and none of it is ever deleted.
 - Times follow the server's clock. If that's changed during a drill, the drill's times are wrong, with no warning.
@@ -128,7 +129,7 @@ And these for the page (site/src/):
 - Each link and button is pressed, on the screens and dialogs that src/controls.tests lists. The Call link's address is read, and not followed.
 - That no reply tells a warden anything of a phone number, an away entry's reason or dates, or an earlier drill's hearsay. All are private values that only two functions can open, and tests compare a warden's replies with each secret changed.
 - That someone who isn't signed in is refused, and a warden is refused the officers' other queries.
-- That a valid visitor is accepted, refusing names that are alike, and importing, which includes refusing phone numbers in the place of departments and a sheet in which someone may have moved.
+- That a valid visitor is accepted, refusing names that are alike, and importing, which includes that nobody in a sheet is left out, and refusing a cell of several lines, phone numbers in the place of departments and a sheet in which someone may have moved.
 - Adding, pasting and removing away entries, refusing those that are wrong and skipping those that are already listed. Also the counts that the screens give of the away list. src/away_model.tests compares generated lists and drills with a plain model.
 - That namesakes are told apart, that a phone shows each name, department and floor whole, and that a tick moves no row of a warden's list unless the totals wrap.
 - That a "Here" waits for a second, after each of the changes that src/screen_changes.tests lists, in Chromium only. A phone's keyboard counts as covering the list too, and that isn't tested.

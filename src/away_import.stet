@@ -8,7 +8,7 @@ import ../share/absence { Absence, Weekday }
 import ../share/story { Reason }
 import ./away_list { Added, add_new }
 import ./spelling { is_same_name, name_key }
-import ./staff_import { cell, separator_of }
+import ./staff_import { cell, run_on_advice, runs_on, separator_of }
 import ./state { State }
 
 // Each row has a name, a reason, a first and a last day, and then perhaps weekdays. If any row is
@@ -26,7 +26,14 @@ fn read_rows(db: State, text: Str) -> List<(Text, Absence)> {
   var reader = csv.reader(text, separator_of(text)), entries = List<(Text, Absence)>()
   while (reader.next() catch e { fail calls.invalid("Those rows can't be read: {e}") }) {
     if reader.row.all(it => it.is_blank()) { continue }
-    if entries.is_empty() and is_heading(reader.row) { continue }
+    if entries.is_empty() and is_heading(reader.row) {
+      // Nothing else reads these cells, so nothing would notice if one had taken in an entry.
+      if reader.row.any(it => runs_on(it) and has_digits(it)) {
+        fail bad_line(reader.line, run_on_advice)
+      }
+
+      continue
+    }
 
     person_id = read_person(ids_by_name, cell(reader.row, 0), reader.line)
     entries.push((person_id, read_absence(reader.row, reader.line)))
@@ -38,9 +45,11 @@ fn read_rows(db: State, text: Str) -> List<(Text, Absence)> {
 
 // A row with anything like a date is never skipped, since it may be a mistyped entry.
 fn is_heading(cells: [Text]) -> Bool {
-  has_date = (cell(cells, 2) + cell(cells, 3)).bytes.any(it => it.is_digit())
+  has_date = has_digits(cell(cells, 2) + cell(cells, 3))
   not has_date and (is_same_name(cell(cells, 0), "name") or is_same_name(cell(cells, 1), "reason"))
 }
+
+fn has_digits(text: Str) -> Bool { text.bytes.any(it => it.is_digit()) }
 
 fn read_person(ids_by_name: Map<Text, List<Text>>, name: Str, line: Int) -> Text {
   ids = ids_by_name.get(name_key(name))

@@ -73,9 +73,9 @@ fn read_rows(db: State, text: Str) -> List<Details> {
   var reader = csv.reader(text, separator_of(text))
   var everyone = List<Details>(), labels = Set<(Text, Text, Text)>()
   var third_heading = ""
-  while (reader.next() catch e { fail calls.invalid("Those rows can't be read: {e}") }) {
+  while next_row(edit reader) {
     if reader.row.all(cell => cell.is_blank()) { continue }
-    if everyone.is_empty() and is_same_name(reader.row[0], "name") {
+    if everyone.is_empty() and is_heading(db, reader.row) {
       third_heading = cell(reader.row, 2)
       continue
     }
@@ -98,6 +98,32 @@ fn read_rows(db: State, text: Str) -> List<Details> {
 
   if everyone.is_empty() { fail calls.invalid("Paste at least one person's row.") }
   everyone
+}
+
+// A cell that runs over several lines may have taken in other people's rows. The first such cell
+// begins on its row's first line.
+fn next_row(edit reader: csv.Reader) -> Bool {
+  has_row = reader.next() catch e {
+    if e.kind is :unclosed_quote or e.line > reader.line {
+      fail bad_line(reader.line, run_on_advice)
+    }
+
+    fail calls.invalid("Those rows can't be read: {e}")
+  }
+
+  if has_row and reader.row.any(runs_on) { fail bad_line(reader.line, run_on_advice) }
+  has_row
+}
+
+pub fn runs_on(cell: Str) -> Bool { cell.has('\n') or cell.has('\r') }
+
+pub const run_on_advice = "a cell can't be read, because it runs past the end of that line. Check its quote marks, and write out anything that a ditto mark stands for."
+
+// Someone may be called Name, and their row then has a floor.
+fn is_heading(db: State, cells: [Text]) -> Bool {
+  second = cell(cells, 1)
+  is_same_name(cells[0], "name")
+    and (is_same_name(second, "floor") or floors.id_of(db, second) is none)
 }
 
 // A sheet that has no departments may have its phone numbers in their place. Its heading says which
