@@ -29,8 +29,8 @@ export function newCaller(cookies = []) {
 }
 
 // Calls `look` until it finds something, and returns that.
-export async function waitFor(what, look) {
-  for (let tries = 0; tries < 200; tries++) {
+export async function waitFor(what, look, seconds = 20) {
+  for (let tries = 0; tries < seconds * 10; tries++) {
     const found = await look();
     if (found) return found;
     await sleep(100);

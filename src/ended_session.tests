@@ -1,0 +1,56 @@
+// Ticks that are still being retried when their warden's session ends.
+import test_tabs { BrowserTab, css, role }
+import server/scenarios { TestClient, wait }
+import ./account { sign_in_by_form }
+import ./drills { current_roll }
+import ./main { play }
+import ./stray_taps { numbered, phone_of }
+import ./unsent_ticks { alarm_for, bar }
+
+with scenarios, test_tabs
+
+fn saved_ticks(officer: TestClient) -> List<Text> {
+  current_roll(officer).people.flat_map(person => {
+    person.sightings.map(it => "{person.name}: {it.stamp.warden} at {it.point}")
+  })
+}
+
+// Returns the officer, and Ann's phone.
+fn twelve_meet_an_ended_session() -> (TestClient, BrowserTab) {
+  (olga, ann, _) = alarm_for(numbered(40))
+  phone = phone_of(ann)
+  phone.set_network(:offline)
+  for name in numbered(12) { phone.click("I see {name}") }
+  expect ann.post("/_calls/sign_out", "").status() == 204
+  wait(3s)
+  phone.set_network(:ok)
+  wait(5s)
+  expect phone.is_visible("Your session has ended.") and saved_ticks(olga).is_empty()
+  (olga, phone)
+}
+
+test "they leave the sign-in form clear, and are unsent once she has signed in again" {
+  set_time_limit(2m)
+  play(() => {
+    (olga, phone) = twelve_meet_an_ended_session()
+    form = phone.bounding_box(css("dialog form"))
+    expect not phone.bounding_boxes(css("#notices, .toasts")).any(it => it.overlaps(form))
+    sign_in_by_form(phone, "ann", "a-password")
+    wait(10s)
+    expect bar(phone) == "12 ticks weren't sent" and phone.count(role(:alert)) == 0
+    phone.click("Send again")
+    wait(5s)
+    expect saved_ticks(olga) == numbered(12).map(name => "{name}: ann at Green")
+  })
+}
+
+test "they're never sent for someone else who signs in, on that page or in another tab" {
+  set_time_limit(2m)
+  play(() => {
+    (olga, phone) = twelve_meet_an_ended_session()
+    tab = if each(true, false) { phone } else { test_tabs.open_tab("/", browser: "phone") }
+    sign_in_by_form(tab, "bo", "a-password")
+    wait(40s)
+    expect phone.is_visible("You're at Quay") and bar(phone) == "" and saved_ticks(olga).is_empty()
+  })
+}
