@@ -1,16 +1,19 @@
-// A warden who ticks, sends again and discards at random, while her signal comes and goes.
+// A warden who ticks, sends again and discards at random, while her signal and her session come and
+// go.
 import test_server
 import test_tabs { BrowserTab, css, role }
-import server/scenarios { wait }
+import server/scenarios { TestClient, becomes_true, wait }
 import ../site/src/screen { Screen }
+import ./account { sign_in_by_form }
 import ./main { Unmeasured, play }
+import ./people
 import ./unsent_ticks { alarm_for, bar, four, not_sent, tick_counts }
 
 with scenarios, test_tabs, Screen = Unmeasured {}
 
 type Signal = good | offline | requests_lost | replies_lost
 type Person = Int where 0 <= it < 4
-type Deed = tick(Person) | send_again | discard
+type Deed = tick(Person) | send_again | discard | sign_in_again
 data Step { signal: Signal, deed: Deed, waits_long: Bool }
 type Steps = List<Step> where 6 <= it.size <= 12
 
@@ -31,6 +34,17 @@ fn click_if_offered(phone: BrowserTab, label: Str) -> Bool {
   true
 }
 
+// Disabling an account ends its sessions. Any tick that's on its way finds that out first.
+fn sign_in_again(olga: TestClient, phone: BrowserTab) {
+  ann = olga.send(Server.people.list()).first_where(it => it.name == "ann")
+    else panic("she has joined")
+  for is_disabled in [true, false] { olga.send(Server.people.set_disabled(ann.id, is_disabled)) }
+  phone.set_network(:ok)
+  expect becomes_true(2m, () => phone.is_visible("Your session has ended."))
+  wait(5s)
+  sign_in_by_form(phone, "ann", "a-password")
+}
+
 test "no tick is lost unawares, shown before it's saved, or saved twice" (steps: Steps) {
   set_time_limit(3m)
   play(() => {
@@ -49,6 +63,7 @@ test "no tick is lost unawares, shown before it's saved, or saved twice" (steps:
           allowed[i] += 1
         }
         :send_again => _ = click_if_offered(phone, "Send again")
+        :sign_in_again => sign_in_again(olga, phone)
         :discard => {
           marked = not_sent(phone)
           if click_if_offered(phone, "Discard") {
