@@ -30,7 +30,8 @@ The roll call:
 Unsent ticks:
 - An unsent tick never shows or counts as made.
 - One press of "Here" never saves two ticks, however often it's sent, and even if its tick has been taken back.
-- While the page is open, a failed tick is never dropped without the warden knowing.
+- While the page is open, a failed tick is never dropped without the warden knowing. One that the server hasn't refused is saved or kept as unsent, until its warden discards it.
+- A tick is never sent in anyone else's name.
 
 The staff list:
 - An import that's accepted leaves nobody in the sheet off the staff list.
@@ -59,6 +60,7 @@ Starting the app:
 - For one second after a "Here" or "Here too" appears, is uncovered or moves, it's dimmed, and a tap that lands on it ticks nobody, even if the finger lifts later. A warden's own scrolling, searching and ticking cause no such wait, and nor does "Here" turning into "Here too" or back. But if a tick wraps the totals or takes the unsent bar away, the buttons that this moves or uncovers do wait.
 - A tick never moves a row of a warden's list, except that on a narrow phone the totals can wrap and shift the rows. Someone whom the warden has hidden comes back to their place if they need another tick, which may shift the rows below, and stays until they're hidden again.
 - A tick that gets no answer for 30 seconds is kept as unsent, and is only sent again when the warden asks. Those seconds start again whenever the server answers another tick, so a slow signal fails none.
+- A tick that meets a redirect or an ended session is kept as unsent at once, with no notice of its own. One that meets any other answer but the server's refusal is retried, as if it had had none.
 - A tick that's sent again has the drill, the point and the hearsay that its screen had when "Here" was pressed.
 - If an unsent tick had arrived after all, the press that replaces it adds no second one, unless that tick has been taken back, or the screen's point or hearsay has changed.
 - An unsent tick that had arrived after all leaves the bar once the warden's list shows it.

@@ -26,7 +26,7 @@ Wardens need a signal at the assembly point. A tick is retried for 30 seconds, a
 
 ## Ticks that weren't sent
 
-A tick that can't reach the server in those 30 seconds is kept on that phone. It doesn't count, its row says "Not sent", and one bar at the foot of the screen says how many there are.
+A tick that can't reach the server in those 30 seconds is kept on that phone. So is one that meets a Wi-Fi sign-in page, or a session that has ended. It doesn't count, its row says "Not sent", and one bar at the foot of the screen says how many there are.
 
 - **Send again** sends them all, whatever the search shows. Any that fails again for lack of signal stays unsent, and nothing is sent until the warden asks. Each is timed when it arrives, and one that had got through already isn't saved twice.
 - **Discard** asks first, and then forgets them.
@@ -34,6 +34,7 @@ A tick that can't reach the server in those 30 seconds is kept on that phone. It
 
 Its limits:
 - **Unsent ticks last only until the page is reloaded or closed.** They survive a look at another screen. Signing out reloads the page, and a phone may reload a tab that's in the background.
+- If the session ends, they're there once the same warden signs in on that page. If someone else signs in, or a link on that form is followed, the page reloads and they're gone. A Wi-Fi page that redirects also brings up that form, until the server can be reached again.
 - Only that phone knows of them, so an officer can end the drill meanwhile. They're then refused when they're sent again, and the warden is told.
 - Hearsay and visitors aren't kept in this way. While one of those is waiting for an answer, the ticks behind it still say "Sending…".
 - If the phone can't tell whether a tick arrived, the page also has one notice that a change may not have been saved. Discarding such a tick doesn't take it back.
@@ -137,7 +138,7 @@ And these for the page (site/src/):
 - That a printed report has every floor, person, doubt and piece of hearsay, in Chromium only.
 - The steps under "Starting it", and what becomes of an invitation under each mix of mail settings.
 - Wardens acting at once or as the drill ends, lost replies, restarts, and a clock that's set back. src/roll.tests compares generated drills with a plain model, and src/delayed_ticks.tests does so for ticks that are delayed or retried.
-- Unsent ticks: that none shows as made or is dropped unawares, sending them again, discarding them, and the bar's size and place. src/unsent_model.tests does that on a signal that changes at random.
+- Unsent ticks: that none shows as made or is dropped unawares, sending them again, discarding them, and the bar's size and place. src/unsent_model.tests does that on a signal that changes at random, with sessions that end, and test/wifi_sign_in.mjs behind a network that redirects. Also that none is sent in the name of whoever signs in next.
 - On the built server, a drill of 2,000 people, with 20 wardens ticking at once from their own accounts, and sending each press twice. Also drills that start with 1,000 of 3,000 people away, and with all of 10,000, while screens keep reading the roll.
 
 `stet test --scripts` runs them all, and needs Node 22.15 or later and Chromium.

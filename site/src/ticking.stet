@@ -54,11 +54,7 @@ pub action send_again() {
 }
 
 fn refusal_of(press: Press) -> Text? {
-  await send(press) catch error {
-    // The page asks them to sign in, and they can then send it again.
-    if error.kind is not :signed_out { return error.message }
-  }
-
+  await send(press) catch error { return error.message }
   none
 }
 
@@ -88,7 +84,7 @@ pub fn forget_saved(number: Int, people: [Occupant]) {
   for press in @held.saved_in(number, people) { @held.forget(press) }
 }
 
-// Leaves the press as unsent if the server can't be reached, and fails if it's refused.
+// Leaves the press as unsent if it doesn't get through, and fails if it's refused.
 fn send(press: Press) {
   on_exit(() => @held.move(press, :unsent))
   began = Clock.monotonic()
@@ -105,7 +101,9 @@ fn send(press: Press) {
         fail error
       }
 
-      if time_left(began) <= 0s { return }
+      // The session has ended, or a network's redirect looks like that. Whoever signs in next may
+      // be someone else, so it isn't tried again by itself.
+      if error.kind is :signed_out or time_left(began) <= 0s { return }
       await sleep(1s)
       continue
     }
@@ -116,13 +114,15 @@ fn send(press: Press) {
   }
 }
 
-// After a call that got no reply, Stet fails that button's next one by itself, in case it's a
-// duplicate. That has no status. It may be someone else's tick, so it has to be tried again.
+// Whether the server itself has said no to this tick. Two other failures look like that:
+// - After a call that got no reply, Stet fails that button's next one by itself, in case it's a
+//   duplicate. That has no status. It may be someone else's tick, so it has to be tried again.
+// - A gateway's 413 counts as invalid, though no tick is too large for the server.
 fn is_refusal(error: CallError) -> Bool {
   match error.kind {
-    :unreachable | :uncertain => false
-    :signed_out => true
-    else => error.status is not none
+    :invalid | :forbidden | :not_found => error.status is some(status) and status != 413
+    :failed => error.fault == :page_out_of_date
+    :unreachable | :uncertain | :signed_out => false
   }
 }
 
