@@ -228,6 +228,36 @@ test "the Call link dials the number on the staff list" {
   })
 }
 
+test "a phone is shown as it was typed, and has no link if its number would be a guess" {
+  phones: List<(Text, Text?)> = [
+    ("07700 900101 / 07700 900102", none),
+    ("Ext 204, 07700 900101", none),
+    ("0044 (0)7700 900101", "tel:00447700900101"),
+    ("＋81 90 1234 5678", none),
+    ("+44 (0)20 7946 0000 x12", "tel:+442079460000"),
+    ("Mob: 07700 900101", "tel:07700900101"),
+    ("204", "tel:204"),
+  ]
+  play(() => {
+    officer = open_office()
+    loft = add_floor(officer, "Loft", 2)
+    for i, (phone, _) in phones { _ = hire(officer, "Flo {i}", loft, phone: phone) }
+    start_drill(officer)
+    tab = officer.open_tab("/")
+    for i, (phone, link) in phones {
+      tab.click("Flo {i}")
+      expect tab.has_text(css("dialog"), phone)
+      expect if link is none {
+        tab.count(css("dialog a")) == 0
+      } else {
+        tab.attribute("Call {phone}", "href") == link
+      }
+
+      tab.click("Close")
+    }
+  })
+}
+
 test "however a number is written, the Call link has its digits and no others" {
   (start, dialed) =
     each(("07700", "0"), ("(07700)", "0"), ("(+44) 7700", "+44"), ("+44 (0) 7700", "+44"))
