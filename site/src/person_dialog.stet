@@ -1,6 +1,5 @@
 // All that's been recorded about one person, and the form that adds hearsay.
 import icons { Icon }
-import unicode
 import widgets/dialog { Dialog }
 import ../../share/occupant { Hearsay, Occupant, Stamp }
 import ../../share/story { Story, Whereabouts }
@@ -8,6 +7,7 @@ import ../../share/texts { Note, Source }
 import ../../src/hearsay
 import ../../src/roll { Roll }
 import ../../src/sightings
+import ./dialing { dialed_number }
 import ./drill_parts { StatusBadge, StatusIcon, retell }
 import ./layout { Field }
 import ./stopwatch { stopwatch }
@@ -24,11 +24,7 @@ pub view PersonDialog(roll: Roll, edit id: Text?) {
             <Icon name={icons.x}/>
           </button>
         </header>
-        if not person.phone.is_blank() {
-          <a class="button" href={call_link(person.phone)}>
-            <Icon name={icons.phone}/>"Call {person.phone}"
-          </a>
-        }
+        if not person.phone.is_blank() { <CallLink phone={person.phone}/> }
         <Statements number={roll.number} person={person}/>
         if roll.lasted is none {
           <HearsayForm roll={roll} person_id={person.id} key={person.id} on.done={@id = none}/>
@@ -38,19 +34,15 @@ pub view PersonDialog(roll: Roll, edit id: Text?) {
   }
 }
 
-// A hole would escape a plus or a bracket, as in %2B, and a tel: link's number has no escapes.
-fn call_link(phone: Str) -> Href {
-  number = dialed_number(phone)
-  if number.strip_prefix("+") is some(rest) { "tel:+{rest}" } else { "tel:{number}" }
-}
+view CallLink(phone: Str) {
+  if dialed_number(phone) is some(number) {
+    // A hole would escape a plus, as in %2B, and a tel: link's number has no escapes.
+    href: Href = if number.strip_prefix("+") is some(rest) { "tel:+{rest}" } else { "tel:{number}" }
 
-// Leaves out a label before the number, an extension or a remark after it, and the 0 of +44 (0).
-fn dialed_number(phone: Str) -> Text {
-  rest = unicode.split_prefix_where(phone, c => not unicode.is_digit(c) and c != '+').1
-  written =
-    unicode.split_prefix_where(rest, c => not unicode.is_letter(c) and c is not ',' | ';' | '#').0
-  number: Text = if written.starts_with("+") { written.replace("(0)", "") } else { written }
-  unicode.split_where(number, c => not unicode.is_digit(c) and c is not '+' | '-').join("")
+    <a class="button" href={href}><Icon name={icons.phone}/>"Call {phone}"</a>
+  } else {
+    <p class="row"><Icon name={icons.phone}/>{phone}</p>
+  }
 }
 
 view Statements(number: Int, person: Occupant) {
