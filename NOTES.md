@@ -69,7 +69,7 @@ Starting the app:
 - Someone who is ticked at two assembly points counts toward the first one's figure.
 - An officer can end a drill with people unaccounted for or said to be inside, but not with anyone whom they weren't warned about.
 - A visitor is on one drill's roll only, can't share a name with anyone on it, and can't be taken off it.
-- The Call link dials the number that's on the staff list now, so someone who has been taken off it has none. It leaves out a label, an extension and the 0 of "+44 (0)".
+- The Call link dials the number that's on the staff list now, so someone who has been taken off it has none. It dials one whole number, and where that would be a guess, the phone is shown as typed with no link.
 - A person's time is that of their first tick, or of the first hearsay if they were never seen.
 - Times are the server's, so a tick that a bad signal delays is timed when it arrives. If its clock is set back during a drill, the times follow it, and someone's first tick is the one with the earliest time.
 - A report also gives the time of each floor's last sighting, which hearsay can't affect.

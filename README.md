@@ -59,6 +59,17 @@ Its limits:
 - Wardens can tell who is listed on the day of a drill. They can also read any reason that someone types as hearsay.
 - Each listed person is a row of the report. With 10,000 of them, it takes over ten seconds to lay out for printing.
 
+## Phone numbers
+
+An officer sees each person's phone as it was typed. It gets a Call link if it's one of these:
+- **One number of seven digits or more,** in the digits 0 to 9, with spaces, dots, dashes or brackets. It can have up to 11 digits, 12 if it starts with 0, or 13 after a + or 00. The link leaves out the 0 of "+44 (0)" or "0044 (0)".
+- **That number with a label before it** that has no digits, as in "Mob: 07700 900101", **or a remark after it** that starts with a word, a comma, a semicolon or a #, as in "x12" or "(work)". The link leaves those out, so of "07700 900101 or 07700 900102" it dials the first.
+- **A shorter number by itself,** with no spaces, such as "204" or "Ext 204".
+
+Anything else has no link. That includes numbers with a slash between them, an extension before the number, a full-width plus, a lone digit at the end, and a 0 after a country's code, as in "+44 07700", unless it's Italy's.
+
+The app doesn't know how long each country's numbers are. So digits with only spaces between them count as one number if they fit those lengths, and "555 0199 204" is dialed whole. Write "x204" for an extension.
+
 ## Limits
 
 - For one second after a "Here" or "Here too" appears, is uncovered or moves, it's dimmed, and a tap on it ticks nobody. So a warden who is that quick has to tap again, and a stray tap that comes later still ticks whoever is there. Their own scrolling, searching and ticking cause no wait.
@@ -127,7 +138,7 @@ And these for the page (site/src/):
 ## What's only tested
 
 - The rest of the page. That includes drawing the board's warning, naming the people in doubt in a report and its spreadsheet, sending a tick with the drill, the point and the hearsay that its screen had at the press, sending just the people whom the officer was warned about, and leaving hearsay that was taken back out of a report's verdicts.
-- Each link and button is pressed, on the screens and dialogs that src/controls.tests lists. The Call link's address is read, and not followed.
+- Each link and button is pressed, on the screens and dialogs that src/controls.tests lists. The Call link's address is read, and not followed. site/src/dialing.tests checks which entries get one, and what it dials.
 - That no reply tells a warden anything of a phone number, an away entry's reason or dates, or an earlier drill's hearsay. All are private values that only two functions can open, and tests compare a warden's replies with each secret changed.
 - That someone who isn't signed in is refused, and a warden is refused the officers' other queries.
 - That a valid visitor is accepted, refusing names that are alike, and importing, which includes that nobody in a sheet is left out, and refusing a cell of several lines, phone numbers in the place of departments and a sheet in which someone may have moved.

@@ -214,8 +214,6 @@ test "the Call link dials the number on the staff list" {
     (phone, link) = each(
       ("07700 900101", "tel:07700900101"),
       ("+44 7700 900101", "tel:+447700900101"),
-      ("+", "tel:+"),
-      ("none", "tel:"),
       ("(555) 010-0199", "tel:555010-0199"),
       ("+44 (0)7700 900101", "tel:+447700900101"),
       ("555 0199 ext. 12", "tel:5550199"),
@@ -237,6 +235,8 @@ test "a phone is shown as it was typed, and has no link if its number would be a
     ("+44 (0)20 7946 0000 x12", "tel:+442079460000"),
     ("Mob: 07700 900101", "tel:07700900101"),
     ("204", "tel:204"),
+    ("+", none),
+    ("none", none),
   ]
   play(() => {
     officer = open_office()

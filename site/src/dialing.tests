@@ -65,7 +65,7 @@ test "of two numbers, one is dialed or neither" (first: Number, second: Number) 
 }
 
 test "a short number is dialed only if it's all that the entry says" {
-  for entry in ["204", "x204", "Ext. 204", "extension 204"] { expect dialed(entry) == "204" }
+  for entry in ["204", "x204", "Ext. 204", "Work extension 204"] { expect dialed(entry) == "204" }
   for entry in ["Room 204", "204 205", "204/205", "204, 205", "*204#", "+44", "+", "none"] {
     expect dialed(entry) is none
   }
