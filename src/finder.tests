@@ -37,3 +37,28 @@ test "the search box and its button are in reach all the way down, and so is wha
     for target in [css(".checklist li"), "I see P0003"] { expect_in_reach(phone, target, 800) }
   })
 }
+
+test "on any screen, nothing is over the search, its first match or the button that has the focus" {
+  set_time_limit(2m)
+  (width, height) = each((320, 568), (800, 390), (768, 1024), (1280, 800))
+  play(() => {
+    phone = open_list(true, width, height)
+    for _ in 0..6 {
+      scroll(phone, 600.0)
+      for target in ["Find someone", "Hide 1 seen"] { expect_in_reach(phone, target, height) }
+    }
+
+    for i in reverse 20..35 {
+      phone.focus("I see P00{i}")
+      expect_in_reach(phone, "I see P00{i}", height)
+    }
+
+    // Everyone matches the first, so the page is no shorter.
+    for search in ["Ground", "P001"] {
+      scroll(phone, 9000.0)
+      phone.type("Find someone", search)
+      expect_in_reach(phone, css(".checklist li:first-child"), height)
+      expect phone.count(css("button.tick:disabled")) == 0
+    }
+  })
+}

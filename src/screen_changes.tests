@@ -26,6 +26,7 @@ table Change              | cover: Str    | scrolled: F64 {
   notice_goes             | "#notices"    | 0.0
   toast_goes              | ".toast"      | 0.0
   seen_are_hidden         | ""            | 0.0
+  last_is_hidden          | ""            | 9000.0
   all_are_shown           | ""            | 0.0
   person_comes_back       | ""            | 0.0
   person_comes_back_above | ""            | 0.0
@@ -84,6 +85,7 @@ fn lead_up_to(
       phone.tap("Send again")
     }
     :seen_are_hidden => see(bo, "P0002")
+    :last_is_hidden => see(bo, "P0057")
     :all_are_shown | :person_comes_back | :person_comes_back_above => {
       see(bo, "P0002")
       wait(2s)
@@ -116,7 +118,7 @@ fn make(change: Change, phone: BrowserTab, ann: TestClient, bo: TestClient) {
     :account_menu_closes => phone.press("escape")
     :bar_goes => phone.tap("Send again")
     :notice_goes | :toast_goes => phone.tap("Dismiss")
-    :seen_are_hidden => phone.tap("Hide 1 seen")
+    :seen_are_hidden | :last_is_hidden => phone.tap("Hide 1 seen")
     :all_are_shown => phone.tap("Show all")
     :person_comes_back | :person_comes_back_above => {
       hear(bo, "P0002", :inside)
