@@ -59,6 +59,7 @@ Starting the app:
 - A tick that was saved before the app kept what its screen had clears whatever was recorded before it.
 - For one second after a "Here" or "Here too" appears, is uncovered or moves, it's dimmed, and a tap that lands on it ticks nobody, even if the finger lifts later. A warden's own scrolling, searching and ticking cause no such wait, and nor does "Here" turning into "Here too" or back. But if a tick wraps the totals or takes the unsent bar away, the buttons that this moves or uncovers do wait.
 - A tick never moves a row of a warden's list, except that on a narrow phone the totals can wrap and shift the rows. Someone whom the warden has hidden comes back to their place if they need another tick, which may shift the rows below, and stays until they're hidden again.
+- The search box and its button stay under the header all the way down a warden's list, and a search scrolls to its first match.
 - A tick that gets no answer for 30 seconds is kept as unsent, and is only sent again when the warden asks. Those seconds start again whenever the server answers another tick, so a slow signal fails none.
 - A tick that meets a redirect or an ended session is kept as unsent at once, with no notice of its own. One that meets any other answer but the server's refusal is retried, as if it had had none.
 - A tick that's sent again has the drill, the point and the hearsay that its screen had when "Here" was pressed.

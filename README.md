@@ -145,6 +145,7 @@ And these for the page (site/src/):
 - Adding, pasting and removing away entries, refusing those that are wrong and skipping those that are already listed. Also the counts that the screens give of the away list. src/away_model.tests compares generated lists and drills with a plain model.
 - That namesakes are told apart, that a phone shows each name, department and floor whole, and that a tick moves no row of a warden's list unless the totals wrap.
 - That a "Here" waits for a second, after each of the changes that src/screen_changes.tests lists, in Chromium only. A phone's keyboard counts as covering the list too, and that isn't tested.
+- That the search box, its button and its first match stay in reach as a warden scrolls.
 - That an officer's valid follow-up is accepted.
 - That a printed report has every floor, person, doubt and piece of hearsay, in Chromium only.
 - The steps under "Starting it", and what becomes of an invitation under each mix of mail settings.

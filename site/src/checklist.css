@@ -1,4 +1,7 @@
-.finder { position: sticky; top: 0; z-index: 1; display: flex; gap: .5rem; padding-block: .5rem; background: var(--background) }
+/* The header is all of the look's bars but the one at the foot. */
+.finder, .checklist { --header: calc(var(--look-bars) - var(--bottom-nav)) }
+
+.finder { position: sticky; top: var(--header); z-index: 1; display: flex; gap: .5rem; padding-block: .5rem; background: var(--background) }
 .finder input { flex: 1; min-width: 0 }
 .finder > * { min-height: 2.75rem }
 
@@ -21,5 +24,5 @@
 
 .more { grid-area: more; flex-direction: column; gap: .1rem; width: 3.25rem; height: 100%; padding: 0; font-size: .72rem }
 .tick { grid-area: tick; display: inline-flex; align-items: center; justify-content: center; gap: .3rem; width: 5.25rem; height: 100%; padding: 0; font-weight: 600 }
-.checklist button { scroll-margin-bottom: calc(var(--unsent-bar) + var(--bottom-nav)) }
+.checklist :is(li, button) { scroll-margin-block: calc(var(--header) + 3.75rem) calc(var(--unsent-bar) + var(--bottom-nav)) }
 .ticked { color: var(--success) }

@@ -45,6 +45,15 @@ pub view Checklist(roll: Roll, point: PlaceName) {
     ticking.forget_saved(roll.number, roll.people)
   }
 
+  // Otherwise a search from far down the list would leave its first matches above the window.
+  task show_first_match {
+    run while not @search.is_blank()
+    restart on @search
+
+    await next_draw()
+    if @shown.first() is some(person) { Window.scroll_into_view("row-{person.id}") }
+  }
+
   <div class="finder">
     <input
       type="search"
@@ -107,7 +116,7 @@ fn matches(person: Occupant, search: Str) -> Bool {
 view ChecklistRow(number: Int, point: PlaceName, person: Occupant, on.open) {
   live stage = ticking.held.by_row.get((number, person.id))?.stage
 
-  <li class="is-{person.status().name}">
+  <li id="row-{person.id}" class="is-{person.status().name}">
     <strong>{person.name}</strong>
     <small class="muted">{person.department_and_floor()}</small>
     <small class="evidence" class.beside-mark={@stage == :unsent}>{evidence(person)}</small>
