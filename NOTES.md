@@ -86,7 +86,7 @@ Starting the app:
 - An import skips people who are already listed, and leaves their phone numbers alone. If any row is wrong, or names a floor that the building doesn't have, nobody is added.
 - A row at the top of an import is its heading if it begins with "Name", unless its second cell is one of the building's floors, other than one called "Floor".
 - An import is refused if a row would add someone with the name of a listed person who has no matching row (name, floor and department) in that sheet. The message names each such person with their listed floor and department, and says what to do.
-- An import's third column is the department, which wardens see. So that it can't be a phone number, a row is wrong if that column has text under any heading but "Department", or has seven digits or more under no heading.
+- An import's third column is the department, which wardens see. So that it can't be a phone number, a row is wrong if that column has text under any heading but "Department", or has seven or more of the digits 0 to 9 under no heading.
 - A floor can't be removed while anyone works on it. A drill needs an assembly point, and someone on the staff list.
 - An away entry has a person, a reason, a first and a last day that are both included and at most 366 days apart, and perhaps weekdays. One that covers no day is refused. Entries may overlap, follow a person who is renamed or moved, and go when that person leaves the staff list.
 - An entry that's identical to another is never added twice. The order of its weekdays doesn't matter, and all seven are the same as none.

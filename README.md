@@ -36,7 +36,7 @@ Its limits:
 - **Unsent ticks last only until the page is reloaded or closed.** They survive a look at another screen. Signing out reloads the page, and a phone may reload a tab that's in the background.
 - If the session ends, they're there once the same warden signs in on that page. If someone else signs in, or a link on that form is followed, the page reloads and they're gone. A Wi-Fi page that redirects also brings up that form, until the server can be reached again.
 - Only that phone knows of them, so an officer can end the drill meanwhile. They're then refused when they're sent again, and the warden is told.
-- Hearsay and visitors aren't kept in this way. While one of those is waiting for an answer, the ticks behind it still say "Sending…".
+- Hearsay and visitors aren't kept in this way. While one of those is waiting for an answer, or a move to another assembly point is, the ticks behind it still say "Sending…".
 - If the phone can't tell whether a tick arrived, the page also has one notice that a change may not have been saved. Discarding such a tick doesn't take it back.
 
 ## The away list
@@ -76,6 +76,11 @@ The app doesn't know how long each country's numbers are. So digits with only sp
 - On a narrow phone, a tick can make the totals wrap, which shifts the rows. Their buttons then wait, whoever's tick it was.
 - An import is refused if any cell runs over more than one line, even in the heading or in a column that isn't read, and the message gives the line where that cell begins. A " at the start of a cell opens a quotation, so ditto marks have to be written out.
 - A sheet can't say whether someone has moved or has a namesake. So an import is refused if it would add the name of a listed person whose own row isn't in the sheet. If they've moved, edit them under Staff first. If they're two people, include both rows.
+- An import only recognizes a phone number in the department's place by the digits 0 to 9, so wardens would see one that's in other digits. It takes the fourth column as the phone, whatever its heading, and never updates a listed person's.
+- ' and ’ make different names, except in a search. So O'Brien and O’Brien can both be listed.
+- Removing someone from the staff list removes their away entries, and adding them again doesn't bring those back.
+- Someone who went back in, and was ticked again, keeps their first time.
+- Only the server's log shows that a relay refused an invitation.
 - Wardens are trusted. There's no limit on what they record, and none of it is ever deleted.
 - Times follow the server's clock. If that's changed during a drill, the drill's times are wrong, with no warning.
 - A roll of over 10,000 people isn't supported.
