@@ -1,6 +1,6 @@
 // The search box and its button, which stay under the header as a warden scrolls.
-import test_tabs { BoundingBox, BrowserTab, css }
-import server/scenarios { wait }
+import test_tabs { BrowserTab, css }
+import server/scenarios
 import ./main { play }
 import ./sightings { see }
 import ./stray_taps { numbered, phone_of, scroll }
@@ -24,13 +24,19 @@ fn expect_in_reach(phone: BrowserTab, target: Str, height: Int) {
   expect phone.bounding_box(target) == box
 }
 
+fn expect_under_header(phone: BrowserTab, height: Int) {
+  for target in ["Find someone", "Hide 1 seen"] { expect_in_reach(phone, target, height) }
+  gap = phone.bounding_box(css(".finder")).y - phone.bounding_box(css(".shell > header")).height
+  expect gap.abs() < 1.0
+}
+
 test "the search box and its button are in reach all the way down, and so is what it finds" {
   (is_officer, width) = (each(false, true), each(390, 320))
   play(() => {
     phone = open_list(is_officer, width, 800)
     for distance in [1400.0, 9000.0] {
       scroll(phone, distance)
-      for target in ["Find someone", "Hide 1 seen"] { expect_in_reach(phone, target, 800) }
+      expect_under_header(phone, 800)
     }
 
     phone.type("Find someone", "P0003")
@@ -45,7 +51,7 @@ test "on any screen, nothing is over the search, its first match or the button t
     phone = open_list(true, width, height)
     for _ in 0..6 {
       scroll(phone, 600.0)
-      for target in ["Find someone", "Hide 1 seen"] { expect_in_reach(phone, target, height) }
+      expect_under_header(phone, height)
     }
 
     for i in reverse 20..35 {

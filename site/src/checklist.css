@@ -1,5 +1,5 @@
 /* The header is all of the look's bars but the one at the foot. */
-.finder, .checklist { --header: calc(var(--look-bars) - var(--bottom-nav)) }
+.finder, .checklist { --header: calc(var(--look-bars) - var(--look-bottom-bar, 0px)) }
 
 .finder { position: sticky; top: var(--header); z-index: 1; display: flex; gap: .5rem; padding-block: .5rem; background: var(--background) }
 .finder input { flex: 1; min-width: 0 }
