@@ -19,6 +19,7 @@ table Change              | cover: Str    | scrolled: F64 {
   visitor_is_added        | "html"        | 0.0
   discard_is_called_off   | "html"        | 0.0
   signs_in_again          | "html"        | 400.0
+  list_is_reopened        | "html"        | 0.0
   app_comes_back          | "html"        | 0.0
   point_is_chosen         | "html"        | 0.0
   account_menu_closes     | "html"        | 400.0
@@ -68,6 +69,7 @@ fn lead_up_to(
       expect ann.post("/_calls/sign_out", "").status() == 204
       expect becomes_true(2m, () => phone.is_visible("Your session has ended."))
     }
+    :list_is_reopened => phone.type("Find someone", "P00")
     :app_comes_back => phone.hide()
     :point_is_chosen => { phone.tap("Your assembly point") }
     :account_menu_closes => phone.tap("Your account")
@@ -113,6 +115,7 @@ fn make(change: Change, phone: BrowserTab, ann: TestClient, bo: TestClient) {
     :visitor_is_added => phone.tap("Add to the roll")
     :discard_is_called_off => phone.tap("No, keep")
     :signs_in_again => sign_in_by_form(phone, "ann", "a-password")
+    :list_is_reopened => phone.tap("Roll Call")
     :app_comes_back => phone.show()
     :point_is_chosen => phone.tap("Quay")
     :account_menu_closes => phone.press("escape")

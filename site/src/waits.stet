@@ -16,15 +16,12 @@ var waiting_at_touch = Set<Text>()
 live waiting =
   Set.of(if hold_all.running { @last_sight.buttons.keys() } else { @waits_by_person.keys() })
 
-// Draw this beside the list.
+// Draw this beside the list. Until it's watching, as before the page's script has come, all wait.
 pub view Watcher() {
   task watch {
-    on_exit(() => {
-      @is_watching = false
-      @last_sight = Sight {}
-    })
-
+    on_exit(() => @is_watching = false)
     await next_draw()
+    @last_sight = Sight {}
     Screen.watch()
     @is_watching = true
     await until false
