@@ -34,7 +34,7 @@ A tick that can't reach the server in those 30 seconds is kept on that phone. So
 
 Its limits:
 - **Unsent ticks last only until the page is reloaded or closed.** They survive a look at another screen. Signing out reloads the page, and a phone may reload a tab that's in the background.
-- If the session ends, they're there once the same warden signs in on that page. If someone else signs in, or a link on that form is followed, the page reloads and they're gone. A Wi-Fi page that redirects also brings up that form, until the server can be reached again.
+- If the session ends, they're there once the same warden signs in on that page. If someone else signs in, or the warden leaves that form by a link or as a visitor, the page reloads and they're gone. A Wi-Fi page that redirects also brings up that form, until the server can be reached again.
 - Only that phone knows of them, so an officer can end the drill meanwhile. They're then refused when they're sent again, and the warden is told.
 - Hearsay and visitors aren't kept in this way. While one of those is waiting for an answer, or a move to another assembly point is, the ticks behind it still say "Sending…".
 - If the phone can't tell whether a tick arrived, the page also has one notice that a change may not have been saved. Discarding such a tick doesn't take it back.

@@ -6,6 +6,7 @@ import ./drills { current_roll }
 import ./main { play }
 import ./stray_taps { numbered, phone_of }
 import ./unsent_ticks { alarm_for, bar }
+import ./sightings
 
 with scenarios, test_tabs
 
@@ -52,5 +53,21 @@ test "they're never sent for someone else who signs in, on that page or in anoth
     sign_in_by_form(tab, "bo", "a-password")
     wait(40s)
     expect phone.is_visible("You're at Quay") and bar(phone) == "" and saved_ticks(olga).is_empty()
+  })
+}
+
+test "once an officer has signed in again, their unsent tick outlasts following a link" {
+  play(() => {
+    olga = alarm_for(numbered(4)).0
+    olga.send(Server.sightings.take_post(1, "Green"))
+    phone = phone_of(olga)
+    phone.set_network(:offline)
+    phone.click("I see P0000")
+    expect olga.post("/_calls/sign_out", "").status() == 204
+    phone.set_network(:ok)
+    wait(5s)
+    sign_in_by_form(phone, "admin", "a-password")
+    phone.click("Drill")
+    expect phone.is_visible("End the drill") and bar(phone) == "1 tick wasn't sent"
   })
 }
