@@ -1,7 +1,7 @@
 // Scenes get their users from `joined`, `signed_in` and `join_by_form`, and from people.tests.
-import test_tabs { BrowserTab, open_tab }
+import test_tabs { BrowserTab, css, open_tab }
 import server/scenarios {
-  Checkpoint, Reply, TestClient, anonymous, as_user, becomes_true, checkpoint, last_as_reply,
+  Checkpoint, Reply, TestClient, anonymous, as_user, becomes_true, checkpoint, last_as_reply, wait,
 }
 import ./main { play }
 import ./people { invited }
@@ -78,6 +78,25 @@ test "nobody joins without the code that was mailed to their address" with scena
     refusal = if anyone_may_join { "That code is wrong" } else { "You need an invitation" }
     expect post_join("bo", code).contains(refusal)
     expect anonymous().send(Server.account.sign_in("bo@example.com", "a-password")) fails _
+  })
+}
+
+test "a stranger is offered no way to join, and the call is refused with or without a code"
+    with scenarios, test_tabs {
+  play(() => {
+    tab = open_tab("/")
+    expect tab.texts(css("label")) == ["Email", "Password"]
+    expect tab.texts(css("button, a:not(.brand)")) == ["Sign in", "Forgot your password?"]
+
+    since = checkpoint()
+    for code in [none, some(Text("k7qm-2x9d-ht4b"))] {
+      reply = post_join("bo", code)
+      expect reply.status() == 403 and reply.contains("You need an invitation to join.")
+    }
+
+    wait(20s)
+    expect since.outgoing_calls("MAIL").is_empty()
+    expect signed_in("admin").send(Server.people.list()).map(it => it.name) == ["Admin"]
   })
 }
 

@@ -12,6 +12,7 @@ import ./main { Unmeasured, play }
 import ./sightings { see, take_back_first_tick }
 import ./staff_import
 import ./points
+import ./stray_taps { numbered }
 
 with scenarios, test_tabs, Screen = Unmeasured {}
 
@@ -336,6 +337,25 @@ test "unsent ticks outlast their drill, never count toward the next, and get one
       "Ada, Ben, and Cy: Drill 1 has ended, so that wasn't recorded.",
     )
     if has_next { expect tick_counts(olga) == [1, 0, 0, 0] }
+  })
+}
+
+test "a refusal names up to five people, and counts any more" {
+  (count, who) = each((6, "6 ticks"), (5, "P0000, P0001, P0002, P0003, and P0004"))
+  play(() => {
+    (olga, ann, _) = alarm_for(numbered(40))
+    phone = ann.open_tab("/")
+    phone.set_network(:offline)
+    for name in numbered(count) { phone.click("I see {name}") }
+    wait(35s)
+    expect bar(phone) == "{count} ticks weren't sent"
+    end_drill(olga)
+    phone.set_network(:ok)
+    wait(10s)
+    phone.click("Send again")
+    wait(10s)
+    expect bar(phone) == "" and phone.count(css(".toast")) == 1
+    expect phone.is_visible("{who}: Drill 1 has ended, so that wasn't recorded.")
   })
 }
 

@@ -1,0 +1,112 @@
+// Where the staff list's import and the away list's paste differ, side by side.
+import test_tabs { BrowserTab, css }
+import server/scenarios { TestClient, wait }
+import ./account { signed_in }
+import ./away_import { paste }
+import ./away_list { entries }
+import ./employees { add_floor }
+import ./main { play }
+import ./points
+import ./staff_import
+
+with scenarios, test_tabs
+
+const adas_leave = "Ada,On leave,2027-01-11,2027-01-15"
+
+fn office_with(names: [Text]) -> TestClient {
+  officer = signed_in("admin")
+  _ = add_floor(officer, "Ground", 0)
+  officer.send(Server.points.add("Green"))
+  for name in names {
+    _ = officer.send(Server.staff_import.add_rows("{name},Ground"))
+  }
+
+  officer
+}
+
+fn staff_names(officer: TestClient) -> List<Text> {
+  officer.send(Server.employees.list()).map(it => Text(it.details.name))
+}
+
+fn add_rows(tab: BrowserTab, opener: Str, rows: Str) {
+  tab.click(opener)
+  tab.type("Rows", rows)
+  tab.click("Add them")
+}
+
+test "only the away list says so when none were already listed" {
+  play(() => {
+    tab = office_with([]).open_tab("/staff")
+    add_rows(tab, "Import", "Ada,Ground")
+    expect tab.is_visible("Added 1 person.")
+    add_rows(tab, "Import", "Ada,Ground")
+    expect tab.is_visible("Added 0 people. 1 was already listed.")
+    tab.click("Away")
+    add_rows(tab, "Paste rows", adas_leave)
+    expect tab.is_visible("Added 1 entry. 0 were already listed.")
+  })
+}
+
+test "each refuses a quote that's never closed in its own words, and adds nothing" {
+  play(() => {
+    olga = office_with(["Ada"])
+    expect olga.send(Server.staff_import.add_rows("Ben,Ground\n\"Cy,Ground")) fails e
+      and e.message
+        == "Line 2: a cell can't be read, because it runs past the end of that line. Check its quote marks, and write out anything that a ditto mark stands for. Nobody was added."
+    expect paste(olga, "{adas_leave}\n\"Ada,Off sick,2027-01-18,2027-01-19") fails e
+      and e.message == "Those rows can't be read: a quote isn't closed, on line 2"
+    expect staff_names(olga) == ["Ada"] and entries(olga).is_empty()
+  })
+}
+
+test "only the away list takes a cell of several lines" {
+  play(() => {
+    olga = office_with(["Ada"])
+    expect paste(olga, "Name,Reason,\"First\nday\",Last day\n{adas_leave}") == (1, 0)
+    expect paste(olga, "Ada,On leave,2027-02-01,2027-02-12,\"Mon\nFri\"") == (1, 0)
+    expect entries(olga)[1].absence.weekdays.map(it => it.name) == ["monday", "friday"]
+
+    sheet = "Name,Floor,Department,\"Phone\nnumber\"\nBen,Ground"
+    expect olga.send(Server.staff_import.add_rows(sheet)) fails e
+      and e.message.starts_with("Line 1: ")
+    expect staff_names(olga) == ["Ada"]
+  })
+}
+
+test "each names the first wrong line, though a later one can't be read at all" {
+  play(() => {
+    olga = office_with(["Ada"])
+    expect olga.send(Server.staff_import.add_rows("Ben,Loft\n\"Cy")) fails e
+      and e.message == "Line 1: the building has no floor called “Loft”. Nobody was added."
+    expect paste(olga, "Zed\n\"Cy") fails e
+      and e.message == "Line 1: nobody on the staff list is called “Zed”. Nothing was added."
+  })
+}
+
+test "a file that isn't UTF-8 is refused, and leaves what was typed" {
+  play(() => {
+    olga = office_with([])
+    tab = olga.open_tab("/staff")
+    tab.click("Import")
+    tab.type("Rows", "Ada,Ground")
+    windows_1252: List<u8> = [0xeb]
+    tab.add_file("staff.csv", "text/csv", concat(["Zo", windows_1252, ",Ground"]))
+    tab.type(css("input[type=file]"), "staff.csv")
+    expect tab.is_visible("That file couldn't be read. Save it as CSV UTF-8.")
+    expect tab.value("Rows") == "Ada,Ground" and staff_names(olga).is_empty()
+  })
+}
+
+test "only the staff list's rows are kept on the device, and only it offers a file" {
+  (address, opener, is_staff) = each(("/staff", "Import", true), ("/away", "Paste rows", false))
+  play(() => {
+    tab = office_with(["Ada"]).open_tab(address)
+    tab.click(opener)
+    expect tab.is_visible("Or open a CSV file") == is_staff
+    tab.type("Rows", "Half a row")
+    wait(2s)
+    tab.reload()
+    wait(2s)
+    expect tab.screen().contains("Half a row") == is_staff  // A notice quotes what was kept.
+  })
+}
