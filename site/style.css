@@ -45,7 +45,6 @@ button.start { width: 100%; height: 3.5rem; font-size: 1.15rem }
 .sign-in-again[open] { display: grid; gap: 1rem }
 .sign-in-again > .row { order: -1 }
 .sign-in-again::backdrop { background: var(--background) }
-fieldset[name=code] { display: contents }
 
 /* The bar of unsent ticks floats, so that it moves no row. What else is at the foot goes above it.
    These use classes, since with :has() every tick restyles the whole list. */

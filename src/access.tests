@@ -5,13 +5,13 @@ import server/scenarios { TestClient, anonymous }
 import server/two_worlds
 import ../share/absence { away }
 import ../share/story { Story, Whereabouts }
-import ./account { joined, signed_in }
+import ./account { signed_in }
 import ./away_import
 import ./away_list
 import ./drills { end_drill, occupant, open_office, start_drill }
 import ./employees { add_floor, hire }
 import ./main { play }
-import ./people { invited }
+import ./people { account_id, invited }
 import ./sightings { nothing_heard, sound_alarm }
 import ./staff_import
 import ./hearsay
@@ -33,7 +33,7 @@ test "each route keeps users apart" with scenarios {
 test "only officers can tell what a warden's email address is" with scenarios {
   set_time_limit(5m)
   two_worlds.run(play, worlds => {
-    (admin, (bo, _)) = (signed_in("admin"), invited("bo"))
+    (admin, bo) = (signed_in("admin"), invited("bo"))
     _ = worlds.secretly_either(
       owner: admin,
       outsiders: [bo, anonymous()],
@@ -54,7 +54,7 @@ test "only officers can tell what a warden's email address is" with scenarios {
 test "only officers can tell what a phone number is, even during a drill" with scenarios {
   set_time_limit(5m)
   two_worlds.run(play, worlds => {
-    (officer, bo) = (open_office(), joined("bo"))
+    (officer, bo) = (open_office(), invited("bo"))
     _ = worlds.secretly_either(
       owner: officer,
       outsiders: [bo, anonymous()],
@@ -94,7 +94,7 @@ test "a warden can't tell what was said in an earlier drill" with scenarios {
 test "a warden can't tell an away entry's reason or dates, even during a drill" with scenarios {
   set_time_limit(5m)
   two_worlds.run(play, worlds => {
-    (officer, bo) = (open_office(), joined("bo"))
+    (officer, bo) = (open_office(), invited("bo"))
     (sick, at_home) =
       ("Ada,Off sick,2027-03-01,2027-03-01", "Ada,Working from home,2027-01-04,2027-06-30,Mon")
     _ = worlds.secretly_either(
@@ -158,10 +158,10 @@ const only_for_admins = """
 // This is called for each of two users, on one server. If the test can't make an export work, it
 // prints a line to add here, and a release waits for that.
 fn set_up_users(name: Str) -> Customer {
-  (user, signed_out, admin) = (joined(name), joined("old-{name}"), signed_in("admin"))
+  (user, signed_out, admin) = (invited(name), invited("old-{name}"), signed_in("admin"))
   expect signed_out.post("/_calls/sign_out", "").status() == 204
-  ((clerk, _), (leaver, leaver_id)) =
-    (invited("clerk-{name}", :officer), invited("left-{name}", :officer))
+  (clerk, leaver) = (invited("clerk-{name}", :officer), invited("left-{name}", :officer))
+  leaver_id = account_id(admin, "left-{name}")
   employee_id = hire(clerk, name, add_floor(clerk, name, 0))
   fridays = away(:at_home, "2027-01-04", "2027-06-30", [:friday])
   _ = clerk.send(Server.away_list.add(employee_id, fridays))

@@ -2,7 +2,6 @@
 import test_tabs { BrowserTab, css }
 import server/scenarios { wait }
 import ../share/absence { away }
-import ./account { joined }
 import ./away_drill { reported, sound_friday_alarm, start_with_list }
 import ./away_import { fridays_rows, paste }
 import ./away_list { list_away, open_on_friday, set_clock }
@@ -11,6 +10,7 @@ import ./drills { end_drill }
 import ./employees { cells }
 import ./hearsay { hear, take_back_hearsay }
 import ./main { play }
+import ./people { invited }
 import ./sightings { see }
 
 with scenarios, test_tabs
@@ -131,7 +131,7 @@ test "the board, the question and the report count who rests on the list, which 
 
 test "typed hearsay is never the list's, and takes its person out of the count while it stands" {
   play(() => {
-    (olga, ann) = (open_on_friday(), joined("ann"))
+    (olga, ann) = (open_on_friday(), invited("ann"))
     list_away(olga, "Ada", away(:off_sick, "2027-01-08", "2027-01-08"))
     start_with_list(olga)
     hear(ann, "Ben", :on_leave, source: "the away list")

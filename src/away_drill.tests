@@ -5,13 +5,14 @@ import server/scenarios { TestClient, kill, start }
 import ../share/absence { away }
 import ../share/story { Story, listed_story }
 import ../share/tally { Tally }
-import ./account { joined, signed_in }
+import ./account { signed_in }
 import ./away_import { fridays_rows, paste }
 import ./away_list { employee, entries, list_away, open_on_friday }
 import ./drills { current_roll, end_drill, occupant, start_drill }
 import ./employees { Employee }
 import ./hearsay { hear, take_back_hearsay }
 import ./main { play }
+import ./people { invited }
 import ./reports
 import ./sightings
 
@@ -23,7 +24,7 @@ pub fn start_with_list(officer: TestClient) {
 
 // Starts drill 1 with Ada off sick and Ben at home. Returns Olga, and Ann, who is at Green.
 pub fn sound_friday_alarm() -> (TestClient, TestClient) {
-  (olga, ann) = (open_on_friday(), joined("ann"))
+  (olga, ann) = (open_on_friday(), invited("ann"))
   _ = paste(olga, fridays_rows)
   start_with_list(olga)
   ann.send(Server.sightings.take_post(1, "Green"))

@@ -2,7 +2,7 @@ import calls { Edit, Seen }
 import tasks
 import server/scenarios { TestClient, kill, move_clock, start }
 import ../share/absence { away, on }
-import ./account { joined, signed_in }
+import ./account { signed_in }
 import ./drills
 import ./employees { Details, Employee, add_floor, hire }
 import ./main { play }
@@ -20,7 +20,7 @@ pub fn open_on_friday() -> TestClient {
   for name in ["Ada", "Cy"] { _ = hire(admin, name, first) }
   for name in ["Ben", "Dee"] { _ = hire(admin, name, ground) }
   admin.send(Server.points.add("Green"))
-  invited("olga", :officer).0
+  invited("olga", :officer)
 }
 
 pub fn set_clock(client: TestClient, to: Str) {
@@ -126,7 +126,7 @@ test "today is the server's date in the zone that's given, and is never a guess"
 
 test "a warden can't read or change the list" {
   play(() => {
-    (olga, ann) = (open_on_friday(), joined("ann"))
+    (olga, ann) = (open_on_friday(), invited("ann"))
     list_away(olga, "Ada", away(:off_sick, "2027-01-08", "2027-01-08"))
     entry = entries(olga)[0]
     expect entries(ann) fails e and e.kind is :forbidden

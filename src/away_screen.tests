@@ -2,10 +2,10 @@
 import test_tabs { BrowserTab, css, open_blank_tab, role }
 import server/scenarios { TestClient, wait }
 import ../share/absence { away }
-import ./account { joined }
 import ./away_list { employee, entries, hire_second_ada, list_away, open_on_friday, set_clock }
 import ./employees { cells, hire }
 import ./main { play }
+import ./people { invited }
 import ./staff_import
 
 with scenarios, test_tabs
@@ -100,7 +100,7 @@ pub fn open_in_zone(client: TestClient, zone: Str, address: Str) -> BrowserTab {
 test "a warden is refused the screen" {
   play(() => {
     list_away(open_on_friday(), "Ada", away(:off_sick, "2027-01-08", "2027-01-08"))
-    tab = joined("ann").open_tab("/away")
+    tab = invited("ann").open_tab("/away")
     expect tab.is_visible("Go to the first screen") and not tab.received_text().contains("sick")
   })
 }

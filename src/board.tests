@@ -1,11 +1,11 @@
 // The officer's board, as they use it.
 import test_tabs { BrowserTab, css }
 import server/scenarios { becomes_true, move_clock, wait }
-import ./account { joined }
 import ./drills { current_roll, end_drill, occupant, open_office, start_drill }
 import ./employees { add_floor, hire }
 import ./hearsay { hear }
 import ./main { play }
+import ./people { invited }
 import ./sightings { see, sound_alarm, take_back_first_tick }
 import ./visitors
 
@@ -17,7 +17,7 @@ fn names(tab: BrowserTab, floor: Str, status: Str) -> List<Text> {
 
 test "an officer checks that all is ready, and starts a drill" {
   play(() => {
-    _ = joined("ann")
+    _ = invited("ann")
     tab = open_office().open_tab("/")
     expect tab.texts(css(".readiness p"))
       == ["2 floors", "2 assembly points", "5 people on the staff list", "1 warden who can sign in"]

@@ -5,12 +5,12 @@ import test_tabs { BrowserTab, Role, css, open_tab, role }
 import server/scenarios { wait }
 import ../share/absence { away }
 import ../site/src/screen { Screen }
-import ./account { joined, signed_in }
+import ./account { signed_in }
 import ./away_list { list_away, open_on_friday }
 import ./drills { open_office }
 import ./hearsay { hear }
 import ./main { Unmeasured, play }
-import ./people { invited }
+import ./people { account_id, invited }
 import ./reports { run_drill }
 import ./sightings { see, sound_alarm }
 import ./unsent_ticks { three_give_up }
@@ -68,7 +68,8 @@ fn open_in(setting: Setting, address: Str) -> BrowserTab {
     :first_start => signed_in("admin").open_tab(address)
     :between_drills => {
       officer = open_office()
-      officer.send(Server.people.set_disabled(invited("ann").1, true))
+      _ = invited("ann")
+      officer.send(Server.people.set_disabled(account_id(officer, "ann"), true))
       officer.send(Server.people.invite("bo", "bo@example.com", :officer))
       officer.open_tab(address)
     }

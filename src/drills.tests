@@ -2,7 +2,7 @@ import tasks
 import test_tabs
 import server/scenarios { TestClient }
 import ../share/occupant { Occupant }
-import ./account { joined, signed_in }
+import ./account { signed_in }
 import ./employees { add_floor, hire }
 import ./main { play }
 import ./people { invited }
@@ -68,7 +68,7 @@ test "of three officers who start a drill at once, one succeeds" {
 
 test "a warden can follow a drill, but can't start or end one" {
   play(() => {
-    (officer, ann) = (open_office(), joined("ann"))
+    (officer, ann) = (open_office(), invited("ann"))
     expect start_drill(ann) fails e and e.kind is :forbidden
     start_drill(officer)
     expect current_roll(ann).people.size == 5
@@ -81,7 +81,7 @@ test "a warden can follow a drill, but can't start or end one" {
 // The other tests' officer is the admin.
 test "an officer who isn't an admin invites a warden, runs a drill and reads its report" {
   play(() => {
-    (_, (olga, _)) = (open_office(), invited("olga", :officer))
+    (_, olga) = (open_office(), invited("olga", :officer))
     olga.send(Server.people.invite("ann", "ann@example.com", :warden))
     olga.send(Server.points.add("Pub"))
     start_drill(olga)

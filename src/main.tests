@@ -1,7 +1,7 @@
 // Scenes run the real main on a simulated network, disk and clock. items.tests has examples.
 import server/scenarios
 import ../site/src/screen { Screen }
-import ./account { joined }  // so that stet eval has it
+import ./people { invited }  // so that stet eval has it
 
 // Starts the server with a mail relay, and runs a scene.
 pub fn play(scene: fn()) {

@@ -6,15 +6,15 @@ import ./people
 import ./reset
 import ./roles { Role }
 
-// Returns someone whom the admin has invited, and their account's id.
-pub fn invited(name: Str, role: Role = :warden) -> (TestClient, Text) {
+// The admin invites them, and they choose a password and sign in.
+pub fn invited(name: Str, role: Role = :warden) -> TestClient {
   (admin, since) = (signed_in("admin"), checkpoint())
   admin.send(Server.people.invite(name, "{name}@example.com", role))
   anonymous().send(Server.reset.set_password(mailed_code(name, since), "a-password"))
-  (signed_in(name), id_of(admin, name))
+  signed_in(name)
 }
 
-fn id_of(staff: TestClient, name: Str) -> Text {
+pub fn account_id(staff: TestClient, name: Str) -> Text {
   everyone = staff.send(Server.people.list())
   copy (everyone.first_where(it => it.email == "{name}@example.com") else panic("not listed")).id
 }
@@ -41,7 +41,7 @@ test "an admin invites someone as an officer, demotes them, and disables them"
 
 test "officers can't give a role, or change their equals or an admin" with scenarios {
   play(() => {
-    ((ann, _), _) = (invited("ann", :officer), invited("bo", :officer))
+    (ann, _) = (invited("ann", :officer), invited("bo", :officer))
     inviting = Server.people.invite("cy", "cy@example.com", :officer)
     expect ann.send(inviting) fails e and e.kind is :forbidden
     for person in ann.send(Server.people.list()) {
@@ -52,8 +52,9 @@ test "officers can't give a role, or change their equals or an admin" with scena
 
 test "an admin can disable another, even the first, but not themselves" with scenarios {
   play(() => {
-    ((ann, ann_id), first) = (invited("ann", :admin), signed_in("admin"))
-    ann.send(Server.people.set_disabled(id_of(ann, "admin"), true))
+    (ann, first) = (invited("ann", :admin), signed_in("admin"))
+    ann_id = account_id(ann, "ann")
+    ann.send(Server.people.set_disabled(account_id(ann, "admin"), true))
     expect first.send(Server.people.list()) fails e and e.kind is :signed_out
     expect ann.send(Server.people.set_disabled(ann_id, true)) fails e and e.kind is :forbidden
   })
@@ -63,7 +64,8 @@ test "an admin enables someone again, and deletes an invitation, which ends its 
     with scenarios, test_tabs {
   play(() => {
     (admin, since) = (signed_in("admin"), checkpoint())
-    admin.send(Server.people.set_disabled(invited("ann", :officer).1, true))
+    _ = invited("ann", :officer)
+    admin.send(Server.people.set_disabled(account_id(admin, "ann"), true))
     admin.send(Server.people.invite("bo", "bo@example.com", :warden))
     code = mailed_code("bo", since)
     tab = admin.open_tab("/people")

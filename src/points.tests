@@ -1,7 +1,8 @@
 import test_tabs { css }
 import server/scenarios
-import ./account { joined, signed_in }
+import ./account { signed_in }
 import ./main { play }
+import ./people { invited }
 
 test "an officer adds and removes assembly points, and can't add one twice"
     with scenarios, test_tabs {
@@ -21,6 +22,6 @@ test "an officer adds and removes assembly points, and can't add one twice"
 
 test "a warden can't change the assembly points" with scenarios {
   play(() => {
-    expect joined("ann").send(Server.points.add("Pub")) fails e and e.kind is :forbidden
+    expect invited("ann").send(Server.points.add("Pub")) fails e and e.kind is :forbidden
   })
 }

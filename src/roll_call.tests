@@ -2,10 +2,11 @@
 import test_tabs { BrowserTab, css }
 import server/scenarios { becomes_true, wait }
 import ../site/src/screen { Screen }
-import ./account { joined, sign_in_by_form }
+import ./account { sign_in_by_form }
 import ./drills { end_drill, occupant, open_office, start_drill }
 import ./hearsay { hear }
 import ./main { Unmeasured, play }
+import ./people { invited }
 import ./sightings { see, sound_alarm, take_back_first_tick }
 
 with scenarios, test_tabs, Screen = Unmeasured {}
@@ -14,7 +15,7 @@ fn listed(tab: BrowserTab) -> List<Text> { tab.texts(css(".checklist strong")) }
 
 test "a waiting warden is shown the drill, takes a post, ticks someone and moves" {
   play(() => {
-    (officer, tab) = (open_office(), joined("ann").open_tab("/"))
+    (officer, tab) = (open_office(), invited("ann").open_tab("/"))
     expect tab.is_visible("No drill is under way")
     start_drill(officer)
     wait(65.5s)

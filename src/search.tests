@@ -2,12 +2,12 @@
 import test_tabs { BrowserTab, css }
 import server/scenarios { TestClient }
 import ../site/src/screen { Screen }
-import ./account { joined, signed_in }
+import ./account { signed_in }
 import ./drills { start_drill }
 import ./employees { add_floor, hire }
 import ./main { Unmeasured, play }
+import ./people { invited }
 import ./points
-import ./sightings
 
 with scenarios, test_tabs, Screen = Unmeasured {}
 
@@ -23,7 +23,7 @@ fn zoe_and_pat() -> TestClient {
 
 fn wardens_list() -> BrowserTab {
   _ = zoe_and_pat()
-  tab = joined("ann").open_tab("/")
+  tab = invited("ann").open_tab("/")
   tab.click("Green")
   tab
 }

@@ -1,9 +1,10 @@
 import test_tabs { css }
 import server/scenarios
-import ./account { joined, signed_in }
+import ./account { signed_in }
 import ./drills { current_roll, occupant, open_office, open_small_office, start_drill }
 import ./employees { add_floor, cells, hire }
 import ./main { play }
+import ./people { invited }
 
 with scenarios
 
@@ -98,7 +99,7 @@ test "whatever columns a sheet has, it's imported or refused with no number sent
   has_headings = third is :extension | :cost_center or each(true, false)
   headings: Text = if has_headings { "Name,Floor,{third.heading},{fourth.heading}\n" } else { "" }
   play(() => {
-    (officer, ann) = (open_office(), joined("ann"))
+    (officer, ann) = (open_office(), invited("ann"))
     rows: Text = "{headings}Flo,Ground,{third.cell},{fourth.cell}"
     reply = officer.post_call(Server.staff_import.add_rows(rows))
     start_drill(officer)

@@ -2,10 +2,10 @@
 import test_server
 import test_tabs { BoundingBox, BrowserTab, css, open_blank_tab }
 import server/scenarios { TestClient, wait }
-import ./account { joined }
 import ./drills { current_roll, occupant }
 import ./hearsay { hear }
 import ./main { play }
+import ./people { invited }
 import ./sightings { see }
 import ./unsent_ticks { alarm_for, bar, lose_signal }
 
@@ -93,7 +93,7 @@ test "a second tap on Record as hearsay ticks nobody" {
 test "a second tap on an assembly point ticks nobody" {
   play(() => {
     olga = alarm_for(numbered(40)).0
-    phone = phone_of(joined("cy"))
+    phone = phone_of(invited("cy"))
     spot = right_end(phone.bounding_box("Quay"), 0.9)
     phone.set_network(:late_reply(1s))
     tap_at(phone, spot)

@@ -6,7 +6,7 @@ import server/scenarios { TestClient, becomes_true, wait }
 import ../site/src/screen { Screen }
 import ./account { sign_in_by_form }
 import ./main { Unmeasured, play }
-import ./people
+import ./people { account_id }
 import ./unsent_ticks { alarm_for, bar, four, not_sent, tick_counts }
 
 with scenarios, test_tabs, Screen = Unmeasured {}
@@ -36,9 +36,8 @@ fn click_if_offered(phone: BrowserTab, label: Str) -> Bool {
 
 // Disabling an account ends its sessions. Any tick that's on its way finds that out first.
 fn sign_in_again(olga: TestClient, phone: BrowserTab) {
-  ann = olga.send(Server.people.list()).first_where(it => it.name == "ann")
-    else panic("she has joined")
-  for is_disabled in [true, false] { olga.send(Server.people.set_disabled(ann.id, is_disabled)) }
+  ann_id = account_id(olga, "ann")
+  for is_disabled in [true, false] { olga.send(Server.people.set_disabled(ann_id, is_disabled)) }
   phone.set_network(:ok)
   expect becomes_true(2m, () => phone.is_visible("Your session has ended."))
   wait(5s)

@@ -4,11 +4,12 @@ import test_tabs { BrowserTab, css, role }
 import server/scenarios { TestClient, wait }
 import ../share/tally { Tally }
 import ../site/src/screen { Screen }
-import ./account { joined, sign_in_by_form, signed_in }
+import ./account { sign_in_by_form, signed_in }
 import ./drills { current_roll, end_drill, occupant, start_drill }
 import ./employees { add_floor, hire }
 import ./hearsay { hear }
 import ./main { Unmeasured, play }
+import ./people { invited }
 import ./sightings { see, take_back_first_tick }
 import ./staff_import
 import ./points
@@ -18,7 +19,7 @@ with scenarios, test_tabs, Screen = Unmeasured {}
 
 // Starts a drill with Ann at Green and Bo at Quay. Returns the officer, Ann and Bo.
 pub fn alarm_for(names: [Text]) -> (TestClient, TestClient, TestClient) {
-  (olga, ann, bo) = (signed_in("admin"), joined("ann"), joined("bo"))
+  (olga, ann, bo) = (signed_in("admin"), invited("ann"), invited("bo"))
   _ = add_floor(olga, "Ground", 0)
   _ = olga.send(Server.staff_import.add_rows(names.map(name => "{name},Ground").join("\n")))
   for name in ["Green", "Quay"] { olga.send(Server.points.add(name)) }
