@@ -5,17 +5,18 @@ import server/scenarios { TestClient, anonymous }
 import server/two_worlds
 import ../share/absence { away }
 import ../share/story { Story, Whereabouts }
-import ./account { signed_in }
 import ./away_import
 import ./away_list
-import ./drills { end_drill, occupant, open_office, start_drill }
-import ./employees { add_floor, hire }
+import ./drills { end_drill, occupant, start_drill }
+import ./employees
+import ./hearsay
 import ./main { play }
-import ./people { account_id, invited }
+import ./people
 import ./sightings { nothing_heard, sound_alarm }
 import ./staff_import
-import ./hearsay
 import ./visitors
+import ./helpers/accounts { account_id, end_session, invited, signed_in }
+import ./helpers/offices { add_floor, five_person_office, hire }
 
 // This fails if a warden can use what's only for officers, or a stranger can use anything. It finds
 // each export by itself.
@@ -54,7 +55,7 @@ test "only officers can tell what a warden's email address is" with scenarios {
 test "only officers can tell what a phone number is, even during a drill" with scenarios {
   set_time_limit(5m)
   two_worlds.run(play, worlds => {
-    (officer, bo) = (open_office(), invited("bo"))
+    (officer, bo) = (five_person_office(), invited("bo"))
     _ = worlds.secretly_either(
       owner: officer,
       outsiders: [bo, anonymous()],
@@ -94,7 +95,7 @@ test "a warden can't tell what was said in an earlier drill" with scenarios {
 test "a warden can't tell an away entry's reason or dates, even during a drill" with scenarios {
   set_time_limit(5m)
   two_worlds.run(play, worlds => {
-    (officer, bo) = (open_office(), invited("bo"))
+    (officer, bo) = (five_person_office(), invited("bo"))
     (sick, at_home) =
       ("Ada,Off sick,2027-03-01,2027-03-01", "Ada,Working from home,2027-01-04,2027-06-30,Mon")
     _ = worlds.secretly_either(
@@ -159,7 +160,7 @@ const only_for_admins = """
 // prints a line to add here, and a release waits for that.
 fn set_up_users(name: Str) -> Customer {
   (user, signed_out, admin) = (invited(name), invited("old-{name}"), signed_in("admin"))
-  expect signed_out.post("/_calls/sign_out", "").status() == 204
+  end_session(signed_out)
   (clerk, leaver) = (invited("clerk-{name}", :officer), invited("left-{name}", :officer))
   leaver_id = account_id(admin, "left-{name}")
   employee_id = hire(clerk, name, add_floor(clerk, name, 0))

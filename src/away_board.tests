@@ -4,21 +4,22 @@ import server/scenarios { wait }
 import ../share/absence { away }
 import ./away_drill { reported, sound_friday_alarm, start_with_list }
 import ./away_import { fridays_rows, paste }
-import ./away_list { list_away, open_on_friday, set_clock }
+import ./away_list { list_away }
 import ./away_screen { open_in_zone }
 import ./drills { end_drill }
 import ./employees { cells }
 import ./hearsay { hear, take_back_hearsay }
 import ./main { play }
-import ./people { invited }
 import ./sightings { see }
+import ./helpers/accounts { invited }
+import ./helpers/offices { friday_office, set_clock }
 
 with scenarios, test_tabs
 
 test "the start screen counts who is away, and uses the list unless that's switched off" {
   is_on = each(true, false)
   play(() => {
-    olga = open_on_friday()
+    olga = friday_office()
     _ = paste(olga, fridays_rows)
     tab = olga.open_tab("/")
     expect tab.is_visible("2 people are away today.") and tab.is_checked("Use the away list")
@@ -36,7 +37,7 @@ test "the start screen counts who is away, and uses the list unless that's switc
 test "the day is the browser's at the alarm, even if its screen was opened before midnight" {
   (zone, name) = each(("Europe/London", "Ada"), ("Europe/Berlin", "Ben"))
   play(() => {
-    olga = open_on_friday()
+    olga = friday_office()
     list_away(olga, "Ada", away(:on_leave, "2027-01-08", "2027-01-08"))
     list_away(olga, "Ben", away(:on_leave, "2027-01-09", "2027-01-09"))
     set_clock(olga, "2027-01-08T22:50:00Z")
@@ -52,7 +53,7 @@ test "the day is the browser's at the alarm, even if its screen was opened befor
 
 test "a browser whose time zone is unknown can start a drill, with the list off" {
   play(() => {
-    olga = open_on_friday()
+    olga = friday_office()
     _ = paste(olga, fridays_rows)
     tab = open_in_zone(olga, "SystemV/EST5", "/")  // Chromium has this zone, and the server hasn't.
     tab.click("Start a drill")
@@ -131,7 +132,7 @@ test "the board, the question and the report count who rests on the list, which 
 
 test "typed hearsay is never the list's, and takes its person out of the count while it stands" {
   play(() => {
-    (olga, ann) = (open_on_friday(), invited("ann"))
+    (olga, ann) = (friday_office(), invited("ann"))
     list_away(olga, "Ada", away(:off_sick, "2027-01-08", "2027-01-08"))
     start_with_list(olga)
     hear(ann, "Ben", :on_leave, source: "the away list")
@@ -159,7 +160,7 @@ test "typed hearsay is never the list's, and takes its person out of the count w
 
 test "a floor whose people are all listed is accounted for at 0:00, with nobody seen" {
   play(() => {
-    olga = open_on_friday()
+    olga = friday_office()
     for name in ["Ada", "Cy"] {
       list_away(olga, name, away(:off_site, "2027-01-08", "2027-01-08"))
     }

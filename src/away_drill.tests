@@ -5,16 +5,16 @@ import server/scenarios { TestClient, kill, start }
 import ../share/absence { away }
 import ../share/story { Story, listed_story }
 import ../share/tally { Tally }
-import ./account { signed_in }
 import ./away_import { fridays_rows, paste }
-import ./away_list { employee, entries, list_away, open_on_friday }
+import ./away_list { entries, list_away }
 import ./drills { current_roll, end_drill, occupant, start_drill }
 import ./employees { Employee }
 import ./hearsay { hear, take_back_hearsay }
 import ./main { play }
-import ./people { invited }
 import ./reports
 import ./sightings
+import ./helpers/accounts { invited, signed_in }
+import ./helpers/offices { employee, friday_office }
 
 with scenarios
 
@@ -24,7 +24,7 @@ pub fn start_with_list(officer: TestClient) {
 
 // Starts drill 1 with Ada off sick and Ben at home. Returns Olga, and Ann, who is at Green.
 pub fn sound_friday_alarm() -> (TestClient, TestClient) {
-  (olga, ann) = (open_on_friday(), invited("ann"))
+  (olga, ann) = (friday_office(), invited("ann"))
   _ = paste(olga, fridays_rows)
   start_with_list(olga)
   ann.send(Server.sightings.take_post(1, "Green"))
@@ -83,7 +83,7 @@ test "a drill keeps the reason of someone who then leaves the staff list" {
 
 test "of several entries, the shortest and then the last gives the reason, unless the list is off" {
   play(() => {
-    olga = open_on_friday()
+    olga = friday_office()
     list_away(olga, "Ada", away(:on_leave, "2027-01-04", "2027-01-08"))
     list_away(olga, "Ada", away(:at_home, "2027-01-01", "2027-12-31"))
     start_with_list(olga)
@@ -111,7 +111,7 @@ test "nobody can type the away list's hearsay" {
 
 test "a drill doesn't start with the list in a time zone that the server doesn't know" {
   play(() => {
-    olga = open_on_friday()
+    olga = friday_office()
     expect olga.send(Server.drills.start("", "Mars/Olympus")) fails e
       and e.message.contains("time zone")
     expect olga.send(Server.drills.current()) is none
@@ -121,7 +121,7 @@ test "a drill doesn't start with the list in a time zone that the server doesn't
 test "a drill that starts during a paste has all of it or none" {
   paster = each(0, 1)
   play(() => {
-    officers = [open_on_friday(), signed_in("admin")]
+    officers = [friday_office(), signed_in("admin")]
     _ = tasks.map_index(2, i => {
       if i == paster { _ = paste(officers[i], fridays_rows) } else { start_with_list(officers[i]) }
     })

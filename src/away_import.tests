@@ -1,9 +1,10 @@
 import test_tabs { css }
 import server/scenarios { TestClient }
 import ../share/absence { away }
-import ./away_list { employee, entries, hire_second_ada, listed_names, open_on_friday }
-import ./employees { cells, hire }
+import ./away_list { entries, listed_names }
+import ./employees { cells }
 import ./main { play }
+import ./helpers/offices { employee, friday_office, hire, hire_second_ada }
 
 with scenarios
 
@@ -24,7 +25,7 @@ pub fn paste(officer: TestClient, rows: Str) -> (Int, Int) {
 
 test "an officer pastes rows, and is told what's wrong or how many were added" with test_tabs {
   play(() => {
-    tab = open_on_friday().open_tab("/away")
+    tab = friday_office().open_tab("/away")
     tab.click("Paste rows")
     tab.type("Rows", "{fridays_rows}\nZed, On leave, 2027-01-11, 2027-01-15")
     tab.click("Add them")
@@ -40,7 +41,7 @@ test "an officer pastes rows, and is told what's wrong or how many were added" w
 
 test "one wrong row is refused with its line and why, and nothing is added" {
   play(() => {
-    olga = open_on_friday()
+    olga = friday_office()
     hire_second_ada(olga)
     for (row, why) in [
       ("Ada, On leave, 2027-01-11, 2027-01-15", "2 people on the staff list are called “Ada”."),
@@ -70,14 +71,14 @@ test "one wrong row is refused with its line and why, and nothing is added" {
 
 test "a line's number counts the heading and blank lines" {
   play(() => {
-    expect paste(open_on_friday(), "\nName,Reason\n{bens_row}\n\n,,\nZed") fails e
+    expect paste(friday_office(), "\nName,Reason\n{bens_row}\n\n,,\nZed") fails e
       and e.message.starts_with("Line 6: ")
   })
 }
 
 test "an identical entry is never added twice, and one that differs at all is" {
   play(() => {
-    olga = open_on_friday()
+    olga = friday_office()
     expect paste(olga, bens_row) == (1, 0)
     expect paste(olga, bens_row) == (0, 1)
     expect paste(olga, "{bens_row}, Mon Tue Wed Thu Fri Sat Sun") == (0, 1)
@@ -97,7 +98,7 @@ test "headings, separators, capitals and the spelling of weekdays make no differ
   )
 
   play(() => {
-    olga = open_on_friday()
+    olga = friday_office()
     expect paste(olga, rows) == (1, 0) and listed_names(olga) == ["Ben"]
     expect entries(olga)[0].absence
       == away(:off_site, "2027-01-04", "2027-06-30", [:monday, :thursday])
@@ -106,7 +107,7 @@ test "headings, separators, capitals and the spelling of weekdays make no differ
 
 test "a first row with dates isn't taken for a heading, and a heading alone is refused" {
   play(() => {
-    olga = open_on_friday()
+    olga = friday_office()
     _ = hire(olga, "Name", employee(olga, "Ada").details.floor_id)
     expect paste(olga, "Name, On leave, 2027-01-11, 2027-01-15") == (1, 0)
     expect paste(olga, "Name, Reason") fails e and e.message == "Paste at least one person's row."
@@ -115,7 +116,7 @@ test "a first row with dates isn't taken for a heading, and a heading alone is r
 
 test "wherever two quote marks take in a row, the paste is refused" {
   play(() => {
-    olga = open_on_friday()
+    olga = friday_office()
     entry = "On leave,2027-01-11,2027-01-15"
     for first in ["Name,Reason,First day,Last day", "Ada,{entry}"] {
       expect paste(olga, "{first},\"\nBen,{entry},\"\nCy,{entry}") fails e

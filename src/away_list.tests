@@ -2,35 +2,12 @@ import calls { Edit, Seen }
 import tasks
 import server/scenarios { TestClient, kill, move_clock, start }
 import ../share/absence { away, on }
-import ./account { signed_in }
-import ./drills
-import ./employees { Details, Employee, add_floor, hire }
+import ./employees { Details, Employee }
 import ./main { play }
-import ./people { invited }
-import ./points
+import ./helpers/accounts { invited, signed_in }
+import ./helpers/offices { employee, friday_office, hire, set_clock }
 
 with scenarios
-
-// Sets up Ada and Cy on First, and Ben and Dee on Ground, at noon on Friday 2027-01-08. Returns
-// Olga, who is an officer.
-pub fn open_on_friday() -> TestClient {
-  set_clock(signed_in("admin"), "2027-01-08T12:00:00Z")
-  admin = signed_in("admin")  // Setting the clock back has ended the first session.
-  (first, ground) = (add_floor(admin, "First", 1), add_floor(admin, "Ground", 0))
-  for name in ["Ada", "Cy"] { _ = hire(admin, name, first) }
-  for name in ["Ben", "Dee"] { _ = hire(admin, name, ground) }
-  admin.send(Server.points.add("Green"))
-  invited("olga", :officer)
-}
-
-pub fn set_clock(client: TestClient, to: Str) {
-  move_clock((time.parse(to) else panic("that's no time")) - client.send(Server.drills.clock()))
-}
-
-pub fn employee(officer: TestClient, name: Str) -> Employee {
-  officer.send(Server.employees.list()).first_where(it => it.details.name == name)
-    else panic("not on the staff list")
-}
 
 pub fn list_away(officer: TestClient, name: Str, absence: Absence) {
   _ = officer.send(Server.away_list.add(employee(officer, name).id, absence))
@@ -45,13 +22,9 @@ pub fn listed_names(officer: TestClient) -> List<Text> {
   entries(officer).map(it => it.person.label)
 }
 
-pub fn hire_second_ada(officer: TestClient) {
-  _ = hire(officer, "Ada", employee(officer, "Ben").details.floor_id)
-}
-
 test "the list has the entries that aren't over, and counts each person once, after a restart too" {
   play(() => {
-    olga = open_on_friday()
+    olga = friday_office()
     list_away(olga, "Ada", away(:on_leave, "2027-01-04", "2027-01-08"))
     list_away(olga, "Ada", away(:at_home, "2027-01-01", "2027-12-31"))
     list_away(olga, "Ben", away(:off_sick, "2027-01-04", "2027-01-07"))
@@ -70,7 +43,7 @@ test "the list has the entries that aren't over, and counts each person once, af
 
 test "an entry that covers no day, or is about nobody, is refused" {
   play(() => {
-    olga = open_on_friday()
+    olga = friday_office()
     expect list_away(olga, "Cy", away(:on_leave, "2027-01-11", "2027-01-14", [:friday])) fails e
       and e.message == "None of those weekdays falls between the first and last days."
     expect olga.send(
@@ -82,7 +55,7 @@ test "an entry that covers no day, or is about nobody, is refused" {
 
 test "of two officers who add the same entry at once, one is told that it's already listed" {
   play(() => {
-    officers = [open_on_friday(), signed_in("admin")]
+    officers = [friday_office(), signed_in("admin")]
     ada = employee(officers[0], "Ada").id
     absences = [
       away(:at_home, "2027-01-04", "2027-06-30", [:monday, :friday]),
@@ -97,7 +70,7 @@ test "of two officers who add the same entry at once, one is told that it's alre
 
 test "entries follow someone who is renamed or moved, and go when they leave" {
   play(() => {
-    olga = open_on_friday()
+    olga = friday_office()
     for name in ["Cy", "Ben"] {
       list_away(olga, name, away(:on_leave, "2027-01-08", "2027-01-15"))
     }
@@ -115,7 +88,7 @@ test "entries follow someone who is renamed or moved, and go when they leave" {
 
 test "today is the server's date in the zone that's given, and is never a guess" {
   play(() => {
-    olga = open_on_friday()
+    olga = friday_office()
     set_clock(olga, "2027-01-08T23:30:00Z")
     expect olga.send(Server.away_list.today("Europe/London")) == on("2027-01-08")
     expect olga.send(Server.away_list.today("Europe/Berlin")) == on("2027-01-09")
@@ -126,7 +99,7 @@ test "today is the server's date in the zone that's given, and is never a guess"
 
 test "a warden can't read or change the list" {
   play(() => {
-    (olga, ann) = (open_on_friday(), invited("ann"))
+    (olga, ann) = (friday_office(), invited("ann"))
     list_away(olga, "Ada", away(:off_sick, "2027-01-08", "2027-01-08"))
     entry = entries(olga)[0]
     expect entries(ann) fails e and e.kind is :forbidden

@@ -3,10 +3,11 @@
 import server/scenarios { TestClient, move_clock }
 import ./away_drill { start_with_list }
 import ./away_import { paste }
-import ./away_list { entries, open_on_friday }
+import ./away_list { entries }
 import ./drills { end_drill }
 import ./main { play }
 import ./reports
+import ./helpers/offices { friday_office }
 
 type Person = ada | ben  // With only two, entries often overlap.
 type Why = Int where 0 <= it <= 3
@@ -71,7 +72,7 @@ fn expected(listed: [Row], person: Person, today: Int) -> List<Text> {
 
 test "drills agree with a plain list of entries" (actions: Actions) with scenarios {
   play(() => {
-    olga = open_on_friday()
+    olga = friday_office()
     var listed = List<Row>(), today = 0, drills = List<List<List<Text>>>()
     for action in actions + [Action.drill] {
       match action {

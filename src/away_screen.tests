@@ -2,11 +2,12 @@
 import test_tabs { BrowserTab, css, open_blank_tab, role }
 import server/scenarios { TestClient, wait }
 import ../share/absence { away }
-import ./away_list { employee, entries, hire_second_ada, list_away, open_on_friday, set_clock }
-import ./employees { cells, hire }
+import ./away_list { entries, list_away }
+import ./employees { cells }
 import ./main { play }
-import ./people { invited }
 import ./staff_import
+import ./helpers/accounts { invited }
+import ./helpers/offices { employee, friday_office, hire, hire_second_ada, set_clock }
 
 with scenarios, test_tabs
 
@@ -20,7 +21,7 @@ fn fill_entry(tab: BrowserTab, reason: Str, first_day: Str, last_day: Str) {
 
 test "an officer adds an entry, is told why another is refused, and removes one" {
   play(() => {
-    olga = open_on_friday()
+    olga = friday_office()
     tab = olga.open_tab("/away")
     expect tab.is_visible("0 people are away today.")
     expect tab.is_visible("Nobody is listed for today or later.")
@@ -51,7 +52,7 @@ test "an officer adds an entry, is told why another is refused, and removes one"
 
 test "two Adas can be told apart, and an entry is added for just one" {
   play(() => {
-    olga = open_on_friday()
+    olga = friday_office()
     hire_second_ada(olga)
     tab = olga.open_tab("/away")
     tab.click("Add an entry")
@@ -66,7 +67,7 @@ test "two Adas can be told apart, and an entry is added for just one" {
 
 test "someone can be found though many other names have theirs in them" {
   play(() => {
-    olga = open_on_friday()
+    olga = friday_office()
     rows = List.filled_by(60, i => "Audee {i},First").join("\n")
     _ = olga.send(Server.staff_import.add_rows(rows))
     tab = olga.open_tab("/away")
@@ -78,7 +79,7 @@ test "someone can be found though many other names have theirs in them" {
 
 test "an open screen moves on to the next day at the browser's midnight" {
   play(() => {
-    olga = open_on_friday()
+    olga = friday_office()
     list_away(olga, "Ada", away(:off_sick, "2027-01-08", "2027-01-08"))
     for name in ["Ben", "Cy"] {
       list_away(olga, name, away(:on_leave, "2027-01-09", "2027-01-09"))
@@ -99,7 +100,7 @@ pub fn open_in_zone(client: TestClient, zone: Str, address: Str) -> BrowserTab {
 
 test "a warden is refused the screen" {
   play(() => {
-    list_away(open_on_friday(), "Ada", away(:off_sick, "2027-01-08", "2027-01-08"))
+    list_away(friday_office(), "Ada", away(:off_sick, "2027-01-08", "2027-01-08"))
     tab = invited("ann").open_tab("/away")
     expect tab.is_visible("Go to the first screen") and not tab.received_text().contains("sick")
   })
@@ -107,7 +108,7 @@ test "a warden is refused the screen" {
 
 test "the screen, its form and the bar fit a phone" {
   play(() => {
-    olga = open_on_friday()
+    olga = friday_office()
     name = "Wmwmwm".repeat(16)
     _ = hire(olga, name, employee(olga, "Ada").details.floor_id)
     for who in [name[..], "Ben"] {

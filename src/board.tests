@@ -1,13 +1,13 @@
 // The officer's board, as they use it.
 import test_tabs { BrowserTab, css }
 import server/scenarios { becomes_true, move_clock, wait }
-import ./drills { current_roll, end_drill, occupant, open_office, start_drill }
-import ./employees { add_floor, hire }
+import ./drills { current_roll, end_drill, occupant, start_drill }
 import ./hearsay { hear }
 import ./main { play }
-import ./people { invited }
 import ./sightings { see, sound_alarm, take_back_first_tick }
 import ./visitors
+import ./helpers/accounts { invited }
+import ./helpers/offices { add_floor, five_person_office, hire }
 
 with scenarios, test_tabs
 
@@ -18,7 +18,7 @@ fn names(tab: BrowserTab, floor: Str, status: Str) -> List<Text> {
 test "an officer checks that all is ready, and starts a drill" {
   play(() => {
     _ = invited("ann")
-    tab = open_office().open_tab("/")
+    tab = five_person_office().open_tab("/")
     expect tab.texts(css(".readiness p"))
       == ["2 floors", "2 assembly points", "5 people on the staff list", "1 warden who can sign in"]
     tab.type("Scenario (optional)", "Kitchen fire")
@@ -210,7 +210,7 @@ test "Keep going leaves the drill under way" {
 
 test "the Call link dials the number on the staff list" {
   play(() => {
-    officer = open_office()
+    officer = five_person_office()
     (phone, link) = each(
       ("07700 900101", "tel:07700900101"),
       ("+44 7700 900101", "tel:+447700900101"),
@@ -239,7 +239,7 @@ test "a phone is shown as it was typed, and has no link if its number would be a
     ("none", none),
   ]
   play(() => {
-    officer = open_office()
+    officer = five_person_office()
     loft = add_floor(officer, "Loft", 2)
     for i, (phone, _) in phones { _ = hire(officer, "Flo {i}", loft, phone: phone) }
     start_drill(officer)
@@ -265,7 +265,7 @@ test "however a number is written, the Call link has its digits and no others" {
   number = "{start} 900 101".replace(" ", gap)
   phones: List<Text> = [number, "Mob: {number}", "{number} x12", "{number}, 5", "{number} (work)"]
   play(() => {
-    officer = open_office()
+    officer = five_person_office()
     loft = add_floor(officer, "Loft", 2)
     for i, phone in phones { _ = hire(officer, "Flo {i}", loft, phone: phone) }
     start_drill(officer)

@@ -5,15 +5,15 @@ import test_tabs { BrowserTab, Role, css, open_tab, role }
 import server/scenarios { wait }
 import ../share/absence { away }
 import ../site/src/screen { Screen }
-import ./account { signed_in }
-import ./away_list { list_away, open_on_friday }
-import ./drills { open_office }
+import ./away_list { list_away }
 import ./hearsay { hear }
 import ./main { Unmeasured, play }
-import ./people { account_id, invited }
+import ./people
 import ./reports { run_drill }
 import ./sightings { see, sound_alarm }
 import ./unsent_ticks { three_give_up }
+import ./helpers/accounts { account_id, invited, signed_in }
+import ./helpers/offices { five_person_office, friday_office }
 
 with scenarios, test_tabs, Screen = Unmeasured {}
 
@@ -67,14 +67,14 @@ fn open_in(setting: Setting, address: Str) -> BrowserTab {
     :stranger => open_tab(address)
     :first_start => signed_in("admin").open_tab(address)
     :between_drills => {
-      officer = open_office()
+      officer = five_person_office()
       _ = invited("ann")
       officer.send(Server.people.set_disabled(account_id(officer, "ann"), true))
       officer.send(Server.people.invite("bo", "bo@example.com", :officer))
       officer.open_tab(address)
     }
     :with_away_list => {
-      officer = open_on_friday()
+      officer = friday_office()
       list_away(officer, "Ada", away(:on_leave, "2027-01-08", "2027-01-15"))
       officer.open_tab(address)
     }

@@ -2,36 +2,15 @@ import tasks
 import test_tabs
 import server/scenarios { TestClient }
 import ../share/occupant { Occupant }
-import ./account { signed_in }
-import ./employees { add_floor, hire }
+import ./employees
 import ./main { play }
-import ./people { invited }
+import ./people
 import ./points
 import ./reports
+import ./helpers/accounts { invited, signed_in }
+import ./helpers/offices { five_person_office }
 
 with scenarios
-
-// Sets up two floors, five people and two assembly points, and returns the officer.
-pub fn open_office() -> TestClient {
-  officer = signed_in("admin")
-  (ground, first) = (add_floor(officer, "Ground", 0), add_floor(officer, "First", 1))
-  _ = hire(officer, "Eve", first, department: "Legal", phone: "555 0105")
-  _ = hire(officer, "Ada", ground)
-  _ = hire(officer, "Bea", ground)
-  _ = hire(officer, "Cal", first)
-  _ = hire(officer, "Dan", first, department: "Legal")
-  for name in ["Green", "Car park"] { officer.send(Server.points.add(name)) }
-  officer
-}
-
-// Sets up just Ada on First and Ben on Ground, with Green and Quay, and returns the officer.
-pub fn open_small_office() -> TestClient {
-  officer = signed_in("admin")
-  _ = hire(officer, "Ada", add_floor(officer, "First", 1))
-  _ = hire(officer, "Ben", add_floor(officer, "Ground", 0), department: "Post")
-  for name in ["Green", "Quay"] { officer.send(Server.points.add(name)) }
-  officer
-}
 
 pub fn current_roll(client: TestClient) -> Roll {
   client.send(Server.drills.current()) else panic("no drill is under way")
@@ -59,7 +38,7 @@ test "a drill needs an assembly point and someone to look for" {
 
 test "of three officers who start a drill at once, one succeeds" {
   play(() => {
-    officers = [open_office(), signed_in("admin"), signed_in("admin")]
+    officers = [five_person_office(), signed_in("admin"), signed_in("admin")]
     replies = tasks.map_index(3, i => officers[i].post_call(Server.drills.start("")))
     expect replies.count(it => it.status() == 200) == 1
     expect replies.count(it => it.contains("A drill is already under way.")) == 2
@@ -68,7 +47,7 @@ test "of three officers who start a drill at once, one succeeds" {
 
 test "a warden can follow a drill, but can't start or end one" {
   play(() => {
-    (officer, ann) = (open_office(), invited("ann"))
+    (officer, ann) = (five_person_office(), invited("ann"))
     expect start_drill(ann) fails e and e.kind is :forbidden
     start_drill(officer)
     expect current_roll(ann).people.size == 5
@@ -81,7 +60,7 @@ test "a warden can follow a drill, but can't start or end one" {
 // The other tests' officer is the admin.
 test "an officer who isn't an admin invites a warden, runs a drill and reads its report" {
   play(() => {
-    (_, olga) = (open_office(), invited("olga", :officer))
+    (_, olga) = (five_person_office(), invited("olga", :officer))
     olga.send(Server.people.invite("ann", "ann@example.com", :warden))
     olga.send(Server.points.add("Pub"))
     start_drill(olga)
@@ -93,7 +72,7 @@ test "an officer who isn't an admin invites a warden, runs a drill and reads its
 
 test "a change to the staff list waits for the next drill" {
   play(() => {
-    officer = open_office()
+    officer = five_person_office()
     start_drill(officer)
     leavers = officer.send(Server.employees.list()).filter(it => it.details.department == "Legal")
     officer.send(Server.employees.remove(calls.Seen.of(leavers)))
@@ -106,7 +85,7 @@ test "a change to the staff list waits for the next drill" {
 
 test "ending an earlier drill again doesn't end this one" {
   play(() => {
-    officer = open_office()
+    officer = five_person_office()
     start_drill(officer)
     everyone = current_roll(officer).people.map(it => it.id)
     end_drill(officer)
@@ -119,7 +98,7 @@ test "ending an earlier drill again doesn't end this one" {
 
 test "a floor that's renamed keeps its old name in a drill that has started" with test_tabs {
   play(() => {
-    officer = open_office()
+    officer = five_person_office()
     start_drill(officer)
     tab = officer.open_tab("/building")
     tab.click("Edit First")

@@ -1,23 +1,9 @@
 import test_tabs { BrowserTab, css }
 import server/scenarios { TestClient }
-import ../share/floor { Floor }
-import ./account { signed_in }
 import ./floors
 import ./main { play }
-
-pub fn add_floor(officer: TestClient, name: Str, level: Int) -> Text {
-  officer.send(Server.floors.add(Floor { name, level }))
-}
-
-pub fn hire(
-  officer: TestClient,
-  name: Str,
-  floor_id: Str,
-  department: Str = "Sales",
-  phone: Str = "",
-) -> Text {
-  officer.send(Server.employees.add(Details { name, department, floor_id, phone }))
-}
+import ./helpers/accounts { signed_in }
+import ./helpers/offices { add_floor, hire }
 
 test "floors are listed from the top, and only an empty one can be removed"
     with scenarios, test_tabs {

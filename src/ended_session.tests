@@ -1,12 +1,12 @@
 // Ticks that are still being retried when their warden's session ends.
 import test_tabs { BrowserTab, css, role }
 import server/scenarios { TestClient, wait }
-import ./account { sign_in_by_form }
 import ./drills { current_roll }
 import ./main { play }
+import ./sightings
 import ./stray_taps { numbered, phone_of }
 import ./unsent_ticks { alarm_for, bar }
-import ./sightings
+import ./helpers/accounts { end_session, sign_in_by_form }
 
 with scenarios, test_tabs
 
@@ -22,7 +22,7 @@ fn twelve_meet_an_ended_session() -> (TestClient, BrowserTab) {
   phone = phone_of(ann)
   phone.set_network(:offline)
   for name in numbered(12) { phone.click("I see {name}") }
-  expect ann.post("/_calls/sign_out", "").status() == 204
+  end_session(ann)
   wait(3s)
   phone.set_network(:ok)
   wait(5s)
@@ -63,7 +63,7 @@ test "once an officer has signed in again, their unsent tick outlasts following 
     phone = phone_of(olga)
     phone.set_network(:offline)
     phone.click("I see P0000")
-    expect olga.post("/_calls/sign_out", "").status() == 204
+    end_session(olga)
     phone.set_network(:ok)
     wait(5s)
     sign_in_by_form(phone, "admin", "a-password")

@@ -1,28 +1,16 @@
 // Where the staff list's import and the away list's paste differ, side by side.
 import test_tabs { BrowserTab, css }
 import server/scenarios { TestClient, wait }
-import ./account { signed_in }
 import ./away_import { paste }
 import ./away_list { entries }
-import ./employees { add_floor }
+import ./employees
 import ./main { play }
-import ./points
 import ./staff_import
+import ./helpers/offices { ground_floor_office }
 
 with scenarios, test_tabs
 
 const adas_leave = "Ada,On leave,2027-01-11,2027-01-15"
-
-fn office_with(names: [Text]) -> TestClient {
-  officer = signed_in("admin")
-  _ = add_floor(officer, "Ground", 0)
-  officer.send(Server.points.add("Green"))
-  for name in names {
-    _ = officer.send(Server.staff_import.add_rows("{name},Ground"))
-  }
-
-  officer
-}
 
 fn staff_names(officer: TestClient) -> List<Text> {
   officer.send(Server.employees.list()).map(it => Text(it.details.name))
@@ -36,7 +24,7 @@ fn add_rows(tab: BrowserTab, opener: Str, rows: Str) {
 
 test "only the away list says so when none were already listed" {
   play(() => {
-    tab = office_with([]).open_tab("/staff")
+    tab = ground_floor_office([]).open_tab("/staff")
     add_rows(tab, "Import", "Ada,Ground")
     expect tab.is_visible("Added 1 person.")
     add_rows(tab, "Import", "Ada,Ground")
@@ -49,7 +37,7 @@ test "only the away list says so when none were already listed" {
 
 test "each refuses a quote that's never closed in its own words, and adds nothing" {
   play(() => {
-    olga = office_with(["Ada"])
+    olga = ground_floor_office(["Ada"])
     expect olga.send(Server.staff_import.add_rows("Ben,Ground\n\"Cy,Ground")) fails e
       and e.message
         == "Line 2: a cell can't be read, because it runs past the end of that line. Check its quote marks, and write out anything that a ditto mark stands for. Nobody was added."
@@ -61,7 +49,7 @@ test "each refuses a quote that's never closed in its own words, and adds nothin
 
 test "only the away list takes a cell of several lines" {
   play(() => {
-    olga = office_with(["Ada"])
+    olga = ground_floor_office(["Ada"])
     expect paste(olga, "Name,Reason,\"First\nday\",Last day\n{adas_leave}") == (1, 0)
     expect paste(olga, "Ada,On leave,2027-02-01,2027-02-12,\"Mon\nFri\"") == (1, 0)
     expect entries(olga)[1].absence.weekdays.map(it => it.name) == ["monday", "friday"]
@@ -75,7 +63,7 @@ test "only the away list takes a cell of several lines" {
 
 test "each names the first wrong line, though a later one can't be read at all" {
   play(() => {
-    olga = office_with(["Ada"])
+    olga = ground_floor_office(["Ada"])
     expect olga.send(Server.staff_import.add_rows("Ben,Loft\n\"Cy")) fails e
       and e.message == "Line 1: the building has no floor called “Loft”. Nobody was added."
     expect paste(olga, "Zed\n\"Cy") fails e
@@ -85,7 +73,7 @@ test "each names the first wrong line, though a later one can't be read at all" 
 
 test "a file that isn't UTF-8 is refused, and leaves what was typed" {
   play(() => {
-    olga = office_with([])
+    olga = ground_floor_office([])
     tab = olga.open_tab("/staff")
     tab.click("Import")
     tab.type("Rows", "Ada,Ground")
@@ -100,7 +88,7 @@ test "a file that isn't UTF-8 is refused, and leaves what was typed" {
 test "only the staff list's rows are kept on the device, and only it offers a file" {
   (address, opener, is_staff) = each(("/staff", "Import", true), ("/away", "Paste rows", false))
   play(() => {
-    tab = office_with(["Ada"]).open_tab(address)
+    tab = ground_floor_office(["Ada"]).open_tab(address)
     tab.click(opener)
     expect tab.is_visible("Or open a CSV file") == is_staff
     tab.type("Rows", "Half a row")

@@ -1,10 +1,11 @@
 // What becomes of an invitation, however the server was started.
 import test_tabs { css, open_tab }
 import server/scenarios { Checkpoint, anonymous, checkpoint, wait }
-import ./account { mailed_code, sign_in_by_form, signed_in }
+import ./account
 import ./main { play_with }
 import ./people
 import ./reset
+import ./helpers/accounts { mailed_code, sign_in_by_form, signed_in }
 
 with scenarios
 

@@ -1,7 +1,8 @@
-// Scenes run the real main on a simulated network, disk and clock. items.tests has examples.
+// Scenes run the real main on a simulated network, disk and clock. Their other helpers are in
+// helpers/, and these are here because no other file can name `main`.
 import server/scenarios
 import ../site/src/screen { Screen }
-import ./people { invited }  // so that stet eval has it
+import ./helpers/accounts { invited, signed_in }  // so that stet eval has them
 
 // Starts the server with a mail relay, and runs a scene.
 pub fn play(scene: fn()) {

@@ -2,19 +2,19 @@
 import test_tabs { css }
 import server/scenarios { wait }
 import ../share/story { Story }
-import ./account { signed_in }
-import ./drills { current_roll, open_office, start_drill }
-import ./employees { add_floor, hire }
+import ./drills { current_roll, start_drill }
 import ./hearsay { hear }
 import ./main { play }
 import ./sightings { see }
 import ./staff_import
+import ./helpers/accounts { signed_in }
+import ./helpers/offices { add_floor, five_person_office, hire }
 
 with scenarios, test_tabs
 
 test "a phone shows the initial or the floor that tells two people apart" {
   play(() => {
-    officer = open_office()
+    officer = five_person_office()
     floor = add_floor(officer, "Floor 12", 12)
     _ = hire(officer, "Maria Fernanda Rodriguez B.", floor, department: "Research and Development")
     start_drill(officer)
@@ -29,7 +29,7 @@ test "a phone shows the whole of any name, department and floor, and news moves 
   letters = (if each(true, false) { "Wmwmw " } else { "Wmwmwm" }).repeat(20)
   (name, place) = (letters.first_bytes(each(5, 25, 100)), letters.first_bytes(each(5, 60)))
   play(() => {
-    officer = open_office()
+    officer = five_person_office()
     floor = add_floor(officer, place, 2)
     _ = hire(officer, name, floor, department: place)
     start_drill(officer)
@@ -76,7 +76,7 @@ test "wherever someone who has a namesake is named, it says which of them is mea
   meant = each(0, 1)
   (both, just_one) = (Set.of(places), Set.of([copy places[meant]]))
   play(() => {
-    officer = open_office()
+    officer = five_person_office()
     for name in ["Loft", "Attic"] { _ = add_floor(officer, name, 2) }
     rows: Text = "Sam,Loft,Sales\n{each("Sam", "SAM")},{floor},{department}"
     _ = officer.send(Server.staff_import.add_rows(rows))

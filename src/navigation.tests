@@ -1,8 +1,8 @@
 // An officer's way around the app.
 import test_tabs { css }
 import server/scenarios
-import ./account { signed_in }
 import ./main { play }
+import ./helpers/accounts { signed_in }
 
 with scenarios, test_tabs
 

@@ -1,8 +1,7 @@
 import test_tabs { css }
 import server/scenarios
-import ./account { signed_in }
 import ./main { play }
-import ./people { invited }
+import ./helpers/accounts { invited, signed_in }
 
 test "an officer adds and removes assembly points, and can't add one twice"
     with scenarios, test_tabs {

@@ -2,14 +2,14 @@
 import test_tabs { BrowserTab, css }
 import server/scenarios { TestClient, wait }
 import ../share/story { Story }
-import ./account { signed_in }
 import ./drills { current_roll, end_drill, occupant, start_drill }
-import ./employees { add_floor, hire }
+import ./hearsay { hear }
 import ./main { play }
+import ./points
 import ./sightings { see }
 import ./staff_import
-import ./hearsay { hear }
-import ./points
+import ./helpers/accounts { signed_in }
+import ./helpers/offices { add_floor, hire }
 
 with scenarios, test_tabs
 

@@ -1,10 +1,11 @@
 import test_tabs { css }
 import server/scenarios { TestClient, kill, start, wait }
-import ./drills { end_drill, occupant, open_office, start_drill }
+import ./drills { end_drill, occupant, start_drill }
 import ./employees { cells }
 import ./hearsay { hear }
 import ./main { play }
 import ./sightings { see, sound_alarm }
+import ./helpers/offices { five_person_office }
 
 with scenarios, test_tabs
 
@@ -83,7 +84,7 @@ test "the log has each finished drill, newest first, after a restart too" {
 
 test "there's no report before a drill has ended" {
   play(() => {
-    officer = open_office()
+    officer = five_person_office()
     start_drill(officer)
     expect officer.open_tab("/reports").is_visible("Each drill's report appears here when it ends.")
     expect officer.open_tab("/reports/1")

@@ -2,12 +2,12 @@
 import test_tabs { BrowserTab, css }
 import server/scenarios { becomes_true, wait }
 import ../site/src/screen { Screen }
-import ./account { sign_in_by_form }
-import ./drills { end_drill, occupant, open_office, start_drill }
+import ./drills { end_drill, occupant, start_drill }
 import ./hearsay { hear }
 import ./main { Unmeasured, play }
-import ./people { invited }
 import ./sightings { see, sound_alarm, take_back_first_tick }
+import ./helpers/accounts { end_session, invited, sign_in_by_form }
+import ./helpers/offices { five_person_office }
 
 with scenarios, test_tabs, Screen = Unmeasured {}
 
@@ -15,7 +15,7 @@ fn listed(tab: BrowserTab) -> List<Text> { tab.texts(css(".checklist strong")) }
 
 test "a waiting warden is shown the drill, takes a post, ticks someone and moves" {
   play(() => {
-    (officer, tab) = (open_office(), invited("ann").open_tab("/"))
+    (officer, tab) = (five_person_office(), invited("ann").open_tab("/"))
     expect tab.is_visible("No drill is under way")
     start_drill(officer)
     wait(65.5s)
@@ -174,7 +174,7 @@ test "when a session ends the roll is hidden, until the warden signs in again" {
   play(() => {
     ann = sound_alarm().1
     tab = ann.open_tab("/")
-    expect ann.post("/_calls/sign_out", "").status() == 204
+    end_session(ann)
     expect becomes_true(2m, () => tab.is_visible("Your session has ended."))
     expect listed(tab).is_empty()
     if each(true, false) {

@@ -2,7 +2,6 @@
 // view. It should be on just if that same button was there before, with nothing over it.
 import test_tabs { BoundingBox, BrowserTab, css }
 import server/scenarios { TestClient, becomes_true, wait }
-import ./account { sign_in_by_form }
 import ./drills { end_drill, start_drill }
 import ./hearsay { hear }
 import ./main { play }
@@ -10,6 +9,7 @@ import ./sightings { see, take_back_first_tick }
 import ./stray_taps { middle, numbered, phone_of, scroll, tap_at, wait_until }
 import ./unsent_ticks { alarm_for }
 import ./visitors
+import ./helpers/accounts { end_session, sign_in_by_form }
 
 with scenarios, test_tabs
 
@@ -66,7 +66,7 @@ fn lead_up_to(
       phone.tap("Discard")
     }
     :signs_in_again => {
-      expect ann.post("/_calls/sign_out", "").status() == 204
+      end_session(ann)
       expect becomes_true(2m, () => phone.is_visible("Your session has ended."))
     }
     :list_is_reopened => phone.type("Find someone", "P00")

@@ -2,12 +2,11 @@
 import test_tabs { BrowserTab, css }
 import server/scenarios { TestClient }
 import ../site/src/screen { Screen }
-import ./account { signed_in }
 import ./drills { start_drill }
-import ./employees { add_floor, hire }
 import ./main { Unmeasured, play }
-import ./people { invited }
 import ./points
+import ./helpers/accounts { invited, signed_in }
+import ./helpers/offices { add_floor, hire }
 
 with scenarios, test_tabs, Screen = Unmeasured {}
 

@@ -2,17 +2,18 @@ import tasks
 import server/scenarios { TestClient, anonymous, kill, start, wait }
 import ../share/story { Story }
 import ../share/tally { Tally }
-import ./drills { current_roll, end_drill, occupant, open_office, open_small_office, start_drill }
+import ./drills { current_roll, end_drill, occupant, start_drill }
 import ./hearsay { hear }
 import ./main { play }
-import ./people { invited }
 import ./reports
+import ./helpers/accounts { invited }
+import ./helpers/offices { five_person_office, two_person_office }
 
 with scenarios
 
 // Starts drill 1, with Ann on the green and Bo in the car park. Returns the officer, Ann and Bo.
 pub fn sound_alarm() -> (TestClient, TestClient, TestClient) {
-  (officer, ann, bo) = (open_office(), invited("ann"), invited("bo"))
+  (officer, ann, bo) = (five_person_office(), invited("ann"), invited("bo"))
   start_drill(officer)
   ann.send(Server.sightings.take_post(1, "Green"))
   bo.send(Server.sightings.take_post(1, "Car park"))
@@ -21,7 +22,7 @@ pub fn sound_alarm() -> (TestClient, TestClient, TestClient) {
 
 // The same in the small office, where only Ann has a post.
 pub fn sound_small_alarm() -> (TestClient, TestClient, TestClient) {
-  (officer, ann, bo) = (open_small_office(), invited("ann"), invited("bo"))
+  (officer, ann, bo) = (two_person_office(), invited("ann"), invited("bo"))
   start_drill(officer)
   ann.send(Server.sightings.take_post(1, "Green"))
   (officer, ann, bo)

@@ -1,10 +1,10 @@
 import test_tabs { css }
 import server/scenarios
-import ./account { signed_in }
-import ./drills { current_roll, occupant, open_office, open_small_office, start_drill }
-import ./employees { add_floor, cells, hire }
+import ./drills { current_roll, occupant, start_drill }
+import ./employees { cells }
 import ./main { play }
-import ./people { invited }
+import ./helpers/accounts { invited, signed_in }
+import ./helpers/offices { add_floor, five_person_office, hire, two_person_office }
 
 with scenarios
 
@@ -99,7 +99,7 @@ test "whatever columns a sheet has, it's imported or refused with no number sent
   has_headings = third is :extension | :cost_center or each(true, false)
   headings: Text = if has_headings { "Name,Floor,{third.heading},{fourth.heading}\n" } else { "" }
   play(() => {
-    (officer, ann) = (open_office(), invited("ann"))
+    (officer, ann) = (five_person_office(), invited("ann"))
     rows: Text = "{headings}Flo,Ground,{third.cell},{fourth.cell}"
     reply = officer.post_call(Server.staff_import.add_rows(rows))
     start_drill(officer)
@@ -119,7 +119,7 @@ test "whatever columns a sheet has, it's imported or refused with no number sent
 test "a sheet that has listed people on another floor or in another department is refused"
     with test_tabs {
   play(() => {
-    officer = open_small_office()
+    officer = two_person_office()
     before = officer.send(Server.employees.list())
     tab = officer.open_tab("/staff")
     tab.click("Import")
@@ -134,7 +134,7 @@ test "a sheet that has listed people on another floor or in another department i
 
 test "a namesake is added beside the listed person's row, and later sheets needn't have both" {
   play(() => {
-    officer = open_small_office()
+    officer = two_person_office()
     for rows in ["Ada, First, Sales\nAda, Ground, Sales", "Ada, Ground, Sales\nCy, First, Sales"] {
       expect officer.send(Server.staff_import.add_rows(rows))
         == Imported { added: 1, already_listed: 1 }

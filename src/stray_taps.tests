@@ -5,9 +5,9 @@ import server/scenarios { TestClient, wait }
 import ./drills { current_roll, occupant }
 import ./hearsay { hear }
 import ./main { play }
-import ./people { invited }
 import ./sightings { see }
 import ./unsent_ticks { alarm_for, bar, lose_signal }
+import ./helpers/accounts { invited }
 
 with scenarios, test_tabs
 

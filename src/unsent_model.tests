@@ -4,10 +4,10 @@ import test_server
 import test_tabs { BrowserTab, css, role }
 import server/scenarios { TestClient, becomes_true, wait }
 import ../site/src/screen { Screen }
-import ./account { sign_in_by_form }
 import ./main { Unmeasured, play }
-import ./people { account_id }
+import ./people
 import ./unsent_ticks { alarm_for, bar, four, not_sent, tick_counts }
+import ./helpers/accounts { account_id, sign_in_by_form }
 
 with scenarios, test_tabs, Screen = Unmeasured {}
 

@@ -4,25 +4,19 @@ import test_tabs { BrowserTab, css, role }
 import server/scenarios { TestClient, wait }
 import ../share/tally { Tally }
 import ../site/src/screen { Screen }
-import ./account { sign_in_by_form, signed_in }
 import ./drills { current_roll, end_drill, occupant, start_drill }
-import ./employees { add_floor, hire }
 import ./hearsay { hear }
 import ./main { Unmeasured, play }
-import ./people { invited }
 import ./sightings { see, take_back_first_tick }
-import ./staff_import
-import ./points
 import ./stray_taps { numbered }
+import ./helpers/accounts { end_session, invited, sign_in_by_form }
+import ./helpers/offices { ground_floor_office }
 
 with scenarios, test_tabs, Screen = Unmeasured {}
 
 // Starts a drill with Ann at Green and Bo at Quay. Returns the officer, Ann and Bo.
 pub fn alarm_for(names: [Text]) -> (TestClient, TestClient, TestClient) {
-  (olga, ann, bo) = (signed_in("admin"), invited("ann"), invited("bo"))
-  _ = add_floor(olga, "Ground", 0)
-  _ = olga.send(Server.staff_import.add_rows(names.map(name => "{name},Ground").join("\n")))
-  for name in ["Green", "Quay"] { olga.send(Server.points.add(name)) }
+  (olga, ann, bo) = (ground_floor_office(names), invited("ann"), invited("bo"))
   start_drill(olga)
   ann.send(Server.sightings.take_post(1, "Green"))
   bo.send(Server.sightings.take_post(1, "Quay"))
@@ -368,7 +362,7 @@ test "unsent ticks outlast a session that ends, and can be sent after signing in
     phone.click("I see Ada")
     wait(35s)
     phone.click("Send again")
-    expect ann.post("/_calls/sign_out", "").status() == 204
+    end_session(ann)
     phone.set_network(:ok)
     wait(1m)
     sign_in_by_form(phone, "ann", "a-password")

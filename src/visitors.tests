@@ -2,9 +2,9 @@ import tasks
 import test_tabs { css }
 import server/scenarios
 import ./drills { current_roll, end_drill, start_drill }
-import ./employees { add_floor }
 import ./main { play }
 import ./sightings { sound_alarm }
+import ./helpers/offices { add_floor }
 
 with scenarios
 
