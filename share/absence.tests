@@ -1,13 +1,4 @@
-pub fn on(day: Str) -> time.Date { time.Date.parse(day) else panic("that's no date") }
-
-pub fn away(
-  reason: Reason,
-  first_day: Str,
-  last_day: Str,
-  weekdays: List<Weekday> = [],
-) -> Absence {
-  Absence { reason, first_day: on(first_day), last_day: on(last_day), weekdays }
-}
+import ./helpers { away, on }
 
 fn january_days(absence: Absence) -> List<Int> {
   on("2027-01-01").through(on("2027-01-31")).filter(it => absence.covers(it)).map(it => Int(it.day))

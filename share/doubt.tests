@@ -1,4 +1,5 @@
-import ./occupant { Finding, Heard, Hearsay, Sighting, said, seen, someone }
+import ./helpers { said, seen, someone }
+import ./occupant { Finding, Heard, Hearsay, Sighting }
 
 fn marked(hearsay: Hearsay, was_right: Bool) -> Hearsay {
   Hearsay { ..hearsay, finding: Finding { officer: "olga", was_right } }

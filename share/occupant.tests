@@ -1,22 +1,4 @@
-import ./story { Whereabouts }
-
-pub fn someone(sightings: List<Sighting>, hearsay: List<Hearsay>, level: Int = 0) -> Occupant {
-  floor = Floor { name: "Level {level}", level }
-  Occupant { id: "1", name: "Ada", department: "", floor, sightings, hearsay }
-}
-
-// Later ids sort after earlier ones, as the store's do.
-fn id_at(after: Duration) -> Text { after.seconds().zero_pad(6) }
-
-pub fn seen(after: Duration, point: Str = "Green", withdrawn_by: Text? = none) -> Sighting {
-  stamp = Stamp { warden: "ann", after, withdrawn_by }
-  Sighting { id: id_at(after), stamp, point, heard: Heard { last_id: none } }
-}
-
-pub fn said(after: Duration, whereabouts: Whereabouts, withdrawn_by: Text? = none) -> Hearsay {
-  stamp = Stamp { warden: "ann", after, withdrawn_by }
-  Hearsay { id: id_at(after), stamp, story: Story { whereabouts, source: "Cal" } }
-}
+import ./helpers { said, seen, someone }
 
 test "a sighting wins over hearsay, whichever came first" {
   person = someone([seen(5m), seen(4m)], [said(each(1m, 4m, 9m), each(:at_home, :inside))])

@@ -1,4 +1,4 @@
-import ./occupant { said, seen, someone }
+import ./helpers { said, seen, someone }
 
 test "each person counts once, on their own floor" {
   people = [

@@ -1,4 +1,4 @@
-import ./occupant { said, seen, someone }
+import ./helpers { said, seen, someone }
 
 test "a floor takes as long as its last person, and a second tick doesn't add to that" {
   people = [someone([seen(3m)], []), someone([seen(9m), seen(1m)], [])]

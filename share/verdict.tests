@@ -1,4 +1,4 @@
-import ./occupant { seen }
+import ./helpers { seen }
 
 test "hearsay that someone is away is wrong once they're seen, unless that tick is taken back" {
   away: Whereabouts = each(:at_home, :on_leave, :off_sick, :off_site, :listed_away)

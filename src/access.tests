@@ -3,20 +3,21 @@ import uuid
 import server/access_test { Customer }
 import server/scenarios { TestClient, anonymous }
 import server/two_worlds
-import ../share/absence { away }
-import ../share/story { Story, Whereabouts }
+import ../share/helpers { away }
 import ./away_import
 import ./away_list
-import ./drills { end_drill, occupant, start_drill }
+import ./drills
 import ./employees
 import ./hearsay
 import ./main { play }
 import ./people
-import ./sightings { nothing_heard, sound_alarm }
+import ./sightings
 import ./staff_import
 import ./visitors
 import ./helpers/accounts { account_id, end_session, invited, signed_in }
 import ./helpers/offices { add_floor, five_person_office, hire }
+import ./helpers/roll_calls { from_cal, nothing_heard, occupant }
+import ./helpers/running_drills { end_drill, five_person_drill, start_drill }
 
 // This fails if a warden can use what's only for officers, or a stranger can use anything. It finds
 // each export by itself.
@@ -72,7 +73,7 @@ test "only officers can tell what a phone number is, even during a drill" with s
 test "a warden can't tell what was said in an earlier drill" with scenarios {
   set_time_limit(5m)
   two_worlds.run(play, worlds => {
-    (officer, _, bo) = sound_alarm()
+    (officer, _, bo) = five_person_drill()
     ada = occupant(officer, "Ada").id
     _ = worlds.secretly_either(
       owner: officer,
@@ -112,8 +113,6 @@ test "a warden can't tell an away entry's reason or dates, even during a drill" 
     try_officers_calls(bo)
   })
 }
-
-fn from_cal(whereabouts: Whereabouts) -> Story { Story { whereabouts, source: "Cal" } }
 
 // two_worlds can't make up a call whose drill and person have to agree, so it would miss a secret
 // in one of these replies or refusals.

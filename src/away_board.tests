@@ -1,18 +1,16 @@
 // What the screens about a drill show of the away list.
 import test_tabs { BrowserTab, css }
 import server/scenarios { wait }
-import ../share/absence { away }
-import ./away_drill { reported, sound_friday_alarm, start_with_list }
-import ./away_import { fridays_rows, paste }
-import ./away_list { list_away }
+import ../share/helpers { away }
 import ./away_screen { open_in_zone }
-import ./drills { end_drill }
 import ./employees { cells }
-import ./hearsay { hear, take_back_hearsay }
 import ./main { play }
-import ./sightings { see }
+import ./sightings
 import ./helpers/accounts { invited }
+import ./helpers/away_entries { fridays_rows, list_away, paste }
 import ./helpers/offices { friday_office, set_clock }
+import ./helpers/roll_calls { hear, reported, see, take_back_hearsay }
+import ./helpers/running_drills { end_drill, friday_drill_with_two_away, start_with_list }
 
 with scenarios, test_tabs
 
@@ -66,7 +64,7 @@ test "a browser whose time zone is unknown can start a drill, with the list off"
 
 test "an officer reads the reason, and a warden only that they're listed" {
   play(() => {
-    (olga, ann) = sound_friday_alarm()
+    (olga, ann) = friday_drill_with_two_away()
     board = olga.open_tab("/")
     expect board.texts(css(".is-reported .person small"))
       == ["Off sick, from the away list", "Working from home, from the away list"]
@@ -97,7 +95,7 @@ fn verdicts(report: BrowserTab) -> List<Text> { report.texts(css(".hearsay-revie
 
 test "the board, the question and the report count who rests on the list, which can be wrong" {
   play(() => {
-    (olga, ann) = sound_friday_alarm()
+    (olga, ann) = friday_drill_with_two_away()
     tab = olga.open_tab("/")
     expect standing(tab) == ["2", "2 are reported by the away list alone."]
     wait(40s)

@@ -2,38 +2,24 @@
 import calls
 import tasks
 import server/scenarios { TestClient, kill, start }
-import ../share/absence { away }
+import ../share/helpers { away }
 import ../share/story { Story, listed_story }
 import ../share/tally { Tally }
-import ./away_import { fridays_rows, paste }
-import ./away_list { entries, list_away }
-import ./drills { current_roll, end_drill, occupant, start_drill }
+import ./away_list
+import ./drills
 import ./employees { Employee }
-import ./hearsay { hear, take_back_hearsay }
+import ./hearsay
 import ./main { play }
 import ./reports
-import ./sightings
-import ./helpers/accounts { invited, signed_in }
+import ./helpers/accounts { signed_in }
+import ./helpers/away_entries { entries, fridays_rows, list_away, paste }
 import ./helpers/offices { employee, friday_office }
+import ./helpers/roll_calls { current_roll, hear, occupant, reported, take_back_hearsay }
+import ./helpers/running_drills {
+  end_drill, friday_drill_with_two_away, start_drill, start_with_list,
+}
 
 with scenarios
-
-pub fn start_with_list(officer: TestClient) {
-  _ = officer.send(Server.drills.start("", "Europe/London"))
-}
-
-// Starts drill 1 with Ada off sick and Ben at home. Returns Olga, and Ann, who is at Green.
-pub fn sound_friday_alarm() -> (TestClient, TestClient) {
-  (olga, ann) = (friday_office(), invited("ann"))
-  _ = paste(olga, fridays_rows)
-  start_with_list(olga)
-  ann.send(Server.sightings.take_post(1, "Green"))
-  (olga, ann)
-}
-
-pub fn reported(client: TestClient) -> List<Text> {
-  current_roll(client).people.filter(it => it.status() is :reported).map(it => it.name).sorted()
-}
 
 fn reasons(client: TestClient, name: Str) -> List<Text> {
   occupant(client, name).hearsay.map(it => it.reason?.label() else "")
@@ -41,7 +27,7 @@ fn reasons(client: TestClient, name: Str) -> List<Text> {
 
 test "whoever is away today starts with one piece of hearsay, whose reason only officers get" {
   play(() => {
-    (olga, ann) = sound_friday_alarm()
+    (olga, ann) = friday_drill_with_two_away()
     kill()
     start([])
     expect Tally.of(current_roll(ann).people) == Tally { seen: 0, reported: 2, unaccounted: 2 }
@@ -57,7 +43,7 @@ test "whoever is away today starts with one piece of hearsay, whose reason only 
 
 test "a change to the list waits for the next drill, and its hearsay is like any other" {
   play(() => {
-    (olga, ann) = sound_friday_alarm()
+    (olga, ann) = friday_drill_with_two_away()
     (before, adas) = (current_roll(olga), entries(olga)[0])
     olga.send(Server.away_list.remove(adas.person.id, adas.id))
     list_away(olga, "Cy", away(:off_site, "2027-01-08", "2027-01-08"))
@@ -75,7 +61,7 @@ test "a change to the list waits for the next drill, and its hearsay is like any
 
 test "a drill keeps the reason of someone who then leaves the staff list" {
   play(() => {
-    (olga, _) = sound_friday_alarm()
+    (olga, _) = friday_drill_with_two_away()
     olga.send(Server.employees.remove(calls.Seen<List<Employee>>.of([employee(olga, "Ada")])))
     expect reasons(olga, "Ada") == ["Off sick"]
   })
@@ -103,7 +89,7 @@ test "of several entries, the shortest and then the last gives the reason, unles
 
 test "nobody can type the away list's hearsay" {
   play(() => {
-    (olga, ann) = sound_friday_alarm()
+    (olga, ann) = friday_drill_with_two_away()
     forging = Server.hearsay.record(1, occupant(ann, "Cy").id, listed_story)
     for client in [olga, ann] { expect client.send(forging) fails e and e.kind is :invalid }
   })

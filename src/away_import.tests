@@ -1,27 +1,14 @@
 import test_tabs { css }
 import server/scenarios { TestClient }
-import ../share/absence { away }
-import ./away_list { entries, listed_names }
+import ../share/helpers { away }
 import ./employees { cells }
 import ./main { play }
+import ./helpers/away_entries { entries, fridays_rows, listed_names, paste }
 import ./helpers/offices { employee, friday_office, hire, hire_second_ada }
 
 with scenarios
 
-pub const fridays_rows = """
-  Ada, Off sick, 2027-01-08, 2027-01-08
-  Ben, working from home, 2027-01-04, 2027-06-30, Mon Fri
-  Cy, On leave, 2027-01-09, 2027-01-15
-  Dee, Off site, 2027-01-04, 2027-01-15, Thu
-  """
-
 const bens_row = "Ben, On leave, 2027-01-11, 2027-01-15"
-
-// Returns how many were added, and how many were already listed.
-pub fn paste(officer: TestClient, rows: Str) -> (Int, Int) {
-  outcome = officer.send(Server.away_import.add_rows(rows))
-  (outcome.added, outcome.already_listed)
-}
 
 test "an officer pastes rows, and is told what's wrong or how many were added" with test_tabs {
   play(() => {

@@ -1,26 +1,14 @@
 import calls { Edit, Seen }
 import tasks
 import server/scenarios { TestClient, kill, move_clock, start }
-import ../share/absence { away, on }
+import ../share/helpers { away, on }
 import ./employees { Details, Employee }
 import ./main { play }
 import ./helpers/accounts { invited, signed_in }
+import ./helpers/away_entries { entries, list_away, listed_names }
 import ./helpers/offices { employee, friday_office, hire, set_clock }
 
 with scenarios
-
-pub fn list_away(officer: TestClient, name: Str, absence: Absence) {
-  _ = officer.send(Server.away_list.add(employee(officer, name).id, absence))
-}
-
-// What's listed on the Friday.
-pub fn entries(officer: TestClient) -> List<Entry> {
-  officer.send(Server.away_list.list(on("2027-01-08")))
-}
-
-pub fn listed_names(officer: TestClient) -> List<Text> {
-  entries(officer).map(it => it.person.label)
-}
 
 test "the list has the entries that aren't over, and counts each person once, after a restart too" {
   play(() => {

@@ -1,13 +1,12 @@
 // Runs generated changes to the away list, and drills on generated days, on the server and on a
 // plain list of entries. The list follows the ticket's words, and uses none of the app's code.
 import server/scenarios { TestClient, move_clock }
-import ./away_drill { start_with_list }
-import ./away_import { paste }
-import ./away_list { entries }
-import ./drills { end_drill }
+import ./away_list
 import ./main { play }
 import ./reports
+import ./helpers/away_entries { entries, paste }
 import ./helpers/offices { friday_office }
+import ./helpers/running_drills { end_drill, start_with_list }
 
 type Person = ada | ben  // With only two, entries often overlap.
 type Why = Int where 0 <= it <= 3

@@ -1,12 +1,12 @@
 // An officer's Away screen.
 import test_tabs { BrowserTab, css, open_blank_tab, role }
 import server/scenarios { TestClient, wait }
-import ../share/absence { away }
-import ./away_list { entries, list_away }
+import ../share/helpers { away }
 import ./employees { cells }
 import ./main { play }
 import ./staff_import
 import ./helpers/accounts { invited }
+import ./helpers/away_entries { list_away }
 import ./helpers/offices { employee, friday_office, hire, hire_second_ada, set_clock }
 
 with scenarios, test_tabs

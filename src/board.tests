@@ -1,13 +1,14 @@
 // The officer's board, as they use it.
 import test_tabs { BrowserTab, css }
 import server/scenarios { becomes_true, move_clock, wait }
-import ./drills { current_roll, end_drill, occupant, start_drill }
-import ./hearsay { hear }
+import ./drills
 import ./main { play }
-import ./sightings { see, sound_alarm, take_back_first_tick }
 import ./visitors
 import ./helpers/accounts { invited }
 import ./helpers/offices { add_floor, five_person_office, hire }
+import ./helpers/roll_calls { current_roll, hear, occupant, see, take_back_tick }
+import ./helpers/running_drills { end_drill, five_person_drill, start_drill }
+import ./sightings
 
 with scenarios, test_tabs
 
@@ -31,7 +32,7 @@ test "an officer checks that all is ready, and starts a drill" {
 
 test "the board merges both assembly points, floor by floor" {
   play(() => {
-    (officer, ann, bo) = sound_alarm()
+    (officer, ann, bo) = five_person_drill()
     tab = officer.open_tab("/")
     see(ann, "Ada")
     wait(1s)
@@ -58,7 +59,7 @@ test "the board merges both assembly points, floor by floor" {
 
 test "word that a seen person is inside raises a warning, until they're ticked again" {
   play(() => {
-    (officer, ann, bo) = sound_alarm()
+    (officer, ann, bo) = five_person_drill()
     see(ann, "Ada")
     wait(1m)
     hear(bo, "Ada", :inside)
@@ -75,7 +76,7 @@ test "word that a seen person is inside raises a warning, until they're ticked a
 
 test "only an officer gets a missing person's phone number" {
   play(() => {
-    (officer, ann, _) = sound_alarm()
+    (officer, ann, _) = five_person_drill()
     tab = officer.open_tab("/")
     tab.click("Eve")
     expect tab.is_visible("Call 555 0105") and occupant(ann, "Eve").phone == ""
@@ -84,13 +85,13 @@ test "only an officer gets a missing person's phone number" {
 
 test "a tick that's taken back while the officer is confirming stops the drill from ending" {
   play(() => {
-    (officer, ann, _) = sound_alarm()
+    (officer, ann, _) = five_person_drill()
     for name in ["Ada", "Bea", "Cal", "Dan"] { see(ann, name) }
     hear(ann, "Eve", :at_home)
     tab = officer.open_tab("/")
     tab.click("End the drill")
     expect tab.has_text(css("dialog"), "Everyone is accounted for, but 1 only by hearsay.")
-    take_back_first_tick(ann, "Cal")
+    take_back_tick(ann, "Cal")
     wait(2s)
     tab.click("End it")
     expect tab.has_text(css("body"), "Cal is now unaccounted for, so the drill hasn't been ended.")
@@ -104,7 +105,7 @@ test "a tick that's taken back while the officer is confirming stops the drill f
 
 test "a question that was left open goes when the next drill starts" {
   play(() => {
-    officer = sound_alarm().0
+    officer = five_person_drill().0
     tab = officer.open_tab("/")
     tab.click("End the drill")
     end_drill(officer)
@@ -116,7 +117,7 @@ test "a question that was left open goes when the next drill starts" {
 
 test "hearsay that was being typed about one drill isn't offered for the next" {
   play(() => {
-    officer = sound_alarm().0
+    officer = five_person_drill().0
     tab = officer.open_tab("/")
     tab.click("Ada")
     tab.type("Who says so?", "Cal")
@@ -133,7 +134,7 @@ test "hearsay that was being typed about one drill isn't offered for the next" {
 
 test "someone who may have gone back in returns to the list, and holds up the end" {
   play(() => {
-    (officer, ann, bo) = sound_alarm()
+    (officer, ann, bo) = five_person_drill()
     for name in ["Ada", "Bea", "Cal", "Dan", "Eve"] { see(ann, name) }
     (board, phone) = (officer.open_tab("/"), ann.open_tab("/"))
     phone.click("Hide 5 seen")
@@ -151,11 +152,11 @@ test "someone who may have gone back in returns to the list, and holds up the en
 
 test "a tick that was taken back is in no figure on the board, nor in the spreadsheet" {
   play(() => {
-    (officer, ann, bo) = sound_alarm()
+    (officer, ann, bo) = five_person_drill()
     see(ann, "Ada")
     wait(20s)
     see(bo, "Ada")
-    take_back_first_tick(ann, "Ada")
+    take_back_tick(ann, "Ada")
     tab = officer.open_tab("/")
     expect tab.texts(css(".stations strong")) == ["Green: 0 seen", "Car park: 1 seen"]
     expect tab.count(css(".person b")) == 0
@@ -169,7 +170,7 @@ test "a tick that was taken back is in no figure on the board, nor in the spread
 
 test "the next drill's board has nothing from the last one" {
   play(() => {
-    (officer, ann, bo) = sound_alarm()
+    (officer, ann, bo) = five_person_drill()
     see(ann, "Ada")
     hear(ann, "Bea", :at_home)
     end_drill(officer)
@@ -183,7 +184,7 @@ test "the next drill's board has nothing from the last one" {
 
 test "the warning goes by which was recorded last, even if the server's clock is set back" {
   play(() => {
-    (officer, ann, bo) = sound_alarm()
+    (officer, ann, bo) = five_person_drill()
     wait(5m)
     for name in ["Ada", "Bea", "Cal", "Dan", "Eve"] { see(ann, name) }
     move_clock(-2m)
@@ -200,7 +201,7 @@ test "the warning goes by which was recorded last, even if the server's clock is
 
 test "Keep going leaves the drill under way" {
   play(() => {
-    officer = sound_alarm().0
+    officer = five_person_drill().0
     tab = officer.open_tab("/")
     tab.click("End the drill")
     tab.click("Keep going")
@@ -281,7 +282,7 @@ test "however a number is written, the Call link has its digits and no others" {
 
 test "the question names up to five people who may be inside, and counts any more" {
   play(() => {
-    (officer, ann, _) = sound_alarm()
+    (officer, ann, _) = five_person_drill()
     ann.send(Server.visitors.add(1, "Flo", "First"))
     tab = officer.open_tab("/")
     tab.click("End the drill")

@@ -3,17 +3,16 @@
 import test_server
 import test_tabs { BrowserTab, Role, css, open_tab, role }
 import server/scenarios { wait }
-import ../share/absence { away }
+import ../share/helpers { away }
 import ../site/src/screen { Screen }
-import ./away_list { list_away }
-import ./hearsay { hear }
 import ./main { Unmeasured, play }
 import ./people
-import ./reports { run_drill }
-import ./sightings { see, sound_alarm }
 import ./unsent_ticks { three_give_up }
 import ./helpers/accounts { account_id, invited, signed_in }
+import ./helpers/away_entries { list_away }
 import ./helpers/offices { five_person_office, friday_office }
+import ./helpers/roll_calls { hear, see }
+import ./helpers/running_drills { ended_five_person_drill, five_person_drill }
 
 with scenarios, test_tabs, Screen = Unmeasured {}
 
@@ -79,7 +78,7 @@ fn open_in(setting: Setting, address: Str) -> BrowserTab {
       officer.open_tab(address)
     }
     :in_drill | :warden_in_drill => {
-      (officer, ann, bo) = sound_alarm()
+      (officer, ann, bo) = five_person_drill()
       see(ann, "Ada")
       hear(ann, "Ada", :inside)
       see(bo, "Bea")
@@ -92,7 +91,7 @@ fn open_in(setting: Setting, address: Str) -> BrowserTab {
       wait(10s)
       phone
     }
-    :after_drill => run_drill().0.open_tab(address)
+    :after_drill => ended_five_person_drill().0.open_tab(address)
   }
 }
 

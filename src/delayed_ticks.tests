@@ -3,10 +3,11 @@ import test_server { NetworkMode }
 import test_tabs { css }
 import server/scenarios { TestClient, becomes_true, wait }
 import ../site/src/screen { Screen }
-import ./drills { occupant }
-import ./hearsay { hear, take_back_hearsay }
+import ./drills
 import ./main { Unmeasured, play }
-import ./sightings { see, sound_small_alarm, take_back_tick }
+import ./sightings
+import ./helpers/roll_calls { hear, occupant, see, take_back_hearsay, take_back_tick }
+import ./helpers/running_drills { two_person_drill }
 
 with scenarios, test_tabs, Screen = Unmeasured {}
 
@@ -14,7 +15,7 @@ const warning = "Ada was seen, but has since been said to be inside. Ask a warde
 
 test "a delayed tick doesn't clear hearsay that its warden never saw, and her next tick does" {
   play(() => {
-    (officer, ann, bo) = sound_small_alarm()
+    (officer, ann, bo) = two_person_drill()
     see(ann, "Ben")
     (board, phone) = (officer.open_tab("/"), ann.open_tab("/"))
     phone.set_network(:offline)
@@ -44,7 +45,7 @@ test "a delayed tick doesn't clear hearsay that its warden never saw, and her ne
 
 test "a delayed tick clears the hearsay that was on its screen, and not a second piece" {
   play(() => {
-    (officer, ann, bo) = sound_small_alarm()
+    (officer, ann, bo) = two_person_drill()
     (board, phone) = (officer.open_tab("/"), ann.open_tab("/"))
     hear(bo, "Ada", :inside)
     expect becomes_true(2s, () => phone.is_visible("Said to be still inside"))
@@ -61,7 +62,7 @@ test "a delayed tick clears the hearsay that was on its screen, and not a second
 
 test "a delayed tick keeps its screen's point, though its account has moved" {
   play(() => {
-    (officer, ann, _) = sound_small_alarm()
+    (officer, ann, _) = two_person_drill()
     (phone, second_phone) = (ann.open_tab("/"), ann.open_tab("/", browser: "second"))
     phone.set_network(:offline)
     phone.click("I see Ada")
@@ -136,7 +137,7 @@ test "a tick goes by what its screen had at the press, however it's delayed or r
   presses: Presses,
 ) {
   play(() => {
-    (officer, ann, _) = sound_small_alarm()
+    (officer, ann, _) = two_person_drill()
     (board, phone) = (officer.open_tab("/"), ann.open_tab("/"))
     var model = Model {}
     for press in presses {

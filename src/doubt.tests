@@ -2,11 +2,10 @@
 import csv
 import test_tabs { BrowserTab, css }
 import server/scenarios { wait }
-import ./drills { end_drill }
 import ./employees { cells }
-import ./hearsay { hear }
 import ./main { play }
-import ./sightings { see, sound_alarm, sound_small_alarm }
+import ./helpers/roll_calls { hear, see }
+import ./helpers/running_drills { end_drill, five_person_drill, two_person_drill }
 
 with scenarios, test_tabs
 
@@ -35,7 +34,7 @@ fn reasons_in_sheet(report: BrowserTab) -> List<Text> {
 
 test "a report names who is in doubt and marks their times, until follow-ups settle it" {
   play(() => {
-    (officer, ann, bo) = sound_small_alarm()
+    (officer, ann, bo) = two_person_drill()
     wait(3s)
     see(ann, "Ada")
     wait(2s)
@@ -80,7 +79,7 @@ test "a report names who is in doubt and marks their times, until follow-ups set
 
 test "someone in doubt is named even if their floor and the building have no time" {
   play(() => {
-    (officer, ann, bo) = sound_alarm()
+    (officer, ann, bo) = five_person_drill()
     see(ann, "Ada")
     hear(bo, "Ada", :inside)
     end_drill(officer)

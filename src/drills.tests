@@ -1,7 +1,6 @@
 import tasks
 import test_tabs
 import server/scenarios { TestClient }
-import ../share/occupant { Occupant }
 import ./employees
 import ./main { play }
 import ./people
@@ -9,23 +8,10 @@ import ./points
 import ./reports
 import ./helpers/accounts { invited, signed_in }
 import ./helpers/offices { five_person_office }
+import ./helpers/roll_calls { current_roll, occupant }
+import ./helpers/running_drills { end_drill, start_drill }
 
 with scenarios
-
-pub fn current_roll(client: TestClient) -> Roll {
-  client.send(Server.drills.current()) else panic("no drill is under way")
-}
-
-pub fn occupant(client: TestClient, name: Str) -> Occupant {
-  current_roll(client).people.first_where(it => it.name == name) else panic("not on the roll")
-}
-
-pub fn start_drill(officer: TestClient) { _ = officer.send(Server.drills.start("")) }
-
-pub fn end_drill(officer: TestClient) {
-  shown = current_roll(officer)
-  officer.send(Server.drills.finish(shown.number, shown.people.map(it => it.id)))
-}
 
 test "a drill needs an assembly point and someone to look for" {
   play(() => {

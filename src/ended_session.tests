@@ -1,12 +1,13 @@
 // Ticks that are still being retried when their warden's session ends.
 import test_tabs { BrowserTab, css, role }
 import server/scenarios { TestClient, wait }
-import ./drills { current_roll }
 import ./main { play }
 import ./sightings
 import ./stray_taps { numbered, phone_of }
-import ./unsent_ticks { alarm_for, bar }
+import ./unsent_ticks { bar }
 import ./helpers/accounts { end_session, sign_in_by_form }
+import ./helpers/roll_calls { current_roll }
+import ./helpers/running_drills { ground_floor_drill }
 
 with scenarios, test_tabs
 
@@ -18,7 +19,7 @@ fn saved_ticks(officer: TestClient) -> List<Text> {
 
 // Returns the officer, and Ann's phone.
 fn twelve_meet_an_ended_session() -> (TestClient, BrowserTab) {
-  (olga, ann, _) = alarm_for(numbered(40))
+  (olga, ann, _) = ground_floor_drill(numbered(40))
   phone = phone_of(ann)
   phone.set_network(:offline)
   for name in numbered(12) { phone.click("I see {name}") }
@@ -58,7 +59,7 @@ test "they're never sent for someone else who signs in, on that page or in anoth
 
 test "once an officer has signed in again, their unsent tick outlasts following a link" {
   play(() => {
-    olga = alarm_for(numbered(4)).0
+    olga = ground_floor_drill(numbered(4)).0
     olga.send(Server.sightings.take_post(1, "Green"))
     phone = phone_of(olga)
     phone.set_network(:offline)

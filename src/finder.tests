@@ -2,15 +2,16 @@
 import test_tabs { BrowserTab, css }
 import server/scenarios
 import ./main { play }
-import ./sightings { see }
+import ./sightings
 import ./stray_taps { numbered, phone_of, scroll }
-import ./unsent_ticks { alarm_for }
+import ./helpers/roll_calls { see }
+import ./helpers/running_drills { ground_floor_drill }
 
 with scenarios, test_tabs
 
 // Bo has ticked P0000.
 fn open_list(is_officer: Bool, width: Int, height: Int) -> BrowserTab {
-  (olga, ann, bo) = alarm_for(numbered(40))
+  (olga, ann, bo) = ground_floor_drill(numbered(40))
   see(bo, "P0000")
   if is_officer { olga.send(Server.sightings.take_post(1, "Green")) }
   phone_of(if is_officer { olga } else { ann }, width, height)

@@ -1,25 +1,15 @@
 import server/scenarios { TestClient }
 import ../share/story { Whereabouts }
 import ../share/tally { Tally }
-import ./drills { current_roll, end_drill, occupant, start_drill }
 import ./main { play }
-import ./sightings { see, sound_alarm, take_back_first_tick }
+import ./helpers/roll_calls { current_roll, hear, occupant, see, take_back_tick }
+import ./helpers/running_drills { end_drill, five_person_drill, start_drill }
 
 with scenarios
 
-pub fn hear(warden: TestClient, name: Str, whereabouts: Whereabouts, source: Str = "Cal") {
-  (number, id) = (current_roll(warden).number, occupant(warden, name).id)
-  warden.send(Server.hearsay.record(number, id, Story { whereabouts, source }))
-}
-
-pub fn take_back_hearsay(client: TestClient, name: Str, position: Int) {
-  person = occupant(client, name)
-  client.send(Server.hearsay.withdraw(1, person.id, person.hearsay[position].id))
-}
-
 test "hearsay neither counts as a sighting nor overrides one, and is kept beside it" {
   play(() => {
-    (officer, ann, bo) = sound_alarm()
+    (officer, ann, bo) = five_person_drill()
     hear(ann, "Bea", :at_point("Car park"))
     hear(bo, "Bea", :at_point("Car park"))
     see(ann, "Ada")
@@ -27,14 +17,14 @@ test "hearsay neither counts as a sighting nor overrides one, and is kept beside
     expect Tally.of(current_roll(officer).people) == Tally { seen: 1, reported: 1, unaccounted: 3 }
     expect occupant(officer, "Ada").status() is :seen
 
-    take_back_first_tick(ann, "Ada")
+    take_back_tick(ann, "Ada")
     expect occupant(officer, "Ada").status() is :reported
   })
 }
 
 test "hearsay is taken back by its warden or an officer, and by nobody else" {
   play(() => {
-    (officer, ann, bo) = sound_alarm()
+    (officer, ann, bo) = five_person_drill()
     hear(ann, "Ada", :on_leave)
     ada = occupant(ann, "Ada")
     withdrawing = Server.hearsay.withdraw(1, ada.id, ada.hearsay[0].id)
@@ -47,7 +37,7 @@ test "hearsay is taken back by its warden or an officer, and by nobody else" {
 
 test "hearsay about an earlier drill or a made-up place is refused" {
   play(() => {
-    (officer, ann, _) = sound_alarm()
+    (officer, ann, _) = five_person_drill()
     expect hear(ann, "Ada", :at_point("Pub")) fails e and e.kind is :invalid
     story = Story { whereabouts: :at_home, source: "Cal" }
     stale = Server.hearsay.record(1, occupant(ann, "Ada").id, story)

@@ -1,11 +1,10 @@
 // Where the staff list's import and the away list's paste differ, side by side.
 import test_tabs { BrowserTab, css }
 import server/scenarios { TestClient, wait }
-import ./away_import { paste }
-import ./away_list { entries }
 import ./employees
 import ./main { play }
 import ./staff_import
+import ./helpers/away_entries { entries, paste }
 import ./helpers/offices { ground_floor_office }
 
 with scenarios, test_tabs

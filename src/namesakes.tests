@@ -2,13 +2,15 @@
 import test_tabs { css }
 import server/scenarios { wait }
 import ../share/story { Story }
-import ./drills { current_roll, start_drill }
-import ./hearsay { hear }
+import ./drills
+import ./hearsay
 import ./main { play }
-import ./sightings { see }
+import ./sightings
 import ./staff_import
 import ./helpers/accounts { signed_in }
 import ./helpers/offices { add_floor, five_person_office, hire }
+import ./helpers/roll_calls { current_roll, hear, see }
+import ./helpers/running_drills { start_drill }
 
 with scenarios, test_tabs
 

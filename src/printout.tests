@@ -2,14 +2,15 @@
 import test_tabs { BrowserTab, css }
 import server/scenarios { TestClient, wait }
 import ../share/story { Story }
-import ./drills { current_roll, end_drill, occupant, start_drill }
-import ./hearsay { hear }
+import ./hearsay
 import ./main { play }
 import ./points
-import ./sightings { see }
+import ./sightings
 import ./staff_import
 import ./helpers/accounts { signed_in }
 import ./helpers/offices { add_floor, hire }
+import ./helpers/roll_calls { current_roll, hear, occupant, see }
+import ./helpers/running_drills { end_drill, start_drill }
 
 with scenarios, test_tabs
 

@@ -1,38 +1,19 @@
 import test_tabs { css }
 import server/scenarios { TestClient, kill, start, wait }
-import ./drills { end_drill, occupant, start_drill }
 import ./employees { cells }
-import ./hearsay { hear }
+import ./hearsay
 import ./main { play }
-import ./sightings { see, sound_alarm }
 import ./helpers/offices { five_person_office }
+import ./helpers/roll_calls { hear, occupant, see }
+import ./helpers/running_drills {
+  end_drill, ended_five_person_drill, five_person_drill, start_drill,
+}
 
 with scenarios, test_tabs
 
-// Runs a drill in which Ada, Bea and Cal are seen, and Dan and Eve are only reported. Bea is
-// wrongly said to be at home. Returns the officer and a warden.
-pub fn run_drill() -> (TestClient, TestClient) {
-  (officer, ann, bo) = sound_alarm()
-  wait(30s)
-  hear(ann, "Bea", :at_home)
-  hear(ann, "Cal", :at_point("Car park"), source: "Ada")
-  wait(30s)
-  see(ann, "Ada")
-  see(bo, "Cal")
-  hear(bo, "Dan", :off_sick)
-  wait(1m)
-  hear(bo, "Eve", :on_leave)
-  wait(90s)
-  see(bo, "Bea")
-  wait(1m)
-  see(bo, "Ada")
-  end_drill(officer)
-  (officer, ann)
-}
-
 test "the report gives each floor's times, and draws them to scale" {
   play(() => {
-    tab = run_drill().0.open_tab("/reports/1")
+    tab = ended_five_person_drill().0.open_tab("/reports/1")
     expect tab.texts(css(".totals .figure")) == ["0", "2", "3"]
     expect tab.has_text(css(".floor-times"), "The whole building took 3:30.")
     expect cells(tab, ".floor-times td:not(.timeline-cell)")
@@ -53,7 +34,7 @@ test "the report gives each floor's times, and draws them to scale" {
 
 test "ending a drill opens its report, where a floor with someone missing has no time" {
   play(() => {
-    (officer, ann, _) = sound_alarm()
+    (officer, ann, _) = five_person_drill()
     wait(45s)
     see(ann, "Ada")
     tab = officer.open_tab("/")
@@ -67,7 +48,7 @@ test "ending a drill opens its report, where a floor with someone missing has no
 
 test "the log has each finished drill, newest first, after a restart too" {
   play(() => {
-    officer = run_drill().0
+    officer = ended_five_person_drill().0
     start_drill(officer)
     wait(10s)
     end_drill(officer)
@@ -95,7 +76,7 @@ test "there's no report before a drill has ended" {
 
 test "a warden can't look back at a drill" {
   play(() => {
-    warden = run_drill().1
+    warden = ended_five_person_drill().1
     expect warden.open_tab("/reports/1")
       .is_visible("Only a safety officer can look back at a drill.")
     expect warden.send(Server.reports.list()) fails e and e.kind is :forbidden
@@ -104,7 +85,7 @@ test "a warden can't look back at a drill" {
 
 test "wrong hearsay comes first, and an officer follows up what no tick settled" {
   play(() => {
-    tab = run_drill().0.open_tab("/reports/1")
+    tab = ended_five_person_drill().0.open_tab("/reports/1")
     expect tab.is_visible("1 wrong · 2 unchecked · 1 right")
     expect tab.texts(css(".hearsay-review strong")) == ["Bea", "Dan", "Eve", "Cal"]
     expect tab.texts(css(".hearsay-review .badge"))
@@ -134,7 +115,7 @@ fn find_right(client: TestClient, report: Roll, name: Str) {
 
 test "a finding can't come from a warden, overrule a tick, or replace another unseen" {
   play(() => {
-    (officer, warden) = run_drill()
+    (officer, warden) = ended_five_person_drill()
     report = officer.send(Server.reports.one(1))
     expect find_right(warden, report, "Dan") fails e and e.kind is :forbidden
     expect find_right(officer, report, "Bea") fails e and e.message.contains("already settled")
@@ -145,7 +126,7 @@ test "a finding can't come from a warden, overrule a tick, or replace another un
 
 test "hearsay that was taken back isn't held against anyone" {
   play(() => {
-    (officer, ann, _) = sound_alarm()
+    (officer, ann, _) = five_person_drill()
     hear(ann, "Ada", :at_home)
     ada = occupant(ann, "Ada")
     ann.send(Server.hearsay.withdraw(1, ada.id, ada.hearsay[0].id))
@@ -160,7 +141,7 @@ test "hearsay that was taken back isn't held against anyone" {
 
 test "the spreadsheet has each person once, with all of their ticks and hearsay" {
   play(() => {
-    tab = run_drill().0.open_tab("/reports/1")
+    tab = ended_five_person_drill().0.open_tab("/reports/1")
     tab.click("Download CSV")
     sheet = tab.downloads()[0].text()
     expect sheet.lines()[1..] == [
@@ -175,7 +156,7 @@ test "the spreadsheet has each person once, with all of their ticks and hearsay"
 
 test "the spreadsheet starts with the mark by which Excel knows that it's UTF-8" {
   play(() => {
-    tab = run_drill().0.open_tab("/reports/1")
+    tab = ended_five_person_drill().0.open_tab("/reports/1")
     tab.click("Download CSV")
     expect tab.downloads()[0].body.starts_with("\u{feff}Floor,Name,")
   })

@@ -2,13 +2,14 @@
 // two after each action. The list follows NOTES.md, and uses none of the app's code.
 import server/scenarios { TestClient, kill, move_clock, start }
 import ../share/occupant { Occupant, Status }
-import ../share/story { Story, Whereabouts }
 import ../share/tally { Tally }
-import ./drills { current_roll, start_drill }
+import ./drills
 import ./hearsay
 import ./main { play }
 import ./reports
-import ./sightings { nothing_heard, sound_alarm }
+import ./sightings
+import ./helpers/roll_calls { current_roll, from_cal, nothing_heard }
+import ./helpers/running_drills { five_person_drill, start_drill }
 
 type Caller = officer | ann | bo
 type Person = ada | bea  // With only two, actions often meet. The other three are never found.
@@ -86,8 +87,6 @@ fn id_of(officer: TestClient, model: Model, index: Int) -> Text {
   ids[model.entries[..index].count(it => it.number == entry.number and it.person == entry.person)]
 }
 
-fn story(whereabouts: Whereabouts) -> Story { Story { whereabouts, source: "Cal" } }
-
 fn act(edit model: Model, clients: [TestClient], action: Action) {
   (officer, number) = (clients[0], model.number)
   people = current_roll(officer).people
@@ -114,13 +113,13 @@ fn act(edit model: Model, clients: [TestClient], action: Action) {
     }
     :hear_at_home(caller, person) => {
       clients[Int(caller)].send(
-        Server.hearsay.record(number, find(people, person).id, story(:at_home))
+        Server.hearsay.record(number, find(people, person).id, from_cal(:at_home))
       )
       model.entries.push(Entry { number, person, caller, word: :at_home })
     }
     :hear_inside(caller, person) => {
       clients[Int(caller)].send(
-        Server.hearsay.record(number, find(people, person).id, story(:inside))
+        Server.hearsay.record(number, find(people, person).id, from_cal(:inside))
       )
       model.entries.push(Entry { number, person, caller, word: :inside })
     }
@@ -142,7 +141,7 @@ fn act(edit model: Model, clients: [TestClient], action: Action) {
       (client, id) = (clients[Int(caller)], find(people, person).id)
       expect client.send(Server.sightings.take_post(number - 1, "Green")) fails _
       expect client.send(Server.sightings.tick(number - 1, id, "Green", nothing_heard)) fails _
-      expect client.send(Server.hearsay.record(number - 1, id, story(:at_home))) fails _
+      expect client.send(Server.hearsay.record(number - 1, id, from_cal(:at_home))) fails _
     }
     :end_and_start(warned_of_ada, warned_of_bea) => {
       unwarned = Person.all.filter(it => not [warned_of_ada, warned_of_bea][Int(it)])
@@ -199,7 +198,7 @@ fn entries_shown(shown: Occupant, number: Int, person: Person) -> List<Entry> {
   })
 
   stories = shown.hearsay.map(it => {
-    (it.id, it.stamp, if it.story == story(:inside) { Word.inside } else { Word.at_home })
+    (it.id, it.stamp, if it.story == from_cal(:inside) { Word.inside } else { Word.at_home })
   })
 
   (ticks + stories).sorted_by(it => it.0).map(((_, stamp, word)) => Entry {
@@ -213,7 +212,7 @@ fn entries_shown(shown: Occupant, number: Int, person: Person) -> List<Entry> {
 
 test "the server agrees with a plain list of what was recorded" (actions: Actions) with scenarios {
   play(() => {
-    (officer, ann, bo) = sound_alarm()
+    (officer, ann, bo) = five_person_drill()
     clients = [officer, ann, bo]
     var model = Model {}
     for action in actions {

@@ -2,12 +2,12 @@
 import test_tabs { BrowserTab, css }
 import server/scenarios { becomes_true, wait }
 import ../site/src/screen { Screen }
-import ./drills { end_drill, occupant, start_drill }
-import ./hearsay { hear }
 import ./main { Unmeasured, play }
-import ./sightings { see, sound_alarm, take_back_first_tick }
 import ./helpers/accounts { end_session, invited, sign_in_by_form }
 import ./helpers/offices { five_person_office }
+import ./helpers/roll_calls { hear, occupant, see, take_back_tick }
+import ./helpers/running_drills { end_drill, five_person_drill, start_drill }
+import ./sightings
 
 with scenarios, test_tabs, Screen = Unmeasured {}
 
@@ -33,7 +33,7 @@ test "a waiting warden is shown the drill, takes a post, ticks someone and moves
 
 test "two wardens tick the same person from their phones" {
   play(() => {
-    (_, ann, bo) = sound_alarm()
+    (_, ann, bo) = five_person_drill()
     (anns, bos) = (ann.open_tab("/"), bo.open_tab("/"))
     bos.set_network(:late_request(1s))
     bos.click("I see Ada")
@@ -45,7 +45,7 @@ test "two wardens tick the same person from their phones" {
 
 test "rows stay put until the warden hides the seen, and a search finds anyone" {
   play(() => {
-    (_, ann, bo) = sound_alarm()
+    (_, ann, bo) = five_person_drill()
     tab = ann.open_tab("/")
     see(bo, "Dan")
     wait(2s)
@@ -56,14 +56,14 @@ test "rows stay put until the warden hides the seen, and a search finds anyone" 
     tab.type("Find someone", "first LEGAL")
     expect listed(tab) == ["Dan", "Eve"]
     tab.click("Clear")
-    take_back_first_tick(bo, "Dan")
+    take_back_tick(bo, "Dan")
     expect becomes_true(2s, () => listed(tab).has("Dan"))
   })
 }
 
 test "a tick from a screen that still shows the last drill is refused, and the warden is told" {
   play(() => {
-    (officer, ann, _) = sound_alarm()
+    (officer, ann, _) = five_person_drill()
     tab = ann.open_tab("/")
     tab.set_network(:offline)
     end_drill(officer)
@@ -80,7 +80,7 @@ test "a tick from a screen that still shows the last drill is refused, and the w
 
 test "a tick is saved once, whatever the network does" {
   play(() => {
-    (officer, ann, _) = sound_alarm()
+    (officer, ann, _) = five_person_drill()
     tab = ann.open_tab("/")
     tab.set_network(each(:lost_request(1), :lost_reply(1), :repeat(5s)))
     tab.click("I see Ada")
@@ -92,7 +92,7 @@ test "a tick is saved once, whatever the network does" {
 
 test "a tick that can't be sent never looks as if it had been" {
   play(() => {
-    tab = sound_alarm().1.open_tab("/")
+    tab = five_person_drill().1.open_tab("/")
     tab.set_network(:offline)
     tab.click("I see Ada")
     expect tab.is_visible("Sending…") and tab.count(css(".ticked")) == 0
@@ -103,7 +103,7 @@ test "a tick that can't be sent never looks as if it had been" {
 
 test "a warden records hearsay, and has to say who it's from" {
   play(() => {
-    tab = sound_alarm().1.open_tab("/")
+    tab = five_person_drill().1.open_tab("/")
     tab.click("More about Bea")
     whereabouts =
       each("Working from home", "On leave", "Off sick", "Off site", "At Green", "At Car park")
@@ -123,7 +123,7 @@ test "a warden records hearsay, and has to say who it's from" {
 
 test "a warden takes back their tick, which stays on record beside the other's" {
   play(() => {
-    (_, ann, bo) = sound_alarm()
+    (_, ann, bo) = five_person_drill()
     wait(30s)
     see(ann, "Ada")
     wait(40s)
@@ -141,7 +141,7 @@ test "a warden takes back their tick, which stays on record beside the other's" 
 
 test "a warden records that someone is still inside, and takes just that back" {
   play(() => {
-    ann = sound_alarm().1
+    ann = five_person_drill().1
     hear(ann, "Bea", :at_home)
     tab = ann.open_tab("/")
     tab.click("More about Bea")
@@ -160,7 +160,7 @@ test "a warden records that someone is still inside, and takes just that back" {
 
 test "Show all brings back the people who were hidden" {
   play(() => {
-    ann = sound_alarm().1
+    ann = five_person_drill().1
     see(ann, "Ada")
     tab = ann.open_tab("/")
     tab.click("Hide 1 seen")
@@ -172,7 +172,7 @@ test "Show all brings back the people who were hidden" {
 
 test "when a session ends the roll is hidden, until the warden signs in again" {
   play(() => {
-    ann = sound_alarm().1
+    ann = five_person_drill().1
     tab = ann.open_tab("/")
     end_session(ann)
     expect becomes_true(2m, () => tab.is_visible("Your session has ended."))
@@ -189,7 +189,7 @@ test "when a session ends the roll is hidden, until the warden signs in again" {
 
 test "a search's words can have any kind of space between them" {
   play(() => {
-    tab = sound_alarm().1.open_tab("/")
+    tab = five_person_drill().1.open_tab("/")
     tab.type("Find someone", each("Dan\u{a0}First", "Dan\u{3000}First"))
     expect listed(tab) == ["Dan"]
   })
@@ -197,7 +197,7 @@ test "a search's words can have any kind of space between them" {
 
 test "someone who has come back to the list stays there when they're ticked again" {
   play(() => {
-    (_, ann, bo) = sound_alarm()
+    (_, ann, bo) = five_person_drill()
     see(ann, "Ada")
     tab = ann.open_tab("/")
     tab.click("Hide 1 seen")
@@ -216,7 +216,7 @@ test "only its own warden takes a row off a list, and nobody who needs a tick is
   events: Events,
 ) {
   play(() => {
-    (_, ann, bo) = sound_alarm()
+    (_, ann, bo) = five_person_drill()
     for name in ["Ada", "Cal"] { see(bo, name) }
     tab = ann.open_tab("/")
     var expected = listed(tab)
@@ -246,7 +246,7 @@ test "only its own warden takes a row off a list, and nobody who needs a tick is
 
 test "hearsay that's slow to be saved doesn't close the next person's record" {
   play(() => {
-    tab = sound_alarm().1.open_tab("/")
+    tab = five_person_drill().1.open_tab("/")
     tab.click("More about Bea")
     tab.click("On leave")
     tab.type("Who says so?", "Dan")

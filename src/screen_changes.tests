@@ -2,14 +2,12 @@
 // view. It should be on just if that same button was there before, with nothing over it.
 import test_tabs { BoundingBox, BrowserTab, css }
 import server/scenarios { TestClient, becomes_true, wait }
-import ./drills { end_drill, start_drill }
-import ./hearsay { hear }
 import ./main { play }
-import ./sightings { see, take_back_first_tick }
 import ./stray_taps { middle, numbered, phone_of, scroll, tap_at, wait_until }
-import ./unsent_ticks { alarm_for }
 import ./visitors
 import ./helpers/accounts { end_session, sign_in_by_form }
+import ./helpers/roll_calls { hear, see, take_back_tick }
+import ./helpers/running_drills { end_drill, ground_floor_drill, start_drill }
 
 with scenarios, test_tabs
 
@@ -128,7 +126,7 @@ fn make(change: Change, phone: BrowserTab, ann: TestClient, bo: TestClient) {
       wait_until(() => phone.is_visible("P0002"))
     }
     :tick_is_taken_back => {
-      take_back_first_tick(ann, "P0002")
+      take_back_tick(ann, "P0002")
       wait_until(() => not phone.is_visible("Ticked"))
     }
     :tick_gives_up => wait_until(() => phone.is_visible("Not sent"))
@@ -172,7 +170,7 @@ test "for a second after any change, just the buttons that it disturbed are off 
   set_time_limit(3m)
   change = Change.all[each(0..Change.all.size)]
   play(() => {
-    (olga, ann, bo) = alarm_for(numbered(58))
+    (olga, ann, bo) = ground_floor_drill(numbered(58))
     phone = phone_of(ann)
     scroll(phone, change.scrolled)
     lead_up_to(change, phone, olga, ann, bo)

@@ -2,11 +2,11 @@
 import test_tabs { BrowserTab, css }
 import server/scenarios { TestClient }
 import ../site/src/screen { Screen }
-import ./drills { start_drill }
 import ./main { Unmeasured, play }
 import ./points
 import ./helpers/accounts { invited, signed_in }
 import ./helpers/offices { add_floor, hire }
+import ./helpers/running_drills { start_drill }
 
 with scenarios, test_tabs, Screen = Unmeasured {}
 

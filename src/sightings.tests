@@ -2,51 +2,18 @@ import tasks
 import server/scenarios { TestClient, anonymous, kill, start, wait }
 import ../share/story { Story }
 import ../share/tally { Tally }
-import ./drills { current_roll, end_drill, occupant, start_drill }
-import ./hearsay { hear }
+import ./drills
+import ./hearsay
 import ./main { play }
 import ./reports
-import ./helpers/accounts { invited }
-import ./helpers/offices { five_person_office, two_person_office }
+import ./helpers/roll_calls { current_roll, hear, nothing_heard, occupant, see, take_back_tick }
+import ./helpers/running_drills { end_drill, five_person_drill, start_drill }
 
 with scenarios
 
-// Starts drill 1, with Ann on the green and Bo in the car park. Returns the officer, Ann and Bo.
-pub fn sound_alarm() -> (TestClient, TestClient, TestClient) {
-  (officer, ann, bo) = (five_person_office(), invited("ann"), invited("bo"))
-  start_drill(officer)
-  ann.send(Server.sightings.take_post(1, "Green"))
-  bo.send(Server.sightings.take_post(1, "Car park"))
-  (officer, ann, bo)
-}
-
-// The same in the small office, where only Ann has a post.
-pub fn sound_small_alarm() -> (TestClient, TestClient, TestClient) {
-  (officer, ann, bo) = (two_person_office(), invited("ann"), invited("bo"))
-  start_drill(officer)
-  ann.send(Server.sightings.take_post(1, "Green"))
-  (officer, ann, bo)
-}
-
-pub const nothing_heard = Heard { last_id: none }
-
-// Ticks them from a screen that's up to date.
-pub fn see(warden: TestClient, name: Str) {
-  (shown, person) = (current_roll(warden), occupant(warden, name))
-  point = shown.my_point else "Green"
-  warden.send(Server.sightings.tick(shown.number, person.id, point, person.heard()))
-}
-
-pub fn take_back_tick(client: TestClient, name: Str, position: Int) {
-  person = occupant(client, name)
-  client.send(Server.sightings.withdraw(1, person.id, person.sightings[position].id))
-}
-
-pub fn take_back_first_tick(client: TestClient, name: Str) { take_back_tick(client, name, 0) }
-
 test "someone whom two wardens tick at once counts once, and both ticks are kept" {
   play(() => {
-    (officer, ann, bo) = sound_alarm()
+    (officer, ann, bo) = five_person_drill()
     (wardens, ada) = ([ann, bo], occupant(officer, "Ada").id)
     points = ["Green", "Car park"]
     simulate(only: [], () => {
@@ -64,7 +31,7 @@ test "someone whom two wardens tick at once counts once, and both ticks are kept
 
 test "a tick for an earlier drill is refused, even from a warden who is posted in this one" {
   play(() => {
-    (officer, ann, _) = sound_alarm()
+    (officer, ann, _) = five_person_drill()
     stale_tick = Server.sightings.tick(1, occupant(ann, "Ada").id, "Green", nothing_heard)
     end_drill(officer)
     start_drill(officer)
@@ -78,13 +45,13 @@ test "a tick for an earlier drill is refused, even from a warden who is posted i
 
 test "a warden takes back only their own tick, and the other's still counts" {
   play(() => {
-    (officer, ann, bo) = sound_alarm()
+    (officer, ann, bo) = five_person_drill()
     see(ann, "Ada")
     see(bo, "Ada")
     expect not occupant(bo, "Ada").sightings[0].stamp.may_withdraw
-    expect take_back_first_tick(bo, "Ada") fails e and e.kind is :forbidden
-    take_back_first_tick(ann, "Ada")
-    take_back_first_tick(officer, "Ada")
+    expect take_back_tick(bo, "Ada") fails e and e.kind is :forbidden
+    take_back_tick(ann, "Ada")
+    take_back_tick(officer, "Ada")
     ada = occupant(officer, "Ada")
     expect ada.status() is :seen
     expect ada.sightings.map(it => it.stamp.withdrawn_by else "nobody") == ["ann", "nobody"]
@@ -93,9 +60,9 @@ test "a warden takes back only their own tick, and the other's still counts" {
 
 test "a drill isn't ended on the strength of a tick that has been taken back" {
   play(() => {
-    (officer, ann, _) = sound_alarm()
+    (officer, ann, _) = five_person_drill()
     for name in ["Ada", "Bea", "Cal", "Dan", "Eve"] { see(ann, name) }
-    take_back_first_tick(ann, "Cal")
+    take_back_tick(ann, "Cal")
     expect officer.send(Server.drills.finish(1, [])) fails e
       and e.message.contains("Cal is now unaccounted for")
     see(ann, "Cal")
@@ -105,7 +72,7 @@ test "a drill isn't ended on the strength of a tick that has been taken back" {
 
 test "a tick that races the end of its drill is in the saved totals, or else is refused" {
   play(() => {
-    (officer, ann, _) = sound_alarm()
+    (officer, ann, _) = five_person_drill()
     everyone = current_roll(officer).people.map(it => it.id)
     replies = simulate(only: [], () => tasks.map_index(2, i => {
       if i == 0 {
@@ -124,7 +91,7 @@ test "a tick that races the end of its drill is in the saved totals, or else is 
 
 test "of ending a drill and taking back someone's only tick at once, just one succeeds" {
   play(() => {
-    (officer, ann, _) = sound_alarm()
+    (officer, ann, _) = five_person_drill()
     see(ann, "Ada")
     ada = occupant(ann, "Ada")
     others = current_roll(officer).people.map(it => it.id).filter(id => id != ada.id)
@@ -143,7 +110,7 @@ test "of ending a drill and taking back someone's only tick at once, just one su
 
 test "a stranger, a made-up person and a made-up place are refused" {
   play(() => {
-    (_, ann, _) = sound_alarm()
+    (_, ann, _) = five_person_drill()
     ada = occupant(ann, "Ada").id
     expect anonymous().send(Server.sightings.tick(1, ada, "Green", nothing_heard)) fails e
       and e.kind is :signed_out
@@ -159,7 +126,7 @@ test "a stranger, a made-up person and a made-up place are refused" {
 
 test "a tick can't claim to have heard made-up hearsay, or someone else's" {
   play(() => {
-    (_, ann, bo) = sound_alarm()
+    (_, ann, bo) = five_person_drill()
     hear(bo, "Bea", :inside)
     heard = each(Heard { last_id: "z" }, occupant(ann, "Bea").heard())
     expect ann.send(Server.sightings.tick(1, occupant(ann, "Ada").id, "Green", heard)) fails e
@@ -169,7 +136,7 @@ test "a tick can't claim to have heard made-up hearsay, or someone else's" {
 
 test "a tick that races word that they're inside never clears it" {
   play(() => {
-    (officer, ann, bo) = sound_alarm()
+    (officer, ann, bo) = five_person_drill()
     ada = occupant(ann, "Ada")
     simulate(only: [], () => {
       _ = tasks.map_index(2, i => {
@@ -190,7 +157,7 @@ test "a tick that races word that they're inside never clears it" {
 
 test "a tick is saved once through crashes and lost replies, and outlasts a restart" {
   play(() => {
-    (officer, ann, _) = sound_alarm()
+    (officer, ann, _) = five_person_drill()
     ticking = Server.sightings.tick(1, occupant(ann, "Ada").id, "Green", nothing_heard)
     same_call = ann.with_header("idempotency-key", "first-tick")
     _ = simulate(() => same_call.post_call(ticking))
@@ -210,9 +177,9 @@ fn press_ada(warden: TestClient, press_number: u64) {
 
 test "a press that comes again changes nothing, even after a restart or once it's taken back" {
   play(() => {
-    (officer, ann, _) = sound_alarm()
+    (officer, ann, _) = five_person_drill()
     press_ada(ann, 1)
-    if each(false, true) { take_back_first_tick(officer, "Ada") }
+    if each(false, true) { take_back_tick(officer, "Ada") }
     before = occupant(officer, "Ada").sightings
     wait(1m)
     kill()
@@ -224,7 +191,7 @@ test "a press that comes again changes nothing, even after a restart or once it'
 
 test "copies of one press that arrive at once save one tick" {
   play(() => {
-    (officer, ann, _) = sound_alarm()
+    (officer, ann, _) = five_person_drill()
     simulate(only: [], () => { _ = tasks.map_index(3, _ => press_ada(ann, 1)) })
     expect occupant(officer, "Ada").sightings.size == 1
   })
@@ -232,7 +199,7 @@ test "copies of one press that arrive at once save one tick" {
 
 test "another press is another tick, and so is another warden's with the same id" {
   play(() => {
-    (officer, ann, bo) = sound_alarm()
+    (officer, ann, bo) = five_person_drill()
     press_ada(ann, 1)
     press_ada(ann, 2)
     press_ada(bo, 1)
@@ -242,7 +209,7 @@ test "another press is another tick, and so is another warden's with the same id
 
 test "a press that comes again after its drill is refused, but isn't said to be unrecorded" {
   play(() => {
-    (officer, ann, _) = sound_alarm()
+    (officer, ann, _) = five_person_drill()
     ticking = Server.sightings.tick(1, occupant(ann, "Ada").id, "Green", nothing_heard, uuid.nil)
     ann.send(ticking)
     end_drill(officer)
@@ -254,7 +221,7 @@ test "a press that comes again after its drill is refused, but isn't said to be 
 test "a replacement is added unless its own warden's tick already says the same" {
   (is_by_ann, point, has_heard) = (each(true, false), each("Green", "Car park"), each(false, true))
   play(() => {
-    (officer, ann, bo) = sound_alarm()
+    (officer, ann, bo) = five_person_drill()
     press_ada(if is_by_ann { ann } else { bo }, 1)
     hear(bo, "Ada", :inside)
     ada = occupant(ann, "Ada")

@@ -1,10 +1,11 @@
 import test_tabs { css }
 import server/scenarios
-import ./drills { current_roll, occupant, start_drill }
 import ./employees { cells }
 import ./main { play }
 import ./helpers/accounts { invited, signed_in }
 import ./helpers/offices { add_floor, five_person_office, hire, two_person_office }
+import ./helpers/roll_calls { current_roll, occupant }
+import ./helpers/running_drills { start_drill }
 
 with scenarios
 

@@ -1,7 +1,7 @@
 // These tests break each rule in `State.rules` on purpose. The mutations never do, so nothing else
 // would notice if a rule were weakened or removed.
-import ../share/absence { away }
 import ../share/floor { Floor }
+import ../share/helpers { away }
 import ../share/occupant { Heard }
 import ../share/story { Whereabouts }
 import ../share/tally { Tally }

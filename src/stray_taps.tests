@@ -2,12 +2,11 @@
 import test_server
 import test_tabs { BoundingBox, BrowserTab, css, open_blank_tab }
 import server/scenarios { TestClient, wait }
-import ./drills { current_roll, occupant }
-import ./hearsay { hear }
 import ./main { play }
-import ./sightings { see }
-import ./unsent_ticks { alarm_for, bar, lose_signal }
+import ./unsent_ticks { bar, lose_signal }
 import ./helpers/accounts { invited }
+import ./helpers/roll_calls { current_roll, hear, occupant, see }
+import ./helpers/running_drills { ground_floor_drill }
 
 with scenarios, test_tabs
 
@@ -71,7 +70,7 @@ fn is_on_a_button(phone: BrowserTab, spot: Spot) -> Bool {
 
 test "a second tap on Record as hearsay ticks nobody" {
   play(() => {
-    (olga, ann, _) = alarm_for(numbered(40))
+    (olga, ann, _) = ground_floor_drill(numbered(40))
     phone = phone_of(ann)
     phone.tap("More about P0004")
     phone.tap("Still inside")
@@ -92,7 +91,7 @@ test "a second tap on Record as hearsay ticks nobody" {
 
 test "a second tap on an assembly point ticks nobody" {
   play(() => {
-    olga = alarm_for(numbered(40)).0
+    olga = ground_floor_drill(numbered(40)).0
     phone = phone_of(invited("cy"))
     spot = right_end(phone.bounding_box("Quay"), 0.9)
     phone.set_network(:late_reply(1s))
@@ -107,7 +106,7 @@ test "a second tap on an assembly point ticks nobody" {
 
 test "a second tap on a record's Close ticks nobody" {
   play(() => {
-    (olga, ann, _) = alarm_for(numbered(40))
+    (olga, ann, _) = ground_floor_drill(numbered(40))
     phone = phone_of(ann)
     scroll(phone, 600.0)
     phone.tap("More about P0008")
@@ -122,7 +121,7 @@ test "a second tap on a record's Close ticks nobody" {
 
 test "a tap on Discard, as the bar goes by itself, ticks nobody" {
   play(() => {
-    (olga, ann, _) = alarm_for(numbered(40))
+    (olga, ann, _) = ground_floor_drill(numbered(40))
     phone = phone_of(ann)
     lose_signal(phone, :replies_lost)
     phone.tap("I see P0000")
@@ -147,7 +146,7 @@ test "a tap on Discard, as the bar goes by itself, ticks nobody" {
 test "a tap as a hidden person comes back ticks nobody, even if the finger lifts late" {
   held_for = each(0s, 0.2s)
   play(() => {
-    (olga, ann, bo) = alarm_for(numbered(40))
+    (olga, ann, bo) = ground_floor_drill(numbered(40))
     see(bo, "P0000")
     phone = phone_of(ann)
     phone.tap("Hide 1 seen")
@@ -170,7 +169,7 @@ test "a tap as a hidden person comes back ticks nobody, even if the finger lifts
 
 test "a warden's own ticking, scrolling and searching hold up no tick, and nor does another's" {
   play(() => {
-    (olga, ann, bo) = alarm_for(numbered(40))
+    (olga, ann, bo) = ground_floor_drill(numbered(40))
     phone = phone_of(ann)
     for name in ["P0000", "P0001", "P0002"] {
       tap_at(phone, here(phone, name))

@@ -2,9 +2,10 @@
 import test_tabs { BrowserTab, css }
 import server/scenarios { wait }
 import ../share/tally { Tally }
-import ./drills { current_roll }
 import ./main { play }
-import ./unsent_ticks { alarm_for, bar, crowd }
+import ./unsent_ticks { bar, crowd }
+import ./helpers/roll_calls { current_roll }
+import ./helpers/running_drills { ground_floor_drill }
 
 with scenarios, test_tabs
 
@@ -14,7 +15,7 @@ test "with 40 of 100 unsent, the bar is small, stays in view and puts nothing ou
   set_time_limit(3m)
   names = crowd(100)
   play(() => {
-    (olga, ann, _) = alarm_for(names)
+    (olga, ann, _) = ground_floor_drill(names)
     phone = ann.open_tab("/")
     phone.resize(390, 800)
     phone.set_network(:offline)
@@ -41,7 +42,7 @@ test "with 40 of 100 unsent, the bar is small, stays in view and puts nothing ou
 test "no row moves as the bar comes and goes, and it leaves an officer's links clear" {
   (width, distance) = each((320, 0.0), (390, 20000.0), (768, 20000.0))
   play(() => {
-    phone = alarm_for(crowd(12)).0.open_tab("/roll-call")
+    phone = ground_floor_drill(crowd(12)).0.open_tab("/roll-call")
     phone.resize(width, 800)
     phone.click("Green")
     scroll(phone, distance)

@@ -6,8 +6,9 @@ import server/scenarios { TestClient, becomes_true, wait }
 import ../site/src/screen { Screen }
 import ./main { Unmeasured, play }
 import ./people
-import ./unsent_ticks { alarm_for, bar, four, not_sent, tick_counts }
+import ./unsent_ticks { bar, four, not_sent, tick_counts }
 import ./helpers/accounts { account_id, sign_in_by_form }
+import ./helpers/running_drills { ground_floor_drill }
 
 with scenarios, test_tabs, Screen = Unmeasured {}
 
@@ -47,7 +48,7 @@ fn sign_in_again(olga: TestClient, phone: BrowserTab) {
 test "no tick is lost unawares, shown before it's saved, or saved twice" (steps: Steps) {
   set_time_limit(3m)
   play(() => {
-    (olga, ann, _) = alarm_for(four)
+    (olga, ann, _) = ground_floor_drill(four)
     phone = ann.open_tab("/")
 
     // Whom she has ticked and not discarded. A discarded tick may have been saved, so each fresh

@@ -4,30 +4,19 @@ import test_tabs { BrowserTab, css, role }
 import server/scenarios { TestClient, wait }
 import ../share/tally { Tally }
 import ../site/src/screen { Screen }
-import ./drills { current_roll, end_drill, occupant, start_drill }
-import ./hearsay { hear }
 import ./main { Unmeasured, play }
-import ./sightings { see, take_back_first_tick }
 import ./stray_taps { numbered }
-import ./helpers/accounts { end_session, invited, sign_in_by_form }
-import ./helpers/offices { ground_floor_office }
+import ./helpers/accounts { end_session, sign_in_by_form }
+import ./helpers/roll_calls { current_roll, hear, occupant, see, take_back_tick }
+import ./helpers/running_drills { end_drill, ground_floor_drill, start_drill }
 
 with scenarios, test_tabs, Screen = Unmeasured {}
-
-// Starts a drill with Ann at Green and Bo at Quay. Returns the officer, Ann and Bo.
-pub fn alarm_for(names: [Text]) -> (TestClient, TestClient, TestClient) {
-  (olga, ann, bo) = (ground_floor_office(names), invited("ann"), invited("bo"))
-  start_drill(olga)
-  ann.send(Server.sightings.take_post(1, "Green"))
-  bo.send(Server.sightings.take_post(1, "Quay"))
-  (olga, ann, bo)
-}
 
 pub const four: List<Text> = ["Ada", "Ben", "Cy", "Dee"]
 
 // Ann loses her signal, and her ticks of Ada, Ben and Cy give up. Returns her phone in her place.
 pub fn three_give_up() -> (TestClient, BrowserTab, TestClient) {
-  (olga, ann, bo) = alarm_for(four)
+  (olga, ann, bo) = ground_floor_drill(four)
   phone = ann.open_tab("/")
   phone.set_network(:offline)
   for name in four[..3] { phone.click("I see {name}") }
@@ -116,7 +105,7 @@ test "a tick that's sent again is kept beside another warden's, which came first
 
 test "a tick that was saved with no reply is still one tick, with its first time" {
   play(() => {
-    (olga, ann, _) = alarm_for(four)
+    (olga, ann, _) = ground_floor_drill(four)
     phone = ann.open_tab("/")
     lose_signal(phone, :replies_lost)
     phone.click("I see Ada")
@@ -137,7 +126,7 @@ test "a tick that was saved with no reply is still one tick, with its first time
 
 test "an officer's unsent tick outlasts a look at the board" {
   play(() => {
-    olga = alarm_for(four).0
+    olga = ground_floor_drill(four).0
     phone = olga.open_tab("/roll-call")
     phone.click("Green")
     phone.set_network(:offline)
@@ -157,7 +146,7 @@ test "an officer's unsent tick outlasts a look at the board" {
 
 test "a tick is retried for 30 seconds before it gives up" {
   play(() => {
-    (olga, ann, _) = alarm_for(four)
+    (olga, ann, _) = ground_floor_drill(four)
     phone = ann.open_tab("/")
     lose_signal(phone, each(:offline, :requests_lost))
     phone.click("I see Ada")
@@ -177,7 +166,7 @@ test "a tick is retried for 30 seconds before it gives up" {
 
 test "a tick whose row a search has hidden joins the bar, with no notice" {
   play(() => {
-    phone = alarm_for(four).1.open_tab("/")
+    phone = ground_floor_drill(four).1.open_tab("/")
     phone.set_network(:offline)
     for name in four {
       phone.type("Find someone", name)
@@ -192,7 +181,7 @@ test "a tick whose row a search has hidden joins the bar, with no notice" {
 test "after any kind of outage, one press sends them all" {
   outage: Outage = each(:offline, :requests_lost, :replies_lost)
   play(() => {
-    (olga, ann, _) = alarm_for(four)
+    (olga, ann, _) = ground_floor_drill(four)
     phone = ann.open_tab("/")
     lose_signal(phone, outage)
     for name in four {
@@ -234,7 +223,7 @@ pub fn crowd(size: Int) -> List<Text> { List.filled_by(size, i => "Person {i.zer
 test "on a slow signal, ticks that wait over 30 seconds for their turn are still sent" {
   names = crowd(40)
   play(() => {
-    (olga, ann, _) = alarm_for(names)
+    (olga, ann, _) = ground_floor_drill(names)
     phone = ann.open_tab("/")
     phone.set_network(:offline)
     for name in names { phone.click("I see {name}") }
@@ -252,7 +241,7 @@ test "on a slow signal, ticks that wait over 30 seconds for their turn are still
 
 test "a row goes from Sending to Ticked, and never offers its button in between" {
   play(() => {
-    phone = alarm_for(four).1.open_tab("/")
+    phone = ground_floor_drill(four).1.open_tab("/")
     phone.set_network(each(:late_request(1s), :late_reply(1s), :lost_reply(2)))
     phone.click("I see Ada")
     always(() => phone.count(role(:button, "I see Ada")) == 0, () => wait(10s))
@@ -281,7 +270,7 @@ test "a row's own button replaces its unsent tick, and Discard forgets the rest 
 test "a row's second tick that gives up too is one unsent tick" {
   outage: Outage = each(:offline, :requests_lost)
   play(() => {
-    (olga, ann, _) = alarm_for(four)
+    (olga, ann, _) = ground_floor_drill(four)
     phone = ann.open_tab("/")
     lose_signal(phone, outage)
     for _ in 0..2 {
@@ -338,7 +327,7 @@ test "unsent ticks outlast their drill, never count toward the next, and get one
 test "a refusal names up to five people, and counts any more" {
   (count, who) = each((6, "6 ticks"), (5, "P0000, P0001, P0002, P0003, and P0004"))
   play(() => {
-    (olga, ann, _) = alarm_for(numbered(40))
+    (olga, ann, _) = ground_floor_drill(numbered(40))
     phone = ann.open_tab("/")
     phone.set_network(:offline)
     for name in numbered(count) { phone.click("I see {name}") }
@@ -356,7 +345,7 @@ test "a refusal names up to five people, and counts any more" {
 
 test "unsent ticks outlast a session that ends, and can be sent after signing in again" {
   play(() => {
-    (olga, ann, _) = alarm_for(four)
+    (olga, ann, _) = ground_floor_drill(four)
     phone = ann.open_tab("/")
     phone.set_network(:offline)
     phone.click("I see Ada")
@@ -374,7 +363,7 @@ test "unsent ticks outlast a session that ends, and can be sent after signing in
 
 // Ann's tick of Ada is saved, but she hears nothing, and it gives up.
 fn saved_with_no_reply() -> (TestClient, BrowserTab) {
-  (olga, ann, _) = alarm_for(four)
+  (olga, ann, _) = ground_floor_drill(four)
   phone = ann.open_tab("/")
   lose_signal(phone, :replies_lost)
   phone.click("I see Ada")
@@ -387,7 +376,7 @@ test "a tick that had arrived leaves the bar once the list shows it, even as tak
   is_taken_back = each(false, true)
   play(() => {
     (olga, phone) = saved_with_no_reply()
-    if is_taken_back { take_back_first_tick(olga, "Ada") }
+    if is_taken_back { take_back_tick(olga, "Ada") }
     always(
       () => phone.count(css("li:has(.ticked):has(.not-sent)")) == 0,
       () => {
@@ -403,7 +392,7 @@ test "a tick that had arrived leaves the bar once the list shows it, even as tak
 
 test "a tick from the same account's other phone doesn't stand in for an unsent one" {
   play(() => {
-    ann = alarm_for(four).1
+    ann = ground_floor_drill(four).1
     (phone, second_phone) = (ann.open_tab("/"), ann.open_tab("/", browser: "second"))
     phone.set_network(:offline)
     phone.click("I see Ada")
@@ -418,7 +407,7 @@ test "a tick from the same account's other phone doesn't stand in for an unsent 
 
 test "a tick whose requests were lost isn't sent by itself when the signal comes back" {
   play(() => {
-    (olga, ann, _) = alarm_for(four)
+    (olga, ann, _) = ground_floor_drill(four)
     phone = ann.open_tab("/")
     lose_signal(phone, :requests_lost)
     for name in ["Ada", "Ben"] { phone.click("I see {name}") }
@@ -434,7 +423,7 @@ test "replacing a tick that had arrived adds another only if the first was taken
   (is_taken_back, gives_up_too) = (each(false, true), each(false, true))
   play(() => {
     (olga, phone) = saved_with_no_reply()
-    if is_taken_back { take_back_first_tick(olga, "Ada") }
+    if is_taken_back { take_back_tick(olga, "Ada") }
     phone.click("I see Ada")
     if gives_up_too { wait(35s) }
     phone.set_network(:ok)
@@ -466,7 +455,7 @@ test "a tick that had arrived doesn't stop Send again from sending someone else'
 
 test "an unsent tick outlasts following a link while there's still no signal" {
   play(() => {
-    olga = alarm_for(four).0
+    olga = ground_floor_drill(four).0
     phone = olga.open_tab("/roll-call")
     phone.click("Green")
     lose_signal(phone, each(:offline, :requests_lost))
