@@ -2,8 +2,6 @@
 import test_tabs { BrowserTab, css }
 import server/scenarios { wait }
 import ../share/helpers { away }
-import ./away_screen { open_in_zone }
-import ./employees { cells }
 import ./main { play }
 import ./sightings
 import ./helpers/accounts { invited }
@@ -11,6 +9,7 @@ import ./helpers/away_entries { fridays_rows, list_away, paste }
 import ./helpers/offices { friday_office, set_clock }
 import ./helpers/roll_calls { hear, reported, see, take_back_hearsay }
 import ./helpers/running_drills { end_drill, friday_drill_with_two_away, start_with_list }
+import ./helpers/tabs { cells, open_in_zone }
 
 with scenarios, test_tabs
 

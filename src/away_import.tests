@@ -1,10 +1,10 @@
 import test_tabs { css }
 import server/scenarios { TestClient }
 import ../share/helpers { away }
-import ./employees { cells }
 import ./main { play }
 import ./helpers/away_entries { entries, fridays_rows, listed_names, paste }
 import ./helpers/offices { employee, friday_office, hire, hire_second_ada }
+import ./helpers/tabs { cells }
 
 with scenarios
 

@@ -2,12 +2,12 @@
 import test_tabs { BrowserTab, css, open_blank_tab, role }
 import server/scenarios { TestClient, wait }
 import ../share/helpers { away }
-import ./employees { cells }
 import ./main { play }
 import ./staff_import
 import ./helpers/accounts { invited }
 import ./helpers/away_entries { list_away }
 import ./helpers/offices { employee, friday_office, hire, hire_second_ada, set_clock }
+import ./helpers/tabs { cells, open_in_zone }
 
 with scenarios, test_tabs
 
@@ -91,11 +91,6 @@ test "an open screen moves on to the next day at the browser's midnight" {
     wait(35s)
     expect names(tab) == ["Ben Today", "Cy Today"] and tab.is_visible("2 people are away today.")
   })
-}
-
-pub fn open_in_zone(client: TestClient, zone: Str, address: Str) -> BrowserTab {
-  open_blank_tab(browser: zone).set_time_zone(zone)
-  client.open_tab(address, browser: zone)
 }
 
 test "a warden is refused the screen" {

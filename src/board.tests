@@ -3,12 +3,12 @@ import test_tabs { BrowserTab, css }
 import server/scenarios { becomes_true, move_clock, wait }
 import ./drills
 import ./main { play }
+import ./sightings
 import ./visitors
 import ./helpers/accounts { invited }
 import ./helpers/offices { add_floor, five_person_office, hire }
 import ./helpers/roll_calls { current_roll, hear, occupant, see, take_back_tick }
 import ./helpers/running_drills { end_drill, five_person_drill, start_drill }
-import ./sightings
 
 with scenarios, test_tabs
 

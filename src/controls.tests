@@ -1,18 +1,18 @@
 // Presses every link and button, each on a fresh server. It reads them off the screen, so a new one
 // is tried with no change here. A new screen, dialog or menu needs a Stage.
-import test_server
 import test_tabs { BrowserTab, Role, css, open_tab, role }
 import server/scenarios { wait }
 import ../share/helpers { away }
 import ../site/src/screen { Screen }
-import ./main { Unmeasured, play }
+import ./main { play }
 import ./people
-import ./unsent_ticks { three_give_up }
 import ./helpers/accounts { account_id, invited, signed_in }
 import ./helpers/away_entries { list_away }
 import ./helpers/offices { five_person_office, friday_office }
 import ./helpers/roll_calls { hear, see }
 import ./helpers/running_drills { ended_five_person_drill, five_person_drill }
+import ./helpers/signal { set_signal, three_give_up }
+import ./helpers/tabs { Unmeasured }
 
 with scenarios, test_tabs, Screen = Unmeasured {}
 
@@ -180,7 +180,7 @@ test "a slow save closes its own dialog, and never one that was opened afterward
     (tab, save) = (open_in(stage.setting, stage.address), css("dialog .primary"))
     tab.click(stage.opener)
     fill_dialog(tab, "Flo")
-    tab.set_network(:lost_reply(test_server.every_time), only: "/_calls/")
+    set_signal(tab, :replies_lost)
     tab.click(save)
     wait(35s)  // For the first 30 seconds, a form's own Cancel does nothing.
     if is_reopened {

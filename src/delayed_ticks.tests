@@ -4,10 +4,11 @@ import test_tabs { css }
 import server/scenarios { TestClient, becomes_true, wait }
 import ../site/src/screen { Screen }
 import ./drills
-import ./main { Unmeasured, play }
+import ./main { play }
 import ./sightings
 import ./helpers/roll_calls { hear, occupant, see, take_back_hearsay, take_back_tick }
 import ./helpers/running_drills { two_person_drill }
+import ./helpers/tabs { Unmeasured }
 
 with scenarios, test_tabs, Screen = Unmeasured {}
 

@@ -2,10 +2,10 @@
 import csv
 import test_tabs { BrowserTab, css }
 import server/scenarios { wait }
-import ./employees { cells }
 import ./main { play }
 import ./helpers/roll_calls { hear, see }
 import ./helpers/running_drills { end_drill, five_person_drill, two_person_drill }
+import ./helpers/tabs { cells }
 
 with scenarios, test_tabs
 

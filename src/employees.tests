@@ -4,6 +4,7 @@ import ./floors
 import ./main { play }
 import ./helpers/accounts { signed_in }
 import ./helpers/offices { add_floor, hire }
+import ./helpers/tabs { cells }
 
 test "floors are listed from the top, and only an empty one can be removed"
     with scenarios, test_tabs {
@@ -104,9 +105,4 @@ test "several people are removed at once" with scenarios, test_tabs {
     tab.click("Remove")
     expect cells(tab, "tbody td") == ["Bea", "Sales", "Ground"]
   })
-}
-
-// The texts of the cells that have any.
-pub fn cells(tab: BrowserTab, selector: Str) -> List<Text> {
-  tab.texts(css(selector)).filter(text => not text.is_empty())
 }

@@ -3,19 +3,14 @@ import test_tabs { BrowserTab, css, role }
 import server/scenarios { TestClient, wait }
 import ./main { play }
 import ./sightings
-import ./stray_taps { numbered, phone_of }
-import ./unsent_ticks { bar }
 import ./helpers/accounts { end_session, sign_in_by_form }
-import ./helpers/roll_calls { current_roll }
+import ./helpers/offices { numbered }
+import ./helpers/roll_calls { current_roll, saved_ticks }
 import ./helpers/running_drills { ground_floor_drill }
+import ./helpers/signal { bar }
+import ./helpers/tabs { phone_of }
 
 with scenarios, test_tabs
-
-fn saved_ticks(officer: TestClient) -> List<Text> {
-  current_roll(officer).people.flat_map(person => {
-    person.sightings.map(it => "{person.name}: {it.stamp.warden} at {it.point}")
-  })
-}
 
 // Returns the officer, and Ann's phone.
 fn twelve_meet_an_ended_session() -> (TestClient, BrowserTab) {
@@ -42,7 +37,9 @@ test "they leave the sign-in form clear, and are unsent once she has signed in a
     expect bar(phone) == "12 ticks weren't sent" and phone.count(role(:alert)) == 0
     phone.click("Send again")
     wait(5s)
-    expect saved_ticks(olga) == numbered(12).map(name => "{name}: ann at Green")
+    expect saved_ticks(olga) == numbered(12)
+    ticks = current_roll(olga).people.flat_map(it => it.sightings)
+    expect ticks.all(it => it.stamp.warden == "ann" and it.point == "Green")
   })
 }
 

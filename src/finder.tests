@@ -3,9 +3,10 @@ import test_tabs { BrowserTab, css }
 import server/scenarios
 import ./main { play }
 import ./sightings
-import ./stray_taps { numbered, phone_of, scroll }
+import ./helpers/offices { numbered }
 import ./helpers/roll_calls { see }
 import ./helpers/running_drills { ground_floor_drill }
+import ./helpers/tabs { phone_of, scroll }
 
 with scenarios, test_tabs
 

@@ -1,7 +1,6 @@
 // Scenes run the real main on a simulated network, disk and clock. Their other helpers are in
 // helpers/, and these are here because no other file can name `main`.
 import server/scenarios
-import ../site/src/screen { Screen }
 import ./helpers/accounts { invited, signed_in }  // so that stet eval has them
 
 // Starts the server with a mail relay, and runs a scene.
@@ -14,12 +13,4 @@ pub fn play(scene: fn()) {
 pub fn play_with(take given: List<Text>, scene: fn()) {
   given += ["ADMIN_EMAIL=admin@example.com", "ADMIN_PASSWORD=a-password"]
   scenarios.run(main, settings: given, scene)
-}
-
-// Measuring a warden's list moves a scene to Chromium, which is ten times slower. With this in its
-// place no "Here" ever waits, so it's for files with many scenes that don't look at the layout.
-pub data Unmeasured {}
-
-pub Unmeasured is Screen {
-  fn watch(self) {}
 }

@@ -8,7 +8,7 @@ import ./points
 import ./sightings
 import ./staff_import
 import ./helpers/accounts { signed_in }
-import ./helpers/offices { add_floor, hire }
+import ./helpers/offices { add_floor, hire, numbered, numbered_name }
 import ./helpers/roll_calls { current_roll, hear, occupant, see }
 import ./helpers/running_drills { end_drill, start_drill }
 
@@ -83,14 +83,12 @@ test "a printout leaves out only the hearsay that was taken back" {
   })
 }
 
-fn person_on(level: Int) -> Text { "Person {level.zero_pad(3)}" }
-
-// Starts a drill in a building that has one person on each floor.
+// Starts a drill in a building that has one person on each floor, who is named after its level.
 fn tower(floor_count: Int) -> TestClient {
   officer = signed_in("admin")
   officer.send(Server.points.add("Green"))
   for level in 0..floor_count {
-    _ = hire(officer, person_on(level), add_floor(officer, "Floor {level}", level))
+    _ = hire(officer, numbered_name(level), add_floor(officer, "Floor {level}", level))
   }
 
   start_drill(officer)
@@ -101,7 +99,7 @@ fn tower(floor_count: Int) -> TestClient {
 test "a printout has the times of all 30 floors" {
   play(() => {
     officer = tower(30)
-    for level in 1..30 { see(officer, person_on(level)) }
+    for level in 1..30 { see(officer, numbered_name(level)) }
     end_drill(officer)
     paper = print_report(officer)
     expect floor_rows(paper) == List.filled_by(30, i => "Floor {29 - i}")
@@ -113,13 +111,13 @@ test "a printout names all 30 people who are in doubt, and marks each floor" {
   play(() => {
     officer = tower(30)
     for level in 0..30 {
-      see(officer, person_on(level))
-      hear(officer, person_on(level), :inside)
+      see(officer, numbered_name(level))
+      hear(officer, numbered_name(level), :inside)
     }
 
     end_drill(officer)
     paper = print_report(officer)
-    expect paper.texts(css(".doubts strong")) == List.filled_by(30, person_on)
+    expect paper.texts(css(".doubts strong")) == numbered(30)
     expect paper.texts(css(".floor-times td")).count(it => it.ends_with("(in doubt)")) == 30
   })
 }
@@ -141,7 +139,7 @@ fn Screen.arrange(self, tab: BrowserTab) {
   }
 
   if @is_narrow { tab.resize(390, 800) }
-  if @has_record_open { tab.click(css(".person", showing: person_on(0))) }
+  if @has_record_open { tab.click(css(".person", showing: numbered_name(0))) }
 }
 
 // People come out from the ground up. Each story has its own number as its note.
@@ -166,12 +164,12 @@ fn check_printout(floor_count: FloorCount, stories_each: StoryCount, screen: Scr
   tab.set_printing(true)
 
   var floors: List<Text> = List.filled_by(floor_count, level => "Floor {level}")
-  var subjects = List.filled_by(story_count, i => person_on(i / stories_each))
+  var subjects = List.filled_by(story_count, i => numbered_name(i / stories_each))
   if screen.is_sorted { subjects.reverse() } else { floors.reverse() }
   expect floor_rows(tab) == floors
   expect hearsay_rows(tab) == subjects
   expect tab.texts(css(".hearsay-review q")).sorted() == notes
-  expect tab.texts(css(".person .name")) == List.filled_by(floor_count, person_on).reversed()
+  expect tab.texts(css(".person .name")) == numbered(floor_count).reversed()
 
   // A dialog would be printed over every sheet.
   expect tab.texts(css("main nav, main select, dialog")).is_empty()

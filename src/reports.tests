@@ -1,6 +1,5 @@
 import test_tabs { css }
 import server/scenarios { TestClient, kill, start, wait }
-import ./employees { cells }
 import ./hearsay
 import ./main { play }
 import ./helpers/offices { five_person_office }
@@ -8,6 +7,7 @@ import ./helpers/roll_calls { hear, occupant, see }
 import ./helpers/running_drills {
   end_drill, ended_five_person_drill, five_person_drill, start_drill,
 }
+import ./helpers/tabs { cells }
 
 with scenarios, test_tabs
 

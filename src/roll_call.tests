@@ -2,12 +2,13 @@
 import test_tabs { BrowserTab, css }
 import server/scenarios { becomes_true, wait }
 import ../site/src/screen { Screen }
-import ./main { Unmeasured, play }
+import ./main { play }
+import ./sightings
 import ./helpers/accounts { end_session, invited, sign_in_by_form }
 import ./helpers/offices { five_person_office }
 import ./helpers/roll_calls { hear, occupant, see, take_back_tick }
 import ./helpers/running_drills { end_drill, five_person_drill, start_drill }
-import ./sightings
+import ./helpers/tabs { Unmeasured }
 
 with scenarios, test_tabs, Screen = Unmeasured {}
 

@@ -3,11 +3,12 @@
 import test_tabs { BoundingBox, BrowserTab, css }
 import server/scenarios { TestClient, becomes_true, wait }
 import ./main { play }
-import ./stray_taps { middle, numbered, phone_of, scroll, tap_at, wait_until }
 import ./visitors
 import ./helpers/accounts { end_session, sign_in_by_form }
+import ./helpers/offices { numbered }
 import ./helpers/roll_calls { hear, see, take_back_tick }
 import ./helpers/running_drills { end_drill, ground_floor_drill, start_drill }
+import ./helpers/tabs { middle, phone_of, scroll, tap_at, wait_until }
 
 with scenarios, test_tabs
 

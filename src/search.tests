@@ -2,11 +2,12 @@
 import test_tabs { BrowserTab, css }
 import server/scenarios { TestClient }
 import ../site/src/screen { Screen }
-import ./main { Unmeasured, play }
+import ./main { play }
 import ./points
 import ./helpers/accounts { invited, signed_in }
 import ./helpers/offices { add_floor, hire }
 import ./helpers/running_drills { start_drill }
+import ./helpers/tabs { Unmeasured }
 
 with scenarios, test_tabs, Screen = Unmeasured {}
 

@@ -1,11 +1,11 @@
 import test_tabs { css }
 import server/scenarios
-import ./employees { cells }
 import ./main { play }
 import ./helpers/accounts { invited, signed_in }
 import ./helpers/offices { add_floor, five_person_office, hire, two_person_office }
 import ./helpers/roll_calls { current_roll, occupant }
 import ./helpers/running_drills { start_drill }
+import ./helpers/tabs { cells }
 
 with scenarios
 

@@ -1,66 +1,24 @@
 // Taps that land on a "Here" just after the screen has changed. These scenes run in Chromium.
+// Each waits for two seconds before it reads the ticks, in case one is still on its way.
 import test_server
 import test_tabs { BoundingBox, BrowserTab, css, open_blank_tab }
 import server/scenarios { TestClient, wait }
 import ./main { play }
-import ./unsent_ticks { bar, lose_signal }
 import ./helpers/accounts { invited }
-import ./helpers/roll_calls { current_roll, hear, occupant, see }
+import ./helpers/offices { numbered }
+import ./helpers/roll_calls { hear, occupant, saved_ticks, see }
 import ./helpers/running_drills { ground_floor_drill }
+import ./helpers/signal { bar, set_signal }
+import ./helpers/tabs { Spot, middle, phone_of, scroll, tap_at, touch, wait_until }
 
 with scenarios, test_tabs
-
-pub fn numbered(size: Int) -> List<Text> { List.filled_by(size, i => "P{i.zero_pad(4)}") }
-
-// Opens the roll call on a touch screen, and gives its warden a moment to look at it.
-pub fn phone_of(warden: TestClient, width: Int = 390, height: Int = 800) -> BrowserTab {
-  open_blank_tab(browser: "phone").add_touch_screen()
-  phone = warden.open_tab("/roll-call", browser: "phone")
-  phone.resize(width, height)
-  wait(2s)
-  phone
-}
-
-pub fn scroll(phone: BrowserTab, distance: F64) { phone.scroll_by(css("html"), 0.0, distance) }
-
-// `becomes_true` can overshoot by a good part of the second that these scenes are about.
-pub fn wait_until(condition: fn() -> Bool) {
-  deadline = Clock.now() + 10s
-  while not condition() {
-    expect Clock.now() < deadline
-    wait(25ms)
-  }
-}
-
-pub data Spot { x: F64, y: F64 }
-
-pub fn middle(box: BoundingBox) -> Spot {
-  Spot { x: box.x + box.width / 2.0, y: box.y + box.height / 2.0 }
-}
 
 // `down` goes from 0 at its top to 1 at its foot.
 fn right_end(box: BoundingBox, down: F64) -> Spot {
   Spot { x: box.x + box.width - 20.0, y: box.y + box.height * down }
 }
 
-fn touch(phone: BrowserTab, spot: Spot) {
-  page = phone.bounding_box(css("html"))
-  phone.finger_down(css("html"), spot.x - page.x, spot.y - page.y)
-}
-
-// Unlike `tap`, this takes whatever is there, and doesn't wait for it to be ready.
-pub fn tap_at(phone: BrowserTab, spot: Spot) {
-  touch(phone, spot)
-  phone.finger_up()
-}
-
 fn here(phone: BrowserTab, name: Str) -> Spot { middle(phone.bounding_box("I see {name}")) }
-
-// A name for each tick, once any that's on its way has arrived.
-fn ticks(officer: TestClient) -> List<Text> {
-  wait(2s)
-  current_roll(officer).people.flat_map(person => person.sightings.map(_ => Text(person.name)))
-}
 
 // Otherwise a scene would pass because its tap had missed.
 fn is_on_a_button(phone: BrowserTab, spot: Spot) -> Bool {
@@ -82,10 +40,12 @@ test "a second tap on Record as hearsay ticks nobody" {
     wait(0.3s)
     expect is_on_a_button(phone, spot)
     tap_at(phone, spot)
-    expect ticks(olga).is_empty() and occupant(olga, "P0004").hearsay.size == 1
+    wait(2s)
+    expect saved_ticks(olga).is_empty() and occupant(olga, "P0004").hearsay.size == 1
     expect olga.open_tab("/").has_text(css("main"), "Said to be still inside")
     tap_at(phone, here(phone, "P0004"))
-    expect ticks(olga) == ["P0004"]
+    wait(2s)
+    expect saved_ticks(olga) == ["P0004"]
   })
 }
 
@@ -100,7 +60,8 @@ test "a second tap on an assembly point ticks nobody" {
     wait(0.3s)
     expect is_on_a_button(phone, spot)
     tap_at(phone, spot)
-    expect ticks(olga).is_empty() and phone.is_visible("You're at Quay")
+    wait(2s)
+    expect saved_ticks(olga).is_empty() and phone.is_visible("You're at Quay")
   })
 }
 
@@ -115,7 +76,8 @@ test "a second tap on a record's Close ticks nobody" {
     wait(0.6s)
     expect is_on_a_button(phone, spot)
     tap_at(phone, spot)
-    expect ticks(olga).is_empty()
+    wait(2s)
+    expect saved_ticks(olga).is_empty()
   })
 }
 
@@ -123,9 +85,9 @@ test "a tap on Discard, as the bar goes by itself, ticks nobody" {
   play(() => {
     (olga, ann, _) = ground_floor_drill(numbered(40))
     phone = phone_of(ann)
-    lose_signal(phone, :replies_lost)
+    set_signal(phone, :replies_lost)
     phone.tap("I see P0000")
-    lose_signal(phone, :offline)
+    set_signal(phone, :offline)
     wait(35s)
     spot = middle(phone.bounding_box("Discard"))
 
@@ -139,7 +101,8 @@ test "a tap on Discard, as the bar goes by itself, ticks nobody" {
     tap_at(phone, spot)
     phone.set_network(:ok)
     wait(10s)
-    expect ticks(olga) == ["P0000"]
+    wait(2s)
+    expect saved_ticks(olga) == ["P0000"]
   })
 }
 
@@ -159,11 +122,13 @@ test "a tap as a hidden person comes back ticks nobody, even if the finger lifts
     touch(phone, spot)
     wait(held_for)
     phone.finger_up()
-    expect ticks(olga) == ["P0000"]
+    wait(2s)
+    expect saved_ticks(olga) == ["P0000"]
 
     // That touch doesn't count against a later key.
     phone.press_in("I see P0003", "enter")
-    expect ticks(olga) == ["P0000", "P0003"]
+    wait(2s)
+    expect saved_ticks(olga) == ["P0000", "P0003"]
   })
 }
 
@@ -183,6 +148,7 @@ test "a warden's own ticking, scrolling and searching hold up no tick, and nor d
     phone.type("Find someone", "P0039")
     wait(0.3s)
     tap_at(phone, here(phone, "P0039"))
-    expect ticks(olga) == ["P0000", "P0001", "P0002", "P0003", "P0020", "P0039"]
+    wait(2s)
+    expect saved_ticks(olga) == ["P0000", "P0001", "P0002", "P0003", "P0020", "P0039"]
   })
 }

@@ -3,17 +3,17 @@ import test_tabs { BrowserTab, css }
 import server/scenarios { wait }
 import ../share/tally { Tally }
 import ./main { play }
-import ./unsent_ticks { bar, crowd }
+import ./helpers/offices { numbered }
 import ./helpers/roll_calls { current_roll }
 import ./helpers/running_drills { ground_floor_drill }
+import ./helpers/signal { bar }
+import ./helpers/tabs { scroll }
 
 with scenarios, test_tabs
 
-fn scroll(phone: BrowserTab, distance: F64) { phone.scroll_by(css("html"), 0.0, distance) }
-
 test "with 40 of 100 unsent, the bar is small, stays in view and puts nothing out of reach" {
   set_time_limit(3m)
-  names = crowd(100)
+  names = numbered(100)
   play(() => {
     (olga, ann, _) = ground_floor_drill(names)
     phone = ann.open_tab("/")
@@ -30,7 +30,7 @@ test "with 40 of 100 unsent, the bar is small, stays in view and puts nothing ou
     }
 
     visitor = phone.bounding_box("Add a visitor")
-    expect phone.bounding_box("I see Person 099").y > 0.0
+    expect phone.bounding_box("I see P0099").y > 0.0
     expect visitor.y + visitor.height <= phone.bounding_box(css("#notices")).y
     phone.set_network(:ok)
     phone.click("Send again")
@@ -42,12 +42,12 @@ test "with 40 of 100 unsent, the bar is small, stays in view and puts nothing ou
 test "no row moves as the bar comes and goes, and it leaves an officer's links clear" {
   (width, distance) = each((320, 0.0), (390, 20000.0), (768, 20000.0))
   play(() => {
-    phone = ground_floor_drill(crowd(12)).0.open_tab("/roll-call")
+    phone = ground_floor_drill(numbered(12)).0.open_tab("/roll-call")
     phone.resize(width, 800)
     phone.click("Green")
     scroll(phone, distance)
     phone.set_network(:offline)
-    phone.click(if distance > 0.0 { "I see Person 011" } else { "I see Person 000" })
+    phone.click(if distance > 0.0 { "I see P0011" } else { "I see P0000" })
     rows = phone.bounding_boxes(css(".checklist li"))
     wait(35s)
     expect phone.bounding_boxes(css(".checklist li")) == rows

@@ -1,33 +1,22 @@
 // A warden who ticks, sends again and discards at random, while her signal and her session come and
 // go.
-import test_server
 import test_tabs { BrowserTab, css, role }
 import server/scenarios { TestClient, becomes_true, wait }
 import ../site/src/screen { Screen }
-import ./main { Unmeasured, play }
+import ./main { play }
 import ./people
-import ./unsent_ticks { bar, four, not_sent, tick_counts }
 import ./helpers/accounts { account_id, sign_in_by_form }
+import ./helpers/roll_calls { saved_ticks }
 import ./helpers/running_drills { ground_floor_drill }
+import ./helpers/signal { Signal, bar, four, not_sent, set_signal }
+import ./helpers/tabs { Unmeasured }
 
 with scenarios, test_tabs, Screen = Unmeasured {}
 
-type Signal = good | offline | requests_lost | replies_lost
 type Person = Int where 0 <= it < 4
 type Deed = tick(Person) | send_again | discard | sign_in_again
 data Step { signal: Signal, deed: Deed, waits_long: Bool }
 type Steps = List<Step> where 6 <= it.size <= 12
-
-fn set_signal(phone: BrowserTab, signal: Signal) {
-  always_lost = test_server.every_time
-  match signal {
-    :good => phone.set_network(:ok)
-    :offline => phone.set_network(:offline)
-    :requests_lost =>
-      phone.set_network(:lost_request(always_lost), only: "/_calls/", optional: true)
-    :replies_lost => phone.set_network(:lost_reply(always_lost), only: "/_calls/", optional: true)
-  }
-}
 
 fn click_if_offered(phone: BrowserTab, label: Str) -> Bool {
   if phone.count(role(:button, label)) == 0 or phone.is_disabled(label) { return false }
@@ -55,7 +44,7 @@ test "no tick is lost unawares, shown before it's saved, or saved twice" (steps:
     // start allows one more.
     var is_owed = List.filled(4, false), allowed = List.filled(4, 0)
     for step in steps {
-      set_signal(phone, step.signal)
+      set_signal(phone, step.signal, optional: true)
       wait(1s)
       match step.deed {
         :tick(i) => if click_if_offered(phone, "I see {four[i]}") and not is_owed[i] {
@@ -76,11 +65,12 @@ test "no tick is lost unawares, shown before it's saved, or saved twice" (steps:
       }
 
       wait(if step.waits_long { 35s } else { 3s })
-      (shown, saved, marked) = (phone.texts(css(".tick")), tick_counts(olga), not_sent(phone))
+      (shown, saved, marked) = (phone.texts(css(".tick")), saved_ticks(olga), not_sent(phone))
       expect marked.is_empty() or bar(phone).starts_with("{marked.size} tick")
       for i, name in four {
-        expect saved[i] <= allowed[i] and (saved[i] > 0 or shown[i] != "Ticked")
-        expect not is_owed[i] or saved[i] > 0 or marked.has(name) or shown[i] == "Sending…"
+        count = saved.count(it => it == name)
+        expect count <= allowed[i] and (count > 0 or shown[i] != "Ticked")
+        expect not is_owed[i] or count > 0 or marked.has(name) or shown[i] == "Sending…"
       }
     }
 
@@ -89,7 +79,9 @@ test "no tick is lost unawares, shown before it's saved, or saved twice" (steps:
     _ = click_if_offered(phone, "Send again")
     wait(10s)
     expect bar(phone) == ""
-    for i, count in tick_counts(olga) {
+    saved = saved_ticks(olga)
+    for i, name in four {
+      count = saved.count(it => it == name)
       expect count <= allowed[i] and (count > 0 or not is_owed[i])
     }
   })

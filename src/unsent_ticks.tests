@@ -1,46 +1,17 @@
 // Ticks that give up for lack of signal, and the bar that sends them again.
-import test_server
 import test_tabs { BrowserTab, css, role }
 import server/scenarios { TestClient, wait }
 import ../share/tally { Tally }
 import ../site/src/screen { Screen }
-import ./main { Unmeasured, play }
-import ./stray_taps { numbered }
+import ./main { play }
 import ./helpers/accounts { end_session, sign_in_by_form }
-import ./helpers/roll_calls { current_roll, hear, occupant, see, take_back_tick }
+import ./helpers/offices { numbered }
+import ./helpers/roll_calls { current_roll, hear, occupant, saved_ticks, see, take_back_tick }
 import ./helpers/running_drills { end_drill, ground_floor_drill, start_drill }
+import ./helpers/signal { Signal, bar, four, not_sent, set_signal, three_give_up }
+import ./helpers/tabs { Unmeasured }
 
 with scenarios, test_tabs, Screen = Unmeasured {}
-
-pub const four: List<Text> = ["Ada", "Ben", "Cy", "Dee"]
-
-// Ann loses her signal, and her ticks of Ada, Ben and Cy give up. Returns her phone in her place.
-pub fn three_give_up() -> (TestClient, BrowserTab, TestClient) {
-  (olga, ann, bo) = ground_floor_drill(four)
-  phone = ann.open_tab("/")
-  phone.set_network(:offline)
-  for name in four[..3] { phone.click("I see {name}") }
-  wait(35s)
-  (olga, phone, bo)
-}
-
-// A phone can know that it has no signal, or just hear nothing back.
-pub type Outage = offline | requests_lost | replies_lost
-
-pub fn lose_signal(phone: BrowserTab, outage: Outage) {
-  match outage {
-    :offline => phone.set_network(:offline)
-    :requests_lost => phone.set_network(:lost_request(test_server.every_time), only: "/_calls/")
-    :replies_lost => phone.set_network(:lost_reply(test_server.every_time), only: "/_calls/")
-  }
-}
-
-pub fn bar(tab: BrowserTab) -> Text { tab.texts(css(".unsent-bar p")).join("") }
-pub fn not_sent(tab: BrowserTab) -> List<Text> { tab.texts(css("li:has(.not-sent) strong")) }
-
-pub fn tick_counts(officer: TestClient) -> List<Int> {
-  four.map(name => Int(occupant(officer, name).sightings.size))
-}
 
 test "ticks that give up are marked and share one bar, and none counts" {
   play(() => {
@@ -59,7 +30,7 @@ test "nothing is sent until the warden asks, and then all are, whatever the sear
     (olga, phone, _) = three_give_up()
     phone.set_network(:ok)
     wait(1m)
-    expect tick_counts(olga) == [0, 0, 0, 0]
+    expect saved_ticks(olga).is_empty()
     phone.type("Find someone", "Dee")
     wait(current_roll(olga).started_at + 3m - Clock.now())
     phone.click("Send again")
@@ -85,7 +56,7 @@ test "ticks that fail again stay unsent, and a double press sends each once" {
     phone.set_network(:ok)
     phone.double_click("Send again")
     wait(1m)
-    expect tick_counts(olga) == [1, 1, 1, 1] and bar(phone) == ""
+    expect saved_ticks(olga) == four and bar(phone) == ""
   })
 }
 
@@ -98,7 +69,7 @@ test "a tick that's sent again is kept beside another warden's, which came first
     expect not_sent(phone) == ["Ada", "Ben", "Cy"]
     phone.click("Send again")
     wait(1s)
-    expect tick_counts(olga) == [2, 1, 1, 0]
+    expect saved_ticks(olga) == ["Ada", "Ada", "Ben", "Cy"]
     expect olga.open_tab("/").texts(css(".stations strong")) == ["Green: 2 seen", "Quay: 1 seen"]
   })
 }
@@ -107,11 +78,11 @@ test "a tick that was saved with no reply is still one tick, with its first time
   play(() => {
     (olga, ann, _) = ground_floor_drill(four)
     phone = ann.open_tab("/")
-    lose_signal(phone, :replies_lost)
+    set_signal(phone, :replies_lost)
     phone.click("I see Ada")
     first = occupant(olga, "Ada").sightings
     is_offline = each(false, true)
-    if is_offline { lose_signal(phone, :offline) }
+    if is_offline { set_signal(phone, :offline) }
     wait(35s)
     expect first.size == 1 and bar(phone) == "1 tick wasn't sent"
 
@@ -140,7 +111,7 @@ test "an officer's unsent tick outlasts a look at the board" {
     phone.click("Roll call")
     expect bar(phone) == "1 tick wasn't sent" and not_sent(phone) == ["Ada"]
     phone.click("Send again")
-    expect tick_counts(olga) == [1, 0, 0, 0]
+    expect saved_ticks(olga) == ["Ada"]
   })
 }
 
@@ -148,13 +119,13 @@ test "a tick is retried for 30 seconds before it gives up" {
   play(() => {
     (olga, ann, _) = ground_floor_drill(four)
     phone = ann.open_tab("/")
-    lose_signal(phone, each(:offline, :requests_lost))
+    set_signal(phone, each(:offline, :requests_lost))
     phone.click("I see Ada")
     wait(28s)
     if each(true, false) {
       phone.set_network(:ok)
       wait(10s)
-      expect tick_counts(olga) == [1, 0, 0, 0] and bar(phone) == ""
+      expect saved_ticks(olga) == ["Ada"] and bar(phone) == ""
     } else {
       wait(1.9s)
       expect phone.is_visible("Sending…") and bar(phone) == ""
@@ -179,11 +150,11 @@ test "a tick whose row a search has hidden joins the bar, with no notice" {
 }
 
 test "after any kind of outage, one press sends them all" {
-  outage: Outage = each(:offline, :requests_lost, :replies_lost)
+  outage: Signal = each(:offline, :requests_lost, :replies_lost)
   play(() => {
     (olga, ann, _) = ground_floor_drill(four)
     phone = ann.open_tab("/")
-    lose_signal(phone, outage)
+    set_signal(phone, outage)
     for name in four {
       phone.click("I see {name}")
       wait(20s)
@@ -199,7 +170,7 @@ test "after any kind of outage, one press sends them all" {
     phone.set_network(:ok)
     phone.click("Send again")
     wait(10s)
-    expect tick_counts(olga) == [1, 1, 1, 1] and bar(phone) == ""
+    expect saved_ticks(olga) == four and bar(phone) == ""
   })
 }
 
@@ -218,10 +189,8 @@ test "a tick that's sent again has the point and the hearsay of its press" {
   })
 }
 
-pub fn crowd(size: Int) -> List<Text> { List.filled_by(size, i => "Person {i.zero_pad(3)}") }
-
 test "on a slow signal, ticks that wait over 30 seconds for their turn are still sent" {
-  names = crowd(40)
+  names = numbered(40)
   play(() => {
     (olga, ann, _) = ground_floor_drill(names)
     phone = ann.open_tab("/")
@@ -263,16 +232,16 @@ test "a row's own button replaces its unsent tick, and Discard forgets the rest 
     phone.click("Discard")
     phone.click("Yes, discard")
     wait(1m)
-    expect bar(phone) == "" and not_sent(phone).is_empty() and tick_counts(olga) == [1, 0, 0, 0]
+    expect bar(phone) == "" and not_sent(phone).is_empty() and saved_ticks(olga) == ["Ada"]
   })
 }
 
 test "a row's second tick that gives up too is one unsent tick" {
-  outage: Outage = each(:offline, :requests_lost)
+  outage: Signal = each(:offline, :requests_lost)
   play(() => {
     (olga, ann, _) = ground_floor_drill(four)
     phone = ann.open_tab("/")
-    lose_signal(phone, outage)
+    set_signal(phone, outage)
     for _ in 0..2 {
       phone.click("I see Ada")
       wait(35s)
@@ -282,7 +251,7 @@ test "a row's second tick that gives up too is one unsent tick" {
     phone.set_network(:ok)
     phone.click(each("Send again", "I see Ada"))
     wait(10s)
-    expect tick_counts(olga) == [1, 0, 0, 0] and bar(phone) == ""
+    expect saved_ticks(olga) == ["Ada"] and bar(phone) == ""
   })
 }
 
@@ -320,7 +289,7 @@ test "unsent ticks outlast their drill, never count toward the next, and get one
       css(".toast"),
       "Ada, Ben, and Cy: Drill 1 has ended, so that wasn't recorded.",
     )
-    if has_next { expect tick_counts(olga) == [1, 0, 0, 0] }
+    if has_next { expect saved_ticks(olga) == ["Ada"] }
   })
 }
 
@@ -355,9 +324,9 @@ test "unsent ticks outlast a session that ends, and can be sent after signing in
     phone.set_network(:ok)
     wait(1m)
     sign_in_by_form(phone, "ann", "a-password")
-    expect bar(phone) == "1 tick wasn't sent" and tick_counts(olga) == [0, 0, 0, 0]
+    expect bar(phone) == "1 tick wasn't sent" and saved_ticks(olga).is_empty()
     phone.click("Send again")
-    expect bar(phone) == "" and tick_counts(olga) == [1, 0, 0, 0]
+    expect bar(phone) == "" and saved_ticks(olga) == ["Ada"]
   })
 }
 
@@ -365,10 +334,10 @@ test "unsent ticks outlast a session that ends, and can be sent after signing in
 fn saved_with_no_reply() -> (TestClient, BrowserTab) {
   (olga, ann, _) = ground_floor_drill(four)
   phone = ann.open_tab("/")
-  lose_signal(phone, :replies_lost)
+  set_signal(phone, :replies_lost)
   phone.click("I see Ada")
   wait(35s)
-  expect tick_counts(olga) == [1, 0, 0, 0] and bar(phone) == "1 tick wasn't sent"
+  expect saved_ticks(olga) == ["Ada"] and bar(phone) == "1 tick wasn't sent"
   (olga, phone)
 }
 
@@ -386,7 +355,7 @@ test "a tick that had arrived leaves the bar once the list shows it, even as tak
     )
 
     expect bar(phone) == "" and not_sent(phone).is_empty()
-    expect phone.is_visible("Ticked") != is_taken_back and tick_counts(olga) == [1, 0, 0, 0]
+    expect phone.is_visible("Ticked") != is_taken_back and saved_ticks(olga) == ["Ada"]
   })
 }
 
@@ -409,13 +378,13 @@ test "a tick whose requests were lost isn't sent by itself when the signal comes
   play(() => {
     (olga, ann, _) = ground_floor_drill(four)
     phone = ann.open_tab("/")
-    lose_signal(phone, :requests_lost)
+    set_signal(phone, :requests_lost)
     for name in ["Ada", "Ben"] { phone.click("I see {name}") }
     wait(35s)
     phone.set_network(:ok)
     phone.click("I see Cy")
     wait(1m)
-    expect tick_counts(olga) == [0, 0, 1, 0] and not_sent(phone) == ["Ada", "Ben"]
+    expect saved_ticks(olga) == ["Cy"] and not_sent(phone) == ["Ada", "Ben"]
   })
 }
 
@@ -438,7 +407,7 @@ test "replacing a tick that had arrived adds another only if the first was taken
 test "a tick that had arrived doesn't stop Send again from sending someone else's" {
   play(() => {
     (olga, phone) = saved_with_no_reply()
-    lose_signal(phone, :requests_lost)
+    set_signal(phone, :requests_lost)
     phone.click("I see Ben")
     wait(35s)
     phone.click("Send again")
@@ -448,7 +417,7 @@ test "a tick that had arrived doesn't stop Send again from sending someone else'
     expect not_sent(phone) == ["Ben"]
     phone.click("Send again")
     wait(10s)
-    expect tick_counts(olga) == [1, 1, 0, 0] and bar(phone) == ""
+    expect saved_ticks(olga) == ["Ada", "Ben"] and bar(phone) == ""
     expect phone.count(css(".toast")) == 0
   })
 }
@@ -458,7 +427,7 @@ test "an unsent tick outlasts following a link while there's still no signal" {
     olga = ground_floor_drill(four).0
     phone = olga.open_tab("/roll-call")
     phone.click("Green")
-    lose_signal(phone, each(:offline, :requests_lost))
+    set_signal(phone, each(:offline, :requests_lost))
     phone.click("I see Ada")
     wait(each(1s, 35s))
     phone.click(each("Drill", "Staff"))
@@ -468,6 +437,6 @@ test "an unsent tick outlasts following a link while there's still no signal" {
     wait(30s)
     phone.click("Send again")
     wait(5s)
-    expect tick_counts(olga) == [1, 0, 0, 0]
+    expect saved_ticks(olga) == ["Ada"]
   })
 }

@@ -80,3 +80,8 @@ pub fn employee(officer: TestClient, name: Str) -> Employee {
 pub fn set_clock(client: TestClient, to: Str) {
   move_clock((time.parse(to) else panic("that's no time")) - client.send(Server.drills.clock()))
 }
+
+pub fn numbered_name(number: Int) -> Text { "P{number.zero_pad(4)}" }
+
+// P0000, P0001 and so on.
+pub fn numbered(size: Int) -> List<Text> { List.filled_by(size, i => numbered_name(i)) }

@@ -15,6 +15,11 @@ pub fn occupant(client: TestClient, name: Str) -> Occupant {
   current_roll(client).people.first_where(it => it.name == name) else panic("not on the roll")
 }
 
+// Whom each tick on the server is of, in the roll's order. One that was taken back is there too.
+pub fn saved_ticks(client: TestClient) -> List<Text> {
+  current_roll(client).people.flat_map(person => person.sightings.map(_ => Text(person.name)))
+}
+
 pub fn reported(client: TestClient) -> List<Text> {
   current_roll(client).people.filter(it => it.status() is :reported).map(it => it.name).sorted()
 }
