@@ -5,9 +5,10 @@ import { randomUUID } from "node:crypto";
 import { once } from "node:events";
 import { setTimeout as sleep } from "node:timers/promises";
 
-// Returns a function that calls an export, and keeps one person's cookies.
-export function newCaller(cookies = []) {
-  return async (name, args = {}) => {
+// Returns a function that calls an export. It keeps one person's `cookies`, as name=value.
+function newCaller() {
+  const cookies = [];
+  const call = async (name, args = {}) => {
     const reply = await fetch(`${process.env.URL}/_calls/${name}`, {
       method: "POST",
       headers: {
@@ -26,6 +27,20 @@ export function newCaller(cookies = []) {
     }
     return body && JSON.parse(body);
   };
+  return Object.assign(call, { cookies });
+}
+
+async function signedIn(email, password) {
+  const call = newCaller();
+  await call("account/sign_in", { email, password });
+  return call;
+}
+
+// Chooses a password with an invitation's code, and returns a caller who has signed in with it.
+export async function acceptInvitation(email, code) {
+  const password = randomUUID();
+  await newCaller()("reset/set_password", { code, password });
+  return signedIn(email, password);
 }
 
 // Calls `look` until it finds something, and returns that.
@@ -38,7 +53,10 @@ export async function waitFor(what, look, seconds = 20) {
   assert.fail(`gave up waiting for ${what}`);
 }
 
-// Runs the server for as long as `steps` takes, and passes it a function that returns the log.
+export const adminSettings = { ADMIN_EMAIL: "admin@example.com", ADMIN_PASSWORD: randomUUID() };
+
+// Runs the server for as long as `steps` takes. That's passed a caller who has signed in as the admin
+// in `settings`, and a function that returns the log.
 export async function withServer(settings, steps) {
   const server = spawn(process.env.PROGRAM, {
     env: { PORT: process.env.PORT, ...settings },
@@ -51,7 +69,7 @@ export async function withServer(settings, steps) {
   try {
     const isUp = () => fetch(`${process.env.URL}/healthz`).then((reply) => reply.ok, () => false);
     await waitFor("the server to start", isUp);
-    await steps(() => log);
+    await steps(await signedIn(settings.ADMIN_EMAIL, settings.ADMIN_PASSWORD), () => log);
   } finally {
     server.kill();
     await closed;

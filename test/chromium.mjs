@@ -2,9 +2,9 @@
 import { spawn } from "node:child_process";
 import { once } from "node:events";
 
-// Runs Chromium for as long as `steps` takes, and passes it a function that sends a tab a DevTools
-// command.
-export async function withTab(steps) {
+// Runs Chromium for as long as `steps` takes, with a blank tab that's signed in as `caller` is.
+// `steps` is passed `send`, for a DevTools command, and `evaluate`, for an expression in the page.
+export async function withTab(caller, steps) {
   const flags = ["--headless", "--remote-debugging-pipe", "--user-data-dir=profile"];
   if (process.env.STET_NO_BROWSER_SANDBOX) flags.push("--no-sandbox");
   const chromium = spawn(process.env.CHROME_PATH ?? "chromium", flags, {
@@ -19,7 +19,7 @@ export async function withTab(steps) {
     unread = messages.pop();
     for (const { id, result } of messages.map((it) => JSON.parse(it))) waiting[id]?.(result);
   });
-  const send = (method, params, sessionId) =>
+  const command = (method, params, sessionId) =>
     new Promise((resolve, reject) => {
       setTimeout(() => reject(new Error(`Chromium didn't answer ${method}`)), 30_000).unref();
       const id = waiting.push(resolve) - 1;
@@ -27,11 +27,20 @@ export async function withTab(steps) {
     });
 
   try {
-    const { targetId } = await send("Target.createTarget", { url: "about:blank" });
-    const { sessionId } = await send("Target.attachToTarget", { targetId, flatten: true });
-    await steps((method, params) => send(method, params, sessionId));
+    const { targetId } = await command("Target.createTarget", { url: "about:blank" });
+    const { sessionId } = await command("Target.attachToTarget", { targetId, flatten: true });
+    const send = (method, params) => command(method, params, sessionId);
+    const evaluate = async (expression) =>
+      (await send("Runtime.evaluate", { expression, returnByValue: true }))?.result.value;
+
+    // A cookie goes to every port of its host, so these also reach a proxy before the server.
+    for (const [name, value] of caller.cookies.map((cookie) => cookie.split("="))) {
+      await send("Network.setCookie", { name, value, url: process.env.URL, path: "/" });
+    }
+    await send("Network.enable");
+    await steps({ send, evaluate });
   } finally {
-    send("Browser.close");
+    command("Browser.close");
     await exited;
   }
 }

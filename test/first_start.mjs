@@ -3,7 +3,7 @@
 // can't stand in for this, since a test's build prints mail where the real one doesn't.
 import assert from "node:assert/strict";
 import { readFileSync } from "node:fs";
-import { newCaller, waitFor, withServer } from "./built_server.mjs";
+import { acceptInvitation, waitFor, withServer } from "./built_server.mjs";
 
 // The settings come from README.md itself, so that the two can't drift apart.
 function settingsInReadme() {
@@ -14,19 +14,14 @@ function settingsInReadme() {
 }
 
 const settings = settingsInReadme();
-const adminLogin = { email: settings.ADMIN_EMAIL, password: settings.ADMIN_PASSWORD };
-const annLogin = { email: "ann@example.com", password: "a-password" };
-const invitation = { name: "Ann", email: annLogin.email, role: "warden" };
+const invitation = { name: "Ann", email: "ann@example.com", role: "warden" };
 
-await withServer(settings, async (log) => {
-  const [admin, ann] = [newCaller(), newCaller()];
-  await admin("account/sign_in", adminLogin);
+await withServer(settings, async (admin, log) => {
   await admin("people/invite", invitation);
 
   const [link, code] = await waitFor("Ann's link", () => log().match(/http\S+\/reset#(\w+)/));
   assert.equal(link, `${process.env.URL}/reset#${code}`);
-  await ann("reset/set_password", { code, password: annLogin.password });
-  await ann("account/sign_in", annLogin);
+  const ann = await acceptInvitation(invitation.email, code);
   assert.equal(await ann("drills/current"), null);
 
   await admin("staff_import/load_sample");
@@ -47,9 +42,7 @@ await withServer(settings, async (log) => {
 const { ADMIN_EMAIL, ADMIN_PASSWORD } = settings;
 const online = { STET_BEHIND_PROXY: "http", HOSTS: "app.example", DATA: "online" };
 for (const given of [{ ADMIN_EMAIL, ADMIN_PASSWORD }, settings]) {
-  await withServer({ ...given, ...online }, async (log) => {
-    const admin = newCaller();
-    await admin("account/sign_in", adminLogin);
+  await withServer({ ...given, ...online }, async (admin, log) => {
     await assert.rejects(admin("people/invite", invitation), /403 .*mail settings.*README\.md/);
     assert.deepEqual((await admin("people/list")).map((person) => person.name), ["Admin"]);
     assert.doesNotMatch(log(), /reset#/);

@@ -5,18 +5,16 @@
 // Meanwhile the officer records hearsay about those same people, and everyone keeps reading the roll.
 import assert from "node:assert/strict";
 import { randomUUID } from "node:crypto";
-import { newCaller, waitFor, withServer } from "./built_server.mjs";
+import { acceptInvitation, adminSettings, waitFor, withServer } from "./built_server.mjs";
 
 const [headcount, floorCount, pairCount] = [2000, 20, 10];
 const points = ["Green", "Car park"];
 const story = { whereabouts: "at_home", source: "Cal", note: "" };
 const heard = { last_id: null };
-const admin = { email: "admin@example.com", password: randomUUID() };
-const officer = newCaller();
 
 const isTalkedAbout = (position) => position % 7 == 0;
 
-async function fillBuilding() {
+async function fillBuilding(officer) {
   for (const name of points) await officer("points/add", { name });
   for (let level = 0; level < floorCount; level++) {
     await officer("floors/add", { floor: { name: `Floor ${level}`, level } });
@@ -27,27 +25,24 @@ async function fillBuilding() {
   });
 }
 
-async function inviteWarden(log, name, point) {
-  const [email, password, logged] = [`${name}@example.com`, randomUUID(), log().length];
+async function inviteWarden(officer, log, name, point) {
+  const [email, logged] = [`${name}@example.com`, log().length];
   await officer("people/invite", { name, email, role: "warden" });
   const findLink = () => log().slice(logged).match(/reset#(\w+)\W/);
   const [, code] = await waitFor(`${name}'s link`, findLink);
-  const call = newCaller();
-  await call("reset/set_password", { code, password });
-  await call("account/sign_in", { email, password });
-  return { name, point, call };
+  return { name, point, call: await acceptInvitation(email, code) };
 }
 
-async function invitePairs(log) {
+async function invitePairs(officer, log) {
   const pairs = [];
   for (let i = 0; i < pairCount; i++) {
-    const ann = await inviteWarden(log, `ann${i}`, points[0]);
-    pairs.push([ann, await inviteWarden(log, `bo${i}`, points[1])]);
+    const ann = await inviteWarden(officer, log, `ann${i}`, points[0]);
+    pairs.push([ann, await inviteWarden(officer, log, `bo${i}`, points[1])]);
   }
   return pairs;
 }
 
-async function tickShare(number, people, pair, first) {
+async function tickShare(officer, number, people, pair, first) {
   await Promise.all(pair.map(({ call, point }) => call("sightings/take_post", { number, point })));
   for (let position = first, done = 0; position < headcount; position += pairCount, done++) {
     const about = { number, person_id: people[position].id };
@@ -61,10 +56,10 @@ async function tickShare(number, people, pair, first) {
   }
 }
 
-async function runDrill(pairs) {
+async function runDrill(officer, pairs) {
   const number = await officer("drills/start", { scenario: "" });
   const { people } = await officer("drills/current");
-  await Promise.all(pairs.map((pair, i) => tickShare(number, people, pair, i)));
+  await Promise.all(pairs.map((pair, i) => tickShare(officer, number, people, pair, i)));
   await officer("drills/finish", { number, known_missing: [] });
 
   const began = performance.now();
@@ -82,9 +77,7 @@ async function runDrill(pairs) {
   assert.deepEqual(tally, { seen: headcount, reported: 0, unaccounted: 0 });
 }
 
-const settings = { SMTP: "log", ADMIN_EMAIL: admin.email, ADMIN_PASSWORD: admin.password };
-await withServer(settings, async (log) => {
-  await officer("account/sign_in", admin);
-  await fillBuilding();
-  await runDrill(await invitePairs(log));
+await withServer({ ...adminSettings, SMTP: "log" }, async (officer, log) => {
+  await fillBuilding(officer);
+  await runDrill(officer, await invitePairs(officer, log));
 });

@@ -4,12 +4,9 @@
 import assert from "node:assert/strict";
 import { createServer, request } from "node:http";
 import { setTimeout as sleep } from "node:timers/promises";
-import { newCaller, waitFor, withServer } from "./built_server.mjs";
+import { adminSettings, waitFor, withServer } from "./built_server.mjs";
 import { withTab } from "./chromium.mjs";
 
-const admin = { email: "admin@example.com", password: "a-password" };
-const cookies = [];
-const call = newCaller(cookies);
 const names = Array.from({ length: 40 }, (_, i) => `P${String(i).padStart(4, "0")}`);
 const ticked = names.slice(0, 12);
 
@@ -27,24 +24,22 @@ const proxy = createServer((incoming, reply) => {
   incoming.pipe(onward);
 });
 
-async function startDrill() {
-  await call("floors/add", { floor: { name: "Ground", level: 0 } });
-  await call("points/add", { name: "Green" });
-  await call("staff_import/add_rows", { rows: names.map((name) => `${name},Ground`).join("\n") });
-  const number = await call("drills/start", { scenario: "" });
-  await call("sightings/take_post", { number, point: "Green" });
+async function startDrill(admin) {
+  await admin("floors/add", { floor: { name: "Ground", level: 0 } });
+  await admin("points/add", { name: "Green" });
+  await admin("staff_import/add_rows", { rows: names.map((name) => `${name},Ground`).join("\n") });
+  const number = await admin("drills/start", { scenario: "" });
+  await admin("sightings/take_post", { number, point: "Green" });
 }
 
-async function savedTicks() {
-  const { people } = await call("drills/current");
+async function savedTicks(admin) {
+  const { people } = await admin("drills/current");
   return people.flatMap(({ name, sightings }) =>
     sightings.map(({ stamp, point }) => `${name}: ${stamp.warden} at ${point}`),
   );
 }
 
-async function tickAndJoin(send) {
-  const evaluate = async (expression) =>
-    (await send("Runtime.evaluate", { expression, returnByValue: true }))?.result.value;
+async function tickAndJoin(admin, { send, evaluate }) {
   const texts = (selector) =>
     evaluate(`[...document.querySelectorAll('${selector}')].map((it) => it.textContent)`);
   const setOffline = (offline) =>
@@ -59,12 +54,7 @@ async function tickAndJoin(send) {
     await evaluate(`document.querySelector('${selector}').click()`);
   }
 
-  const url = `http://127.0.0.1:${proxyPort}/roll-call`;
-  for (const [name, value] of cookies.map((cookie) => cookie.split("="))) {
-    await send("Network.setCookie", { name, value, url, path: "/" });
-  }
-  await send("Network.enable");
-  await send("Page.navigate", { url });
+  await send("Page.navigate", { url: `http://127.0.0.1:${proxyPort}/roll-call` });
   await waitFor("the page's script", async () => (await texts(".clock"))?.[0]);
 
   await setOffline(true);
@@ -78,21 +68,20 @@ async function tickAndJoin(send) {
   const isGone = (selector) => async () => (await texts(selector)).length == 0;
   await waitFor("each tick to be settled", isGone("dialog, .tick[role=status]"), 60);
 
-  const saved = (await savedTicks()).map((tick) => tick.split(":")[0]);
+  const saved = (await savedTicks(admin)).map((tick) => tick.split(":")[0]);
   const unsent = await texts("li:has(.not-sent) strong");
   assert.deepEqual([...saved, ...unsent].sort(), ticked);
   await waitFor("the notices about the outage to go", isGone("#notices > *, .toast"));
   if (unsent.length > 0) await press(".unsent-bar .primary");
   await waitFor("the bar to go", isGone(".unsent-bar"));
-  assert.deepEqual(await savedTicks(), ticked.map((name) => `${name}: Admin at Green`));
+  assert.deepEqual(await savedTicks(admin), ticked.map((name) => `${name}: Admin at Green`));
 }
 
-await withServer({ ADMIN_EMAIL: admin.email, ADMIN_PASSWORD: admin.password }, async () => {
-  await call("account/sign_in", admin);
-  await startDrill();
+await withServer(adminSettings, async (admin) => {
+  await startDrill(admin);
   proxy.listen(proxyPort, "127.0.0.1");
   try {
-    await withTab(tickAndJoin);
+    await withTab(admin, (tab) => tickAndJoin(admin, tab));
   } finally {
     proxy.close();
     proxy.closeAllConnections();
