@@ -9,6 +9,7 @@ import ../share/occupant { Occupant }
 import ../share/story { Reason }
 import ./access
 import ./floors
+import ./importing { Added }
 import ./on_record
 import ./roles { Role }
 import ./spelling { shared_names }
@@ -16,7 +17,6 @@ import ./state { State }
 
 pub data Candidate { key id: Text, label: Text }
 pub data Entry { key id: Text, person: Candidate, absence: Absence }
-pub data Added { added: Int, already_listed: Int }
 
 // This is a query of its own because a page repeats one that takes `now` every two seconds.
 export query today(_: Staff, now: Now, time_zone: Text) -> time.Date {

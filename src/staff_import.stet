@@ -1,18 +1,16 @@
 // Filling the staff list from a spreadsheet, or with a sample.
 import calls
-import csv
 import server/backend { Staff, Tx }
 import ../share/texts { Department, PersonName, Phone }
 import ./employees { Details, label_key }
 import ./floors
+import ./importing { Added, Sheet }
 import ./spelling { is_same_name, name_key }
 import ./state { Employee, SavedFloor, State }
 
-pub data Imported { added: Int, already_listed: Int }
-
 // Each row has a name and a floor, and then perhaps a department and a phone number. If any row is
 // wrong, nobody is added.
-export mutation add_rows(_: Staff, edit db: State, edit tx: Tx, rows: Text) -> Imported {
+export mutation add_rows(_: Staff, edit db: State, edit tx: Tx, rows: Text) -> Added {
   add_newcomers(edit db, edit tx, read_rows(db, rows))
 }
 
@@ -35,13 +33,13 @@ export mutation load_sample(_: Staff, edit db: State, edit tx: Tx) {
   _ = add_newcomers(edit db, edit tx, read_rows(db, sample_staff))
 }
 
-fn add_newcomers(edit db: State, edit tx: Tx, everyone: [Details]) -> Imported {
+fn add_newcomers(edit db: State, edit tx: Tx, everyone: [Details]) -> Added {
   listed = Set.of(db.employees.all().values().map(label_key))
   newcomers = everyone.map(it => it.to_saved()).filter(it => not listed.has(label_key(it)))
   check_nobody_moved(db, everyone, newcomers)
   for employee in newcomers { db.employees.insert(tx.new_id(), employee) }
 
-  Imported { added: newcomers.size, already_listed: everyone.size - newcomers.size }
+  Added { added: newcomers.size, already_listed: everyone.size - newcomers.size }
 }
 
 // A sheet can't say whether a listed person has moved or has a namesake, unless it has both rows.
@@ -70,59 +68,29 @@ fn read_rows(db: State, text: Str) -> List<Details> {
     every person in result { db.floors.row(person.floor_id) is not none }
   }
 
-  var reader = csv.reader(text, separator_of(text))
+  var sheet = Sheet(text, :staff_list)
   var everyone = List<Details>(), labels = Set<(Text, Text, Text)>()
-  var third_heading = ""
-  while next_row(edit reader) {
-    if reader.row.all(cell => cell.is_blank()) { continue }
-    if everyone.is_empty() and is_heading(db, reader.row) {
-      third_heading = cell(reader.row, 2)
-      continue
-    }
-
-    details = read_row(db, reader.row, reader.line)
-    if not is_department(details.department, third_heading) {
-      fail bad_line(reader.line, column_advice)
+  while sheet.next_entry(it => is_heading(db, it)) {
+    details = read_person(db, sheet)
+    if not is_department(details.department, sheet.heading_of(2)) {
+      fail sheet.refusal(column_advice)
     }
 
     // These may be two people, so skipping the second could leave one off the roll.
     if not labels.add(label_key(details.to_saved())) {
-      fail bad_line(
-        reader.line,
-        "{details.name} is there twice. If they're two people, add an initial.",
-      )
+      fail sheet.refusal("{details.name} is there twice. If they're two people, add an initial.")
     }
 
     everyone.push(details)
   }
 
-  if everyone.is_empty() { fail calls.invalid("Paste at least one person's row.") }
   everyone
 }
 
-// A cell that runs over several lines may have taken in other people's rows. The first such cell
-// begins on its row's first line.
-fn next_row(edit reader: csv.Reader) -> Bool {
-  has_row = reader.next() catch e {
-    if e.kind is :unclosed_quote or e.line > reader.line {
-      fail bad_line(reader.line, run_on_advice)
-    }
-
-    fail calls.invalid("Those rows can't be read: {e}")
-  }
-
-  if has_row and reader.row.any(runs_on) { fail bad_line(reader.line, run_on_advice) }
-  has_row
-}
-
-pub fn runs_on(cell: Str) -> Bool { cell.has('\n') or cell.has('\r') }
-
-pub const run_on_advice = "a cell can't be read, because it runs past the end of that line. Check its quote marks, and write out anything that a ditto mark stands for."
-
 // Someone may be called Name, and their row then has a floor.
-fn is_heading(db: State, cells: [Text]) -> Bool {
-  second = cell(cells, 1)
-  is_same_name(cells[0], "name")
+fn is_heading(db: State, sheet: Sheet) -> Bool {
+  second = sheet.cell(1)
+  is_same_name(sheet.cell(0), "name")
     and (is_same_name(second, "floor") or floors.id_of(db, second) is none)
 }
 
@@ -135,28 +103,16 @@ fn is_department(text: Str, heading: Str) -> Bool {
 
 const column_advice = "the third column is for the department, which wardens can see. Head it “Department”, or leave it empty, and put phone numbers in the fourth."
 
-// Cells that are copied from a spreadsheet have tabs between them.
-pub fn separator_of(text: Str) -> csv.Separator {
-  first_line = text.trim().cut('\n').0
-  if first_line.has('\t') { '\t' } else if first_line.has(';') { ';' } else { ',' }
-}
-
-fn read_row(db: State, cells: [Text], line: Int) -> Details {
-  floor_name = cell(cells, 1)
+fn read_person(db: State, sheet: Sheet) -> Details {
+  floor_name = sheet.cell(1)
   Details {
-    name: PersonName.of(cell(cells, 0))
-      else fail bad_line(line, "enter a name of up to 100 characters."),
+    name: PersonName.of(sheet.cell(0))
+      else fail sheet.refusal("enter a name of up to 100 characters."),
     floor_id: floors.id_of(db, floor_name)
-      else fail bad_line(line, "the building has no floor called “{floor_name}”."),
-    department: Department.of(cell(cells, 2))
-      else fail bad_line(line, "keep the department to 60 characters."),
-    phone: Phone.of(cell(cells, 3))
-      else fail bad_line(line, "keep the phone number to 30 characters."),
+      else fail sheet.refusal("the building has no floor called “{floor_name}”."),
+    department: Department.of(sheet.cell(2))
+      else fail sheet.refusal("keep the department to 60 characters."),
+    phone: Phone.of(sheet.cell(3))
+      else fail sheet.refusal("keep the phone number to 30 characters."),
   }
-}
-
-pub fn cell(cells: [Text], column: Int) -> Text { cells.get(column)?.trim() else "" }
-
-fn bad_line(line: Int, problem: Str) -> calls.CallError {
-  calls.invalid("Line {line}: {problem} Nobody was added.")
 }

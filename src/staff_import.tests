@@ -138,7 +138,7 @@ test "a namesake is added beside the listed person's row, and later sheets needn
     officer = two_person_office()
     for rows in ["Ada, First, Sales\nAda, Ground, Sales", "Ada, Ground, Sales\nCy, First, Sales"] {
       expect officer.send(Server.staff_import.add_rows(rows))
-        == Imported { added: 1, already_listed: 1 }
+        == Added { added: 1, already_listed: 1 }
     }
 
     expect officer.send(Server.employees.list()).map(it => it.details.name)
@@ -234,10 +234,10 @@ table Typed     | text: Str          | runs_on: Bool {
 // A line has these in one of the columns after the floor. A heading can only be the first line.
 type Start = person | person_called_name | blank
 data Line { start: Start, column: Int where 2 <= it <= 5, typed: Typed }
-type Sheet = List<Line> where 1 <= it.size <= 5
+type Lines = List<Line> where 1 <= it.size <= 5
 
 test "a sheet gives everyone who is in it, or is refused where a cell first runs on" (
-  sheet: Sheet,
+  sheet: Lines,
   heading: Typed?,
 ) {
   var db = State {}

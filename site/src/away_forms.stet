@@ -8,7 +8,8 @@ import widgets/toasts
 import ../../share/absence { Weekday }
 import ../../share/story { Reason }
 import ../../src/away_import
-import ../../src/away_list { Added, Candidate }
+import ../../src/away_list { Candidate }
+import ../../src/importing { Added }
 import ./layout { Field, FormButtons }
 
 pub view NewEntry(candidates: [Candidate], on.close) {

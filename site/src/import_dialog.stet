@@ -2,7 +2,8 @@
 import uploads
 import widgets/dialog { Dialog }
 import widgets/toasts
-import ../../src/staff_import { Imported }
+import ../../src/importing { Added }
+import ../../src/staff_import
 import ./layout { FormButtons }
 
 pub view ImportDialog(on.close) {
@@ -53,7 +54,7 @@ pub view ImportDialog(on.close) {
   </Dialog>
 }
 
-fn describe(imported: Imported) -> Text {
+fn describe(imported: Added) -> Text {
   added = "Added {imported.added.with_noun("person", "people")}."
   if imported.already_listed == 0 { return added }
   "{added} {imported.already_listed.with_noun("was", "were")} already listed."
