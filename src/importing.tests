@@ -70,6 +70,15 @@ test "each names the first wrong line, though a later one can't be read at all" 
   })
 }
 
+test "only the away list has words of its own for an empty box" {
+  (address, opener, is_away) = each(("/staff", "Import", false), ("/away", "Paste rows", true))
+  play(() => {
+    tab = ground_floor_office([]).open_tab(address)
+    add_rows(tab, opener, "")
+    expect tab.is_visible("Add them") and tab.is_visible("This is required.") == is_away
+  })
+}
+
 test "a file that isn't UTF-8 is refused, and leaves what was typed" {
   play(() => {
     olga = ground_floor_office([])

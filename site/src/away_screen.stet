@@ -5,9 +5,10 @@ import time
 import extra/data_table { DataTable }
 import widgets/dialog
 import ../../src/away_list { Entry }
-import ./away_forms { NewEntry, PasteDialog }
 import ./away_today { AwayCount, Today }
+import ./import_dialogs { AwayImportDialog }
 import ./layout { Shell }
+import ./new_entry { NewEntry }
 
 view AwayScreen() at "/away" in Shell {
   live candidates = await Server.away_list.candidates()
@@ -34,7 +35,7 @@ view AwayScreen() at "/away" in Shell {
     if @is_adding {
       <NewEntry candidates={@candidates} on.close={@is_adding = false}/>
     }
-    if @is_pasting { <PasteDialog on.close={@is_pasting = false}/> }
+    if @is_pasting { <AwayImportDialog on.close={@is_pasting = false}/> }
   </main>
 }
 

@@ -7,7 +7,7 @@ import widgets/dialog
 import ../../src/employees { Employee }
 import ../../src/floors { ListedFloor }
 import ./employee_forms { EditEmployee, NewEmployee }
-import ./import_dialog { ImportDialog }
+import ./import_dialogs { StaffImportDialog }
 import ./layout { Shell }
 
 pub data StaffRow { name: Text, department: Text, floor: Text, phone: Text, employee: Employee }
@@ -51,7 +51,7 @@ view StaffScreen() at "/staff" in Shell {
     if @is_adding {
       <NewEmployee all_floors={@all_floors} on.close={@is_adding = false}/>
     }
-    if @is_importing { <ImportDialog on.close={@is_importing = false}/> }
+    if @is_importing { <StaffImportDialog on.close={@is_importing = false}/> }
   </main>
 }
 

@@ -1,15 +1,13 @@
-// The dialogs that add to the away list.
+// The dialog that adds one entry to the away list.
 import locale
 import text_search
 import unicode
 import widgets/combobox { Option, SearchableSelect }
 import widgets/dialog { Dialog }
-import widgets/toasts
 import ../../share/absence { Weekday }
 import ../../share/story { Reason }
-import ../../src/away_import
 import ../../src/away_list { Candidate }
-import ../../src/importing { Added }
+import ./import_dialogs { announce_entries }
 import ./layout { Field, FormButtons }
 
 pub view NewEntry(candidates: [Candidate], on.close) {
@@ -21,7 +19,7 @@ pub view NewEntry(candidates: [Candidate], on.close) {
     <form
       data-never-store=""
       on.submit={
-        announce(await Server.away_list.add(form))
+        announce_entries(await Server.away_list.add(form))
         on.close()
       }
     >
@@ -75,39 +73,4 @@ fn best_matches(candidates: [Candidate], search: Str) -> List<Option> {
   if not words.is_empty() { found.sort_by(it => it.label.size) }
   found.truncate(most_matches)
   found.map(it => Option { value: it.id, label: it.label })
-}
-
-pub view PasteDialog(on.close) {
-  <Dialog aria-label="Paste entries" on.close={on.close()}>
-    <form
-      data-never-store=""
-      on.submit={
-        announce(await Server.away_import.add_rows(form))
-        on.close()
-      }
-    >
-      <h2>"Paste into the away list"</h2>
-      <label>
-        "Rows"
-        <textarea
-          class="import-rows"
-          name="rows"
-          placeholder="Ada, Working from home, 2027-01-04, 2027-06-30, Mon Fri"
-          required
-        ></textarea>
-      </label>
-      <p class="muted">
-        "Paste from a spreadsheet whose columns are name, reason, first day, last day and weekdays, in that order. Write a day as 2027-01-31, and leave the weekdays empty for every day."
-      </p>
-      <FormButtons label="Add them" on.cancel={on.close()}/>
-    </form>
-  </Dialog>
-}
-
-fn announce(outcome: Added) {
-  added = "Added {outcome.added.with_noun("entry", "entries")}."
-  toasts.show(
-    "{added} {outcome.already_listed.with_noun("was", "were")} already listed.",
-    kind: :success,
-  )
 }
