@@ -162,7 +162,7 @@ And these for the page (site/src/):
 
 ## Reading the code
 
-Start with share/occupant.stet, which says who counts as seen. src/ is the server: state.stet has its data, away_list.stet keeps the away list, access.stet says who may see what, and on_record.stet says what the claims mean by a roll. site/src/ is the page, which starts in app.stet, and whose ticking.stet sends ticks and keeps those that give up. Its waits.stet makes a "Here" wait.
+Start with share/occupant.stet, which says who counts as seen. src/ is the server: state.stet has its data, away_list.stet keeps the away list, access.stet says who may see what, and on_record.stet says what the claims mean by a roll. site/src/ is the page, which starts in app.stet, and whose ticking.stet sends ticks and keeps those that give up. Its waiting/waits.stet makes a "Here" wait.
 
 The page uses Stet's look, data tables, combobox, dialogs, menus, toasts and file button. It leaves these parts:
 - The data table and the combobox, for a warden's checklist. That needs large rows that stay still under a thumb, with each person's status in view.

@@ -3,7 +3,7 @@
 import test_tabs { BrowserTab, Role, css, open_tab, role }
 import server/scenarios { wait }
 import ../share/helpers { away }
-import ../site/src/screen { Screen }
+import ../site/src/waiting/list_watcher { ListWatcher }
 import ./main { play }
 import ./people
 import ./helpers/accounts { account_id, invited, signed_in }
@@ -14,7 +14,7 @@ import ./helpers/running_drills { ended_five_person_drill, five_person_drill }
 import ./helpers/signal { set_signal, three_give_up }
 import ./helpers/tabs { Unmeasured }
 
-with scenarios, test_tabs, Screen = Unmeasured {}
+with scenarios, test_tabs, ListWatcher = Unmeasured {}
 
 // Who opens the page, and what has happened by then.
 type Setting =

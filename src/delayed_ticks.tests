@@ -2,7 +2,7 @@
 import test_server { NetworkMode }
 import test_tabs { css }
 import server/scenarios { TestClient, becomes_true, wait }
-import ../site/src/screen { Screen }
+import ../site/src/waiting/list_watcher { ListWatcher }
 import ./drills
 import ./main { play }
 import ./sightings
@@ -10,7 +10,7 @@ import ./helpers/roll_calls { hear, occupant, see, take_back_hearsay, take_back_
 import ./helpers/running_drills { two_person_drill }
 import ./helpers/tabs { Unmeasured }
 
-with scenarios, test_tabs, Screen = Unmeasured {}
+with scenarios, test_tabs, ListWatcher = Unmeasured {}
 
 const warning = "Ada was seen, but has since been said to be inside. Ask a warden to look again."
 

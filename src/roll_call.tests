@@ -1,7 +1,7 @@
 // A warden's screen, as they use it.
 import test_tabs { BrowserTab, css }
 import server/scenarios { becomes_true, wait }
-import ../site/src/screen { Screen }
+import ../site/src/waiting/list_watcher { ListWatcher }
 import ./main { play }
 import ./sightings
 import ./helpers/accounts { end_session, invited, sign_in_by_form }
@@ -10,7 +10,7 @@ import ./helpers/roll_calls { hear, occupant, see, take_back_tick }
 import ./helpers/running_drills { end_drill, five_person_drill, start_drill }
 import ./helpers/tabs { Unmeasured }
 
-with scenarios, test_tabs, Screen = Unmeasured {}
+with scenarios, test_tabs, ListWatcher = Unmeasured {}
 
 fn listed(tab: BrowserTab) -> List<Text> { tab.texts(css(".checklist strong")) }
 

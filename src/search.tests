@@ -1,7 +1,7 @@
 // What a warden's search of the roll finds, and an officer's of the staff list.
 import test_tabs { BrowserTab, css }
 import server/scenarios { TestClient }
-import ../site/src/screen { Screen }
+import ../site/src/waiting/list_watcher { ListWatcher }
 import ./main { play }
 import ./points
 import ./helpers/accounts { invited, signed_in }
@@ -9,7 +9,7 @@ import ./helpers/offices { add_floor, hire }
 import ./helpers/running_drills { start_drill }
 import ./helpers/tabs { Unmeasured }
 
-with scenarios, test_tabs, Screen = Unmeasured {}
+with scenarios, test_tabs, ListWatcher = Unmeasured {}
 
 fn zoe_and_pat() -> TestClient {
   officer = signed_in("admin")

@@ -2,7 +2,7 @@
 // go.
 import test_tabs { BrowserTab, css, role }
 import server/scenarios { TestClient, becomes_true, wait }
-import ../site/src/screen { Screen }
+import ../site/src/waiting/list_watcher { ListWatcher }
 import ./main { play }
 import ./people
 import ./helpers/accounts { account_id, sign_in_by_form }
@@ -11,7 +11,7 @@ import ./helpers/running_drills { ground_floor_drill }
 import ./helpers/signal { Signal, bar, four, not_sent, set_signal }
 import ./helpers/tabs { Unmeasured }
 
-with scenarios, test_tabs, Screen = Unmeasured {}
+with scenarios, test_tabs, ListWatcher = Unmeasured {}
 
 type Person = Int where 0 <= it < 4
 type Deed = tick(Person) | send_again | discard | sign_in_again

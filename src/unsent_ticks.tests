@@ -2,7 +2,7 @@
 import test_tabs { BrowserTab, css, role }
 import server/scenarios { TestClient, wait }
 import ../share/tally { Tally }
-import ../site/src/screen { Screen }
+import ../site/src/waiting/list_watcher { ListWatcher }
 import ./main { play }
 import ./helpers/accounts { end_session, sign_in_by_form }
 import ./helpers/offices { numbered }
@@ -11,7 +11,7 @@ import ./helpers/running_drills { end_drill, ground_floor_drill, start_drill }
 import ./helpers/signal { Signal, bar, four, not_sent, set_signal, three_give_up }
 import ./helpers/tabs { Unmeasured }
 
-with scenarios, test_tabs, Screen = Unmeasured {}
+with scenarios, test_tabs, ListWatcher = Unmeasured {}
 
 test "ticks that give up are marked and share one bar, and none counts" {
   play(() => {

@@ -17,13 +17,14 @@ import ./report_screen
 import ./reports_screen
 import ./reset_screens
 import ./roll_call_screen
-import ./screen { Screen }
 import ./sign_in { SignInForm }
 import ./staff_screen
 import ./ticking
-import ./waits
+import ./waiting/list_watcher { ListWatcher }
+import ./waiting/waits
+import ./waiting/watching { BrowserWatcher }
 
-with Screen = waits.BrowserScreen {}
+with ListWatcher = BrowserWatcher {}
 
 // Ending a drill can't be undone.
 claim before Server.drills.finish(_, _) { dialog.confirm returned true }

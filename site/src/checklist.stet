@@ -10,7 +10,8 @@ import ./drill_parts { by_name, evidence }
 import ./person_dialog { PersonDialog }
 import ./ticking
 import ./visitor_dialog { VisitorDialog }
-import ./waits
+import ./waiting/waits
+import ./waiting/watching { WatchList }
 
 pub view Checklist(roll: Roll, point: PlaceName) {
   var search = ""
@@ -76,7 +77,10 @@ pub view Checklist(roll: Roll, point: PlaceName) {
       </button>
     }
   </div>
-  <waits.Watcher/>
+  <WatchList/>
+
+  // waiting/measuring.stet finds the list by its tag and class, takes each child for a row, and
+  // reads `data-search` to tell a warden's own search from other changes.
   <ul class="checklist" data-search={@search}>
     for person in @shown {
       <ChecklistRow
@@ -148,6 +152,7 @@ view TickButton(number: Int, point: PlaceName, person: Occupant, is_sending: Boo
   } else if is_sending {
     <span class="tick muted" role="status">"Sending…"</span>
   } else {
+    // waiting/measuring.stet finds this button by `data-person`.
     <button
       class="tick"
       class.primary={@needs_tick}

@@ -9,6 +9,7 @@ pub live is_shown = @unsent + @on_their_way > 0
 
 pub view UnsentBar() {
   if @is_shown {
+    // waiting/measuring.stet knows by this class that the bar covers a part of the list.
     <aside class="unsent-bar screen-only" aria-label="Unsent ticks">
       <p role="status">
         if @unsent > 0 {

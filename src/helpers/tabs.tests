@@ -1,7 +1,7 @@
 // Opening the page, reading it and touching it.
 import test_tabs { BoundingBox, BrowserTab, css, open_blank_tab }
 import server/scenarios { TestClient, wait }
-import ../../site/src/screen { Screen }
+import ../../site/src/waiting/list_watcher { ListWatcher }
 
 // Opens the roll call on a touch screen, and gives its warden a moment to look at it.
 pub fn phone_of(warden: TestClient, width: Int = 390, height: Int = 800) -> BrowserTab {
@@ -54,6 +54,6 @@ pub fn tap_at(phone: BrowserTab, spot: Spot) {
 // place no "Here" ever waits, so it's for files with many scenes that don't look at the layout.
 pub data Unmeasured {}
 
-pub Unmeasured is Screen {
+pub Unmeasured is ListWatcher {
   fn watch(self) {}
 }

@@ -3,13 +3,27 @@
 // In whole pixels, from the window's top left corner.
 pub data Area { left: Int, top: Int, right: Int, bottom: Int }
 
-pub data Sight {
-  buttons: Map<Text, Area> = Map(),  // by person
-  covers: List<Area> = [],           // whatever floats over a part of the list
-  is_all_covered: Bool = true,
-  search: Text = "",
-  scrolled: Int = 0,
-  list_layout: (Int, Int, Int) = (0, 0, 0),  // its top on the page, its width and its height
+// Its `top` is from the top of the page, so scrolling changes none of these.
+pub data ListLayout { top: Int, width: Int, height: Int }
+
+pub data Snapshot {
+  buttons: Map<Text, Area>,  // those in the window, by person
+  covers: List<Area>,        // whatever floats over a part of the list
+  is_all_covered: Bool,      // by a dialog, or because the page is hidden
+  search: Text,
+  scrolled: Int,
+  layout: ListLayout,
+}
+
+// What comes before a list's first snapshot. It counts as all covered, since something else was in
+// the list's place, so every button waits when the list appears.
+pub const nothing_shown = Snapshot {
+  buttons: Map(),
+  covers: [],
+  is_all_covered: true,
+  search: "",
+  scrolled: 0,
+  layout: ListLayout { top: 0, width: 0, height: 0 },
 }
 
 fn Area.overlaps(self, other: Area) -> Bool {
@@ -28,9 +42,9 @@ fn Area.is_at(self, other: Area) -> Bool {
 
 // Whose button has appeared, been uncovered or moved, other than by the warden's own scrolling or
 // searching.
-pub fn disturbed(before: Sight, after: Sight) -> List<Text> {
+pub fn disturbed(before: Snapshot, after: Snapshot) -> List<Text> {
   // The page only scrolls by itself when the list shifts or changes its length.
-  has_scrolled = before.scrolled != after.scrolled and before.list_layout == after.list_layout
+  has_scrolled = before.scrolled != after.scrolled and before.layout == after.layout
   is_own_doing = has_scrolled or before.search != after.search
   lifted = before.covers.filter(cover => not after.covers.any(it => it.contains(cover)))
   after.buttons
