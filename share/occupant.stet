@@ -3,6 +3,7 @@
 import time
 import uuid { Uuid }
 import ./floor { Floor }
+import ./naming
 import ./story { Reason, Story }
 
 // Who recorded something, how long after the alarm, and who has taken it back.
@@ -51,14 +52,10 @@ pub data Occupant {
 }
 
 pub fn Occupant.department_and_floor(self) -> Text {
-  if @department.is_blank() { return @floor.name }
-  "{@department} · {@floor.name}"
+  naming.department_and_floor(@department, @floor)
 }
 
-// What to call them wherever their department and floor aren't shown.
-pub fn Occupant.label(self) -> Text {
-  if @has_namesake { "{@name} ({@department_and_floor()})" } else { @name }
-}
+pub fn Occupant.label(self) -> Text { naming.label(@name, @department, @floor, @has_namesake) }
 
 pub table Status | label: Str {
   unaccounted    | "Unaccounted for"

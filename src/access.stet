@@ -7,7 +7,7 @@ import ../share/story { Story }
 import ../share/texts { Phone }
 import ./drill_rows { Drill, Statement }
 import ./roles { Role }
-import ./state { Employee, State }
+import ./state { SavedEmployee, State }
 
 pub fn is_officer(user: User) -> Bool { roles.is_officer(user.role) }
 
@@ -83,7 +83,7 @@ pub fn withdrawn<T: Owned>(tx: Tx, take statement: Statement<T>) -> Statement<T>
 // The owner of each phone number, and of what the away list says.
 pub const officers = "officers"
 
-pub fn phone(rank: Int, employee: Employee) -> Phone? {
+pub fn phone(rank: Int, employee: SavedEmployee) -> Phone? {
   claim if rank <= Role.warden.rank() { result is none }
 
   for_officers(rank, employee.phone)

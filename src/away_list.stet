@@ -5,10 +5,9 @@ import tzdata
 import server/backend { Now, Staff, Tx }
 import server/private_rows { Private }
 import ../share/absence { Absence, reason_on }
-import ../share/occupant { Occupant }
+import ../share/naming
 import ../share/story { Reason }
 import ./access
-import ./floors
 import ./importing { Added }
 import ./on_record
 import ./roles { Role }
@@ -41,15 +40,8 @@ fn everyone(db: State) -> List<Candidate> {
   rows = db.employees.all().to_list()
   shared = shared_names(rows.map(((_, employee)) => Text(employee.name)))
   rows.map(((id, employee)) => {
-    person = Occupant {
-      id,
-      name: employee.name,
-      department: employee.department,
-      floor: floors.shown(db.floors.get(employee.floor_id) else panic("everyone has a floor")),
-      has_namesake: shared.has(employee.name),
-    }
-
-    Candidate { id, label: person.label() }
+    (floor, has_namesake) = (db.floor_of(employee), shared.has(employee.name))
+    Candidate { id, label: naming.label(employee.name, employee.department, floor, has_namesake) }
   })
 }
 

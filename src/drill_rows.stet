@@ -31,7 +31,7 @@ pub DrillIndexes is store.Indexes<Int, Drill> {
   }
 }
 
-// Someone's place on a drill's roll.
+// Someone's place on a drill's roll. It has their floor itself, where a `SavedEmployee` has its id.
 pub data Listing {
   name: PersonName,
   department: Department,

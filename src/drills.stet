@@ -8,7 +8,6 @@ import ../share/texts { Scenario }
 import ./access { Viewer }
 import ./away_list
 import ./drill_rows { Drill, Ending, Listing, StatementKey, running }
-import ./floors
 import ./hearsay
 import ./on_record
 import ./roles { Role }
@@ -117,7 +116,7 @@ export mutation start(
     scenario,
     started_at: tx.now,
     started_by: tx.user_id,
-    floors: db.floors.all().values().map(floors.shown).sorted_by(it => it.from_the_top()),
+    floors: db.floors.all().values().map(it => it.shown()).sorted_by(it => it.from_the_top()),
     points: db.points.all().values(),
   })
 
@@ -143,11 +142,10 @@ fn fill_roll(edit db: State, number: Int, away: Map<Text, Reason>) {
         and on_record.is_listing_of(listing, staff[i].1, before)
     }
 
-    floor = floors.shown(db.floors.get(employee.floor_id) else panic("everyone has a floor"))
     db.roll.insert((number, id), Listing {
       name: employee.name,
       department: employee.department,
-      floor,
+      floor: db.floor_of(employee),
       away_reason: away.get(id).map(it => Private(access.officers, it)),
     })
   }

@@ -5,12 +5,13 @@ import server/private_rows { Private }
 import ../share/texts { Department, PersonName, Phone }
 import ./access
 import ./spelling { name_key }
-import ./state { State }
+import ./state { SavedEmployee, State }
 
+// What an officer types and reads about someone. The store keeps that as a `SavedEmployee`.
 pub data Details { name: PersonName, department: Department, floor_id: Text, phone: Phone }
 pub data Employee { key id: Text, details: Details }
 
-fn details_of(staff: Staff, saved: state.Employee) -> Details {
+fn details_of(staff: Staff, saved: SavedEmployee) -> Details {
   Details {
     name: saved.name,
     department: saved.department,
@@ -19,8 +20,8 @@ fn details_of(staff: Staff, saved: state.Employee) -> Details {
   }
 }
 
-pub fn Details.to_saved(self) -> state.Employee {
-  state.Employee {
+pub fn Details.to_saved(self) -> SavedEmployee {
+  SavedEmployee {
     name: @name,
     department: @department,
     floor_id: @floor_id,
@@ -77,6 +78,6 @@ fn save(edit db: State, id: Str, details: Details) {
 }
 
 // All that a warden has for telling two people apart.
-pub fn label_key(employee: state.Employee) -> (Text, Text, Text) {
+pub fn label_key(employee: SavedEmployee) -> (Text, Text, Text) {
   (name_key(employee.name), name_key(employee.department), employee.floor_id)
 }

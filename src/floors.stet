@@ -7,12 +7,10 @@ import ./state { SavedFloor, State }
 
 pub data ListedFloor { key id: Text, floor: Floor, headcount: Int }
 
-pub fn shown(saved: SavedFloor) -> Floor { Floor { name: saved.name, level: saved.level } }
-
 export query list(_: Staff, db: State) -> List<ListedFloor> {
   listed = db.floors.all().map(row => ListedFloor {
     id: row.key(),
-    floor: shown(row.value()),
+    floor: row.value().shown(),
     headcount: db.employees.count_by(it => it.floor, row.key()),
   })
 
@@ -27,7 +25,7 @@ export mutation add(_: Staff, edit db: State, edit tx: Tx, floor: Floor) -> Text
 
 export mutation update(_: Staff, edit db: State, id: Text, change: Edit<Floor>) -> Floor {
   saved = db.floors.get(id) else fail calls.not_found("That floor has been removed.")
-  floor = change.over(shown(saved))
+  floor = change.over(saved.shown())
   save(edit db, id, floor)
   floor
 }
@@ -37,7 +35,7 @@ fn save(edit db: State, id: Str, floor: Floor) {
     fail calls.invalid("There's already a floor with that name.", field: "name")
   }
 
-  db.floors.put(id, SavedFloor { name: floor.name, level: floor.level })
+  db.floors.put(id, SavedFloor.of(floor))
 }
 
 export mutation remove(_: Staff, edit db: State, id: Text) {

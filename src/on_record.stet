@@ -7,9 +7,9 @@ import ../share/tally { Tally }
 import ./access
 import ./drill_rows { Listing, Statement, Tick }
 import ./roles { Role }
-import ./state { Employee, State }
+import ./state { SavedEmployee, State }
 
-pub spec fn is_listing_of(listing: Listing, employee: Employee, db: State) -> Bool {
+pub spec fn is_listing_of(listing: Listing, employee: SavedEmployee, db: State) -> Bool {
   db.floors.row(employee.floor_id) is some(floor)
     and listing.floor.name == floor.name
     and listing.floor.level == floor.level

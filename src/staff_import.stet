@@ -6,7 +6,7 @@ import ./employees { Details, label_key }
 import ./floors
 import ./importing { Added, Sheet }
 import ./spelling { is_same_name, name_key }
-import ./state { Employee, SavedFloor, State }
+import ./state { SavedEmployee, SavedFloor, State }
 
 // Each row has a name and a floor, and then perhaps a department and a phone number. If any row is
 // wrong, nobody is added.
@@ -43,7 +43,7 @@ fn add_newcomers(edit db: State, edit tx: Tx, everyone: [Details]) -> Added {
 }
 
 // A sheet can't say whether a listed person has moved or has a namesake, unless it has both rows.
-fn check_nobody_moved(db: State, everyone: [Details], newcomers: [Employee]) {
+fn check_nobody_moved(db: State, everyone: [Details], newcomers: [SavedEmployee]) {
   in_sheet = Set.of(everyone.map(it => label_key(it.to_saved())))
   new_names = Set.of(newcomers.map(it => name_key(it.name)))
   unclear = db.employees.all()
@@ -57,8 +57,8 @@ fn check_nobody_moved(db: State, everyone: [Details], newcomers: [Employee]) {
 
 const moving_advice = "If they've moved, edit them under Staff. If they're two people, include both rows. Nobody was added."
 
-fn as_listed(db: State, employee: Employee) -> Text {
-  floor = db.floors.get(employee.floor_id) else panic("everyone has a floor")
+fn as_listed(db: State, employee: SavedEmployee) -> Text {
+  floor = db.floor_of(employee)
   if employee.department.is_blank() { return "{employee.name} ({floor.name})" }
   "{employee.name} ({floor.name}, {employee.department})"
 }

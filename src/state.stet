@@ -5,7 +5,7 @@ import server/private_rows { Private }
 import server/saved_state
 import server/store
 import ../share/absence { Absence }
-import ../share/floor { Level }
+import ../share/floor { Floor, Level }
 import ../share/story { Story }
 import ../share/texts { Department, PersonName, Phone, PlaceName }
 import ./drill_rows {
@@ -16,9 +16,20 @@ import ./rules
 
 pub type UserName = PersonName
 
+// This has the same fields as `Floor`, and stays apart from it on purpose. Screens send and are
+// sent a `Floor`, and Stet refuses that for a table's row, since they could then read or set any
+// field that's saved with it later.
 pub data SavedFloor { name: PlaceName, level: Level }
 
-pub data Employee {
+pub fn SavedFloor.of(floor: Floor) -> SavedFloor {
+  SavedFloor { name: floor.name, level: floor.level }
+}
+
+pub fn SavedFloor.shown(self) -> Floor { Floor { name: @name, level: @level } }
+
+// This stays apart from the `Employee` that a screen is sent for the same reason, and because the
+// phone is saved as a private value.
+pub data SavedEmployee {
   name: PersonName,
   department: Department,
   floor_id: Text,
@@ -27,8 +38,8 @@ pub data Employee {
 
 pub data EmployeeIndexes { floor: store.Index<Text> }
 
-pub EmployeeIndexes is store.Indexes<Text, Employee> {
-  fn add_keys(edit self, _id: Text, employee: Employee) { @floor.add(employee.floor_id) }
+pub EmployeeIndexes is store.Indexes<Text, SavedEmployee> {
+  fn add_keys(edit self, _id: Text, employee: SavedEmployee) { @floor.add(employee.floor_id) }
 }
 
 // access.stet says who may see which rows.
@@ -39,7 +50,7 @@ pub type State {
   // The building and its staff as they are today, by id.
   pub points: store.Table<Text, PlaceName> = store.Table(),
   pub floors: store.Table<Text, SavedFloor> = store.Table(),
-  pub employees: store.Table<Text, Employee, store.InMemory, EmployeeIndexes> = store.Table(),
+  pub employees: store.Table<Text, SavedEmployee, store.InMemory, EmployeeIndexes> = store.Table(),
 
   // The away list, by the employee's id and then the entry's, which is the order of adding.
   pub away: store.Table<(Text, Text), Private<Absence>> = store.Table(),
@@ -64,6 +75,11 @@ pub fn State.is_running(self, number: Int) -> Bool {
 
 pub fn State.running_drill(self) -> Int? {
   @drills.all_with_key(it => it.stage, running).keys().first()
+}
+
+// `invariants` below is why it's always there.
+pub fn State.floor_of(self, employee: SavedEmployee) -> Floor {
+  @floors.get(employee.floor_id)?.shown() else panic("everyone has a floor")
 }
 
 pub const database = saved_state.Database<State>.new()

@@ -50,8 +50,8 @@ fn sample_state() -> State {
   sample
 }
 
-fn employee_on(floor_id: Str) -> Employee {
-  Employee { name: "Ada", department: "", floor_id, phone: Private("officers", "") }
+fn employee_on(floor_id: Str) -> SavedEmployee {
+  SavedEmployee { name: "Ada", department: "", floor_id, phone: Private("officers", "") }
 }
 
 fn list_as_away(edit db: State, person_id: Str) {
