@@ -1,6 +1,7 @@
 // A user's own account.
 import ../../src/account
-import ./layout { Field, Shell }
+import ./form_parts { Field }
+import ./layout { Shell }
 
 view AccountScreen() at "/account" in Shell {
   var is_changed = false

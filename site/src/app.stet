@@ -6,11 +6,12 @@ import widgets/dialog
 import widgets/toasts
 import ../../src/drills
 import ../../src/sightings
-import ./layout { Brand, Layout }
 import ./account_screen
 import ./away_screen
+import ./brand { Brand }
 import ./building_screen
 import ./home_screen
+import ./layout { Layout }
 import ./people_screen
 import ./presses { Presses }
 import ./report_screen

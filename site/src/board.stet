@@ -1,5 +1,4 @@
 // The officer's view of the drill that's under way, with every assembly point merged into it.
-import icons { Icon }
 import locale
 import router
 import widgets/dialog
@@ -7,8 +6,9 @@ import ../../share/occupant { Occupant }
 import ../../share/tally { Tally }
 import ../../src/drills
 import ../../src/roll { Roll }
-import ./drill_parts { DrillBanner, ListAlone, Totals, list_alone_text }
+import ./drill_parts { DrillBanner, Stations, Totals }
 import ./floor_plan { FloorPlan }
+import ./list_alone { ListAlone, list_alone_text }
 
 pub view Board(roll: Roll) {
   live tally = Tally.of(roll.people)
@@ -58,24 +58,4 @@ fn warning(missing: [Occupant], tally: Tally) -> Text {
     1..=5 => "{locale.list(missing.map(it => it.label()))} may still be inside."
     else => "{missing.size} people may still be inside."
   }
-}
-
-pub view Stations(roll: Roll) {
-  <ul class="stations" aria-label="Assembly points">
-    for station in roll.stations {
-      // Someone who was ticked at two points counts at the first, so that these add up.
-      seen = roll.people.count(it => it.first_seen_at() == station.name)
-      <li>
-        <Icon name={icons.map_pin}/>
-        <div>
-          <strong>"{station.name}: {seen} seen"</strong>
-          if station.wardens.is_empty() {
-            <small class="danger">"No warden"</small>
-          } else {
-            <small class="muted">{locale.list(station.wardens)}</small>
-          }
-        </div>
-      </li>
-    }
-  </ul>
 }

@@ -5,7 +5,8 @@ import widgets/dialog { Dialog }
 import ../../src/floors { ListedFloor }
 import ../../src/points { Point }
 import ../../src/staff_import
-import ./layout { Field, FormButtons, Shell }
+import ./form_parts { Field, FormButtons }
+import ./layout { Shell }
 
 view BuildingScreen() at "/building" in Shell {
   live all_floors = await Server.floors.list()

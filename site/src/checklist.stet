@@ -1,17 +1,17 @@
 // The list that a warden ticks. Its rows keep their order when someone is ticked, so that each name
 // stays where the warden last saw it.
 import icons { Icon }
-import text_search
-import unicode
 import ../../share/occupant { Occupant }
 import ../../share/texts { PlaceName }
 import ../../src/roll { Roll }
-import ./drill_parts { by_name, evidence }
 import ./person_dialog { PersonDialog }
+import ./search { Search }
+import ./sorting { by_name }
 import ./ticking
 import ./visitor_dialog { VisitorDialog }
 import ./waiting/waits
 import ./waiting/watching { WatchList }
+import ./wording { evidence }
 
 pub view Checklist(roll: Roll, point: PlaceName) {
   var search = ""
@@ -25,7 +25,7 @@ pub view Checklist(roll: Roll, point: PlaceName) {
   live shown = if @search.is_blank() {
     @everyone.filter(it => it.needs_tick() or not @hidden_ids.has(it.id))
   } else {
-    @everyone.filter(it => matches(it, @search))
+    found_by(Search(@search), @everyone)
   }
 
   live seen_ids = @shown.filter(it => not it.needs_tick()).map(it => it.id)
@@ -112,9 +112,8 @@ pub view Checklist(roll: Roll, point: PlaceName) {
   <PersonDialog roll={roll} id={edit @opened_id}/>
 }
 
-fn matches(person: Occupant, search: Str) -> Bool {
-  label = "{person.name} {person.department} {person.floor.name}"
-  unicode.words(search).all(word => text_search.contains(label, word))
+fn found_by(wanted: Search, people: [Occupant]) -> List<Occupant> {
+  people.filter(it => wanted.matches("{it.name} {it.department} {it.floor.name}"))
 }
 
 view ChecklistRow(number: Int, point: PlaceName, person: Occupant, on.open) {

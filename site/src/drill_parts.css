@@ -20,4 +20,6 @@
 .totals dd { margin: 0 }
 .totals .figure { font-size: 2.6rem; font-weight: 700; line-height: 1.15; font-variant-numeric: tabular-nums }
 
-.list-alone { display: flex; align-items: center; gap: .5rem; color: var(--warning); font-weight: 600 }
+.stations { display: flex; flex-wrap: wrap; gap: .75rem 2.5rem; padding: 0; list-style: none }
+.stations li { display: flex; align-items: center; gap: .6rem; margin: 0 }
+.stations div { display: grid }

@@ -3,7 +3,7 @@ import editing { Draft }
 import widgets/dialog { Dialog }
 import ../../src/employees { Details, Employee }
 import ../../src/floors { ListedFloor }
-import ./layout { Field, FormButtons }
+import ./form_parts { Field, FormButtons }
 
 pub view NewEmployee(all_floors: [ListedFloor], on.close) {
   var draft = Draft<Details>.blank()

@@ -3,8 +3,10 @@ import icons { Icon }
 import ../../share/occupant { Occupant, Status }
 import ../../share/tally { FloorRoll, Tally, by_floor }
 import ../../src/roll { Roll }
-import ./drill_parts { TallyBar, by_name, evidence }
+import ./drill_parts { TallyBar }
 import ./person_dialog { PersonDialog }
+import ./sorting { by_name }
+import ./wording { evidence }
 
 pub view FloorPlan(roll: Roll) {
   var opened_id: Text? = none

@@ -5,8 +5,8 @@ import ../../share/doubt { doubt_about, is_in_doubt }
 import ../../share/occupant { Occupant }
 import ../../share/tally { FloorRoll, Tally, by_floor }
 import ../../share/timing { all_accounted_after, last_arrival_after }
-import ./drill_parts { by_name }
 import ./printing { screen_paging }
+import ./sorting { by_name }
 import ./stopwatch { stopwatch }
 
 pub data FloorTime {

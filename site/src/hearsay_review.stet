@@ -6,9 +6,11 @@ import ../../share/occupant { Hearsay, Occupant }
 import ../../share/verdict { Verdict, judge, outcome }
 import ../../src/reports
 import ../../src/roll { Roll }
-import ./drill_parts { by_name, has_list_hearsay, retell }
+import ./list_alone { has_list_hearsay }
 import ./printing { screen_paging }
+import ./sorting { by_name }
 import ./stopwatch { stopwatch }
+import ./wording { retell }
 
 pub data ReviewRow { name: Text, verdict: Verdict, is_from_list: Bool, person_id: Text, id: Text }
 pub ReviewRow is fields.Fields

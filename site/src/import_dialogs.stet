@@ -5,7 +5,7 @@ import widgets/toasts
 import ../../src/away_import
 import ../../src/importing { Added }
 import ../../src/staff_import
-import ./layout { FormButtons }
+import ./form_parts { FormButtons }
 
 // Only this one can open a file, which is why its rows are in a var.
 pub view StaffImportDialog(on.close) {

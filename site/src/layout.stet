@@ -1,4 +1,4 @@
-// What the screens share.
+// The frames that go around the screens.
 import avatar { Avatar }
 import icons { Icon }
 import router
@@ -6,6 +6,7 @@ import widgets/dialog
 import widgets/menus
 import widgets/toasts
 import ../../src/account
+import ./brand { Brand }
 import ./sign_in { SignInAgain }
 import ./unsent_bar { UnsentBar }
 
@@ -55,10 +56,6 @@ pub view Shell(children: view()) in Layout {
   </div>
 }
 
-pub view Brand() {
-  <a class="brand" href="/"><span class="logo"><Icon name={icons.shrink}/></span>"Roll Call"</a>
-}
-
 view OfficerNav() {
   <nav>
     <NavLink section=""><Icon name={icons.siren}/>"Drill"</NavLink>
@@ -78,16 +75,4 @@ view NavLink(section: Str, children: view()) {
   <a href={href} aria-current={if (router.segments().first() else "") == section { "page" }}>
     children()
   </a>
-}
-
-// An input and its label. If what's typed is refused, Stet puts the reason after the label, inside
-// the div.
-pub view Field(label: Str, ...input) {<div><label>{label} <input .../></label></div>}
-
-// The end of a form that's in a dialog.
-pub view FormButtons(label: Str, on.cancel) {
-  <footer>
-    <button type="button" on.click={on.cancel()}>"Cancel"</button>
-    <button class="primary">{label}</button>
-  </footer>
 }

@@ -1,14 +1,13 @@
 // The dialog that adds one entry to the away list.
 import locale
-import text_search
-import unicode
 import widgets/combobox { Option, SearchableSelect }
 import widgets/dialog { Dialog }
 import ../../share/absence { Weekday }
 import ../../share/story { Reason }
 import ../../src/away_list { Candidate }
+import ./form_parts { Field, FormButtons }
 import ./import_dialogs { announce_entries }
-import ./layout { Field, FormButtons }
+import ./search { Search }
 
 pub view NewEntry(candidates: [Candidate], on.close) {
   var search = ""
@@ -29,7 +28,7 @@ pub view NewEntry(candidates: [Candidate], on.close) {
         <SearchableSelect
           id="away-person"
           name="person_id"
-          options={best_matches(candidates, @search)}
+          options={best_matches(candidates, Search(@search))}
           placeholder="Part of their name"
           no_options="Nobody on the staff list matches that."
           required
@@ -66,11 +65,10 @@ pub view NewEntry(candidates: [Candidate], on.close) {
 const most_matches = 50
 
 // The shortest come first, so that a name that's typed in full is always offered.
-fn best_matches(candidates: [Candidate], search: Str) -> List<Option> {
-  words = unicode.words(search)
-  var found = candidates.filter(it => words.all(word => text_search.contains(it.label, word)))
+fn best_matches(candidates: [Candidate], wanted: Search) -> List<Option> {
+  var found = candidates.filter(it => wanted.matches(it.label))
   locale.sort_by(edit found, it => it.label)
-  if not words.is_empty() { found.sort_by(it => it.label.size) }
+  if not wanted.is_empty() { found.sort_by(it => it.label.size) }
   found.truncate(most_matches)
   found.map(it => Option { value: it.id, label: it.label })
 }

@@ -8,9 +8,10 @@ import ../../src/hearsay
 import ../../src/roll { Roll }
 import ../../src/sightings
 import ./dialing { dialed_number }
-import ./drill_parts { StatusBadge, StatusIcon, retell }
-import ./layout { Field }
+import ./drill_parts { StatusBadge, StatusIcon }
+import ./form_parts { Field }
 import ./stopwatch { stopwatch }
+import ./wording { retell }
 
 // This is open while `id` names someone on the roll.
 pub view PersonDialog(roll: Roll, edit id: Text?) {

@@ -4,12 +4,12 @@ import icons { Icon }
 import locale
 import ../../share/tally { Tally }
 import ../../src/reports
-import ./board { Stations }
-import ./drill_parts { ListAlone, Totals }
+import ./drill_parts { Stations, Totals }
 import ./floor_plan { FloorPlan }
 import ./floor_times { FloorTimes }
 import ./hearsay_review { HearsayReview }
 import ./layout { Shell }
+import ./list_alone { ListAlone }
 import ./printing { print_every_row }
 import ./roll_sheet { roll_sheet }
 import ./stopwatch { stopwatch }

@@ -7,8 +7,9 @@ import ../../src/drills
 import ../../src/roll { Roll }
 import ../../src/sightings
 import ./checklist { Checklist }
-import ./drill_parts { DrillBanner, TallyBar, describe }
+import ./drill_parts { DrillBanner, TallyBar }
 import ./layout { Shell }
+import ./wording { tally_text }
 
 // A warden gets the same at "/", where an officer has the board.
 view RollCallScreen() at "/roll-call" in Shell {
@@ -79,6 +80,6 @@ view Post(roll: Roll, point: Str) {
       }
     </menus.Select>
     <TallyBar tally={@tally}/>
-    <p class="muted">{describe(@tally)}</p>
+    <p class="muted">{tally_text(@tally)}</p>
   </div>
 }

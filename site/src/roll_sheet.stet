@@ -4,8 +4,9 @@ import ../../share/doubt { doubt_about }
 import ../../share/occupant { Occupant }
 import ../../share/tally { by_floor }
 import ../../share/verdict { outcome }
-import ./drill_parts { by_name, retell }
+import ./sorting { by_name }
 import ./stopwatch { stopwatch }
+import ./wording { retell }
 
 pub fn roll_sheet(people: [Occupant]) -> Text {
   var sheet = csv.Writer.for_people(',')

@@ -1,6 +1,7 @@
 // Signing in, which loads the page afresh at the same address.
 import ../../src/account
-import ./layout { Brand, Field }
+import ./brand { Brand }
+import ./form_parts { Field }
 
 pub view SignInForm() {
   <div class="card stack sign-in">

@@ -6,7 +6,7 @@ import ../../src/floors
 import ../../src/people
 import ../../src/points
 import ./away_today { AwayCount, Today, time_zone }
-import ./layout { Field }
+import ./form_parts { Field }
 
 pub view StartDrill() {
   // The server works out the day at the alarm, since this screen may have been open all night.

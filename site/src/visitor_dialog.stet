@@ -3,7 +3,7 @@ import widgets/dialog { Dialog }
 import ../../share/texts { PersonName }
 import ../../src/roll { Roll }
 import ../../src/visitors
-import ./layout { Field, FormButtons }
+import ./form_parts { Field, FormButtons }
 
 pub view VisitorDialog(roll: Roll, suggested_name: Str, on.added: Text, on.close) {
   fn add(name: PersonName, floor_name: Text) {
