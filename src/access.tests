@@ -156,7 +156,7 @@ const only_for_admins = """
   """
 
 // This is called for each of two users, on one server. If the test can't make an export work, it
-// prints a line to add here, and a release waits for that.
+// prints a line to add here.
 fn set_up_users(name: Str) -> Customer {
   (user, signed_out, admin) = (invited(name), invited("old-{name}"), signed_in("admin"))
   end_session(signed_out)

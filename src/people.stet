@@ -14,7 +14,7 @@ import ./roles
 import ./roles { Role }
 import ./state { database, State }
 
-// If the role went to whoever joined first, a stranger could take over a new server. If no admin
+// Nobody can invite the first admin, so they come from the server's settings. If no admin
 // can sign in, a new ADMIN_EMAIL adds another, who can then disable the old ones.
 pub fn add_first_admin() {
   members.add_admin_from_env_with(

@@ -4,7 +4,7 @@ import calls
 
 pub type Role = warden | officer | admin
 
-// The gap is for roles that you add later, since a saved rank can't change its meaning.
+// Accounts are saved with these numbers, so none can change its meaning.
 pub table Role.rank(self) -> Int {
   :warden  => 0
   :officer => 1

@@ -18,7 +18,7 @@ import ./staff_import
 import ./state { database }
 import ./visitors
 
-// To keep one user from filling the server, add `calls_per_tenant` (`stet doc OVERLOAD`).
+// Wardens are trusted, so this sets no limit on one account's calls.
 pub fn config() -> http.Config {
   http.Config {
     logged_params: ["id"],  // The log shows each mutation's id, so it mustn't be a secret.

@@ -44,7 +44,7 @@ pub EmployeeIndexes is store.Indexes<Text, SavedEmployee> {
 
 // access.stet says who may see which rows.
 pub type State {
-  // By user id. Show these to others, and not email addresses.
+  // By user id. A roll shows these, since only officers may see email addresses.
   pub names: store.Table<Text, UserName> = store.Table(),
 
   // The building and its staff as they are today, by id.
@@ -90,7 +90,7 @@ pub const store_options: saved_state.Options = saved_state.Options {
     token_transport: :cookie,
     names: :confirmed_emails,
     // So that an admin who leaves can be removed by another. Any admin can then demote or disable
-    // the rest, so say that in your README.
+    // the rest.
     top_role: Role.admin.rank(),
   },
 }
@@ -100,7 +100,7 @@ pub State is saved_state.Stored {
   keeps_jobs = true
   staff_role = Role.officer.rank()  // The lowest rank for an export that takes `Staff`.
 
-  // This runs after every change, whichever mutation, job or sign-up made it. If a rule is broken,
+  // This runs after every change, whichever mutation or job made it. If a rule is broken,
   // nothing is saved. Each `proved require` shows that no mutation breaks its rule.
   fn rules(before: State, after: State, edit tx: saved_state.Tx) {
     // A new table won't compile until it's listed here. Give it a rule, or write `name: _`.

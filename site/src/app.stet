@@ -42,7 +42,7 @@ claim before Presses.forget(_, press) {
     or dialog.confirm returned true
 }
 
-// The page's settings, which an ordinary app leaves as they are.
+// The page uses Stet's default settings.
 const config = site.Config {}
 
 // This takes a screen's place if there's no such address, or if a query that the screen awaits is
