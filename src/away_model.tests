@@ -1,5 +1,5 @@
 // Runs generated changes to the away list, and drills on generated days, on the server and on a
-// plain list of entries. The list follows NOTES.md, and uses none of the app's code.
+// plain list of entries. The list follows README.md and NOTES.md, and uses none of the app's code.
 import server/scenarios { TestClient, move_clock }
 import ./away_list
 import ./main { play }

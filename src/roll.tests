@@ -1,5 +1,5 @@
 // Runs generated drills on the server and on a plain list of what was recorded, and compares the
-// two after each action. The list follows NOTES.md, and uses none of the app's code.
+// two after each action. The list follows README.md and NOTES.md, and uses none of the app's code.
 import server/scenarios { TestClient, kill, move_clock, start }
 import ../share/occupant { Occupant, Status }
 import ../share/tally { Tally }
