@@ -36,7 +36,7 @@ None.
 - A printed report has every floor, person, piece of hearsay and doubt that the screen has. Each row is printed once, in the order chosen on the screen, with no paging controls. That holds for the Print button and for the browser's own command, whichever page of a table is showing, from the moment that the report shows.
 
 ### Starting the app
-- README.md's steps work as written on the built app.
+- README.md's steps work as written on the built app, as far as a warden's first tick.
 - An invitation that the mail settings don't allow to be sent is refused, and adds nobody. The officer is told that those settings need attention, and where to read about them.
 - A server that other machines can reach never prints a link for choosing a password.
 
