@@ -1,7 +1,5 @@
-import test_tabs { BrowserTab, css, open_tab }
-import server/scenarios {
-  Checkpoint, TestClient, anonymous, as_user, becomes_true, checkpoint, last_as_reply, wait,
-}
+import test_tabs { css, open_tab }
+import server/scenarios { anonymous, checkpoint, wait }
 import ./main { play }
 import ./people
 import ./helpers/accounts { invited, sign_in_by_form, signed_in }

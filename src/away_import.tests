@@ -1,5 +1,5 @@
-import test_tabs { css }
-import server/scenarios { TestClient }
+import test_tabs
+import server/scenarios
 import ../share/helpers { away }
 import ./main { play }
 import ./helpers/away_entries { entries, fridays_rows, listed_names, paste }

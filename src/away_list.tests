@@ -1,6 +1,6 @@
 import calls { Edit, Seen }
 import tasks
-import server/scenarios { TestClient, kill, move_clock, start }
+import server/scenarios { kill, start }
 import ../share/helpers { away, on }
 import ./employees { Details, Employee }
 import ./main { play }

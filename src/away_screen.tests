@@ -1,6 +1,6 @@
 // An officer's Away screen.
-import test_tabs { BrowserTab, css, open_blank_tab, role }
-import server/scenarios { TestClient, wait }
+import test_tabs { BrowserTab, css, role }
+import server/scenarios { wait }
 import ../share/helpers { away }
 import ./main { play }
 import ./staff_import

@@ -1,6 +1,6 @@
 import tasks
 import test_tabs
-import server/scenarios { TestClient }
+import server/scenarios
 import ./employees
 import ./main { play }
 import ./people

@@ -1,5 +1,5 @@
-import test_tabs { BrowserTab, css }
-import server/scenarios { TestClient }
+import test_tabs { css }
+import server/scenarios
 import ./floors
 import ./main { play }
 import ./helpers/accounts { signed_in }

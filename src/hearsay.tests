@@ -1,5 +1,4 @@
-import server/scenarios { TestClient }
-import ../share/story { Whereabouts }
+import server/scenarios
 import ../share/tally { Tally }
 import ./main { play }
 import ./helpers/roll_calls { current_roll, hear, occupant, see, take_back_tick }

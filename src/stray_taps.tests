@@ -1,8 +1,8 @@
 // Taps that land on a "Here" just after the screen has changed. These scenes run in Chromium.
 // Each waits for two seconds before it reads the ticks, in case one is still on its way.
 import test_server
-import test_tabs { BoundingBox, BrowserTab, css, open_blank_tab }
-import server/scenarios { TestClient, wait }
+import test_tabs { BoundingBox, BrowserTab, css }
+import server/scenarios { wait }
 import ./main { play }
 import ./helpers/accounts { invited }
 import ./helpers/offices { numbered }

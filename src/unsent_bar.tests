@@ -1,5 +1,5 @@
 // Where the bar of unsent ticks is on a phone.
-import test_tabs { BrowserTab, css }
+import test_tabs { css }
 import server/scenarios { wait }
 import ../share/tally { Tally }
 import ./main { play }

@@ -1,7 +1,7 @@
 // All that's been recorded about one person, and the form that adds hearsay.
 import icons { Icon }
 import widgets/dialog { Dialog }
-import ../../share/occupant { Hearsay, Occupant, Stamp }
+import ../../share/occupant { Occupant, Stamp }
 import ../../share/story { Story, Whereabouts }
 import ../../share/texts { Note, Source }
 import ../../src/hearsay
